@@ -1,0 +1,51 @@
+// Labels a slice that's drawn as its rows, with # for a dense cell.
+fn drawn(z: Size, rows: [Str]) -> Block {
+  cells = rows.join("").bytes.map(cell => if cell == '#' { u8(1) } else { u8(0) })
+  Block.of_slice(:scanned(cells), z, rows[0].size, 1)
+}
+
+fn volumes(found: [Object]) -> List<Int> { found.map(object => object.volume) }
+
+test "a slice's cells touch along a side, and not at a corner or around the end of a row" {
+  block = drawn(7, ["#.#.#", "###..", "...#."])
+  expect volumes(block.open) == [5, 1, 1]
+  expect block.open[0] == Object {
+    volume: 5,
+    x: Span { low: 0, high: 2 },
+    y: Span { low: 0, high: 1 },
+    z: Span { low: 7, high: 7 },
+  }
+}
+
+test "two branches that meet in a later slice are one object" {
+  var ended = List<Object>()
+  var block = join(Block.empty(), drawn(0, ["#.#"]), edit ended)
+  expect volumes(block.open) == [1, 1]
+
+  block = join(block, drawn(1, ["###"]), edit ended)
+  expect volumes(block.open) == [5] and ended == []
+}
+
+test "an object ends at the first slice that doesn't continue it" {
+  var ended = List<Object>()
+  var block = join(Block.empty(), drawn(0, ["##.#"]), edit ended)
+  block = join(block, drawn(1, ["..##"]), edit ended)
+  expect volumes(ended) == [2] and volumes(block.open) == [3]
+}
+
+test "an object that reaches a block's first face stays open" {
+  var ended = List<Object>()
+  block = join(drawn(4, ["#"]), drawn(5, ["."]), edit ended)
+  expect volumes(block.open) == [1] and ended == []
+}
+
+test "only the objects on each side of a missing slice are incomplete" {
+  var ended = List<Object>(), block = Block.empty()
+  for next in [drawn(0, ["#.#"]), drawn(1, ["#.."]), Block.unknown(), drawn(3, ["###"])] {
+    block = join(block, next, edit ended)
+  }
+
+  _ = join(block, Block.empty(), edit ended)
+  expect volumes(ended) == [1, 2, 3]
+  expect ended.map(object => object.is_incomplete) == [false, true, true]
+}
