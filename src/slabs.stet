@@ -1,0 +1,66 @@
+// Labels slabs, each by itself, and joins them in order.
+import ./blocks { Block, Slice }
+import ./objects { Object }
+
+// Consecutive slices, of which the first has the number `start`.
+pub data Slab { start: Size, slices: List<Slice> } where slices.size > 0
+
+// What's left of a slab once it's labeled. `ended` has the objects that reach neither of its faces,
+// and `end` is where the next slab starts.
+pub type Labeled {
+  pub readonly start: Size,
+  pub readonly end: Size,
+  block: Block,
+  ended: List<Object>,
+}
+
+// The slabs that have been joined. Its first face is empty, so it only keeps the objects that reach
+// the latest slice, however long the scan goes on.
+pub type Front { block: Block }
+
+// Why no more slabs will come.
+pub type Ending = end_of_core | cut_off
+
+pub fn Slab.label(self, width: Size, threshold: u8) -> Labeled {
+  require width > 0
+
+  var block = Block.of_slice(@slices[0], @start, width, threshold), ended = List<Object>()
+  for index in 1..@slices.size {
+    next = Block.of_slice(@slices[index], @start + index, width, threshold)
+    block = blocks.join(block, next, edit ended)
+  }
+
+  Labeled { start: @start, end: @start + @slices.size, block, ended }
+}
+
+pub fn Front.new() -> Front { Front { block: Block.empty() } }
+
+// Returns the front after the next slab, and the objects that are now known to have ended.
+pub fn Front.join(self, slab: Labeled) -> (Front, List<Object>) {
+  var ended = copy slab.ended
+  block = blocks.join(@block, slab.block, edit ended)
+  (Front { block }, in_report_order(ended))
+}
+
+// Returns the objects that were still open.
+pub fn Front.finish(self, ending: Ending) -> List<Object> {
+  beyond = match ending {
+    :end_of_core => Block.empty()
+    :cut_off => Block.unknown()
+  }
+
+  var ended = List<Object>()
+  _ = blocks.join(@block, beyond, edit ended)
+  in_report_order(ended)
+}
+
+// Sorts by the last slice, and then by everything else, so that the order doesn't depend on where
+// the slabs were cut.
+fn in_report_order(take ended: List<Object>) -> List<Object> {
+  ended.sort_by(object => {
+    Object { volume, x, y, z, is_incomplete } = object
+    ([z.high, z.low, y.low, x.low, y.high, x.high], volume, is_incomplete)
+  })
+
+  ended
+}

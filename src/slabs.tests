@@ -1,0 +1,52 @@
+import ./model { Core }
+
+fn slices_of(core: Core) -> List<Slice> {
+  core.slices.map(slice => if slice is some(cells) { Slice.scanned(cells) } else { Slice.missing })
+}
+
+// Cuts the core into slabs whose sizes go round `sizes`, and returns all that's reported.
+fn find_objects(core: Core, sizes: [Int], ending: Ending) -> List<Object> {
+  slices = slices_of(core)
+  var front = Front.new(), found = List<Object>(), start = 0, turn = 0
+  while start < slices.size {
+    slab = Slab { start, slices: slices[start..].first_items(sizes[turn % sizes.size]) }
+    labeled = slab.label(core.width, model.threshold)
+    (next, ended) = front.join(labeled)
+    found.extend(ended)
+
+    // Each object is reported with the slab that has the slice after its last one.
+    expect ended.all(object => labeled.start <= object.z.high + 1 < labeled.end)
+    front = next
+    start = labeled.end
+    turn += 1
+  }
+
+  found + front.finish(ending)
+}
+
+test "every slab size finds the objects that a flood fill does" (seed: u32, ending: Ending) {
+  core = model.random_core(seed, percent_missing: 10)
+  expected = core.objects(is_cut_off: ending is :cut_off)
+  for size in 1..=core.slices.size + 1 { expect find_objects(core, [size], ending) == expected }
+  expect find_objects(core, [3, 1, 4, 2], ending) == expected
+}
+
+test "so it does in every core of 3 by 1 by 4 cells" {
+  for bits in 0..1 << 12 {
+    drawing = List.filled_by(12, at => if ((bits >> at) & 1) == 1 { "#" } else { "." }).join("")
+    core = model.drawn_core([drawing[..3], drawing[3..6], drawing[6..9], drawing[9..]])
+    expected = core.objects(is_cut_off: false)
+    for size in 1..=4 { expect find_objects(core, [size], :end_of_core) == expected }
+  }
+}
+
+test "a shape that winds back and forth through the slabs is one object" {
+  core = model.drawn_core(["#.###.#", "#.#.#.#", "#.#.#.#", "#.#.#.#", "###.###"])
+  found = find_objects(core, [each(1..=5)], :end_of_core)
+  expect found.map(object => object.volume) == [23]
+}
+
+test "draining cuts off just the objects that reach the last slice" {
+  found = find_objects(model.drawn_core(["#.#", "..#"]), [each(1, 2)], :cut_off)
+  expect found.map(object => (object.volume, object.is_incomplete)) == [(1, false), (2, true)]
+}
