@@ -1,0 +1,96 @@
+// The messages between the scanner and the worker, which README.md describes.
+import crc
+import streams
+
+// This includes the newline, and is more than any message needs.
+const max_line_bytes = 80
+
+pub type Side = Int where 1 <= it <= 65_535
+pub data Shape { width: Side, height: Side }
+
+pub type Message =
+  | slice(z: Size, cells: List<u8>)
+  | damaged(z: Size)
+  | paused(count: Size)  // It has scanned this many slices, and may scan no more for now.
+  | end(count: Size)     // The core has this many slices.
+
+// The ways that a scanner can break the protocol. Nothing that it says afterward can be trusted.
+pub table Violation | message: LogLine {
+  bad_greeting      | "didn't begin with CORE, a width and a height"
+  bad_line          | "sent a line that isn't a message"
+}
+
+// Turns the scanner's bytes into messages, however they're divided as they arrive.
+pub type Decoder {
+  input: streams.Buffer,
+  bytes_to_skip: Size = 0,  // The rest of a slice of the wrong size, which isn't worth holding.
+}
+
+pub fn Decoder.new() -> Decoder { Decoder { input: streams.Buffer.new() } }
+
+pub fn Decoder.push(edit self, bytes: [u8]) { @input.push(bytes) }
+
+// Reads the scanner's first line, or returns none if that hasn't all arrived.
+pub fn Decoder.greeting(edit self) -> Shape? {
+  line = try first_line(@input.buffered())
+  shape = parse_greeting(line) else fail Violation.bad_greeting
+  @input.skip(line.size + 1)
+  shape
+}
+
+// Reads the next message, or returns none if that hasn't all arrived.
+pub fn Decoder.next(edit self, shape: Shape) -> Message? {
+  skipped = min(@bytes_to_skip, @input.size())
+  @input.skip(skipped)
+  @bytes_to_skip -= skipped
+
+  line = try first_line(@input.buffered())
+  line_bytes = line.size + 1
+  message: Message = match line.words().list() {
+    ["SLICE", z, size, checksum] => {
+      header = Header { z: number(z), size: number(size), checksum: number(checksum) }
+      return @read_slice(header, line_bytes, shape)
+    }
+    ["PAUSED", count] => :paused(number(count))
+    ["END", count] => :end(number(count))
+    else => fail Violation.bad_line
+  }
+
+  @input.skip(line_bytes)
+  message
+}
+
+data Header { z: Size, size: Size, checksum: Size }
+
+// The header's line stays in the input until the cells have all come.
+fn Decoder.read_slice(edit self, header: Header, line_bytes: Size, shape: Shape) -> Message? {
+  if header.size != shape.width * shape.height {
+    @input.skip(line_bytes)
+    @bytes_to_skip = header.size
+    return :damaged(header.z)
+  }
+
+  if @input.size() < line_bytes + header.size { return none }
+  @input.skip(line_bytes)
+  cells = @input.read(header.size)
+  if crc.crc32(0, cells) == header.checksum { :slice(header.z, cells) } else { :damaged(header.z) }
+}
+
+fn first_line(bytes: [u8]) -> Str? {
+  end = bytes.first_items(max_line_bytes).find('\n') else {
+    if bytes.size >= max_line_bytes { fail Violation.bad_line }
+    return none
+  }
+
+  bytes[..end].utf8() else fail Violation.bad_line
+}
+
+fn parse_greeting(line: Str) -> Shape? {
+  ["CORE", width, height] = line.words().list() else return none
+  Shape { width: try Side.of(try width.to_int()), height: try Side.of(try height.to_int()) }
+}
+
+fn number(word: Str) -> Size {
+  value = word.to_int() else fail Violation.bad_line
+  Size.of(value) else fail Violation.bad_line
+}
