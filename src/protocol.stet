@@ -18,6 +18,8 @@ pub type Message =
 pub table Violation | message: LogLine {
   bad_greeting      | "didn't begin with CORE, a width and a height"
   bad_line          | "sent a line that isn't a message"
+  ignored_pause     | "scanned past where it was told to pause"
+  wrong_end         | "scanned past the end that it gave"
 }
 
 // Turns the scanner's bytes into messages, however they're divided as they arrive.
