@@ -1,0 +1,135 @@
+// Runs the stages at once: something that feeds in slabs, the workers that label them, and the
+// joiner, which puts them back in order and prints the objects.
+import cores
+import io
+import tasks
+import ./objects { Object }
+import ./slabs { Ending, Front, Labeled, Slab }
+
+pub type WorkerCount = Int where 1 <= it <= 256  // The runtime uses at most 256 cores.
+
+const slab_submitted = tasks.Notify.new()
+const slab_labeled = tasks.Notify.new()
+const slab_joined = tasks.Notify.new()
+
+// The slabs that are between stages. Nothing waits to add one, so the feeder is always free to talk
+// to the scanner. It's the feeder that limits how many there are.
+shared port Belt = Slabs {
+  submit,
+  close,
+  next_to_label,
+  deliver,
+  next_to_join,
+  mark_joined,
+  joined,
+}
+
+type Slabs {
+  unlabeled: Deque<Slab> = Deque(),
+  labeled: Map<Size, Frozen<Labeled>> = Map(),  // By their first slice.
+  submitted_count: Int = 0,
+  joined_count: Size = 0,
+  ending: Ending? = none,
+}
+
+// What a stage should do next.
+type Turn<T> = work_on(T) | finish(Ending)
+
+fn Slabs.submit(edit self, take slab: Slab) {
+  @submitted_count += slab.slices.size
+  @unlabeled.push_back(slab)
+  slab_submitted.wake_all()
+}
+
+fn Slabs.close(edit self, ending: Ending) {
+  @ending = ending
+  slab_submitted.wake_all()
+  slab_labeled.wake_all()
+}
+
+fn Slabs.next_to_label(edit self) -> Turn<Slab>? {
+  if take @unlabeled.pop_front() is some(slab) { :work_on(slab) } else { :finish(try @ending) }
+}
+
+fn Slabs.deliver(edit self, take slab: Frozen<Labeled>) {
+  @labeled.put(slab.start, slab)
+  slab_labeled.wake_all()
+}
+
+fn Slabs.next_to_join(edit self) -> Turn<Frozen<Labeled>>? {
+  if @joined_count == @submitted_count { return :finish(try @ending) }
+  :work_on(try @labeled.swap_remove(@joined_count))
+}
+
+fn Slabs.mark_joined(edit self, count: Size) {
+  @joined_count = count
+  slab_joined.wake_all()
+}
+
+fn Slabs.joined(self) -> Size { @joined_count }
+
+default Belt = Slabs {}
+
+// Hands over the next slab. Call it from the `feed` of `run`.
+pub fn submit(take slab: Slab) { Belt.submit(slab) }
+
+// How many slices have been joined, and had their objects printed.
+pub fn joined() -> Size { Belt.joined() }
+
+// Waits until more than `count` slices have been joined, or the task is canceled.
+pub fn wait_for_join(count: Size) { _ = slab_joined.wait_until(() => Belt.joined() > count) }
+
+// Prints the objects in the slabs that `feed` submits. It fails if they can't be printed.
+pub fn run(workers: WorkerCount, width: Size, threshold: u8, feed: fn() -> Ending) {
+  require width > 0
+
+  _ = tasks.all(
+    () => Belt.close(feed()),
+    // A cancel only stops the feeder. The other stages finish what it has submitted.
+    () => tasks.uncanceled(
+      forever,
+      () => tasks.each_index(workers, _ => label_slabs(width, threshold)),
+    ),
+    () => tasks.uncanceled(forever, join_slabs),
+  )
+}
+
+fn label_slabs(width: Size, threshold: u8) {
+  while slab_submitted.wait_for_item(() => Belt.next_to_label()) is :ok(:work_on(slab)) {
+    labeled = cores.compute(() => Frozen.of(slab.label(width, threshold)))
+    Belt.deliver(labeled else panic("a worker is never canceled"))
+  }
+}
+
+// Joining is done on another thread too. A noisy slab can take seconds, and the feeder would take
+// that for the scanner's delay.
+fn join_slabs() {
+  var front = Frozen.of(Front.new())
+  while slab_labeled.wait_for_item(() => Belt.next_to_join()) is :ok(turn) {
+    match turn {
+      :work_on(slab) => {
+        (next, lines) = cores.compute(() => {
+          (after, ended) = front.join(slab.value)
+          (Frozen.of(after), Frozen.of(report(ended)))
+        }) else panic("the joiner is never canceled")
+
+        front = next
+        io.write_stdout(lines.value)
+        Belt.mark_joined(slab.end)  // This comes last, so that a slow reader pauses the scanner.
+      }
+      :finish(ending) => return io.write_stdout(report(front.finish(ending)))
+    }
+  }
+}
+
+// Returns a line of JSON for each object.
+fn report(ended: [Object]) -> Text {
+  var lines = ""
+  for object in ended {
+    Object { volume, x, y, z, is_incomplete } = object
+    lines.add("\{\"volume\":{volume},\"x\":[{x.low},{x.high}],\"y\":[{y.low},{y.high}],")
+    lines.add("\"z\":[{z.low},{z.high}],\"incomplete\":{is_incomplete}}\n")
+  }
+
+  lines
+}
