@@ -19,6 +19,7 @@ pub type Intake {
   start: Size = 0,
   slots: Deque<Slot> = Deque(),
   pub readonly has_ended: Bool = false,
+  is_draining: Bool = false,
 }
 
 pub fn Intake.new(policy: Policy) -> Intake { Intake { policy } }
@@ -62,7 +63,8 @@ fn Intake.note_scanned(edit self, count: Int, now: MonotonicTime) {
 // keep a slow scanner from delaying the reports.
 pub fn Intake.next_slab(edit self, now: MonotonicTime) -> Slab? {
   flush_time = try @next_deadline()
-  if @slots.size < @policy.slab_size and now < flush_time and not @has_ended { return none }
+  may_grow = @slots.size < @policy.slab_size and not @has_ended and not @is_draining
+  if may_grow and now < flush_time { return none }
 
   start = @start
   var slices = List<Slice>()
@@ -73,6 +75,9 @@ pub fn Intake.next_slab(edit self, now: MonotonicTime) -> Slab? {
   @start += slices.size
   Slab { start, slices }
 }
+
+// Stops waiting for the scanner, so that `next_slab` hands over all that's held.
+pub fn Intake.drain(edit self) { @is_draining = true }
 
 // Frees the room of the slices before `end`, which have been joined.
 pub fn Intake.release(edit self, end: Size) {

@@ -14,12 +14,16 @@ pub type Message =
   | paused(count: Size)  // It has scanned this many slices, and may scan no more for now.
   | end(count: Size)     // The core has this many slices.
 
+// Lets the scanner scan up to slice `z`, but not that one.
+pub fn pause_at(z: Int) -> Text { "PAUSE-AT {z}\n" }
+
 // The ways that a scanner can break the protocol. Nothing that it says afterward can be trusted.
 pub table Violation | message: LogLine {
   bad_greeting      | "didn't begin with CORE, a width and a height"
   bad_line          | "sent a line that isn't a message"
   ignored_pause     | "scanned past where it was told to pause"
   wrong_end         | "scanned past the end that it gave"
+  hung_up           | "closed the connection"
 }
 
 // Turns the scanner's bytes into messages, however they're divided as they arrive.
@@ -31,6 +35,11 @@ pub type Decoder {
 pub fn Decoder.new() -> Decoder { Decoder { input: streams.Buffer.new() } }
 
 pub fn Decoder.push(edit self, bytes: [u8]) { @input.push(bytes) }
+
+// Like `push`, but lets a read append its bytes directly.
+pub fn Decoder.push_with<T: Owned>(edit self, append: fn(edit List<u8>) -> T) -> T {
+  @input.push_with(append)
+}
 
 // Reads the scanner's first line, or returns none if that hasn't all arrived.
 pub fn Decoder.greeting(edit self) -> Shape? {

@@ -1,0 +1,114 @@
+// The conversation with the scanner, which feeds the pipeline.
+import error
+import net
+import settings
+import tasks
+import ./intake { Intake, Policy }
+import ./pipeline
+import ./protocol { Decoder, Shape, Violation }
+import ./slabs { Ending }
+
+pub type Trouble = broke_protocol(Violation) | unreachable(error.Error)
+
+pub Trouble is Shown {
+  fn text(self) -> LogLine {
+    match self {
+      :broke_protocol(violation) => "the scanner {violation.message}"
+      :unreachable(cause) => "can't reach the scanner: {cause}"
+    }
+  }
+}
+
+pub type Scanner {
+  connection: net.Conn,
+  decoder: Decoder,
+  timeout: Duration,
+  pub readonly shape: Shape,
+  intake: Intake,
+  announced_pause: Int = 0,
+  pub readonly missing_count: Int = 0,
+  pub readonly trouble: Trouble? = none,
+}
+
+// Connects, and waits for the scanner to say how large its slices are.
+pub fn connect(address: settings.Peer, policy: Policy, timeout: Duration) -> Scanner {
+  as_trouble(() => {
+    connection = net.connect_within(address.host, address.port, timeout)
+    var decoder = Decoder.new()
+    loop {
+      decoder.push(connection.next() else fail Violation.hung_up)
+      if decoder.greeting() is some(shape) {
+        return Scanner { connection, decoder, timeout, shape, intake: Intake.new(policy) }
+      }
+    }
+  })
+}
+
+fn as_trouble<T: Owned>(talk: fn() -> T fails Violation | error.Error) -> T {
+  talk() catch e {
+    fail match e {
+      Violation(violation) => Trouble.broke_protocol(violation)
+      error.Error(cause) => Trouble.unreachable(cause)
+    }
+  }
+}
+
+// Submits slabs until the core ends, the task is canceled or there's trouble with the scanner.
+// Whichever it is, every slice that has arrived is submitted.
+pub fn Scanner.feed(edit self) -> Ending {
+  as_trouble(() => @receive()) catch trouble {
+    if not tasks.is_canceled() { @trouble = trouble }
+  }
+
+  @intake.drain()
+  @submit_slabs(Clock.monotonic())
+  if @intake.has_ended { :end_of_core } else { :cut_off }
+}
+
+fn Scanner.receive(edit self) {
+  while not tasks.is_canceled() {
+    now = Clock.monotonic()
+    while take @decoder.next(@shape) is some(message) { @intake.accept(message, now) }
+    @submit_slabs(now)
+    if @intake.is_finished() { return }
+
+    joined = pipeline.joined()
+    @intake.release(joined)
+    @move_pause()
+    @wait_for_event(joined)
+  }
+}
+
+fn Scanner.submit_slabs(edit self, now: MonotonicTime) {
+  while take @intake.next_slab(now) is some(slab) {
+    for index, slice in slab.slices {
+      if slice is not :missing { continue }
+      @missing_count += 1
+      Log.line("fossils: slice {slab.start + index} is missing")
+    }
+
+    pipeline.submit(slab)
+  }
+}
+
+fn Scanner.move_pause(edit self) {
+  if @intake.has_ended or @intake.pause_at() == @announced_pause { return }
+  @announced_pause = @intake.pause_at()
+  @send(protocol.pause_at(@announced_pause))
+}
+
+fn Scanner.send(self, lines: Str) { tasks.limit_waits(@timeout, () => @connection.add(lines)) }
+
+// Waits for bytes from the scanner, for more room, or for the intake's next deadline.
+fn Scanner.wait_for_event(edit self, joined: Size) {
+  patience = if @intake.next_deadline() is some(due) { due - Clock.monotonic() } else { forever }
+  (outcome, _) = tasks.race(
+    () => @decoder.push_with((edit bytes) => Net.read(@connection, edit bytes, 1 << 20)),
+    () => pipeline.wait_for_join(joined, patience),
+  )
+
+  match outcome {
+    :ok(_) | :timed_out | :canceled => {}
+    :closed | :malformed => fail Violation.hung_up
+  }
+}
