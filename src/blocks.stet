@@ -8,7 +8,11 @@ import ./runs { Run }
 pub type Slice = scanned(List<u8>) | missing
 
 // `owners` has, for each run, the position of its object in the block's `open`.
-type Face { runs: List<Run> = [], owners: List<Size> = [], is_missing: Bool = false }
+type Face {
+  runs: Frozen<List<Run>> = Frozen.of([]),
+  owners: List<Size> = [],
+  is_missing: Bool = false,
+}
 
 pub type Block { first: Face, last: Face, open: List<Object> }
 
@@ -28,7 +32,7 @@ pub fn Block.of_slice(slice: Slice, z: Size, width: Size, threshold: u8) -> Bloc
   dense = runs.find_dense(cells, width, threshold)
   pieces = dense.map(run => piece_of(run, z, width))
   merged = objects.merge(pieces, runs.overlaps(dense, dense, width))
-  face = Face { runs: dense, owners: merged.owners }
+  face = Face { runs: Frozen.of(dense), owners: merged.owners }
   Block { first: face, last: face, open: merged.objects }
 }
 
@@ -50,7 +54,7 @@ pub fn join(earlier: Block, later: Block, edit ended: List<Object>) -> Block {
   offset = earlier.open.size
   pieces =
     facing(earlier.open, earlier.last, later.first) + facing(later.open, later.first, earlier.last)
-  links = runs.overlaps(earlier.last.runs, later.first.runs, 0).map(link => {
+  links = runs.overlaps(earlier.last.runs.value, later.first.runs.value, 0).map(link => {
     Link { from: earlier.last.owners[link.from], to: offset + later.first.owners[link.to] }
   })
 
@@ -70,12 +74,12 @@ fn facing(open: [Object], face: Face, neighbor: Face) -> List<Object> {
   pieces
 }
 
-fn Face.renumbered(take self, positions: [Size]) -> Face {
+fn Face.renumbered(self, positions: [Size]) -> Face {
   Face { ..self, owners: @owners.map(owner => positions[owner]) }
 }
 
 // Moves the objects that reach neither of the block's faces to `ended`.
-fn without_ended(take block: Block, edit ended: List<Object>) -> Block {
+fn without_ended(block: Block, edit ended: List<Object>) -> Block {
   var is_open = List.filled(block.open.size, false)
   for owner in block.first.owners { is_open[owner] = true }
   for owner in block.last.owners { is_open[owner] = true }
