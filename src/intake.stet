@@ -1,5 +1,5 @@
-// Gathers slices into slabs, and decides where the scanner has to pause. It's told the time, and
-// does no input or output.
+// Gathers slices into slabs, and decides which to request again and where the scanner has to pause.
+// It's told the time, and does no input or output.
 import ./blocks { Slice }
 import ./protocol { Message, Violation }
 import ./slabs { Slab }
@@ -7,9 +7,18 @@ import ./slabs { Slab }
 // The upper limit only keeps the product of two counts in range.
 pub type Count = Int where 1 <= it <= 1_000_000
 
-pub data Policy { slab_size: Count, max_slabs: Count, flush_after: Duration }
+pub data Policy {
+  slab_size: Count,
+  max_slabs: Count,
+  flush_after: Duration,
+  timeout: Duration,
+  retries: Size,
+}
 
-data Slot { slice: Slice, since: MonotonicTime }
+type Slot = awaited(Retry) | settled(slice: Slice, since: MonotonicTime)
+
+// The requests for a slice that was damaged or skipped. At `due`, it's requested again or given up.
+data Retry { requests: Size = 0, unanswered: Size = 0, due: MonotonicTime }
 
 // The slices before `joined` are done with. Those from there to `start` are in slabs that are being
 // labeled or joined, and the rest are in `slots`.
@@ -37,11 +46,15 @@ pub fn Intake.is_finished(self) -> Bool { @has_ended and @slots.is_empty() }
 pub fn Intake.accept(edit self, take message: Message, now: MonotonicTime) {
   match take message {
     :slice(z, cells) => {
-      is_new = z >= @scanned()
       @note_scanned(z + 1, now)
-      if is_new { @slots[z - @start].slice = :scanned(cells) }
+      if @slots.get(z - @start) is some(:awaited(_)) {
+        @slots[z - @start] = :settled(:scanned(cells), now)
+      }
     }
-    :damaged(z) => @note_scanned(z + 1, now)
+    :damaged(z) => {
+      @note_scanned(z + 1, now)
+      if edit @slots.get(z - @start) is some(:awaited(retry)) { retry.note_damaged(now) }
+    }
     :paused(count) => @note_scanned(count, now)
     :end(count) => {
       if count < @scanned() { fail Violation.wrong_end }
@@ -56,28 +69,80 @@ fn Intake.note_scanned(edit self, count: Int, now: MonotonicTime) {
   if count <= @scanned() { return }
   if @has_ended { fail Violation.wrong_end }
   if count > @pause_at() { fail Violation.ignored_pause }
-  while @start + @slots.size < count { @slots.push_back(Slot { slice: :missing, since: now }) }
+  while @start + @slots.size < count { @slots.push_back(:awaited(Retry { due: now })) }
+}
+
+// A damaged answer to an earlier request doesn't cut short the wait for the latest one.
+fn Retry.note_damaged(edit self, now: MonotonicTime) {
+  if @unanswered > 0 { @unanswered -= 1 }
+  if @unanswered == 0 { @due = now }
+}
+
+// Returns the slices to request now, and gives up on those whose last request has failed.
+pub fn Intake.next_requests(edit self, now: MonotonicTime) -> List<Int> {
+  var wanted = List<Int>()
+  for index in 0..@slots.size {
+    if @slots[index].request_if_due(@policy, now) { wanted.push(@start + index) }
+  }
+
+  wanted
+}
+
+fn Slot.request_if_due(edit self, policy: Policy, now: MonotonicTime) -> Bool {
+  :awaited(Retry { requests, unanswered, due }) = self else return false
+  if now < due { return false }
+  if requests >= policy.retries {
+    self = :settled(:missing, now)
+    return false
+  }
+
+  self = :awaited(Retry {
+    requests: requests + 1,
+    unanswered: unanswered + 1,
+    due: now + policy.timeout,
+  })
+
+  true
 }
 
 // Returns the next slab if it's full, or if its first slice has waited long enough. Short slabs
-// keep a slow scanner from delaying the reports.
+// keep a slow scanner, or a slice that's awaited, from delaying the objects that ended before it.
 pub fn Intake.next_slab(edit self, now: MonotonicTime) -> Slab? {
-  flush_time = try @next_deadline()
-  may_grow = @slots.size < @policy.slab_size and not @has_ended and not @is_draining
-  if may_grow and now < flush_time { return none }
+  flush_time = try @flush_time()
+  size = @ready_count()
+  is_last = size == @slots.size and (@has_ended or @is_draining)
+  if size < @policy.slab_size and not is_last and now < flush_time { return none }
 
   start = @start
   var slices = List<Slice>()
-  while slices.size < @policy.slab_size and take @slots.pop_front() is some(slot) {
-    slices.push(slot.slice)
+  for _ in 0..size {
+    some(:settled(slice, _)) = take @slots.pop_front() else panic("the ready slots are settled")
+    slices.push(slice)
   }
 
-  @start += slices.size
+  @start += size
   Slab { start, slices }
 }
 
+// How many slices the next slab would have, if it went now.
+fn Intake.ready_count(self) -> Size {
+  var count = 0
+  while count < @policy.slab_size and @slots.get(count) is some(:settled(_, _)) { count += 1 }
+  count
+}
+
+fn Intake.flush_time(self) -> MonotonicTime? {
+  some(:settled(_, since)) = @slots.first() else return none
+  since + @policy.flush_after
+}
+
 // Stops waiting for the scanner, so that `next_slab` hands over all that's held.
-pub fn Intake.drain(edit self) { @is_draining = true }
+pub fn Intake.drain(edit self, now: MonotonicTime) {
+  @is_draining = true
+  for index in 0..@slots.size {
+    if @slots[index] is :awaited(_) { @slots[index] = :settled(:missing, now) }
+  }
+}
 
 // Frees the room of the slices before `end`, which have been joined.
 pub fn Intake.release(edit self, end: Size) {
@@ -88,5 +153,10 @@ pub fn Intake.release(edit self, end: Size) {
 
 // When there will be something to do even if nothing more arrives.
 pub fn Intake.next_deadline(self) -> MonotonicTime? {
-  (try @slots.first()).since + @policy.flush_after
+  var deadline = @flush_time()
+  for slot in @slots {
+    if slot is :awaited(retry) { deadline = min(deadline else retry.due, retry.due) }
+  }
+
+  deadline
 }

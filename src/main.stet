@@ -15,6 +15,7 @@ data Options {
   max_slabs: Count?,           // how many slabs to hold (default: 2 more than the workers)
   flush_after: Duration = 1s,  // how long a slice waits for its slab to fill
   timeout: Timeout = 5s,       // how long the scanner has to answer a request
+  retries: Size = 2,           // how many times to request a damaged slice again
 }
 
 Options is cli.Cli
@@ -31,11 +32,13 @@ fn Options.policy(self) -> Policy {
     // That's one for each worker, one that's being gathered and one that's being joined.
     max_slabs: @max_slabs else (@workers + 2),
     flush_after: @flush_after,
+    timeout: @timeout,
+    retries: @retries,
   }
 }
 
 fn run(options: Options) -> u8 {
-  var source = scanner.connect(options.scanner, options.policy(), options.timeout) catch trouble {
+  var source = scanner.connect(options.scanner, options.policy()) catch trouble {
     return io.report(scanner_failed, "fossils: {trouble}")
   }
 

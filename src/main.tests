@@ -91,3 +91,29 @@ test "a wrong option, and a scanner that isn't there" with scenarios {
     }
   })
 }
+
+fn damaged(z: Int) -> Text { "SLICE {z} 3 0\n###" }
+
+test "a damaged slice that's sent again leaves no trace" with scenarios {
+  with_worker("", worker => {
+    _ = say("CORE 3 1\n")
+    expect say(slice(0, "#  ") + damaged(1) + slice(2, "#  ") + "END 3\n") == "RESEND 1\n"
+    _ = say(slice(1, "#  "))
+    expect worker.wait_for_exit(1s) == 0 and worker.stdout() == line(3, "0,0", "0,2")
+  })
+}
+
+test "a slice that never comes makes what touches it incomplete" with scenarios {
+  with_worker("--timeout 3s --retries 1", worker => {
+    _ = say("CORE 3 1\n")
+    _ = say(slice(0, "# #") + slice(1, "#  ") + damaged(2) + slice(3, "#  ") + "END 4\n")
+    wait(2s)
+    expect worker.stdout() == line(1, "2,2", "0,0") and worker.exit_code() is none
+
+    expect worker.wait_for_exit(2s) == 4 and worker.stderr() == "fossils: slice 2 is missing\n"
+    expect worker.stdout()
+      == line(1, "2,2", "0,0")
+        + line(2, "0,0", "0,1", is_incomplete: true)
+        + line(1, "0,0", "3,3", is_incomplete: true)
+  })
+}

@@ -17,6 +17,8 @@ pub type Message =
 // Lets the scanner scan up to slice `z`, but not that one.
 pub fn pause_at(z: Int) -> Text { "PAUSE-AT {z}\n" }
 
+pub fn resend(z: Int) -> Text { "RESEND {z}\n" }
+
 // The ways that a scanner can break the protocol. Nothing that it says afterward can be trusted.
 pub table Violation | message: LogLine {
   bad_greeting      | "didn't begin with CORE, a width and a height"

@@ -31,7 +31,8 @@ pub type Scanner {
 }
 
 // Connects, and waits for the scanner to say how large its slices are.
-pub fn connect(address: settings.Peer, policy: Policy, timeout: Duration) -> Scanner {
+pub fn connect(address: settings.Peer, policy: Policy) -> Scanner {
+  timeout = policy.timeout
   as_trouble(() => {
     connection = net.connect_within(address.host, address.port, timeout)
     var decoder = Decoder.new()
@@ -60,8 +61,9 @@ pub fn Scanner.feed(edit self) -> Ending {
     if not tasks.is_canceled() { @trouble = trouble }
   }
 
-  @intake.drain()
-  @submit_slabs(Clock.monotonic())
+  now = Clock.monotonic()
+  @intake.drain(now)
+  @submit_slabs(now)
   if @intake.has_ended { :end_of_core } else { :cut_off }
 }
 
@@ -69,6 +71,7 @@ fn Scanner.receive(edit self) {
   while not tasks.is_canceled() {
     now = Clock.monotonic()
     while take @decoder.next(@shape) is some(message) { @intake.accept(message, now) }
+    for z in @intake.next_requests(now) { @send(protocol.resend(z)) }
     @submit_slabs(now)
     if @intake.is_finished() { return }
 
