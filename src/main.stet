@@ -2,6 +2,8 @@
 import cli
 import io
 import settings
+import sockets
+import tasks
 import ./intake { Count, Policy }
 import ./pipeline { WorkerCount }
 import ./scanner
@@ -39,6 +41,7 @@ fn Options.policy(self) -> Policy {
 
 fn run(options: Options) -> u8 {
   var source = scanner.connect(options.scanner, options.policy()) catch trouble {
+    if tasks.is_canceled() { return 0 }
     return io.report(scanner_failed, "fossils: {trouble}")
   }
 
@@ -53,5 +56,11 @@ fn run(options: Options) -> u8 {
 
 fn main() -> u8 {
   options = cli.read<Options>("fossils") catch e { return cli.report(e) }
-  run(options)
+
+  // A signal starts draining, which takes as long as the reader of the output makes it.
+  (exit_code, received) = sockets.until_signal([:int, :term, :hup], forever, () => run(options))
+
+  // Ending by the signal says that the drain went well, so it mustn't hide a failure.
+  if exit_code == 0 and received is some(signal) { Signals.exit_with_signal(signal) }
+  exit_code
 }

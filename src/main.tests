@@ -117,3 +117,31 @@ test "a slice that never comes makes what touches it incomplete" with scenarios 
         + line(1, "0,0", "3,3", is_incomplete: true)
   })
 }
+
+test "a signal drains the worker, and only what's still open is incomplete" with scenarios {
+  with_worker("--flush-after 1h", worker => {
+    _ = say("CORE 3 1\n" + slice(0, "# #") + slice(1, "  #"))
+    expect worker.stdout() == ""
+
+    worker.signal(:term)
+    expect worker.wait_for_exit(1s) == 143 and worker.stderr() == ""
+    expect worker.stdout() == line(1, "0,0", "0,0") + line(2, "2,2", "0,1", is_incomplete: true)
+  })
+}
+
+test "draining doesn't wait for a requested slice, and keeps those after it" with scenarios {
+  with_worker("--timeout 1h", worker => {
+    _ = say("CORE 3 1\n" + damaged(0) + slice(1, "#  ") + slice(2, "  #") + "END 3\n")
+    worker.signal(:int)
+    expect worker.wait_for_exit(1s) == 4 and worker.stderr() == "fossils: slice 0 is missing\n"
+    expect worker.stdout() == line(1, "0,0", "1,1", is_incomplete: true) + line(1, "2,2", "2,2")
+  })
+}
+
+test "a signal before the scanner's greeting ends the worker quietly" with scenarios {
+  with_worker("", worker => {
+    _ = say("CORE")
+    worker.signal(:term)
+    expect worker.wait_for_exit(1s) == 143 and worker.stdout() + worker.stderr() == ""
+  })
+}

@@ -68,9 +68,11 @@ pub fn Scanner.feed(edit self) -> Ending {
 }
 
 fn Scanner.receive(edit self) {
-  while not tasks.is_canceled() {
+  loop {
     now = Clock.monotonic()
     while take @decoder.next(@shape) is some(message) { @intake.accept(message, now) }
+    if tasks.is_canceled() { return }
+
     for z in @intake.next_requests(now) { @send(protocol.resend(z)) }
     @submit_slabs(now)
     if @intake.is_finished() { return }
