@@ -10,14 +10,15 @@ import ./scanner
 
 // Finds the dense objects in a scanner's slices, and prints each as a line of JSON when it ends.
 data Options {
-  scanner: settings.Peer,      // the scanner's address
-  threshold: u8 = 128,         // the lowest density that counts as dense
-  slab_size: Count = 16,       // how many slices make a slab
-  workers: WorkerCount = 4,    // how many slabs to label at once
-  max_slabs: Count?,           // how many slabs to hold (default: 2 more than the workers)
-  flush_after: Duration = 1s,  // how long a slice waits for its slab to fill
-  timeout: Timeout = 5s,       // how long the scanner has to answer a request
-  retries: Size = 2,           // how many times to request a damaged slice again
+  scanner: settings.Peer,       // the scanner's address
+  threshold: u8 = 128,          // the lowest density that counts as dense
+  slab_size: Count = 16,        // how many slices make a slab
+  workers: WorkerCount = 4,     // how many slabs to label at once
+  max_slabs: Count?,            // how many slabs to hold (default: 2 more than the workers)
+  flush_after: Duration = 1s,   // how long a slice waits for its slab to fill
+  timeout: Timeout = 5s,        // how long the scanner has to answer a request
+  retries: Size = 2,            // how many times to request a damaged slice again
+  idle_timeout: Timeout = 10m,  // how long the scanner may be silent, unless it's paused
 }
 
 Options is cli.Cli
@@ -40,7 +41,8 @@ fn Options.policy(self) -> Policy {
 }
 
 fn run(options: Options) -> u8 {
-  var source = scanner.connect(options.scanner, options.policy()) catch trouble {
+  policy = options.policy()
+  var source = scanner.connect(options.scanner, policy, options.idle_timeout) catch trouble {
     if tasks.is_canceled() { return 0 }
     return io.report(scanner_failed, "fossils: {trouble}")
   }

@@ -1,6 +1,10 @@
-// These tests run the real main on a simulated machine, and play the scanner by hand.
+// These tests run the real main on a simulated machine. Most play the scanner by hand.
 import crc
+import json
 import server/scenarios { HostProcess, close, listen_at, run_command, start_command, wait, write }
+import ./fake_scanner { Attempt }
+import ./model { Core }
+import ./objects { Object }
 
 // Starts the worker, which takes # for dense and a space for empty.
 fn with_worker(options: Str, scene: fn(HostProcess)) {
@@ -70,6 +74,15 @@ test "when the scanner fails, what's open is cut off" with scenarios {
     expect worker.wait_for_exit(1s) == 1
     expect worker.stderr() == "fossils: the scanner {complaint}\n"
     expect worker.stdout() == line(1, "0,0", "0,0") + line(2, "2,2", "0,1", is_incomplete: true)
+  })
+}
+
+test "a scanner that hangs is given up on" with scenarios {
+  with_worker("--idle-timeout 1m", worker => {
+    _ = say("CORE 1 1\n" + slice(0, "#"))
+    expect worker.wait_for_exit(59s) is none
+    expect worker.wait_for_exit(5s) == 1 and worker.stderr() == "fossils: the scanner went silent\n"
+    expect worker.stdout() == line(1, "0,0", "0,0", is_incomplete: true)
   })
 }
 
@@ -143,5 +156,84 @@ test "a signal before the scanner's greeting ends the worker quietly" with scena
     _ = say("CORE")
     worker.signal(:term)
     expect worker.wait_for_exit(1s) == 143 and worker.stdout() + worker.stderr() == ""
+  })
+}
+
+type Few = Int where 1 <= it <= 5
+
+fn with_fake_scanner(core: Core, attempts: [Attempt], scene: fn()) {
+  scenarios.run(
+    main,
+    autostart: false,
+    // A write fails once the worker has gone, and the tests judge the worker by its output.
+    beside: () => fake_scanner.serve(core, attempts) catch _ {},
+    scene,
+  )
+}
+
+fn expected_output(core: Core, is_cut_off: Bool) -> Text {
+  core.objects(is_cut_off).map(object => as_json(object) + "\n").join("")
+}
+
+fn as_json(object: Object) -> Text {
+  json.object()
+    .put("volume", object.volume)
+    .put("x", [object.x.low, object.x.high])
+    .put("y", [object.y.low, object.y.high])
+    .put("z", [object.z.low, object.z.high])
+    .put("incomplete", object.is_incomplete)
+    .finish()
+}
+
+test "whatever the settings and the mishaps, the output is the flood fill's" (
+  seed: u32,
+  attempts: List<Attempt>,
+  slab_size: Few,
+  workers: Few,
+  max_slabs: Few,
+) with scenarios {
+  core = model.random_core(seed, percent_missing: 10)
+  options = "--slab-size {slab_size} --workers {workers} --max-slabs {max_slabs} --timeout 30s"
+  with_fake_scanner(core, attempts, () => {
+    outcome = run_command("--scanner 127.0.0.1:7000 {options}")
+    expect outcome.stdout == expected_output(core, is_cut_off: false)
+    expect outcome.exit_code == if core.slices.any(cells => cells is none) { 4 } else { 0 }
+  })
+}
+
+const branches: [Str] = ["#.#.#", "#.#..", "###.#", "....#", "#..##", "#...."]
+
+test "in any order of the tasks, the output is the same" with scenarios {
+  core = model.drawn_core(branches)
+  with_fake_scanner(core, [:good, :corrupted, :good, :skipped], () => {
+    outcome =
+      simulate(only: [], () => run_command("--scanner 127.0.0.1:7000 --slab-size 1 --max-slabs 4"))
+    expect outcome.stdout == expected_output(core, is_cut_off: false) and outcome.exit_code == 0
+  })
+}
+
+test "whatever fails, the output is right for the slices that came" with scenarios {
+  core = model.drawn_core(branches)
+  with_fake_scanner(core, [], () => {
+    outcome = simulate(() => run_command("--scanner 127.0.0.1:7000 --slab-size 1 --max-slabs 2"))
+
+    whole = expected_output(core, is_cut_off: false)
+    if outcome.exit_code == 137 {  // The simulation killed it.
+      expect whole.starts_with(outcome.stdout)
+    } else if outcome.exit_code == 143 {  // The simulation sent SIGTERM, perhaps after the END.
+      expect outputs_when_cut_off(core).has(outcome.stdout) or outcome.stdout == whole
+    } else if outcome.stderr.contains("output was lost") {
+      expect outcome.exit_code == 3 and whole.starts_with(outcome.stdout)
+    } else if outcome.stderr.contains("the scanner") {
+      expect outcome.exit_code == 1 and outputs_when_cut_off(core).has(outcome.stdout)
+    } else {
+      expect outcome.exit_code == 0 and outcome.stdout == whole
+    }
+  })
+}
+
+fn outputs_when_cut_off(core: Core) -> List<Text> {
+  List.filled_by(core.slices.size + 1, count => {
+    expected_output(Core { ..core, slices: core.slices[..count] }, is_cut_off: true)
   })
 }

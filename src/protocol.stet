@@ -26,6 +26,7 @@ pub table Violation | message: LogLine {
   ignored_pause     | "scanned past where it was told to pause"
   wrong_end         | "scanned past the end that it gave"
   hung_up           | "closed the connection"
+  went_silent       | "went silent"
 }
 
 // Turns the scanner's bytes into messages, however they're divided as they arrive.

@@ -23,6 +23,8 @@ pub type Scanner {
   connection: net.Conn,
   decoder: Decoder,
   timeout: Duration,
+  idle_timeout: Duration,
+  idle_since: MonotonicTime,  // When it last sent anything, or was given more room.
   pub readonly shape: Shape,
   intake: Intake,
   announced_pause: Int = 0,
@@ -31,18 +33,30 @@ pub type Scanner {
 }
 
 // Connects, and waits for the scanner to say how large its slices are.
-pub fn connect(address: settings.Peer, policy: Policy) -> Scanner {
+pub fn connect(address: settings.Peer, policy: Policy, idle_timeout: Duration) -> Scanner {
   timeout = policy.timeout
   as_trouble(() => {
     connection = net.connect_within(address.host, address.port, timeout)
     var decoder = Decoder.new()
-    loop {
-      decoder.push(connection.next() else fail Violation.hung_up)
-      if decoder.greeting() is some(shape) {
-        return Scanner { connection, decoder, timeout, shape, intake: Intake.new(policy) }
-      }
+    shape = tasks.limit_waits(idle_timeout, () => read_greeting(connection, edit decoder))
+    idle_since = Clock.monotonic()
+    Scanner {
+      connection,
+      decoder,
+      timeout,
+      idle_timeout,
+      idle_since,
+      shape,
+      intake: Intake(policy),
     }
   })
+}
+
+fn read_greeting(connection: net.Conn, edit decoder: Decoder) -> Shape {
+  loop {
+    decoder.push(connection.next() else fail Violation.hung_up)
+    if decoder.greeting() is some(shape) { return shape }
+  }
 }
 
 fn as_trouble<T: Owned>(talk: fn() -> T fails Violation | error.Error) -> T {
@@ -100,20 +114,30 @@ fn Scanner.move_pause(edit self) {
   if @intake.has_ended or @intake.pause_at() == @announced_pause { return }
   @announced_pause = @intake.pause_at()
   @send(protocol.pause_at(@announced_pause))
+  @idle_since = Clock.monotonic()
 }
 
 fn Scanner.send(self, lines: Str) { tasks.limit_waits(@timeout, () => @connection.add(lines)) }
 
-// Waits for bytes from the scanner, for more room, or for the intake's next deadline.
+// When to give up on a scanner that stays silent. One that's paused, or has ended, owes us nothing.
+fn Scanner.idle_deadline(self) -> MonotonicTime {
+  may_scan = not @intake.has_ended and @intake.scanned() < @announced_pause
+  if may_scan { @idle_since + @idle_timeout } else { MonotonicTime.distant_future() }
+}
+
+// Waits for bytes from the scanner, for more room, or for the next deadline.
 fn Scanner.wait_for_event(edit self, joined: Size) {
-  patience = if @intake.next_deadline() is some(due) { due - Clock.monotonic() } else { forever }
+  deadline = min(@intake.next_deadline() else MonotonicTime.distant_future(), @idle_deadline())
   (outcome, _) = tasks.race(
     () => @decoder.push_with((edit bytes) => Net.read(@connection, edit bytes, 1 << 20)),
-    () => pipeline.wait_for_join(joined, patience),
+    () => pipeline.wait_for_join(joined, deadline - Clock.monotonic()),
   )
 
   match outcome {
-    :ok(_) | :timed_out | :canceled => {}
+    :ok(_) => @idle_since = Clock.monotonic()
+    :timed_out | :canceled => if Clock.monotonic() >= @idle_deadline() {
+      fail Violation.went_silent
+    }
     :closed | :malformed => fail Violation.hung_up
   }
 }

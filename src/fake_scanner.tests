@@ -1,0 +1,59 @@
+// A scanner that serves a core on the simulated network, and has mishaps.
+import crc
+import net
+import streams
+import tasks
+import ./model { Core }
+
+// What happens when a slice is sent.
+pub type Attempt = good | corrupted | truncated | skipped | slow | repeated
+
+fn frame(z: Int, cells: [u8], checksum: u32) -> List<u8> {
+  concat(["SLICE {z} {cells.size} {checksum}\n", cells])
+}
+
+fn send(worker: net.Conn, z: Int, cells: [u8], attempt: Attempt) {
+  checksum = crc.crc32(0, cells)
+  if attempt is :slow { _ = tasks.sleep(1500ms) }
+  worker.add(match attempt {
+    :good | :slow => frame(z, cells, checksum)
+    :corrupted => frame(z, cells.map(cell => ~cell), checksum)
+    :truncated => frame(z, cells[1..], checksum)
+    :skipped => List<u8>()
+    :repeated => frame(z, cells, checksum) + frame(z, cells, checksum)
+  })
+}
+
+// Serves one worker at port 7000. The first try at each slice goes as `attempts` says, and a second
+// works. But a slice that the core lacks is damaged if its number is even, and otherwise never
+// sent.
+pub fn serve(core: Core, attempts: [Attempt]) {
+  listener = net.listen("127.0.0.1", 7000)
+  :ok(worker) = Net.accept(listener) else return
+  worker.add("CORE {core.width} {core.height}\n")
+
+  var requests = streams.LineReader.new(80), scanned = 0
+  while worker.next_line(edit requests) {
+    (verb, some(digits)) = requests.line().cut(' ') else panic("a request has two words")
+    number = digits.to_int() else panic("a request ends with a number")
+    if verb == "RESEND" {
+      expect number < scanned
+      scan(worker, core, number, :good)
+      continue
+    }
+
+    expect verb == "PAUSE-AT" and number > scanned
+    while scanned < min(number, core.slices.size) {
+      scan(worker, core, scanned, attempts.get(scanned) else :good)
+      scanned += 1
+    }
+
+    worker.add(if scanned == core.slices.size { "END {scanned}\n" } else { "PAUSED {scanned}\n" })
+  }
+}
+
+fn scan(worker: net.Conn, core: Core, z: Int, attempt: Attempt) {
+  if core.slices[z] is some(cells) { return send(worker, z, cells, attempt) }
+  blank = List.filled(core.width * core.height, u8(0))
+  send(worker, z, blank, if z % 2 == 0 { :corrupted } else { :skipped })
+}
