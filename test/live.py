@@ -1,0 +1,87 @@
+#!/usr/bin/env python3
+"""Runs the built worker with real sockets, threads, pipes and signals."""
+import json
+import os
+import random
+import signal
+import subprocess
+import time
+
+from scanner import Scanner
+
+DENSE, ROCK = b"\xc8", b"\x14"
+
+
+def finish(worker, exit_code):
+    output, errors = worker.communicate(timeout=120)
+    assert worker.returncode == exit_code, (worker.returncode, errors)
+    return output
+
+
+def objects_in(output):
+    return [json.loads(line) for line in output.splitlines()]
+
+
+def settings_do_not_change_the_output():
+    """A third of the cells are dense, which makes one sprawling object and many small ones."""
+    rng = random.Random(1)
+    slices = [rng.randbytes(200 * 150).translate(DENSE * 85 + ROCK * 171) for _ in range(60)]
+    outputs = set()
+    for slab_size, workers in [(1, 1), (1, 8), (7, 3), (16, 4), (1_000_000, 256)]:
+        scanner = Scanner(200, 150, 60, lambda z: slices[z], damaged={0, 15, 16, 59})
+        options = ["--slab-size", slab_size, "--workers", workers, "--timeout", "1m"]
+        outputs.add(finish(scanner.start_worker(*options), 0))
+
+    assert len(outputs) == 1
+    total_volume = sum(found["volume"] for found in objects_in(outputs.pop()))
+    assert total_volume == sum(cells.count(DENSE) for cells in slices)
+
+
+def a_lost_slice_times_out():
+    scanner = Scanner(1, 1, 5, lambda z: DENSE, lost={3})
+    found = objects_in(finish(scanner.start_worker("--timeout", "50ms"), 4))
+    assert [(each["z"], each["incomplete"]) for each in found] == [([0, 2], True), ([4, 4], True)]
+
+
+def wait_until_paused(scanner):
+    for _ in range(60):
+        before = scanner.scanned
+        time.sleep(1)
+        if 0 < before == scanner.scanned:
+            return
+    raise AssertionError("the scanner was never paused")
+
+
+def a_slow_reader_pauses_the_scanner_and_a_signal_drains():
+    """An endless rod runs beside 50 specks in every other slice."""
+    scanner = Scanner(101, 1, None, lambda z: DENSE + (ROCK + (ROCK if z % 2 else DENSE)) * 50)
+    worker = scanner.start_worker()
+    try:
+        wait_until_paused(scanner)
+        assert scanner.scanned < 1000  # Even a pipe of 1 MB is full by then.
+    finally:
+        worker.send_signal(signal.SIGTERM)
+
+    found = objects_in(finish(worker, -signal.SIGTERM))
+    depth = scanner.scanned
+    rod = {"volume": depth, "x": [0, 0], "y": [0, 0], "z": [0, depth - 1], "incomplete": True}
+    assert [each for each in found if each["incomplete"]] == [rod]
+    assert len(found) == 1 + 50 * depth // 2
+
+
+def memory_does_not_grow_with_the_core():
+    """That's 2 GB of slices, with a million objects."""
+    specks = ((DENSE + ROCK * 31) * 16 + ROCK * 512 * 31) * 16
+    rock = ROCK * len(specks)
+    scanner = Scanner(512, 512, 8192, lambda z: rock if z % 2 else specks)
+    worker = scanner.start_worker(stdout=subprocess.DEVNULL)
+    _, status, usage = os.wait4(worker.pid, 0)
+    assert status == 0
+    assert usage.ru_maxrss < 100 * 1024, f"{usage.ru_maxrss} KB"  # Six slabs are 24 MB.
+
+
+# This goes first, since a child's peak memory starts from this process's.
+memory_does_not_grow_with_the_core()
+settings_do_not_change_the_output()
+a_lost_slice_times_out()
+a_slow_reader_pauses_the_scanner_and_a_signal_drains()
