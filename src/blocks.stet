@@ -13,6 +13,7 @@ type Face {
   owners: List<Size> = [],
   is_missing: Bool = false,
 }
+  claim runs.are_in_order(@runs.value)
 
 pub type Block { first: Face, last: Face, open: List<Object> }
 

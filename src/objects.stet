@@ -27,13 +27,92 @@ fn Object.plus(self, other: Object) -> Object {
   }
 }
 
+pub spec fn total_volume(all: [Object]) -> Int { all.sum(object => object.volume) }
+
+spec fn Span.holds(self, inner: Span) -> Bool { @low <= inner.low and inner.high <= @high }
+
+// The box holds the piece's, and the object is incomplete if the piece is.
+spec fn Object.holds(self, piece: Object) -> Bool {
+  @x.holds(piece.x)
+    and @y.holds(piece.y)
+    and @z.holds(piece.z)
+    and (@is_incomplete or not piece.is_incomplete)
+}
+
+// Whatever holds all of an object's pieces holds the object. So its box is no larger than it has to
+// be, and it's incomplete only if a piece is.
+spec fn are_tight(merged: [Object], owners: [Size], pieces: [Object]) -> Bool {
+  every bound: Object {
+    every position, object in merged {
+      bound.holds(object) or any index, owner in owners {
+        owner == position and pieces.get(index) is some(piece) and not bound.holds(piece)
+      }
+    }
+  }
+}
+
+// No link crosses between the pieces that are marked and those that aren't.
+spec fn is_divide(is_marked: [Bool], links: [Link]) -> Bool {
+  every link in links { is_marked.get(link.from) == is_marked.get(link.to) }
+}
+
 // Makes one object of each group of pieces that are linked, directly or through others.
 pub fn merge(pieces: [Object], links: [Link]) -> Merged {
+  require every link in links { link.from < pieces.size and link.to < pieces.size }
+
+  claim total_volume(result.objects) == total_volume(pieces)
+  claim result.owners.size == pieces.size
+  claim are_tight(result.objects, result.owners, pieces)
+  claim every index, owner in result.owners {
+    owner < result.objects.size and result.objects[owner].holds(pieces[index])
+  }
+
+  // Pieces that touch are in one object, and those on two sides of a divide never are.
+  claim every link in links { result.owners[link.from] == result.owners[link.to] }
+  claim every is_marked: List<Bool> {
+    if is_divide(is_marked, links) {
+      every a in 0..pieces.size {
+        every b in 0..pieces.size {
+          if result.owners[a] == result.owners[b] { is_marked.get(a) == is_marked.get(b) }
+        }
+      }
+    }
+  }
+
   var groups = graph.UnionFind.new()
-  for link in links { _ = groups.union(link.from, link.to) }
+  for done, link in links {
+    invariant every each in links[..done] {
+      groups.smallest_in_set(each.from) == groups.smallest_in_set(each.to)
+    }
+
+    invariant every k in 0..pieces.size { 0 <= groups.smallest_in_set(k) <= k }
+    invariant every k in 0..pieces.size {
+      groups.smallest_in_set(groups.smallest_in_set(k)) == groups.smallest_in_set(k)
+    }
+
+    invariant every is_marked: List<Bool> {
+      if is_divide(is_marked, links) {
+        every k in 0..pieces.size { is_marked.get(k) == is_marked.get(groups.smallest_in_set(k)) }
+      }
+    }
+
+    _ = groups.union(link.from, link.to)
+  }
+
+  spec grouped = groups
 
   var objects = List<Object>(), owners = List<Size>()
   for index, piece in pieces {
+    invariant every k in 0..pieces.size { groups.smallest_in_set(k) == grouped.smallest_in_set(k) }
+    invariant are_tight(objects, owners, pieces)
+    invariant owners.size == index and total_volume(objects) == total_volume(pieces[..index])
+    invariant every k, owner in owners { owner < objects.size and objects[owner].holds(pieces[k]) }
+    invariant every a in 0..index {
+      every b in 0..index {
+        (owners[a] == owners[b]) == (grouped.smallest_in_set(a) == grouped.smallest_in_set(b))
+      }
+    }
+
     // A group's root is its first piece, so any other piece finds its object already made.
     root = groups.find(index)
     if root == index {

@@ -4,13 +4,37 @@ import ./objects { Link }
 // The cells from `start` up to `end`, counted from the slice's first cell, row after row.
 pub data Run { start: Size, end: Size }
 
+pub spec fn are_in_order(all: [Run]) -> Bool {
+  (every run in all { run.start < run.end }) and every b in 0..all.size {
+    every a in 0..b { all[a].end <= all[b].start }
+  }
+}
+
+spec fn share_a_cell(moved: Run, shift: Int, other: Run) -> Bool {
+  max(moved.start + shift, other.start) < min(moved.end + shift, other.end)
+}
+
 // Returns the longest runs of cells that are at least `threshold`, in order. None crosses from one
 // row to the next.
 pub fn find_dense(cells: [u8], width: Size, threshold: u8) -> List<Run> {
   require width > 0
 
+  claim are_in_order(result)
+  claim every run in result {
+    run.end <= cells.size and every k in run.start..run.end { cells[k] >= threshold }
+  }
+
+  claim result.sum(run => run.end - run.start) == cells.count(cell => cell >= threshold)
+
   var found = List<Run>(), at: Size = 0
   while at < cells.size {
+    invariant at <= cells.size and are_in_order(found)
+    invariant every run in found {
+      run.end <= at and every k in run.start..run.end { cells[k] >= threshold }
+    }
+
+    invariant found.sum(run => run.end - run.start) == cells[..at].count(cell => cell >= threshold)
+
     if cells[at] < threshold {
       at += 1
       continue
@@ -18,7 +42,14 @@ pub fn find_dense(cells: [u8], width: Size, threshold: u8) -> List<Run> {
 
     start = at
     row_end = min(start - start % width + width, cells.size)
-    while at < row_end and cells[at] >= threshold { at += 1 }
+    while at < row_end and cells[at] >= threshold {
+      invariant start <= at <= row_end and every k in start..at { cells[k] >= threshold }
+      invariant cells[..at].count(cell => cell >= threshold)
+        == cells[..start].count(cell => cell >= threshold) + at - start
+
+      at += 1
+    }
+
     found.push(Run { start, end: at })
   }
 
@@ -26,10 +57,37 @@ pub fn find_dense(cells: [u8], width: Size, threshold: u8) -> List<Run> {
 }
 
 // Links each run of `earlier`, moved on by `shift` cells, to each run of `later` that it overlaps.
-// Both lists have to be in order.
 pub fn overlaps(earlier: [Run], later: [Run], shift: Size) -> List<Link> {
+  proved require are_in_order(earlier) and are_in_order(later)
+
+  claim every link in result {
+    link.from < earlier.size
+      and link.to < later.size
+      and share_a_cell(earlier[link.from], shift, later[link.to])
+  }
+
+  claim every a in 0..earlier.size {
+    every b in 0..later.size {
+      if share_a_cell(earlier[a], shift, later[b]) { result.has(Link { from: a, to: b }) }
+    }
+  }
+
   var links = List<Link>(), from: Size = 0, to: Size = 0
   while from < earlier.size and to < later.size {
+    invariant every link in links {
+      link.from < earlier.size
+        and link.to < later.size
+        and share_a_cell(earlier[link.from], shift, later[link.to])
+    }
+
+    invariant every a in 0..earlier.size {
+      every b in 0..later.size {
+        if (a < from or b < to) and share_a_cell(earlier[a], shift, later[b]) {
+          links.has(Link { from: a, to: b })
+        }
+      }
+    }
+
     moved_end = earlier[from].end + shift
     if earlier[from].start + shift < later[to].end and later[to].start < moved_end {
       links.push(Link { from, to })
