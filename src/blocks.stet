@@ -1,11 +1,15 @@
 // A block is a stretch of consecutive slices, of which only what can still matter is kept: its two
 // outer faces, and the objects that reach them. A slice, a slab and the whole scan so far are all
 // blocks, and the one `join` puts any two together. So a slab's boundary is no special case.
-import ./objects { Link, Object, Span }
+import ./objects { Link, Object, Span, total_volume }
 import ./runs { Run }
 
 // A cross section's densities, row after row.
 pub type Slice = scanned(List<u8>) | missing
+
+pub spec fn Slice.dense_count(self, threshold: u8) -> Int {
+  if self is :scanned(cells) { cells.count(cell => cell >= threshold) } else { 0 }
+}
 
 // `owners` has, for each run, the position of its object in the block's `open`.
 type Face {
@@ -16,6 +20,15 @@ type Face {
   claim runs.are_in_order(@runs.value)
 
 pub type Block { first: Face, last: Face, open: List<Object> }
+
+// How many cells are in the objects that haven't ended.
+pub spec fn Block.open_volume(self) -> Int { total_volume(@open) }
+
+// Nothing reaches the block's first face.
+pub spec fn Block.starts_empty(self) -> Bool { @first.owners.is_empty() }
+
+// Nothing reaches the block's last face.
+pub spec fn Block.ends_empty(self) -> Bool { @last.owners.is_empty() }
 
 // Returns a slice with nothing dense in it, such as lies beyond each end of the core.
 pub fn Block.empty() -> Block { Block { first: Face {}, last: Face {}, open: [] } }
@@ -28,6 +41,8 @@ pub fn Block.unknown() -> Block {
 // Labels the slice whose number is `z`.
 pub fn Block.of_slice(slice: Slice, z: Size, width: Size, threshold: u8) -> Block {
   require width > 0
+
+  claim result.open_volume() == slice.dense_count(threshold)
 
   :scanned(cells) = slice else return Block.unknown()
   dense = runs.find_dense(cells, width, threshold)
@@ -52,6 +67,11 @@ fn piece_of(run: Run, z: Size, width: Size) -> Object {
 // Joins a block to the one that follows it. The objects that reach neither face of the result can't
 // grow any more, and are added to `ended`.
 pub fn join(earlier: Block, later: Block, edit ended: List<Object>) -> Block {
+  claim result.open_volume() + total_volume(ended)
+    == earlier.open_volume() + later.open_volume() + total_volume(old ended)
+  claim result.starts_empty() == earlier.starts_empty()
+  claim if earlier.starts_empty() and later.ends_empty() { result.open_volume() == 0 }
+
   offset = earlier.open.size
   pieces =
     facing(earlier.open, earlier.last, later.first) + facing(later.open, later.first, earlier.last)
@@ -67,9 +87,27 @@ pub fn join(earlier: Block, later: Block, edit ended: List<Object>) -> Block {
 
 // Returns the objects, with those that reach `face` marked incomplete if its neighbor is missing.
 fn facing(open: [Object], face: Face, neighbor: Face) -> List<Object> {
+  claim result.size == open.size and total_volume(result) == total_volume(open)
+  claim every index, object in open {
+    result[index] == Object {
+      ..object,
+      is_incomplete: object.is_incomplete or (neighbor.is_missing and face.owners.has(index)),
+    }
+  }
+
   var pieces = copy open
   if neighbor.is_missing {
-    for owner in face.owners { pieces[owner].is_incomplete = true }
+    for done, owner in face.owners {
+      invariant pieces.size == open.size and total_volume(pieces) == total_volume(open)
+      invariant every index, object in open {
+        pieces[index] == Object {
+          ..object,
+          is_incomplete: object.is_incomplete or face.owners[..done].has(index),
+        }
+      }
+
+      pieces[owner].is_incomplete = true
+    }
   }
 
   pieces
@@ -79,17 +117,51 @@ fn Face.renumbered(self, positions: [Size]) -> Face {
   Face { ..self, owners: @owners.map(owner => positions[owner]) }
 }
 
+// Each run of the face belongs to the same object as it did, though that may have moved.
+spec fn Face.keeps_objects(self, open: [Object], was: Face, was_open: [Object]) -> Bool {
+  @owners.size == was.owners.size
+    and every index, owner in @owners { open.get(owner) == was_open.get(was.owners[index]) }
+}
+
 // Moves the objects that reach neither of the block's faces to `ended`.
 fn without_ended(block: Block, edit ended: List<Object>) -> Block {
+  claim result.open_volume() + total_volume(ended) == block.open_volume() + total_volume(old ended)
+  claim if block.starts_empty() and block.ends_empty() { result.open.is_empty() }
+
+  // An object that could still grow is never ended.
+  claim result.first.keeps_objects(result.open, block.first, block.open)
+  claim result.last.keeps_objects(result.open, block.last, block.open)
+
   var is_open = List.filled(block.open.size, false)
-  for owner in block.first.owners { is_open[owner] = true }
-  for owner in block.last.owners { is_open[owner] = true }
+  mark(edit is_open, block.first.owners)
+  mark(edit is_open, block.last.owners)
 
   var open = List<Object>(), positions = List<Size>()
   for index, object in block.open {
+    invariant total_volume(open) + total_volume(ended)
+      == total_volume(block.open[..index]) + total_volume(old ended)
+    invariant positions.size == index
+    invariant every k in 0..index {
+      if is_open[k] { open.get(positions[k]) == block.open[k] }
+    }
+
+    invariant open.is_empty() or is_open.has(true)
+
     positions.push(open.size)  // No face looks up the position of one that has ended.
     if is_open[index] { open.push(object) } else { ended.push(object) }
   }
 
   Block { first: block.first.renumbered(positions), last: block.last.renumbered(positions), open }
+}
+
+fn mark(edit marks: [Bool], positions: [Size]) {
+  claim every position in positions { position < marks.size and marks[position] }
+  claim every k in 0..marks.size { marks[k] == ((old marks)[k] or positions.has(k)) }
+
+  for done, position in positions {
+    invariant every each in positions[..done] { each < marks.size and marks[each] }
+    invariant every k in 0..marks.size { marks[k] == ((old marks)[k] or positions[..done].has(k)) }
+
+    marks[position] = true
+  }
 }

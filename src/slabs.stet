@@ -1,6 +1,6 @@
 // Labels slabs, each by itself, and joins them in order.
 import ./blocks { Block, Slice }
-import ./objects { Object }
+import ./objects { Object, total_volume }
 
 // Consecutive slices, of which the first has the number `start`.
 pub data Slab { start: Size, slices: List<Slice> } where slices.size > 0
@@ -17,15 +17,27 @@ pub type Labeled {
 // The slabs that have been joined. Its first face is empty, so it only keeps the objects that reach
 // the latest slice, however long the scan goes on.
 pub type Front { block: Block }
+  claim @block.starts_empty()
 
 // Why no more slabs will come.
 pub type Ending = end_of_core | cut_off
 
+// How many cells are in the slab's objects, whether or not they've ended.
+pub spec fn Labeled.volume(self) -> Int { @block.open_volume() + total_volume(@ended) }
+
+// How many cells have been joined, and not yet reported.
+pub spec fn Front.volume(self) -> Int { @block.open_volume() }
+
 pub fn Slab.label(self, width: Size, threshold: u8) -> Labeled {
   require width > 0
 
+  claim result.volume() == @slices.sum(slice => slice.dense_count(threshold))
+
   var block = Block.of_slice(@slices[0], @start, width, threshold), ended = List<Object>()
   for index in 1..@slices.size {
+    invariant block.open_volume() + total_volume(ended)
+      == @slices[..index].sum(slice => slice.dense_count(threshold))
+
     next = Block.of_slice(@slices[index], @start + index, width, threshold)
     block = blocks.join(block, next, edit ended)
   }
@@ -37,6 +49,8 @@ pub fn Front.new() -> Front { Front { block: Block.empty() } }
 
 // Returns the front after the next slab, and the objects that are now known to have ended.
 pub fn Front.join(self, slab: Labeled) -> (Front, List<Object>) {
+  claim result.0.volume() + total_volume(result.1) == @volume() + slab.volume()
+
   var ended = copy slab.ended
   block = blocks.join(@block, slab.block, edit ended)
   (Front { block }, in_report_order(ended))
@@ -44,6 +58,8 @@ pub fn Front.join(self, slab: Labeled) -> (Front, List<Object>) {
 
 // Returns the objects that were still open.
 pub fn Front.finish(self, ending: Ending) -> List<Object> {
+  claim total_volume(result) == @volume()
+
   beyond = match ending {
     :end_of_core => Block.empty()
     :cut_off => Block.unknown()
@@ -57,6 +73,8 @@ pub fn Front.finish(self, ending: Ending) -> List<Object> {
 // Sorts by the last slice, and then by everything else, so that the order doesn't depend on where
 // the slabs were cut.
 fn in_report_order(take ended: List<Object>) -> List<Object> {
+  claim total_volume(result) == total_volume(old ended)
+
   ended.sort_by(object => {
     Object { volume, x, y, z, is_incomplete } = object
     ([z.high, z.low, y.low, x.low, y.high, x.high], volume, is_incomplete)
