@@ -30,6 +30,9 @@ pub type Intake {
   pub readonly has_ended: Bool = false,
   is_draining: Bool = false,
 }
+  // The slices that are held, in any stage, never come to more than `max_slabs` full slabs.
+  claim @joined <= @start
+    and @start + @slots.size - @joined <= @policy.slab_size * @policy.max_slabs
 
 pub fn Intake.new(policy: Policy) -> Intake { Intake { policy } }
 
@@ -44,6 +47,9 @@ pub fn Intake.pause_at(self) -> Int { @joined + @policy.slab_size * @policy.max_
 pub fn Intake.is_finished(self) -> Bool { @has_ended and @slots.is_empty() }
 
 pub fn Intake.accept(edit self, take message: Message, now: MonotonicTime) {
+  // A scanner that keeps to its pause is never refused.
+  claim if old message is :slice(z, _) and z < old @pause_at() and not old @has_ended { succeeds }
+
   match take message {
     :slice(z, cells) => {
       @note_scanned(z + 1, now)
@@ -89,6 +95,14 @@ pub fn Intake.next_requests(edit self, now: MonotonicTime) -> List<Int> {
 }
 
 fn Slot.request_if_due(edit self, policy: Policy, now: MonotonicTime) -> Bool {
+  claim result == (old self is :awaited(was) and was.due <= now and was.requests < policy.retries)
+  claim if old self is :settled(_, _) { self == old self }
+
+  // Each wait that runs out brings the slice closer to being given up.
+  claim if old self is :awaited(was) and was.due <= now and self is :awaited(retry) {
+    was.requests < retry.requests <= policy.retries and retry.due == now + policy.timeout
+  }
+
   :awaited(Retry { requests, unanswered, due }) = self else return false
   if now < due { return false }
   if requests >= policy.retries {

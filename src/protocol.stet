@@ -78,6 +78,12 @@ data Header { z: Size, size: Size, checksum: Size }
 
 // The header's line stays in the input until the cells have all come.
 fn Decoder.read_slice(edit self, header: Header, line_bytes: Size, shape: Shape) -> Message? {
+  claim if result is some(:slice(z, cells)) {
+    z == header.z
+      and cells.size == shape.width * shape.height
+      and crc.crc32(0, cells) == header.checksum
+  }
+
   if header.size != shape.width * shape.height {
     @input.skip(line_bytes)
     @bytes_to_skip = header.size
