@@ -97,17 +97,7 @@ fn facing(open: [Object], face: Face, neighbor: Face) -> List<Object> {
 
   var pieces = copy open
   if neighbor.is_missing {
-    for done, owner in face.owners {
-      invariant pieces.size == open.size and total_volume(pieces) == total_volume(open)
-      invariant every index, object in open {
-        pieces[index] == Object {
-          ..object,
-          is_incomplete: object.is_incomplete or face.owners[..done].has(index),
-        }
-      }
-
-      pieces[owner].is_incomplete = true
-    }
+    for owner in face.owners { pieces[owner].is_incomplete = true }
   }
 
   pieces
@@ -145,8 +135,6 @@ fn without_ended(block: Block, edit ended: List<Object>) -> Block {
       if is_open[k] { open.get(positions[k]) == block.open[k] }
     }
 
-    invariant open.is_empty() or is_open.has(true)
-
     positions.push(open.size)  // No face looks up the position of one that has ended.
     if is_open[index] { open.push(object) } else { ended.push(object) }
   }
@@ -158,10 +146,5 @@ fn mark(edit marks: [Bool], positions: [Size]) {
   claim every position in positions { position < marks.size and marks[position] }
   claim every k in 0..marks.size { marks[k] == ((old marks)[k] or positions.has(k)) }
 
-  for done, position in positions {
-    invariant every each in positions[..done] { each < marks.size and marks[each] }
-    invariant every k in 0..marks.size { marks[k] == ((old marks)[k] or positions[..done].has(k)) }
-
-    marks[position] = true
-  }
+  for position in positions { marks[position] = true }
 }

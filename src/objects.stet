@@ -85,11 +85,6 @@ pub fn merge(pieces: [Object], links: [Link]) -> Merged {
       groups.smallest_in_set(each.from) == groups.smallest_in_set(each.to)
     }
 
-    invariant every k in 0..pieces.size { 0 <= groups.smallest_in_set(k) <= k }
-    invariant every k in 0..pieces.size {
-      groups.smallest_in_set(groups.smallest_in_set(k)) == groups.smallest_in_set(k)
-    }
-
     invariant every is_marked: List<Bool> {
       if is_divide(is_marked, links) {
         every k in 0..pieces.size { is_marked.get(k) == is_marked.get(groups.smallest_in_set(k)) }
@@ -104,7 +99,6 @@ pub fn merge(pieces: [Object], links: [Link]) -> Merged {
   var objects = List<Object>(), owners = List<Size>()
   for index, piece in pieces {
     invariant every k in 0..pieces.size { groups.smallest_in_set(k) == grouped.smallest_in_set(k) }
-    invariant are_tight(objects, owners, pieces)
     invariant owners.size == index and total_volume(objects) == total_volume(pieces[..index])
     invariant every k, owner in owners { owner < objects.size and objects[owner].holds(pieces[k]) }
     invariant every a in 0..index {

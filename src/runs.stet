@@ -28,7 +28,6 @@ pub fn find_dense(cells: [u8], width: Size, threshold: u8) -> List<Run> {
 
   var found = List<Run>(), at: Size = 0
   while at < cells.size {
-    invariant at <= cells.size and are_in_order(found)
     invariant every run in found {
       run.end <= at and every k in run.start..run.end { cells[k] >= threshold }
     }
@@ -44,8 +43,6 @@ pub fn find_dense(cells: [u8], width: Size, threshold: u8) -> List<Run> {
     row_end = min(start - start % width + width, cells.size)
     while at < row_end and cells[at] >= threshold {
       invariant start <= at <= row_end and every k in start..at { cells[k] >= threshold }
-      invariant cells[..at].count(cell => cell >= threshold)
-        == cells[..start].count(cell => cell >= threshold) + at - start
 
       at += 1
     }
@@ -74,12 +71,7 @@ pub fn overlaps(earlier: [Run], later: [Run], shift: Size) -> List<Link> {
 
   var links = List<Link>(), from: Size = 0, to: Size = 0
   while from < earlier.size and to < later.size {
-    invariant every link in links {
-      link.from < earlier.size
-        and link.to < later.size
-        and share_a_cell(earlier[link.from], shift, later[link.to])
-    }
-
+    // Every overlap of a run that has been passed is already linked.
     invariant every a in 0..earlier.size {
       every b in 0..later.size {
         if (a < from or b < to) and share_a_cell(earlier[a], shift, later[b]) {
