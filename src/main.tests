@@ -131,6 +131,14 @@ test "a slice that never comes makes what touches it incomplete" with scenarios 
   })
 }
 
+test "a paused scanner may be silent for any time" with scenarios {
+  with_worker("--slab-size 1 --max-slabs 1 --timeout 1h --idle-timeout 1m", worker => {
+    _ = say("CORE 3 1\n" + damaged(0) + "PAUSED 1\n")
+    expect worker.wait_for_exit(5m) is none
+    expect say(slice(0, "#  ")) == "PAUSE-AT 2\n"
+  })
+}
+
 test "a signal drains the worker, and only what's still open is incomplete" with scenarios {
   with_worker("--flush-after 1h", worker => {
     _ = say("CORE 3 1\n" + slice(0, "# #") + slice(1, "  #"))
