@@ -59,7 +59,7 @@ The worker connects by TCP, and closes the connection when it exits. Each messag
 ## What's proved
 
 - No cell is lost or counted twice. A labeled slab's volumes add up to its dense cells, a join reports or keeps each of those cells, and finishing reports all that were kept.
-- The steps of a join are exact. Every overlap between runs of dense cells is found, and no other. Pieces that are linked become one object, and others stay apart. Its box is the smallest that holds its pieces, and it's incomplete just if one of them is. The pieces that face a missing slice are the ones that get marked. An object that reaches the latest slice isn't ended.
+- Each step of a join is exact for what it's given. Every overlap between runs of dense cells is found, and no other. Pieces that are linked become one object, and others stay apart. Its box is the smallest that holds its pieces, and it's incomplete just if one of them is. The pieces that face a missing slice are the ones that get marked. An object that reaches the latest slice isn't ended. That each step is given the right runs, coordinates and links is only tested.
 - The intake never counts more than `--max-slabs` slabs' worth of slices as held, and doesn't refuse a slice that there's room for before the core has ended.
 - The decoder passes on a slice's cells only if their size and checksum are right.
 - When the wait for a slice has run out, the intake either requests it again, no more than `--retries` times, or stops waiting.
