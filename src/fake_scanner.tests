@@ -8,6 +8,20 @@ import ./model { Core }
 // What happens when a slice is sent.
 pub type Attempt = good | corrupted | truncated | skipped | slow | repeated
 
+pub data Habits {
+  // For each slice, how its sendings go in turn. Those that aren't listed are good.
+  attempts: List<List<Attempt>> = [],
+  pace: Duration = 0s,  // How long it takes over each sending.
+}
+
+// What the scanner has been asked to send again.
+pub shared port Resends = ResendCounts { note, count }
+
+pub data ResendCounts { by_slice: Map<Int, Int> = Map() }
+
+fn ResendCounts.note(edit self, z: Int) { @by_slice.increment(z) }
+fn ResendCounts.count(self, z: Int) -> Int { @by_slice.get(z) else 0 }
+
 fn frame(z: Int, cells: [u8], checksum: u32) -> List<u8> {
   concat(["SLICE {z} {cells.size} {checksum}\n", cells])
 }
@@ -24,10 +38,9 @@ fn send(worker: net.Conn, z: Int, cells: [u8], attempt: Attempt) {
   })
 }
 
-// Serves one worker at port 7000. The first try at each slice goes as `attempts` says, and a second
-// works. But a slice that the core lacks is damaged if its number is even, and otherwise never
-// sent.
-pub fn serve(core: Core, attempts: [Attempt]) {
+// Serves one worker at port 7000, and reads its requests only when it's paused or has ended. A
+// slice that the core lacks is damaged if its number is even, and otherwise never sent.
+pub fn serve(core: Core, habits: Habits) {
   listener = net.listen("127.0.0.1", 7000)
   :ok(worker) = Net.accept(listener) else return
   worker.add("CORE {core.width} {core.height}\n")
@@ -38,13 +51,14 @@ pub fn serve(core: Core, attempts: [Attempt]) {
     number = digits.to_int() else panic("a request ends with a number")
     if verb == "RESEND" {
       expect number < scanned
-      scan(worker, core, number, :good)
+      Resends.note(number)
+      scan(worker, core, number, habits)
       continue
     }
 
     expect verb == "PAUSE-AT" and number > scanned
     while scanned < min(number, core.slices.size) {
-      scan(worker, core, scanned, attempts.get(scanned) else :good)
+      scan(worker, core, scanned, habits)
       scanned += 1
     }
 
@@ -52,7 +66,9 @@ pub fn serve(core: Core, attempts: [Attempt]) {
   }
 }
 
-fn scan(worker: net.Conn, core: Core, z: Int, attempt: Attempt) {
+fn scan(worker: net.Conn, core: Core, z: Int, habits: Habits) {
+  if habits.pace > 0s { _ = tasks.sleep(habits.pace) }
+  attempt = habits.attempts.get(z)?.get(Resends.count(z)) else :good
   if core.slices[z] is some(cells) { return send(worker, z, cells, attempt) }
   blank = List.filled(core.width * core.height, u8(0))
   send(worker, z, blank, if z % 2 == 0 { :corrupted } else { :skipped })

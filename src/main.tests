@@ -1,8 +1,10 @@
 // These tests run the real main on a simulated machine. Most play the scanner by hand.
 import crc
 import json
-import server/scenarios { HostProcess, close, listen_at, run_command, start_command, wait, write }
-import ./fake_scanner { Attempt }
+import server/scenarios {
+  CommandResult, HostProcess, close, listen_at, run_command, start_command, wait, write,
+}
+import ./fake_scanner { Attempt, Habits, ResendCounts, Resends }
 import ./model { Core }
 import ./objects { Object }
 
@@ -167,14 +169,16 @@ test "a signal before the scanner's greeting ends the worker quietly" with scena
   })
 }
 
+with Resends = ResendCounts {}
+
 type Few = Int where 1 <= it <= 5
 
-fn with_fake_scanner(core: Core, attempts: [Attempt], scene: fn()) {
+fn with_fake_scanner(core: Core, habits: Habits, scene: fn()) {
   scenarios.run(
     main,
     autostart: false,
     // A write fails once the worker has gone, and the tests judge the worker by its output.
-    beside: () => fake_scanner.serve(core, attempts) catch _ {},
+    beside: () => fake_scanner.serve(core, habits) catch _ {},
     scene,
   )
 }
@@ -202,7 +206,7 @@ test "whatever the settings and the mishaps, the output is the flood fill's" (
 ) with scenarios {
   core = model.random_core(seed, percent_missing: 10)
   options = "--slab-size {slab_size} --workers {workers} --max-slabs {max_slabs} --timeout 30s"
-  with_fake_scanner(core, attempts, () => {
+  with_fake_scanner(core, Habits { attempts: attempts.map(first => [first]) }, () => {
     outcome = run_command("--scanner 127.0.0.1:7000 {options}")
     expect outcome.stdout == expected_output(core, is_cut_off: false)
     expect outcome.exit_code == if core.slices.any(cells => cells is none) { 4 } else { 0 }
@@ -213,7 +217,7 @@ const branches: [Str] = ["#.#.#", "#.#..", "###.#", "....#", "#..##", "#...."]
 
 test "in any order of the tasks, the output is the same" with scenarios {
   core = model.drawn_core(branches)
-  with_fake_scanner(core, [:good, :corrupted, :good, :skipped], () => {
+  with_fake_scanner(core, Habits { attempts: [[], [:corrupted], [], [:skipped]] }, () => {
     outcome =
       simulate(only: [], () => run_command("--scanner 127.0.0.1:7000 --slab-size 1 --max-slabs 4"))
     expect outcome.stdout == expected_output(core, is_cut_off: false) and outcome.exit_code == 0
@@ -222,7 +226,7 @@ test "in any order of the tasks, the output is the same" with scenarios {
 
 test "whatever fails, the output is right for the slices that came" with scenarios {
   core = model.drawn_core(branches)
-  with_fake_scanner(core, [], () => {
+  with_fake_scanner(core, Habits {}, () => {
     outcome = simulate(() => run_command("--scanner 127.0.0.1:7000 --slab-size 1 --max-slabs 2"))
 
     whole = expected_output(core, is_cut_off: false)
@@ -243,5 +247,79 @@ test "whatever fails, the output is right for the slices that came" with scenari
 fn outputs_when_cut_off(core: Core) -> List<Text> {
   List.filled_by(core.slices.size + 1, count => {
     expected_output(Core { ..core, slices: core.slices[..count] }, is_cut_off: true)
+  })
+}
+
+// Scans a bone of 1 by 1 by 120 cells, with a scanner that answers in turn and takes much longer to
+// reach its pause than the timeout.
+fn scan_bone(options: Str, attempts: List<List<Attempt>>, expected: CommandResult) {
+  bone = model.drawn_core(List.filled(120, "#"[..]))
+  with_fake_scanner(bone, Habits { attempts, pace: 20ms }, () => {
+    expect run_command("--scanner 127.0.0.1:7000 --timeout 300ms {options}") == expected
+  })
+}
+
+fn at_slice_3(attempts: List<Attempt>) -> List<List<Attempt>> { [[], [], [], attempts] }
+
+const whole_bone = CommandResult { exit_code: 0, stdout: line(120, "0,0", "0,119") }
+
+const split_bone = CommandResult {
+  exit_code: 4,
+  stdout: line(3, "0,0", "0,2", is_incomplete: true)
+    + line(116, "0,0", "4,119", is_incomplete: true),
+  stderr: "fossils: slice 3 is missing\n",
+}
+
+test "a slow scanner's bone is whole, whatever the slabs and workers" with scenarios {
+  options = each("", "--slab-size 1", "--slab-size 100", "--workers 1")
+  scan_bone(options, at_slice_3([:corrupted]), whole_bone)
+}
+
+test "a slice that a slow scanner never sends is requested twice" with scenarios {
+  scan_bone("", at_slice_3([:skipped, :skipped, :skipped]), split_bone)
+  expect Resends.count(3) == 2
+}
+
+test "a slow scanner's answer to the last request is used" with scenarios {
+  scan_bone("", at_slice_3([:corrupted, :corrupted]), whole_bone)
+}
+
+test "a slow scanner gets no more requests than --retries" with scenarios {
+  scan_bone("--retries 1", at_slice_3([:corrupted, :corrupted]), split_bone)
+  expect Resends.count(3) == 1
+}
+
+test "a request waits its turn behind many others" with scenarios {
+  scan_bone("", List.filled_by(63, z => if z >= 3 { [:corrupted] } else { [] }), whole_bone)
+}
+
+test "copies that nobody asked for don't hold up the scan" with scenarios {
+  with_worker("--timeout 300ms", worker => {
+    _ = say("CORE 1 1\n")
+    began = Clock.monotonic()
+    _ = say(slice(0, "#") + slice(1, "#") + "SLICE 2 1 0\n#" + slice(3, "#") + "END 4\n")
+    while worker.wait_for_exit(20ms) is none {
+      expect Clock.monotonic() - began < 2s
+      _ = write("scanner", slice(0, "#"), 0s)
+    }
+
+    expect worker.exit_code() == 4 and worker.stderr() == "fossils: slice 2 is missing\n"
+    expect worker.stdout()
+      == line(2, "0,0", "0,1", is_incomplete: true) + line(1, "0,0", "3,3", is_incomplete: true)
+  })
+}
+
+test "the timeout and the retries are checked before the scanner is tried" with scenarios {
+  (options, exit_code, complaint) = each(
+    ("--timeout 0s", 2, "--timeout"),
+    ("--timeout soon", 2, "--timeout"),
+    ("--retries -1", 2, "--retries"),
+    ("--timeout 300ms --retries 0", 1, "scanner"),
+  )
+
+  scenarios.run(main, autostart: false, () => {
+    outcome = run_command("--scanner 127.0.0.1:1 {options}")
+    expect outcome.exit_code == exit_code and outcome.stdout == ""
+    expect outcome.stderr.contains(complaint)
   })
 }
