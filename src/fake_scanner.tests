@@ -11,7 +11,8 @@ pub type Attempt = good | corrupted | truncated | skipped | slow | repeated
 pub data Habits {
   // For each slice, how its sendings go in turn. Those that aren't listed are good.
   attempts: List<List<Attempt>> = [],
-  pace: Duration = 0s,  // How long it takes over each sending.
+  pace: Duration = 0s,            // How long it takes over each sending.
+  answers_at_once: Bool = false,  // If not, it reads requests only when it's paused or has ended.
 }
 
 // What the scanner has been asked to send again.
@@ -38,15 +39,25 @@ fn send(worker: net.Conn, z: Int, cells: [u8], attempt: Attempt) {
   })
 }
 
-// Serves one worker at port 7000, and reads its requests only when it's paused or has ended. A
-// slice that the core lacks is damaged if its number is even, and otherwise never sent.
+// Serves one worker at port 7000. A slice that the core lacks is damaged if its number is even, and
+// otherwise never sent.
 pub fn serve(core: Core, habits: Habits) {
   listener = net.listen("127.0.0.1", 7000)
   :ok(worker) = Net.accept(listener) else return
   worker.add("CORE {core.width} {core.height}\n")
 
-  var requests = streams.LineReader.new(80), scanned = 0
-  while worker.next_line(edit requests) {
+  var requests = streams.LineReader.new(80), scanned = 0, pause = 0
+  loop {
+    is_scanning = scanned < min(pause, core.slices.size)
+    if not is_scanning {
+      if not worker.next_line(edit requests) { return }
+    } else if not (habits.answers_at_once and has_line(worker, edit requests)) {
+      scan(worker, core, scanned, habits)
+      scanned += 1
+      say_if_stopped(worker, core, scanned, pause)
+      continue
+    }
+
     (verb, some(digits)) = requests.line().cut(' ') else panic("a request has two words")
     number = digits.to_int() else panic("a request ends with a number")
     if verb == "RESEND" {
@@ -56,19 +67,24 @@ pub fn serve(core: Core, habits: Habits) {
       continue
     }
 
-    expect verb == "PAUSE-AT" and number > scanned
-    while scanned < min(number, core.slices.size) {
-      scan(worker, core, scanned, habits)
-      scanned += 1
-    }
-
-    worker.add(if scanned == core.slices.size { "END {scanned}\n" } else { "PAUSED {scanned}\n" })
+    expect verb == "PAUSE-AT" and number > pause
+    pause = number
+    say_if_stopped(worker, core, scanned, pause)
   }
 }
 
+fn has_line(worker: net.Conn, edit requests: streams.LineReader) -> Bool {
+  tasks.limit_waits(1ms, () => worker.next_line(edit requests)) catch _ { false }
+}
+
+fn say_if_stopped(worker: net.Conn, core: Core, scanned: Int, pause: Int) {
+  if scanned == core.slices.size { return worker.add("END {scanned}\n") }
+  if scanned == pause { worker.add("PAUSED {scanned}\n") }
+}
+
 fn scan(worker: net.Conn, core: Core, z: Int, habits: Habits) {
-  if habits.pace > 0s { _ = tasks.sleep(habits.pace) }
   attempt = habits.attempts.get(z)?.get(Resends.count(z)) else :good
+  if habits.pace > 0s and attempt is not :skipped { _ = tasks.sleep(habits.pace) }
   if core.slices[z] is some(cells) { return send(worker, z, cells, attempt) }
   blank = List.filled(core.width * core.height, u8(0))
   send(worker, z, blank, if z % 2 == 0 { :corrupted } else { :skipped })

@@ -1,3 +1,5 @@
+import random
+
 const small = Policy { slab_size: 2, max_slabs: 2, flush_after: 1s, timeout: 5s, retries: 2 }
 
 fn at(elapsed: Duration) -> MonotonicTime { MonotonicTime.distant_past() + elapsed }
@@ -106,4 +108,94 @@ test "draining hands over everything, and what's awaited is missing" {
   intake.drain(at(0s))
   expect intake.next_slab(at(0s)) == Slab { start: 0, slices: [cells(0), :missing] }
   expect intake.next_slab(at(0s)) == Slab { start: 2, slices: [cells(2)] }
+}
+
+// All that has passed between the scanner and the worker about one slice.
+data History {
+  is_sent: Bool = false,
+  is_settled: Bool = false,
+  request_times: List<MonotonicTime> = [],
+  answers: Int = 0,
+}
+
+// A plain model of the rules for waiting, which forgets nothing.
+data Referee { policy: Policy, slices: List<History> = [], last_delivery: MonotonicTime = at(0s) }
+
+fn Referee.hear(edit self, message: Message, now: MonotonicTime) {
+  match message {
+    :slice(z, _) | :damaged(z) => {
+      @slices.grow_to(z + 1, History {})
+      edit slice = @slices[z]
+      is_answer = slice.answers < slice.request_times.size
+      if is_answer or not slice.is_sent { @last_delivery = now }
+      if is_answer { slice.answers += 1 }
+      slice.is_sent = true
+      if message is :slice(_, _) { slice.is_settled = true }
+    }
+    :paused(count) | :end(count) => @slices.grow_to(count, History {})
+  }
+}
+
+// Returns the slices to request at this time, and those to give up.
+fn Referee.decide(edit self, now: MonotonicTime) -> (List<Int>, List<Int>) {
+  var requested = List<Int>(), given_up = List<Int>()
+  for z in 0..@slices.size {
+    edit slice = @slices[z]
+    is_unanswered = slice.answers < slice.request_times.size
+    is_recent = slice.request_times.any(time => now - time < @policy.timeout)
+    if slice.is_settled or (is_unanswered and is_recent) { continue }
+
+    if slice.request_times.size < @policy.retries {
+      slice.request_times.push(now)
+      requested.push(z)
+    } else if not is_unanswered or now - @last_delivery >= @policy.timeout {
+      slice.is_settled = true
+      given_up.push(z)
+    }
+  }
+
+  (requested, given_up)
+}
+
+// Anything that keeps to the protocol: first sendings, answers, copies, and lines said again.
+fn random_message(edit rng: random.Rng, intake: Intake) -> Message {
+  scanned = intake.scanned()
+  limit = if intake.has_ended { scanned } else { min(scanned + 2, intake.pause_at()) }
+  z = max(limit - 1 - rng.below(8), 0)
+  match rng.below(40) {
+    0 if scanned > 0 => :end(scanned)
+    0..=3 => :paused(limit)
+    4..=19 => :damaged(z)
+    else => :slice(z, [0])
+  }
+}
+
+test "whatever the scanner sends, a slice is given up just when the rules say" (seed: u32) {
+  policy = Policy { ..small, flush_after: 0s, retries: each(0..=3) }
+  var rng = random.new(seed), intake = Intake.new(policy), referee = Referee { policy }
+  for second in 0..200 {
+    now = at(1s * second)
+    var is_woken = intake.next_deadline() is some(deadline) and deadline <= now
+    if rng.below(2) == 0 {
+      message = random_message(edit rng, intake)
+      referee.hear(message, now)
+      intake.accept(message, now)
+      is_woken = true
+    }
+
+    (requested, given_up) = referee.decide(now)
+    expect is_woken or (requested + given_up).is_empty()
+
+    awaited = intake.awaited()
+    expect intake.next_requests(now) == requested
+    expect awaited.filter(z => not intake.awaited().has(z)) == given_up
+
+    while intake.next_slab(now) is some(slab) { intake.release(slab.start + slab.slices.size) }
+    expect (intake.next_deadline() else MonotonicTime.distant_future()) > now  // It doesn't spin.
+  }
+}
+
+fn Intake.awaited(self) -> List<Int> {
+  held = List.filled_by(@slots.size, index => @start + index)
+  held.filter(z => @slots[z - @start] is :awaited(_))
 }

@@ -1,6 +1,7 @@
 // These tests run the real main on a simulated machine. Most play the scanner by hand.
 import crc
 import json
+import random
 import server/scenarios {
   CommandResult, HostProcess, close, listen_at, run_command, start_command, wait, write,
 }
@@ -210,6 +211,41 @@ test "whatever the settings and the mishaps, the output is the flood fill's" (
     outcome = run_command("--scanner 127.0.0.1:7000 {options}")
     expect outcome.stdout == expected_output(core, is_cut_off: false)
     expect outcome.exit_code == if core.slices.any(cells => cells is none) { 4 } else { 0 }
+  })
+}
+
+// A scanner that answers every request, and takes less than 300 ms over each sending.
+fn random_habits(seed: u32, depth: Int) -> Habits {
+  var rng = random.new(seed)
+  answers: List<Attempt> = [:good, :repeated, :corrupted, :truncated]
+  first_sendings = answers + [:skipped]
+  attempts = List.filled_by(depth, _ => {
+    [first_sendings[rng.below(5)]] + List.filled_by(3, _ => answers[rng.below(4)])
+  })
+
+  Habits { attempts, pace: Duration.from_ms(rng.below(299)), answers_at_once: rng.below(2) == 0 }
+}
+
+test "a scanner that answers every request loses only the slices that it always damages" (
+  core_seed: u32,
+  scanner_seed: u32,
+  slab_size: Few,
+  workers: Few,
+  max_slabs: Few,
+) with scenarios {
+  core = model.random_core(core_seed, percent_missing: 0)
+  habits = random_habits(scanner_seed, core.slices.size)
+  retries = each(0..=3)
+  var received = copy core
+  for z, attempts in habits.attempts {
+    if not attempts[..retries + 1].any(it => it is :good | :repeated) { received.slices[z] = none }
+  }
+
+  options = "--slab-size {slab_size} --workers {workers} --max-slabs {max_slabs}"
+  with_fake_scanner(core, habits, () => {
+    outcome = run_command("--scanner 127.0.0.1:7000 {options} --timeout 300ms --retries {retries}")
+    expect outcome.stdout == expected_output(received, is_cut_off: false)
+    expect outcome.exit_code == if received == core { 0 } else { 4 }
   })
 }
 
