@@ -1,27 +1,29 @@
 # Notes
 
 ## Open questions
-- **What does the real scanner speak?** The spec doesn't say, so the worker has a small TCP protocol of its own, with one byte for each density.
-- **Do cells that meet only at an edge or a corner touch?** Here they don't: cells touch when they share a face.
-- **Is an object at either end of the core, or at its side, incomplete?** Here it isn't, since nothing more of it could have been scanned.
-- **When is memory full?** Here it's when `--max-slabs` slabs are held, and not at a number of bytes. A slab of very noisy rock takes far more memory than its slices do (README.md has figures).
+- **Does a scanner ever spend long on slices that it skips, or on copies that nobody asked for?** Neither lengthens the wait for a request, so rule 8 holds only if that time and the next slice's together are less than `--timeout`.
 
 ## Rules that must always hold
 1. Every dense cell that arrives is counted once, in one object, whose box is the smallest that holds it.
 2. I get the same objects whatever the slab size and the number of workers.
 3. Branches that meet in a later slice are one object, and things that never touch are not.
 4. An object is marked incomplete if it touches a missing slice or was cut off by draining, and only then.
-5. A damaged slice is never used. It's requested again, and one that doesn't come can't hold up the scan for good.
+5. A damaged slice is never used. It's requested again, and one that doesn't come can't hold up the scan for good, whatever else the scanner sends.
 6. The worker holds only a few slabs. The scanner is paused before it sends more than fits.
 7. I hear of an object soon after it ends, and never while it could still grow.
+8. A scanner that answers every request, at once or in turn, and never takes `--timeout` over a slice, gives me the same objects for any slab size, number of workers or number of slabs held.
 
 ## Other rules
+- Cells touch when they share a face, and not at an edge or a corner.
+- An object at either end of the core, or at its side, is complete.
+- Memory is full when `--max-slabs` slabs are held, and not at a number of bytes.
 - One run reads one core over one connection. The worker doesn't reconnect.
 - Objects are printed in the order of their last slice, then their first slice, then the rest of their box and their volume. So the output is the same byte for byte, whatever the slabs and workers.
 - An object is printed once the slab with the slice after its last one has been joined.
 - There's no smallest object. A single dense cell is reported.
 - A missing slice divides an object, and the parts on its two sides are reported separately.
 - A damaged answer uses up a retry, and the next request goes at once. A slice that comes after it was given up is ignored, and so is a second copy.
+- Whatever comes for a slice while a request for it is unanswered counts as an answer, even if the slice is no longer needed. The protocol can't tell an answer from a copy.
 - Draining doesn't wait for requested slices, which count as missing. It does wait for the output to be read, and a second Ctrl-C ends it at once.
 - If the scanner has already said where the core ends, draining cuts nothing off.
 - A reader that's slow to take the output pauses the scanner.

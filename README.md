@@ -26,7 +26,7 @@ The volume is a count of cells. The box gives the lowest and highest column (x),
 | `--workers N` | 4 | How many slabs to label at once |
 | `--max-slabs N` | workers + 2 | How many slabs' worth of slices to hold before the scanner is paused |
 | `--flush-after TIME` | 1s | How long a slice waits for its slab to fill, before a short slab goes |
-| `--timeout TIME` | 5s | How long the scanner has to answer a request |
+| `--timeout TIME` | 5s | How long the scanner may take over one slice |
 | `--retries N` | 2 | How many times a slice is requested again before it's missing |
 | `--idle-timeout TIME` | 10m | How long the scanner may be silent, unless it's paused |
 
@@ -34,7 +34,7 @@ SIGTERM, SIGHUP or Ctrl-C *drains* the worker: it stops reading, finishes the sl
 
 It exits with 1 if the scanner failed, 2 for a wrong option, 3 if output was lost, and 4 if slices are missing. Otherwise it exits with 0, or ends by the signal that drained it.
 
-Memory depends on the slabs held and on how many objects are in them, and not on the core's length. With the defaults, four cores and slices of 1024 by 1024:
+Memory depends on the slabs held and on how many objects are in them, and not on the core's length, apart from a small count for each slice whose request is never answered. With the defaults, four cores and slices of 1024 by 1024:
 
 | Core | Slices a second | Peak memory |
 |-|-|-|
@@ -56,14 +56,19 @@ The worker connects by TCP, and closes the connection when it exits. Each messag
 | worker | `RESEND z` | Slice z had the wrong size or checksum, or was skipped. The scanner answers with a `SLICE`, even when it's paused or has ended |
 | scanner | `END count` | The core has `count` slices. The scanner stays connected until the worker closes |
 
+A scanner may answer requests at once, or in turn, such as when it reaches its pause. Either way, **`--timeout` has to be longer than the scanner takes over one slice.** Any time that it spends on a slice that it skips, or on a copy that nobody asked for, counts toward the next slice.
+
+An unanswered request is repeated after `--timeout`, up to `--retries` requests in all. The slice is given up once `--timeout` has passed both since its last request and since the scanner's last *delivery*, which is a slice's first sending or an answer to any request, good or damaged. It's given up at once if all of its requests have been answered damaged.
+
 ## What's proved
 
 - No cell is lost or counted twice. A labeled slab's volumes add up to its dense cells, a join reports or keeps each of those cells, and finishing reports all that were kept.
 - Each step of a join is exact for what it's given. Every overlap between runs of dense cells is found, and no other. Pieces that are linked become one object, and others stay apart. Its box is the smallest that holds its pieces, and it's incomplete just if one of them is. The pieces that face a missing slice are the ones that get marked. An object that reaches the latest slice isn't ended. That each step is given the right runs, coordinates and links is only tested.
 - The intake never counts more than `--max-slabs` slabs' worth of slices as held, and doesn't refuse a slice that there's room for before the core has ended.
 - The decoder passes on a slice's cells only if their size and checksum are right.
-- When the wait for a slice has run out, the intake either requests it again, no more than `--retries` times, or stops waiting.
+- The decision for one awaited slice is right for what it's given. The slice is requested when its last request has failed or timed out, no more than `--retries` times. After that it's given up just when all of its requests have been answered, or `--timeout` has passed since both the last request and the last delivery.
+- The time of the last delivery moves for a new slice, an awaited one or one that's owed an answer, and not for any other copy, `PAUSED` or `END`. Counting the answers that are owed is only tested.
 
 ## What's only tested
 
-That those steps add up to the right objects, the same for any slab size and number of workers, is tested against a plain flood fill: on random cores, on every core of 3 by 1 by 4 cells, and through the whole command with a faulty scanner. The tasks, the timers, the messages to the scanner, the printing and draining are tested in a simulation that reorders tasks and breaks the network. test/live.py checks the built program's memory, pausing and signals.
+That those steps add up to the right objects, the same for any slab size and number of workers, is tested against a plain flood fill: on random cores, on every core of 3 by 1 by 4 cells, and through the whole command with a faulty scanner, and with slow ones that answer at once or in turn. When each slice is requested and given up is tested against a plain model, on random messages. The tasks, the timers, the messages to the scanner, the printing and draining are tested in a simulation that reorders tasks and breaks the network. test/live.py checks the built program's memory, pausing and signals.

@@ -17,8 +17,11 @@ pub data Policy {
 
 type Slot = awaited(Retry) | settled(slice: Slice, since: MonotonicTime)
 
-// The requests for a slice that was damaged or skipped. At `due`, it's requested again or given up.
-data Retry { requests: Size = 0, unanswered: Size = 0, due: MonotonicTime }
+// The requests for a slice that was damaged or skipped.
+data Retry {
+  requests: Size = 0,
+  requested_at: MonotonicTime? = none,  // The time of the last one, unless all have been answered.
+}
 
 // The slices before `joined` are done with. Those from there to `start` are in slabs that are being
 // labeled or joined, and the rest are in `slots`.
@@ -27,6 +30,11 @@ pub type Intake {
   joined: Size = 0,
   start: Size = 0,
   slots: Deque<Slot> = Deque(),
+  // How many answers the scanner owes for each slice. This outlives the slot, since a scanner that
+  // answers in turn works through the requests that we no longer need, too.
+  unanswered: Map<Int, Size> = Map(),
+  // When it last sent something that we asked for.
+  delivered_at: MonotonicTime = MonotonicTime.distant_past(),
   pub readonly has_ended: Bool = false,
   is_draining: Bool = false,
 }
@@ -50,73 +58,120 @@ pub fn Intake.accept(edit self, take message: Message, now: MonotonicTime) {
   // A scanner that keeps to its pause is never refused.
   claim if old message is :slice(z, _) and z < old @pause_at() and not old @has_ended { succeeds }
 
+  // A new slice, an awaited one or an answer starts the wait again, and nothing else does.
+  claim if succeeds {
+    @delivered_at == if (old self).has_asked_for(old message) { now } else { old @delivered_at }
+  }
+
   match take message {
     :slice(z, cells) => {
-      @note_scanned(z + 1, now)
+      @note_sending(z, now)
       if @slots.get(z - @start) is some(:awaited(_)) {
         @slots[z - @start] = :settled(:scanned(cells), now)
       }
     }
     :damaged(z) => {
-      @note_scanned(z + 1, now)
-      if edit @slots.get(z - @start) is some(:awaited(retry)) { retry.note_damaged(now) }
+      @note_sending(z, now)
+
+      // A damaged answer to an earlier request doesn't cut short the wait for the latest one.
+      if @unanswered.has(z) { return }
+      if edit @slots.get(z - @start) is some(:awaited(retry)) { retry.requested_at = none }
     }
-    :paused(count) => @note_scanned(count, now)
+    :paused(count) => @note_scanned(count)
     :end(count) => {
       if count < @scanned() { fail Violation.wrong_end }
-      @note_scanned(count, now)
+      @note_scanned(count)
       @has_ended = true
     }
   }
 }
 
+spec fn Intake.has_asked_for(self, message: Message) -> Bool {
+  match message {
+    :slice(z, _) | :damaged(z) => {
+      z >= @start + @slots.size or @slots.get(z - @start) is some(:awaited(_)) or @unanswered.has(z)
+    }
+    :paused(_) | :end(_) => false
+  }
+}
+
 // Makes a slot for each of the first `count` slices, including any that the scanner skipped.
-fn Intake.note_scanned(edit self, count: Int, now: MonotonicTime) {
+fn Intake.note_scanned(edit self, count: Int) {
   if count <= @scanned() { return }
   if @has_ended { fail Violation.wrong_end }
   if count > @pause_at() { fail Violation.ignored_pause }
-  while @start + @slots.size < count { @slots.push_back(:awaited(Retry { due: now })) }
+  while @start + @slots.size < count { @slots.push_back(:awaited(Retry {})) }
 }
 
-// A damaged answer to an earlier request doesn't cut short the wait for the latest one.
-fn Retry.note_damaged(edit self, now: MonotonicTime) {
-  if @unanswered > 0 { @unanswered -= 1 }
-  if @unanswered == 0 { @due = now }
+// A slice has come, good or damaged. It's a delivery unless it's a copy that nobody asked for.
+fn Intake.note_sending(edit self, z: Size, now: MonotonicTime) {
+  @note_scanned(z + 1)
+  if @unanswered.has(z) or @slots.get(z - @start) is some(:awaited(_)) { @delivered_at = now }
+
+  count = @unanswered.get(z) else return
+  if count > 1 { @unanswered[z] = count - 1 } else { @unanswered.swap_remove(z) }
+}
+
+// When the slice is to be requested again or given up. A request may be waiting its turn behind any
+// number of other slices, so it isn't given up while the scanner is delivering those.
+fn Retry.due(self, policy: Policy, delivered_at: MonotonicTime) -> MonotonicTime {
+  requested_at = @requested_at else return MonotonicTime.distant_past()
+  is_last = @requests >= policy.retries
+  (if is_last { max(requested_at, delivered_at) } else { requested_at }) + policy.timeout
 }
 
 // Returns the slices to request now, and gives up on those whose last request has failed.
 pub fn Intake.next_requests(edit self, now: MonotonicTime) -> List<Int> {
   var wanted = List<Int>()
   for index in 0..@slots.size {
-    if @slots[index].request_if_due(@policy, now) { wanted.push(@start + index) }
+    if not @slots[index].request_if_due(@policy, @delivered_at, now) { continue }
+    wanted.push(@start + index)
+    @unanswered.get_or_insert(@start + index, 0) += 1
   }
 
   wanted
 }
 
-fn Slot.request_if_due(edit self, policy: Policy, now: MonotonicTime) -> Bool {
-  claim result == (old self is :awaited(was) and was.due <= now and was.requests < policy.retries)
+fn Slot.request_if_due(
+  edit self,
+  policy: Policy,
+  delivered_at: MonotonicTime,
+  now: MonotonicTime,
+) -> Bool {
+  claim result
+    == (old self is :awaited(was)
+      and was.requests < policy.retries
+      and has_lapsed(was.requested_at, policy, now))
   claim if old self is :settled(_, _) { self == old self }
 
-  // Each wait that runs out brings the slice closer to being given up.
-  claim if old self is :awaited(was) and was.due <= now and self is :awaited(retry) {
-    was.requests < retry.requests <= policy.retries and retry.due == now + policy.timeout
+  // Each request brings the slice closer to being given up.
+  claim if old self is :awaited(was) and self is :awaited(retry) {
+    retry == if result { Retry { requests: was.requests + 1, requested_at: now } } else { was }
   }
 
-  :awaited(Retry { requests, unanswered, due }) = self else return false
-  if now < due { return false }
-  if requests >= policy.retries {
+  // It's given up just when its requests are used up, and either all have been answered or the
+  // timeout has passed since both the last request and the last delivery.
+  claim if old self is :awaited(was) {
+    (self is :settled(_, _))
+      == (was.requests >= policy.retries
+        and has_lapsed(was.requested_at, policy, now)
+        and (was.requested_at is none or now >= delivered_at + policy.timeout))
+  }
+
+  :awaited(retry) = self else return false
+  if now < retry.due(policy, delivered_at) { return false }
+  if retry.requests >= policy.retries {
     self = :settled(:missing, now)
     return false
   }
 
-  self = :awaited(Retry {
-    requests: requests + 1,
-    unanswered: unanswered + 1,
-    due: now + policy.timeout,
-  })
-
+  self = :awaited(Retry { requests: retry.requests + 1, requested_at: now })
   true
+}
+
+// Whether there's no request that's still within its timeout.
+spec fn has_lapsed(requested_at: MonotonicTime?, policy: Policy, now: MonotonicTime) -> Bool {
+  if requested_at is some(time) { now >= time + policy.timeout } else { true }
 }
 
 // Returns the next slab if it's full, or if its first slice has waited long enough. Short slabs
@@ -169,7 +224,9 @@ pub fn Intake.release(edit self, end: Size) {
 pub fn Intake.next_deadline(self) -> MonotonicTime? {
   var deadline = @flush_time()
   for slot in @slots {
-    if slot is :awaited(retry) { deadline = min(deadline else retry.due, retry.due) }
+    :awaited(retry) = slot else continue
+    due = retry.due(@policy, @delivered_at)
+    deadline = min(deadline else due, due)
   }
 
   deadline

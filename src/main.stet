@@ -16,7 +16,7 @@ data Options {
   workers: WorkerCount = 4,     // how many slabs to label at once
   max_slabs: Count?,            // how many slabs to hold (default: 2 more than the workers)
   flush_after: Duration = 1s,   // how long a slice waits for its slab to fill
-  timeout: Timeout = 5s,        // how long the scanner has to answer a request
+  timeout: Timeout = 5s,        // how long the scanner may take over one slice
   retries: Size = 2,            // how many times to request a damaged slice again
   idle_timeout: Timeout = 10m,  // how long the scanner may be silent, unless it's paused
 }

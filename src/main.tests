@@ -214,13 +214,14 @@ test "whatever the settings and the mishaps, the output is the flood fill's" (
   })
 }
 
-// A scanner that answers every request, and takes less than 300 ms over each sending.
+// A scanner that answers every request, and takes less than 300 ms over each sending. It doesn't
+// repeat an answer, since the copy couldn't be told from the answer to the next request.
 fn random_habits(seed: u32, depth: Int) -> Habits {
   var rng = random.new(seed)
-  answers: List<Attempt> = [:good, :repeated, :corrupted, :truncated]
-  first_sendings = answers + [:skipped]
+  answers: List<Attempt> = [:good, :corrupted, :truncated]
+  first_sendings = answers + [:skipped, :repeated]
   attempts = List.filled_by(depth, _ => {
-    [first_sendings[rng.below(5)]] + List.filled_by(3, _ => answers[rng.below(4)])
+    [first_sendings[rng.below(5)]] + List.filled_by(3, _ => answers[rng.below(3)])
   })
 
   Habits { attempts, pace: Duration.from_ms(rng.below(299)), answers_at_once: rng.below(2) == 0 }
