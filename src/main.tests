@@ -330,6 +330,18 @@ test "a request waits its turn behind many others" with scenarios {
   scan_bone("", List.filled_by(63, z => if z >= 3 { [:corrupted] } else { [] }), whole_bone)
 }
 
+test "a slice of the wrong size is delivered when its last byte comes" with scenarios {
+  with_worker("--timeout 3s --retries 1", worker => {
+    _ = say("CORE 3 1\n")
+    expect say(damaged(0) + "SLICE 1 2 0\n#") == "RESEND 0\nRESEND 1\n"
+    wait(2s)
+    _ = say("#END 2\n")
+    wait(2s)
+    _ = say(slice(0, "#  ") + slice(1, "#  "))
+    expect worker.wait_for_exit(1s) == 0 and worker.stdout() == line(2, "0,0", "0,1")
+  })
+}
+
 test "copies that nobody asked for don't hold up the scan" with scenarios {
   with_worker("--timeout 300ms", worker => {
     _ = say("CORE 1 1\n")
