@@ -12,6 +12,7 @@ pub data Habits {
   // For each slice, how its sendings go in turn. Those that aren't listed are good.
   attempts: List<List<Attempt>> = [],
   pace: Duration = 0s,            // How long it takes over each sending.
+  percent_early: Int = 0,         // How much of the sending goes at the start of that time.
   answers_at_once: Bool = false,  // If not, it reads requests only when it's paused or has ended.
 }
 
@@ -27,16 +28,21 @@ fn frame(z: Int, cells: [u8], checksum: u32) -> List<u8> {
   concat(["SLICE {z} {cells.size} {checksum}\n", cells])
 }
 
-fn send(worker: net.Conn, z: Int, cells: [u8], attempt: Attempt) {
+fn send(worker: net.Conn, z: Int, cells: [u8], attempt: Attempt, habits: Habits) {
   checksum = crc.crc32(0, cells)
   if attempt is :slow { _ = tasks.sleep(1500ms) }
-  worker.add(match attempt {
-    :good | :slow => frame(z, cells, checksum)
+  bytes = match attempt {
+    :good | :slow | :repeated => frame(z, cells, checksum)
     :corrupted => frame(z, cells.map(cell => ~cell), checksum)
     :truncated => frame(z, cells[1..], checksum)
-    :skipped => List<u8>()
-    :repeated => frame(z, cells, checksum) + frame(z, cells, checksum)
-  })
+    :skipped => return
+  }
+
+  early = bytes.size * habits.percent_early / 100
+  if early > 0 { worker.add(bytes[..early]) }
+  if habits.pace > 0s { _ = tasks.sleep(habits.pace) }
+  worker.add(bytes[early..])
+  if attempt is :repeated { worker.add(bytes) }
 }
 
 // Serves one worker at port 7000. A slice that the core lacks is damaged if its number is even, and
@@ -84,8 +90,7 @@ fn say_if_stopped(worker: net.Conn, core: Core, scanned: Int, pause: Int) {
 
 fn scan(worker: net.Conn, core: Core, z: Int, habits: Habits) {
   attempt = habits.attempts.get(z)?.get(Resends.count(z)) else :good
-  if habits.pace > 0s and attempt is not :skipped { _ = tasks.sleep(habits.pace) }
-  if core.slices[z] is some(cells) { return send(worker, z, cells, attempt) }
+  if core.slices[z] is some(cells) { return send(worker, z, cells, attempt, habits) }
   blank = List.filled(core.width * core.height, u8(0))
-  send(worker, z, blank, if z % 2 == 0 { :corrupted } else { :skipped })
+  send(worker, z, blank, if z % 2 == 0 { :corrupted } else { :skipped }, habits)
 }

@@ -224,7 +224,12 @@ fn random_habits(seed: u32, depth: Int) -> Habits {
     [first_sendings[rng.below(5)]] + List.filled_by(3, _ => answers[rng.below(3)])
   })
 
-  Habits { attempts, pace: Duration.from_ms(rng.below(299)), answers_at_once: rng.below(2) == 0 }
+  Habits {
+    attempts,
+    pace: Duration.from_ms(rng.below(299)),
+    percent_early: rng.below(101),
+    answers_at_once: rng.below(2) == 0,
+  }
 }
 
 test "a scanner that answers every request loses only the slices that it always damages" (
