@@ -35,6 +35,7 @@ pub type Intake {
   unanswered: Map<Int, Size> = Map(),
   // When it last sent something that we asked for.
   delivered_at: MonotonicTime = MonotonicTime.distant_past(),
+  is_last_sending_wanted: Bool = false,
   pub readonly has_ended: Bool = false,
   is_draining: Bool = false,
 }
@@ -63,6 +64,11 @@ pub fn Intake.accept(edit self, take message: Message, now: MonotonicTime) {
     @delivered_at == if (old self).has_asked_for(old message) { now } else { old @delivered_at }
   }
 
+  // The end of a slice counts just if its header did.
+  claim if succeeds and old message is :damaged(_) {
+    @is_last_sending_wanted == (old self).has_asked_for(old message)
+  }
+
   match take message {
     :slice(z, cells) => {
       @note_sending(z, now)
@@ -77,6 +83,7 @@ pub fn Intake.accept(edit self, take message: Message, now: MonotonicTime) {
       if @unanswered.has(z) { return }
       if edit @slots.get(z - @start) is some(:awaited(retry)) { retry.requested_at = none }
     }
+    :rest_of_slice => if @is_last_sending_wanted { @delivered_at = now }
     :paused(count) => @note_scanned(count)
     :end(count) => {
       if count < @scanned() { fail Violation.wrong_end }
@@ -91,6 +98,7 @@ spec fn Intake.has_asked_for(self, message: Message) -> Bool {
     :slice(z, _) | :damaged(z) => {
       z >= @start + @slots.size or @slots.get(z - @start) is some(:awaited(_)) or @unanswered.has(z)
     }
+    :rest_of_slice => @is_last_sending_wanted
     :paused(_) | :end(_) => false
   }
 }
@@ -106,7 +114,8 @@ fn Intake.note_scanned(edit self, count: Int) {
 // A slice has come, good or damaged. It's a delivery unless it's a copy that nobody asked for.
 fn Intake.note_sending(edit self, z: Size, now: MonotonicTime) {
   @note_scanned(z + 1)
-  if @unanswered.has(z) or @slots.get(z - @start) is some(:awaited(_)) { @delivered_at = now }
+  @is_last_sending_wanted = @unanswered.has(z) or @slots.get(z - @start) is some(:awaited(_))
+  if @is_last_sending_wanted { @delivered_at = now }
 
   count = @unanswered.get(z) else return
   if count > 1 { @unanswered[z] = count - 1 } else { @unanswered.swap_remove(z) }

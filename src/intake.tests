@@ -119,7 +119,12 @@ data History {
 }
 
 // A plain model of the rules for waiting, which forgets nothing.
-data Referee { policy: Policy, slices: List<History> = [], last_delivery: MonotonicTime = at(0s) }
+data Referee {
+  policy: Policy,
+  slices: List<History> = [],
+  last_delivery: MonotonicTime = at(0s),
+  was_copy: Bool = false,  // Whether nobody asked for the latest sending.
+}
 
 fn Referee.hear(edit self, message: Message, now: MonotonicTime) {
   match message {
@@ -127,11 +132,13 @@ fn Referee.hear(edit self, message: Message, now: MonotonicTime) {
       @slices.grow_to(z + 1, History {})
       edit slice = @slices[z]
       is_answer = slice.answers < slice.request_times.size
-      if is_answer or not slice.is_sent { @last_delivery = now }
+      @was_copy = slice.is_sent and not is_answer
+      if not @was_copy { @last_delivery = now }
       if is_answer { slice.answers += 1 }
       slice.is_sent = true
       if message is :slice(_, _) { slice.is_settled = true }
     }
+    :rest_of_slice => if not @was_copy { @last_delivery = now }
     :paused(count) | :end(count) => @slices.grow_to(count, History {})
   }
 }
@@ -158,7 +165,8 @@ fn Referee.decide(edit self, now: MonotonicTime) -> (List<Int>, List<Int>) {
 }
 
 // Anything that keeps to the protocol: first sendings, answers, copies, and lines said again.
-fn random_message(edit rng: random.Rng, intake: Intake) -> Message {
+fn random_message(edit rng: random.Rng, intake: Intake, previous: Message) -> Message {
+  if previous is :damaged(_) and rng.below(2) == 0 { return :rest_of_slice }
   scanned = intake.scanned()
   limit = if intake.has_ended { scanned } else { min(scanned + 2, intake.pause_at()) }
   z = max(limit - 1 - rng.below(8), 0)
@@ -173,11 +181,12 @@ fn random_message(edit rng: random.Rng, intake: Intake) -> Message {
 test "whatever the scanner sends, a slice is given up just when the rules say" (seed: u32) {
   policy = Policy { ..small, flush_after: 0s, retries: each(0..=3) }
   var rng = random.new(seed), intake = Intake.new(policy), referee = Referee { policy }
+  var message = Message.paused(0)
   for second in 0..200 {
     now = at(1s * second)
     var is_woken = intake.next_deadline() is some(deadline) and deadline <= now
     if rng.below(2) == 0 {
-      message = random_message(edit rng, intake)
+      message = random_message(edit rng, intake, message)
       referee.hear(message, now)
       intake.accept(message, now)
       is_woken = true

@@ -11,8 +11,9 @@ pub data Shape { width: Side, height: Side }
 pub type Message =
   | slice(z: Size, cells: List<u8>)
   | damaged(z: Size)
+  | rest_of_slice  // A slice of the wrong size is :damaged at its header, and this is its end.
   | paused(count: Size)  // It has scanned this many slices, and may scan no more for now.
-  | end(count: Size)     // The core has this many slices.
+  | end(count: Size)  // The core has this many slices.
 
 // Lets the scanner scan up to slice `z`, but not that one.
 pub fn pause_at(z: Int) -> Text { "PAUSE-AT {z}\n" }
@@ -57,6 +58,7 @@ pub fn Decoder.next(edit self, shape: Shape) -> Message? {
   skipped = min(@bytes_to_skip, @input.size())
   @input.skip(skipped)
   @bytes_to_skip -= skipped
+  if skipped > 0 and @bytes_to_skip == 0 { return :rest_of_slice }
 
   line = try first_line(@input.buffered())
   line_bytes = line.size + 1

@@ -28,7 +28,7 @@ test "the greeting gives the size of the slices" {
 test "the messages are the same however the bytes are divided" {
   stream = "SLICE 0 9 {check}\n123456789SLICE 1 2 0\n\n\nPAUSED 2\nEND 2\r\n"
   expect decode(stream, each(1..=60))
-    == [:slice(0, "123456789".bytes), :damaged(1), :paused(2), :end(2)]
+    == [:slice(0, "123456789".bytes), :damaged(1), :rest_of_slice, :paused(2), :end(2)]
 }
 
 test "a slice with any byte changed is damaged" (change: u8) {
@@ -41,7 +41,8 @@ test "a slice with any byte changed is damaged" (change: u8) {
 test "a slice of the wrong size is damaged, whatever its checksum" {
   cells = each("", "12345678", "1234567890")
   stream = "SLICE 0 {cells.size} {crc.crc32(0, cells)}\n{cells}END 1\n"
-  expect decode(stream) == [:damaged(0), :end(1)]
+  rest: List<Message> = if cells == "" { [] } else { [:rest_of_slice] }
+  expect decode(stream) == [Message.damaged(0)] + rest + [Message.end(1)]
 }
 
 test "a line that isn't a message breaks the protocol" {
