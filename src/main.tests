@@ -335,6 +335,17 @@ test "a request waits its turn behind many others" with scenarios {
   scan_bone("", List.filled_by(63, z => if z >= 3 { [:corrupted] } else { [] }), whole_bone)
 }
 
+// The simulated network holds 64 KB, which is about 5,500 requests.
+test "more requests than the connection holds wait for the scanner to read them" with scenarios {
+  core = model.drawn_core(List.filled(6003, "#"[..]))
+  attempts: List<List<Attempt>> =
+    List.filled_by(6003, z => [if z < 6000 { :skipped } else { :slow }])
+  with_fake_scanner(core, Habits { attempts }, () => {
+    expect run_command("--scanner 127.0.0.1:7000 --timeout 2s --slab-size 2000")
+      == CommandResult { exit_code: 0, stdout: line(6003, "0,0", "0,6002") }
+  })
+}
+
 test "a slice of the wrong size is delivered when its last byte comes" with scenarios {
   with_worker("--timeout 3s --retries 1", worker => {
     _ = say("CORE 3 1\n")
