@@ -82,6 +82,9 @@ pub fn Scanner.feed(edit self) -> Ending {
 }
 
 fn Scanner.receive(edit self) {
+  // The scanner may not read for a long time. So the connection is only used where we listen too.
+  claim never uses network except [Scanner.wait_for_event]
+
   loop {
     now = Clock.monotonic()
     while take @decoder.next(@shape) is some(message) { @intake.accept(message, now) }
