@@ -2,6 +2,7 @@
 
 ## Open questions
 - **Does a scanner ever spend long on slices that it skips, or on copies that nobody asked for?** Neither lengthens the wait for a request, so rule 8 holds only if that time and the next slice's together are less than `--timeout`.
+- **Should a scanner that stops scanning, but keeps sending copies or `PAUSED` lines, be given up on?** Today it isn't: the slices that were requested are given up in time, but `--idle-timeout` only ends a scan that's silent.
 
 ## Rules that must always hold
 1. Every dense cell that arrives is counted once, in one object, whose box is the smallest that holds it.
@@ -27,4 +28,5 @@
 - Draining doesn't wait for requested slices, which count as missing. It does wait for the output to be read, and a second Ctrl-C ends it at once.
 - If the scanner has already said where the core ends, draining cuts nothing off.
 - A reader that's slow to take the output pauses the scanner.
+- Requests that the connection has no room for wait in the worker. If the scanner then neither reads nor sends for `--timeout`, it has failed.
 - Only a slice's cells can be damaged. A line that can't be read, a slice beyond the pause or the end, or a connection that closes early is a failure of the scanner.

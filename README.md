@@ -71,4 +71,4 @@ An unanswered request is repeated after `--timeout`, up to `--retries` requests 
 
 ## What's only tested
 
-That those steps add up to the right objects, the same for any slab size and number of workers, is tested against a plain flood fill: on random cores, on every core of 3 by 1 by 4 cells, and through the whole command with a faulty scanner, and with slow ones that answer at once or in turn. When each slice is requested and given up is tested against a plain model, on random messages. The tasks, the timers, the messages to the scanner, the printing and draining are tested in a simulation that reorders tasks and breaks the network. test/live.py checks the built program's memory, pausing and signals.
+That those steps add up to the right objects, the same for any slab size and number of workers, is tested against a plain flood fill: on random cores, on every core of 3 by 1 by 4 cells, and through the whole command with a faulty scanner, and with slow ones that answer at once or in turn. When each slice is requested and given up is tested against a plain model, on random messages. The tasks, the timers, the messages to the scanner, the printing and draining are tested in a simulation that reorders tasks and breaks the network. test/live.py checks the built program's memory, pausing and signals, and a backlog of 250,000 requests.

@@ -79,6 +79,14 @@ pub fn serve(core: Core, habits: Habits) {
   }
 }
 
+// Sends some text to one worker at port 7000, and then neither reads nor sends.
+pub fn say_and_hang(text: Str) {
+  listener = net.listen("127.0.0.1", 7000)
+  :ok(worker) = Net.accept(listener) else return
+  worker.add(text)
+  _ = tasks.sleep(forever)
+}
+
 fn has_line(worker: net.Conn, edit requests: streams.LineReader) -> Bool {
   tasks.limit_waits(1ms, () => worker.next_line(edit requests)) catch _ { false }
 }

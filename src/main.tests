@@ -346,6 +346,19 @@ test "more requests than the connection holds wait for the scanner to read them"
   })
 }
 
+test "a scanner that neither reads nor sends can't be reached" with scenarios {
+  scenarios.run(
+    main,
+    autostart: false,
+    beside: () => fake_scanner.say_and_hang("CORE 1 1\nPAUSED 6000\n") catch _ {},
+    () => {
+      outcome = run_command("--scanner 127.0.0.1:7000 --timeout 2s --slab-size 2000")
+      expect outcome.exit_code == 1
+      expect outcome.stderr.ends_with("fossils: can't reach the scanner: the peer timed out\n")
+    },
+  )
+}
+
 test "a slice of the wrong size is delivered when its last byte comes" with scenarios {
   with_worker("--timeout 3s --retries 1", worker => {
     _ = say("CORE 3 1\n")

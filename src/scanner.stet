@@ -2,6 +2,7 @@
 import error
 import net
 import settings
+import streams
 import tasks
 import ./intake { Intake, Policy }
 import ./pipeline
@@ -22,6 +23,7 @@ pub Trouble is Shown {
 pub type Scanner {
   connection: net.Conn,
   decoder: Decoder,
+  unsent: streams.Buffer,  // The lines that the connection hasn't had room for yet.
   timeout: Duration,
   idle_timeout: Duration,
   idle_since: MonotonicTime,  // When it last sent anything, or was given more room.
@@ -43,6 +45,7 @@ pub fn connect(address: settings.Peer, policy: Policy, idle_timeout: Duration) -
     Scanner {
       connection,
       decoder,
+      unsent: streams.Buffer.new(),
       timeout,
       idle_timeout,
       idle_since,
@@ -90,7 +93,7 @@ fn Scanner.receive(edit self) {
     while take @decoder.next(@shape) is some(message) { @intake.accept(message, now) }
     if tasks.is_canceled() { return }
 
-    for z in @intake.next_requests(now) { @send(protocol.resend(z)) }
+    for z in @intake.next_requests(now) { @unsent.push(protocol.resend(z)) }
     @submit_slabs(now)
     if @intake.is_finished() { return }
 
@@ -116,11 +119,9 @@ fn Scanner.submit_slabs(edit self, now: MonotonicTime) {
 fn Scanner.move_pause(edit self) {
   if @intake.has_ended or @intake.pause_at() == @announced_pause { return }
   @announced_pause = @intake.pause_at()
-  @send(protocol.pause_at(@announced_pause))
+  @unsent.push(protocol.pause_at(@announced_pause))
   @idle_since = Clock.monotonic()
 }
-
-fn Scanner.send(self, lines: Str) { tasks.limit_waits(@timeout, () => @connection.add(lines)) }
 
 // When to give up on a scanner that stays silent. One that's paused, or has ended, owes us nothing.
 fn Scanner.idle_deadline(self) -> MonotonicTime {
@@ -128,18 +129,34 @@ fn Scanner.idle_deadline(self) -> MonotonicTime {
   if may_scan { @idle_since + @idle_timeout } else { MonotonicTime.distant_future() }
 }
 
-// Waits for bytes from the scanner, for more room, or for the next deadline.
+// Sends what's unsent, and waits for bytes from the scanner, for more room, or for the next
+// deadline. If the connection is full, it waits just for the scanner to send or to read.
 fn Scanner.wait_for_event(edit self, joined: Size) {
+  if not @unsent.is_empty() and Net.write_some(@connection, @unsent.buffered()) is :sent(count) {
+    @unsent.skip(count)
+  }
+
   deadline = min(@intake.next_deadline() else MonotonicTime.distant_future(), @idle_deadline())
-  (outcome, _) = tasks.race(
+  (outcome, (written, count)) = tasks.race(
     () => @decoder.push_with((edit bytes) => Net.read(@connection, edit bytes, 1 << 20)),
-    () => pipeline.wait_for_join(joined, deadline - Clock.monotonic()),
+    () => {
+      if not @unsent.is_empty() {
+        return net.write_counted(@connection, @unsent.buffered(), @timeout)
+      }
+
+      pipeline.wait_for_join(joined, deadline - Clock.monotonic())
+      (Net.write.sent, 0)
+    },
   )
 
+  @unsent.skip(count)
   match outcome {
     :ok(_) => @idle_since = Clock.monotonic()
-    :timed_out | :canceled => if Clock.monotonic() >= @idle_deadline() {
-      fail Violation.went_silent
+    :timed_out | :canceled => match written {
+      :sent | :canceled => if Clock.monotonic() >= @idle_deadline() { fail Violation.went_silent }
+      :timed_out => fail error.failed("the peer timed out", :timed_out, :peer)
+      :closed | :malformed =>
+        fail error.failed("the connection is closed for writing", :gone, :peer)
     }
     :closed | :malformed => fail Violation.hung_up
   }

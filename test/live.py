@@ -43,6 +43,14 @@ def a_lost_slice_times_out():
     assert [(each["z"], each["incomplete"]) for each in found] == [([0, 2], True), ([4, 4], True)]
 
 
+def requests_pile_up_while_the_scanner_scans():
+    """Every slice is damaged once, and no request is read until the core has ended."""
+    depth = 250_000
+    scanner = Scanner(200, 1, depth, lambda z: DENSE * 200, damaged=range(depth))
+    found = objects_in(finish(scanner.start_worker("--slab-size", 1_000_000, "--timeout", "2s"), 0))
+    assert [(each["volume"], each["incomplete"]) for each in found] == [(200 * depth, False)]
+
+
 def wait_until_paused(scanner):
     for _ in range(60):
         before = scanner.scanned
@@ -84,4 +92,5 @@ def memory_does_not_grow_with_the_core():
 memory_does_not_grow_with_the_core()
 settings_do_not_change_the_output()
 a_lost_slice_times_out()
+requests_pile_up_while_the_scanner_scans()
 a_slow_reader_pauses_the_scanner_and_a_signal_drains()
