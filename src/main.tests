@@ -5,6 +5,7 @@ import random
 import server/scenarios {
   CommandResult, HostProcess, close, listen_at, run_command, start_command, wait, write,
 }
+import unix
 import ./fake_scanner { Attempt, Habits, ResendCounts, Resends }
 import ./model { Core }
 import ./objects { Object }
@@ -89,6 +90,35 @@ test "a scanner that hangs is given up on" with scenarios {
   })
 }
 
+test "any byte from the scanner starts the idle clock again" with scenarios {
+  with_worker("--idle-timeout 1m", worker => {
+    _ = say("CORE 3 1\n")
+
+    // No slice is finished, so the pause doesn't move.
+    for part in ["SLICE 0", " 3 0\n", "#", "#"] {
+      expect worker.wait_for_exit(50s) is none
+      expect say(part) == ""
+    }
+
+    expect worker.wait_for_exit(59s) is none
+    expect worker.wait_for_exit(2s) == 1 and worker.stderr() == "fossils: the scanner went silent\n"
+  })
+}
+
+test "a scanner that was paused for long has the whole idle timeout to go on" with scenarios {
+  options = "--slab-size 1 --max-slabs 1 --retries 1 --timeout 5m --idle-timeout 1m"
+  with_worker(options, worker => {
+    _ = say("CORE 3 1\n")
+    expect say(damaged(0) + "PAUSED 1\n") == "RESEND 0\n"
+
+    // After five minutes the slice is given up, which moves the pause with no word from the
+    // scanner.
+    expect worker.wait_for_exit(5m + 59s) is none
+    expect worker.wait_for_exit(2s) == 1
+    expect worker.stderr() == "fossils: slice 0 is missing\nfossils: the scanner went silent\n"
+  })
+}
+
 test "the worker stops if its output is lost" with scenarios {
   with_worker("--slab-size 1", worker => {
     worker.close_output()
@@ -143,12 +173,13 @@ test "a paused scanner may be silent for any time" with scenarios {
 }
 
 test "a signal drains the worker, and only what's still open is incomplete" with scenarios {
+  (signal, exit_code) = each((unix.SignalKind.hup, 129), (:int, 130), (:term, 143))
   with_worker("--flush-after 1h", worker => {
     _ = say("CORE 3 1\n" + slice(0, "# #") + slice(1, "  #"))
     expect worker.stdout() == ""
 
-    worker.signal(:term)
-    expect worker.wait_for_exit(1s) == 143 and worker.stderr() == ""
+    worker.signal(signal)
+    expect worker.wait_for_exit(1s) == exit_code and worker.stderr() == ""
     expect worker.stdout() == line(1, "0,0", "0,0") + line(2, "2,2", "0,1", is_incomplete: true)
   })
 }
