@@ -40,3 +40,39 @@ test "a slab that's labeled early waits for the one before it" {
 
   expect Belt.next_to_join() is some(:finish(:end_of_core))
 }
+
+// Counts how often a worker has asked for a slab, and found none.
+shared type WatchedBelt { idle_count: Int = 0 }
+
+WatchedBelt is Belt {
+  forward submit, close, deliver, next_to_join, mark_joined, joined
+
+  fn next_to_label(edit self) -> Turn<Slab>? {
+    turn = Belt.next_to_label()
+    if turn is none { @idle_count += 1 }
+    turn
+  }
+}
+
+// Runs the pipeline with no slabs, and returns how many workers waited for one.
+fn idle_workers(workers: WorkerCount) -> u8 {
+  var belt = WatchedBelt {}
+  with Belt = edit belt {
+    run(workers, width: 1, threshold: 1, () => {
+      _ = tasks.sleep(1s)
+      :end_of_core
+    }) catch _ {
+      return 0
+    }
+  }
+
+  u8(belt.idle_count)
+}
+
+// Labeling takes no time in a simulation, so it's test/live.py that sees them work at once.
+test "there are just as many workers as were asked for" with scenarios {
+  workers = each(1, 2, 5, 100)
+  scenarios.run(() => idle_workers(workers), autostart: false, () => {
+    expect run_command("").exit_code == workers
+  })
+}

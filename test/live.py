@@ -1,9 +1,13 @@
 #!/usr/bin/env python3
 """Runs the built worker with real sockets, threads, pipes and signals."""
+import contextlib
+import glob
 import json
 import os
 import random
+import re
 import signal
+import statistics
 import subprocess
 import time
 
@@ -51,6 +55,39 @@ def requests_pile_up_while_the_scanner_scans():
     assert [(each["volume"], each["incomplete"]) for each in found] == [(200 * depth, False)]
 
 
+def running_helpers(worker):
+    """Counts the threads, but for the main one, that are computing or waiting for a processor."""
+    count = 0
+    for path in glob.glob(f"/proc/{worker.pid}/task/*/stat"):
+        with contextlib.suppress(FileNotFoundError, ProcessLookupError), open(path) as stat:
+            thread, _, state = re.match(r"(\d+) \((.*)\) (.)", stat.read()).groups()
+            count += int(thread) != worker.pid and state == "R"
+    return count
+
+
+def mostly_has_two_helpers_running(worker):
+    samples = []
+    for _ in range(100):
+        samples.append(running_helpers(worker))
+        time.sleep(0.01)
+    return statistics.median(samples) >= 2
+
+
+def slabs_are_labeled_at_the_same_time():
+    """An endless comb is slow to label and quick to join, so the joiner is seldom running."""
+    if len(os.sched_getaffinity(0)) < 2:
+        return  # The runtime starts one helper for each processor.
+
+    comb = DENSE * 512 + (DENSE + ROCK) * 256 * 255
+    worker = Scanner(512, 256, None, lambda z: comb).start_worker("--workers", 2, "--slab-size", 32)
+    try:
+        assert any(mostly_has_two_helpers_running(worker) for _ in range(20))
+    finally:
+        worker.send_signal(signal.SIGTERM)
+
+    assert len(objects_in(finish(worker, -signal.SIGTERM))) == 1
+
+
 def wait_until_paused(scanner):
     for _ in range(60):
         before = scanner.scanned
@@ -93,4 +130,5 @@ memory_does_not_grow_with_the_core()
 settings_do_not_change_the_output()
 a_lost_slice_times_out()
 requests_pile_up_while_the_scanner_scans()
+slabs_are_labeled_at_the_same_time()
 a_slow_reader_pauses_the_scanner_and_a_signal_drains()
