@@ -1,4 +1,5 @@
 import ./model { Core }
+import ./objects { Span }
 
 fn slices_of(core: Core) -> List<Slice> {
   core.slices.map(slice => if slice is some(cells) { Slice.scanned(cells) } else { Slice.missing })
@@ -49,4 +50,22 @@ test "a shape that winds back and forth through the slabs is one object" {
 test "draining cuts off just the objects that reach the last slice" {
   found = find_objects(model.drawn_core(["#.#", "..#"]), [each(1, 2)], :cut_off)
   expect found.map(object => (object.volume, object.is_incomplete)) == [(1, false), (2, true)]
+}
+
+// Each of the eight bits of `rank` sets one of the things that the report is ordered by, and the
+// highest bit sets the one that counts most.
+fn ranked(rank: Int) -> Object {
+  bits = List.filled_by(8, at => (rank >> (7 - at)) & 1)
+  Object {
+    z: Span { high: 5 + bits[0], low: bits[1] },
+    y: Span { low: bits[2], high: 5 + bits[4] },
+    x: Span { low: bits[3], high: 5 + bits[5] },
+    volume: 20 + bits[6],
+    is_incomplete: bits[7] == 1,
+  }
+}
+
+test "the report goes by the last slice, the first, the rest of the box and the volume" {
+  in_order = List.filled_by(256, rank => ranked(rank))
+  expect in_report_order(in_order.reversed()) == in_order
 }
