@@ -54,6 +54,12 @@ pub fn Block.of_slice(slice: Slice, z: Size, width: Size, threshold: u8) -> Bloc
 
 fn piece_of(run: Run, z: Size, width: Size) -> Object {
   require width > 0
+  proved require run.start < run.end <= run.start - run.start % width + width
+
+  claim result.volume == run.end - run.start and not result.is_incomplete
+  claim result.x.low == run.start % width and result.x.high == (run.end - 1) % width
+  claim result.y.low == run.start / width and result.y.high == (run.end - 1) / width
+  claim result.z.low == z and result.z.high == z
 
   row = run.start / width
   Object {

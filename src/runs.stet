@@ -10,7 +10,19 @@ pub spec fn are_in_order(all: [Run]) -> Bool {
   }
 }
 
-spec fn share_a_cell(moved: Run, shift: Int, other: Run) -> Bool {
+pub spec fn Run.covers(self, at: Int) -> Bool { @start <= at < @end }
+
+// The run lies in one row, and each of its ends is at an end of that row or beside a thin cell.
+pub spec fn Run.is_whole(self, cells: [u8], width: Int, threshold: u8) -> Bool {
+  require width > 0
+
+  row_start = @start - @start % width
+  @start < @end <= min(row_start + width, cells.size)
+    and (@start == row_start or cells[@start - 1] < threshold)
+    and (@end == min(row_start + width, cells.size) or cells[@end] < threshold)
+}
+
+pub spec fn share_a_cell(moved: Run, shift: Int, other: Run) -> Bool {
   max(moved.start + shift, other.start) < min(moved.end + shift, other.end)
 }
 
@@ -24,6 +36,11 @@ pub fn find_dense(cells: [u8], width: Size, threshold: u8) -> List<Run> {
     run.end <= cells.size and every k in run.start..run.end { cells[k] >= threshold }
   }
 
+  claim every run in result { run.is_whole(cells, width, threshold) }
+  claim every k, cell in cells {
+    cell < threshold or any run in result { run.covers(k) }
+  }
+
   claim result.sum(run => run.end - run.start) == cells.count(cell => cell >= threshold)
 
   var found = List<Run>(), at: Size = 0
@@ -32,6 +49,12 @@ pub fn find_dense(cells: [u8], width: Size, threshold: u8) -> List<Run> {
       run.end <= at and every k in run.start..run.end { cells[k] >= threshold }
     }
 
+    invariant every run in found { run.is_whole(cells, width, threshold) }
+    invariant every k in 0..at {
+      cells[k] < threshold or any run in found { run.covers(k) }
+    }
+
+    invariant at == cells.size or at % width == 0 or min(cells[at - 1], cells[at]) < threshold
     invariant found.sum(run => run.end - run.start) == cells[..at].count(cell => cell >= threshold)
 
     if cells[at] < threshold {
