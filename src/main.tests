@@ -55,6 +55,20 @@ test "a scanner that goes quiet doesn't hold back an object that has ended" with
   })
 }
 
+test "a short slab waits for --flush-after" with scenarios {
+  with_worker("--flush-after 1m", worker => {
+    _ = say("CORE 1 1\n" + slice(0, "#") + slice(1, " "))
+    wait(59s)
+    expect worker.stdout() == ""
+    wait(2s)
+    expect worker.stdout() == line(1, "0,0", "0,0")
+  })
+}
+
+test "there's room for two more slabs than there are workers" with scenarios {
+  with_worker("--workers 7 --slab-size 10", _ => { expect say("CORE 1 1\n") == "PAUSE-AT 90\n" })
+}
+
 test "the pause moves on only as slabs are joined" with scenarios {
   with_worker("--slab-size 2 --max-slabs 1", _ => {
     expect say("CORE 1 1\n") == "PAUSE-AT 2\n"
@@ -87,6 +101,23 @@ test "a scanner that hangs is given up on" with scenarios {
     expect worker.wait_for_exit(59s) is none
     expect worker.wait_for_exit(5s) == 1 and worker.stderr() == "fossils: the scanner went silent\n"
     expect worker.stdout() == line(1, "0,0", "0,0", is_incomplete: true)
+  })
+}
+
+test "the scanner has the idle timeout for its greeting" with scenarios {
+  with_worker("--idle-timeout 1m", worker => {
+    _ = say("CORE")
+    expect worker.wait_for_exit(59s) is none
+    expect worker.wait_for_exit(2s) == 1 and worker.stdout() == ""
+  })
+}
+
+test "a scanner that hangs up during its greeting has failed" with scenarios {
+  with_worker("", worker => {
+    _ = say("CORE")
+    close("scanner")
+    expect worker.wait_for_exit(1s) == 1
+    expect worker.stderr() == "fossils: the scanner closed the connection\n"
   })
 }
 
@@ -169,6 +200,32 @@ test "a paused scanner may be silent for any time" with scenarios {
     _ = say("CORE 3 1\n" + damaged(0) + "PAUSED 1\n")
     expect worker.wait_for_exit(5m) is none
     expect say(slice(0, "#  ")) == "PAUSE-AT 2\n"
+  })
+}
+
+test "so may one that has ended, and it's told of no more pauses" with scenarios {
+  with_worker("--slab-size 1 --timeout 1h --idle-timeout 1m", worker => {
+    _ = say("CORE 3 1\n")
+    expect say(slice(0, "#  ") + damaged(1) + "END 2\n") == "RESEND 1\n"
+    expect worker.wait_for_exit(5m) is none
+    _ = say(slice(1, "#  "))
+    expect worker.wait_for_exit(1s) == 0 and worker.stdout() == line(2, "0,0", "0,1")
+  })
+}
+
+test "by default, a slice is given up after two requests of five seconds" with scenarios {
+  with_worker("", worker => {
+    _ = say("CORE 3 1\n" + damaged(0) + "END 1\n")
+    expect worker.wait_for_exit(9500ms) is none
+    expect worker.wait_for_exit(1s) == 4
+  })
+}
+
+test "a scanner that fails after it has given the end cuts nothing off" with scenarios {
+  with_worker("", worker => {
+    _ = say("CORE 3 1\n" + damaged(0) + slice(1, "   ") + slice(2, "#  ") + "END 3\n")
+    close("scanner")
+    expect worker.wait_for_exit(1s) == 1 and worker.stdout() == line(1, "0,0", "2,2")
   })
 }
 

@@ -97,9 +97,13 @@ def wait_until_paused(scanner):
     raise AssertionError("the scanner was never paused")
 
 
-def a_slow_reader_pauses_the_scanner_and_a_signal_drains():
+def rod_and_specks():
     """An endless rod runs beside 50 specks in every other slice."""
-    scanner = Scanner(101, 1, None, lambda z: DENSE + (ROCK + (ROCK if z % 2 else DENSE)) * 50)
+    return Scanner(101, 1, None, lambda z: DENSE + (ROCK + (ROCK if z % 2 else DENSE)) * 50)
+
+
+def a_slow_reader_pauses_the_scanner_and_a_signal_drains():
+    scanner = rod_and_specks()
     worker = scanner.start_worker()
     try:
         wait_until_paused(scanner)
@@ -112,6 +116,20 @@ def a_slow_reader_pauses_the_scanner_and_a_signal_drains():
     rod = {"volume": depth, "x": [0, 0], "y": [0, 0], "z": [0, depth - 1], "incomplete": True}
     assert [each for each in found if each["incomplete"]] == [rod]
     assert len(found) == 1 + 50 * depth // 2
+
+
+def draining_waits_for_the_reader_until_a_second_signal():
+    scanner = rod_and_specks()
+    worker = scanner.start_worker()
+    try:
+        wait_until_paused(scanner)
+        worker.send_signal(signal.SIGINT)
+        time.sleep(6)  # That's longer than the runtime gives a canceled task to clean up.
+        assert worker.poll() is None
+        worker.send_signal(signal.SIGINT)
+        assert worker.wait(timeout=20) == -signal.SIGINT
+    finally:
+        worker.kill()
 
 
 def memory_does_not_grow_with_the_core():
@@ -132,3 +150,4 @@ a_lost_slice_times_out()
 requests_pile_up_while_the_scanner_scans()
 slabs_are_labeled_at_the_same_time()
 a_slow_reader_pauses_the_scanner_and_a_signal_drains()
+draining_waits_for_the_reader_until_a_second_signal()
