@@ -43,6 +43,18 @@ pub type Intake {
   claim @joined <= @start
     and @start + @slots.size - @joined <= @policy.slab_size * @policy.max_slabs
 
+  // A slice that has come, or been given up, stays as it is until it goes into a slab.
+  claim every method except [next_slab] {
+    @start == old @start
+      and @slots.size >= old @slots.size
+      and every index, slot in old @slots { slot is :awaited(_) or @slots[index] == slot }
+  }
+
+// What's ready to go into a slab as slice `z`. It's none if that's still to come, or has gone.
+spec fn Intake.ready(self, z: Int) -> Slice? {
+  if @slots.items().get(z - @start) is some(:settled(slice, _)) { slice } else { none }
+}
+
 pub fn Intake.new(policy: Policy) -> Intake { Intake { policy } }
 
 // How many slices the scanner is known to have scanned.
@@ -58,6 +70,25 @@ pub fn Intake.is_finished(self) -> Bool { @has_ended and @slots.is_empty() }
 pub fn Intake.accept(edit self, take message: Message, now: MonotonicTime) {
   // A scanner that keeps to its pause is never refused.
   claim if old message is :slice(z, _) and z < old @pause_at() and not old @has_ended { succeeds }
+
+  // A good slice is kept at its own number, unless that's settled already. Nothing else is kept.
+  claim every z: Size {
+    if succeeds and z >= @start and (old self).ready(z) is none {
+      @ready(z)
+        == if old message is :slice(sent, cells) and sent == z {
+          some(Slice.scanned(cells))
+        } else {
+          none
+        }
+    }
+  }
+
+  claim if fails { @slots.items() == old @slots.items() }
+
+  // The core ends only when the scanner says so, and then there's a place for each of its slices.
+  claim @has_ended == (old @has_ended or (succeeds and old message is :end(_)))
+  claim if succeeds and old message is :end(count) { @scanned() == count }
+  claim if old @has_ended { @scanned() == old @scanned() }
 
   // A new slice, an awaited one or an answer starts the wait again, and nothing else does.
   claim if succeeds {
@@ -105,6 +136,9 @@ spec fn Intake.has_asked_for(self, message: Message) -> Bool {
 
 // Makes a slot for each of the first `count` slices, including any that the scanner skipped.
 fn Intake.note_scanned(edit self, count: Int) {
+  claim every index in old @slots.size..@slots.size { @slots[index] is :awaited(_) }
+  claim every z: Size { @ready(z) == (old self).ready(z) }
+
   if count <= @scanned() { return }
   if @has_ended { fail Violation.wrong_end }
   if count > @pause_at() { fail Violation.ignored_pause }
@@ -113,6 +147,9 @@ fn Intake.note_scanned(edit self, count: Int) {
 
 // A slice has come, good or damaged. It's a delivery unless it's a copy that nobody asked for.
 fn Intake.note_sending(edit self, z: Size, now: MonotonicTime) {
+  claim every other: Size { @ready(other) == (old self).ready(other) }
+  claim if succeeds { z < @start + @slots.size }
+
   @note_scanned(z + 1)
   @is_last_sending_wanted = @unanswered.has(z) or @slots.get(z - @start) is some(:awaited(_))
   if @is_last_sending_wanted { @delivered_at = now }
@@ -131,8 +168,23 @@ fn Retry.due(self, policy: Policy, delivered_at: MonotonicTime) -> MonotonicTime
 
 // Returns the slices to request now, and gives up on those whose last request has failed.
 pub fn Intake.next_requests(edit self, now: MonotonicTime) -> List<Int> {
+  claim @slots.size == old @slots.size
+
+  // It requests just the awaited slices that are due, and a slice that it settles is missing.
+  claim every z in result { @start <= z < @start + @slots.size }
+  claim every index, slot in old @slots { result.has(@start + index) == slot.is_due(@policy, now) }
+  claim every index, slot in old @slots {
+    if slot is :awaited(_) and @slots[index] is :settled(slice, _) { slice is :missing }
+  }
+
   var wanted = List<Int>()
   for index in 0..@slots.size {
+    invariant every z in wanted { @start <= z < @start + index }
+    invariant every k in index..@slots.size { @slots[k] == (old @slots)[k] }
+    invariant every k in 0..index {
+      wanted.has(@start + k) == (old @slots)[k].is_due(@policy, now)
+    }
+
     if not @slots[index].request_if_due(@policy, @delivered_at, now) { continue }
     wanted.push(@start + index)
     @unanswered.get_or_insert(@start + index, 0) += 1
@@ -147,11 +199,9 @@ fn Slot.request_if_due(
   delivered_at: MonotonicTime,
   now: MonotonicTime,
 ) -> Bool {
-  claim result
-    == (old self is :awaited(was)
-      and was.requests < policy.retries
-      and has_lapsed(was.requested_at, policy, now))
+  claim result == (old self).is_due(policy, now)
   claim if old self is :settled(_, _) { self == old self }
+  claim if old self is :awaited(_) and self is :settled(slice, _) { slice is :missing }
 
   // Each request brings the slice closer to being given up.
   claim if old self is :awaited(was) and self is :awaited(retry) {
@@ -178,6 +228,13 @@ fn Slot.request_if_due(
   true
 }
 
+// Whether it's time to request the slice.
+spec fn Slot.is_due(self, policy: Policy, now: MonotonicTime) -> Bool {
+  self is :awaited(retry)
+    and retry.requests < policy.retries
+    and has_lapsed(retry.requested_at, policy, now)
+}
+
 // Whether there's no request that's still within its timeout.
 spec fn has_lapsed(requested_at: MonotonicTime?, policy: Policy, now: MonotonicTime) -> Bool {
   if requested_at is some(time) { now >= time + policy.timeout } else { true }
@@ -186,6 +243,27 @@ spec fn has_lapsed(requested_at: MonotonicTime?, policy: Policy, now: MonotonicT
 // Returns the next slab if it's full, or if its first slice has waited long enough. Short slabs
 // keep a slow scanner, or a slice that's awaited, from delaying the objects that ended before it.
 pub fn Intake.next_slab(edit self, now: MonotonicTime) -> Slab? {
+  // Each slab starts where the last one ended, so no slice is in two slabs or left out.
+  claim if result is some(slab) {
+    slab.start == old @start
+      and @start == slab.start + slab.slices.size
+      and slab.slices.size <= min(@policy.slab_size, old @slots.size)
+      and @slots.items() == (old @slots.items())[slab.slices.size..]
+  }
+
+  claim if result is some(slab) {
+    every index, slice in slab.slices { (old self).ready(slab.start + index) == slice }
+  }
+
+  claim if result is none { identical(self, old self) }
+
+  // It holds back slices only while their slab could still fill, and its first hasn't waited long.
+  claim if result is none and @slots.first() is some(:settled(_, since)) {
+    now < since + @policy.flush_after
+      and (any index in 0..@policy.slab_size { @ready(@start + index) is none })
+      and (not (@has_ended or @is_draining) or any slot in @slots { slot is :awaited(_) })
+  }
+
   flush_time = try @flush_time()
   size = @ready_count()
   is_last = size == @slots.size and (@has_ended or @is_draining)
@@ -216,8 +294,17 @@ fn Intake.flush_time(self) -> MonotonicTime? {
 
 // Stops waiting for the scanner, so that `next_slab` hands over all that's held.
 pub fn Intake.drain(edit self, now: MonotonicTime) {
+  claim @is_draining and @slots.size == old @slots.size
+  claim every index, slot in old @slots {
+    if slot is :awaited(_) { @slots[index] is :settled(:missing, _) }
+  }
+
   @is_draining = true
   for index in 0..@slots.size {
+    invariant every k, slot in old @slots {
+      @slots[k] == if k < index and slot is :awaited(_) { :settled(:missing, now) } else { slot }
+    }
+
     if @slots[index] is :awaited(_) { @slots[index] = :settled(:missing, now) }
   }
 }

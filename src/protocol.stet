@@ -86,6 +86,31 @@ fn Decoder.read_slice(edit self, header: Header, line_bytes: Size, shape: Shape)
       and crc.crc32(0, cells) == header.checksum
   }
 
+  spec input = old @input.buffered()
+  spec end = line_bytes + header.size
+  spec is_right_size = header.size == shape.width * shape.height
+
+  // A slice of the wrong size is damaged at once, and just its cells will be skipped.
+  claim if not is_right_size {
+    result == :damaged(header.z)
+      and @input.buffered() == input[line_bytes..]
+      and @bytes_to_skip == header.size
+  }
+
+  // Any other waits for its last byte. Then it's damaged only if its checksum is wrong, and
+  // otherwise its cells are the bytes that were sent.
+  claim if is_right_size and input.size < end { result is none and @input.buffered() == input }
+  claim if is_right_size and input.size >= end {
+    @input.buffered() == input[end..]
+      and if crc.crc32(0, input[line_bytes..end]) == header.checksum {
+        result is some(:slice(_, cells)) and cells == input[line_bytes..end]
+      } else {
+        result == :damaged(header.z)
+      }
+  }
+
+  claim if is_right_size { @bytes_to_skip == old @bytes_to_skip }
+
   if header.size != shape.width * shape.height {
     @input.skip(line_bytes)
     @bytes_to_skip = header.size
