@@ -19,7 +19,15 @@ type Face {
 }
   claim runs.are_in_order(@runs.value)
 
-pub type Block { first: Face, last: Face, open: List<Object> }
+// It has the slices from `start` up to `end`.
+pub type Block {
+  pub readonly start: Int,
+  pub readonly end: Int,
+  first: Face,
+  last: Face,
+  open: List<Object>,
+}
+  claim @start < @end
 
 // How many cells are in the objects that haven't ended.
 pub spec fn Block.open_volume(self) -> Int { total_volume(@open) }
@@ -31,11 +39,14 @@ pub spec fn Block.starts_empty(self) -> Bool { @first.owners.is_empty() }
 pub spec fn Block.ends_empty(self) -> Bool { @last.owners.is_empty() }
 
 // Returns a slice with nothing dense in it, such as lies beyond each end of the core.
-pub fn Block.empty() -> Block { Block { first: Face {}, last: Face {}, open: [] } }
+pub fn Block.empty(z: Int) -> Block {
+  Block { start: z, end: z + 1, first: Face {}, last: Face {}, open: [] }
+}
 
 // Returns a slice of which nothing is known.
-pub fn Block.unknown() -> Block {
-  Block { first: Face { is_missing: true }, last: Face { is_missing: true }, open: [] }
+pub fn Block.unknown(z: Int) -> Block {
+  face = Face { is_missing: true }
+  Block { start: z, end: z + 1, first: face, last: face, open: [] }
 }
 
 // Labels the slice whose number is `z`.
@@ -44,12 +55,12 @@ pub fn Block.of_slice(slice: Slice, z: Size, width: Size, threshold: u8) -> Bloc
 
   claim result.open_volume() == slice.dense_count(threshold)
 
-  :scanned(cells) = slice else return Block.unknown()
+  :scanned(cells) = slice else return Block.unknown(z)
   dense = runs.find_dense(cells, width, threshold)
   pieces = dense.map(run => piece_of(run, z, width))
   merged = objects.merge(pieces, runs.overlaps(dense, dense, width))
   face = Face { runs: Frozen.of(dense), owners: merged.owners }
-  Block { first: face, last: face, open: merged.objects }
+  Block { start: z, end: z + 1, first: face, last: face, open: merged.objects }
 }
 
 fn piece_of(run: Run, z: Size, width: Size) -> Object {
@@ -73,6 +84,9 @@ fn piece_of(run: Run, z: Size, width: Size) -> Object {
 // Joins a block to the one that follows it. The objects that reach neither face of the result can't
 // grow any more, and are added to `ended`.
 pub fn join(earlier: Block, later: Block, edit ended: List<Object>) -> Block {
+  require earlier.end == later.start
+
+  claim result.start == earlier.start and result.end == later.end
   claim result.open_volume() + total_volume(ended)
     == earlier.open_volume() + later.open_volume() + total_volume(old ended)
   claim result.starts_empty() == earlier.starts_empty()
@@ -88,7 +102,8 @@ pub fn join(earlier: Block, later: Block, edit ended: List<Object>) -> Block {
   merged = objects.merge(pieces, links)
   first = earlier.first.renumbered(merged.owners[..offset])
   last = later.last.renumbered(merged.owners[offset..])
-  without_ended(Block { first, last, open: merged.objects }, edit ended)
+  whole = Block { start: earlier.start, end: later.end, first, last, open: merged.objects }
+  without_ended(whole, edit ended)
 }
 
 // Returns the objects, with those that reach `face` marked incomplete if its neighbor is missing.
@@ -145,7 +160,9 @@ fn without_ended(block: Block, edit ended: List<Object>) -> Block {
     if is_open[index] { open.push(object) } else { ended.push(object) }
   }
 
-  Block { first: block.first.renumbered(positions), last: block.last.renumbered(positions), open }
+  first = block.first.renumbered(positions)
+  last = block.last.renumbered(positions)
+  Block { start: block.start, end: block.end, first, last, open }
 }
 
 fn mark(edit marks: [Bool], positions: [Size]) {

@@ -19,7 +19,7 @@ test "a slice's cells touch along a side, and not at a corner or around the end 
 
 test "two branches that meet in a later slice are one object" {
   var ended = List<Object>()
-  var block = join(Block.empty(), drawn(0, ["#.#"]), edit ended)
+  var block = join(Block.empty(-1), drawn(0, ["#.#"]), edit ended)
   expect volumes(block.open) == [1, 1]
 
   block = join(block, drawn(1, ["###"]), edit ended)
@@ -28,7 +28,7 @@ test "two branches that meet in a later slice are one object" {
 
 test "an object ends at the first slice that doesn't continue it" {
   var ended = List<Object>()
-  var block = join(Block.empty(), drawn(0, ["##.#"]), edit ended)
+  var block = join(Block.empty(-1), drawn(0, ["##.#"]), edit ended)
   block = join(block, drawn(1, ["..##"]), edit ended)
   expect volumes(ended) == [2] and volumes(block.open) == [3]
 }
@@ -40,12 +40,12 @@ test "an object that reaches a block's first face stays open" {
 }
 
 test "only the objects on each side of a missing slice are incomplete" {
-  var ended = List<Object>(), block = Block.empty()
-  for next in [drawn(0, ["#.#"]), drawn(1, ["#.."]), Block.unknown(), drawn(3, ["###"])] {
+  var ended = List<Object>(), block = Block.empty(-1)
+  for next in [drawn(0, ["#.#"]), drawn(1, ["#.."]), Block.unknown(2), drawn(3, ["###"])] {
     block = join(block, next, edit ended)
   }
 
-  _ = join(block, Block.empty(), edit ended)
+  _ = join(block, Block.empty(4), edit ended)
   expect volumes(ended) == [1, 2, 3]
   expect ended.map(object => object.is_incomplete) == [false, true, true]
 }

@@ -45,7 +45,7 @@ pub fn Slab.label(self, width: Size, threshold: u8) -> Labeled {
   Labeled { start: @start, end: @start + @slices.size, block, ended }
 }
 
-pub fn Front.new() -> Front { Front { block: Block.empty() } }
+pub fn Front.new() -> Front { Front { block: Block.empty(-1) } }
 
 // Returns the front after the next slab, and the objects that are now known to have ended.
 pub fn Front.join(self, slab: Labeled) -> (Front, List<Object>) {
@@ -61,8 +61,8 @@ pub fn Front.finish(self, ending: Ending) -> List<Object> {
   claim total_volume(result) == @volume()
 
   beyond = match ending {
-    :end_of_core => Block.empty()
-    :cut_off => Block.unknown()
+    :end_of_core => Block.empty(@block.end)
+    :cut_off => Block.unknown(@block.end)
   }
 
   var ended = List<Object>()
