@@ -1,8 +1,9 @@
 // A block is a stretch of consecutive slices, of which only what can still matter is kept: its two
 // outer faces, and the objects that reach them. A slice, a slab and the whole scan so far are all
 // blocks, and the one `join` puts any two together. So a slab's boundary is no special case.
-import ./objects { Link, Object, Span, total_volume }
+import ./objects { Link, Object, Region, Span, total_volume }
 import ./runs { Run }
+import ./space { cell_at, row_from }
 
 // A cross section's densities, row after row.
 pub type Slice = scanned(List<u8>) | missing
@@ -25,7 +26,7 @@ pub type Block {
   pub readonly end: Int,
   first: Face,
   last: Face,
-  open: List<Object>,
+  open: List<Region>,
 }
   claim @start < @end
 
@@ -60,30 +61,32 @@ pub fn Block.of_slice(slice: Slice, z: Size, width: Size, threshold: u8) -> Bloc
   pieces = dense.map(run => piece_of(run, z, width))
   merged = objects.merge(pieces, runs.overlaps(dense, dense, width))
   face = Face { runs: Frozen.of(dense), owners: merged.owners }
-  Block { start: z, end: z + 1, first: face, last: face, open: merged.objects }
+  Block { start: z, end: z + 1, first: face, last: face, open: merged.regions }
 }
 
-fn piece_of(run: Run, z: Size, width: Size) -> Object {
+fn piece_of(run: Run, z: Size, width: Size) -> Region {
   require width > 0
   proved require run.start < run.end <= run.start - run.start % width + width
 
-  claim result.volume == run.end - run.start and not result.is_incomplete
-  claim result.x.low == run.start % width and result.x.high == (run.end - 1) % width
-  claim result.y.low == run.start / width and result.y.high == (run.end - 1) / width
-  claim result.z.low == z and result.z.high == z
+  claim result.object.volume == run.end - run.start and not result.object.is_incomplete
+  claim result.object.x.low == run.start % width and result.object.x.high == (run.end - 1) % width
+  claim result.object.y.low == run.start / width and result.object.y.high == (run.end - 1) / width
+  claim result.object.z.low == z and result.object.z.high == z
 
   row = run.start / width
-  Object {
+  object = Object {
     volume: run.end - run.start,
     x: Span { low: run.start - row * width, high: run.end - 1 - row * width },
     y: Span { low: row, high: row },
     z: Span { low: z, high: z },
   }
+
+  Region(object, proof_only(row_from(cell_at(run.start, z, width), run.end - run.start)))
 }
 
 // Joins a block to the one that follows it. The objects that reach neither face of the result can't
 // grow any more, and are added to `ended`.
-pub fn join(earlier: Block, later: Block, edit ended: List<Object>) -> Block {
+pub fn join(earlier: Block, later: Block, edit ended: List<Region>) -> Block {
   require earlier.end == later.start
 
   claim result.start == earlier.start and result.end == later.end
@@ -102,23 +105,23 @@ pub fn join(earlier: Block, later: Block, edit ended: List<Object>) -> Block {
   merged = objects.merge(pieces, links)
   first = earlier.first.renumbered(merged.owners[..offset])
   last = later.last.renumbered(merged.owners[offset..])
-  whole = Block { start: earlier.start, end: later.end, first, last, open: merged.objects }
+  whole = Block { start: earlier.start, end: later.end, first, last, open: merged.regions }
   without_ended(whole, edit ended)
 }
 
 // Returns the objects, with those that reach `face` marked incomplete if its neighbor is missing.
-fn facing(open: [Object], face: Face, neighbor: Face) -> List<Object> {
+fn facing(open: [Region], face: Face, neighbor: Face) -> List<Region> {
   claim result.size == open.size and total_volume(result) == total_volume(open)
-  claim every index, object in open {
-    result[index] == Object {
-      ..object,
-      is_incomplete: object.is_incomplete or (neighbor.is_missing and face.owners.has(index)),
-    }
+  claim every index, region in open { result[index].cells == region.cells }
+  claim every index, region in open {
+    is_beside_missing = neighbor.is_missing and face.owners.has(index)
+    result[index].object
+      == Object { ..region.object, is_incomplete: region.object.is_incomplete or is_beside_missing }
   }
 
   var pieces = copy open
   if neighbor.is_missing {
-    for owner in face.owners { pieces[owner].is_incomplete = true }
+    for owner in face.owners { pieces[owner] = pieces[owner].marked_incomplete() }
   }
 
   pieces
@@ -129,13 +132,13 @@ fn Face.renumbered(self, positions: [Size]) -> Face {
 }
 
 // Each run of the face belongs to the same object as it did, though that may have moved.
-spec fn Face.keeps_objects(self, open: [Object], was: Face, was_open: [Object]) -> Bool {
+spec fn Face.keeps_objects(self, open: [Region], was: Face, was_open: [Region]) -> Bool {
   @owners.size == was.owners.size
     and every index, owner in @owners { open.get(owner) == was_open.get(was.owners[index]) }
 }
 
 // Moves the objects that reach neither of the block's faces to `ended`.
-fn without_ended(block: Block, edit ended: List<Object>) -> Block {
+fn without_ended(block: Block, edit ended: List<Region>) -> Block {
   claim result.open_volume() + total_volume(ended) == block.open_volume() + total_volume(old ended)
   claim if block.starts_empty() and block.ends_empty() { result.open.is_empty() }
 
@@ -147,8 +150,8 @@ fn without_ended(block: Block, edit ended: List<Object>) -> Block {
   mark(edit is_open, block.first.owners)
   mark(edit is_open, block.last.owners)
 
-  var open = List<Object>(), positions = List<Size>()
-  for index, object in block.open {
+  var open = List<Region>(), positions = List<Size>()
+  for index, region in block.open {
     invariant total_volume(open) + total_volume(ended)
       == total_volume(block.open[..index]) + total_volume(old ended)
     invariant positions.size == index
@@ -157,7 +160,7 @@ fn without_ended(block: Block, edit ended: List<Object>) -> Block {
     }
 
     positions.push(open.size)  // No face looks up the position of one that has ended.
-    if is_open[index] { open.push(object) } else { ended.push(object) }
+    if is_open[index] { open.push(region) } else { ended.push(region) }
   }
 
   first = block.first.renumbered(positions)

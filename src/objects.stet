@@ -1,5 +1,6 @@
 // What's known about a dense object, and how pieces that touch add up to one.
 import graph
+import ./space { Cell }
 
 // The lowest and the highest coordinate along one axis. Both are included.
 pub data Span { low: Size, high: Size }
@@ -7,11 +8,43 @@ pub data Span { low: Size, high: Size }
 // An object, or a piece of one. Its volume is a count of cells, and z is the slice's number.
 pub data Object { volume: Int, x: Span, y: Span, z: Span, is_incomplete: Bool = false }
 
+// An object with the cells that it's made of, which only proofs can see and which take no memory.
+pub type Region { pub readonly object: Object, pub readonly cells: ProofOnly<List<Cell>> }
+  claim @object.measures(@cells)
+
+// The volume is the number of these cells, and the box is the smallest that holds them.
+pub spec fn Object.measures(self, cells: [Cell]) -> Bool {
+  opaque
+
+  @volume == cells.size
+    and (every cell in cells { @x.has(cell.x) and @y.has(cell.y) and @z.has(cell.z) })
+    and (any cell in cells { cell.x == @x.low })
+    and (any cell in cells { cell.x == @x.high })
+    and (any cell in cells { cell.y == @y.low })
+    and (any cell in cells { cell.y == @y.high })
+    and (any cell in cells { cell.z == @z.low })
+    and (any cell in cells { cell.z == @z.high })
+}
+
+pub spec fn Span.has(self, at: Int) -> Bool { @low <= at <= @high }
+
+pub fn Region.new(object: Object, cells: ProofOnly<List<Cell>>) -> Region {
+  proved require object.measures(cells)
+
+  Region { object, cells }
+}
+
+pub fn Region.marked_incomplete(self) -> Region {
+  claim result.cells == @cells and result.object == Object { ..@object, is_incomplete: true }
+
+  Region { object: Object { ..@object, is_incomplete: true }, cells: @cells }
+}
+
 // Says that the items at two positions touch.
 pub data Link { from: Size, to: Size }
 
-// `owners` has, for each piece, the position in `objects` of the object that it's now part of.
-pub data Merged { objects: List<Object>, owners: List<Size> }
+// `owners` has, for each piece, the position in `regions` of the one that it's now part of.
+pub data Merged { regions: List<Region>, owners: List<Size> }
 
 fn Span.cover(self, other: Span) -> Span {
   Span { low: min(@low, other.low), high: max(@high, other.high) }
@@ -27,7 +60,18 @@ fn Object.plus(self, other: Object) -> Object {
   }
 }
 
-pub spec fn total_volume(all: [Object]) -> Int { all.sum(object => object.volume) }
+fn Region.plus(self, other: Region) -> Region {
+  claim result.cells == @cells + other.cells and result.object == @object.plus(other.object)
+
+  Region { object: @object.plus(other.object), cells: proof_only(@cells + other.cells) }
+}
+
+pub spec fn total_volume(all: [Region]) -> Int { all.sum(region => region.object.volume) }
+
+// How many times the cell is counted in these regions.
+pub spec fn count_in(all: [Region], cell: Cell) -> Int {
+  all.sum(region => region.cells.count_of(cell))
+}
 
 spec fn Span.holds(self, inner: Span) -> Bool { @low <= inner.low and inner.high <= @high }
 
@@ -41,11 +85,11 @@ spec fn Object.holds(self, piece: Object) -> Bool {
 
 // Whatever holds all of an object's pieces holds the object. So its box is no larger than it has to
 // be, and it's incomplete only if a piece is.
-spec fn are_tight(merged: [Object], owners: [Size], pieces: [Object]) -> Bool {
+spec fn are_tight(merged: [Region], owners: [Size], pieces: [Region]) -> Bool {
   every bound: Object {
-    every position, object in merged {
-      bound.holds(object) or any index, owner in owners {
-        owner == position and pieces.get(index) is some(piece) and not bound.holds(piece)
+    every position, region in merged {
+      bound.holds(region.object) or any index, owner in owners {
+        owner == position and pieces.get(index) is some(piece) and not bound.holds(piece.object)
       }
     }
   }
@@ -57,14 +101,15 @@ spec fn is_divide(is_marked: [Bool], links: [Link]) -> Bool {
 }
 
 // Makes one object of each group of pieces that are linked, directly or through others.
-pub fn merge(pieces: [Object], links: [Link]) -> Merged {
+pub fn merge(pieces: [Region], links: [Link]) -> Merged {
   require every link in links { link.from < pieces.size and link.to < pieces.size }
 
-  claim total_volume(result.objects) == total_volume(pieces)
+  claim total_volume(result.regions) == total_volume(pieces)
+  claim every cell: Cell { count_in(result.regions, cell) == count_in(pieces, cell) }
   claim result.owners.size == pieces.size
-  claim are_tight(result.objects, result.owners, pieces)
+  claim are_tight(result.regions, result.owners, pieces)
   claim every index, owner in result.owners {
-    owner < result.objects.size and result.objects[owner].holds(pieces[index])
+    owner < result.regions.size and result.regions[owner].object.holds(pieces[index].object)
   }
 
   // Pieces that touch are in one object, and those on two sides of a divide never are.
@@ -96,11 +141,15 @@ pub fn merge(pieces: [Object], links: [Link]) -> Merged {
 
   spec grouped = groups
 
-  var objects = List<Object>(), owners = List<Size>()
+  var regions = List<Region>(), owners = List<Size>()
   for index, piece in pieces {
     invariant every k in 0..pieces.size { groups.smallest_in_set(k) == grouped.smallest_in_set(k) }
-    invariant owners.size == index and total_volume(objects) == total_volume(pieces[..index])
-    invariant every k, owner in owners { owner < objects.size and objects[owner].holds(pieces[k]) }
+    invariant owners.size == index and total_volume(regions) == total_volume(pieces[..index])
+    invariant every cell: Cell { count_in(regions, cell) == count_in(pieces[..index], cell) }
+    invariant every k, owner in owners {
+      owner < regions.size and regions[owner].object.holds(pieces[k].object)
+    }
+
     invariant every a in 0..index {
       every b in 0..index {
         (owners[a] == owners[b]) == (grouped.smallest_in_set(a) == grouped.smallest_in_set(b))
@@ -110,14 +159,14 @@ pub fn merge(pieces: [Object], links: [Link]) -> Merged {
     // A group's root is its first piece, so any other piece finds its object already made.
     root = groups.find(index)
     if root == index {
-      owners.push(objects.size)
-      objects.push(piece)
+      owners.push(regions.size)
+      regions.push(piece)
     } else {
       owner = owners[root]
       owners.push(owner)
-      objects[owner] = objects[owner].plus(piece)
+      regions[owner] = regions[owner].plus(piece)
     }
   }
 
-  Merged { objects, owners }
+  Merged { regions, owners }
 }

@@ -1,10 +1,12 @@
-fn cell(x: Size, y: Size, z: Size) -> Object {
-  Object {
+fn cell(x: Size, y: Size, z: Size) -> Region {
+  object = Object {
     volume: 1,
     x: Span { low: x, high: x },
     y: Span { low: y, high: y },
     z: Span { low: z, high: z },
   }
+
+  Region(object, proof_only([Cell { x, y, z }]))
 }
 
 test "pieces that are linked through another become one object" {
@@ -17,17 +19,18 @@ test "pieces that are linked through another become one object" {
     z: Span { low: 4, high: 5 },
   }
 
-  expect merged == Merged { objects: [bent, cell(9, 9, 9)], owners: [0, 1, 0, 0] }
+  expect merged.regions.map(region => region.object) == [bent, cell(9, 9, 9).object]
+  expect merged.owners == [0, 1, 0, 0]
 }
 
 test "pieces that touch twice are counted once" {
   merged = merge([cell(0, 0, 0), cell(1, 0, 0)], [Link { from: 0, to: 1 }, Link { from: 1, to: 0 }])
-  expect merged.objects.map(object => object.volume) == [2]
+  expect merged.regions.map(region => region.object.volume) == [2]
 }
 
 test "one incomplete piece makes its object incomplete" {
   var pieces = [cell(0, 0, 0), cell(1, 0, 0), cell(5, 0, 0)]
-  pieces[each(0, 1)].is_incomplete = true
+  pieces[each(0, 1)].object.is_incomplete = true
   merged = merge(pieces, [Link { from: 0, to: 1 }])
-  expect merged.objects.map(object => object.is_incomplete) == [true, false]
+  expect merged.regions.map(region => region.object.is_incomplete) == [true, false]
 }

@@ -3,7 +3,7 @@
 import cores
 import io
 import tasks
-import ./objects { Object }
+import ./objects { Object, Region }
 import ./slabs { Ending, Front, Labeled, Slab }
 
 pub type WorkerCount = Int where 1 <= it <= 256  // The runtime uses at most 256 cores.
@@ -125,10 +125,10 @@ fn join_slabs() {
 }
 
 // Returns a line of JSON for each object.
-fn report(ended: [Object]) -> Text {
+fn report(ended: [Region]) -> Text {
   var lines = ""
-  for object in ended {
-    Object { volume, x, y, z, is_incomplete } = object
+  for region in ended {
+    Object { volume, x, y, z, is_incomplete } = region.object
     lines.add("\{\"volume\":{volume},\"x\":[{x.low},{x.high}],\"y\":[{y.low},{y.high}],")
     lines.add("\"z\":[{z.low},{z.high}],\"incomplete\":{is_incomplete}}\n")
   }

@@ -1,6 +1,6 @@
 // Labels slabs, each by itself, and joins them in order.
 import ./blocks { Block, Slice }
-import ./objects { Object, total_volume }
+import ./objects { Object, Region, total_volume }
 
 // Consecutive slices, of which the first has the number `start`.
 pub data Slab { start: Size, slices: List<Slice> } where slices.size > 0
@@ -11,7 +11,7 @@ pub type Labeled {
   pub readonly start: Size,
   pub readonly end: Size,
   block: Block,
-  ended: List<Object>,
+  ended: List<Region>,
 }
 
 // The slabs that have been joined. Its first face is empty, so it only keeps the objects that reach
@@ -33,7 +33,7 @@ pub fn Slab.label(self, width: Size, threshold: u8) -> Labeled {
 
   claim result.volume() == @slices.sum(slice => slice.dense_count(threshold))
 
-  var block = Block.of_slice(@slices[0], @start, width, threshold), ended = List<Object>()
+  var block = Block.of_slice(@slices[0], @start, width, threshold), ended = List<Region>()
   for index in 1..@slices.size {
     invariant block.open_volume() + total_volume(ended)
       == @slices[..index].sum(slice => slice.dense_count(threshold))
@@ -48,7 +48,7 @@ pub fn Slab.label(self, width: Size, threshold: u8) -> Labeled {
 pub fn Front.new() -> Front { Front { block: Block.empty(-1) } }
 
 // Returns the front after the next slab, and the objects that are now known to have ended.
-pub fn Front.join(self, slab: Labeled) -> (Front, List<Object>) {
+pub fn Front.join(self, slab: Labeled) -> (Front, List<Region>) {
   claim result.0.volume() + total_volume(result.1) == @volume() + slab.volume()
 
   var ended = copy slab.ended
@@ -57,7 +57,7 @@ pub fn Front.join(self, slab: Labeled) -> (Front, List<Object>) {
 }
 
 // Returns the objects that were still open.
-pub fn Front.finish(self, ending: Ending) -> List<Object> {
+pub fn Front.finish(self, ending: Ending) -> List<Region> {
   claim total_volume(result) == @volume()
 
   beyond = match ending {
@@ -65,18 +65,18 @@ pub fn Front.finish(self, ending: Ending) -> List<Object> {
     :cut_off => Block.unknown(@block.end)
   }
 
-  var ended = List<Object>()
+  var ended = List<Region>()
   _ = blocks.join(@block, beyond, edit ended)
   in_report_order(ended)
 }
 
 // Sorts by the last slice, and then by everything else, so that the order doesn't depend on where
 // the slabs were cut.
-fn in_report_order(take ended: List<Object>) -> List<Object> {
+fn in_report_order(take ended: List<Region>) -> List<Region> {
   claim total_volume(result) == total_volume(old ended)
 
-  ended.sort_by(object => {
-    Object { volume, x, y, z, is_incomplete } = object
+  ended.sort_by(region => {
+    Object { volume, x, y, z, is_incomplete } = region.object
     ([z.high, z.low, y.low, x.low, y.high, x.high], volume, is_incomplete)
   })
 

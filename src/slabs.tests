@@ -5,6 +5,8 @@ fn slices_of(core: Core) -> List<Slice> {
   core.slices.map(slice => if slice is some(cells) { Slice.scanned(cells) } else { Slice.missing })
 }
 
+fn objects_of(regions: [Region]) -> List<Object> { regions.map(region => region.object) }
+
 // Cuts the core into slabs whose sizes go round `sizes`, and returns all that's reported.
 fn find_objects(core: Core, sizes: [Int], ending: Ending) -> List<Object> {
   slices = slices_of(core)
@@ -13,16 +15,16 @@ fn find_objects(core: Core, sizes: [Int], ending: Ending) -> List<Object> {
     slab = Slab { start, slices: slices[start..].first_items(sizes[turn % sizes.size]) }
     labeled = slab.label(core.width, model.threshold)
     (next, ended) = front.join(labeled)
-    found.extend(ended)
+    found.extend(objects_of(ended))
 
     // Each object is reported with the slab that has the slice after its last one.
-    expect ended.all(object => labeled.start <= object.z.high + 1 < labeled.end)
+    expect ended.all(region => labeled.start <= region.object.z.high + 1 < labeled.end)
     front = next
     start = labeled.end
     turn += 1
   }
 
-  found + front.finish(ending)
+  found + objects_of(front.finish(ending))
 }
 
 test "every slab size finds the objects that a flood fill does" (seed: u32, ending: Ending) {
@@ -65,7 +67,11 @@ fn ranked(rank: Int) -> Object {
   }
 }
 
+// A test can't see the cells, so it can leave them out.
+fn region_of(object: Object) -> Region { Region(object, proof_only([])) }
+
 test "the report goes by the last slice, the first, the rest of the box and the volume" {
   in_order = List.filled_by(256, rank => ranked(rank))
-  expect in_report_order(in_order.reversed()) == in_order
+  backward = in_order.reversed().map(object => region_of(object))
+  expect objects_of(in_report_order(backward)) == in_order
 }
