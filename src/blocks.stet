@@ -1,9 +1,13 @@
 // A block is a stretch of consecutive slices, of which only what can still matter is kept: its two
 // outer faces, and the objects that reach them. A slice, a slab and the whole scan so far are all
 // blocks, and the one `join` puts any two together. So a slab's boundary is no special case.
-import ./objects { Link, Object, Region, Span, total_volume }
+part proofs/slice
+
+import ./objects { Link, Merged, Object, Region, Span, count_in, total_volume }
+import ./proofs/merging
 import ./runs { Run }
-import ./space { cell_at, row_from }
+import ./scans { Scan, Stretch }
+import ./space { Cell, cell_at, row_from, touch }
 
 // A cross section's densities, row after row.
 pub type Slice = scanned(List<u8>) | missing
@@ -30,6 +34,43 @@ pub type Block {
 }
   claim @start < @end
 
+pub spec fn Block.stretch(self, scan: Scan) -> Stretch {
+  Stretch { scan, start: @start, end: @end }
+}
+
+// Each open region is an object of the block's slices, and its faces say where those reach them.
+pub spec fn Block.describes(self, scan: Scan) -> Bool {
+  (every region in @open { @stretch(scan).has_object(region) })
+    and @first.shows(scan, @start, @open)
+    and @last.shows(scan, @end - 1, @open)
+}
+
+// The face has the dense cells of slice `z`, and knows which of the regions each one is in.
+spec fn Face.shows(self, scan: Scan, z: Int, open: [Region]) -> Bool {
+  opaque
+
+  @is_missing == scan.is_unknown(z)
+    and @owners.size == @runs.value.size
+    and (every owner in @owners { owner < open.size })
+    and (every at: Size {
+      if scan.is_dense(scan.cell(at, z)) {
+        any run in @runs.value { run.covers(at) }
+      }
+    })
+    and every position, region in open {
+      every at: Size { region.cells.has(scan.cell(at, z)) == @owns(position, at) }
+    }
+}
+
+spec fn Face.owns(self, position: Int, at: Int) -> Bool {
+  any index, owner in @owners {
+    owner == position and @runs.value.get(index) is some(run) and run.covers(at)
+  }
+}
+
+// How many times the cell is counted in the objects that haven't ended.
+pub spec fn Block.count_of(self, cell: Cell) -> Int { count_in(@open, cell) }
+
 // How many cells are in the objects that haven't ended.
 pub spec fn Block.open_volume(self) -> Int { total_volume(@open) }
 
@@ -41,11 +82,19 @@ pub spec fn Block.ends_empty(self) -> Bool { @last.owners.is_empty() }
 
 // Returns a slice with nothing dense in it, such as lies beyond each end of the core.
 pub fn Block.empty(z: Int) -> Block {
+  claim every scan: Scan {
+    if z < 0 or (z >= scan.slices.size and not scan.is_cut_off) { result.describes(scan) }
+  }
+
   Block { start: z, end: z + 1, first: Face {}, last: Face {}, open: [] }
 }
 
 // Returns a slice of which nothing is known.
 pub fn Block.unknown(z: Int) -> Block {
+  claim every scan: Scan {
+    if scan.is_unknown(z) { result.describes(scan) }
+  }
+
   face = Face { is_missing: true }
   Block { start: z, end: z + 1, first: face, last: face, open: [] }
 }
@@ -55,12 +104,28 @@ pub fn Block.of_slice(slice: Slice, z: Size, width: Size, threshold: u8) -> Bloc
   require width > 0
 
   claim result.open_volume() == slice.dense_count(threshold)
+  claim result.start == z and result.end == z + 1
+  claim every scan: Scan {
+    if scan.has_slice(z, slice, width, threshold) {
+      result.describes(scan)
+        and every cell: Cell { result.count_of(cell) == result.stretch(scan).count_of(cell) }
+    }
+  }
 
   :scanned(cells) = slice else return Block.unknown(z)
   dense = runs.find_dense(cells, width, threshold)
   pieces = dense.map(run => piece_of(run, z, width))
-  merged = objects.merge(pieces, runs.overlaps(dense, dense, width))
+  links = runs.overlaps(dense, dense, width)
+  merged = objects.merge(pieces, links)
+  spec whole = merged
   face = Face { runs: Frozen.of(dense), owners: merged.owners }
+  prove every scan: Scan {
+    if scan.has_slice(z, slice, width, threshold) {
+      are_pieces_of(scan, z, face.runs.value, pieces)
+    }
+  }
+
+  proof a_slice_is_labeled(z, face, pieces, links, whole, width)
   Block { start: z, end: z + 1, first: face, last: face, open: merged.regions }
 }
 
@@ -68,6 +133,7 @@ fn piece_of(run: Run, z: Size, width: Size) -> Region {
   require width > 0
   proved require run.start < run.end <= run.start - run.start % width + width
 
+  claim result.cells == cells_of(run, z, width)
   claim result.object.volume == run.end - run.start and not result.object.is_incomplete
   claim result.object.x.low == run.start % width and result.object.x.high == (run.end - 1) % width
   claim result.object.y.low == run.start / width and result.object.y.high == (run.end - 1) / width
@@ -81,7 +147,13 @@ fn piece_of(run: Run, z: Size, width: Size) -> Region {
     z: Span { low: z, high: z },
   }
 
-  Region(object, proof_only(row_from(cell_at(run.start, z, width), run.end - run.start)))
+  Region(object, proof_only(cells_of(run, z, width)))
+}
+
+spec fn cells_of(run: Run, z: Int, width: Int) -> [Cell] {
+  require width > 0
+
+  row_from(cell_at(run.start, z, width), run.end - run.start)
 }
 
 // Joins a block to the one that follows it. The objects that reach neither face of the result can't

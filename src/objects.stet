@@ -95,9 +95,47 @@ spec fn are_tight(merged: [Region], owners: [Size], pieces: [Region]) -> Bool {
   }
 }
 
+// A mark for some of the pieces.
+pub spec data Marks { of: List<Bool> }
+
 // No link crosses between the pieces that are marked and those that aren't.
-spec fn is_divide(is_marked: [Bool], links: [Link]) -> Bool {
+pub spec fn is_divide(is_marked: [Bool], links: [Link]) -> Bool {
   every link in links { is_marked.get(link.from) == is_marked.get(link.to) }
+}
+
+// Pieces that are linked are in one region, and those on two sides of a divide never are.
+pub spec fn Merged.follows(self, links: [Link]) -> Bool {
+  opaque
+
+  (every link in links { @owners.get(link.from) == @owners.get(link.to) }) and every marks: Marks {
+    if is_divide(marks.of, links) {
+      every a in 0..@owners.size {
+        every b in 0..@owners.size {
+          if @owners[a] == @owners[b] { marks.of.get(a) == marks.of.get(b) }
+        }
+      }
+    }
+  }
+}
+
+// Each region has its pieces' cells and no others, and it's incomplete just if one of them is.
+pub spec fn Merged.has_cells_of(self, pieces: [Region]) -> Bool {
+  opaque
+
+  @owners.size == pieces.size
+    and (every index, owner in @owners {
+      owner < @regions.size
+        and every cell in pieces[index].cells { @regions[owner].cells.has(cell) }
+    })
+    and (every position, region in @regions {
+      every cell in region.cells {
+        any index, owner in @owners { owner == position and pieces[index].cells.has(cell) }
+      }
+    })
+    and every position, region in @regions {
+      region.object.is_incomplete
+        == any index, owner in @owners { owner == position and pieces[index].object.is_incomplete }
+    }
 }
 
 // Makes one object of each group of pieces that are linked, directly or through others.
@@ -112,17 +150,7 @@ pub fn merge(pieces: [Region], links: [Link]) -> Merged {
     owner < result.regions.size and result.regions[owner].object.holds(pieces[index].object)
   }
 
-  // Pieces that touch are in one object, and those on two sides of a divide never are.
-  claim every link in links { result.owners[link.from] == result.owners[link.to] }
-  claim every is_marked: List<Bool> {
-    if is_divide(is_marked, links) {
-      every a in 0..pieces.size {
-        every b in 0..pieces.size {
-          if result.owners[a] == result.owners[b] { is_marked.get(a) == is_marked.get(b) }
-        }
-      }
-    }
-  }
+  claim result.has_cells_of(pieces) and result.follows(links)
 
   var groups = graph.UnionFind.new()
   for done, link in links {
@@ -130,9 +158,9 @@ pub fn merge(pieces: [Region], links: [Link]) -> Merged {
       groups.smallest_in_set(each.from) == groups.smallest_in_set(each.to)
     }
 
-    invariant every is_marked: List<Bool> {
-      if is_divide(is_marked, links) {
-        every k in 0..pieces.size { is_marked.get(k) == is_marked.get(groups.smallest_in_set(k)) }
+    invariant every marks: Marks {
+      if is_divide(marks.of, links) {
+        every k in 0..pieces.size { marks.of.get(k) == marks.of.get(groups.smallest_in_set(k)) }
       }
     }
 
@@ -148,6 +176,21 @@ pub fn merge(pieces: [Region], links: [Link]) -> Merged {
     invariant every cell: Cell { count_in(regions, cell) == count_in(pieces[..index], cell) }
     invariant every k, owner in owners {
       owner < regions.size and regions[owner].object.holds(pieces[k].object)
+    }
+
+    invariant every k, owner in owners {
+      every cell in pieces[k].cells { regions[owner].cells.has(cell) }
+    }
+
+    invariant every position, region in regions {
+      every cell in region.cells {
+        any k, owner in owners { owner == position and pieces[k].cells.has(cell) }
+      }
+    }
+
+    invariant every position, region in regions {
+      region.object.is_incomplete
+        == any k, owner in owners { owner == position and pieces[k].object.is_incomplete }
     }
 
     invariant every a in 0..index {

@@ -76,21 +76,27 @@ pub fn find_dense(cells: [u8], width: Size, threshold: u8) -> List<Run> {
   found
 }
 
+// There's a link for every two runs that overlap, and for no others.
+pub spec fn are_overlaps(links: [Link], earlier: [Run], later: [Run], shift: Int) -> Bool {
+  (every link in links {
+    link.from < earlier.size
+      and link.to < later.size
+      and share_a_cell(earlier[link.from], shift, later[link.to])
+  })
+    and every a in 0..earlier.size {
+      every b in 0..later.size {
+        if share_a_cell(earlier[a], shift, later[b]) {
+          any link in links { link.from == a and link.to == b }
+        }
+      }
+    }
+}
+
 // Links each run of `earlier`, moved on by `shift` cells, to each run of `later` that it overlaps.
 pub fn overlaps(earlier: [Run], later: [Run], shift: Size) -> List<Link> {
   proved require are_in_order(earlier) and are_in_order(later)
 
-  claim every link in result {
-    link.from < earlier.size
-      and link.to < later.size
-      and share_a_cell(earlier[link.from], shift, later[link.to])
-  }
-
-  claim every a in 0..earlier.size {
-    every b in 0..later.size {
-      if share_a_cell(earlier[a], shift, later[b]) { result.has(Link { from: a, to: b }) }
-    }
-  }
+  claim are_overlaps(result, earlier, later, shift)
 
   var links = List<Link>(), from: Size = 0, to: Size = 0
   while from < earlier.size and to < later.size {

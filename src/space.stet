@@ -28,3 +28,59 @@ pub spec fn row_from(first: Cell, size: Int) -> [Cell] {
 pub spec fn Cell.is_along(self, first: Cell, size: Int) -> Bool {
   first.x <= @x < first.x + size and @y == first.y and @z == first.z
 }
+
+// Whether two cells share a face.
+pub spec fn touch(a: Cell, b: Cell) -> Bool {
+  (a.y == b.y and a.z == b.z and are_neighbors(a.x, b.x))
+    or (a.x == b.x and a.z == b.z and are_neighbors(a.y, b.y))
+    or (a.x == b.x and a.y == b.y and are_neighbors(a.z, b.z))
+}
+
+spec fn are_neighbors(a: Int, b: Int) -> Bool { a == b + 1 or b == a + 1 }
+
+// A way to part all cells in two: those that are inside, and the rest.
+pub spec data Cut { inside: List<Cell> }
+
+// The cut parts two of these cells that touch.
+pub spec fn Cut.severs(self, cells: [Cell]) -> Bool {
+  any a in cells {
+    any b in cells { touch(a, b) and @inside.has(a) and not @inside.has(b) }
+  }
+}
+
+// The cut leaves all of these cells on one side.
+pub spec fn Cut.misses(self, cells: [Cell]) -> Bool {
+  every a in cells {
+    every b in cells { @inside.has(a) == @inside.has(b) }
+  }
+}
+
+// The cells are in one piece: there's no way to part them without parting two that touch.
+pub spec fn are_connected(cells: [Cell]) -> Bool {
+  opaque
+
+  every cut: Cut { cut.misses(cells) or cut.severs(cells) }
+}
+
+pub proof fn a_row_is_connected(first: Cell, size: Int) {
+  claim are_connected(row_from(first, size))
+
+  prove every cut: Cut {
+    cut.misses(row_from(first, size)) or cut.severs(row_from(first, size))
+  } by {
+    a_cut_misses_or_severs_a_row(cut, first, size)
+  }
+}
+
+proof fn a_cut_misses_or_severs_a_row(cut: Cut, first: Cell, size: Int) {
+  decreases max(size, 0)
+  claim cut.misses(row_from(first, size)) or cut.severs(row_from(first, size))
+
+  if size > 1 {
+    a_cut_misses_or_severs_a_row(cut, first, size - 1)
+    last = Cell { ..first, x: first.x + size - 1 }
+    previous = Cell { ..first, x: first.x + size - 2 }
+    prove row_from(first, size - 1).has(previous) and row_from(first, size).has(previous)
+    prove row_from(first, size).has(last) and touch(previous, last) and touch(last, previous)
+  }
+}

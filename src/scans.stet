@@ -1,0 +1,90 @@
+// What the right objects are, in terms of cells alone. None of this is compiled, and it calls none
+// of the code that it judges.
+import ./blocks { Slice }
+import ./objects { Region }
+import ./space { Cell, are_connected, cell_at, touch }
+
+// All that was scanned. It's cut off if the worker drained before the core's end.
+pub spec data Scan { width: Int, threshold: u8, slices: List<Slice>, is_cut_off: Bool }
+  where width > 0
+
+pub spec fn Scan.is_dense(self, cell: Cell) -> Bool {
+  opaque
+
+  0 <= cell.x < @width
+    and 0 <= cell.y
+    and @slices.get(cell.z) is some(:scanned(cells))
+    and cells.get(cell.y * @width + cell.x) is some(density)
+    and density >= @threshold
+}
+
+// The scan has this as slice `z`, and is read with this width and threshold.
+pub spec fn Scan.has_slice(self, z: Int, slice: Slice, width: Int, threshold: u8) -> Bool {
+  @slices.get(z) == slice and @width == width and @threshold == threshold
+}
+
+// Whether slice `z` is missing, or was cut off.
+pub spec fn Scan.is_unknown(self, z: Int) -> Bool {
+  if z >= @slices.size { @is_cut_off } else { z >= 0 and @slices[z] is :missing }
+}
+
+// The slices of a scan from `start` up to `end`.
+pub spec data Stretch { scan: Scan, start: Int, end: Int }
+
+pub spec fn Stretch.is_dense(self, cell: Cell) -> Bool {
+  @start <= cell.z < @end and @scan.is_dense(cell)
+}
+
+pub spec fn Stretch.is_beside_unknown(self, z: Int) -> Bool {
+  (z > @start and @scan.is_unknown(z - 1)) or (z + 1 < @end and @scan.is_unknown(z + 1))
+}
+
+// The region is dense and in one piece, and it's incomplete just if it touches an unknown slice.
+pub spec fn Stretch.has_piece(self, region: Region) -> Bool {
+  opaque
+
+  (every cell in region.cells { @is_dense(cell) })
+    and are_connected(region.cells)
+    and region.object.is_incomplete == any cell in region.cells { @is_beside_unknown(cell.z) }
+}
+
+// No dense cell that touches the region is left out of it.
+pub spec fn Stretch.surrounds(self, region: Region) -> Bool {
+  opaque
+
+  every cell in region.cells {
+    every next: Cell {
+      if touch(cell, next) and @is_dense(next) { region.cells.has(next) }
+    }
+  }
+}
+
+// The region would be an object, if the stretch were all that there is.
+pub spec fn Stretch.has_object(self, region: Region) -> Bool {
+  @has_piece(region) and @surrounds(region)
+}
+
+// How many times the cell has to be counted in the stretch.
+pub spec fn Stretch.count_of(self, cell: Cell) -> Int {
+  if @is_dense(cell) { 1 } else { 0 }
+}
+
+// The cell at a position in slice `z`.
+pub spec fn Scan.cell(self, at: Int, z: Int) -> Cell {
+  opaque
+
+  claim result.z == z
+
+  cell_at(at, z, @width)
+}
+
+pub spec fn Scan.position_of(self, cell: Cell) -> Int { cell.y * @width + cell.x }
+
+pub proof fn a_dense_cell_has_a_position(scan: Scan, cell: Cell) {
+  require scan.is_dense(cell)
+
+  claim 0 <= scan.position_of(cell) < 1 << 56 and scan.cell(scan.position_of(cell), cell.z) == cell
+
+  unfold scan.is_dense(cell)
+  unfold scan.cell(scan.position_of(cell), cell.z)
+}
