@@ -1,7 +1,7 @@
 // A block is a stretch of consecutive slices, of which only what can still matter is kept: its two
 // outer faces, and the objects that reach them. A slice, a slab and the whole scan so far are all
 // blocks, and the one `join` puts any two together. So a slab's boundary is no special case.
-part proofs/slice
+part proofs/join, proofs/slice
 
 import ./objects { Link, Merged, Object, Region, Span, count_in, total_volume }
 import ./proofs/merging
@@ -38,8 +38,17 @@ pub spec fn Block.stretch(self, scan: Scan) -> Stretch {
   Stretch { scan, start: @start, end: @end }
 }
 
+// The block describes its slices, and keeps nothing that has ended.
+pub spec fn Block.is_right_for(self, scan: Scan) -> Bool {
+  @describes(scan) and every region in @open { @is_reached_by(region) }
+}
+
+spec fn Block.is_reached_by(self, region: Region) -> Bool {
+  region.object.z.low <= @start or region.object.z.high >= @end - 1
+}
+
 // Each open region is an object of the block's slices, and its faces say where those reach them.
-pub spec fn Block.describes(self, scan: Scan) -> Bool {
+spec fn Block.describes(self, scan: Scan) -> Bool {
   (every region in @open { @stretch(scan).has_object(region) })
     and @first.shows(scan, @start, @open)
     and @last.shows(scan, @end - 1, @open)
@@ -83,7 +92,7 @@ pub spec fn Block.ends_empty(self) -> Bool { @last.owners.is_empty() }
 // Returns a slice with nothing dense in it, such as lies beyond each end of the core.
 pub fn Block.empty(z: Int) -> Block {
   claim every scan: Scan {
-    if z < 0 or (z >= scan.slices.size and not scan.is_cut_off) { result.describes(scan) }
+    if z < 0 or (z >= scan.slices.size and not scan.is_cut_off) { result.is_right_for(scan) }
   }
 
   Block { start: z, end: z + 1, first: Face {}, last: Face {}, open: [] }
@@ -92,7 +101,7 @@ pub fn Block.empty(z: Int) -> Block {
 // Returns a slice of which nothing is known.
 pub fn Block.unknown(z: Int) -> Block {
   claim every scan: Scan {
-    if scan.is_unknown(z) { result.describes(scan) }
+    if scan.is_unknown(z) { result.is_right_for(scan) }
   }
 
   face = Face { is_missing: true }
@@ -107,7 +116,7 @@ pub fn Block.of_slice(slice: Slice, z: Size, width: Size, threshold: u8) -> Bloc
   claim result.start == z and result.end == z + 1
   claim every scan: Scan {
     if scan.has_slice(z, slice, width, threshold) {
-      result.describes(scan)
+      result.is_right_for(scan)
         and every cell: Cell { result.count_of(cell) == result.stretch(scan).count_of(cell) }
     }
   }
@@ -166,24 +175,62 @@ pub fn join(earlier: Block, later: Block, edit ended: List<Region>) -> Block {
     == earlier.open_volume() + later.open_volume() + total_volume(old ended)
   claim result.starts_empty() == earlier.starts_empty()
   claim if earlier.starts_empty() and later.ends_empty() { result.open_volume() == 0 }
+  claim every cell: Cell {
+    result.count_of(cell) + count_in(ended, cell)
+      == earlier.count_of(cell) + later.count_of(cell) + count_in(old ended, cell)
+  }
+
+  // What it ends are objects of the whole scan, whatever comes before or after these two blocks.
+  // And each has just ended: the slice after its last one is in `later`.
+  claim every scan: Scan {
+    if earlier.is_right_for(scan) and later.is_right_for(scan) {
+      result.is_right_for(scan) and every region in ended {
+        (old ended).has(region)
+          or (scan.has_object(region) and later.start <= region.object.z.high + 1 < later.end)
+      }
+    }
+  }
 
   offset = earlier.open.size
   pieces =
     facing(earlier.open, earlier.last, later.first) + facing(later.open, later.first, earlier.last)
-  links = runs.overlaps(earlier.last.runs.value, later.first.runs.value, 0).map(link => {
+  overlaps = runs.overlaps(earlier.last.runs.value, later.first.runs.value, 0)
+  links = overlaps.map(link => {
     Link { from: earlier.last.owners[link.from], to: offset + later.first.owners[link.to] }
   })
 
   merged = objects.merge(pieces, links)
+  spec regrouped = merged
   first = earlier.first.renumbered(merged.owners[..offset])
   last = later.last.renumbered(merged.owners[offset..])
   whole = Block { start: earlier.start, end: later.end, first, last, open: merged.regions }
+  spec joint = Joint { earlier, later, pieces, overlaps, links }
+  prove joint.has_pieces()
+  prove joint.has_links()
+  prove joint.is_merged(regrouped, whole)
+  prove every scan: Scan {
+    if earlier.describes(scan) and later.describes(scan) { whole.describes(scan) }
+  } by {
+    a_join_has_these_objects(joint, scan, regrouped, whole)
+  }
+
+  prove every scan: Scan {
+    if earlier.is_right_for(scan) and later.is_right_for(scan) {
+      every region in whole.open {
+        region.object.z.low <= whole.start or region.object.z.high >= earlier.end - 1
+      }
+    }
+  } by {
+    a_merged_region_reached_a_face(joint, scan, regrouped, whole)
+  }
+
   without_ended(whole, edit ended)
 }
 
 // Returns the objects, with those that reach `face` marked incomplete if its neighbor is missing.
 fn facing(open: [Region], face: Face, neighbor: Face) -> List<Region> {
   claim result.size == open.size and total_volume(result) == total_volume(open)
+  claim every cell: Cell { count_in(result, cell) == count_in(open, cell) }
   claim every index, region in open { result[index].cells == region.cells }
   claim every index, region in open {
     is_beside_missing = neighbor.is_missing and face.owners.has(index)
@@ -200,6 +247,8 @@ fn facing(open: [Region], face: Face, neighbor: Face) -> List<Region> {
 }
 
 fn Face.renumbered(self, positions: [Size]) -> Face {
+  claim result.is_renumbering(self, positions)
+
   Face { ..self, owners: @owners.map(owner => positions[owner]) }
 }
 
@@ -214,6 +263,23 @@ fn without_ended(block: Block, edit ended: List<Region>) -> Block {
   claim result.open_volume() + total_volume(ended) == block.open_volume() + total_volume(old ended)
   claim if block.starts_empty() and block.ends_empty() { result.open.is_empty() }
 
+  claim result.start == block.start and result.end == block.end
+  claim every cell: Cell {
+    result.count_of(cell) + count_in(ended, cell)
+      == block.count_of(cell) + count_in(old ended, cell)
+  }
+
+  claim every scan: Scan {
+    if block.describes(scan) {
+      result.is_right_for(scan) and every region in ended {
+        (old ended).has(region)
+          or (block.open.has(region)
+            and scan.has_object(region)
+            and not block.is_reached_by(region))
+      }
+    }
+  }
+
   // An object that could still grow is never ended.
   claim result.first.keeps_objects(result.open, block.first, block.open)
   claim result.last.keeps_objects(result.open, block.last, block.open)
@@ -226,6 +292,19 @@ fn without_ended(block: Block, edit ended: List<Region>) -> Block {
   for index, region in block.open {
     invariant total_volume(open) + total_volume(ended)
       == total_volume(block.open[..index]) + total_volume(old ended)
+    invariant every cell: Cell {
+      count_in(open, cell) + count_in(ended, cell)
+        == count_in(block.open[..index], cell) + count_in(old ended, cell)
+    }
+
+    invariant every each in ended {
+      (old ended).has(each) or any k in 0..index { not is_open[k] and block.open[k] == each }
+    }
+
+    invariant every position in 0..open.size {
+      any k, moved in positions { moved == position and is_open[k] }
+    }
+
     invariant positions.size == index
     invariant every k in 0..index {
       if is_open[k] { open.get(positions[k]) == block.open[k] }
@@ -237,7 +316,20 @@ fn without_ended(block: Block, edit ended: List<Region>) -> Block {
 
   first = block.first.renumbered(positions)
   last = block.last.renumbered(positions)
-  Block { start: block.start, end: block.end, first, last, open }
+  trimmed = Block { start: block.start, end: block.end, first, last, open }
+  prove trimmed.is_trimmed_from(block, positions)
+  prove every scan: Scan {
+    if block.describes(scan) {
+      trimmed.is_right_for(scan) and every index, region in block.open {
+        block.reaches_a_face(index) or (scan.has_object(region) and not block.is_reached_by(region))
+      }
+    }
+  } by {
+    trimming_keeps_the_rest(trimmed, block, positions, scan)
+    trimming_ends_whole_objects(block, scan)
+  }
+
+  trimmed
 }
 
 fn mark(edit marks: [Bool], positions: [Size]) {

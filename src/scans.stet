@@ -88,3 +88,9 @@ pub proof fn a_dense_cell_has_a_position(scan: Scan, cell: Cell) {
   unfold scan.is_dense(cell)
   unfold scan.cell(scan.position_of(cell), cell.z)
 }
+
+// The region is one of the scan's objects: dense, in one piece, and with no dense cell that touches
+// it left out. It's incomplete just if it touches a slice that's missing or was cut off.
+pub spec fn Scan.has_object(self, region: Region) -> Bool {
+  Stretch { scan: self, start: -1, end: @slices.size + 1 }.has_object(region)
+}
