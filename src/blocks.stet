@@ -174,7 +174,7 @@ pub fn join(earlier: Block, later: Block, edit ended: List<Region>) -> Block {
   claim result.open_volume() + total_volume(ended)
     == earlier.open_volume() + later.open_volume() + total_volume(old ended)
   claim result.starts_empty() == earlier.starts_empty()
-  claim if earlier.starts_empty() and later.ends_empty() { result.open_volume() == 0 }
+  claim if earlier.starts_empty() and later.ends_empty() { result.open.is_empty() }
   claim every cell: Cell {
     result.count_of(cell) + count_in(ended, cell)
       == earlier.count_of(cell) + later.count_of(cell) + count_in(old ended, cell)

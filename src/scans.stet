@@ -1,7 +1,7 @@
 // What the right objects are, in terms of cells alone. None of this is compiled, and it calls none
 // of the code that it judges.
 import ./blocks { Slice }
-import ./objects { Region }
+import ./objects { Object, Region, count_in }
 import ./space { Cell, are_connected, cell_at, touch }
 
 // All that was scanned. It's cut off if the worker drained before the core's end.
@@ -93,4 +93,31 @@ pub proof fn a_dense_cell_has_a_position(scan: Scan, cell: Cell) {
 // it left out. It's incomplete just if it touches a slice that's missing or was cut off.
 pub spec fn Scan.has_object(self, region: Region) -> Bool {
   Stretch { scan: self, start: -1, end: @slices.size + 1 }.has_object(region)
+}
+
+// The regions are the scan's objects, each of them once, in the order of the report.
+pub spec fn Scan.has_answer(self, regions: [Region]) -> Bool {
+  (every region in regions { @has_object(region) })
+    and (every cell: Cell {
+      count_in(regions, cell) == if @is_dense(cell) { 1 } else { 0 }
+    })
+    and are_in_report_order(regions)
+}
+
+pub spec fn are_in_report_order(regions: [Region]) -> Bool {
+  every later in 0..regions.size {
+    every earlier in 0..later { may_precede(regions[earlier].object, regions[later].object) }
+  }
+}
+
+// Objects go by their last slice, then their first slice, the rest of their box and their volume.
+pub spec fn may_precede(a: Object, b: Object) -> Bool {
+  if a.z.high != b.z.high { return a.z.high < b.z.high }
+  if a.z.low != b.z.low { return a.z.low < b.z.low }
+  if a.y.low != b.y.low { return a.y.low < b.y.low }
+  if a.x.low != b.x.low { return a.x.low < b.x.low }
+  if a.y.high != b.y.high { return a.y.high < b.y.high }
+  if a.x.high != b.x.high { return a.x.high < b.x.high }
+  if a.volume != b.volume { return a.volume < b.volume }
+  b.is_incomplete or not a.is_incomplete
 }

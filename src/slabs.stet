@@ -1,6 +1,8 @@
 // Labels slabs, each by itself, and joins them in order.
 import ./blocks { Block, Slice }
-import ./objects { Object, Region, total_volume }
+import ./objects { Object, Region, count_in, total_volume }
+import ./scans { Scan, Stretch, are_in_report_order }
+import ./space { Cell }
 
 // Consecutive slices, of which the first has the number `start`.
 pub data Slab { start: Size, slices: List<Slice> } where slices.size > 0
@@ -16,7 +18,7 @@ pub type Labeled {
 
 // The slabs that have been joined. Its first face is empty, so it only keeps the objects that reach
 // the latest slice, however long the scan goes on.
-pub type Front { block: Block }
+pub type Front { block: Block, pub readonly reported: ProofOnly<List<Region>> }
   claim @block.starts_empty()
 
 // Why no more slabs will come.
@@ -28,15 +30,55 @@ pub spec fn Labeled.volume(self) -> Int { @block.open_volume() + total_volume(@e
 // How many cells have been joined, and not yet reported.
 pub spec fn Front.volume(self) -> Int { @block.open_volume() }
 
+// The slab has the scan's slices, each at its own number.
+pub spec fn Slab.is_cut_from(self, scan: Scan) -> Bool {
+  every index, slice in @slices { scan.slices.get(@start + index) == slice }
+}
+
+// Each dense cell of the block's slices is in just one region. That's either still open, or is an
+// object of the scan that ended within those slices.
+spec fn accounts_for(scan: Scan, block: Block, ended: [Region]) -> Bool {
+  block.is_right_for(scan)
+    and (every region in ended {
+      scan.has_object(region) and block.start <= region.object.z.high + 1 < block.end
+    })
+    and every cell: Cell {
+      block.count_of(cell) + count_in(ended, cell) == block.stretch(scan).count_of(cell)
+    }
+}
+
+pub spec fn Labeled.is_right_for(self, scan: Scan) -> Bool {
+  @block.start == @start and @block.end == @end and accounts_for(scan, @block, @ended)
+}
+
+pub spec fn Front.is_right_for(self, scan: Scan) -> Bool {
+  @block.start == -1 and accounts_for(scan, @block, @reported) and are_in_report_order(@reported)
+}
+
+// Where the next slab has to start.
+pub spec fn Front.end(self) -> Int { @block.end }
+
 pub fn Slab.label(self, width: Size, threshold: u8) -> Labeled {
   require width > 0
 
   claim result.volume() == @slices.sum(slice => slice.dense_count(threshold))
+  claim result.start == @start and result.end == @start + @slices.size
+  claim every scan: Scan {
+    if scan.width == width and scan.threshold == threshold and @is_cut_from(scan) {
+      result.is_right_for(scan)
+    }
+  }
 
   var block = Block.of_slice(@slices[0], @start, width, threshold), ended = List<Region>()
   for index in 1..@slices.size {
     invariant block.open_volume() + total_volume(ended)
       == @slices[..index].sum(slice => slice.dense_count(threshold))
+    invariant block.start == @start and block.end == @start + index
+    invariant every scan: Scan {
+      if scan.width == width and scan.threshold == threshold and @is_cut_from(scan) {
+        accounts_for(scan, block, ended)
+      }
+    }
 
     next = Block.of_slice(@slices[index], @start + index, width, threshold)
     block = blocks.join(block, next, edit ended)
@@ -45,20 +87,43 @@ pub fn Slab.label(self, width: Size, threshold: u8) -> Labeled {
   Labeled { start: @start, end: @start + @slices.size, block, ended }
 }
 
-pub fn Front.new() -> Front { Front { block: Block.empty(-1) } }
+pub fn Front.new() -> Front {
+  claim result.end() == 0 and result.reported.is_empty()
+  claim every scan: Scan { result.is_right_for(scan) }
+
+  Front { block: Block.empty(-1), reported: proof_only([]) }
+}
 
 // Returns the front after the next slab, and the objects that are now known to have ended.
 pub fn Front.join(self, slab: Labeled) -> (Front, List<Region>) {
   claim result.0.volume() + total_volume(result.1) == @volume() + slab.volume()
+  claim result.0.reported == @reported + result.1
+
+  // An object is reported with the slab that has the slice after its last one.
+  claim every scan: Scan {
+    if @is_right_for(scan) and slab.is_right_for(scan) {
+      result.0.is_right_for(scan) and result.0.end() == slab.end and every region in result.1 {
+        scan.has_object(region) and slab.start <= region.object.z.high + 1 < slab.end
+      }
+    }
+  }
 
   var ended = copy slab.ended
   block = blocks.join(@block, slab.block, edit ended)
-  (Front { block }, in_report_order(ended))
+  report = in_report_order(ended)
+  (Front { block, reported: proof_only(@reported + report) }, report)
 }
 
 // Returns the objects that were still open.
 pub fn Front.finish(self, ending: Ending) -> List<Region> {
   claim total_volume(result) == @volume()
+  claim every scan: Scan {
+    if @is_right_for(scan)
+        and @end() == scan.slices.size
+        and scan.is_cut_off == (ending is :cut_off) {
+      scan.has_answer(@reported + result)
+    }
+  }
 
   beyond = match ending {
     :end_of_core => Block.empty(@block.end)
@@ -74,6 +139,8 @@ pub fn Front.finish(self, ending: Ending) -> List<Region> {
 // the slabs were cut.
 fn in_report_order(take ended: List<Region>) -> List<Region> {
   claim total_volume(result) == total_volume(old ended)
+  claim is_permutation(result, old ended) and are_in_report_order(result)
+  claim every cell: Cell { count_in(result, cell) == count_in(old ended, cell) }
 
   ended.sort_by(region => {
     Object { volume, x, y, z, is_incomplete } = region.object
