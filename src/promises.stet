@@ -1,0 +1,126 @@
+// The spec's promises about a whole scan, proved from the claims on slabs.
+part proofs/one_answer
+
+import ./objects { Object, Region, count_in }
+import ./scans { Scan, Stretch, are_in_report_order, may_precede }
+import ./slabs { Ending, Front, Slab }
+import ./space { Cell, Cut, are_connected, touch }
+
+// The slabs have all of the scan's slices, in order. They can be of any sizes.
+pub spec fn divide(all: [Slab], scan: Scan) -> Bool {
+  start_of(all, all.size) == scan.slices.size and every index, slab in all {
+    slab.start == start_of(all, index) and slab.is_cut_from(scan)
+  }
+}
+
+spec fn start_of(all: [Slab], index: Int) -> Int {
+  if all.get(index - 1) is some(previous) { previous.start + previous.slices.size } else { 0 }
+}
+
+// Makes the calls that the pipeline does, one after another. The program doesn't run this.
+pub fn find_objects(all: [Slab], width: Size, threshold: u8, ending: Ending) -> List<Region> {
+  require width > 0
+
+  claim every scan: Scan {
+    if is_read_as(scan, width, threshold, ending) and divide(all, scan) { scan.has_answer(result) }
+  }
+
+  var front = Front.new(), found = List<Region>()
+  for index, slab in all {
+    invariant found == front.reported
+    invariant every scan: Scan {
+      if is_read_as(scan, width, threshold, ending) and divide(all, scan) {
+        front.is_right_for(scan) and front.end() == start_of(all, index)
+      }
+    }
+
+    (next, ended) = front.join(slab.label(width, threshold))
+    front = next
+    found.extend(ended)
+  }
+
+  found + front.finish(ending)
+}
+
+spec fn is_read_as(scan: Scan, width: Int, threshold: u8, ending: Ending) -> Bool {
+  scan.width == width and scan.threshold == threshold and scan.is_cut_off == (ending is :cut_off)
+}
+
+// However a scan is divided into slabs, the same objects are reported, in the same order.
+pub proof fn slab_sizes_make_no_difference(
+  scan: Scan,
+  these: [Slab],
+  those: [Slab],
+  width: Size,
+  ending: Ending,
+) {
+  require is_read_as(scan, width, scan.threshold, ending)
+    and divide(these, scan)
+    and divide(those, scan)
+
+  claim if find_objects(these, width, scan.threshold, ending) returns one {
+    if find_objects(those, width, scan.threshold, ending) returns other {
+      objects_in(one) == objects_in(other)
+    }
+  }
+
+  if find_objects(these, width, scan.threshold, ending) returns one {
+    if find_objects(those, width, scan.threshold, ending) returns other {
+      there_is_one_answer(scan, one, other)
+    }
+  }
+}
+
+spec fn objects_in(regions: [Region]) -> [Object] { regions.map(region => region.object) }
+
+// If dense cells lead from one cell to another, through any slices, both are in one object.
+pub proof fn branches_that_meet_are_one_object(scan: Scan, answer: [Region], path: [Cell]) {
+  require scan.has_answer(answer) and path.size > 0
+  require every cell in path { scan.is_dense(cell) }
+  require every step in 1..path.size { touch(path[step - 1], path[step]) }
+
+  claim any region in answer {
+    every cell in path { region.cells.has(cell) }
+  }
+
+  a_counted_cell_has_a_region(answer, path[0])
+  prove every region in answer {
+    if region.cells.has(path[0]) {
+      every cell in path { region.cells.has(cell) }
+    }
+  } by {
+    a_path_stays_inside(scan, region, path)
+  }
+}
+
+// If a cut through the whole scan parts no dense cells that touch, no object is on both sides.
+pub proof fn things_that_never_touch_stay_apart(scan: Scan, answer: [Region], cut: Cut) {
+  require scan.has_answer(answer)
+  require every a in cut.inside {
+    every b: Cell {
+      if scan.is_dense(a) and scan.is_dense(b) and touch(a, b) { cut.inside.has(b) }
+    }
+  }
+
+  claim every region in answer { cut.misses(region.cells) } by {
+    an_object_is_a_component(scan, region)
+    prove not cut.severs(region.cells)
+    unfold are_connected(region.cells)
+  }
+}
+
+// An object is incomplete just if the slice before or after one of its cells is missing, or it
+// reaches the last slice of a scan that was cut off.
+pub proof fn objects_are_incomplete_just_where_due(scan: Scan, answer: [Region]) {
+  require scan.has_answer(answer)
+
+  claim every region in answer {
+    region.object.is_incomplete == any cell in region.cells {
+      scan.slices.get(cell.z - 1) is some(:missing)
+        or scan.slices.get(cell.z + 1) is some(:missing)
+        or (scan.is_cut_off and cell.z == scan.slices.size - 1)
+    }
+  } by {
+    an_object_is_a_component(scan, region)
+  }
+}

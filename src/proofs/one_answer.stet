@@ -1,0 +1,125 @@
+// Proves that a scan has only one right answer.
+part of promises
+
+// This is `has_object`, with no stretch in it.
+proof fn an_object_is_a_component(scan: Scan, region: Region) {
+  require scan.has_object(region)
+
+  claim every cell in region.cells { scan.is_dense(cell) and 0 <= cell.z < scan.slices.size }
+  claim are_connected(region.cells)
+  claim every cell in region.cells {
+    every next: Cell {
+      if touch(cell, next) and scan.is_dense(next) { region.cells.has(next) }
+    }
+  }
+
+  claim region.object.is_incomplete
+    == any cell in region.cells { scan.is_unknown(cell.z - 1) or scan.is_unknown(cell.z + 1) }
+
+  all = Stretch { scan, start: -1, end: scan.slices.size + 1 }
+  prove every cell: Cell {
+    if scan.is_dense(cell) { 0 <= cell.z < scan.slices.size }
+  } by {
+    unfold scan.is_dense(cell)
+  }
+
+  unfold all.has_piece(region)
+  unfold all.surrounds(region)
+}
+
+proof fn a_path_stays_inside(scan: Scan, region: Region, path: [Cell]) {
+  require scan.has_object(region) and path.size > 0 and region.cells.has(path[0])
+  require every cell in path { scan.is_dense(cell) }
+  require every step in 1..path.size { touch(path[step - 1], path[step]) }
+
+  claim every cell in path { region.cells.has(cell) }
+
+  an_object_is_a_component(scan, region)
+  prove every step in 0..path.size { region.cells.has(path[step]) }
+}
+
+proof fn a_counted_cell_has_a_region(regions: [Region], cell: Cell) {
+  claim count_in(regions, cell) >= 0
+  claim (count_in(regions, cell) > 0) == any region in regions { region.cells.has(cell) }
+  claim every region in regions { region.cells.count_of(cell) <= count_in(regions, cell) }
+}
+
+proof fn one_object_holds_the_other(scan: Scan, a: Region, b: Region, common: Cell) {
+  require scan.has_object(a) and scan.has_object(b) and a.cells.has(common) and b.cells.has(common)
+
+  claim every cell in a.cells { b.cells.has(cell) }
+
+  an_object_is_a_component(scan, a)
+  an_object_is_a_component(scan, b)
+  prove not Cut { inside: b.cells }.severs(a.cells)
+  unfold are_connected(a.cells)
+}
+
+proof fn objects_that_share_a_cell_are_equal(scan: Scan, a: Region, b: Region, common: Cell) {
+  require scan.has_object(a) and scan.has_object(b) and a.cells.has(common) and b.cells.has(common)
+  require every cell: Cell { a.cells.count_of(cell) <= 1 and b.cells.count_of(cell) <= 1 }
+
+  claim a.object == b.object
+  claim every cell: Cell { a.cells.count_of(cell) == b.cells.count_of(cell) }
+
+  one_object_holds_the_other(scan, a, b, common)
+  one_object_holds_the_other(scan, b, a, common)
+  prove every cell: Cell { a.cells.count_of(cell) == b.cells.count_of(cell) }
+  permutation_size(a.cells, b.cells)
+  prove a.object.is_incomplete == b.object.is_incomplete by {
+    an_object_is_a_component(scan, a)
+    an_object_is_a_component(scan, b)
+  }
+
+  unfold a.object.measures(a.cells)
+  unfold b.object.measures(b.cells)
+}
+
+// Takes an object off the first list, and the one that has its cells off the second.
+proof fn the_same_cells_make_the_same_objects(scan: Scan, these: [Region], those: [Region]) {
+  require every region in these { scan.has_object(region) }
+  require every region in those { scan.has_object(region) }
+  require every cell: Cell {
+    count_in(these, cell) == count_in(those, cell) and count_in(these, cell) <= 1
+  }
+
+  decreases these.size
+
+  claim is_permutation(objects_in(these), objects_in(those))
+
+  if these.size == 0 {
+    if those.size > 0 {
+      unfold those[0].object.measures(those[0].cells)
+      a_counted_cell_has_a_region(those, those[0].cells[0])
+    }
+
+    return
+  }
+
+  unfold these[0].object.measures(these[0].cells)
+  common = these[0].cells[0]
+  a_counted_cell_has_a_region(these, common)
+  a_counted_cell_has_a_region(those, common)
+  if those.find_where(region => region.cells.has(common)) is some(index) {
+    prove every cell: Cell {
+      these[0].cells.count_of(cell) <= 1 and those[index].cells.count_of(cell) <= 1
+    } by {
+      a_counted_cell_has_a_region(these, cell)
+      a_counted_cell_has_a_region(those, cell)
+    }
+
+    objects_that_share_a_cell_are_equal(scan, these[0], those[index], common)
+    the_same_cells_make_the_same_objects(scan, these.without(0), those.without(index))
+    prove objects_in(these.without(0)) == objects_in(these).without(0)
+    prove objects_in(those.without(index)) == objects_in(those).without(index)
+  }
+}
+
+proof fn there_is_one_answer(scan: Scan, these: [Region], those: [Region]) {
+  require scan.has_answer(these) and scan.has_answer(those)
+
+  claim objects_in(these) == objects_in(those)
+
+  the_same_cells_make_the_same_objects(scan, these, those)
+  permutation_sorted(objects_in(these), objects_in(those), (a, b) => not may_precede(b, a))
+}
