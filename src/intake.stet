@@ -170,11 +170,15 @@ fn Retry.due(self, policy: Policy, delivered_at: MonotonicTime) -> MonotonicTime
 pub fn Intake.next_requests(edit self, now: MonotonicTime) -> List<Int> {
   claim @slots.size == old @slots.size
 
-  // It requests just the awaited slices that are due, and a slice that it settles is missing.
+  // It requests just the awaited slices that are due, and gives up just those that are lost.
   claim every z in result { @start <= z < @start + @slots.size }
   claim every index, slot in old @slots { result.has(@start + index) == slot.is_due(@policy, now) }
   claim every index, slot in old @slots {
-    if slot is :awaited(_) and @slots[index] is :settled(slice, _) { slice is :missing }
+    if slot.is_lost(@policy, @delivered_at, now) {
+      @slots[index] is :settled(:missing, _)
+    } else {
+      (@slots[index] is :awaited(_)) == (slot is :awaited(_))
+    }
   }
 
   var wanted = List<Int>()
@@ -208,13 +212,8 @@ fn Slot.request_if_due(
     retry == if result { Retry { requests: was.requests + 1, requested_at: now } } else { was }
   }
 
-  // It's given up just when its requests are used up, and either all have been answered or the
-  // timeout has passed since both the last request and the last delivery.
-  claim if old self is :awaited(was) {
-    (self is :settled(_, _))
-      == (was.requests >= policy.retries
-        and has_lapsed(was.requested_at, policy, now)
-        and (was.requested_at is none or now >= delivered_at + policy.timeout))
+  claim if old self is :awaited(_) {
+    (self is :settled(_, _)) == (old self).is_lost(policy, delivered_at, now)
   }
 
   :awaited(retry) = self else return false
@@ -233,6 +232,20 @@ spec fn Slot.is_due(self, policy: Policy, now: MonotonicTime) -> Bool {
   self is :awaited(retry)
     and retry.requests < policy.retries
     and has_lapsed(retry.requested_at, policy, now)
+}
+
+// A slice is given up just when its requests are used up, and either all have been answered or the
+// timeout has passed since both the last request and the last delivery.
+spec fn Slot.is_lost(
+  self,
+  policy: Policy,
+  delivered_at: MonotonicTime,
+  now: MonotonicTime,
+) -> Bool {
+  self is :awaited(retry)
+    and retry.requests >= policy.retries
+    and has_lapsed(retry.requested_at, policy, now)
+    and (retry.requested_at is none or now >= delivered_at + policy.timeout)
 }
 
 // Whether there's no request that's still within its timeout.
@@ -318,6 +331,19 @@ pub fn Intake.release(edit self, end: Size) {
 
 // When there will be something to do even if nothing more arrives.
 pub fn Intake.next_deadline(self) -> MonotonicTime? {
+  // The worker never sleeps past the time to request a slice, to give one up or to flush a slab.
+  claim every now: MonotonicTime {
+    every slot in @slots {
+      if slot.is_due(@policy, now) or slot.is_lost(@policy, @delivered_at, now) {
+        result is some(time) and time <= now
+      }
+    }
+  }
+
+  claim if @slots.first() is some(:settled(_, since)) {
+    result is some(time) and time <= since + @policy.flush_after
+  }
+
   var deadline = @flush_time()
   for slot in @slots {
     :awaited(retry) = slot else continue
