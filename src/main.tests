@@ -5,6 +5,7 @@ import random
 import server/scenarios {
   CommandResult, HostProcess, close, listen_at, run_command, start_command, wait, write,
 }
+import sim
 import unix
 import ./fake_scanner { Attempt, Habits, ResendCounts, Resends }
 import ./model { Core }
@@ -377,6 +378,33 @@ test "whatever fails, the output is right for the slices that came" with scenari
 fn outputs_when_cut_off(core: Core) -> List<Text> {
   List.filled_by(core.slices.size + 1, count => {
     expected_output(Core { ..core, slices: core.slices[..count] }, is_cut_off: true)
+  })
+}
+
+test "draining after any slice, with any slab size, reports all that came" with scenarios {
+  count = each(0..=branches.size)
+  core = model.drawn_core(branches)
+  with_worker("--flush-after 1h --slab-size {each(1..=4)}", worker => {
+    _ = say("CORE 5 1\n")
+    _ = say(List.filled_by(count, z => slice(z, branches[z].replace(".", " "))).join(""))
+    worker.signal(:term)
+    expect worker.wait_for_exit(1s) == 143 and worker.stdout() == outputs_when_cut_off(core)[count]
+  })
+}
+
+test "a signal amid the scan, in any order of the tasks, cuts it off at some slice" with scenarios {
+  core = model.drawn_core(branches)
+  with_fake_scanner(core, Habits { pace: 100ms }, () => {
+    worker = start_command("--scanner 127.0.0.1:7000 --slab-size 1 --max-slabs 3")
+    wait(50ms)
+    simulate(only: [], () => {
+      sim.set_max_delay(10ms)
+      wait(Duration.from_ms(Sim.below(400)))
+      worker.signal(:term)
+      expect worker.wait_for_exit(1m) == 143 and worker.stderr() == ""
+    })
+
+    expect outputs_when_cut_off(core).has(worker.stdout())
   })
 }
 

@@ -106,6 +106,9 @@ fn label_slabs(width: Size, threshold: u8) {
 // Joining is done on another thread too. A noisy slab can take seconds, and the feeder would take
 // that for the scanner's delay.
 fn join_slabs() {
+  // A slab's room is freed only once its objects have been printed.
+  claim before Belt.mark_joined(_) { Belt.mark_joined.calls.size < io.write_stdout.calls.size }
+
   var front = Frozen.of(Front.new())
   while slab_labeled.wait_for_item(() => Belt.next_to_join()) is :ok(turn) {
     match turn {
