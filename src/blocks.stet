@@ -205,9 +205,6 @@ pub fn join(earlier: Block, later: Block, edit ended: List<Region>) -> Block {
   last = later.last.renumbered(merged.owners[offset..])
   whole = Block { start: earlier.start, end: later.end, first, last, open: merged.regions }
   spec joint = Joint { earlier, later, pieces, overlaps, links }
-  prove joint.has_pieces()
-  prove joint.has_links()
-  prove joint.is_merged(regrouped, whole)
   prove every scan: Scan {
     if earlier.describes(scan) and later.describes(scan) { whole.describes(scan) }
   } by {
@@ -262,7 +259,6 @@ spec fn Face.keeps_objects(self, open: [Region], was: Face, was_open: [Region]) 
 fn without_ended(block: Block, edit ended: List<Region>) -> Block {
   claim result.open_volume() + total_volume(ended) == block.open_volume() + total_volume(old ended)
   claim if block.starts_empty() and block.ends_empty() { result.open.is_empty() }
-
   claim result.start == block.start and result.end == block.end
   claim every cell: Cell {
     result.count_of(cell) + count_in(ended, cell)
@@ -301,11 +297,6 @@ fn without_ended(block: Block, edit ended: List<Region>) -> Block {
       (old ended).has(each) or any k in 0..index { not is_open[k] and block.open[k] == each }
     }
 
-    invariant every position in 0..open.size {
-      any k, moved in positions { moved == position and is_open[k] }
-    }
-
-    invariant positions.size == index
     invariant every k in 0..index {
       if is_open[k] { open.get(positions[k]) == block.open[k] }
     }
@@ -317,7 +308,6 @@ fn without_ended(block: Block, edit ended: List<Region>) -> Block {
   first = block.first.renumbered(positions)
   last = block.last.renumbered(positions)
   trimmed = Block { start: block.start, end: block.end, first, last, open }
-  prove trimmed.is_trimmed_from(block, positions)
   prove every scan: Scan {
     if block.describes(scan) {
       trimmed.is_right_for(scan) and every index, region in block.open {

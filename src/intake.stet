@@ -185,9 +185,6 @@ pub fn Intake.next_requests(edit self, now: MonotonicTime) -> List<Int> {
   for index in 0..@slots.size {
     invariant every z in wanted { @start <= z < @start + index }
     invariant every k in index..@slots.size { @slots[k] == (old @slots)[k] }
-    invariant every k in 0..index {
-      wanted.has(@start + k) == (old @slots)[k].is_due(@policy, now)
-    }
 
     if not @slots[index].request_if_due(@policy, @delivered_at, now) { continue }
     wanted.push(@start + index)

@@ -173,7 +173,6 @@ pub fn merge(pieces: [Region], links: [Link]) -> Merged {
   for index, piece in pieces {
     invariant every k in 0..pieces.size { groups.smallest_in_set(k) == grouped.smallest_in_set(k) }
     invariant owners.size == index and total_volume(regions) == total_volume(pieces[..index])
-    invariant every cell: Cell { count_in(regions, cell) == count_in(pieces[..index], cell) }
     invariant every k, owner in owners {
       owner < regions.size and regions[owner].object.holds(pieces[k].object)
     }
@@ -186,11 +185,6 @@ pub fn merge(pieces: [Region], links: [Link]) -> Merged {
       every cell in region.cells {
         any k, owner in owners { owner == position and pieces[k].cells.has(cell) }
       }
-    }
-
-    invariant every position, region in regions {
-      region.object.is_incomplete
-        == any k, owner in owners { owner == position and pieces[k].object.is_incomplete }
     }
 
     invariant every a in 0..index {

@@ -103,9 +103,7 @@ pub proof fn things_that_never_touch_stay_apart(scan: Scan, answer: [Region], cu
   }
 
   claim every region in answer { cut.misses(region.cells) } by {
-    an_object_is_a_component(scan, region)
     prove not cut.severs(region.cells)
-    unfold are_connected(region.cells)
   }
 }
 
@@ -120,7 +118,5 @@ pub proof fn objects_are_incomplete_just_where_due(scan: Scan, answer: [Region])
         or scan.slices.get(cell.z + 1) is some(:missing)
         or (scan.is_cut_off and cell.z == scan.slices.size - 1)
     }
-  } by {
-    an_object_is_a_component(scan, region)
   }
 }

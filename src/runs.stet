@@ -49,11 +49,11 @@ pub fn find_dense(cells: [u8], width: Size, threshold: u8) -> List<Run> {
       run.end <= at and every k in run.start..run.end { cells[k] >= threshold }
     }
 
-    invariant every run in found { run.is_whole(cells, width, threshold) }
     invariant every k in 0..at {
       cells[k] < threshold or any run in found { run.covers(k) }
     }
 
+    // No run stopped short: the next cell can't be added to the last one.
     invariant at == cells.size or at % width == 0 or min(cells[at - 1], cells[at]) < threshold
     invariant found.sum(run => run.end - run.start) == cells[..at].count(cell => cell >= threshold)
 

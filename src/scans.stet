@@ -84,9 +84,6 @@ pub proof fn a_dense_cell_has_a_position(scan: Scan, cell: Cell) {
   require scan.is_dense(cell)
 
   claim 0 <= scan.position_of(cell) < 1 << 56 and scan.cell(scan.position_of(cell), cell.z) == cell
-
-  unfold scan.is_dense(cell)
-  unfold scan.cell(scan.position_of(cell), cell.z)
 }
 
 // The region is one of the scan's objects: dense, in one piece, and with no dense cell that touches

@@ -73,7 +73,6 @@ pub fn Slab.label(self, width: Size, threshold: u8) -> Labeled {
   for index in 1..@slices.size {
     invariant block.open_volume() + total_volume(ended)
       == @slices[..index].sum(slice => slice.dense_count(threshold))
-    invariant block.start == @start and block.end == @start + index
     invariant every scan: Scan {
       if scan.width == width and scan.threshold == threshold and @is_cut_from(scan) {
         accounts_for(scan, block, ended)

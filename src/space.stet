@@ -78,9 +78,7 @@ proof fn a_cut_misses_or_severs_a_row(cut: Cut, first: Cell, size: Int) {
 
   if size > 1 {
     a_cut_misses_or_severs_a_row(cut, first, size - 1)
-    last = Cell { ..first, x: first.x + size - 1 }
     previous = Cell { ..first, x: first.x + size - 2 }
     prove row_from(first, size - 1).has(previous) and row_from(first, size).has(previous)
-    prove row_from(first, size).has(last) and touch(previous, last) and touch(last, previous)
   }
 }

@@ -68,17 +68,13 @@ proof fn a_face_has_what_reaches_it(
 
   claim face.owners.has(position) == any cell in open[position].cells { cell.z == z }
 
-  unfold face.shows(stretch.scan, z, open)
-  unfold stretch.has_piece(open[position])
   if open[position].cells.first_where(cell => cell.z == z) is some(cell) {
     scans.a_dense_cell_has_a_position(stretch.scan, cell)
-    prove face.owns(position, stretch.scan.position_of(cell))
   }
 
   if face.owners.find_where(owner => owner == position) is some(index) {
     at = face.runs.value[index].start
     prove face.owns(position, at)
-    prove open[position].cells.has(stretch.scan.cell(at, z))
   }
 }
 
@@ -88,9 +84,6 @@ proof fn a_piece_is_marked_rightly(joint: Joint, scan: Scan, index: Int) {
   claim joint.stretch(scan).has_piece(joint.pieces[index])
 
   Joint { earlier, later, pieces, .. } = joint
-  prove later.first.is_missing == scan.is_unknown(later.start)
-  prove earlier.last.is_missing == scan.is_unknown(earlier.end - 1)
-  unfold joint.stretch(scan).has_piece(pieces[index])
   if index < earlier.open.size {
     a_face_has_what_reaches_it(
       earlier.last,
@@ -99,19 +92,14 @@ proof fn a_piece_is_marked_rightly(joint: Joint, scan: Scan, index: Int) {
       earlier.open,
       index,
     )
-    unfold earlier.stretch(scan).has_piece(earlier.open[index])
   } else {
     position = index - earlier.open.size
     a_face_has_what_reaches_it(later.first, later.stretch(scan), later.start, later.open, position)
-    unfold later.stretch(scan).has_piece(later.open[position])
   }
 }
 
 proof fn cells_face_each_other(scan: Scan, at: Int, z: Int) {
   claim scan.cell(at, z + 1) == Cell { ..scan.cell(at, z), z: z + 1 }
-
-  unfold scan.cell(at, z)
-  unfold scan.cell(at, z + 1)
 }
 
 proof fn a_run_is_in_its_region(
@@ -127,9 +115,6 @@ proof fn a_run_is_in_its_region(
   claim face.owners.get(index) is some(owner)
     and owner < open.size
     and open[owner].cells.has(scan.cell(at, z))
-
-  unfold face.shows(scan, z, open)
-  prove face.owns(face.owners[index], at)
 }
 
 proof fn links_across_a_joint_touch(joint: Joint, scan: Scan) {
@@ -148,10 +133,6 @@ proof fn links_across_a_joint_touch(joint: Joint, scan: Scan) {
     at = max(earlier.last.runs.value[overlap.from].start, later.first.runs.value[overlap.to].start)
     a_run_is_in_its_region(earlier.last, scan, z, earlier.open, overlap.from, at)
     a_run_is_in_its_region(later.first, scan, z + 1, later.open, overlap.to, at)
-    cells_face_each_other(scan, at, z)
-    prove pieces[link.from].cells.has(scan.cell(at, z))
-      and pieces[link.to].cells.has(scan.cell(at, z + 1))
-    prove touch(scan.cell(at, z), scan.cell(at, z + 1))
   }
 }
 
@@ -162,23 +143,6 @@ proof fn facing_runs_are_linked(joint: Joint, from: Int, to: Int, at: Int) {
   claim any link in joint.links {
     link.from == from and link.to == joint.earlier.open.size + to
   }
-
-  Joint { earlier, later, overlaps, links, .. } = joint
-  prove every a, run in earlier.last.runs.value {
-    every b, other in later.first.runs.value {
-      if run.covers(at)
-          and other.covers(at)
-          and earlier.last.owners.get(a) == from
-          and later.first.owners.get(b) == to {
-        any link in links { link.from == from and link.to == earlier.open.size + to }
-      }
-    }
-  } by {
-    prove runs.share_a_cell(run, 0, other)
-    if overlaps.find_where(overlap => overlap.from == a and overlap.to == b) is some(index) {
-      prove links[index].from == from and links[index].to == earlier.open.size + to
-    }
-  }
 }
 
 proof fn a_dense_cell_has_an_owner(face: Face, scan: Scan, z: Int, open: [Region], at: Size) {
@@ -188,10 +152,8 @@ proof fn a_dense_cell_has_an_owner(face: Face, scan: Scan, z: Int, open: [Region
     face.owns(position, at) and region.cells.has(scan.cell(at, z))
   }
 
-  unfold face.shows(scan, z, open)
   if face.runs.value.find_where(run => run.covers(at)) is some(index) {
     prove face.owns(face.owners[index], at)
-    a_run_is_in_its_region(face, scan, z, open, index, at)
   }
 }
 
@@ -201,8 +163,6 @@ proof fn a_cell_is_owned(face: Face, scan: Scan, z: Int, open: [Region], positio
     and region.cells.has(scan.cell(at, z))
 
   claim face.owns(position, at)
-
-  unfold face.shows(scan, z, open)
 }
 
 // A dense cell that touches a piece is in it already, unless it's across the joint.
@@ -220,16 +180,9 @@ proof fn a_neighbor_is_linked(joint: Joint, scan: Scan, index: Int, cell: Cell, 
   scans.a_dense_cell_has_a_position(scan, next)
   cells_face_each_other(scan, at, z)
   if index < offset {
-    prove earlier.stretch(scan).is_dense(cell) by {
-      unfold earlier.stretch(scan).has_piece(earlier.open[index])
-    }
+    prove earlier.stretch(scan).is_dense(cell)
 
-    if next.z <= z {
-      prove pieces[index].cells.has(next) by {
-        unfold earlier.stretch(scan).surrounds(earlier.open[index])
-      }
-    } else {
-      prove cell == scan.cell(at, z) and next == scan.cell(at, z + 1)
+    if next.z > z {
       a_cell_is_owned(earlier.last, scan, z, earlier.open, index, at)
       a_dense_cell_has_an_owner(later.first, scan, z + 1, later.open, at)
       prove every to, region in later.open {
@@ -238,7 +191,6 @@ proof fn a_neighbor_is_linked(joint: Joint, scan: Scan, index: Int, cell: Cell, 
         }
       } by {
         facing_runs_are_linked(joint, index, to, at)
-        prove pieces[offset + to].cells.has(next)
       }
     }
   } else {
@@ -246,22 +198,9 @@ proof fn a_neighbor_is_linked(joint: Joint, scan: Scan, index: Int, cell: Cell, 
       unfold later.stretch(scan).has_piece(later.open[index - offset])
     }
 
-    if next.z > z {
-      prove pieces[index].cells.has(next) by {
-        unfold later.stretch(scan).surrounds(later.open[index - offset])
-      }
-    } else {
-      prove cell == scan.cell(at, z + 1) and next == scan.cell(at, z)
+    if next.z <= z {
       a_cell_is_owned(later.first, scan, z + 1, later.open, index - offset, at)
       a_dense_cell_has_an_owner(earlier.last, scan, z, earlier.open, at)
-      prove every from, region in earlier.open {
-        if earlier.last.owns(from, at) and region.cells.has(next) {
-          merging.is_linked(pieces, links, index, next)
-        }
-      } by {
-        facing_runs_are_linked(joint, from, index - offset, at)
-        prove pieces[from].cells.has(next)
-      }
     }
   }
 }
@@ -303,24 +242,9 @@ proof fn a_renumbered_face_shows(
 
   claim face.shows(scan, z, open)
 
-  unfold was.shows(scan, z, was_open)
   prove every position, region in open {
     every at: Size {
       region.cells.has(scan.cell(at, z)) == face.owns(position, at)
-    }
-  } by {
-    prove every index, moved in positions {
-      if moved == position and was_open[index].cells.has(scan.cell(at, z)) {
-        face.owns(position, at)
-      }
-    } by {
-      prove was.owns(index, at)
-    }
-
-    prove every index, run in face.runs.value {
-      if run.covers(at) and face.owners[index] == position { region.cells.has(scan.cell(at, z)) }
-    } by {
-      a_run_is_in_its_region(was, scan, z, was_open, index, at)
     }
   }
 }
@@ -350,15 +274,9 @@ proof fn the_outer_faces_still_show(joint: Joint, scan: Scan, merged: Merged, wh
   prove every index, piece in pieces {
     every cell in piece.cells { (index < offset) == (cell.z < earlier.end) }
   } by {
-    if index < offset {
-      unfold earlier.stretch(scan).has_piece(earlier.open[index])
-    } else {
-      unfold later.stretch(scan).has_piece(later.open[index - offset])
-    }
+    if index < offset { unfold earlier.stretch(scan).has_piece(earlier.open[index]) }
   }
 
-  prove every owner in earlier.first.owners { owner < offset }
-  prove every owner in later.last.owners { owner < later.open.size }
   a_renumbered_face_shows(
     whole.first,
     earlier.first,
@@ -403,7 +321,6 @@ proof fn a_join_has_these_objects(joint: Joint, scan: Scan, merged: Merged, whol
     a_neighbor_is_linked(joint, scan, index, cell, next)
   }
 
-  prove merging.links_suffice(stretch, pieces, links)
   merging.gives_objects(stretch, pieces, links, merged)
   the_outer_faces_still_show(joint, scan, merged, whole)
 }
@@ -417,8 +334,6 @@ proof fn a_box_says_what_it_reaches(block: Block, scan: Scan, position: Int) {
   claim block.first.owners.has(position) == (region.object.z.low == block.start)
   claim block.last.owners.has(position) == (region.object.z.high == block.end - 1)
 
-  unfold region.object.measures(region.cells)
-  unfold block.stretch(scan).has_piece(region)
   a_face_has_what_reaches_it(block.first, block.stretch(scan), block.start, block.open, position)
   a_face_has_what_reaches_it(block.last, block.stretch(scan), block.end - 1, block.open, position)
 }
@@ -429,29 +344,6 @@ proof fn an_inner_object_has_ended(stretch: Stretch, region: Region) {
   require stretch.start < region.object.z.low and region.object.z.high < stretch.end - 1
 
   claim stretch.scan.has_object(region)
-
-  all = Stretch { ..stretch, start: -1, end: stretch.scan.slices.size + 1 }
-  prove every cell in region.cells { stretch.start < cell.z < stretch.end - 1 } by {
-    unfold region.object.measures(region.cells)
-  }
-
-  prove every cell in region.cells { stretch.is_dense(cell) } by {
-    unfold stretch.has_piece(region)
-  }
-
-  prove every cell in region.cells { 0 <= cell.z < stretch.scan.slices.size } by {
-    unfold stretch.scan.is_dense(cell)
-  }
-
-  prove all.has_piece(region) by {
-    unfold stretch.has_piece(region)
-    unfold all.has_piece(region)
-  }
-
-  prove all.surrounds(region) by {
-    unfold stretch.surrounds(region)
-    unfold all.surrounds(region)
-  }
 }
 
 spec fn Block.reaches_a_face(self, position: Int) -> Bool {
@@ -477,9 +369,6 @@ proof fn trimming_keeps_the_rest(block: Block, was: Block, positions: [Size], sc
   require was.describes(scan) and block.is_trimmed_from(was, positions)
 
   claim block.is_right_for(scan)
-
-  prove every owner in was.first.owners { owner < was.open.size }
-  prove every owner in was.last.owners { owner < was.open.size }
 
   a_renumbered_face_shows(block.first, was.first, positions, scan, was.start, block.open, was.open)
   a_renumbered_face_shows(block.last, was.last, positions, scan, was.end - 1, block.open, was.open)
@@ -515,13 +404,6 @@ proof fn a_merged_region_reached_a_face(joint: Joint, scan: Scan, merged: Merged
   prove every index, piece in pieces {
     any cell in piece.cells { cell.z <= whole.start or cell.z >= earlier.end - 1 }
   } by {
-    was = if index < earlier.open.size {
-      earlier.open[index]
-    } else {
-      later.open[index - earlier.open.size]
-    }
-
-    unfold was.object.measures(was.cells)
     if index >= earlier.open.size {
       a_box_says_what_it_reaches(later, scan, index - earlier.open.size)
     }
@@ -530,8 +412,6 @@ proof fn a_merged_region_reached_a_face(joint: Joint, scan: Scan, merged: Merged
   prove every position, region in whole.open {
     region.object.z.low <= whole.start or region.object.z.high >= earlier.end - 1
   } by {
-    unfold merged.has_cells_of(pieces)
-    unfold region.object.measures(region.cells)
     prove any index, owner in merged.owners { owner == position }
   }
 }

@@ -24,7 +24,7 @@ pub spec fn is_linked(pieces: [Region], links: [Link], index: Int, cell: Cell) -
   }
 }
 
-// So is each dense cell that touches a piece.
+// Each dense cell that touches a piece is in that piece, or in one that's linked to it.
 pub spec fn links_suffice(stretch: Stretch, pieces: [Region], links: [Link]) -> Bool {
   opaque
 
@@ -64,9 +64,7 @@ proof fn leaves_nothing_out(
 
   claim stretch.surrounds(merged.regions[position])
 
-  unfold links_suffice(stretch, pieces, links)
   unfold merged.has_cells_of(pieces)
-  unfold merged.follows(links)
 }
 
 proof fn gives_a_piece(
@@ -85,12 +83,10 @@ proof fn gives_a_piece(
   claim stretch.has_piece(merged.regions[position])
 
   cells = merged.regions[position].cells
-  prove every piece in pieces { are_connected(piece.cells) }
   prove every cut: Cut { cut.misses(cells) or cut.severs(cells) } by {
     if not cut.severs(cells) { stays_on_one_side(cut, pieces, links, merged, position) }
   }
 
-  prove are_connected(cells)
   prove every cell in cells { stretch.is_dense(cell) }
   prove merged.regions[position].object.is_incomplete
     == any cell in cells { stretch.is_beside_unknown(cell.z) }
@@ -119,7 +115,6 @@ proof fn stays_on_one_side(
   } by {
     prove every cell in piece.cells { merged.regions[position].cells.has(cell) }
     prove not cut.severs(piece.cells)
-    unfold are_connected(piece.cells)
   }
 
   marks = Marks {
@@ -134,12 +129,6 @@ proof fn stays_on_one_side(
     }
   }
 
-  prove every link in links {
-    link.from < pieces.size
-      and link.to < pieces.size
-      and merged.owners[link.from] == merged.owners[link.to]
-  }
-
   prove every link in links { marks.of[link.from] == marks.of[link.to] } by {
     prove every a in pieces[link.from].cells {
       every b in pieces[link.to].cells {
@@ -148,7 +137,6 @@ proof fn stays_on_one_side(
     } by {
       if merged.owners[link.from] == position {
         prove merged.regions[position].cells.has(a) and merged.regions[position].cells.has(b)
-        prove touch(a, b) == touch(b, a)
       }
     }
   }
@@ -158,7 +146,5 @@ proof fn stays_on_one_side(
     every b in 0..pieces.size {
       if merged.owners[a] == merged.owners[b] { marks.of[a] == marks.of[b] }
     }
-  } by {
-    unfold merged.follows(links)
   }
 }

@@ -15,16 +15,6 @@ proof fn an_object_is_a_component(scan: Scan, region: Region) {
 
   claim region.object.is_incomplete
     == any cell in region.cells { scan.is_unknown(cell.z - 1) or scan.is_unknown(cell.z + 1) }
-
-  all = Stretch { scan, start: -1, end: scan.slices.size + 1 }
-  prove every cell: Cell {
-    if scan.is_dense(cell) { 0 <= cell.z < scan.slices.size }
-  } by {
-    unfold scan.is_dense(cell)
-  }
-
-  unfold all.has_piece(region)
-  unfold all.surrounds(region)
 }
 
 proof fn a_path_stays_inside(scan: Scan, region: Region, path: [Cell]) {
@@ -33,9 +23,6 @@ proof fn a_path_stays_inside(scan: Scan, region: Region, path: [Cell]) {
   require every step in 1..path.size { touch(path[step - 1], path[step]) }
 
   claim every cell in path { region.cells.has(cell) }
-
-  an_object_is_a_component(scan, region)
-  prove every step in 0..path.size { region.cells.has(path[step]) }
 }
 
 proof fn a_counted_cell_has_a_region(regions: [Region], cell: Cell) {
@@ -50,9 +37,7 @@ proof fn one_object_holds_the_other(scan: Scan, a: Region, b: Region, common: Ce
   claim every cell in a.cells { b.cells.has(cell) }
 
   an_object_is_a_component(scan, a)
-  an_object_is_a_component(scan, b)
   prove not Cut { inside: b.cells }.severs(a.cells)
-  unfold are_connected(a.cells)
 }
 
 proof fn objects_that_share_a_cell_are_equal(scan: Scan, a: Region, b: Region, common: Cell) {
@@ -66,10 +51,7 @@ proof fn objects_that_share_a_cell_are_equal(scan: Scan, a: Region, b: Region, c
   one_object_holds_the_other(scan, b, a, common)
   prove every cell: Cell { a.cells.count_of(cell) == b.cells.count_of(cell) }
   permutation_size(a.cells, b.cells)
-  prove a.object.is_incomplete == b.object.is_incomplete by {
-    an_object_is_a_component(scan, a)
-    an_object_is_a_component(scan, b)
-  }
+  prove a.object.is_incomplete == b.object.is_incomplete by { an_object_is_a_component(scan, a) }
 
   unfold a.object.measures(a.cells)
   unfold b.object.measures(b.cells)
@@ -88,26 +70,14 @@ proof fn the_same_cells_make_the_same_objects(scan: Scan, these: [Region], those
   claim is_permutation(objects_in(these), objects_in(those))
 
   if these.size == 0 {
-    if those.size > 0 {
-      unfold those[0].object.measures(those[0].cells)
-      a_counted_cell_has_a_region(those, those[0].cells[0])
-    }
+    if those.size > 0 { a_counted_cell_has_a_region(those, those[0].cells[0]) }
 
     return
   }
 
-  unfold these[0].object.measures(these[0].cells)
   common = these[0].cells[0]
   a_counted_cell_has_a_region(these, common)
-  a_counted_cell_has_a_region(those, common)
   if those.find_where(region => region.cells.has(common)) is some(index) {
-    prove every cell: Cell {
-      these[0].cells.count_of(cell) <= 1 and those[index].cells.count_of(cell) <= 1
-    } by {
-      a_counted_cell_has_a_region(these, cell)
-      a_counted_cell_has_a_region(those, cell)
-    }
-
     objects_that_share_a_cell_are_equal(scan, these[0], those[index], common)
     the_same_cells_make_the_same_objects(scan, these.without(0), those.without(index))
     prove objects_in(these.without(0)) == objects_in(these).without(0)

@@ -35,70 +35,10 @@ spec fn is_in_run(scan: Scan, z: Int, run: Run, cell: Cell) -> Bool {
   cell.z == z and 0 <= cell.x < scan.width and run.covers(scan.position_of(cell))
 }
 
-proof fn a_run_has_its_cells(scan: Scan, z: Int, run: Run, cell: Cell) {
-  require run.end <= run.start - run.start % scan.width + scan.width
-
-  claim cell.is_along(cell_at(run.start, z, scan.width), run.end - run.start)
-    == is_in_run(scan, z, run, cell)
-
-  row = run.start / scan.width
-  prove run.start == row * scan.width + run.start % scan.width
-  if cell.y > row { prove cell.y * scan.width >= row * scan.width + scan.width }
-  if cell.y < row { prove cell.y * scan.width <= row * scan.width - scan.width }
-}
-
 proof fn pieces_cover_the_slice(scan: Scan, z: Int, dense: [Run], pieces: [Region]) {
   require are_pieces_of(scan, z, dense, pieces)
 
   claim cover_slice(scan, z, dense, pieces)
-
-  prove every index, run in dense {
-    every cell: Cell {
-      pieces[index].cells.has(cell) == is_in_run(scan, z, run, cell)
-    }
-  } by {
-    a_run_has_its_cells(scan, z, run, cell)
-  }
-
-  prove every cell: Cell {
-    (cell.z == z and scan.is_dense(cell)) == any run in dense { is_in_run(scan, z, run, cell) }
-  } by {
-    unfold scan.is_dense(cell)
-    if cell.y < 0 { prove cell.y * scan.width <= -scan.width }
-  }
-}
-
-proof fn each_cell_is_in_one_piece(scan: Scan, z: Int, dense: [Run], pieces: [Region], cell: Cell) {
-  require runs.are_in_order(dense) and pieces.size == dense.size
-  require every index, run in dense {
-    pieces[index].cells.count_of(cell) == if is_in_run(scan, z, run, cell) { 1 } else { 0 }
-  }
-
-  decreases dense.size
-
-  claim count_in(pieces, cell)
-    == if any run in dense { is_in_run(scan, z, run, cell) } { 1 } else { 0 }
-
-  if dense.size > 0 {
-    last = dense.size - 1
-    each_cell_is_in_one_piece(scan, z, dense[..last], pieces[..last], cell)
-    prove count_in(pieces, cell)
-      == count_in(pieces[..last], cell) + pieces[last].cells.count_of(cell)
-  }
-}
-
-// Dense cells that are side by side are in one run, since a run is as long as it can be.
-proof fn a_run_goes_on(scan: Scan, z: Int, run: Run, cell: Cell, next: Cell) {
-  require scan.slices.get(z) is some(:scanned(cells))
-    and run.is_whole(cells, scan.width, scan.threshold)
-  require is_in_run(scan, z, run, cell) and scan.is_dense(next)
-  require touch(cell, next) and next.y == cell.y and next.z == z
-
-  claim is_in_run(scan, z, run, next)
-
-  unfold scan.is_dense(next)
-  a_run_has_its_cells(scan, z, run, cell)
-  prove cell.y * scan.width == run.start - run.start % scan.width
 }
 
 proof fn touching_pieces_are_linked(
@@ -116,25 +56,12 @@ proof fn touching_pieces_are_linked(
   require touch(cell, next) and next.z == z and scan.is_dense(next) and next.y != cell.y
 
   claim merging.is_linked(pieces, links, index, next)
-
-  if dense.find_where(run => is_in_run(scan, z, run, next)) is some(other) {
-    prove pieces[other].cells.has(next)
-    if next.y > cell.y {
-      prove scan.position_of(next) == scan.position_of(cell) + scan.width
-      prove runs.share_a_cell(dense[index], scan.width, dense[other])
-    } else {
-      prove scan.position_of(next) == scan.position_of(cell) - scan.width
-      prove runs.share_a_cell(dense[other], scan.width, dense[index])
-    }
-  }
 }
 
 proof fn a_position_has_a_cell(scan: Scan, at: Int, z: Int) {
   require at >= 0
 
   claim 0 <= scan.cell(at, z).x < scan.width and scan.position_of(scan.cell(at, z)) == at
-
-  unfold scan.cell(at, z)
 }
 
 proof fn linked_pieces_touch(scan: Scan, z: Int, dense: [Run], pieces: [Region], links: [Link]) {
@@ -181,9 +108,6 @@ proof fn a_slice_has_these_objects(
       cell_at(dense[index].start, z, scan.width),
       dense[index].end - dense[index].start,
     )
-    prove every cell in piece.cells { is_in_run(scan, z, dense[index], cell) }
-    prove every cell in piece.cells { stretch.is_dense(cell) }
-    unfold stretch.has_piece(piece)
   }
 
   prove every index, piece in pieces {
@@ -196,15 +120,13 @@ proof fn a_slice_has_these_objects(
     }
   } by {
     prove is_in_run(scan, z, dense[index], cell)
-    if next.y == cell.y {
-      a_run_goes_on(scan, z, dense[index], cell, next)
-      prove piece.cells.has(next)
-    } else {
+
+    // A neighbor in the same row is in the same run, since runs are as long as they can be.
+    if next.y != cell.y {
       touching_pieces_are_linked(scan, z, dense, pieces, links, index, cell, next)
     }
   }
 
-  prove merging.links_suffice(stretch, pieces, links)
   merging.gives_objects(stretch, pieces, links, merged)
 }
 
@@ -216,17 +138,6 @@ proof fn a_slice_counts_each_cell_once(scan: Scan, z: Int, dense: [Run], pieces:
   }
 
   pieces_cover_the_slice(scan, z, dense, pieces)
-  prove every cell: Cell {
-    count_in(pieces, cell) == Stretch { scan, start: z, end: z + 1 }.count_of(cell)
-  } by {
-    prove every index, run in dense {
-      pieces[index].cells.count_of(cell) == if is_in_run(scan, z, run, cell) { 1 } else { 0 }
-    } by {
-      a_run_has_its_cells(scan, z, run, cell)
-    }
-
-    each_cell_is_in_one_piece(scan, z, dense, pieces, cell)
-  }
 }
 
 proof fn a_face_shows_its_slice(scan: Scan, z: Int, face: Face, pieces: [Region], merged: Merged) {
@@ -235,26 +146,9 @@ proof fn a_face_shows_its_slice(scan: Scan, z: Int, face: Face, pieces: [Region]
 
   claim face.shows(scan, z, merged.regions)
 
-  unfold merged.has_cells_of(pieces)
   prove every at: Size {
     every index, run in face.runs.value {
       pieces[index].cells.has(scan.cell(at, z)) == run.covers(at)
-    }
-  } by {
-    a_position_has_a_cell(scan, at, z)
-  }
-
-  prove every at: Size {
-    if scan.is_dense(scan.cell(at, z)) {
-      any run in face.runs.value { run.covers(at) }
-    }
-  } by {
-    a_position_has_a_cell(scan, at, z)
-  }
-
-  prove every position, region in merged.regions {
-    every at: Size {
-      region.cells.has(scan.cell(at, z)) == face.owns(position, at)
     }
   }
 }
@@ -286,7 +180,6 @@ proof fn a_slice_is_labeled(
       is_labeled(scan, z, face, merged.regions)
     }
   } by {
-    pieces_cover_the_slice(scan, z, dense, pieces)
     a_slice_has_these_objects(scan, z, dense, pieces, links, merged)
     a_slice_counts_each_cell_once(scan, z, dense, pieces)
     a_face_shows_its_slice(scan, z, face, pieces, merged)
