@@ -27,6 +27,8 @@
 - Whatever comes for a slice while a request for it is unanswered counts as an answer, even if the slice is no longer needed. The protocol can't tell an answer from a copy.
 - Draining doesn't wait for requested slices, which count as missing. It does wait for the output to be read, and a second Ctrl-C ends it at once.
 - If the scanner has already said where the core ends, draining cuts nothing off.
+- The scanner has `--idle-timeout` for its whole greeting. After that, the idle clock starts again at any byte from it and whenever its pause moves, and stops for good at `END`.
+- No more slabs are labeled at once than there are processors, whatever `--workers` says.
 - A reader that's slow to take the output pauses the scanner.
 - Requests that the connection has no room for wait in the worker. If the scanner then neither reads nor sends for `--timeout`, it has failed.
 - Only a slice's cells can be damaged. A line that can't be read, a slice beyond the pause or the end, or a connection that closes early is a failure of the scanner.

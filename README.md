@@ -62,13 +62,35 @@ An unanswered request is repeated after `--timeout`, up to `--retries` requests 
 
 ## What's proved
 
-- No cell is lost or counted twice. A labeled slab's volumes add up to its dense cells, a join reports or keeps each of those cells, and finishing reports all that were kept.
-- Each step of a join is exact for what it's given. Every overlap between runs of dense cells is found, and no other. Pieces that are linked become one object, and others stay apart. Its box is the smallest that holds its pieces, and it's incomplete just if one of them is. The pieces that face a missing slice are the ones that get marked. An object that reaches the latest slice isn't ended. That each step is given the right runs, coordinates and links is only tested.
-- The intake never counts more than `--max-slabs` slabs' worth of slices as held, and doesn't refuse a slice that there's room for before the core has ended.
-- The decoder passes on a slice's cells only if their size and checksum are right.
-- The decision for one awaited slice is right for what it's given. The slice is requested when its last request has failed or timed out, no more than `--retries` times. After that it's given up just when all of its requests have been answered, or `--timeout` has passed since both the last request and the last delivery.
-- The time of the last delivery moves for a new slice, an awaited one or one that's owed an answer, and not for any other copy, `PAUSED` or `END`. Counting the answers that are owed is only tested.
+**The objects are right, however the slices are divided into slabs.** This is proved of labeling slabs, joining them in order and finishing, for any densities, width, threshold and missing slices. src/scans.stet says what "right" means, and src/promises.stet has the claims about a whole scan.
+
+- Every dense cell is in just one reported object, and no other cell is in any. An object's volume is the number of its cells, and its box is the smallest that holds them.
+- Cells that are connected, through any slices, are in one object. Things that never touch are not.
+- An object is incomplete just if it touches a missing slice, or reaches the last slice of a scan that was cut off.
+- Slabs of any sizes give the same objects, in the same order, which is the one in NOTES.md.
+- An object is reported by the join of the slab that has the slice after its last one, or at the finish if there's none. No later slice could have added to it.
+
+That proof starts from slabs and ends at a list of objects. Handing the slabs between tasks, and printing the list, are only tested.
+
+**The slabs have the slices that the scanner sent.** Each step here is proved by itself. That the worker takes them in the right order, and at the right times, is only tested.
+
+- Given a slice's header, the decoder passes on the bytes that follow if their size and checksum are right, and otherwise calls the slice damaged. Reading the header's line, and skipping a slice of the wrong size, are only tested.
+- The intake keeps the first good copy of a slice at its own number, unless it has given that slice up, and keeps nothing else. Each slab starts where the last one ended and has just those slices, so none is left out or used twice.
+- A slice becomes missing only by being given up, or by draining while it's awaited.
+- Slices that are next in line are held back only while their slab could still fill, and its first slice hasn't waited for `--flush-after`.
+- The intake never counts more than `--max-slabs` slabs' worth of slices as held, and doesn't refuse a slice that there's room for before the core has ended. The joiner writes its output before it frees a slab's room.
+- An awaited slice is requested when its last request has failed or timed out, no more than `--retries` times. After that it's given up just when its last request is marked as answered, or `--timeout` has passed since both the last request and the last delivery. The intake asks to be woken no later than any of those times.
+- The time of the last delivery moves for a new slice, an awaited one or one that's owed an answer, and not for any other copy, `PAUSED` or `END`. Counting the answers that are owed, and marking a request as answered, are only tested.
+
+These proofs are about calls that return. That the worker doesn't panic or hang is only tested.
+
+## What's checked at run time
+
+Each join checks that its slab starts where the last one ended, and panics if it doesn't. So workers that finish out of order can't put a slab in the wrong place. Indexes and sums that the compiler can't prove safe are checked too.
 
 ## What's only tested
 
-That those steps add up to the right objects, the same for any slab size and number of workers, is tested against a plain flood fill: on random cores, on every core of 3 by 1 by 4 cells, and through the whole command with a faulty scanner, and with slow ones that answer at once or in turn. When each slice is requested and given up is tested against a plain model, on random messages. The tasks, the timers, the messages to the scanner, the printing and draining are tested in a simulation that reorders tasks and breaks the network. test/live.py checks the built program's memory, pausing and signals, and a backlog of 250,000 requests.
+- That the whole command prints a plain flood fill's objects, for any number of workers. It's run with a faulty scanner, and with slow ones that answer at once or in turn.
+- When each slice is requested and given up over a whole conversation, against a plain model, on random messages.
+- The tasks, the options, the timers, the messages to the scanner, the printing and draining, which includes whether a scan counts as cut off. These run in a simulation, which can reorder tasks and break the network.
+- The built program's memory, pausing and signals, that slabs are labeled on two threads at once, and a backlog of 250,000 requests. test/live.py has these.
