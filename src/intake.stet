@@ -50,6 +50,17 @@ pub type Intake {
       and every index, slot in old @slots { slot is :awaited(_) or @slots[index] == slot }
   }
 
+  // Only `next_requests` counts a request, so nothing can give a slice its retries back.
+  claim every method except [next_slab, next_requests] {
+    every index, slot in old @slots {
+      if slot is :awaited(was) and @slots.get(index) is some(:awaited(retry)) {
+        retry.requests == was.requests
+      }
+    }
+  }
+
+  claim every method except [release] { @joined == old @joined }
+
 // What's ready to go into a slab as slice `z`. It's none if that's still to come, or has gone.
 spec fn Intake.ready(self, z: Int) -> Slice? {
   if @slots.items().get(z - @start) is some(:settled(slice, _)) { slice } else { none }
@@ -178,6 +189,17 @@ pub fn Intake.next_requests(edit self, now: MonotonicTime) -> List<Int> {
       @slots[index] is :settled(:missing, _)
     } else {
       (@slots[index] is :awaited(_)) == (slot is :awaited(_))
+    }
+  }
+
+  claim every index, slot in old @slots {
+    if slot is :awaited(was) and @slots[index] is :awaited(retry) {
+      retry
+        == if slot.is_due(@policy, now) {
+          Retry { requests: was.requests + 1, requested_at: now }
+        } else {
+          was
+        }
     }
   }
 
@@ -322,6 +344,8 @@ pub fn Intake.drain(edit self, now: MonotonicTime) {
 // Frees the room of the slices before `end`, which have been joined.
 pub fn Intake.release(edit self, end: Size) {
   require @joined <= end <= @start
+
+  claim @joined == end and @slots.items() == old @slots.items()
 
   @joined = end
 }
