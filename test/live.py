@@ -47,6 +47,17 @@ def a_lost_slice_times_out():
     assert [(each["z"], each["incomplete"]) for each in found] == [([0, 2], True), ([4, 4], True)]
 
 
+def the_log_and_the_output_can_share_a_pipe():
+    """Slice 2 is given up while the objects of slice 0, more than a pipe holds, wait to be read."""
+    slices = [(DENSE + ROCK) * 30_000, ROCK * 60_000]
+    scanner = Scanner(60_000, 1, 3, lambda z: slices[z], lost={2})
+    worker = scanner.start_worker("--timeout", "300ms", "--slab-size", 2, stderr=subprocess.STDOUT)
+    wait_until_paused(scanner)
+    lines = finish(worker, 4).splitlines()
+    lines.remove(b"fossils: slice 2 is missing")
+    assert [json.loads(line)["x"] for line in lines] == [[x, x] for x in range(0, 60_000, 2)]
+
+
 def requests_pile_up_while_the_scanner_scans():
     """Every slice is damaged once, and no request is read until the core has ended."""
     depth = 250_000
@@ -147,6 +158,7 @@ def memory_does_not_grow_with_the_core():
 memory_does_not_grow_with_the_core()
 settings_do_not_change_the_output()
 a_lost_slice_times_out()
+the_log_and_the_output_can_share_a_pipe()
 requests_pile_up_while_the_scanner_scans()
 slabs_are_labeled_at_the_same_time()
 a_slow_reader_pauses_the_scanner_and_a_signal_drains()

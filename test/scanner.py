@@ -48,12 +48,12 @@ class Scanner:
             except ConnectionError:
                 pass  # The worker may close the connection at any time.
 
-    def start_worker(self, *options, stdout=subprocess.PIPE):
+    def start_worker(self, *options, stdout=subprocess.PIPE, stderr=subprocess.PIPE):
         """Serves in the background, and starts the built program against it."""
         threading.Thread(target=self.serve, daemon=True).start()
         address = "127.0.0.1:%d" % self.listener.getsockname()[1]
         command = [os.environ["PROGRAM"], "--scanner", address, *map(str, options)]
-        return subprocess.Popen(command, stdout=stdout, stderr=subprocess.PIPE)
+        return subprocess.Popen(command, stdout=stdout, stderr=stderr)
 
 
 def sample(z):
