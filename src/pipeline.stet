@@ -85,6 +85,10 @@ pub fn wait_for_join(count: Size, timeout: Duration) {
 pub fn run(workers: WorkerCount, width: Size, threshold: u8, feed: fn() -> Ending) {
   require width > 0
 
+  // The output and the log may share a pipe, where two tasks' lines would break into each other.
+  claim never uses Stdout except [join_slabs]
+  claim never uses Log except [join_slabs]
+
   _ = tasks.all(
     () => Belt.close(feed()),
     // A cancel only stops the feeder. The other stages finish what it has submitted.
