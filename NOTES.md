@@ -22,6 +22,7 @@
 - Objects are printed in the order of their last slice, then their first slice, then the rest of their box and their volume. So the output is the same byte for byte, whatever the slabs and workers.
 - An object is printed once the slab with the slice after its last one has been joined.
 - There's no smallest object. A single dense cell is reported.
+- A missing slice is logged when its slab is joined, just before that slab's objects are printed. So the log and the output can share a pipe.
 - A missing slice divides an object, and the parts on its two sides are reported separately.
 - A damaged answer uses up a retry, and the next request goes at once. A slice that comes after it was given up is ignored, and so is a second copy.
 - Whatever comes for a slice while a request for it is unanswered counts as an answer, even if the slice is no longer needed. The protocol can't tell an answer from a copy.

@@ -277,6 +277,15 @@ fn expected_output(core: Core, is_cut_off: Bool) -> Text {
   core.objects(is_cut_off).map(object => as_json(object) + "\n").join("")
 }
 
+fn expected_log(core: Core) -> Text {
+  var log = ""
+  for z, cells in core.slices {
+    if cells is none { log.add("fossils: slice {z} is missing\n") }
+  }
+
+  log
+}
+
 fn as_json(object: Object) -> Text {
   json.object()
     .put("volume", object.volume)
@@ -299,6 +308,7 @@ test "whatever the settings and the mishaps, the output is the flood fill's" (
   with_fake_scanner(core, Habits { attempts: attempts.map(first => [first]) }, () => {
     outcome = run_command("--scanner 127.0.0.1:7000 {options}")
     expect outcome.stdout == expected_output(core, is_cut_off: false)
+    expect outcome.stderr == expected_log(core)
     expect outcome.exit_code == if core.slices.any(cells => cells is none) { 4 } else { 0 }
   })
 }

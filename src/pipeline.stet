@@ -123,6 +123,7 @@ fn join_slabs() {
         }) else panic("the joiner is never canceled")
 
         front = next
+        for z in slab.missing { Log.line("fossils: slice {z} is missing") }
         io.write_stdout(lines.value)
         Belt.mark_joined(slab.end)  // This comes last, so that a slow reader pauses the scanner.
       }

@@ -106,12 +106,7 @@ fn Scanner.receive(edit self) {
 
 fn Scanner.submit_slabs(edit self, now: MonotonicTime) {
   while take @intake.next_slab(now) is some(slab) {
-    for index, slice in slab.slices {
-      if slice is not :missing { continue }
-      @missing_count += 1
-      Log.line("fossils: slice {slab.start + index} is missing")
-    }
-
+    @missing_count += slab.slices.count(slice => slice is :missing)
     pipeline.submit(slab)
   }
 }

@@ -12,6 +12,7 @@ pub data Slab { start: Size, slices: List<Slice> } where slices.size > 0
 pub type Labeled {
   pub readonly start: Size,
   pub readonly end: Size,
+  pub readonly missing: List<Int>,
   block: Block,
   ended: List<Region>,
 }
@@ -58,6 +59,16 @@ pub spec fn Front.is_right_for(self, scan: Scan) -> Bool {
 // Where the next slab has to start.
 pub spec fn Front.end(self) -> Int { @block.end }
 
+// Returns the numbers of the slices that are missing.
+fn Slab.missing(self) -> List<Int> {
+  var numbers = List<Int>()
+  for index, slice in @slices {
+    if slice is :missing { numbers.push(@start + index) }
+  }
+
+  numbers
+}
+
 pub fn Slab.label(self, width: Size, threshold: u8) -> Labeled {
   require width > 0
 
@@ -83,7 +94,7 @@ pub fn Slab.label(self, width: Size, threshold: u8) -> Labeled {
     block = blocks.join(block, next, edit ended)
   }
 
-  Labeled { start: @start, end: @start + @slices.size, block, ended }
+  Labeled { start: @start, end: @start + @slices.size, missing: @missing(), block, ended }
 }
 
 pub fn Front.new() -> Front {
