@@ -3,7 +3,7 @@ import crc
 import json
 import random
 import server/scenarios {
-  CommandResult, HostProcess, close, listen_at, run_command, start_command, wait, write,
+  CommandResult, HostProcess, close, listen_at, main_host, run_command, start_command, wait, write,
 }
 import sim
 import unix
@@ -525,5 +525,20 @@ test "the timeout and the retries are checked before the scanner is tried" with 
     outcome = run_command("--scanner 127.0.0.1:1 {options}")
     expect outcome.exit_code == exit_code and outcome.stdout == ""
     expect outcome.stderr.contains(complaint)
+  })
+}
+
+// A core whose slices are more than the simulated network holds, so each takes several reads.
+fn wide_core(depth: Size) -> Core {
+  row = "#" + ".".repeat(65_534)
+  model.drawn_core(List.filled(depth, row[..]))
+}
+
+test "a worker that was stopped for a while still takes the answer that was sent" with scenarios {
+  with_fake_scanner(wide_core(3), Habits { attempts: [[], [:corrupted]], pace: 200ms }, () => {
+    worker = start_command("--scanner 127.0.0.1:7000 --timeout 300ms --retries 1")
+    wait(700ms)
+    main_host().pause(1s)
+    expect worker.wait_for_exit(1m) == 0 and worker.stdout() == line(3, "0,0", "0,2")
   })
 }

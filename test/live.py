@@ -1,6 +1,7 @@
 #!/usr/bin/env python3
 """Runs the built worker with real sockets, threads, pipes and signals."""
 import contextlib
+import fcntl
 import glob
 import json
 import os
@@ -56,6 +57,27 @@ def the_log_and_the_output_can_share_a_pipe():
     lines = finish(worker, 4).splitlines()
     lines.remove(b"fossils: slice 2 is missing")
     assert [json.loads(line)["x"] for line in lines] == [[x, x] for x in range(0, 60_000, 2)]
+
+
+def a_log_that_is_read_late_loses_no_slice():
+    """Logging slice 0 blocks the worker while the scanner is on its way to answering for 2."""
+    cells = DENSE + ROCK * (2000 * 2000 - 1)
+
+    def slowly(z):
+        time.sleep(0.3)
+        return b"" if z == 0 else cells
+
+    log, log_end = os.pipe()
+    os.write(log_end, b"\n" * fcntl.fcntl(log_end, fcntl.F_GETPIPE_SZ))
+    scanner = Scanner(2000, 2000, 4, slowly, damaged={2})
+    options = ["--timeout", "2s", "--retries", 1, "--slab-size", 1]
+    worker = scanner.start_worker(*options, stderr=log_end)
+    os.close(log_end)
+    wait_until_paused(scanner)
+    time.sleep(3)
+    with open(log) as lines:
+        assert lines.read().strip() == "fossils: slice 0 is missing"
+    assert [each["z"] for each in objects_in(finish(worker, 4))] == [[1, 3]]
 
 
 def requests_pile_up_while_the_scanner_scans():
@@ -159,6 +181,7 @@ memory_does_not_grow_with_the_core()
 settings_do_not_change_the_output()
 a_lost_slice_times_out()
 the_log_and_the_output_can_share_a_pipe()
+a_log_that_is_read_late_loses_no_slice()
 requests_pile_up_while_the_scanner_scans()
 slabs_are_labeled_at_the_same_time()
 a_slow_reader_pauses_the_scanner_and_a_signal_drains()
