@@ -542,3 +542,26 @@ test "a worker that was stopped for a while still takes the answer that was sent
     expect worker.wait_for_exit(1m) == 0 and worker.stdout() == line(3, "0,0", "0,2")
   })
 }
+
+test "wherever the worker is stopped, and for however long, it loses nothing" (
+  seed: u32,
+  slab_size: Few,
+  max_slabs: Few,
+) with scenarios {
+  var rng = random.new(seed)
+  first_sendings: List<Attempt> = [:good, :corrupted, :truncated, :skipped]
+  attempts: List<List<Attempt>> = List.filled_by(4, _ => [first_sendings[rng.below(4)]])
+  options = "--slab-size {slab_size} --max-slabs {max_slabs} --retries {1 + rng.below(2)}"
+  with_fake_scanner(wide_core(4), Habits { ..random_habits(seed, 4), attempts }, () => {
+    worker =
+      start_command("--scanner 127.0.0.1:7000 --timeout 400ms --idle-timeout 400ms {options}")
+    for _ in 0..2 {
+      wait(Duration.from_ms(rng.below(800)))
+      stop = Duration.from_ms(1 + rng.below(1500))
+      main_host().pause(stop)
+      wait(stop)
+    }
+
+    expect worker.wait_for_exit(1m) == 0 and worker.stdout() == line(4, "0,0", "0,3")
+  })
+}
