@@ -29,6 +29,7 @@
 - Draining doesn't wait for requested slices, which count as missing. It does wait for the output to be read, and a second Ctrl-C ends it at once.
 - If the scanner has already said where the core ends, draining cuts nothing off.
 - The scanner has `--idle-timeout` for its whole greeting. After that, the idle clock starts again at any byte from it and whenever its pause moves, and stops for good at `END`.
+- Once the scanner has greeted, time when the worker is held up, as by Ctrl-Z or a log that isn't read, doesn't count against it. One hold-up uses at most a tenth of a timeout, or 10 ms if that's more.
 - No more slabs are labeled at once than there are processors, whatever `--workers` says.
 - A reader that's slow to take the output pauses the scanner.
 - Requests that the connection has no room for wait in the worker. If the scanner then neither reads nor sends for `--timeout`, it has failed.

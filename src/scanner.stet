@@ -4,6 +4,7 @@ import net
 import settings
 import streams
 import tasks
+import ./awake { AwakeClock }
 import ./intake { Intake, Policy }
 import ./pipeline
 import ./protocol { Decoder, Shape, Violation }
@@ -24,6 +25,7 @@ pub type Scanner {
   connection: net.Conn,
   decoder: Decoder,
   unsent: streams.Buffer,  // The lines that the connection hasn't had room for yet.
+  clock: AwakeClock,       // Every time here and in the intake is by this clock.
   timeout: Duration,
   idle_timeout: Duration,
   idle_since: MonotonicTime,  // When it last sent anything, or was given more room.
@@ -41,14 +43,15 @@ pub fn connect(address: settings.Peer, policy: Policy, idle_timeout: Duration) -
     connection = net.connect_within(address.host, address.port, timeout)
     var decoder = Decoder.new()
     shape = tasks.limit_waits(idle_timeout, () => read_greeting(connection, edit decoder))
-    idle_since = Clock.monotonic()
+    clock = AwakeClock(Clock.monotonic())
     Scanner {
       connection,
       decoder,
       unsent: streams.Buffer.new(),
+      clock,
       timeout,
       idle_timeout,
-      idle_since,
+      idle_since: clock.now,
       shape,
       intake: Intake(policy),
     }
@@ -78,9 +81,8 @@ pub fn Scanner.feed(edit self) -> Ending {
     if not tasks.is_canceled() { @trouble = trouble }
   }
 
-  now = Clock.monotonic()
-  @intake.drain(now)
-  @submit_slabs(now)
+  @intake.drain(@clock.now)
+  @submit_slabs(@clock.now)
   if @intake.has_ended { :end_of_core } else { :cut_off }
 }
 
@@ -89,7 +91,7 @@ fn Scanner.receive(edit self) {
   claim never uses network except [Scanner.wait_for_event]
 
   loop {
-    now = Clock.monotonic()
+    now = @clock.now
     while take @decoder.next(@shape) is some(message) { @intake.accept(message, now) }
     if tasks.is_canceled() { return }
 
@@ -115,13 +117,20 @@ fn Scanner.move_pause(edit self) {
   if @intake.has_ended or @intake.pause_at() == @announced_pause { return }
   @announced_pause = @intake.pause_at()
   @unsent.push(protocol.pause_at(@announced_pause))
-  @idle_since = Clock.monotonic()
+  @idle_since = @clock.now
 }
 
 // When to give up on a scanner that stays silent. One that's paused, or has ended, owes us nothing.
 fn Scanner.idle_deadline(self) -> MonotonicTime {
   may_scan = not @intake.has_ended and @intake.scanned() < @announced_pause
   if may_scan { @idle_since + @idle_timeout } else { MonotonicTime.distant_future() }
+}
+
+// The most that one hold-up of the worker costs the scanner: a tenth of the shortest timeout that
+// may be running.
+fn Scanner.max_step(self, is_intake_waiting: Bool) -> Duration {
+  shortest = if is_intake_waiting { min(@timeout, @idle_timeout) } else { @idle_timeout }
+  max(shortest / 10, 10ms)
 }
 
 // Sends what's unsent, and waits for bytes from the scanner, for more room, or for the next
@@ -131,7 +140,10 @@ fn Scanner.wait_for_event(edit self, joined: Size) {
     @unsent.skip(count)
   }
 
-  deadline = min(@intake.next_deadline() else MonotonicTime.distant_future(), @idle_deadline())
+  due = @intake.next_deadline()
+  deadline = min(due else MonotonicTime.distant_future(), @idle_deadline())
+  max_step = @max_step(is_intake_waiting: due is not none)
+  patience = min(deadline - @clock.now, max_step / 2)
   (outcome, (written, count)) = tasks.race(
     () => @decoder.push_with((edit bytes) => Net.read(@connection, edit bytes, 1 << 20)),
     () => {
@@ -139,16 +151,17 @@ fn Scanner.wait_for_event(edit self, joined: Size) {
         return net.write_counted(@connection, @unsent.buffered(), @timeout)
       }
 
-      pipeline.wait_for_join(joined, deadline - Clock.monotonic())
+      pipeline.wait_for_join(joined, patience)
       (Net.write.sent, 0)
     },
   )
 
+  @clock.tick(Clock.monotonic(), max_step)
   @unsent.skip(count)
   match outcome {
-    :ok(_) => @idle_since = Clock.monotonic()
+    :ok(_) => @idle_since = @clock.now
     :timed_out | :canceled => match written {
-      :sent | :canceled => if Clock.monotonic() >= @idle_deadline() { fail Violation.went_silent }
+      :sent | :canceled => if @clock.now >= @idle_deadline() { fail Violation.went_silent }
       :timed_out => fail error.failed("the peer timed out", :timed_out, :peer)
       :closed | :malformed =>
         fail error.failed("the connection is closed for writing", :gone, :peer)
