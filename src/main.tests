@@ -485,6 +485,21 @@ test "a scanner that neither reads nor sends can't be reached" with scenarios {
   )
 }
 
+test "a full connection doesn't hold back an object that has ended" with scenarios {
+  sent = "CORE 1 1\n" + slice(0, "#") + slice(1, " ") + "PAUSED 6000\n"
+  scenarios.run(
+    main,
+    autostart: false,
+    beside: () => fake_scanner.say_and_hang(sent) catch _ {},
+    () => {
+      worker =
+        start_command("--scanner 127.0.0.1:7000 --threshold 35 --timeout 1h --slab-size 2000")
+      wait(2s)
+      expect worker.stdout() == line(1, "0,0", "0,0")
+    },
+  )
+}
+
 test "a slice of the wrong size is delivered when its last byte comes" with scenarios {
   with_worker("--timeout 3s --retries 1", worker => {
     _ = say("CORE 3 1\n")
