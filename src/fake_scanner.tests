@@ -79,12 +79,12 @@ pub fn serve(core: Core, habits: Habits) {
   }
 }
 
-// Sends some text to one worker at port 7000, and then neither reads nor sends.
-pub fn say_and_hang(text: Str) {
+// Sends some text to one worker at port 7000, and then only reads, once in each `interval`.
+pub fn say_and_listen(text: Str, interval: Duration) {
   listener = net.listen("127.0.0.1", 7000)
   :ok(worker) = Net.accept(listener) else return
   worker.add(text)
-  _ = tasks.sleep(forever)
+  while tasks.sleep(interval) is :woke and worker.next() is not none {}
 }
 
 fn has_line(worker: net.Conn, edit requests: streams.LineReader) -> Bool {

@@ -472,32 +472,52 @@ test "more requests than the connection holds wait for the scanner to read them"
   })
 }
 
-test "a scanner that neither reads nor sends can't be reached" with scenarios {
+fn with_mute_scanner(sent: Str, read_interval: Duration, scene: fn()) {
   scenarios.run(
     main,
     autostart: false,
-    beside: () => fake_scanner.say_and_hang("CORE 1 1\nPAUSED 6000\n") catch _ {},
-    () => {
-      outcome = run_command("--scanner 127.0.0.1:7000 --timeout 2s --slab-size 2000")
-      expect outcome.exit_code == 1
-      expect outcome.stderr.ends_with("fossils: can't reach the scanner: the peer timed out\n")
-    },
+    beside: () => fake_scanner.say_and_listen(sent, read_interval) catch _ {},
+    scene,
   )
+}
+
+test "a scanner that neither reads nor sends can't be reached" with scenarios {
+  with_mute_scanner("CORE 1 1\nPAUSED 6000\n", forever, () => {
+    outcome = run_command("--scanner 127.0.0.1:7000 --timeout 2s --slab-size 2000")
+    expect outcome.exit_code == 1
+    expect outcome.stderr.ends_with("fossils: can't reach the scanner: the peer timed out\n")
+  })
+}
+
+test "a scanner that only reads has the timeout for each read" with scenarios {
+  (interval, exit_code) = each((1800ms, 4), (2200ms, 1))
+  with_mute_scanner("CORE 1 1\nEND 12000\n", interval, () => {
+    outcome = run_command("--scanner 127.0.0.1:7000 --timeout 2s --slab-size 2000")
+    expect outcome.exit_code == exit_code
+  })
 }
 
 test "a full connection doesn't hold back an object that has ended" with scenarios {
   sent = "CORE 1 1\n" + slice(0, "#") + slice(1, " ") + "PAUSED 6000\n"
-  scenarios.run(
-    main,
-    autostart: false,
-    beside: () => fake_scanner.say_and_hang(sent) catch _ {},
-    () => {
-      worker =
-        start_command("--scanner 127.0.0.1:7000 --threshold 35 --timeout 1h --slab-size 2000")
-      wait(2s)
-      expect worker.stdout() == line(1, "0,0", "0,0")
-    },
-  )
+  with_mute_scanner(sent, forever, () => {
+    worker = start_command("--scanner 127.0.0.1:7000 --threshold 35 --timeout 1h --slab-size 2000")
+    wait(2s)
+    expect worker.stdout() == line(1, "0,0", "0,0")
+  })
+}
+
+test "objects are printed on time, however the requests back up" with scenarios {
+  sent = "CORE 1 1\n" + slice(0, "#") + slice(1, " ") + "PAUSED {each(3, 6000, 20_000)}\n"
+  interval = each(10ms, 1500ms, forever)
+  flush_after = each(500ms, 2s, 4s)
+  with_mute_scanner(sent, interval, () => {
+    options = "--threshold 35 --timeout 1h --slab-size 4000 --flush-after {flush_after}"
+    worker = start_command("--scanner 127.0.0.1:7000 {options}")
+    wait(flush_after - 100ms)
+    expect worker.stdout() == ""
+    wait(200ms)
+    expect worker.stdout() == line(1, "0,0", "0,0")
+  })
 }
 
 test "a slice of the wrong size is delivered when its last byte comes" with scenarios {
