@@ -76,9 +76,9 @@ pub fn submit(take slab: Slab) { Belt.submit(slab) }
 // How many slices have been joined, and had their objects printed.
 pub fn joined() -> Size { Belt.joined() }
 
-// Waits until more than `count` slices have been joined, the time is up or the task is canceled.
-pub fn wait_for_join(count: Size, timeout: Duration) {
-  _ = slab_joined.wait_until(timeout, () => Belt.joined() > count)
+// Waits until more than `count` slices have been joined, or the task is canceled or out of time.
+pub fn wait_for_join(count: Size) {
+  _ = slab_joined.wait_until(forever, () => Belt.joined() > count)
 }
 
 // Prints the objects in the slabs that `feed` submits. It fails if they can't be printed.

@@ -28,7 +28,8 @@ pub type Scanner {
   clock: AwakeClock,       // Every time here and in the intake is by this clock.
   timeout: Duration,
   idle_timeout: Duration,
-  idle_since: MonotonicTime,  // When it last sent anything, or was given more room.
+  idle_since: MonotonicTime,   // When it last sent anything, or was given more room.
+  stuck_since: MonotonicTime,  // When it last sent or read anything, or had nothing to read.
   pub readonly shape: Shape,
   intake: Intake,
   announced_pause: Int = 0,
@@ -52,6 +53,7 @@ pub fn connect(address: settings.Peer, policy: Policy, idle_timeout: Duration) -
       timeout,
       idle_timeout,
       idle_since: clock.now,
+      stuck_since: clock.now,
       shape,
       intake: Intake(policy),
     }
@@ -129,43 +131,64 @@ fn Scanner.idle_deadline(self) -> MonotonicTime {
 // The most that one hold-up of the worker costs the scanner: a tenth of the shortest timeout that
 // may be running.
 fn Scanner.max_step(self, is_intake_waiting: Bool) -> Duration {
-  shortest = if is_intake_waiting { min(@timeout, @idle_timeout) } else { @idle_timeout }
+  is_timeout_running = is_intake_waiting or not @unsent.is_empty()
+  shortest = if is_timeout_running { min(@timeout, @idle_timeout) } else { @idle_timeout }
   max(shortest / 10, 10ms)
 }
 
+// When to give up on a scanner that neither reads what's waiting for it nor sends.
+fn Scanner.write_deadline(self) -> MonotonicTime {
+  if @unsent.is_empty() { MonotonicTime.distant_future() } else { @stuck_since + @timeout }
+}
+
 // Sends what's unsent, and waits for bytes from the scanner, for more room, or for the next
-// deadline. If the connection is full, it waits just for the scanner to send or to read.
+// deadline. If the connection is full, it waits for room there instead of in the pipeline.
 fn Scanner.wait_for_event(edit self, joined: Size) {
   if not @unsent.is_empty() and Net.write_some(@connection, @unsent.buffered()) is :sent(count) {
-    @unsent.skip(count)
+    @note_written(count)
   }
 
   due = @intake.next_deadline()
-  deadline = min(due else MonotonicTime.distant_future(), @idle_deadline())
+  gives_up_at = min(@idle_deadline(), @write_deadline())
+  deadline = min(due else gives_up_at, gives_up_at)
   max_step = @max_step(is_intake_waiting: due is not none)
-  patience = min(deadline - @clock.now, max_step / 2)
-  (outcome, (written, count)) = tasks.race(
-    () => @decoder.push_with((edit bytes) => Net.read(@connection, edit bytes, 1 << 20)),
-    () => {
-      if not @unsent.is_empty() {
-        return net.write_counted(@connection, @unsent.buffered(), @timeout)
-      }
+  (outcome, (written, count)) = tasks.limit_waits(min(deadline - @clock.now, max_step / 2), () => {
+    tasks.race(
+      () => @decoder.push_with((edit bytes) => Net.read(@connection, edit bytes, 1 << 20)),
+      () => {
+        if not @unsent.is_empty() {
+          return net.write_counted(@connection, @unsent.buffered(), forever)
+        }
 
-      pipeline.wait_for_join(joined, patience)
-      (Net.write.sent, 0)
-    },
-  )
+        pipeline.wait_for_join(joined)
+        (Net.write.sent, 0)
+      },
+    )
+  })
 
   @clock.tick(Clock.monotonic(), max_step)
-  @unsent.skip(count)
+  @note_written(count)
   match outcome {
-    :ok(_) => @idle_since = @clock.now
-    :timed_out | :canceled => match written {
-      :sent | :canceled => if @clock.now >= @idle_deadline() { fail Violation.went_silent }
-      :timed_out => fail error.failed("the peer timed out", :timed_out, :peer)
-      :closed | :malformed =>
+    :ok(_) => {
+      @idle_since = @clock.now
+      @stuck_since = @clock.now
+    }
+    :timed_out | :canceled => {
+      if written is :closed | :malformed {
         fail error.failed("the connection is closed for writing", :gone, :peer)
+      }
+
+      if @clock.now >= @write_deadline() {
+        fail error.failed("the peer timed out", :timed_out, :peer)
+      }
+
+      if @clock.now >= @idle_deadline() { fail Violation.went_silent }
     }
     :closed | :malformed => fail Violation.hung_up
   }
+}
+
+fn Scanner.note_written(edit self, count: Int) {
+  @unsent.skip(count)
+  if count > 0 or @unsent.is_empty() { @stuck_since = @clock.now }
 }
