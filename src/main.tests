@@ -600,3 +600,14 @@ test "wherever the worker is stopped, and for however long, it loses nothing" (
     expect worker.wait_for_exit(1m) == 0 and worker.stdout() == line(4, "0,0", "0,3")
   })
 }
+
+test "a write that fails loses no slice that has yet to be read" with scenarios {
+  with_worker("--slab-size 1", worker => {
+    _ = say("CORE 1 1\n")
+    Net.write_some.answer_next(:closed)
+    Net.write_counted.answer_next(:closed(0))
+    _ = say(slice(0, "#"))
+    _ = say(slice(1, "#") + "END 2\n")
+    expect worker.wait_for_exit(1s) == 0 and worker.stdout() == line(2, "0,0", "0,1")
+  })
+}
