@@ -601,13 +601,33 @@ test "wherever the worker is stopped, and for however long, it loses nothing" (
   })
 }
 
+fn fail_next_write() {
+  Net.write_some.answer_next(:closed)
+  Net.write_counted.answer_next(:closed(0))
+}
+
 test "a write that fails loses no slice that has yet to be read" with scenarios {
   with_worker("--slab-size 1", worker => {
     _ = say("CORE 1 1\n")
-    Net.write_some.answer_next(:closed)
-    Net.write_counted.answer_next(:closed(0))
+    fail_next_write()
     _ = say(slice(0, "#"))
     _ = say(slice(1, "#") + "END 2\n")
     expect worker.wait_for_exit(1s) == 0 and worker.stdout() == line(2, "0,0", "0,1")
+  })
+}
+
+test "whichever write fails, all that came before the scanner hung up is reported" with scenarios {
+  fails_after = each(0..branches.size)
+  count = each(fails_after + 1..=branches.size)
+  with_worker("--slab-size 1", worker => {
+    _ = say("CORE 5 1\n")
+    for z in 0..count {
+      if z == fails_after { fail_next_write() }
+      _ = say(slice(z, branches[z].replace(".", " ")))
+    }
+
+    close("scanner")
+    expect worker.wait_for_exit(1s) == 1
+    expect worker.stdout() == outputs_when_cut_off(model.drawn_core(branches))[count]
   })
 }
