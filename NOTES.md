@@ -33,4 +33,5 @@
 - No more slabs are labeled at once than there are processors, whatever `--workers` says.
 - A reader that's slow to take the output pauses the scanner.
 - Requests that the connection has no room for wait in the worker. If the scanner then neither reads nor sends for `--timeout`, it has failed.
+- When the scanner hangs up, all that has arrived is still read, even if a write to it fails first.
 - Only a slice's cells can be damaged. A line that can't be read, a slice beyond the pause or the end, or a connection that closes early is a failure of the scanner.

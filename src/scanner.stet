@@ -152,16 +152,13 @@ fn Scanner.wait_for_event(edit self, joined: Size) {
   gives_up_at = min(@idle_deadline(), @write_deadline())
   deadline = min(due else gives_up_at, gives_up_at)
   max_step = @max_step(is_intake_waiting: due is not none)
-  (outcome, (written, count)) = tasks.limit_waits(min(deadline - @clock.now, max_step / 2), () => {
+  (outcome, count) = tasks.limit_waits(min(deadline - @clock.now, max_step / 2), () => {
     tasks.race(
       () => @decoder.push_with((edit bytes) => Net.read(@connection, edit bytes, 1 << 20)),
       () => {
-        if not @unsent.is_empty() {
-          return net.write_counted(@connection, @unsent.buffered(), forever)
-        }
-
+        if not @unsent.is_empty() { return write_or_drop(@connection, @unsent.buffered()) }
         pipeline.wait_for_join(joined)
-        (Net.write.sent, 0)
+        0
       },
     )
   })
@@ -174,10 +171,6 @@ fn Scanner.wait_for_event(edit self, joined: Size) {
       @stuck_since = @clock.now
     }
     :timed_out | :canceled => {
-      if written is :closed | :malformed {
-        fail error.failed("the connection is closed for writing", :gone, :peer)
-      }
-
       if @clock.now >= @write_deadline() {
         fail error.failed("the peer timed out", :timed_out, :peer)
       }
@@ -186,6 +179,13 @@ fn Scanner.wait_for_event(edit self, joined: Size) {
     }
     :closed | :malformed => fail Violation.hung_up
   }
+}
+
+// Returns how many of the bytes are done with. A scanner that has hung up may have sent slices
+// first, so it's left to a read to report that, after those.
+fn write_or_drop(connection: net.Conn, bytes: [u8]) -> Int {
+  (outcome, count) = net.write_counted(connection, bytes, forever)
+  if outcome is :closed | :malformed { bytes.size } else { count }
 }
 
 fn Scanner.note_written(edit self, count: Int) {
