@@ -50,16 +50,23 @@ pub type Intake {
       and every index, slot in old @slots { slot is :awaited(_) or @slots[index] == slot }
   }
 
-  // Only `next_requests` counts a request, so nothing can give a slice its retries back.
+  // Only `next_requests` counts a request, so nothing can give a slice its retries back, or put
+  // off the next one.
   claim every method except [next_slab, next_requests] {
     every index, slot in old @slots {
       if slot is :awaited(was) and @slots.get(index) is some(:awaited(retry)) {
-        retry.requests == was.requests
+        retry == was or retry == Retry { ..was, requested_at: none }
       }
     }
   }
 
   claim every method except [release] { @joined == old @joined }
+  claim every method { @policy == old @policy }
+
+  // Only the scanner can end the core, or deliver anything.
+  claim every method except [accept, note_sending] {
+    @has_ended == old @has_ended and @delivered_at == old @delivered_at
+  }
 
 // What's ready to go into a slab as slice `z`. It's none if that's still to come, or has gone.
 spec fn Intake.ready(self, z: Int) -> Slice? {
@@ -81,6 +88,7 @@ pub fn Intake.is_finished(self) -> Bool { @has_ended and @slots.is_empty() }
 pub fn Intake.accept(edit self, take message: Message, now: MonotonicTime) {
   // A scanner that keeps to its pause is never refused.
   claim if old message is :slice(z, _) and z < old @pause_at() and not old @has_ended { succeeds }
+  claim succeeds == (old self).has_room_for(old message)
 
   // A good slice is kept at its own number, unless that's settled already. Nothing else is kept.
   claim every z: Size {
@@ -94,6 +102,12 @@ pub fn Intake.accept(edit self, take message: Message, now: MonotonicTime) {
     }
   }
 
+  // A slice that's newly awaited has all of its requests to come, and the first is due at once.
+  claim every index in old @slots.size..@slots.size {
+    if @slots[index] is :awaited(retry) { retry.requests == 0 and retry.requested_at is none }
+  }
+
+  claim are_newly_settled_at(now, @slots.items(), old @slots.items())
   claim if fails { @slots.items() == old @slots.items() }
 
   // The core ends only when the scanner says so, and then there's a place for each of its slices.
@@ -135,6 +149,25 @@ pub fn Intake.accept(edit self, take message: Message, now: MonotonicTime) {
   }
 }
 
+// The message goes beyond neither the slabs that may be held nor the core's end.
+spec fn Intake.has_room_for(self, message: Message) -> Bool {
+  known = @start + @slots.size
+  limit = if @has_ended { known } else { @joined + @policy.slab_size * @policy.max_slabs }
+  match message {
+    :slice(z, _) | :damaged(z) => z < limit
+    :rest_of_slice => true
+    :paused(count) => count <= limit
+    :end(count) => known <= count <= limit
+  }
+}
+
+// A slice's wait for its slab to fill starts when it comes or is given up.
+spec fn are_newly_settled_at(now: MonotonicTime, slots: [Slot], were: [Slot]) -> Bool {
+  every index, slot in slots {
+    if slot is :settled(_, since) and were.get(index) is not some(:settled(_, _)) { since == now }
+  }
+}
+
 spec fn Intake.has_asked_for(self, message: Message) -> Bool {
   match message {
     :slice(z, _) | :damaged(z) => {
@@ -147,7 +180,7 @@ spec fn Intake.has_asked_for(self, message: Message) -> Bool {
 
 // Makes a slot for each of the first `count` slices, including any that the scanner skipped.
 fn Intake.note_scanned(edit self, count: Int) {
-  claim every index in old @slots.size..@slots.size { @slots[index] is :awaited(_) }
+  claim every index in old @slots.size..@slots.size { @slots[index] == :awaited(Retry {}) }
   claim every z: Size { @ready(z) == (old self).ready(z) }
 
   if count <= @scanned() { return }
@@ -160,6 +193,7 @@ fn Intake.note_scanned(edit self, count: Int) {
 fn Intake.note_sending(edit self, z: Size, now: MonotonicTime) {
   claim every other: Size { @ready(other) == (old self).ready(other) }
   claim if succeeds { z < @start + @slots.size }
+  claim every index in old @slots.size..@slots.size { @slots[index] == :awaited(Retry {}) }
 
   @note_scanned(z + 1)
   @is_last_sending_wanted = @unanswered.has(z) or @slots.get(z - @start) is some(:awaited(_))
@@ -180,6 +214,10 @@ fn Retry.due(self, policy: Policy, delivered_at: MonotonicTime) -> MonotonicTime
 // Returns the slices to request now, and gives up on those whose last request has failed.
 pub fn Intake.next_requests(edit self, now: MonotonicTime) -> List<Int> {
   claim @slots.size == old @slots.size
+  claim are_newly_settled_at(now, @slots.items(), old @slots.items())
+
+  // No slice is listed twice.
+  claim every k in 1..result.size { result[k - 1] < result[k] }
 
   // It requests just the awaited slices that are due, and gives up just those that are lost.
   claim every z in result { @start <= z < @start + @slots.size }
@@ -224,7 +262,7 @@ fn Slot.request_if_due(
 ) -> Bool {
   claim result == (old self).is_due(policy, now)
   claim if old self is :settled(_, _) { self == old self }
-  claim if old self is :awaited(_) and self is :settled(slice, _) { slice is :missing }
+  claim if old self is :awaited(_) and self is :settled(_, _) { self == :settled(:missing, now) }
 
   // Each request brings the slice closer to being given up.
   claim if old self is :awaited(was) and self is :awaited(retry) {
