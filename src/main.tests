@@ -631,3 +631,29 @@ test "whichever write fails, all that came before the scanner hung up is reporte
     expect worker.stdout() == outputs_when_cut_off(model.drawn_core(branches))[count]
   })
 }
+
+test "a slice that's read in the instant of a signal is kept" with scenarios {
+  with_worker("", worker => {
+    _ = say("CORE 1 1\n")
+    simulate(only: [], () => {
+      sim.set_max_delay(0s)
+      main_host().pause(1s)
+      _ = say(slice(0, "#"))
+      worker.signal(:term)
+      expect worker.wait_for_exit(2s) == 143
+    })
+
+    expect worker.stdout() == line(1, "0,0", "0,0", is_incomplete: true)
+  })
+}
+
+test "draining waits an hour for its output to be read" with scenarios {
+  with_worker("--flush-after 1h", worker => {
+    _ = say("CORE 1 1\n" + slice(0, "#") + slice(1, " "))
+    simulate(replay: "slow(Stdout.write_unbuffered, 1, 1h)", () => {
+      worker.signal(:term)
+      expect worker.wait_for_exit(59m) is none
+      expect worker.wait_for_exit(2m) == 143 and worker.stdout() == line(1, "0,0", "0,0")
+    })
+  })
+}
