@@ -1,8 +1,9 @@
 # Notes
 
 ## Open questions
-- **Does a scanner ever spend long on slices that it skips, or on copies that nobody asked for?** Neither lengthens the wait for a request, so rule 8 holds only if that time and the next slice's together are less than `--timeout`.
-- **Should a scanner that stops scanning, but keeps sending copies or `PAUSED` lines, be given up on?** Today it isn't: the slices that were requested are given up in time, but `--idle-timeout` only ends a scan that's silent.
+- **Does a scanner ever spend long on slices that it skips, or on copies that nobody asked for?** Neither lengthens the wait for a request, so rule 8 holds only if that time and the next slice's together are less than `--timeout`. A scanner that takes 100 ms a slice, damages one and skips the next ten loses that one with `--timeout 300ms --slab-size 16`, and not with `--slab-size 1 --max-slabs 2`. The alternative is to allow `--timeout` for each slice up to the pause, which with the defaults could delay giving a slice up by eight minutes.
+- **Should a scanner that stops scanning, but keeps sending copies or `PAUSED` lines, be given up on?** Today it isn't: the slices that were requested are given up in time, but `--idle-timeout` only ends a scan that's silent. The alternative is for only new slices and answers to start the idle clock again.
+- **Will the worker ever have to hold hundreds of thousands of slices at once?** It's built for a few small slabs, and slows down with that many, as README.md says. The alternative is to keep the awaited slices in a queue by their deadlines.
 
 ## Rules that must always hold
 1. Every dense cell that arrives is counted once, in one object, whose box is the smallest that holds it.
@@ -26,12 +27,12 @@
 - A missing slice divides an object, and the parts on its two sides are reported separately.
 - A damaged answer uses up a retry, and the next request goes at once. A slice that comes after it was given up is ignored, and so is a second copy.
 - Whatever comes for a slice while a request for it is unanswered counts as an answer, even if the slice is no longer needed. The protocol can't tell an answer from a copy.
-- Draining doesn't wait for requested slices, which count as missing. It does wait for the output to be read, and a second Ctrl-C ends it at once.
+- Draining doesn't wait for requested slices, which count as missing. It does wait for the output to be read, and a second Ctrl-C ends it at once. It waits only about five seconds for a log that isn't being read, and then drops the log's lines.
 - If the scanner has already said where the core ends, draining cuts nothing off.
-- The scanner has `--idle-timeout` for its whole greeting. After that, the idle clock starts again at any byte from it and whenever its pause moves, and stops for good at `END`.
+- The scanner has `--timeout` to accept the connection, and `--idle-timeout` for its whole greeting. After that, the idle clock starts again at any byte from it and whenever its pause moves, and stops for good at `END`.
 - Once the scanner has greeted, time when the worker is held up, as by Ctrl-Z or a log that isn't read, doesn't count against it. One hold-up uses at most a tenth of a timeout, or 10 ms if that's more.
 - No more slabs are labeled at once than there are processors, whatever `--workers` says.
 - A reader that's slow to take the output pauses the scanner.
 - Requests that the connection has no room for wait in the worker. If the scanner then neither reads nor sends for `--timeout`, it has failed.
 - When the scanner hangs up, all that has arrived is still read, even if a write to it fails first.
-- Only a slice's cells can be damaged. A line that can't be read, a slice beyond the pause or the end, or a connection that closes early is a failure of the scanner.
+- Only a slice's cells can be damaged. A line that can't be read or is over 80 bytes, a slice beyond the pause or the end, or a connection that closes early is a failure of the scanner.
