@@ -1,9 +1,7 @@
 # Notes
 
 ## Open questions
-- **Does a scanner ever spend long on slices that it skips, or on copies that nobody asked for?** Neither lengthens the wait for a request, so rule 8 holds only if that time and the next slice's together are less than `--timeout`. A scanner that takes 100 ms a slice, damages one and skips the next ten loses that one with `--timeout 300ms --slab-size 16`, and not with `--slab-size 1 --max-slabs 2`. The alternative is to allow `--timeout` for each slice up to the pause, which with the defaults could delay giving a slice up by eight minutes.
 - **Should a scanner that stops scanning, but keeps sending copies or `PAUSED` lines, be given up on?** Today it isn't: the slices that were requested are given up in time, but `--idle-timeout` only ends a scan that's silent. The alternative is for only new slices and answers to start the idle clock again.
-- **Will the worker ever have to hold hundreds of thousands of slices at once?** It's built for a few small slabs, and slows down with that many, as README.md says. The alternative is to keep the awaited slices in a queue by their deadlines.
 
 ## Rules that must always hold
 1. Every dense cell that arrives is counted once, in one object, whose box is the smallest that holds it.
@@ -13,7 +11,7 @@
 5. A damaged slice is never used. It's requested again, and one that doesn't come can't hold up the scan for good, whatever else the scanner sends.
 6. The worker holds only a few slabs. The scanner is paused before it sends more than fits.
 7. I hear of an object soon after it ends, and never while it could still grow.
-8. A scanner that answers every request, at once or in turn, and never takes `--timeout` over a slice, gives me the same objects for any slab size, number of workers or number of slabs held.
+8. A scanner that answers every request, at once or in turn, and never takes `--timeout` over a slice, gives me the same objects for any slab size, number of workers or number of slabs held. Its time on skipped slices and unasked copies counts toward the next slice.
 
 ## Other rules
 - Cells touch when they share a face, and not at an edge or a corner.

@@ -58,7 +58,7 @@ The worker connects by TCP, and closes the connection when it exits. Each messag
 | worker | `RESEND z` | Slice z had the wrong size or checksum, or was skipped. The scanner answers with a `SLICE`, even when it's paused or has ended |
 | scanner | `END count` | The core has `count` slices. The scanner stays connected until the worker closes |
 
-A scanner may answer requests at once, or in turn, such as when it reaches its pause. Either way, **`--timeout` has to be longer than the scanner takes over one slice.** Any time that it spends on a slice that it skips, or on a copy that nobody asked for, counts toward the next slice.
+A scanner may answer requests at once, or in turn, such as when it reaches its pause. Either way, **`--timeout` has to be longer than the scanner takes over one slice.** Any time that it spends on a slice that it skips, or on a copy that nobody asked for, counts toward the next slice. So a scanner that takes 100 ms a slice, damages one and skips the next ten loses that one with `--timeout 300ms --slab-size 16`, and not with `--slab-size 1 --max-slabs 2`.
 
 An unanswered request is repeated after `--timeout`, up to `--retries` requests in all. The slice is given up once `--timeout` has passed both since its last request and since the scanner's last *delivery*, which is a slice's first sending or an answer to any request, good or damaged, and counts from its last byte. It's given up at once if all of its requests have been answered damaged.
 
