@@ -657,3 +657,32 @@ test "draining waits an hour for its output to be read" with scenarios {
     })
   })
 }
+
+const short_idle = "--idle-timeout 1s --flush-after 0s --timeout 10s"
+const stopped_scanning = "fossils: the scanner stopped scanning\n"
+
+// Sends the pieces as the scanner, each after a wait, for as long as the worker runs.
+fn say_slowly(worker: HostProcess, interval: Duration, pieces: [Text]) {
+  for piece in pieces {
+    if worker.wait_for_exit(interval) is not none { return }
+    _ = write("scanner", piece, 0s)
+  }
+}
+
+// The scanner has just made its last progress, and goes on with a piece every 100 ms.
+fn expect_stopped(worker: HostProcess, pieces: [Text]) {
+  began = Clock.monotonic()
+  say_slowly(worker, 100ms, pieces)
+  expect worker.exit_code() == 1 and worker.stderr() == stopped_scanning
+  expect 1s <= Clock.monotonic() - began < 2s
+}
+
+test "a jammed scanner is given up on, whatever it repeats" with scenarios {
+  chatter: Text = each("PAUSED 3\n", slice(0, "#"), "SLICE 0 1 0\n#", "SLICE 0 2 0\n##", "")
+  with_worker(short_idle, worker => {
+    _ = say("CORE 1 1\n")
+    _ = write("scanner", slice(0, "#") + slice(1, "#") + slice(2, "#"), 0s)
+    expect_stopped(worker, List.filled(80, chatter))
+    expect worker.stdout() == line(3, "0,0", "0,2", is_incomplete: true)
+  })
+}
