@@ -686,3 +686,62 @@ test "a jammed scanner is given up on, whatever it repeats" with scenarios {
     expect worker.stdout() == line(3, "0,0", "0,2", is_incomplete: true)
   })
 }
+
+// What has passed between a scanner and the worker, as the scanner sees it.
+data Ledger { scanned: Int = 0, sent: Set<Int> = Set(), requests: List<Int> = [] }
+
+// Draws any message but END. Returns it, and how many of its bytes come before any progress.
+fn Ledger.draw(edit self, edit rng: random.Rng) -> (Text, Int) {
+  z = max(@scanned + 1 - rng.below(7), 0)
+  if rng.below(4) == 0 {
+    message = "PAUSED {z}\n"
+    is_progress = z > @scanned
+    @scanned = max(@scanned, z)
+    return (message, if is_progress { message.size - 1 } else { message.size })
+  }
+
+  is_progress = not @sent.has(z) or @requests.has(z)
+  if @requests.find(z) is some(at) { @requests.remove(at) }
+  @sent.add(z)
+  @scanned = max(@scanned, z + 1)
+  message = [slice(z, "###"), damaged(z), slice(z, "#####"), slice(z, "")][rng.below(4)]
+  (message, if is_progress { message.bytes.find_or_end('\n') } else { message.size })
+}
+
+fn Ledger.hear(edit self, lines: Str) {
+  for request in lines.lines() {
+    @requests.push(request.trim_prefix("RESEND ").to_int() else panic("the pause doesn't move"))
+  }
+}
+
+test "the worker stops just when there's been no progress for the idle timeout" (seed: u32)
+    with scenarios {
+  var rng = random.new(seed), ledger = Ledger {}
+  options = "--idle-timeout 1h --timeout 1000h --flush-after 1000h --slab-size 1000"
+  with_worker("{options} --retries {each(0..=2)}", worker => {
+    var deadline = Clock.monotonic() + 1h
+    _ = say("CORE 3 1\n")
+    for _ in 0..30 {
+      (message, quiet_bytes) = ledger.draw(edit rng)
+      var done = 0
+      while done < message.size {
+        // An hour isn't near a multiple of seven minutes, so no piece comes just at the deadline.
+        gap = 7m * rng.below(5)
+        if Clock.monotonic() + gap > deadline { return expect_stopped_at(worker, deadline) }
+        expect worker.wait_for_exit(gap) is none
+
+        end = max(done + 1, message.size - rng.below(6))
+        if end > quiet_bytes { deadline = Clock.monotonic() + 1h }
+        ledger.hear(say(message[done..end]))
+        done = end
+      }
+    }
+
+    expect_stopped_at(worker, deadline)
+  })
+}
+
+fn expect_stopped_at(worker: HostProcess, deadline: MonotonicTime) {
+  expect worker.wait_for_exit(deadline - Clock.monotonic() - 1s) is none
+  expect worker.wait_for_exit(2s) == 1 and worker.stderr().ends_with(stopped_scanning)
+}
