@@ -1,7 +1,7 @@
 # Notes
 
 ## Open questions
-- **Should a scanner that stops scanning, but keeps sending copies or `PAUSED` lines, be given up on?** Today it isn't: the slices that were requested are given up in time, but `--idle-timeout` only ends a scan that's silent. The alternative is for only new slices and answers to start the idle clock again.
+- **Should there be a limit on the size that a slice's header gives?** Today there's none, and each byte of a first sending is progress. So a scanner that gives a new slice an absurd size, and then repeats itself, keeps the worker waiting until it has sent that many bytes. Rules 9 and 10 pull apart there, and I kept 10. The alternative is not to count bytes beyond the right size.
 
 ## Rules that must always hold
 1. Every dense cell that arrives is counted once, in one object, whose box is the smallest that holds it.
@@ -12,6 +12,8 @@
 6. The worker holds only a few slabs. The scanner is paused before it sends more than fits.
 7. I hear of an object soon after it ends, and never while it could still grow.
 8. A scanner that answers every request, at once or in turn, and never takes `--timeout` over a slice, gives me the same objects for any slab size, number of workers or number of slabs held. Its time on skipped slices and unasked copies counts toward the next slice.
+9. A scanner that has stopped scanning, and that I haven't paused, can't keep the worker waiting for good by repeating itself.
+10. `--idle-timeout` never fails a scanner that has made progress within that time, however long its whole slice takes. Nor does it fail one that's paused or has ended.
 
 ## Other rules
 - Cells touch when they share a face, and not at an edge or a corner.
@@ -27,7 +29,8 @@
 - Whatever comes for a slice while a request for it is unanswered counts as an answer, even if the slice is no longer needed. The protocol can't tell an answer from a copy.
 - Draining doesn't wait for requested slices, which count as missing. It does wait for the output to be read, and a second Ctrl-C ends it at once. It waits only about five seconds for a log that isn't being read, and then drops the log's lines.
 - If the scanner has already said where the core ends, draining cuts nothing off.
-- The scanner has `--timeout` to accept the connection, and `--idle-timeout` for its whole greeting. After that, the idle clock starts again at any byte from it and whenever its pause moves, and stops for good at `END`.
+- The scanner has `--timeout` to accept the connection, and `--idle-timeout` for its whole greeting.
+- With `--retries 0`, a skipped slice that comes late isn't used, but it's a first sending, and so it's progress.
 - Once the scanner has greeted, time when the worker is held up, as by Ctrl-Z or a log that isn't read, doesn't count against it. One hold-up uses at most a tenth of a timeout, or 10 ms if that's more.
 - No more slabs are labeled at once than there are processors, whatever `--workers` says.
 - A reader that's slow to take the output pauses the scanner.

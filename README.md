@@ -28,7 +28,7 @@ The volume is a count of cells. The box gives the lowest and highest column (x),
 | `--flush-after TIME` | 1s | How long a slice waits for its slab to fill, before a short slab goes |
 | `--timeout TIME` | 5s | How long the scanner may take over one slice |
 | `--retries N` | 2 | How many times a slice is requested again before it's missing |
-| `--idle-timeout TIME` | 10m | How long the scanner may be silent, unless it's paused |
+| `--idle-timeout TIME` | 10m | How long the scanner may go without progress, unless it's paused or has ended |
 
 SIGTERM, SIGHUP or Ctrl-C *drains* the worker: it stops reading, finishes the slices that it has, and reports the objects that are still open as incomplete. It does the same if the scanner fails.
 
@@ -61,6 +61,8 @@ The worker connects by TCP, and closes the connection when it exits. Each messag
 A scanner may answer requests at once, or in turn, such as when it reaches its pause. Either way, **`--timeout` has to be longer than the scanner takes over one slice.** Any time that it spends on a slice that it skips, or on a copy that nobody asked for, counts toward the next slice. So a scanner that takes 100 ms a slice, damages one and skips the next ten loses that one with `--timeout 300ms --slab-size 16`, and not with `--slab-size 1 --max-slabs 2`.
 
 An unanswered request is repeated after `--timeout`, up to `--retries` requests in all. The slice is given up once `--timeout` has passed both since its last request and since the scanner's last *delivery*, which is a slice's first sending or an answer to any request, good or damaged, and counts from its last byte. It's given up at once if all of its requests have been answered damaged.
+
+Unless it's paused or has ended, a scanner that makes no *progress* for `--idle-timeout` has failed. The worker drains, logs `fossils: the scanner stopped scanning`, and exits with 1. Progress is a slice's first sending or an answer to a request, good or damaged: the end of its header line counts, and so does each later byte of it. A `PAUSED` that raises the number of slices scanned is progress too. A copy that nobody asked for, any other `PAUSED` and part of a line are not. The idle clock also starts again whenever the pause moves.
 
 ## What's proved
 

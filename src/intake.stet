@@ -1,7 +1,7 @@
 // Gathers slices into slabs, and decides which to request again and where the scanner has to pause.
 // It's told the time, and does no input or output.
 import ./blocks { Slice }
-import ./protocol { Message, Violation }
+import ./protocol { Message, PartialSlice, Violation }
 import ./slabs { Slab }
 
 // The upper limit only keeps the product of two counts in range.
@@ -31,10 +31,13 @@ pub type Intake {
   start: Size = 0,
   slots: Deque<Slot> = Deque(),
   // How many answers the scanner owes for each slice. This outlives the slot, since a scanner that
-  // answers in turn works through the requests that we no longer need, too.
+  // answers in turn works through the requests that we no longer need, too. With no retries, what
+  // it owes is a skipped slice's first sending.
   unanswered: Map<Int, Size> = Map(),
   // When it last sent something that we asked for.
   delivered_at: MonotonicTime = MonotonicTime.distant_past(),
+  // When it last sent any of such a thing, or said that it had scanned more.
+  pub readonly progressed_at: MonotonicTime = MonotonicTime.distant_past(),
   is_last_sending_wanted: Bool = false,
   pub readonly has_ended: Bool = false,
   is_draining: Bool = false,
@@ -66,6 +69,11 @@ pub type Intake {
   // Only the scanner can end the core, or deliver anything.
   claim every method except [accept, note_sending] {
     @has_ended == old @has_ended and @delivered_at == old @delivered_at
+  }
+
+  // Only what the scanner sends is progress.
+  claim every method except [accept, note_sending, note_partial] {
+    @progressed_at == old @progressed_at
   }
 
 // What's ready to go into a slab as slice `z`. It's none if that's still to come, or has gone.
@@ -120,6 +128,14 @@ pub fn Intake.accept(edit self, take message: Message, now: MonotonicTime) {
     @delivered_at == if (old self).has_asked_for(old message) { now } else { old @delivered_at }
   }
 
+  // Those are progress, and so is a PAUSED that tells of more slices. Nothing else is.
+  claim if succeeds {
+    @progressed_at == if (old self).is_progress(old message) { now } else { old @progressed_at }
+  }
+
+  // A scanner that gets any further has made progress, unless it has ended.
+  claim if succeeds and @scanned() > old @scanned() { @has_ended or @progressed_at == now }
+
   // The end of a slice counts just if its header did.
   claim if succeeds and old message is :damaged(_) {
     @is_last_sending_wanted == (old self).has_asked_for(old message)
@@ -139,8 +155,14 @@ pub fn Intake.accept(edit self, take message: Message, now: MonotonicTime) {
       if @unanswered.has(z) { return }
       if edit @slots.get(z - @start) is some(:awaited(retry)) { retry.requested_at = none }
     }
-    :rest_of_slice => if @is_last_sending_wanted { @delivered_at = now }
-    :paused(count) => @note_scanned(count)
+    :rest_of_slice => if @is_last_sending_wanted {
+      @delivered_at = now
+      @progressed_at = now
+    }
+    :paused(count) => {
+      if count > @scanned() { @progressed_at = now }
+      @note_scanned(count)
+    }
     :end(count) => {
       if count < @scanned() { fail Violation.wrong_end }
       @note_scanned(count)
@@ -178,6 +200,30 @@ spec fn Intake.has_asked_for(self, message: Message) -> Bool {
   }
 }
 
+spec fn Intake.is_progress(self, message: Message) -> Bool {
+  @has_asked_for(message) or (message is :paused(count) and count > @start + @slots.size)
+}
+
+// More of a slice has come, though not all of it.
+pub fn Intake.note_partial(edit self, partial: PartialSlice, now: MonotonicTime) {
+  // That's progress just if the slice's last byte would be, and it changes nothing else.
+  spec last_byte = if partial is :right_size(z) { Message.damaged(z) } else { :rest_of_slice }
+  claim @progressed_at == if (old self).is_progress(last_byte) { now } else { old @progressed_at }
+  claim identical(self, Intake { ..old self, progressed_at: @progressed_at })
+
+  is_wanted = match partial {
+    :right_size(z) => @wants(z)
+    :wrong_size => @is_last_sending_wanted
+  }
+
+  if is_wanted { @progressed_at = now }
+}
+
+// Whether slice `z`, if it came now, would be anything but a copy that nobody asked for.
+fn Intake.wants(self, z: Size) -> Bool {
+  z >= @scanned() or @unanswered.has(z) or @slots.get(z - @start) is some(:awaited(_))
+}
+
 // Makes a slot for each of the first `count` slices, including any that the scanner skipped.
 fn Intake.note_scanned(edit self, count: Int) {
   claim every index in old @slots.size..@slots.size { @slots[index] == :awaited(Retry {}) }
@@ -186,7 +232,11 @@ fn Intake.note_scanned(edit self, count: Int) {
   if count <= @scanned() { return }
   if @has_ended { fail Violation.wrong_end }
   if count > @pause_at() { fail Violation.ignored_pause }
-  while @start + @slots.size < count { @slots.push_back(:awaited(Retry {})) }
+  while @start + @slots.size < count {
+    // With no request to answer, its first sending would be taken for a copy once it's given up.
+    if @policy.retries == 0 { @unanswered[@scanned()] = 1 }
+    @slots.push_back(:awaited(Retry {}))
+  }
 }
 
 // A slice has come, good or damaged. It's a delivery unless it's a copy that nobody asked for.
@@ -196,8 +246,11 @@ fn Intake.note_sending(edit self, z: Size, now: MonotonicTime) {
   claim every index in old @slots.size..@slots.size { @slots[index] == :awaited(Retry {}) }
 
   @note_scanned(z + 1)
-  @is_last_sending_wanted = @unanswered.has(z) or @slots.get(z - @start) is some(:awaited(_))
-  if @is_last_sending_wanted { @delivered_at = now }
+  @is_last_sending_wanted = @wants(z)
+  if @is_last_sending_wanted {
+    @delivered_at = now
+    @progressed_at = now
+  }
 
   count = @unanswered.get(z) else return
   if count > 1 { @unanswered[z] = count - 1 } else { @unanswered.swap_remove(z) }

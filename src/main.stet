@@ -18,7 +18,7 @@ data Options {
   flush_after: Duration = 1s,   // how long a slice waits for its slab to fill
   timeout: Timeout = 5s,        // how long the scanner may take over one slice
   retries: Size = 2,            // how many times to request a damaged slice again
-  idle_timeout: Timeout = 10m,  // how long the scanner may be silent, unless it's paused
+  idle_timeout: Timeout = 10m,  // how long the scanner may go without progress, unless it's paused
 }
 
 Options is cli.Cli

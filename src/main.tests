@@ -96,11 +96,13 @@ test "when the scanner fails, what's open is cut off" with scenarios {
   })
 }
 
+const stopped_scanning = "fossils: the scanner stopped scanning\n"
+
 test "a scanner that hangs is given up on" with scenarios {
   with_worker("--idle-timeout 1m", worker => {
     _ = say("CORE 1 1\n" + slice(0, "#"))
     expect worker.wait_for_exit(59s) is none
-    expect worker.wait_for_exit(5s) == 1 and worker.stderr() == "fossils: the scanner went silent\n"
+    expect worker.wait_for_exit(5s) == 1 and worker.stderr() == stopped_scanning
     expect worker.stdout() == line(1, "0,0", "0,0", is_incomplete: true)
   })
 }
@@ -122,18 +124,20 @@ test "a scanner that hangs up during its greeting has failed" with scenarios {
   })
 }
 
-test "any byte from the scanner starts the idle clock again" with scenarios {
+test "the end of a new slice's header starts the idle clock again, as does each cell"
+    with scenarios {
   with_worker("--idle-timeout 1m", worker => {
     _ = say("CORE 3 1\n")
 
     // No slice is finished, so the pause doesn't move.
-    for part in ["SLICE 0", " 3 0\n", "#", "#"] {
+    _ = say("SLICE 0")
+    for part in [" 3 0\n", "#", "#"] {
       expect worker.wait_for_exit(50s) is none
       expect say(part) == ""
     }
 
     expect worker.wait_for_exit(59s) is none
-    expect worker.wait_for_exit(2s) == 1 and worker.stderr() == "fossils: the scanner went silent\n"
+    expect worker.wait_for_exit(2s) == 1 and worker.stderr() == stopped_scanning
   })
 }
 
@@ -147,7 +151,7 @@ test "a scanner that was paused for long has the whole idle timeout to go on" wi
     // scanner.
     expect worker.wait_for_exit(5m + 59s) is none
     expect worker.wait_for_exit(2s) == 1
-    expect worker.stderr() == "fossils: slice 0 is missing\nfossils: the scanner went silent\n"
+    expect worker.stderr() == "fossils: slice 0 is missing\n" + stopped_scanning
   })
 }
 
@@ -659,7 +663,6 @@ test "draining waits an hour for its output to be read" with scenarios {
 }
 
 const short_idle = "--idle-timeout 1s --flush-after 0s --timeout 10s"
-const stopped_scanning = "fossils: the scanner stopped scanning\n"
 
 // Sends the pieces as the scanner, each after a wait, for as long as the worker runs.
 fn say_slowly(worker: HostProcess, interval: Duration, pieces: [Text]) {
@@ -684,6 +687,16 @@ test "a jammed scanner is given up on, whatever it repeats" with scenarios {
     _ = write("scanner", slice(0, "#") + slice(1, "#") + slice(2, "#"), 0s)
     expect_stopped(worker, List.filled(80, chatter))
     expect worker.stdout() == line(3, "0,0", "0,2", is_incomplete: true)
+  })
+}
+
+test "a skipped slice's first sending is progress, even once it's given up" with scenarios {
+  with_worker("--idle-timeout 1s --retries 0", worker => {
+    _ = say("CORE 1 1\nPAUSED 4\n")
+    say_slowly(worker, 600ms, List.filled_by(4, z => slice(z, "#")))
+    expect worker.exit_code() is none
+    _ = say("END 4\n")
+    expect worker.wait_for_exit(1s) == 4 and worker.stdout() == ""
   })
 }
 

@@ -15,6 +15,11 @@ pub type Message =
   | paused(count: Size)  // It has scanned this many slices, and may scan no more for now.
   | end(count: Size)  // The core has this many slices.
 
+// A slice whose header has come, and whose last byte hasn't.
+pub type PartialSlice =
+  | right_size(z: Size)  // There's been no message about it yet.
+  | wrong_size           // It's the one that was just :damaged.
+
 // Lets the scanner scan up to slice `z`, but not that one.
 pub fn pause_at(z: Int) -> Text { "PAUSE-AT {z}\n" }
 
@@ -27,13 +32,14 @@ pub table Violation | message: LogLine {
   ignored_pause     | "scanned past where it was told to pause"
   wrong_end         | "scanned past the end that it gave"
   hung_up           | "closed the connection"
-  went_silent       | "went silent"
+  stopped_scanning  | "stopped scanning"
 }
 
 // Turns the scanner's bytes into messages, however they're divided as they arrive.
 pub type Decoder {
   input: streams.Buffer,
   bytes_to_skip: Size = 0,  // The rest of a slice of the wrong size, which isn't worth holding.
+  arriving: Size? = none,   // The slice of the right size whose cells `next` is waiting for.
 }
 
 pub fn Decoder.new() -> Decoder { Decoder { input: streams.Buffer.new() } }
@@ -76,6 +82,11 @@ pub fn Decoder.next(edit self, shape: Shape) -> Message? {
   message
 }
 
+// The slice that the bytes so far end in, once `next` has returned none.
+pub fn Decoder.partial_slice(self) -> PartialSlice? {
+  if @bytes_to_skip > 0 { :wrong_size } else { :right_size(try @arriving) }
+}
+
 data Header { z: Size, size: Size, checksum: Size }
 
 // The header's line stays in the input until the cells have all come.
@@ -110,14 +121,20 @@ fn Decoder.read_slice(edit self, header: Header, line_bytes: Size, shape: Shape)
   }
 
   claim if is_right_size { @bytes_to_skip == old @bytes_to_skip }
+  claim @arriving == if result is none { some(header.z) } else { none }
 
+  @arriving = none
   if header.size != shape.width * shape.height {
     @input.skip(line_bytes)
     @bytes_to_skip = header.size
     return :damaged(header.z)
   }
 
-  if @input.size() < line_bytes + header.size { return none }
+  if @input.size() < line_bytes + header.size {
+    @arriving = header.z
+    return none
+  }
+
   @input.skip(line_bytes)
   cells = @input.read(header.size)
   if crc.crc32(0, cells) == header.checksum { :slice(header.z, cells) } else { :damaged(header.z) }

@@ -28,7 +28,7 @@ pub type Scanner {
   clock: AwakeClock,       // Every time here and in the intake is by this clock.
   timeout: Duration,
   idle_timeout: Duration,
-  idle_since: MonotonicTime,   // When it last sent anything, or was given more room.
+  pause_moved_at: MonotonicTime,
   stuck_since: MonotonicTime,  // When it last sent or read anything, or had nothing to read.
   pub readonly shape: Shape,
   intake: Intake,
@@ -52,7 +52,7 @@ pub fn connect(address: settings.Peer, policy: Policy, idle_timeout: Duration) -
       clock,
       timeout,
       idle_timeout,
-      idle_since: clock.now,
+      pause_moved_at: clock.now,
       stuck_since: clock.now,
       shape,
       intake: Intake(policy),
@@ -92,9 +92,10 @@ fn Scanner.receive(edit self) {
   // The scanner may not read for a long time. So the connection is only used where we listen too.
   claim never uses network except [Scanner.wait_for_event]
 
+  var has_new_bytes = true  // Some may have come with the greeting.
   loop {
     now = @clock.now
-    while take @decoder.next(@shape) is some(message) { @intake.accept(message, now) }
+    if has_new_bytes { @decode(now) }
     if tasks.is_canceled() { return }
 
     for z in @intake.next_requests(now) { @unsent.push(protocol.resend(z)) }
@@ -104,8 +105,17 @@ fn Scanner.receive(edit self) {
     joined = pipeline.joined()
     @intake.release(joined)
     @move_pause()
-    @wait_for_event(joined)
+
+    // This comes after every wait, since a scanner that keeps talking never lets one time out.
+    if now >= @idle_deadline() { fail Violation.stopped_scanning }
+    has_new_bytes = @wait_for_event(joined)
   }
+}
+
+// Tells the intake of the bytes that have just come.
+fn Scanner.decode(edit self, now: MonotonicTime) {
+  while take @decoder.next(@shape) is some(message) { @intake.accept(message, now) }
+  if @decoder.partial_slice() is some(partial) { @intake.note_partial(partial, now) }
 }
 
 fn Scanner.submit_slabs(edit self, now: MonotonicTime) {
@@ -119,13 +129,14 @@ fn Scanner.move_pause(edit self) {
   if @intake.has_ended or @intake.pause_at() == @announced_pause { return }
   @announced_pause = @intake.pause_at()
   @unsent.push(protocol.pause_at(@announced_pause))
-  @idle_since = @clock.now
+  @pause_moved_at = @clock.now
 }
 
-// When to give up on a scanner that stays silent. One that's paused, or has ended, owes us nothing.
+// When to give up on a scanner that makes no progress, unless it's paused or has ended.
 fn Scanner.idle_deadline(self) -> MonotonicTime {
   may_scan = not @intake.has_ended and @intake.scanned() < @announced_pause
-  if may_scan { @idle_since + @idle_timeout } else { MonotonicTime.distant_future() }
+  idle_since = max(@intake.progressed_at, @pause_moved_at)
+  if may_scan { idle_since + @idle_timeout } else { MonotonicTime.distant_future() }
 }
 
 // The most that one hold-up of the worker costs the scanner: a tenth of the shortest timeout that
@@ -143,7 +154,8 @@ fn Scanner.write_deadline(self) -> MonotonicTime {
 
 // Sends what's unsent, and waits for bytes from the scanner, for more room, or for the next
 // deadline. If the connection is full, it waits for room there instead of in the pipeline.
-fn Scanner.wait_for_event(edit self, joined: Size) {
+// Returns whether any bytes came.
+fn Scanner.wait_for_event(edit self, joined: Size) -> Bool {
   if not @unsent.is_empty() and Net.write_some(@connection, @unsent.buffered()) is :sent(count) {
     @note_written(count)
   }
@@ -166,19 +178,14 @@ fn Scanner.wait_for_event(edit self, joined: Size) {
   @clock.tick(Clock.monotonic(), max_step)
   @note_written(count)
   match outcome {
-    :ok(_) => {
-      @idle_since = @clock.now
-      @stuck_since = @clock.now
-    }
-    :timed_out | :canceled => {
-      if @clock.now >= @write_deadline() {
-        fail error.failed("the peer timed out", :timed_out, :peer)
-      }
-
-      if @clock.now >= @idle_deadline() { fail Violation.went_silent }
+    :ok(_) => @stuck_since = @clock.now
+    :timed_out | :canceled => if @clock.now >= @write_deadline() {
+      fail error.failed("the peer timed out", :timed_out, :peer)
     }
     :closed | :malformed => fail Violation.hung_up
   }
+
+  outcome is :ok(_)
 }
 
 // Returns how many of the bytes are done with. A scanner that has hung up may have sent slices
