@@ -136,6 +136,12 @@ pub fn Intake.accept(edit self, take message: Message, now: MonotonicTime) {
   // A scanner that gets any further has made progress, unless it has ended.
   claim if succeeds and @scanned() > old @scanned() { @has_ended or @progressed_at == now }
 
+  // One that says the same thing again hasn't, unless it still owes an answer for that slice.
+  claim if succeeds and old message is :paused(_) | :end(_) { not @is_progress(old message) }
+  claim if succeeds and old message is :slice(z, _) {
+    @is_progress(old message) == @unanswered.has(z)
+  }
+
   // The end of a slice counts just if its header did.
   claim if succeeds and old message is :damaged(_) {
     @is_last_sending_wanted == (old self).has_asked_for(old message)

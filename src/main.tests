@@ -552,12 +552,16 @@ test "copies that nobody asked for don't hold up the scan" with scenarios {
   })
 }
 
-test "the timeout and the retries are checked before the scanner is tried" with scenarios {
+test "the timeouts and the retries are checked before the scanner is tried" with scenarios {
   (options, exit_code, complaint) = each(
     ("--timeout 0s", 2, "--timeout"),
     ("--timeout soon", 2, "--timeout"),
     ("--retries -1", 2, "--retries"),
     ("--timeout 300ms --retries 0", 1, "scanner"),
+    ("--idle-timeout 0s", 2, "--idle-timeout"),
+    ("--idle-timeout never", 2, "--idle-timeout"),
+    ("--idle-timeout -1s", 2, "--idle-timeout"),
+    ("--idle-timeout 1s --flush-after 0s", 1, "reach"),
   )
 
   scenarios.run(main, autostart: false, () => {
@@ -687,6 +691,70 @@ test "a jammed scanner is given up on, whatever it repeats" with scenarios {
     _ = write("scanner", slice(0, "#") + slice(1, "#") + slice(2, "#"), 0s)
     expect_stopped(worker, List.filled(80, chatter))
     expect worker.stdout() == line(3, "0,0", "0,2", is_incomplete: true)
+  })
+}
+
+// Slice 0 of a core that's 30 by 1, as its header and then its cells one by one.
+fn slice_by_cells() -> List<Text> {
+  [slice(0, "#".repeat(30)).replace("#", "")] + List.filled(30, Text("#"))
+}
+
+test "a slice may take longer than the idle timeout" with scenarios {
+  with_worker(short_idle, worker => {
+    _ = say("CORE 30 1\n")
+    say_slowly(worker, 100ms, slice_by_cells() + ["END 1\n"])
+    expect worker.wait_for_exit(1s) == 0 and worker.stdout() == line(30, "0,29", "0,0")
+  })
+}
+
+test "a slow copy that nobody asked for isn't progress" with scenarios {
+  with_worker(short_idle, worker => {
+    _ = say("CORE 30 1\n")
+    _ = write("scanner", slice(0, "#".repeat(30)), 0s)
+    expect_stopped(worker, slice_by_cells())
+    expect worker.stdout() == line(30, "0,29", "0,0", is_incomplete: true)
+  })
+}
+
+test "answers are progress, even when they don't move the pause" with scenarios {
+  with_worker(short_idle, worker => {
+    _ = say("CORE 1 1\n" + List.filled_by(4, z => "SLICE {z} 1 0\n#").join(""))
+    say_slowly(worker, 600ms, List.filled_by(4, index => slice(3 - index, "#")) + ["END 4\n"])
+    expect worker.wait_for_exit(1s) == 0 and worker.stdout() == line(4, "0,0", "0,3")
+  })
+}
+
+test "a PAUSED that tells of more slices is progress" with scenarios {
+  with_worker(short_idle, worker => {
+    _ = say("CORE 1 1\n")
+    say_slowly(worker, 600ms, List.filled_by(4, z => "PAUSED {z + 1}\n"))
+    say_slowly(worker, 600ms, [List.filled_by(4, z => slice(z, "#")).join("") + "END 4\n"])
+    expect worker.wait_for_exit(1s) == 0 and worker.stdout() == line(4, "0,0", "0,3")
+  })
+}
+
+test "a scanner that's paused or has ended may repeat itself" with scenarios {
+  (options, chatter) = each(("--slab-size 1 --max-slabs 1", "PAUSED 1\n"), ("", "END 1\n"))
+  with_worker("{short_idle} {options}", worker => {
+    _ = say("CORE 1 1\nSLICE 0 1 0\n#")
+    say_slowly(worker, 100ms, List.filled(25, Text(chatter)) + [slice(0, "#") + "END 1\n"])
+    expect worker.wait_for_exit(1s) == 0 and worker.stdout() == line(1, "0,0", "0,0")
+  })
+}
+
+test "progress counts wherever it is in a read" with scenarios {
+  (first, second) = each(
+    (Text("SLICE 1 3 0\n#"), Text("##PAUSED 2\nSLICE 0 3 0\n#")),
+    ("SLICE 1 5 0\n#", "####SLICE 0 5 0\n#"),
+    ("SLICE 0 3 0\n#", "##SLICE 1 3 0\n"),
+    ("SLICE 0 5 0\n#", "####SLICE 1 3 0\n"),
+  )
+
+  with_worker("--idle-timeout 1m --timeout 1h --flush-after 1h", worker => {
+    _ = say("CORE 3 1\n" + slice(0, "###") + first)
+    wait(50s)
+    _ = write("scanner", second, 0s)
+    expect_stopped_at(worker, Clock.monotonic() + 1m)
   })
 }
 

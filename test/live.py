@@ -48,6 +48,32 @@ def a_lost_slice_times_out():
     assert [(each["z"], each["incomplete"]) for each in found] == [([0, 2], True), ([4, 4], True)]
 
 
+class Jammed(Scanner):
+    """Where it would end, it sends `chatter` as fast as the worker reads, for a minute at most."""
+
+    def __init__(self, chatter):
+        super().__init__(1, 1, 3, lambda z: DENSE)
+        self.chatter = chatter
+
+    def talk(self, worker):
+        worker.sendall(b"CORE 1 1\n")
+        worker.recv(80)
+        for z in range(self.depth):
+            self.send(worker, z, False)
+        gives_up_at = time.monotonic() + 60
+        while time.monotonic() < gives_up_at:
+            worker.sendall(self.chatter * 10_000)
+
+
+def a_flood_from_a_jammed_scanner_is_cut_off():
+    """There's always more to read, so none of the worker's waits times out."""
+    for chatter in [b"PAUSED 3\n", b"SLICE 0 1 0\n#"]:
+        worker = Jammed(chatter).start_worker("--idle-timeout", "1s", "--flush-after", "0s")
+        output, errors = worker.communicate(timeout=120)
+        assert (worker.returncode, errors) == (1, b"fossils: the scanner stopped scanning\n")
+        assert [(each["z"], each["incomplete"]) for each in objects_in(output)] == [([0, 2], True)]
+
+
 def the_log_and_the_output_can_share_a_pipe():
     """Slice 2 is given up while the objects of slice 0, more than a pipe holds, wait to be read."""
     slices = [(DENSE + ROCK) * 30_000, ROCK * 60_000]
@@ -180,6 +206,7 @@ def memory_does_not_grow_with_the_core():
 memory_does_not_grow_with_the_core()
 settings_do_not_change_the_output()
 a_lost_slice_times_out()
+a_flood_from_a_jammed_scanner_is_cut_off()
 the_log_and_the_output_can_share_a_pipe()
 a_log_that_is_read_late_loses_no_slice()
 requests_pile_up_while_the_scanner_scans()
