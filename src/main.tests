@@ -1,5 +1,6 @@
 // These tests run the real main on a simulated machine. Most play the scanner by hand.
 import crc
+import fake_net { Network }
 import json
 import random
 import server/scenarios {
@@ -825,4 +826,43 @@ test "the worker stops just when there's been no progress for the idle timeout" 
 fn expect_stopped_at(worker: HostProcess, deadline: MonotonicTime) {
   expect worker.wait_for_exit(deadline - Clock.monotonic() - 1s) is none
   expect worker.wait_for_exit(2s) == 1 and worker.stderr().ends_with(stopped_scanning)
+}
+
+const one_damaged = slice(0, "#") + "SLICE 1 1 0\n#" + slice(2, "#")
+
+test "the scanner has the whole timeout to read, from when a request finds no room" with scenarios {
+  with_worker("--timeout 1s", worker => {
+    _ = say("CORE 1 1\n")
+    _ = write("scanner", one_damaged + "END 3\n", 0s)
+
+    // The first request has just filled the connection, and the second is due in a second.
+    Network.set_faults(fake_net.Faults { ..fake_net.no_faults, buffer_bytes: "RESEND 1\n".size })
+    expect worker.wait_for_exit(1500ms) is none
+    expect Net.write_some.calls.last()?.result == :sent(0)
+
+    _ = say(slice(1, "#"))
+    expect worker.wait_for_exit(1s) == 0 and worker.stdout() == line(3, "0,0", "0,2")
+  })
+}
+
+test "a hold-up costs the scanner a tenth of the shorter timeout, or 10 ms" with scenarios {
+  (options, delay) = each(
+    ("--timeout 20s --idle-timeout 1s", 300ms),
+    ("--timeout 20s --idle-timeout 1s", 890ms),
+    ("--timeout 100ms --retries 1", 40ms),
+    ("--timeout 100ms --retries 1", 88ms),
+    ("--timeout 30ms --retries 1", 18ms),
+  )
+
+  with_worker(options, worker => {
+    _ = say("CORE 1 1\n")
+    _ = write("scanner", one_damaged, 0s)
+    wait(1ms)
+    expect Net.write_some.calls.last()?.args.bytes == "RESEND 1\n".bytes
+
+    main_host().pause(2s)
+    wait(2s + delay)
+    _ = say(slice(1, "#") + "END 3\n")
+    expect worker.wait_for_exit(1s) == 0 and worker.stdout() == line(3, "0,0", "0,2")
+  })
 }
