@@ -31,6 +31,21 @@ test "the messages are the same however the bytes are divided" {
     == [:slice(0, "123456789".bytes), :damaged(1), :rest_of_slice, :paused(2), :end(2)]
 }
 
+test "a slice is partial from the end of its header until its last byte" {
+  (header, cells, partial) = each(
+    ("SLICE 4 9 0\n", "123456789", PartialSlice.right_size(4)),
+    ("SLICE 4 2 0\n", "12", :wrong_size),
+  )
+
+  var decoder = Decoder.new()
+  for index, byte in "{header}{cells}END 5\n".bytes {
+    decoder.push([byte])
+    while decoder.next(Shape { width: 3, height: 3 }) is not none {}
+    is_partial = header.size <= index + 1 < header.size + cells.size
+    expect decoder.partial_slice() == if is_partial { some(partial) } else { none }
+  }
+}
+
 test "a slice with any byte changed is damaged" (change: u8) {
   var cells = copy "123456789".bytes
   cells[each(0..9)] ^= change

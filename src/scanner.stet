@@ -106,7 +106,7 @@ fn Scanner.receive(edit self) {
     @intake.release(joined)
     @move_pause()
 
-    // This comes after every wait, since a scanner that keeps talking never lets one time out.
+    // This comes after decoding, since the last read may have brought progress.
     if now >= @idle_deadline() { fail Violation.stopped_scanning }
     has_new_bytes = @wait_for_event(joined)
   }

@@ -66,7 +66,7 @@ class Jammed(Scanner):
 
 
 def a_flood_from_a_jammed_scanner_is_cut_off():
-    """There's always more to read, so none of the worker's waits times out."""
+    """There's always more to read, and the worker still has to keep its deadline."""
     for chatter in [b"PAUSED 3\n", b"SLICE 0 1 0\n#"]:
         worker = Jammed(chatter).start_worker("--idle-timeout", "1s", "--flush-after", "0s")
         output, errors = worker.communicate(timeout=120)
