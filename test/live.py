@@ -167,11 +167,15 @@ def a_slow_reader_pauses_the_scanner_and_a_signal_drains():
     try:
         wait_until_paused(scanner)
         assert scanner.scanned < 1000  # Even a pipe of 1 MB is full by then.
+
+        # Reading the output can move the pause before the worker notices the signal. With no more
+        # slices on their way, it has to report just those that it holds now.
+        scanner.is_halted = True
+        depth = scanner.scanned
     finally:
         worker.send_signal(signal.SIGTERM)
 
     found = objects_in(finish(worker, -signal.SIGTERM))
-    depth = scanner.scanned
     rod = {"volume": depth, "x": [0, 0], "y": [0, 0], "z": [0, depth - 1], "incomplete": True}
     assert [each for each in found if each["incomplete"]] == [rod]
     assert len(found) == 1 + 50 * depth // 2

@@ -17,6 +17,7 @@ class Scanner:
         self.width, self.height, self.depth, self.cells_of = width, height, depth, cells_of
         self.damaged, self.lost = damaged, lost
         self.scanned = 0
+        self.is_halted = False  # Once this is set, it scans no further, wherever its pause is.
         self.listener = socket.create_server(("127.0.0.1", port))
         self.listener.settimeout(120)
 
@@ -33,7 +34,7 @@ class Scanner:
             if verb == b"RESEND":
                 self.send(worker, int(number), False)
                 continue
-            while self.scanned < int(number) and self.scanned != self.depth:
+            while self.scanned < int(number) and self.scanned != self.depth and not self.is_halted:
                 self.send(worker, self.scanned, self.scanned in self.damaged)
                 self.scanned += 1
             state = b"END" if self.scanned == self.depth else b"PAUSED"
