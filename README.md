@@ -34,7 +34,7 @@ SIGTERM, SIGHUP or Ctrl-C *drains* the worker: it stops reading, finishes the sl
 
 It exits with 1 if the scanner failed, 2 for a wrong option, 3 if output was lost, and 4 if slices are missing. Otherwise it exits with 0, or ends by the signal that drained it.
 
-Memory depends on the slabs held and on how many objects are in them, and not on the core's length, apart from about 35 bytes for each slice whose request is never answered. With the defaults, four cores and slices of 1024 by 1024:
+Memory depends on the slabs held and on how many objects are in them, and not on the core's length, apart from about 35 bytes for each slice whose request is never answered, or that's skipped with `--retries 0`. With the defaults, four cores and slices of 1024 by 1024:
 
 | Core | Slices a second | Peak memory |
 |-|-|-|
@@ -85,6 +85,7 @@ That proof starts from slabs and ends at a list of objects. Handing the slabs be
 - The intake never counts more than `--max-slabs` slabs' worth of slices as held, and refuses a message just if it goes beyond that room or contradicts the core's end. Only `END` ends the core. The joiner writes its output before it frees a slab's room.
 - An awaited slice is requested when its last request has failed or timed out, no more than `--retries` times. After that it's given up just when its last request is marked as answered, or `--timeout` has passed since both the last request and the last delivery. The intake asks to be woken no later than any of those times.
 - The time of the last delivery moves for a new slice, an awaited one or one that's owed an answer, and not for any other copy, `PAUSED` or `END`. Counting the answers that are owed, and marking a request as answered, are only tested.
+- The time of the last progress moves for those same slices, whole or in part, and for a `PAUSED` that raises the number scanned, and for nothing else. So a repeated `PAUSED` never moves it, and a second copy of a good slice does only while that slice is owed. Telling the intake of a slice that has partly come, and stopping when the time is up, are only tested.
 
 These proofs are about calls that return. That the worker doesn't panic or hang is only tested.
 
@@ -96,5 +97,6 @@ Each join checks that its slab starts where the last one ended, and panics if it
 
 - That the whole command prints a plain flood fill's objects, for any number of workers. It's run with a faulty scanner, and with slow ones that answer at once or in turn.
 - When each slice is requested and given up over a whole conversation, against a plain model, on random messages.
+- That the worker stops just when there's been no progress for `--idle-timeout`, on random messages that come in pieces, and that it waits for a scanner that's paused or has ended.
 - The tasks, the options, the timers, the messages to the scanner, the printing and draining, which includes whether a scan counts as cut off. These run in a simulation, which can reorder tasks, stop the worker for a while and break the network.
-- The built program's memory, pausing and signals, a log that's read late or shares the output's pipe, that slabs are labeled on two threads at once, and a backlog of 250,000 requests. test/live.py has these.
+- The built program's memory, pausing and signals, a log that's read late or shares the output's pipe, that slabs are labeled on two threads at once, a flood from a jammed scanner, and a backlog of 250,000 requests. test/live.py has these.
