@@ -62,7 +62,7 @@ A scanner may answer requests at once, or in turn, such as when it reaches its p
 
 An unanswered request is repeated after `--timeout`, up to `--retries` requests in all. The slice is given up once `--timeout` has passed both since its last request and since the scanner's last *delivery*, which is a slice's first sending or an answer to any request, good or damaged, and counts from its last byte. It's given up at once if all of its requests have been answered damaged.
 
-Unless it's paused or has ended, a scanner that makes no *progress* for `--idle-timeout` has failed. The worker drains, logs `fossils: the scanner stopped scanning`, and exits with 1. Progress is a slice's first sending or an answer to a request, good or damaged: the end of its header line counts, and so does each later byte of it. A `PAUSED` that raises the number of slices scanned is progress too. A copy that nobody asked for, any other `PAUSED` and part of a line are not. The idle clock also starts again whenever the pause moves.
+Unless it's paused or has ended, a scanner that makes no *progress* for `--idle-timeout` has failed. The worker drains, logs `fossils: the scanner stopped scanning`, and exits with 1. Progress is a slice's first sending or an answer to a request, good or damaged: the end of its header line counts, and so does each later byte of it. But if the slice is too long, its bytes beyond the right size don't count, except for its last. A `PAUSED` that raises the number of slices scanned is progress too. A copy that nobody asked for, any other `PAUSED` and part of a line are not. The idle clock also starts again whenever the pause moves.
 
 ## What's proved
 
@@ -85,7 +85,7 @@ That proof starts from slabs and ends at a list of objects. Handing the slabs be
 - The intake never counts more than `--max-slabs` slabs' worth of slices as held, and refuses a message just if it goes beyond that room or contradicts the core's end. Only `END` ends the core. The joiner writes its output before it frees a slab's room.
 - An awaited slice is requested when its last request has failed or timed out, no more than `--retries` times. After that it's given up just when its last request is marked as answered, or `--timeout` has passed since both the last request and the last delivery. The intake asks to be woken no later than any of those times.
 - The time of the last delivery moves for a new slice, an awaited one or one that's owed an answer, and not for any other copy, `PAUSED` or `END`. Counting the answers that are owed, and marking a request as answered, are only tested.
-- The time of the last progress moves for those same slices, whole or in part, and for a `PAUSED` that raises the number scanned, and for nothing else. So a repeated `PAUSED` never moves it, and a second copy of a good slice does only while that slice is owed. Telling the intake of a slice that has partly come, and stopping when the time is up, are only tested.
+- The time of the last progress moves for those same slices, whole or in part, and for a `PAUSED` that raises the number scanned, and for nothing else. A part that's all beyond the slice's right size doesn't move it. A repeated `PAUSED` never moves it, and a second copy of a good slice does only while that slice is owed. Telling the intake of a slice that has partly come, and whether that part is beyond the right size, and stopping when the time is up, are only tested.
 
 These proofs are about calls that return. That the worker doesn't panic or hang is only tested.
 

@@ -212,14 +212,17 @@ spec fn Intake.is_progress(self, message: Message) -> Bool {
 
 // More of a slice has come, though not all of it.
 pub fn Intake.note_partial(edit self, partial: PartialSlice, now: MonotonicTime) {
-  // That's progress just if the slice's last byte would be, and it changes nothing else.
+  // That's progress just if the slice's last byte would be, and some of it is within the right
+  // size. It changes nothing else.
   spec last_byte = if partial is :right_size(z) { Message.damaged(z) } else { :rest_of_slice }
-  claim @progressed_at == if (old self).is_progress(last_byte) { now } else { old @progressed_at }
+  spec is_progress = (old self).is_progress(last_byte) and partial is not :overrunning
+  claim @progressed_at == if is_progress { now } else { old @progressed_at }
   claim identical(self, Intake { ..old self, progressed_at: @progressed_at })
 
   is_wanted = match partial {
     :right_size(z) => @wants(z)
     :wrong_size => @is_last_sending_wanted
+    :overrunning => false
   }
 
   if is_wanted { @progressed_at = now }

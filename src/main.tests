@@ -759,6 +759,32 @@ test "progress counts wherever it is in a read" with scenarios {
   })
 }
 
+test "a scanner that gives a slice an absurd size, and babbles, is given up on" with scenarios {
+  with_worker(short_idle, worker => {
+    _ = say("CORE 1 1\n" + slice(0, "#"))
+    began = Clock.monotonic()
+    _ = write("scanner", "SLICE 1 1000000000 0\n", 0s)
+    say_slowly(worker, 100ms, List.filled(80, Text("PAUSED 2\n")))
+    expect worker.exit_code() == 1 and 1s <= Clock.monotonic() - began < 2s
+    expect worker.stderr() == "fossils: slice 1 is missing\n" + stopped_scanning
+    expect worker.stdout() == line(1, "0,0", "0,0", is_incomplete: true)
+  })
+}
+
+test "a slice that's too long is progress up to the right size, and at its last byte"
+    with scenarios {
+  first = each(0..6)
+  total = each(first + 1..=6)
+  with_worker("--idle-timeout 1m --timeout 1h", worker => {
+    began = Clock.monotonic()
+    _ = say("CORE 3 1\nSLICE 0 6 0\n" + "#".repeat(first))
+    wait(50s)
+    _ = write("scanner", "#".repeat(total - first), 0s)
+    progressed_at = if first < 3 or total == 6 { Clock.monotonic() } else { began }
+    expect_stopped_at(worker, progressed_at + 1m)
+  })
+}
+
 test "a skipped slice's first sending is progress, even once it's given up" with scenarios {
   with_worker("--idle-timeout 1s --retries 0", worker => {
     _ = say("CORE 1 1\nPAUSED 4\n")
@@ -772,22 +798,28 @@ test "a skipped slice's first sending is progress, even once it's given up" with
 // What has passed between a scanner and the worker, as the scanner sees it.
 data Ledger { scanned: Int = 0, sent: Set<Int> = Set(), requests: List<Int> = [] }
 
-// Draws any message but END. Returns it, and how many of its bytes come before any progress.
-fn Ledger.draw(edit self, edit rng: random.Rng) -> (Text, Int) {
+// Draws any message but END. Returns it, and the positions of the bytes in it that are progress.
+fn Ledger.draw(edit self, edit rng: random.Rng) -> (Text, List<Int>) {
   z = max(@scanned + 1 - rng.below(7), 0)
   if rng.below(4) == 0 {
     message = "PAUSED {z}\n"
     is_progress = z > @scanned
     @scanned = max(@scanned, z)
-    return (message, if is_progress { message.size - 1 } else { message.size })
+    return (message, if is_progress { [message.size - 1] } else { [] })
   }
 
   is_progress = not @sent.has(z) or @requests.has(z)
   if @requests.find(z) is some(at) { @requests.remove(at) }
   @sent.add(z)
   @scanned = max(@scanned, z + 1)
-  message = [slice(z, "###"), damaged(z), slice(z, "#####"), slice(z, "")][rng.below(4)]
-  (message, if is_progress { message.bytes.find_or_end('\n') } else { message.size })
+  too_long = slice(z, "#".repeat(4 + rng.below(4)))
+  too_short = slice(z, "#".repeat(rng.below(3)))
+  message = [slice(z, "###"), damaged(z), too_long, too_short][rng.below(4)]
+  if not is_progress { return (message, []) }
+
+  header_end = message.bytes.find_or_end('\n')
+  positions = List.filled_by(message.size, at => at)
+  (message, positions.filter(at => header_end <= at <= header_end + 3 or at == message.size - 1))
 }
 
 fn Ledger.hear(edit self, lines: Str) {
@@ -804,7 +836,7 @@ test "the worker stops just when there's been no progress for the idle timeout" 
     var deadline = Clock.monotonic() + 1h
     _ = say("CORE 3 1\n")
     for _ in 0..30 {
-      (message, quiet_bytes) = ledger.draw(edit rng)
+      (message, progress) = ledger.draw(edit rng)
       var done = 0
       while done < message.size {
         // An hour isn't near a multiple of seven minutes, so no piece comes just at the deadline.
@@ -813,7 +845,7 @@ test "the worker stops just when there's been no progress for the idle timeout" 
         expect worker.wait_for_exit(gap) is none
 
         end = max(done + 1, message.size - rng.below(6))
-        if end > quiet_bytes { deadline = Clock.monotonic() + 1h }
+        if progress.any(at => done <= at < end) { deadline = Clock.monotonic() + 1h }
         ledger.hear(say(message[done..end]))
         done = end
       }

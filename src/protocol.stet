@@ -19,6 +19,7 @@ pub type Message =
 pub type PartialSlice =
   | right_size(z: Size)  // There's been no message about it yet.
   | wrong_size           // It's the one that was just :damaged.
+  | overrunning          // So is this, but its latest bytes are all beyond the right size.
 
 // Lets the scanner scan up to slice `z`, but not that one.
 pub fn pause_at(z: Int) -> Text { "PAUSE-AT {z}\n" }
@@ -39,7 +40,9 @@ pub table Violation | message: LogLine {
 pub type Decoder {
   input: streams.Buffer,
   bytes_to_skip: Size = 0,  // The rest of a slice of the wrong size, which isn't worth holding.
-  arriving: Size? = none,   // The slice of the right size whose cells `next` is waiting for.
+  excess_bytes: Size = 0,  // How many bytes too long that slice is.
+  is_overrunning: Bool = false,  // Whether only those were left when `next` was last called.
+  arriving: Size? = none,  // The slice of the right size whose cells `next` is waiting for.
 }
 
 pub fn Decoder.new() -> Decoder { Decoder { input: streams.Buffer.new() } }
@@ -62,6 +65,7 @@ pub fn Decoder.greeting(edit self) -> Shape? {
 // Reads the next message, or returns none if that hasn't all arrived.
 pub fn Decoder.next(edit self, shape: Shape) -> Message? {
   skipped = min(@bytes_to_skip, @input.size())
+  @is_overrunning = @bytes_to_skip <= @excess_bytes
   @input.skip(skipped)
   @bytes_to_skip -= skipped
   if skipped > 0 and @bytes_to_skip == 0 { return :rest_of_slice }
@@ -84,7 +88,8 @@ pub fn Decoder.next(edit self, shape: Shape) -> Message? {
 
 // The slice that the bytes so far end in, once `next` has returned none.
 pub fn Decoder.partial_slice(self) -> PartialSlice? {
-  if @bytes_to_skip > 0 { :wrong_size } else { :right_size(try @arriving) }
+  if @bytes_to_skip == 0 { return :right_size(try @arriving) }
+  if @is_overrunning { :overrunning } else { :wrong_size }
 }
 
 data Header { z: Size, size: Size, checksum: Size }
@@ -106,6 +111,7 @@ fn Decoder.read_slice(edit self, header: Header, line_bytes: Size, shape: Shape)
     result == :damaged(header.z)
       and @input.buffered() == input[line_bytes..]
       and @bytes_to_skip == header.size
+      and @bytes_to_skip - @excess_bytes == min(header.size, shape.width * shape.height)
   }
 
   // Any other waits for its last byte. Then it's damaged only if its checksum is wrong, and
@@ -127,6 +133,7 @@ fn Decoder.read_slice(edit self, header: Header, line_bytes: Size, shape: Shape)
   if header.size != shape.width * shape.height {
     @input.skip(line_bytes)
     @bytes_to_skip = header.size
+    @excess_bytes = max(header.size - shape.width * shape.height, 0)
     return :damaged(header.z)
   }
 

@@ -46,6 +46,26 @@ test "a slice is partial from the end of its header until its last byte" {
   }
 }
 
+test "a slice is overrunning once a piece of it has no byte within the right size" {
+  piece_size = each(1..=12)
+  var decoder = Decoder.new()
+  for size in [30, 8, 10, 11] {
+    decoder.push("SLICE 4 {size} 0\n")
+    while decoder.next(Shape { width: 3, height: 3 }) is not none {}
+    expect decoder.partial_slice() == :wrong_size
+
+    for start in 0..size by piece_size {
+      decoder.push("#".repeat(min(piece_size, size - start)))
+      if start + piece_size >= size {
+        expect decoder.next(Shape { width: 3, height: 3 }) == :rest_of_slice
+      } else {
+        expect decoder.next(Shape { width: 3, height: 3 }) is none
+        expect decoder.partial_slice() == if start < 9 { :wrong_size } else { :overrunning }
+      }
+    }
+  }
+}
+
 test "a slice with any byte changed is damaged" (change: u8) {
   var cells = copy "123456789".bytes
   cells[each(0..9)] ^= change
