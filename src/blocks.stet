@@ -123,7 +123,7 @@ pub fn Block.of_slice(slice: Slice, z: Size, width: Size, threshold: u8) -> Bloc
 
   :scanned(cells) = slice else return Block.unknown(z)
   dense = runs.find_dense(cells, width, threshold)
-  pieces = dense.map(run => piece_of(run, z, width))
+  pieces = dense.map(run => piece_of(run, cells, z, width))
   links = runs.overlaps(dense, dense, width)
   merged = objects.merge(pieces, links)
   spec whole = merged
@@ -138,7 +138,7 @@ pub fn Block.of_slice(slice: Slice, z: Size, width: Size, threshold: u8) -> Bloc
   Block { start: z, end: z + 1, first: face, last: face, open: merged.regions }
 }
 
-fn piece_of(run: Run, z: Size, width: Size) -> Region {
+fn piece_of(run: Run, cells: [u8], z: Size, width: Size) -> Region {
   require width > 0
   proved require run.start < run.end <= run.start - run.start % width + width
 
@@ -149,11 +149,14 @@ fn piece_of(run: Run, z: Size, width: Size) -> Region {
   claim result.object.z.low == z and result.object.z.high == z
 
   row = run.start / width
+  densities = cells[run.start..run.end]
   object = Object {
     volume: run.end - run.start,
     x: Span { low: run.start - row * width, high: run.end - 1 - row * width },
     y: Span { low: row, high: row },
     z: Span { low: z, high: z },
+    peak: densities.max() else panic("a run isn't empty"),
+    mass: densities.sum(),
   }
 
   Region(object, proof_only(cells_of(run, z, width)))

@@ -14,7 +14,17 @@ test "a slice's cells touch along a side, and not at a corner or around the end 
     x: Span { low: 0, high: 2 },
     y: Span { low: 0, high: 1 },
     z: Span { low: 7, high: 7 },
+    peak: 1,
+    mass: 5,
   }
+}
+
+test "a run of any length has the peak and the mass of just its own cells" {
+  size = each(1, 2, 15, 16, 17, 33, 257, 65_533)
+  var cells = [u8(99)] + List.filled(size, u8(254)) + [u8(99)]
+  cells[each(1, 1 + size / 2, size)] = 255
+  object = Block.of_slice(:scanned(cells), 0, cells.size, 100).open[0].object
+  expect object.peak == 255 and object.mass == 254 * size + 1
 }
 
 test "two branches that meet in a later slice are one object" {

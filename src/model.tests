@@ -16,9 +16,10 @@ pub fn random_core(seed: u32, percent_missing: Int) -> Core {
   width = 1 + rng.below(7)
   height = 1 + rng.below(6)
   percent_dense = 10 + rng.below(60)
+  spread = [3, 128][rng.below(2)]  // A narrow one makes ties, and cells just at the threshold.
   for _ in 0..rng.below(15) {
     cells = List.filled_by(width * height, _ => {
-      u8(if rng.below(100) < percent_dense { 128 + rng.below(3) } else { 127 - rng.below(3) })
+      u8(if rng.below(100) < percent_dense { 128 + rng.below(spread) } else { 127 - rng.below(3) })
     })
 
     slices.push(if rng.below(100) < percent_missing { none } else { some(cells) })
@@ -43,6 +44,11 @@ fn Core.is_dense(self, cell: Cell) -> Bool {
   }
 
   @slices[cell.z] is some(cells) and cells[cell.y * @width + cell.x] >= threshold
+}
+
+fn Core.density(self, cell: Cell) -> u8 {
+  cells = @slices[cell.z] else panic("no object has a cell in a missing slice")
+  cells[cell.y * @width + cell.x]
 }
 
 fn Core.is_unknown(self, z: Int, is_cut_off: Bool) -> Bool {
@@ -77,11 +83,14 @@ pub fn Core.objects(self, is_cut_off: Bool) -> List<Object> {
       first = Cell { x: at % @width, y: at / @width, z }
       if not @is_dense(first) or not seen.add(first) { continue }
       cells = @flood(first, edit seen)
+      densities = cells.map(cell => @density(cell)).sorted()
       found.push(Object {
         volume: cells.size,
         x: span_of(cells.map(cell => cell.x)),
         y: span_of(cells.map(cell => cell.y)),
         z: span_of(cells.map(cell => cell.z)),
+        peak: densities[cells.size - 1],
+        mass: densities.sum(),
         is_incomplete: cells.any(cell => {
           @is_unknown(cell.z - 1, is_cut_off) or @is_unknown(cell.z + 1, is_cut_off)
         }),
@@ -89,5 +98,8 @@ pub fn Core.objects(self, is_cut_off: Bool) -> List<Object> {
     }
   }
 
-  found.sorted_by(o => [o.z.high, o.z.low, o.y.low, o.x.low, o.y.high, o.x.high, o.volume])
+  found.sorted_by(o => {
+    exact_mean = F64(o.mass) / F64(o.volume)
+    ([o.z.high, o.z.low, o.y.low, o.x.low, o.y.high, o.x.high, o.volume], o.peak, exact_mean)
+  })
 }

@@ -6,7 +6,24 @@ import ./space { Cell }
 pub data Span { low: Size, high: Size }
 
 // An object, or a piece of one. Its volume is a count of cells, and z is the slice's number.
-pub data Object { volume: Int, x: Span, y: Span, z: Span, is_incomplete: Bool = false }
+pub data Object {
+  volume: Int,
+  x: Span,
+  y: Span,
+  z: Span,
+  peak: u8,   // The highest density among its cells.
+  mass: Int,  // The sum of their densities. Unlike their mean, it adds up exactly from pieces.
+  is_incomplete: Bool = false,
+}
+
+// The average density, to the nearest whole number, with halves going up.
+pub fn Object.mean(self) -> Int {
+  require @volume > 0
+
+  claim (2 * result - 1) * @volume <= 2 * @mass < (2 * result + 1) * @volume
+
+  (@mass + @volume / 2).floor_div(@volume)
+}
 
 // An object with the cells that it's made of, which only proofs can see and which take no memory.
 pub type Region { pub readonly object: Object, pub readonly cells: ProofOnly<List<Cell>> }
@@ -56,6 +73,8 @@ fn Object.plus(self, other: Object) -> Object {
     x: @x.cover(other.x),
     y: @y.cover(other.y),
     z: @z.cover(other.z),
+    peak: max(@peak, other.peak),
+    mass: @mass + other.mass,
     is_incomplete: @is_incomplete or other.is_incomplete,
   }
 }

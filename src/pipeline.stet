@@ -136,7 +136,7 @@ fn join_slabs() {
 fn report(ended: [Region]) -> Text {
   var lines = ""
   for region in ended {
-    Object { volume, x, y, z, is_incomplete } = region.object
+    Object { volume, x, y, z, is_incomplete, .. } = region.object
     lines.add("\{\"volume\":{volume},\"x\":[{x.low},{x.high}],\"y\":[{y.low},{y.high}],")
     lines.add("\"z\":[{z.low},{z.high}],\"incomplete\":{is_incomplete}}\n")
   }

@@ -108,6 +108,7 @@ pub spec fn are_in_report_order(regions: [Region]) -> Bool {
 }
 
 // Objects go by their last slice, then their first slice, the rest of their box and their volume.
+// Ties go by their peak and then their mean, which for equal volumes follows their mass.
 pub spec fn may_precede(a: Object, b: Object) -> Bool {
   if a.z.high != b.z.high { return a.z.high < b.z.high }
   if a.z.low != b.z.low { return a.z.low < b.z.low }
@@ -116,5 +117,7 @@ pub spec fn may_precede(a: Object, b: Object) -> Bool {
   if a.y.high != b.y.high { return a.y.high < b.y.high }
   if a.x.high != b.x.high { return a.x.high < b.x.high }
   if a.volume != b.volume { return a.volume < b.volume }
-  b.is_incomplete or not a.is_incomplete
+  if a.is_incomplete != b.is_incomplete { return b.is_incomplete }
+  if a.peak != b.peak { return a.peak < b.peak }
+  a.mass <= b.mass
 }

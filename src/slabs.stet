@@ -153,8 +153,8 @@ fn in_report_order(take ended: List<Region>) -> List<Region> {
   claim every cell: Cell { count_in(result, cell) == count_in(old ended, cell) }
 
   ended.sort_by(region => {
-    Object { volume, x, y, z, is_incomplete } = region.object
-    ([z.high, z.low, y.low, x.low, y.high, x.high], volume, is_incomplete)
+    Object { volume, x, y, z, peak, mass, is_incomplete } = region.object
+    ([z.high, z.low, y.low, x.low, y.high, x.high], volume, is_incomplete, peak, mass)
   })
 
   ended

@@ -54,24 +54,26 @@ test "draining cuts off just the objects that reach the last slice" {
   expect found.map(object => (object.volume, object.is_incomplete)) == [(1, false), (2, true)]
 }
 
-// Each of the eight bits of `rank` sets one of the things that the report is ordered by, and the
+// Each of the ten bits of `rank` sets one of the things that the report is ordered by, and the
 // highest bit sets the one that counts most.
 fn ranked(rank: Int) -> Object {
-  bits = List.filled_by(8, at => (rank >> (7 - at)) & 1)
+  bits = List.filled_by(10, at => (rank >> (9 - at)) & 1)
   Object {
     z: Span { high: 5 + bits[0], low: bits[1] },
     y: Span { low: bits[2], high: 5 + bits[4] },
     x: Span { low: bits[3], high: 5 + bits[5] },
     volume: 20 + bits[6],
     is_incomplete: bits[7] == 1,
+    peak: u8(200 + bits[8]),
+    mass: 3000 + 100 * bits[9],
   }
 }
 
 // A test can't see the cells, so it can leave them out.
 fn region_of(object: Object) -> Region { Region(object, proof_only([])) }
 
-test "the report goes by the last slice, the first, the rest of the box and the volume" {
-  in_order = List.filled_by(256, rank => ranked(rank))
+test "the report goes by the last slice, the first, the box, the volume and the densities" {
+  in_order = List.filled_by(1024, rank => ranked(rank))
   backward = in_order.reversed().map(object => region_of(object))
   expect objects_of(in_report_order(backward)) == in_order
 }
