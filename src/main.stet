@@ -6,6 +6,7 @@ import sockets
 import tasks
 import ./intake { Count, Policy }
 import ./pipeline { WorkerCount }
+import ./report { Contents }
 import ./scanner
 
 // Finds the dense objects in a scanner's slices, and prints each as a line of JSON when it ends.
@@ -19,6 +20,7 @@ data Options {
   timeout: Timeout = 5s,        // how long the scanner may take over one slice
   retries: Size = 2,            // how many times to request a damaged slice again
   idle_timeout: Timeout = 10m,  // how long the scanner may go without progress, unless it's paused
+  densities: Bool,              // print each object's peak and mean density
 }
 
 Options is cli.Cli
@@ -40,6 +42,8 @@ fn Options.policy(self) -> Policy {
   }
 }
 
+fn Options.contents(self) -> Contents { Contents { has_densities: @densities } }
+
 fn run(options: Options) -> u8 {
   policy = options.policy()
   var source = scanner.connect(options.scanner, policy, options.idle_timeout) catch trouble {
@@ -47,8 +51,9 @@ fn run(options: Options) -> u8 {
     return io.report(scanner_failed, "fossils: {trouble}")
   }
 
+  contents = options.contents()
   width = source.shape.width
-  pipeline.run(options.workers, width, options.threshold, () => source.feed()) catch e {
+  pipeline.run(options.workers, width, options.threshold, contents, () => source.feed()) catch e {
     return io.report(output_lost, "fossils: output was lost: {e}")
   }
 

@@ -5,6 +5,7 @@ import json
 import random
 import server/scenarios {
   CommandResult, HostProcess, close, listen_at, main_host, run_command, start_command, wait, write,
+  write_bytes,
 }
 import sim
 import unix
@@ -897,4 +898,68 @@ test "a hold-up costs the scanner a tenth of the shorter timeout, or 10 ms" with
     _ = say(slice(1, "#") + "END 3\n")
     expect worker.wait_for_exit(1s) == 0 and worker.stdout() == line(3, "0,0", "0,2")
   })
+}
+
+// The scanner's greeting and slices. One with no cells is never sent.
+fn scan_of(width: Int, height: Int, slices: [List<u8>]) -> List<u8> {
+  var stream = copy "CORE {width} {height}\n".bytes
+  for z, cells in slices {
+    if cells.is_empty() { continue }
+    stream.append(concat(["SLICE {z} {cells.size} {crc.crc32(0, cells)}\n", cells]))
+  }
+
+  stream
+}
+
+fn ended_scan_of(width: Int, height: Int, slices: [List<u8>]) -> List<u8> {
+  concat([scan_of(width, height, slices), "END {slices.size}\n"])
+}
+
+// Runs the worker at its default threshold. The scanner sends `stream`, and hangs up a minute
+// later.
+fn expect_report(stream: [u8], options: Str, exit_code: Int, lines: [Str]) {
+  scenarios.run(main, autostart: false, () => {
+    listen_at("scanner", 7000)
+    worker = start_command("--scanner 127.0.0.1:7000 {options}")
+    _ = write_bytes("scanner", stream, 200ms)
+    if worker.wait_for_exit(1m) is none { close("scanner") }
+    expect worker.wait_for_exit(1s) == exit_code
+    expect worker.stdout() == lines.map(text => "{text}\n").join("")
+  })
+}
+
+const three_objects: List<List<u8>> = [
+  [200, 130, 0, 250, 0, 0],
+  [0, 131, 0, 0, 0, 140],
+  [0, 0, 0, 0, 0, 141],
+]
+
+test "--densities ends each line with the peak and the mean" with scenarios {
+  expect_report(ended_scan_of(6, 1, three_objects), "--densities", exit_code: 0, [
+    `{"volume":1,"x":[3,3],"y":[0,0],"z":[0,0],"incomplete":false,"peak":250,"mean":250}`,
+    `{"volume":3,"x":[0,1],"y":[0,0],"z":[0,1],"incomplete":false,"peak":200,"mean":154}`,
+    `{"volume":2,"x":[5,5],"y":[0,0],"z":[1,2],"incomplete":false,"peak":141,"mean":141}`,
+  ])
+}
+
+// Two objects with the same box and volume. One cell of the first is `corner`.
+fn twins(first: u8, corner: u8, second: u8) -> List<u8> {
+  ended_scan_of(3, 3, [
+    [corner, first, first, first, 0, 0, first, 0, second],
+    [first, 0, 0, 0, 0, 0, 0, 0, second],
+    [first, 0, second, 0, 0, second, second, second, second],
+  ])
+}
+
+test "objects that tie go by their peak, and then by their mean" with scenarios {
+  (stream, earlier, later) = each(
+    (twins(200, 200, 150), `"peak":150,"mean":150}`, `"peak":200,"mean":200}`),
+    (twins(150, 150, 200), `"peak":150,"mean":150}`, `"peak":200,"mean":200}`),
+    (twins(130, 200, 150), `"peak":150,"mean":150}`, `"peak":200,"mean":140}`),
+    (twins(130, 200, 200), `"peak":200,"mean":140}`, `"peak":200,"mean":200}`),
+  )
+
+  box = `{"volume":7,"x":[0,2],"y":[0,2],"z":[0,2],"incomplete":false,`
+  options = "--densities --slab-size {each(1, 2, 16)}"
+  expect_report(stream, options, exit_code: 0, [box + earlier, box + later])
 }

@@ -3,7 +3,7 @@
 import cores
 import io
 import tasks
-import ./objects { Object, Region }
+import ./report { Contents }
 import ./slabs { Ending, Front, Labeled, Slab }
 
 pub type WorkerCount = Int where 1 <= it <= 256  // The runtime uses at most 256 cores.
@@ -82,7 +82,13 @@ pub fn wait_for_join(count: Size) {
 }
 
 // Prints the objects in the slabs that `feed` submits. It fails if they can't be printed.
-pub fn run(workers: WorkerCount, width: Size, threshold: u8, feed: fn() -> Ending) {
+pub fn run(
+  workers: WorkerCount,
+  width: Size,
+  threshold: u8,
+  contents: Contents,
+  feed: fn() -> Ending,
+) {
   require width > 0
 
   // The output and the log may share a pipe, where two tasks' lines would break into each other.
@@ -96,7 +102,7 @@ pub fn run(workers: WorkerCount, width: Size, threshold: u8, feed: fn() -> Endin
       forever,
       () => tasks.each_index(workers, _ => label_slabs(width, threshold)),
     ),
-    () => tasks.uncanceled(forever, join_slabs),
+    () => tasks.uncanceled(forever, () => join_slabs(contents)),
   )
 }
 
@@ -109,7 +115,7 @@ fn label_slabs(width: Size, threshold: u8) {
 
 // Joining is done on another thread too. A noisy slab can take seconds, and the feeder would take
 // that for the scanner's delay.
-fn join_slabs() {
+fn join_slabs(contents: Contents) {
   // A slab's room is freed only once its objects have been printed.
   claim before Belt.mark_joined(_) { Belt.mark_joined.calls.size < io.write_stdout.calls.size }
 
@@ -119,7 +125,7 @@ fn join_slabs() {
       :work_on(slab) => {
         (next, lines) = cores.compute(() => {
           (after, ended) = front.join(slab.value)
-          (Frozen.of(after), Frozen.of(report(ended)))
+          (Frozen.of(after), Frozen.of(contents.lines(ended)))
         }) else panic("the joiner is never canceled")
 
         front = next
@@ -127,19 +133,7 @@ fn join_slabs() {
         io.write_stdout(lines.value)
         Belt.mark_joined(slab.end)  // This comes last, so that a slow reader pauses the scanner.
       }
-      :finish(ending) => return io.write_stdout(report(front.finish(ending)))
+      :finish(ending) => return io.write_stdout(contents.lines(front.finish(ending)))
     }
   }
-}
-
-// Returns a line of JSON for each object.
-fn report(ended: [Region]) -> Text {
-  var lines = ""
-  for region in ended {
-    Object { volume, x, y, z, is_incomplete, .. } = region.object
-    lines.add("\{\"volume\":{volume},\"x\":[{x.low},{x.high}],\"y\":[{y.low},{y.high}],")
-    lines.add("\"z\":[{z.low},{z.high}],\"incomplete\":{is_incomplete}}\n")
-  }
-
-  lines
 }
