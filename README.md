@@ -29,6 +29,9 @@ The volume is a count of cells. The box gives the lowest and highest column (x),
 | `--timeout TIME` | 5s | How long the scanner may take over one slice |
 | `--retries N` | 2 | How many times a slice is requested again before it's missing |
 | `--idle-timeout TIME` | 10m | How long the scanner may go without progress, unless it's paused or has ended |
+| `--min-volume N` | 1 | The least volume of a find |
+| `--min-peak N` | 0 | The least peak density of a find, up to 255 |
+| `--min-fragment N` | 1 | The volume at which an incomplete object is always a find |
 | `--densities` | off | End each object's line with its `peak` and `mean` |
 
 SIGTERM, SIGHUP or Ctrl-C *drains* the worker: it stops reading, finishes the slices that it has, and reports the objects that are still open as incomplete. It does the same if the scanner fails.

@@ -8,8 +8,9 @@ import ./intake { Count, Policy }
 import ./pipeline { WorkerCount }
 import ./report { Contents }
 import ./scanner
+import ./sifting { Sieve, Volume }
 
-// Finds the dense objects in a scanner's slices, and prints each as a line of JSON when it ends.
+// Finds the dense objects in a scanner's slices, and prints each find as JSON when it ends.
 data Options {
   scanner: settings.Peer,       // the scanner's address
   threshold: u8 = 128,          // the lowest density that counts as dense
@@ -20,6 +21,9 @@ data Options {
   timeout: Timeout = 5s,        // how long the scanner may take over one slice
   retries: Size = 2,            // how many times to request a damaged slice again
   idle_timeout: Timeout = 10m,  // how long the scanner may go without progress, unless it's paused
+  min_volume: Volume = 1,       // the least volume of a find
+  min_peak: u8 = 0,             // the least peak density of a find
+  min_fragment: Volume = 1,     // the volume at which an incomplete object is always a find
   densities: Bool,              // print each object's peak and mean density
 }
 
@@ -42,7 +46,12 @@ fn Options.policy(self) -> Policy {
   }
 }
 
-fn Options.contents(self) -> Contents { Contents { has_densities: @densities } }
+fn Options.contents(self) -> Contents {
+  Contents {
+    sieve: Sieve { min_volume: @min_volume, min_peak: @min_peak, min_fragment: @min_fragment },
+    has_densities: @densities,
+  }
+}
 
 fn run(options: Options) -> u8 {
   policy = options.policy()

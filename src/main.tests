@@ -566,6 +566,11 @@ test "the timeouts and the retries are checked before the scanner is tried" with
     ("--idle-timeout 1s --flush-after 0s", 1, "reach"),
   )
 
+  expect_refusal(options, exit_code, complaint)
+}
+
+// Runs the worker with no scanner there.
+fn expect_refusal(options: Str, exit_code: Int, complaint: Str) {
   scenarios.run(main, autostart: false, () => {
     outcome = run_command("--scanner 127.0.0.1:1 {options}")
     expect outcome.exit_code == exit_code and outcome.stdout == ""
@@ -962,4 +967,41 @@ test "objects that tie go by their peak, and then by their mean" with scenarios 
   box = `{"volume":7,"x":[0,2],"y":[0,2],"z":[0,2],"incomplete":false,`
   options = "--densities --slab-size {each(1, 2, 16)}"
   expect_report(stream, options, exit_code: 0, [box + earlier, box + later])
+}
+
+test "an object is judged whole, with all its branches" with scenarios {
+  fork = ended_scan_of(3, 1, [[255, 0, 128], [128, 0, 128], [128, 128, 128]])
+  found = `{"volume":7,"x":[0,2],"y":[0,0],"z":[0,2],"incomplete":false,"peak":255,"mean":146}`
+  min_volume = each(7, 8)
+  lines: List<Str> = if min_volume == 7 { [found] } else { [] }
+  options = "--min-volume {min_volume} --min-peak 255 --densities --slab-size {each(1, 2, 16)}"
+  expect_report(fork, options, exit_code: 0, lines)
+}
+
+test "by default, even one cell of no density is a find" with scenarios {
+  expect_report(ended_scan_of(1, 1, [[0]]), "--threshold 0 --densities", exit_code: 0, [
+    `{"volume":1,"x":[0,0],"y":[0,0],"z":[0,0],"incomplete":false,"peak":0,"mean":0}`,
+  ])
+}
+
+test "a find is printed as soon as it ends, and a slab of specks frees its room" with scenarios {
+  with_worker("--min-volume 2 --slab-size 2 --max-slabs 1", worker => {
+    _ = say("CORE 3 1\n")
+    expect say(slice(0, "# #") + slice(1, "   ")) == "PAUSE-AT 4\n" and worker.stdout() == ""
+    _ = say(slice(2, "## ") + slice(3, "  #"))
+    expect worker.stdout() == line(2, "0,1", "2,2")
+  })
+}
+
+test "the sieve's options are checked before the scanner is tried" with scenarios {
+  (options, exit_code, complaint) = each(
+    ("--min-volume 0", 2, "--min-volume"),
+    ("--min-volume 1.5", 2, "--min-volume"),
+    ("--min-peak 256", 2, "--min-peak"),
+    ("--min-peak -1", 2, "--min-peak"),
+    ("--min-fragment 0", 2, "--min-fragment"),
+    ("--min-volume 1 --min-peak 0 --min-fragment 1", 1, "reach"),
+  )
+
+  expect_refusal(options, exit_code, complaint)
 }

@@ -1,5 +1,5 @@
 // Runs the stages at once: something that feeds in slabs, the workers that label them, and the
-// joiner, which puts them back in order and prints the objects.
+// joiner, which puts them back in order and prints the finds.
 import cores
 import io
 import tasks
@@ -73,7 +73,7 @@ default Belt = Slabs {}
 // Hands over the next slab. Call it from the `feed` of `run`.
 pub fn submit(take slab: Slab) { Belt.submit(slab) }
 
-// How many slices have been joined, and had their objects printed.
+// How many slices have been joined, and had their finds printed.
 pub fn joined() -> Size { Belt.joined() }
 
 // Waits until more than `count` slices have been joined, or the task is canceled or out of time.
@@ -81,7 +81,7 @@ pub fn wait_for_join(count: Size) {
   _ = slab_joined.wait_until(forever, () => Belt.joined() > count)
 }
 
-// Prints the objects in the slabs that `feed` submits. It fails if they can't be printed.
+// Prints the finds in the slabs that `feed` submits. It fails if they can't be printed.
 pub fn run(
   workers: WorkerCount,
   width: Size,
@@ -116,7 +116,7 @@ fn label_slabs(width: Size, threshold: u8) {
 // Joining is done on another thread too. A noisy slab can take seconds, and the feeder would take
 // that for the scanner's delay.
 fn join_slabs(contents: Contents) {
-  // A slab's room is freed only once its objects have been printed.
+  // A slab's room is freed only once its finds have been printed.
   claim before Belt.mark_joined(_) { Belt.mark_joined.calls.size < io.write_stdout.calls.size }
 
   var front = Frozen.of(Front.new())
@@ -125,7 +125,7 @@ fn join_slabs(contents: Contents) {
       :work_on(slab) => {
         (next, lines) = cores.compute(() => {
           (after, ended) = front.join(slab.value)
-          (Frozen.of(after), Frozen.of(contents.lines(ended)))
+          (Frozen.of(after), Frozen.of(contents.lines(contents.sieve.sift(ended))))
         }) else panic("the joiner is never canceled")
 
         front = next
@@ -133,7 +133,8 @@ fn join_slabs(contents: Contents) {
         io.write_stdout(lines.value)
         Belt.mark_joined(slab.end)  // This comes last, so that a slow reader pauses the scanner.
       }
-      :finish(ending) => return io.write_stdout(contents.lines(front.finish(ending)))
+      :finish(ending) =>
+        return io.write_stdout(contents.lines(contents.sieve.sift(front.finish(ending))))
     }
   }
 }

@@ -1,13 +1,14 @@
 // What's printed of the objects.
 import ./objects { Object, Region }
+import ./sifting { Sieve }
 
 // What the user has asked to see.
-pub data Contents { has_densities: Bool = false }
+pub data Contents { sieve: Sieve = Sieve {}, has_densities: Bool = false }
 
-// Returns a line of JSON for each object.
-pub fn Contents.lines(self, regions: [Region]) -> Text {
+// Returns a line of JSON for each find.
+pub fn Contents.lines(self, finds: [Region]) -> Text {
   var lines = ""
-  for region in regions {
+  for region in finds {
     Object { volume, x, y, z, peak, is_incomplete, .. } = region.object
     lines.add("\{\"volume\":{volume},\"x\":[{x.low},{x.high}],\"y\":[{y.low},{y.high}],")
     lines.add("\"z\":[{z.low},{z.high}],\"incomplete\":{is_incomplete}")
