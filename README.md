@@ -33,6 +33,7 @@ The volume is a count of cells. The box gives the lowest and highest column (x),
 | `--min-peak N` | 0 | The least peak density of a find, up to 255 |
 | `--min-fragment N` | 1 | The volume at which an incomplete object is always a find |
 | `--densities` | off | End each object's line with its `peak` and `mean` |
+| `--summary` | off | End the output with a line that accounts for the finds and the specks |
 
 SIGTERM, SIGHUP or Ctrl-C *drains* the worker: it stops reading, finishes the slices that it has, and reports the objects that are still open as incomplete. It does the same if the scanner fails.
 

@@ -25,6 +25,7 @@ data Options {
   min_peak: u8 = 0,             // the least peak density of a find
   min_fragment: Volume = 1,     // the volume at which an incomplete object is always a find
   densities: Bool,              // print each object's peak and mean density
+  summary: Bool,                // end with an account of the finds and the specks
 }
 
 Options is cli.Cli
@@ -50,6 +51,7 @@ fn Options.contents(self) -> Contents {
   Contents {
     sieve: Sieve { min_volume: @min_volume, min_peak: @min_peak, min_fragment: @min_fragment },
     has_densities: @densities,
+    has_summary: @summary,
   }
 }
 

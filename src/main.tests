@@ -1001,7 +1001,102 @@ test "the sieve's options are checked before the scanner is tried" with scenario
     ("--min-peak -1", 2, "--min-peak"),
     ("--min-fragment 0", 2, "--min-fragment"),
     ("--min-volume 1 --min-peak 0 --min-fragment 1", 1, "reach"),
+    ("--min-volume 5000000000 --min-peak 255 --min-fragment 10 --densities --summary", 1, "reach"),
   )
 
   expect_refusal(options, exit_code, complaint)
+}
+
+test "the summary accounts for what was left out" with scenarios {
+  options = "--min-volume 2 --min-peak 200 --summary"
+  expect_report(ended_scan_of(6, 1, three_objects), options, exit_code: 0, [
+    `{"volume":3,"x":[0,1],"y":[0,0],"z":[0,1],"incomplete":false}`,
+    `{"slices":3,"missing":0,"cut_off":false,"finds":1,"find_cells":3,`
+      + `"specks":2,"speck_cells":3,"largest_speck":2}`,
+  ])
+}
+
+test "when the scanner fails, what's cut off is a find, and the summary follows" with scenarios {
+  stream = concat([scan_of(6, 1, three_objects), each("", "END 2\n", "SLICE 3 6 0\n#")])
+  expect_report(stream, "--min-volume 100 --summary", exit_code: 1, [
+    `{"volume":2,"x":[5,5],"y":[0,0],"z":[1,2],"incomplete":true}`,
+    `{"slices":3,"missing":0,"cut_off":true,"finds":1,"find_cells":2,`
+      + `"specks":2,"speck_cells":4,"largest_speck":3}`,
+  ])
+}
+
+test "beside a missing slice, a small fragment is a find only by its peak" with scenarios {
+  stream = ended_scan_of(4, 1, [[130, 130, 0, 130], [], [130, 0, 0, 250], [0, 130, 130, 0]])
+  expect_report(stream, "--min-peak 200 --min-fragment 2 --summary", exit_code: 4, [
+    `{"volume":2,"x":[0,1],"y":[0,0],"z":[0,0],"incomplete":true}`,
+    `{"volume":1,"x":[3,3],"y":[0,0],"z":[2,2],"incomplete":true}`,
+    `{"slices":4,"missing":1,"cut_off":false,"finds":2,"find_cells":3,`
+      + `"specks":3,"speck_cells":4,"largest_speck":2}`,
+  ])
+}
+
+const no_objects = `"finds":0,"find_cells":0,"specks":0,"speck_cells":0,"largest_speck":0}`
+
+test "a scan with no slice to use has a summary too" with scenarios {
+  (sent, exit_code, slices) = each(
+    ("END 0\n", 0, `{"slices":0,"missing":0,"cut_off":false,`),
+    ("", 1, `{"slices":0,"missing":0,"cut_off":true,`),
+    ("PAUSED 40\n", 1, `{"slices":40,"missing":40,"cut_off":true,`),
+    ("END 40\n", 1, `{"slices":40,"missing":40,"cut_off":false,`),
+  )
+
+  expect_report("CORE 1 1\n{sent}", "--summary --timeout 1h", exit_code, [slices + no_objects])
+}
+
+test "there's no summary if the scanner never greeted" with scenarios {
+  expect_report(each("CORE 1", "CORE 0 0\n"), "--summary", exit_code: 1, [])
+}
+
+test "a signal is followed by the summary, once the scanner has greeted" with scenarios {
+  (sent, stdout) = each(
+    (Text("CORE 3"), Text("")),
+    ("CORE 3 1\n", `{"slices":0,"missing":0,"cut_off":true,` + no_objects + "\n"),
+    (
+      "CORE 3 1\n" + slice(0, "# #") + slice(1, "  #"),
+      line(2, "2,2", "0,1", is_incomplete: true)
+        + `{"slices":2,"missing":0,"cut_off":true,"finds":1,"find_cells":2,`
+        + `"specks":1,"speck_cells":1,"largest_speck":1}`
+        + "\n",
+    ),
+  )
+
+  with_worker("--min-volume 5 --summary", worker => {
+    _ = say(sent)
+    simulate(only: [], () => {
+      worker.signal(:term)
+      expect worker.wait_for_exit(1m) == 143
+    })
+
+    expect worker.stdout() == stdout and worker.stderr() == ""
+  })
+}
+
+test "so it is if the greeting is read in the instant of the signal" with scenarios {
+  with_worker("--summary", worker => {
+    _ = say("CORE")
+    simulate(only: [], () => {
+      sim.set_max_delay(0s)
+      main_host().pause(1s)
+      _ = say(" 1 1\n")
+      worker.signal(:term)
+      expect worker.wait_for_exit(2s) == 143
+    })
+
+    expect worker.stdout() == `{"slices":0,"missing":0,"cut_off":true,` + no_objects + "\n"
+  })
+}
+
+test "a summary that can't be written is lost output" with scenarios {
+  with_worker("--summary --slab-size 1", worker => {
+    _ = say("CORE 1 1\n" + slice(0, "#") + slice(1, " "))
+    expect worker.stdout() == line(1, "0,0", "0,0")
+    worker.close_output()
+    _ = say("END 2\n")
+    expect worker.wait_for_exit(1s) == 3 and worker.stderr().contains("output was lost")
+  })
 }

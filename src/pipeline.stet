@@ -4,6 +4,7 @@ import cores
 import io
 import tasks
 import ./report { Contents }
+import ./sifting { Tally }
 import ./slabs { Ending, Front, Labeled, Slab }
 
 pub type WorkerCount = Int where 1 <= it <= 256  // The runtime uses at most 256 cores.
@@ -119,22 +120,32 @@ fn join_slabs(contents: Contents) {
   // A slab's room is freed only once its finds have been printed.
   claim before Belt.mark_joined(_) { Belt.mark_joined.calls.size < io.write_stdout.calls.size }
 
-  var front = Frozen.of(Front.new())
+  var front = Frozen.of(Front.new()), tally = Tally {}, missing_count = 0
   while slab_labeled.wait_for_item(() => Belt.next_to_join()) is :ok(turn) {
     match turn {
       :work_on(slab) => {
-        (next, lines) = cores.compute(() => {
+        (next, next_tally, lines) = cores.compute(() => {
           (after, ended) = front.join(slab.value)
-          (Frozen.of(after), Frozen.of(contents.lines(contents.sieve.sift(ended))))
+          (finds, counted) = contents.sieve.sift(ended, tally)
+          (Frozen.of(after), counted, Frozen.of(contents.lines(finds)))
         }) else panic("the joiner is never canceled")
 
         front = next
+        tally = next_tally
+        missing_count += slab.missing.size
         for z in slab.missing { Log.line("fossils: slice {z} is missing") }
         io.write_stdout(lines.value)
         Belt.mark_joined(slab.end)  // This comes last, so that a slow reader pauses the scanner.
       }
-      :finish(ending) =>
-        return io.write_stdout(contents.lines(contents.sieve.sift(front.finish(ending))))
+      :finish(ending) => {
+        (finds, total) = contents.sieve.sift(front.finish(ending), tally)
+        io.write_stdout(contents.lines(finds))
+        if contents.has_summary {
+          io.write_stdout(report.summary(Belt.joined(), missing_count, ending, total))
+        }
+
+        return
+      }
     }
   }
 }

@@ -1,9 +1,14 @@
 // What's printed of the objects.
 import ./objects { Object, Region }
-import ./sifting { Sieve }
+import ./sifting { Sieve, Tally }
+import ./slabs { Ending }
 
 // What the user has asked to see.
-pub data Contents { sieve: Sieve = Sieve {}, has_densities: Bool = false }
+pub data Contents {
+  sieve: Sieve = Sieve {},
+  has_densities: Bool = false,
+  has_summary: Bool = false,
+}
 
 // Returns a line of JSON for each find.
 pub fn Contents.lines(self, finds: [Region]) -> Text {
@@ -20,4 +25,12 @@ pub fn Contents.lines(self, finds: [Region]) -> Text {
   }
 
   lines
+}
+
+// Returns the line of JSON that follows the finds.
+pub fn summary(slices: Int, missing: Int, ending: Ending, tally: Tally) -> Text {
+  Tally { finds, find_cells, specks, speck_cells, largest_speck } = tally
+  "\{\"slices\":{slices},\"missing\":{missing},\"cut_off\":{ending is :cut_off},"
+    + "\"finds\":{finds},\"find_cells\":{find_cells},"
+    + "\"specks\":{specks},\"speck_cells\":{speck_cells},\"largest_speck\":{largest_speck}}\n"
 }
