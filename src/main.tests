@@ -1100,3 +1100,73 @@ test "a summary that can't be written is lost output" with scenarios {
     expect worker.wait_for_exit(1s) == 3 and worker.stderr().contains("output was lost")
   })
 }
+
+// A slow model of the output with --densities and --summary, from the ticket's words.
+fn expected_report(core: Core, sieve: Sieve, is_cut_off: Bool) -> Text {
+  var output = "", finds = List<Int>(), specks = List<Int>()
+  for object in core.objects(is_cut_off) {
+    falls_short = object.volume < sieve.min_volume or object.peak < sieve.min_peak
+    if falls_short and (not object.is_incomplete or object.volume < sieve.min_fragment) {
+      specks.push(object.volume)
+      continue
+    }
+
+    finds.push(object.volume)
+    mean = (F64(object.mass) / F64(object.volume)).round()
+    output.add(as_json(object).trim_suffix("}") + ",\"peak\":{object.peak},\"mean\":{mean}}\n")
+  }
+
+  summary = json.object()
+    .put("slices", core.slices.size)
+    .put("missing", core.slices.count(cells => cells is none))
+    .put("cut_off", is_cut_off)
+    .put("finds", finds.size)
+    .put("find_cells", finds.sum())
+    .put("specks", specks.size)
+    .put("speck_cells", specks.sum())
+    .put("largest_speck", specks.max() else 0)
+    .finish()
+  "{output}{summary}\n"
+}
+
+fn options_for(sieve: Sieve) -> Text {
+  "--scanner 127.0.0.1:7000 --densities --summary --min-volume {sieve.min_volume} "
+    + "--min-peak {sieve.min_peak} --min-fragment {sieve.min_fragment}"
+}
+
+test "whatever the sieve, the report is the model's, and the log and the exit code don't change" (
+  seed: u32,
+  min_volume: Few,
+  min_fragment: Few,
+  slab_size: Few,
+  workers: Few,
+) with scenarios {
+  core = model.random_core(seed, percent_missing: 10)
+  sieve = Sieve { min_volume, min_peak: each(0, 130, 220), min_fragment }
+  with_fake_scanner(core, Habits {}, () => {
+    outcome = run_command("{options_for(sieve)} --slab-size {slab_size} --workers {workers}")
+    expect outcome.stdout == expected_report(core, sieve, is_cut_off: false)
+    expect outcome.stderr == expected_log(core)
+    expect outcome.exit_code == if core.slices.any(cells => cells is none) { 4 } else { 0 }
+  })
+}
+
+test "wherever a signal cuts off the scan, the summary says what was used" with scenarios {
+  core = model.drawn_core(branches)
+  sieve = Sieve { min_volume: 5, min_fragment: 2 }
+  with_fake_scanner(core, Habits { pace: 100ms }, () => {
+    worker = start_command("{options_for(sieve)} --slab-size {each(1, 3)}")
+    wait(50ms)
+    simulate(only: [], () => {
+      sim.set_max_delay(10ms)
+      wait(Duration.from_ms(Sim.below(400)))
+      worker.signal(:term)
+      expect worker.wait_for_exit(1m) == 143
+    })
+
+    summary = worker.stdout().cut_text(`"slices":`).1 else panic("there's a summary")
+    count = summary.cut(',').0.to_int() else panic("it starts with a number")
+    used = Core { ..core, slices: core.slices[..count] }
+    expect worker.stdout() == expected_report(used, sieve, is_cut_off: true)
+  })
+}

@@ -42,6 +42,41 @@ def settings_do_not_change_the_output():
     assert total_volume == sum(cells.count(DENSE) for cells in slices)
 
 
+def sifting_accounts_for_every_cell():
+    """The finds are the unsifted lines that pass, and the summary has the rest."""
+    rng = random.Random(2)
+    slices = [rng.randbytes(100 * 80) for _ in range(40)]
+
+    def scan(*options):
+        scanner = Scanner(100, 80, 40, lambda z: slices[z], lost={20})
+        worker = scanner.start_worker("--threshold", 200, "--retries", 0, "--densities", *options)
+        return objects_in(finish(worker, 4))
+
+    def is_find(each):
+        is_fragment = each["incomplete"] and each["volume"] >= 3
+        return is_fragment or (each["volume"] >= 10 and each["peak"] >= 253)
+
+    everything = scan()
+    finds = [each for each in everything if is_find(each)]
+    specks = [each["volume"] for each in everything if not is_find(each)]
+    dense_count = sum(cell >= 200 for cells in slices[:20] + slices[21:] for cell in cells)
+    summary = {
+        "slices": 40, "missing": 1, "cut_off": False,
+        "finds": len(finds), "find_cells": dense_count - sum(specks),
+        "specks": len(specks), "speck_cells": sum(specks), "largest_speck": max(specks),
+    }
+    sieve = ["--min-volume", 10, "--min-peak", 253, "--min-fragment", 3, "--summary"]
+    for slab_size, workers in [(1, 8), (7, 3), (1_000_000, 1)]:
+        assert scan(*sieve, "--slab-size", slab_size, "--workers", workers) == finds + [summary]
+
+
+def a_mass_may_pass_32_bits():
+    """The mean is just halfway, so it would round down if any of the mass were lost."""
+    slices = [b"\xfe" * 512 * 512, b"\xff" * 512 * 512]
+    worker = Scanner(512, 512, 100, lambda z: slices[z % 2]).start_worker("--densities")
+    assert [(each["peak"], each["mean"]) for each in objects_in(finish(worker, 0))] == [(255, 255)]
+
+
 def a_lost_slice_times_out():
     scanner = Scanner(1, 1, 5, lambda z: DENSE, lost={3})
     found = objects_in(finish(scanner.start_worker("--timeout", "50ms"), 4))
@@ -206,9 +241,23 @@ def memory_does_not_grow_with_the_core():
     assert usage.ru_maxrss < 100 * 1024, f"{usage.ru_maxrss} KB"  # Six slabs are 24 MB.
 
 
-# This goes first, since a child's peak memory starts from this process's.
+def memory_does_not_grow_with_the_specks():
+    """That's 20 million specks, so five bytes kept for each would be too many."""
+    slices = [(DENSE + ROCK) * 500, (ROCK + DENSE) * 500]
+    scanner = Scanner(1000, 1, 40_000, lambda z: slices[z % 2])
+    worker = scanner.start_worker("--min-volume", 2, "--summary")
+    summary = json.loads(worker.stdout.read())
+    _, status, usage = os.wait4(worker.pid, 0)
+    assert status == 0 and summary["specks"] == 20_000_000
+    assert usage.ru_maxrss < 90 * 1024, f"{usage.ru_maxrss} KB"
+
+
+# These go first, since a child's peak memory starts from this process's.
 memory_does_not_grow_with_the_core()
+memory_does_not_grow_with_the_specks()
 settings_do_not_change_the_output()
+sifting_accounts_for_every_cell()
+a_mass_may_pass_32_bits()
 a_lost_slice_times_out()
 a_flood_from_a_jammed_scanner_is_cut_off()
 the_log_and_the_output_can_share_a_pipe()
