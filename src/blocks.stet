@@ -147,6 +147,9 @@ fn piece_of(run: Run, cells: [u8], z: Size, width: Size) -> Region {
   claim result.object.x.low == run.start % width and result.object.x.high == (run.end - 1) % width
   claim result.object.y.low == run.start / width and result.object.y.high == (run.end - 1) / width
   claim result.object.z.low == z and result.object.z.high == z
+  claim every scan: Scan {
+    if scan.has_cells(z, cells, width) { scan.has_densities_of(result) }
+  }
 
   row = run.start / width
   densities = cells[run.start..run.end]
@@ -159,7 +162,14 @@ fn piece_of(run: Run, cells: [u8], z: Size, width: Size) -> Region {
     mass: densities.sum(),
   }
 
-  Region(object, proof_only(cells_of(run, z, width)))
+  piece = Region(object, proof_only(cells_of(run, z, width)))
+  prove every scan: Scan {
+    if scan.has_cells(z, cells, width) { scan.has_densities_of(piece) }
+  } by {
+    a_row_has_these_densities(scan, cell_at(run.start, z, width), run.end - run.start, cells)
+  }
+
+  piece
 }
 
 spec fn cells_of(run: Run, z: Int, width: Int) -> [Cell] {

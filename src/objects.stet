@@ -1,5 +1,6 @@
 // What's known about a dense object, and how pieces that touch add up to one.
 import graph
+import ./scans { Scan }
 import ./space { Cell }
 
 // The lowest and the highest coordinate along one axis. Both are included.
@@ -81,6 +82,11 @@ fn Object.plus(self, other: Object) -> Object {
 
 fn Region.plus(self, other: Region) -> Region {
   claim result.cells == @cells + other.cells and result.object == @object.plus(other.object)
+  claim every scan: Scan {
+    if scan.has_densities_of(self) and scan.has_densities_of(other) {
+      scan.has_densities_of(result)
+    }
+  }
 
   Region { object: @object.plus(other.object), cells: proof_only(@cells + other.cells) }
 }
@@ -157,6 +163,17 @@ pub spec fn Merged.has_cells_of(self, pieces: [Region]) -> Bool {
     }
 }
 
+// If the pieces have the right peaks and masses, so do the regions.
+pub spec fn Merged.keeps_densities_of(self, pieces: [Region]) -> Bool {
+  opaque
+
+  every scan: Scan {
+    if every piece in pieces { scan.has_densities_of(piece) } {
+      every region in @regions { scan.has_densities_of(region) }
+    }
+  }
+}
+
 // Makes one object of each group of pieces that are linked, directly or through others.
 pub fn merge(pieces: [Region], links: [Link]) -> Merged {
   require every link in links { link.from < pieces.size and link.to < pieces.size }
@@ -170,6 +187,7 @@ pub fn merge(pieces: [Region], links: [Link]) -> Merged {
   }
 
   claim result.has_cells_of(pieces) and result.follows(links)
+  claim result.keeps_densities_of(pieces)
 
   var groups = graph.UnionFind.new()
   for done, link in links {
@@ -209,6 +227,12 @@ pub fn merge(pieces: [Region], links: [Link]) -> Merged {
     invariant every a in 0..index {
       every b in 0..index {
         (owners[a] == owners[b]) == (grouped.smallest_in_set(a) == grouped.smallest_in_set(b))
+      }
+    }
+
+    invariant every scan: Scan {
+      if every each in pieces { scan.has_densities_of(each) } {
+        every region in regions { scan.has_densities_of(region) }
       }
     }
 

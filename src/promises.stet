@@ -120,3 +120,14 @@ pub proof fn objects_are_incomplete_just_where_due(scan: Scan, answer: [Region])
     }
   }
 }
+
+// Of two objects that tie in all else, the one with the lower peak is first, and then the one with
+// the lower mean.
+pub proof fn ties_go_by_peak_and_then_by_mean(a: Object, b: Object) {
+  require may_precede(a, b) and a.volume > 0 and a == Object { ..b, peak: a.peak, mass: a.mass }
+
+  claim a.peak <= b.peak
+  claim if a.peak == b.peak and a.mean() returns lower and b.mean() returns higher {
+    lower <= higher
+  }
+}

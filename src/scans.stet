@@ -18,9 +18,31 @@ pub spec fn Scan.is_dense(self, cell: Cell) -> Bool {
     and density >= @threshold
 }
 
+// It's 0 for a cell that wasn't scanned.
+pub spec fn Scan.density(self, cell: Cell) -> Int {
+  opaque
+
+  some(:scanned(cells)) = @slices.get(cell.z) else return 0
+  cells.get(cell.y * @width + cell.x) else 0
+}
+
+// The region's mass is the sum of its cells' densities, and its peak is the highest of them.
+pub spec fn Scan.has_densities_of(self, region: Region) -> Bool {
+  opaque
+
+  region.object.mass == region.cells.sum(cell => @density(cell))
+    and (every cell in region.cells { @density(cell) <= region.object.peak })
+    and any cell in region.cells { @density(cell) == region.object.peak }
+}
+
 // The scan has this as slice `z`, and is read with this width and threshold.
 pub spec fn Scan.has_slice(self, z: Int, slice: Slice, width: Int, threshold: u8) -> Bool {
   @slices.get(z) == slice and @width == width and @threshold == threshold
+}
+
+// The scan has these densities as slice `z`, in rows of this width.
+pub spec fn Scan.has_cells(self, z: Int, cells: [u8], width: Int) -> Bool {
+  @slices.get(z) is some(:scanned(scanned)) and scanned == cells and @width == width
 }
 
 // Whether slice `z` is missing, or was cut off.
@@ -40,10 +62,12 @@ pub spec fn Stretch.is_beside_unknown(self, z: Int) -> Bool {
 }
 
 // The region is dense and in one piece, and it's incomplete just if it touches an unknown slice.
+// Its peak and its mass are right.
 pub spec fn Stretch.has_piece(self, region: Region) -> Bool {
   opaque
 
   (every cell in region.cells { @is_dense(cell) })
+    and @scan.has_densities_of(region)
     and are_connected(region.cells)
     and region.object.is_incomplete == any cell in region.cells { @is_beside_unknown(cell.z) }
 }

@@ -1,7 +1,7 @@
 // Labels slabs, each by itself, and joins them in order.
 import ./blocks { Block, Slice }
 import ./objects { Object, Region, count_in, total_volume }
-import ./scans { Scan, Stretch, are_in_report_order }
+import ./scans { Scan, Stretch, are_in_report_order, may_precede }
 import ./space { Cell }
 
 // Consecutive slices, of which the first has the number `start`.
@@ -152,10 +152,21 @@ fn in_report_order(take ended: List<Region>) -> List<Region> {
   claim is_permutation(result, old ended) and are_in_report_order(result)
   claim every cell: Cell { count_in(result, cell) == count_in(old ended, cell) }
 
-  ended.sort_by(region => {
-    Object { volume, x, y, z, peak, mass, is_incomplete } = region.object
-    ([z.high, z.low, y.low, x.low, y.high, x.high], volume, is_incomplete, peak, mass)
-  })
+  ended.sort_by(region => sort_key(region.object))
+  prove every later in 0..ended.size {
+    every earlier in 0..later { may_precede(ended[earlier].object, ended[later].object) }
+  } by {
+    the_keys_give_the_order(ended[earlier].object, ended[later].object)
+  }
 
   ended
+}
+
+fn sort_key(object: Object) -> ([Size; 6], Int, Bool, u8, Int) {
+  Object { volume, x, y, z, peak, mass, is_incomplete } = object
+  ([z.high, z.low, y.low, x.low, y.high, x.high], volume, is_incomplete, peak, mass)
+}
+
+proof fn the_keys_give_the_order(a: Object, b: Object) {
+  claim may_precede(a, b) or sort_key(b) < sort_key(a)
 }

@@ -37,6 +37,8 @@ spec fn Joint.has_pieces(self) -> Bool {
 
 spec fn is_marked_copy(piece: Region, region: Region, is_marked: Bool) -> Bool {
   piece.cells == region.cells
+    and piece.object.peak == region.object.peak
+    and piece.object.mass == region.object.mass
     and piece.object.is_incomplete == (region.object.is_incomplete or is_marked)
 }
 
@@ -252,6 +254,7 @@ proof fn a_renumbered_face_shows(
 // What `join` has made before it takes out the objects that have ended.
 spec fn Joint.is_merged(self, merged: Merged, whole: Block) -> Bool {
   merged.has_cells_of(@pieces)
+    and merged.keeps_densities_of(@pieces)
     and merged.follows(@links)
     and merged.owners.size == @pieces.size
     and @earlier.open.size <= @pieces.size

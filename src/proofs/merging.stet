@@ -39,6 +39,7 @@ pub spec fn links_suffice(stretch: Stretch, pieces: [Region], links: [Link]) -> 
 
 pub proof fn gives_objects(stretch: Stretch, pieces: [Region], links: [Link], merged: Merged) {
   require merged.has_cells_of(pieces) and merged.follows(links)
+  require merged.keeps_densities_of(pieces)
   require every piece in pieces { stretch.has_piece(piece) }
   require links_touch(pieces, links) and links_suffice(stretch, pieces, links)
 
@@ -78,7 +79,7 @@ proof fn gives_a_piece(
     and merged.follows(links)
     and 0 <= position < merged.regions.size
   require every piece in pieces { stretch.has_piece(piece) }
-  require links_touch(pieces, links)
+  require links_touch(pieces, links) and merged.keeps_densities_of(pieces)
 
   claim stretch.has_piece(merged.regions[position])
 

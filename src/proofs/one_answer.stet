@@ -6,7 +6,7 @@ proof fn an_object_is_a_component(scan: Scan, region: Region) {
   require scan.has_object(region)
 
   claim every cell in region.cells { scan.is_dense(cell) and 0 <= cell.z < scan.slices.size }
-  claim are_connected(region.cells)
+  claim are_connected(region.cells) and scan.has_densities_of(region)
   claim every cell in region.cells {
     every next: Cell {
       if touch(cell, next) and scan.is_dense(next) { region.cells.has(next) }
@@ -52,6 +52,12 @@ proof fn objects_that_share_a_cell_are_equal(scan: Scan, a: Region, b: Region, c
   prove every cell: Cell { a.cells.count_of(cell) == b.cells.count_of(cell) }
   permutation_size(a.cells, b.cells)
   prove a.object.is_incomplete == b.object.is_incomplete by { an_object_is_a_component(scan, a) }
+
+  prove a.object.peak == b.object.peak and a.object.mass == b.object.mass by {
+    an_object_is_a_component(scan, a)
+    an_object_is_a_component(scan, b)
+    permutation_sum(a.cells, b.cells, cell => scan.density(cell))
+  }
 
   unfold a.object.measures(a.cells)
   unfold b.object.measures(b.cells)

@@ -13,9 +13,24 @@ spec fn are_pieces_of(scan: Scan, z: Int, dense: [Run], pieces: [Region]) -> Boo
       cell < scan.threshold or any run in dense { run.covers(at) }
     })
     and pieces.size == dense.size
+    and (every piece in pieces { scan.has_densities_of(piece) })
     and every index, run in dense {
       pieces[index].cells == cells_of(run, z, scan.width) and not pieces[index].object.is_incomplete
     }
+}
+
+// A row of cells has the densities that are side by side in its slice.
+proof fn a_row_has_these_densities(scan: Scan, first: Cell, size: Int, cells: [u8]) {
+  spec start = scan.position_of(first)
+
+  require scan.slices.get(first.z) is some(:scanned(scanned)) and scanned == cells
+  require 0 <= start <= start + size <= cells.size
+  decreases size
+
+  claim row_from(first, size).sum(cell => scan.density(cell)) == cells[start..start + size].sum()
+  claim every index, cell in row_from(first, size) { scan.density(cell) == cells[start + index] }
+
+  if size > 0 { a_row_has_these_densities(scan, first, size - 1, cells) }
 }
 
 // The same by cells, with no division left in it.
@@ -97,6 +112,7 @@ proof fn a_slice_has_these_objects(
   require are_pieces_of(scan, z, dense, pieces)
     and runs.are_overlaps(links, dense, dense, scan.width)
   require merged.has_cells_of(pieces) and merged.follows(links)
+  require merged.keeps_densities_of(pieces)
 
   spec stretch = Stretch { scan, start: z, end: z + 1 }
   claim every region in merged.regions { stretch.has_object(region) }
@@ -172,6 +188,7 @@ proof fn a_slice_is_labeled(
 
   require runs.are_overlaps(links, dense, dense, width)
   require merged.has_cells_of(pieces) and merged.follows(links)
+  require merged.keeps_densities_of(pieces)
   require every cell: Cell { count_in(merged.regions, cell) == count_in(pieces, cell) }
   require face.owners == merged.owners and not face.is_missing
 
