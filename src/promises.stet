@@ -3,6 +3,7 @@ part proofs/one_answer
 
 import ./objects { Object, Region, count_in }
 import ./scans { Scan, Stretch, are_in_report_order, may_precede }
+import ./sifting { Sieve, Tally }
 import ./slabs { Ending, Front, Slab }
 import ./space { Cell, Cut, are_connected, touch }
 
@@ -17,17 +18,37 @@ spec fn start_of(all: [Slab], index: Int) -> Int {
   if all.get(index - 1) is some(previous) { previous.start + previous.slices.size } else { 0 }
 }
 
+// `objects` has both the finds and the specks.
+pub data Outcome { objects: List<Region>, finds: List<Region>, tally: Tally }
+
 // Makes the calls that the pipeline does, one after another. The program doesn't run this.
-pub fn find_objects(all: [Slab], width: Size, threshold: u8, ending: Ending) -> List<Region> {
+pub fn find_objects(
+  all: [Slab],
+  width: Size,
+  threshold: u8,
+  sieve: Sieve,
+  ending: Ending,
+) -> Outcome {
   require width > 0
 
   claim every scan: Scan {
-    if is_read_as(scan, width, threshold, ending) and divide(all, scan) { scan.has_answer(result) }
+    if is_read_as(scan, width, threshold, ending) and divide(all, scan) {
+      scan.has_answer(result.objects)
+    }
   }
 
-  var front = Front.new(), found = List<Region>()
+  claim result.finds == sieve.finds_in(result.objects)
+  claim result.tally.is_right_for(sieve, result.objects)
+
+  // The summary accounts for as many cells as are dense.
+  claim result.tally.find_cells + result.tally.speck_cells == dense_count(all, threshold)
+
+  var front = Front.new(), found = List<Region>(), finds = List<Region>(), tally = Tally {}
   for index, slab in all {
     invariant found == front.reported
+    invariant finds == sieve.finds_in(found) and tally.is_right_for(sieve, found)
+    invariant tally.find_cells + tally.speck_cells + front.volume()
+      == dense_count(all[..index], threshold)
     invariant every scan: Scan {
       if is_read_as(scan, width, threshold, ending) and divide(all, scan) {
         front.is_right_for(scan) and front.end() == start_of(all, index)
@@ -35,38 +56,53 @@ pub fn find_objects(all: [Slab], width: Size, threshold: u8, ending: Ending) -> 
     }
 
     (next, ended) = front.join(slab.label(width, threshold))
+    (kept, counted) = sieve.sift(ended, tally)
     front = next
+    tally = counted
     found.extend(ended)
+    finds.extend(kept)
   }
 
-  found + front.finish(ending)
+  last = front.finish(ending)
+  (last_kept, total) = sieve.sift(last, tally)
+  Outcome { objects: found + last, finds: finds + last_kept, tally: total }
+}
+
+spec fn dense_count(all: [Slab], threshold: u8) -> Int {
+  all.sum(slab => slab.slices.sum(slice => slice.dense_count(threshold)))
 }
 
 spec fn is_read_as(scan: Scan, width: Int, threshold: u8, ending: Ending) -> Bool {
   scan.width == width and scan.threshold == threshold and scan.is_cut_off == (ending is :cut_off)
 }
 
-// However a scan is divided into slabs, the same objects are reported, in the same order.
+// However a scan is divided into slabs, it has the same objects and the same finds, in the same
+// order, and the same tally.
 pub proof fn slab_sizes_make_no_difference(
   scan: Scan,
   these: [Slab],
   those: [Slab],
   width: Size,
+  sieve: Sieve,
   ending: Ending,
 ) {
   require is_read_as(scan, width, scan.threshold, ending)
     and divide(these, scan)
     and divide(those, scan)
 
-  claim if find_objects(these, width, scan.threshold, ending) returns one {
-    if find_objects(those, width, scan.threshold, ending) returns other {
-      objects_in(one) == objects_in(other)
+  claim if find_objects(these, width, scan.threshold, sieve, ending) returns one {
+    if find_objects(those, width, scan.threshold, sieve, ending) returns other {
+      objects_in(one.objects) == objects_in(other.objects)
+        and objects_in(one.finds) == objects_in(other.finds)
+        and one.tally == other.tally
     }
   }
 
-  if find_objects(these, width, scan.threshold, ending) returns one {
-    if find_objects(those, width, scan.threshold, ending) returns other {
-      there_is_one_answer(scan, one, other)
+  if find_objects(these, width, scan.threshold, sieve, ending) returns one {
+    if find_objects(those, width, scan.threshold, sieve, ending) returns other {
+      there_is_one_answer(scan, one.objects, other.objects)
+      the_same_objects_sift_alike(sieve, one.objects, other.objects)
+      there_is_one_tally(sieve, one, other)
     }
   }
 }

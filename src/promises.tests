@@ -17,6 +17,9 @@ test "the calls that the promises are about find what a flood fill does" (
     all.push(Slab { start, slices })
   }
 
-  found = find_objects(all, core.width, model.threshold, ending)
-  expect found.map(region => region.object) == core.objects(is_cut_off: ending is :cut_off)
+  expected = core.objects(is_cut_off: ending is :cut_off)
+  outcome = find_objects(all, core.width, model.threshold, Sieve { min_volume: 2 }, ending)
+  expect outcome.objects.map(region => region.object) == expected
+  expect outcome.finds.map(region => region.object)
+    == expected.filter(object => object.volume > 1 or object.is_incomplete)
 }

@@ -99,3 +99,37 @@ proof fn there_is_one_answer(scan: Scan, these: [Region], those: [Region]) {
   the_same_cells_make_the_same_objects(scan, these, those)
   permutation_sorted(objects_in(these), objects_in(those), (a, b) => not may_precede(b, a))
 }
+
+proof fn the_same_objects_sift_alike(sieve: Sieve, these: [Region], those: [Region]) {
+  require objects_in(these) == objects_in(those)
+  decreases these.size
+
+  claim objects_in(sieve.finds_in(these)) == objects_in(sieve.finds_in(those))
+  claim objects_in(sieve.specks_in(these)) == objects_in(sieve.specks_in(those))
+
+  if these.size > 0 {
+    last = these.size - 1
+    prove these[last].object == those[last].object
+    the_same_objects_sift_alike(sieve, these[..last], those[..last])
+  }
+}
+
+proof fn the_same_objects_have_the_same_volumes(these: [Region], those: [Region]) {
+  require objects_in(these) == objects_in(those)
+
+  claim these.size == those.size and objects.total_volume(these) == objects.total_volume(those)
+  claim every index, region in these { region.object.volume == those[index].object.volume }
+}
+
+proof fn there_is_one_tally(sieve: Sieve, one: Outcome, other: Outcome) {
+  require objects_in(one.objects) == objects_in(other.objects)
+  require one.tally.is_right_for(sieve, one.objects)
+  require other.tally.is_right_for(sieve, other.objects)
+
+  claim one.tally == other.tally
+
+  (these, those) = (one.objects, other.objects)
+  the_same_objects_sift_alike(sieve, these, those)
+  the_same_objects_have_the_same_volumes(sieve.finds_in(these), sieve.finds_in(those))
+  the_same_objects_have_the_same_volumes(sieve.specks_in(these), sieve.specks_in(those))
+}
