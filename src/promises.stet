@@ -1,5 +1,5 @@
 // The spec's promises about a whole scan, proved from the claims on slabs.
-part proofs/one_answer
+part proofs/fragments, proofs/one_answer
 
 import ./objects { Object, Region, count_in }
 import ./scans { Scan, Stretch, are_in_report_order, may_precede }
@@ -165,5 +165,38 @@ pub proof fn ties_go_by_peak_and_then_by_mean(a: Object, b: Object) {
   claim a.peak <= b.peak
   claim if a.peak == b.peak and a.mean() returns lower and b.mean() returns higher {
     lower <= higher
+  }
+}
+
+// The scan is what's left of a whole core, when any slices are missing and any end is cut off.
+pub spec fn is_scan_of(scan: Scan, core: Scan) -> Bool {
+  not core.is_cut_off
+    and (every slice in core.slices { slice is not :missing })
+    and scan.width == core.width
+    and scan.threshold == core.threshold
+    and (scan.is_cut_off or scan.slices.size == core.slices.size)
+    and every z, slice in scan.slices { slice is :missing or core.slices.get(z) == slice }
+}
+
+// With --min-fragment 1, if an object would have been a find in the whole core, each of its cells
+// in a slice that was used is in a find.
+pub proof fn no_find_is_hidden(
+  sieve: Sieve,
+  core: Scan,
+  whole_answer: [Region],
+  scan: Scan,
+  answer: [Region],
+) {
+  require sieve.min_fragment == 1 and is_scan_of(scan, core)
+  require core.has_answer(whole_answer) and scan.has_answer(answer)
+
+  claim every whole in sieve.finds_in(whole_answer) {
+    every cell in whole.cells {
+      if scan.slices.get(cell.z) is some(:scanned(_)) {
+        any find in sieve.finds_in(answer) { find.cells.has(cell) }
+      }
+    }
+  } by {
+    a_used_cell_is_in_its_object_or_a_fragment(core, whole_answer, scan, answer, whole, cell)
   }
 }
