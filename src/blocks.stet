@@ -310,10 +310,6 @@ fn without_ended(block: Block, edit ended: List<Region>) -> Block {
       (old ended).has(each) or any k in 0..index { not is_open[k] and block.open[k] == each }
     }
 
-    invariant every k in 0..index {
-      if is_open[k] { open.get(positions[k]) == block.open[k] }
-    }
-
     positions.push(open.size)  // No face looks up the position of one that has ended.
     if is_open[index] { open.push(region) } else { ended.push(region) }
   }

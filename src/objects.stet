@@ -230,6 +230,7 @@ pub fn merge(pieces: [Region], links: [Link]) -> Merged {
       }
     }
 
+    // `plus` keeps the peak and the mass right, in whatever order the pieces are added.
     invariant every scan: Scan {
       if every each in pieces { scan.has_densities_of(each) } {
         every region in regions { scan.has_densities_of(region) }

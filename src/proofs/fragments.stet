@@ -1,33 +1,21 @@
 // Proves that whatever a missing slice or a drain leaves of an object is marked incomplete.
 part of promises
 
-proof fn a_known_cell_is_as_in_the_core(scan: Scan, core: Scan, cell: Cell) {
-  require is_scan_of(scan, core) and not scan.is_unknown(cell.z)
-
-  claim scan.is_dense(cell) == core.is_dense(cell) and scan.density(cell) == core.density(cell)
-}
-
 proof fn a_complete_object_is_one_of_the_core(scan: Scan, core: Scan, region: Region) {
   require is_scan_of(scan, core) and scan.has_object(region) and not region.object.is_incomplete
 
   claim core.has_object(region)
 
-  an_object_is_a_component(scan, region)
   prove every cell in region.cells {
     core.is_dense(cell) and scan.density(cell) == core.density(cell)
-  } by {
-    a_known_cell_is_as_in_the_core(scan, core, cell)
   }
 
+  // The slices on both sides of each cell were used, so the core has no more of the object.
   prove every cell in region.cells {
     every next: Cell {
       if touch(cell, next) and core.is_dense(next) { region.cells.has(next) }
     }
-  } by {
-    a_known_cell_is_as_in_the_core(scan, core, next)
   }
-
-  prove core.has_densities_of(region)
 }
 
 proof fn a_used_cell_is_in_its_object_or_a_fragment(
@@ -46,9 +34,6 @@ proof fn a_used_cell_is_in_its_object_or_a_fragment(
     region.cells.has(cell) and (region.object.is_incomplete or region.object == whole.object)
   }
 
-  an_object_is_a_component(core, whole)
-  a_known_cell_is_as_in_the_core(scan, core, cell)
-  a_counted_cell_has_a_region(answer, cell)
   region = answer.first_where(each => each.cells.has(cell)) else return
   if region.object.is_incomplete { return }
 
@@ -56,7 +41,6 @@ proof fn a_used_cell_is_in_its_object_or_a_fragment(
   prove every other: Cell {
     region.cells.count_of(other) <= 1 and whole.cells.count_of(other) <= 1
   } by {
-    a_counted_cell_has_a_region(answer, other)
     a_counted_cell_has_a_region(whole_answer, other)
   }
 

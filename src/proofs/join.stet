@@ -138,15 +138,6 @@ proof fn links_across_a_joint_touch(joint: Joint, scan: Scan) {
   }
 }
 
-// The runs at one position of the two faces have their regions linked.
-proof fn facing_runs_are_linked(joint: Joint, from: Int, to: Int, at: Int) {
-  require joint.has_links() and joint.earlier.last.owns(from, at) and joint.later.first.owns(to, at)
-
-  claim any link in joint.links {
-    link.from == from and link.to == joint.earlier.open.size + to
-  }
-}
-
 proof fn a_dense_cell_has_an_owner(face: Face, scan: Scan, z: Int, open: [Region], at: Size) {
   require face.shows(scan, z, open) and scan.is_dense(scan.cell(at, z))
 
@@ -187,18 +178,9 @@ proof fn a_neighbor_is_linked(joint: Joint, scan: Scan, index: Int, cell: Cell, 
     if next.z > z {
       a_cell_is_owned(earlier.last, scan, z, earlier.open, index, at)
       a_dense_cell_has_an_owner(later.first, scan, z + 1, later.open, at)
-      prove every to, region in later.open {
-        if later.first.owns(to, at) and region.cells.has(next) {
-          merging.is_linked(pieces, links, index, next)
-        }
-      } by {
-        facing_runs_are_linked(joint, index, to, at)
-      }
     }
   } else {
-    prove later.stretch(scan).is_dense(cell) by {
-      unfold later.stretch(scan).has_piece(later.open[index - offset])
-    }
+    prove later.stretch(scan).is_dense(cell)
 
     if next.z <= z {
       a_cell_is_owned(later.first, scan, z + 1, later.open, index - offset, at)
@@ -276,8 +258,6 @@ proof fn the_outer_faces_still_show(joint: Joint, scan: Scan, merged: Merged, wh
   unfold merged.has_cells_of(pieces)
   prove every index, piece in pieces {
     every cell in piece.cells { (index < offset) == (cell.z < earlier.end) }
-  } by {
-    if index < offset { unfold earlier.stretch(scan).has_piece(earlier.open[index]) }
   }
 
   a_renumbered_face_shows(

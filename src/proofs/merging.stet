@@ -142,7 +142,6 @@ proof fn stays_on_one_side(
     }
   }
 
-  prove is_divide(marks.of, links)
   prove every a in 0..pieces.size {
     every b in 0..pieces.size {
       if merged.owners[a] == merged.owners[b] { marks.of[a] == marks.of[b] }

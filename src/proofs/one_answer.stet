@@ -54,7 +54,6 @@ proof fn objects_that_share_a_cell_are_equal(scan: Scan, a: Region, b: Region, c
   prove a.object.is_incomplete == b.object.is_incomplete by { an_object_is_a_component(scan, a) }
 
   prove a.object.peak == b.object.peak and a.object.mass == b.object.mass by {
-    an_object_is_a_component(scan, a)
     an_object_is_a_component(scan, b)
     permutation_sum(a.cells, b.cells, cell => scan.density(cell))
   }

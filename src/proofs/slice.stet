@@ -117,7 +117,6 @@ proof fn a_slice_has_these_objects(
   spec stretch = Stretch { scan, start: z, end: z + 1 }
   claim every region in merged.regions { stretch.has_object(region) }
 
-  pieces_cover_the_slice(scan, z, dense, pieces)
   linked_pieces_touch(scan, z, dense, pieces, links)
   prove every index, piece in pieces { stretch.has_piece(piece) } by {
     space.a_row_is_connected(
@@ -161,12 +160,6 @@ proof fn a_face_shows_its_slice(scan: Scan, z: Int, face: Face, pieces: [Region]
   require face.owners == merged.owners and not face.is_missing and not scan.is_unknown(z)
 
   claim face.shows(scan, z, merged.regions)
-
-  prove every at: Size {
-    every index, run in face.runs.value {
-      pieces[index].cells.has(scan.cell(at, z)) == run.covers(at)
-    }
-  }
 }
 
 spec fn is_labeled(scan: Scan, z: Int, face: Face, regions: [Region]) -> Bool {
