@@ -1,6 +1,6 @@
 # Fossil slice pipeline
 
-A worker that finds dense objects in a scanner's stream of slices. It gathers the slices into slabs, labels several slabs at once on separate cores, joins them in order, and prints each object as a line of JSON when it ends.
+A worker that finds dense objects in a scanner's stream of slices. It gathers the slices into slabs, labels several slabs at once on separate cores, joins them in order, and prints each object as a line of JSON when it ends. It can sift the finds from the noise, and account for what it left out.
 
 ## Running it
 
@@ -44,11 +44,45 @@ Memory depends on the slabs held and on how many objects are in them, and not on
 | Core | Slices a second | Peak memory |
 |-|-|-|
 | Solid objects in clean rock | 3,000 | 65 MB |
-| Noise, with 1% of the cells dense | 800 | 250 MB |
-| Noise, with 30% dense | 90 | 850 MB |
-| A checkerboard, which has the most objects possible | 20 | 5 GB |
+| Noise, with 1% of the cells dense | 750 | 270 MB |
+| Noise, with 30% dense | 80 | 950 MB |
+| A checkerboard, which has the most objects possible | 20 | 5.5 GB |
 
 Each read looks through all the slices that are waiting for a slab, so huge slabs are slow. With `--slab-size 1000000`, 800,000 small slices behind a damaged one took 30 s, against 9 s with the defaults.
+
+## Sifting
+
+An object's *peak* is the highest density among its cells. It's a *find* if its volume is at least `--min-volume` and its peak is at least `--min-peak`. An incomplete object may be the tip of something larger, so it's also a find if its volume is at least `--min-fragment`, whatever its peak. Any other object is a *speck*, and isn't printed. The log and the exit code don't depend on sifting.
+
+In noisy rock, the sample core gives 4,754 lines. Here it's sifted:
+
+    python3 test/scanner.py 7000 noisy &
+    sleep 1
+    tmp/main --scanner 127.0.0.1:7000 --timeout 200ms \
+      --min-volume 100 --min-fragment 10 --densities --summary
+
+It prints:
+
+    {"volume":933,"x":[14,26],"y":[38,50],"z":[6,18],"incomplete":false,"peak":200,"mean":199}
+    {"volume":433,"x":[13,51],"y":[14,17],"z":[2,30],"incomplete":false,"peak":200,"mean":198}
+    {"volume":293,"x":[44,51],"y":[37,43],"z":[39,49],"incomplete":true,"peak":200,"mean":199}
+    {"volume":296,"x":[45,52],"y":[36,43],"z":[51,60],"incomplete":true,"peak":200,"mean":199}
+    {"slices":64,"missing":1,"cut_off":false,"finds":4,"find_cells":1955,"specks":4750,"speck_cells":5022,"largest_speck":5}
+
+**Raising `--min-fragment` can hide part of a real find.** The tip of a bone that a missing slice or a drain has cut off can't be told from noise. At the default of 1 nothing is hidden that way, but the noise beside the gap is printed, which is 159 more lines here.
+
+`mean` is the average density of the object's cells, rounded to the nearest whole number, with halves going up. The summary has:
+
+| Field | Meaning |
+|-|-|
+| `slices` | How many slices were used or logged as missing |
+| `missing` | How many of those were missing |
+| `cut_off` | Whether the worker drained before the scanner had said where the core ends |
+| `finds`, `find_cells` | How many finds there were, and their total volume |
+| `specks`, `speck_cells` | The same for specks |
+| `largest_speck` | The greatest volume of a speck, or 0 if there's none |
+
+It's printed for an empty core too, and after draining, but not if the scanner never greeted. A summary that can't be written is lost output.
 
 ## The scanner's protocol
 

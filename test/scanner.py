@@ -1,5 +1,9 @@
-"""A stand-in scanner for the scripts here. `python3 test/scanner.py PORT` serves a small sample."""
+"""A stand-in scanner for the scripts here.
+
+`python3 test/scanner.py PORT` serves a small sample, and with `noisy` after it, a noisy one.
+"""
 import os
+import random
 import socket
 import subprocess
 import sys
@@ -69,5 +73,12 @@ def sample(z):
     return bytes(200 if is_dense(x, y) else 60 for y in range(64) for x in range(64))
 
 
+def noisy_sample(z):
+    """The same, with one cell of the rock in fifty just dense enough to count."""
+    rng = random.Random(z)
+    return bytes(max(cell, 140) if rng.random() < 0.02 else cell for cell in sample(z))
+
+
 if __name__ == "__main__":
-    Scanner(64, 64, 64, sample, damaged={12}, lost={50}, port=int(sys.argv[1])).serve()
+    core = noisy_sample if sys.argv[2:] == ["noisy"] else sample
+    Scanner(64, 64, 64, core, damaged={12}, lost={50}, port=int(sys.argv[1])).serve()
