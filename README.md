@@ -107,13 +107,20 @@ Unless it's paused or has ended, a scanner that makes no *progress* for `--idle-
 
 **The objects are right, however the slices are divided into slabs.** This is proved of labeling slabs, joining them in order and finishing, for any densities, width, threshold and missing slices. src/scans.stet says what "right" means, and src/promises.stet has the claims about a whole scan.
 
-- Every dense cell is in just one reported object, and no other cell is in any. An object's volume is the number of its cells, and its box is the smallest that holds them.
+- Every dense cell is in just one reported object, and no other cell is in any. An object's volume is the number of its cells, and its box is the smallest that holds them. Its peak is the highest of their densities, and its mean is their average, rounded as above.
 - Cells that are connected, through any slices, are in one object. Things that never touch are not.
 - An object is incomplete just if it touches a missing slice, or reaches the last slice of a scan that was cut off.
 - Slabs of any sizes give the same objects, in the same order, which is the one in NOTES.md.
 - An object is reported by the join of the slab that has the slice after its last one, or at the finish if there's none. No later slice could have added to it.
 
-That proof starts from slabs and ends at a list of objects. Handing the slabs between tasks, and printing the list, are only tested.
+**Sifting loses nothing.** This is proved of the same steps, for any `--min-volume`, `--min-peak` and `--min-fragment`.
+
+- The finds are just the objects that the rule above picks, in the same order.
+- The counts of finds and specks, their total volumes and the largest speck are right. The two volumes add up to the number of dense cells in the slabs.
+- Slabs of any sizes give the same finds, with the same densities, and the same five numbers.
+- With `--min-fragment 1`, whichever slices are missing and wherever the scan is cut off, if an object would have been a find in the whole core, each of its cells in a slice that was used is in a find.
+
+Those proofs start from slabs, and end at a list of finds and those five numbers. Handing the slabs between tasks, carrying the numbers from slab to slab in the joiner, the summary's `slices`, `missing` and `cut_off`, and all printing are only tested.
 
 **The slabs have the slices that the scanner sent.** Each step here is proved by itself. That the worker takes them in the right order, and at the right times, is only tested.
 
@@ -124,7 +131,7 @@ That proof starts from slabs and ends at a list of objects. Handing the slabs be
 - The intake never counts more than `--max-slabs` slabs' worth of slices as held, and refuses a message just if it goes beyond that room or contradicts the core's end. Only `END` ends the core. The joiner writes its output before it frees a slab's room.
 - An awaited slice is requested when its last request has failed or timed out, no more than `--retries` times. After that it's given up just when its last request is marked as answered, or `--timeout` has passed since both the last request and the last delivery. The intake asks to be woken no later than any of those times.
 - The time of the last delivery moves for a new slice, an awaited one or one that's owed an answer, and not for any other copy, `PAUSED` or `END`. Counting the answers that are owed, and marking a request as answered, are only tested.
-- The time of the last progress moves for those same slices, whole or in part, and for a `PAUSED` that raises the number scanned, and for nothing else. A part that's all beyond the slice's right size doesn't move it. A repeated `PAUSED` never moves it, and a second copy of a good slice does only while that slice is owed. Telling the intake of a slice that has partly come, and whether that part is beyond the right size, and stopping when the time is up, are only tested.
+- The time of the last progress moves for those same slices, whole or in part, and for a `PAUSED` that raises the number scanned, and for nothing else. A part that's all beyond the slice's right size doesn't move it. A repeated `PAUSED` never moves it, and a second copy of a good slice does only while that slice is owed. Telling the intake of a slice that has partly come, deciding whether that part is beyond the right size, and stopping when the time is up are only tested.
 
 These proofs are about calls that return. That the worker doesn't panic or hang is only tested.
 
@@ -135,7 +142,8 @@ Each join checks that its slab starts where the last one ended, and panics if it
 ## What's only tested
 
 - That the whole command prints a plain flood fill's objects, for any number of workers. It's run with a faulty scanner, and with slow ones that answer at once or in turn.
+- That the sifted output and the summary are a plain model's, for any number of workers and after a signal, and that the log and the exit code don't change.
 - When each slice is requested and given up over a whole conversation, against a plain model, on random messages.
 - That the worker stops just when there's been no progress for `--idle-timeout`, on random messages that come in pieces, and that it waits for a scanner that's paused or has ended.
 - The tasks, the options, the timers, the messages to the scanner, the printing and draining, which includes whether a scan counts as cut off. These run in a simulation, which can reorder tasks, stop the worker for a while and break the network.
-- The built program's memory, pausing and signals, a log that's read late or shares the output's pipe, that slabs are labeled on two threads at once, a flood from a jammed scanner, and a backlog of 250,000 requests. test/live.py has these.
+- The built program's memory, also with 20 million specks, its sifting, pausing and signals, a log that's read late or shares the output's pipe, that slabs are labeled on two threads at once, a flood from a jammed scanner, and a backlog of 250,000 requests. test/live.py has these.
