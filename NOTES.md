@@ -1,20 +1,22 @@
 # Notes
 
 ## Open questions
-None.
+- If the Nth find of `--stop-after` ends in the core's last slice but one, is what's in the last slice cut off? For now it is, and the summary says `cut_off`. The worker can't wait for `END`, and whether that has come already depends on the slab size, so heeding it would break rule 2.
 
 ## Rules that must always hold
 1. Every dense cell that's used is counted once, in one object, whose box is the smallest that holds it. That object is a printed find or one of the specks, and the summary says exactly that.
-2. I get the same objects, finds, densities, order and summary whatever the slab size and the number of workers.
+2. I get the same objects, finds, densities, order and summary whatever the slab size and the number of workers, with or without `--stop-after`.
 3. Branches that meet in a later slice are one object, and things that never touch are not.
-4. An object is marked incomplete if it touches a missing slice or was cut off by draining, and only then.
+4. An object is marked incomplete if it touches a missing slice or was cut off by draining or by `--stop-after`, and only then.
 5. A damaged slice is never used. It's requested again, and one that doesn't come can't hold up the scan for good, whatever else the scanner sends.
 6. The worker holds only a few slabs. The scanner is paused before it sends more than fits.
 7. I hear of an object soon after it ends, and never while it could still grow.
 8. A scanner that answers every request, at once or in turn, and never takes `--timeout` over a slice, gives me the same objects for any slab size, number of workers or number of slabs held. Its time on skipped slices and unasked copies counts toward the next slice.
 9. A scanner that has stopped scanning, and that I haven't paused, can't keep the worker waiting for good by repeating itself.
 10. `--idle-timeout` never fails a scanner that has made progress within that time, however long its whole slice takes. Nor does it fail one that's paused or has ended.
-11. With `--min-fragment 1`, a missing slice or a drain never hides a find. If an object would have been a find in the whole core, every cell of it in the slices that were used is in a printed object.
+11. With `--min-fragment 1`, a missing slice, a drain or a stop never hides a find. If an object would have been a find in the whole core, every cell of it in the slices that were used is in a printed object.
+12. With `--stop-after N`, the first N finds are the very ones that I'd get without the option.
+13. Once it has enough finds, the worker stops, however long the core is.
 
 ## Other rules
 - Cells touch when they share a face, and not at an edge or a corner.
@@ -40,3 +42,7 @@ None.
 - Requests that the connection has no room for wait in the worker. If the scanner then neither reads nor sends for `--timeout`, it has failed.
 - When the scanner hangs up, all that has arrived is still read, even if a write to it fails first.
 - Only a slice's cells can be damaged. A line that can't be read or is over 80 bytes, a slice beyond the pause or the end, or a connection that closes early is a failure of the scanner.
+- `--stop-after` cuts the scan just after the slice that follows the Nth find's last, even if that slice is missing. Later slices aren't used, counted or logged as missing, even if they've come.
+- The worker stops when it would have printed the Nth find, which may be after `--flush-after`. It still waits for the output to be read.
+- A drain stops at the same slice, if it gets that far. A run that has stopped reports no failure of the scanner, though a slice before the stop that the failure cost is missing. After a signal, it still ends by that signal in place of exit 0.
+- The stop is logged after the last find and before the summary.
