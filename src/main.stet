@@ -64,12 +64,13 @@ fn run(options: Options) -> u8 {
 
   contents = options.contents()
   width = source.shape.width
-  pipeline.run(options.workers, width, options.threshold, contents, () => source.feed()) catch e {
+  Options { workers, threshold, .. } = options
+  outcome = pipeline.run(workers, width, threshold, contents, () => source.feed()) catch e {
     return io.report(output_lost, "fossils: output was lost: {e}")
   }
 
   if source.trouble is some(trouble) { return io.report(scanner_failed, "fossils: {trouble}") }
-  if source.missing_count > 0 { slices_missing } else { 0 }
+  if outcome.missing_count > 0 { slices_missing } else { 0 }
 }
 
 fn main() -> u8 {

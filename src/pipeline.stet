@@ -82,6 +82,9 @@ pub fn wait_for_join(count: Size) {
   _ = slab_joined.wait_until(forever, () => Belt.joined() > count)
 }
 
+// What the exit code depends on.
+pub data Outcome { missing_count: Int }
+
 // Prints the finds in the slabs that `feed` submits. It fails if they can't be printed.
 pub fn run(
   workers: WorkerCount,
@@ -89,14 +92,14 @@ pub fn run(
   threshold: u8,
   contents: Contents,
   feed: fn() -> Ending,
-) {
+) -> Outcome {
   require width > 0
 
   // The output and the log may share a pipe, where two tasks' lines would break into each other.
   claim never uses Stdout except [join_slabs]
   claim never uses Log except [join_slabs]
 
-  _ = tasks.all(
+  (_, _, outcome) = tasks.all(
     () => Belt.close(feed()),
     // A cancel only stops the feeder. The other stages finish what it has submitted.
     () => tasks.uncanceled(
@@ -105,6 +108,8 @@ pub fn run(
     ),
     () => tasks.uncanceled(forever, () => join_slabs(contents)),
   )
+
+  outcome
 }
 
 fn label_slabs(width: Size, threshold: u8) {
@@ -114,38 +119,61 @@ fn label_slabs(width: Size, threshold: u8) {
   }
 }
 
-// Joining is done on another thread too. A noisy slab can take seconds, and the feeder would take
-// that for the scanner's delay.
-fn join_slabs(contents: Contents) {
+// What has come of the slabs that have been joined.
+type Joined {
+  front: Frozen<Front>,
+  tally: Tally = Tally {},
+  slice_count: Size = 0,
+  missing_count: Int = 0,
+}
+
+// The result of joining one more slab. `lines` has the finds that ended in it.
+type Step { joined: Joined, lines: Frozen<Text> }
+
+fn join_slabs(contents: Contents) -> Outcome {
   // A slab's room is freed only once its finds have been printed.
   claim before Belt.mark_joined(_) { Belt.mark_joined.calls.size < io.write_stdout.calls.size }
 
-  var front = Frozen.of(Front.new()), tally = Tally {}, missing_count = 0
+  var so_far = Joined { front: Frozen.of(Front.new()) }
   while slab_labeled.wait_for_item(() => Belt.next_to_join()) is :ok(turn) {
     match turn {
       :work_on(slab) => {
-        (next, next_tally, lines) = cores.compute(() => {
-          (after, ended) = front.join(slab.value)
-          (finds, counted) = contents.sieve.sift(ended, tally)
-          (Frozen.of(after), counted, Frozen.of(contents.lines(finds)))
-        }) else panic("the joiner is never canceled")
-
-        front = next
-        tally = next_tally
-        missing_count += slab.missing.size
+        step = so_far.join(slab, contents)
+        so_far = step.joined
         for z in slab.missing { Log.line("fossils: slice {z} is missing") }
-        io.write_stdout(lines.value)
-        Belt.mark_joined(slab.end)  // This comes last, so that a slow reader pauses the scanner.
-      }
-      :finish(ending) => {
-        (finds, total) = contents.sieve.sift(front.finish(ending), tally)
-        io.write_stdout(contents.lines(finds))
-        if contents.has_summary {
-          io.write_stdout(report.summary(Belt.joined(), missing_count, ending, total))
-        }
+        io.write_stdout(step.lines.value)
 
-        return
+        // This comes last, so that a slow reader pauses the scanner.
+        Belt.mark_joined(so_far.slice_count)
       }
+      :finish(ending) => return so_far.finish(ending, contents)
     }
   }
+
+  panic("the joiner is never canceled")
+}
+
+// Joining is done on another thread too. A noisy slab can take seconds, and the feeder would take
+// that for the scanner's delay.
+fn Joined.join(self, slab: Frozen<Labeled>, contents: Contents) -> Step {
+  cores.compute(() => {
+    (front, ended) = @front.join(slab.value)
+    (finds, tally) = contents.sieve.sift(ended, @tally)
+    missing_count = @missing_count + slab.missing.size
+    Step {
+      joined: Joined { front: Frozen.of(front), tally, slice_count: slab.end, missing_count },
+      lines: Frozen.of(contents.lines(finds)),
+    }
+  }) else panic("the joiner is never canceled")
+}
+
+// Prints the finds that were still open, and the summary.
+fn Joined.finish(self, ending: Ending, contents: Contents) -> Outcome {
+  (finds, total) = contents.sieve.sift(@front.finish(ending), @tally)
+  io.write_stdout(contents.lines(finds))
+  if contents.has_summary {
+    io.write_stdout(report.summary(@slice_count, @missing_count, ending, total))
+  }
+
+  Outcome { missing_count: @missing_count }
 }

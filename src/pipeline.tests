@@ -2,7 +2,7 @@ import server/scenarios { CommandResult, run_command }
 
 // Submits a fork and a speck, a slice to a slab, all before any worker has started.
 fn three_workers() -> u8 {
-  run(3, width: 3, threshold: '1', Contents {}, () => {
+  _ = run(3, width: 3, threshold: '1', Contents {}, () => {
     for start, row in ["101", "101", "111", "000", "010"] {
       submit(Slab { start, slices: [:scanned(row.bytes)] })
     }
@@ -58,7 +58,7 @@ WatchedBelt is Belt {
 fn idle_workers(workers: WorkerCount) -> u8 {
   var belt = WatchedBelt {}
   with Belt = edit belt {
-    run(workers, width: 1, threshold: 1, Contents {}, () => {
+    _ = run(workers, width: 1, threshold: 1, Contents {}, () => {
       _ = tasks.sleep(1s)
       :end_of_core
     }) catch _ {

@@ -33,7 +33,6 @@ pub type Scanner {
   pub readonly shape: Shape,
   intake: Intake,
   announced_pause: Int = 0,
-  pub readonly missing_count: Int = 0,
   pub readonly trouble: Trouble? = none,
 }
 
@@ -119,10 +118,7 @@ fn Scanner.decode(edit self, now: MonotonicTime) {
 }
 
 fn Scanner.submit_slabs(edit self, now: MonotonicTime) {
-  while take @intake.next_slab(now) is some(slab) {
-    @missing_count += slab.slices.count(slice => slice is :missing)
-    pipeline.submit(slab)
-  }
+  while take @intake.next_slab(now) is some(slab) { pipeline.submit(slab) }
 }
 
 fn Scanner.move_pause(edit self) {
