@@ -14,6 +14,7 @@ pub data Habits {
   pace: Duration = 0s,            // How long it takes over each sending.
   percent_early: Int = 0,         // How much of the sending goes at the start of that time.
   answers_at_once: Bool = false,  // If not, it reads requests only when it's paused or has ended.
+  is_endless: Bool = false,       // Whether empty slices follow the core's, with no END.
 }
 
 // What the scanner has been asked to send again.
@@ -52,15 +53,16 @@ pub fn serve(core: Core, habits: Habits) {
   :ok(worker) = Net.accept(listener) else return
   worker.add("CORE {core.width} {core.height}\n")
 
+  depth = if habits.is_endless { Int.max_value() } else { core.slices.size }
   var requests = streams.LineReader.new(80), scanned = 0, pause = 0
   loop {
-    is_scanning = scanned < min(pause, core.slices.size)
+    is_scanning = scanned < min(pause, depth)
     if not is_scanning {
       if not worker.next_line(edit requests) { return }
     } else if not (habits.answers_at_once and has_line(worker, edit requests)) {
       scan(worker, core, scanned, habits)
       scanned += 1
-      say_if_stopped(worker, core, scanned, pause)
+      say_if_stopped(worker, depth, scanned, pause)
       continue
     }
 
@@ -75,7 +77,7 @@ pub fn serve(core: Core, habits: Habits) {
 
     expect verb == "PAUSE-AT" and number > pause
     pause = number
-    say_if_stopped(worker, core, scanned, pause)
+    say_if_stopped(worker, depth, scanned, pause)
   }
 }
 
@@ -91,14 +93,15 @@ fn has_line(worker: net.Conn, edit requests: streams.LineReader) -> Bool {
   tasks.limit_waits(1ms, () => worker.next_line(edit requests)) catch _ { false }
 }
 
-fn say_if_stopped(worker: net.Conn, core: Core, scanned: Int, pause: Int) {
-  if scanned == core.slices.size { return worker.add("END {scanned}\n") }
+fn say_if_stopped(worker: net.Conn, depth: Int, scanned: Int, pause: Int) {
+  if scanned == depth { return worker.add("END {scanned}\n") }
   if scanned == pause { worker.add("PAUSED {scanned}\n") }
 }
 
 fn scan(worker: net.Conn, core: Core, z: Int, habits: Habits) {
   attempt = habits.attempts.get(z)?.get(Resends.count(z)) else :good
-  if core.slices[z] is some(cells) { return send(worker, z, cells, attempt, habits) }
   blank = List.filled(core.width * core.height, u8(0))
+  if z >= core.slices.size { return send(worker, z, blank, attempt, habits) }
+  if core.slices[z] is some(cells) { return send(worker, z, cells, attempt, habits) }
   send(worker, z, blank, if z % 2 == 0 { :corrupted } else { :skipped }, habits)
 }

@@ -9,6 +9,7 @@ import ./pipeline { WorkerCount }
 import ./report { Contents }
 import ./scanner
 import ./sifting { Sieve, Volume }
+import ./stopping { FindCount }
 
 // Finds the dense objects in a scanner's slices, and prints each find as JSON when it ends.
 data Options {
@@ -24,6 +25,7 @@ data Options {
   min_volume: Volume = 1,       // the least volume of a find
   min_peak: u8 = 0,             // the least peak density of a find
   min_fragment: Volume = 1,     // the volume at which an incomplete object is always a find
+  stop_after: FindCount?,       // cut the scan short once this many finds have ended
   densities: Bool,              // print each object's peak and mean density
   summary: Bool,                // end with an account of the finds and the specks
 }
@@ -50,6 +52,7 @@ fn Options.policy(self) -> Policy {
 fn Options.contents(self) -> Contents {
   Contents {
     sieve: Sieve { min_volume: @min_volume, min_peak: @min_peak, min_fragment: @min_fragment },
+    stop_after: @stop_after,
     has_densities: @densities,
     has_summary: @summary,
   }
@@ -69,7 +72,11 @@ fn run(options: Options) -> u8 {
     return io.report(output_lost, "fossils: output was lost: {e}")
   }
 
-  if source.trouble is some(trouble) { return io.report(scanner_failed, "fossils: {trouble}") }
+  // Whether the worker hears of trouble before it stops depends on how far ahead it has read.
+  if source.trouble is some(trouble) and not outcome.has_stopped {
+    return io.report(scanner_failed, "fossils: {trouble}")
+  }
+
   if outcome.missing_count > 0 { slices_missing } else { 0 }
 }
 

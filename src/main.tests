@@ -1170,3 +1170,77 @@ test "wherever a signal cuts off the scan, the summary says what was used" with 
     expect worker.stdout() == expected_report(used, sieve, is_cut_off: true)
   })
 }
+
+test "--stop-after is checked before the scanner is tried" with scenarios {
+  (options, exit_code, complaint) = each(
+    ("--stop-after 0", 2, "--stop-after"),
+    ("--stop-after -1", 2, "--stop-after"),
+    ("--stop-after 1.5", 2, "--stop-after"),
+    ("--stop-after", 2, "--stop-after"),
+    ("--stop-after 1", 1, "reach"),
+    ("--stop-after 5000000000 --min-volume 100 --summary", 1, "reach"),
+  )
+
+  expect_refusal(options, exit_code, complaint)
+}
+
+fn stopped_after(count: Int) -> Text { "fossils: stopped after find {count}\n" }
+
+// Runs the worker with several sizes of slab, and expects it to end within three seconds.
+fn expect_screening(core: Core, habits: Habits, options: Str, expected: CommandResult) {
+  slab_options = each("", "--slab-size 1 --max-slabs 1", "--slab-size 3 --workers 1")
+  with_fake_scanner(core, habits, () => {
+    worker = start_command("--scanner 127.0.0.1:7000 {slab_options} {options}")
+    expect worker.wait_for_exit(3s) == expected.exit_code
+    expect worker.stdout() == expected.stdout and worker.stderr() == expected.stderr
+  })
+}
+
+const endless = Habits { is_endless: true }
+const two_bones: [Str] = ["#..", "...", ".##", "..#"]
+const both_bones = line(1, "0,0", "0,0") + line(3, "1,2", "2,3")
+const no_specks = `"specks":0,"speck_cells":0,"largest_speck":0}` + "\n"
+
+test "the worker stops in an endless core, once it has enough finds" with scenarios {
+  expected = CommandResult { stdout: both_bones, stderr: stopped_after(2) }
+  expect_screening(model.drawn_core(two_bones), endless, "--stop-after 2", expected)
+}
+
+test "specks don't count toward the stop" with scenarios {
+  found = `{"volume":3,"x":[1,2],"y":[0,0],"z":[2,3],"incomplete":false,"peak":200,"mean":200}`
+  expected = CommandResult { stdout: found + "\n", stderr: stopped_after(1) }
+  options = "--stop-after 1 --min-volume 2 --densities"
+  expect_screening(model.drawn_core(two_bones), endless, options, expected)
+}
+
+test "there's no stop with too few finds, or if the last reaches the core's end" with scenarios {
+  summary = `{"slices":4,"missing":0,"cut_off":false,"finds":2,"find_cells":4,` + no_specks
+  expected = CommandResult { stdout: both_bones + summary }
+  options = "--summary --stop-after {each(2, 3, Int.max_value())}"
+  expect_screening(model.drawn_core(two_bones), Habits {}, options, expected)
+}
+
+test "an incomplete find counts toward the stop" with scenarios {
+  core = Core { width: 3, height: 1, slices: [some([0, 0, 0]), none, some([200, 200, 0])] }
+  expect_screening(core, endless, "--stop-after 1 --timeout 100ms", CommandResult {
+    exit_code: 4,
+    stdout: line(2, "0,1", "2,2", is_incomplete: true),
+    stderr: "fossils: slice 1 is missing\n" + stopped_after(1),
+  })
+}
+
+// One object ends while another goes on, and this is what `--stop-after 1 --summary` makes of it.
+const one_ended = "CORE 3 1\n" + slice(0, "# #") + slice(1, "  #")
+
+const one_ended_report = line(1, "0,0", "0,0")
+  + line(2, "2,2", "0,1", is_incomplete: true)
+  + `{"slices":2,"missing":0,"cut_off":true,"finds":2,"find_cells":3,`
+  + no_specks
+
+test "the stop cuts off what's open, and doesn't wait for a quiet scanner" with scenarios {
+  with_worker("--stop-after 1 --summary", worker => {
+    _ = say(one_ended)
+    expect worker.wait_for_exit(2s) == 0 and worker.stderr() == stopped_after(1)
+    expect worker.stdout() == one_ended_report
+  })
+}

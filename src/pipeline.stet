@@ -6,12 +6,14 @@ import tasks
 import ./report { Contents }
 import ./sifting { Tally }
 import ./slabs { Ending, Front, Labeled, Slab }
+import ./stopping { stopping_point }
 
 pub type WorkerCount = Int where 1 <= it <= 256  // The runtime uses at most 256 cores.
 
 const slab_submitted = tasks.Notify.new()
 const slab_labeled = tasks.Notify.new()
 const slab_joined = tasks.Notify.new()
+const scan_stopped = tasks.Notify.new()
 
 // The slabs that are between stages. Nothing waits to add one, so the feeder is always free to talk
 // to the scanner. It's the feeder that limits how many there are.
@@ -23,14 +25,20 @@ shared port Belt = Slabs {
   next_to_join,
   mark_joined,
   joined,
+  stop,
+  has_stopped,
 }
+
+// A slab that's ready to join. Its slices are kept only if the scan might stop partway through it.
+type Prepared { labeled: Frozen<Labeled>, original: Slab? = none }
 
 type Slabs {
   unlabeled: Deque<Slab> = Deque(),
-  labeled: Map<Size, Frozen<Labeled>> = Map(),  // By their first slice.
+  labeled: Map<Size, Prepared> = Map(),  // By their first slice.
   submitted_count: Int = 0,
   joined_count: Size = 0,
   ending: Ending? = none,
+  is_stopped: Bool = false,
 }
 
 // What a stage should do next.
@@ -52,12 +60,12 @@ fn Slabs.next_to_label(edit self) -> Turn<Slab>? {
   if take @unlabeled.pop_front() is some(slab) { :work_on(slab) } else { :finish(try @ending) }
 }
 
-fn Slabs.deliver(edit self, take slab: Frozen<Labeled>) {
-  @labeled.put(slab.start, slab)
+fn Slabs.deliver(edit self, take slab: Prepared) {
+  @labeled.put(slab.labeled.start, slab)
   slab_labeled.wake_all()
 }
 
-fn Slabs.next_to_join(edit self) -> Turn<Frozen<Labeled>>? {
+fn Slabs.next_to_join(edit self) -> Turn<Prepared>? {
   if @joined_count == @submitted_count { return :finish(try @ending) }
   :work_on(try @labeled.swap_remove(@joined_count))
 }
@@ -68,6 +76,13 @@ fn Slabs.mark_joined(edit self, count: Size) {
 }
 
 fn Slabs.joined(self) -> Size { @joined_count }
+
+fn Slabs.stop(edit self) {
+  @is_stopped = true
+  scan_stopped.wake_all()
+}
+
+fn Slabs.has_stopped(self) -> Bool { @is_stopped }
 
 default Belt = Slabs {}
 
@@ -82,10 +97,11 @@ pub fn wait_for_join(count: Size) {
   _ = slab_joined.wait_until(forever, () => Belt.joined() > count)
 }
 
-// What the exit code depends on.
-pub data Outcome { missing_count: Int }
+// What the exit code depends on. A scan has stopped if `stop_after` cut it short.
+pub data Outcome { missing_count: Int, has_stopped: Bool }
 
-// Prints the finds in the slabs that `feed` submits. It fails if they can't be printed.
+// Prints the finds in the slabs that `feed` submits, and cancels it once there are enough. It fails
+// if they can't be printed.
 pub fn run(
   workers: WorkerCount,
   width: Size,
@@ -100,23 +116,37 @@ pub fn run(
   claim never uses Log except [join_slabs]
 
   (_, _, outcome) = tasks.all(
-    () => Belt.close(feed()),
+    () => Belt.close(tasks.cancel_when(feed, wait_for_stop)),
     // A cancel only stops the feeder. The other stages finish what it has submitted.
-    () => tasks.uncanceled(
-      forever,
-      () => tasks.each_index(workers, _ => label_slabs(width, threshold)),
-    ),
-    () => tasks.uncanceled(forever, () => join_slabs(contents)),
+    () => tasks.uncanceled(forever, () => run_workers(workers, width, threshold, contents)),
+    () => tasks.uncanceled(forever, () => join_slabs(width, threshold, contents)),
   )
 
   outcome
 }
 
-fn label_slabs(width: Size, threshold: u8) {
-  while slab_submitted.wait_for_item(() => Belt.next_to_label()) is :ok(:work_on(slab)) {
-    labeled = cores.compute(() => Frozen.of(slab.label(width, threshold)))
-    Belt.deliver(labeled else panic("a worker is never canceled"))
+fn wait_for_stop() {
+  _ = scan_stopped.wait_until(forever, () => Belt.has_stopped())
+}
+
+fn run_workers(workers: WorkerCount, width: Size, threshold: u8, contents: Contents) {
+  may_stop = contents.stop_after is not none
+  tasks.cancel_when(
+    () => tasks.each_index(workers, _ => label_slabs(width, threshold, may_stop)),
+    wait_for_stop,
+  )
+}
+
+fn label_slabs(width: Size, threshold: u8, may_stop: Bool) {
+  while take slab_submitted.wait_for_item(() => Belt.next_to_label()) is :ok(:work_on(slab)) {
+    labeled = label(slab, width, threshold) else return
+    Belt.deliver(Prepared { labeled, original: if may_stop { slab } else { none } })
   }
+}
+
+// Labels on another thread. Returns none if the task is canceled.
+fn label(slab: Slab, width: Size, threshold: u8) -> Frozen<Labeled>? {
+  cores.compute(() => Frozen.of(slab.label(width, threshold)))
 }
 
 // What has come of the slabs that have been joined.
@@ -127,27 +157,39 @@ type Joined {
   missing_count: Int = 0,
 }
 
-// The result of joining one more slab. `lines` has the finds that ended in it.
-type Step { joined: Joined, lines: Frozen<Text> }
+// The result of joining one more slab. `lines` has the finds that ended in it. If that makes
+// enough, `stop_at` is how many slices the scan is cut to.
+type Step { joined: Joined, lines: Frozen<Text>, stop_at: Size? }
 
-fn join_slabs(contents: Contents) -> Outcome {
+fn join_slabs(width: Size, threshold: u8, contents: Contents) -> Outcome {
   // A slab's room is freed only once its finds have been printed.
   claim before Belt.mark_joined(_) { Belt.mark_joined.calls.size < io.write_stdout.calls.size }
 
   var so_far = Joined { front: Frozen.of(Front.new()) }
-  while slab_labeled.wait_for_item(() => Belt.next_to_join()) is :ok(turn) {
-    match turn {
-      :work_on(slab) => {
-        step = so_far.join(slab, contents)
-        so_far = step.joined
-        for z in slab.missing { Log.line("fossils: slice {z} is missing") }
-        io.write_stdout(step.lines.value)
-
-        // This comes last, so that a slow reader pauses the scanner.
-        Belt.mark_joined(so_far.slice_count)
-      }
-      :finish(ending) => return so_far.finish(ending, contents)
+  while take slab_labeled.wait_for_item(() => Belt.next_to_join()) is :ok(turn) {
+    prepared = match take turn {
+      :work_on(next) => next
+      :finish(ending) => return so_far.finish(ending, contents, has_stopped: false)
     }
+
+    var slab = prepared.labeled, step = so_far.join(slab, contents)
+    stop_at = step.stop_at
+    if stop_at is some(end) {
+      Belt.stop()
+
+      // Labeling has merged the later slices into the objects, so it's done again without them.
+      original = take prepared.original else panic("a scan that may stop keeps its slices")
+      slab = label(original.up_to(end), width, threshold) else panic("the joiner is never canceled")
+      step = so_far.join(slab, contents)
+    }
+
+    so_far = step.joined
+    for z in slab.missing { Log.line("fossils: slice {z} is missing") }
+    io.write_stdout(step.lines.value)
+    if stop_at is not none { return so_far.finish(:cut_off, contents, has_stopped: true) }
+
+    // This comes last, so that a slow reader pauses the scanner.
+    Belt.mark_joined(so_far.slice_count)
   }
 
   panic("the joiner is never canceled")
@@ -163,17 +205,22 @@ fn Joined.join(self, slab: Frozen<Labeled>, contents: Contents) -> Step {
     Step {
       joined: Joined { front: Frozen.of(front), tally, slice_count: slab.end, missing_count },
       lines: Frozen.of(contents.lines(finds)),
+      stop_at: stopping_point(contents.stop_after, @tally.finds, finds),
     }
   }) else panic("the joiner is never canceled")
 }
 
 // Prints the finds that were still open, and the summary.
-fn Joined.finish(self, ending: Ending, contents: Contents) -> Outcome {
+fn Joined.finish(self, ending: Ending, contents: Contents, has_stopped: Bool) -> Outcome {
   (finds, total) = contents.sieve.sift(@front.finish(ending), @tally)
   io.write_stdout(contents.lines(finds))
+  if has_stopped and contents.stop_after is some(count) {
+    Log.line("fossils: stopped after find {count}")
+  }
+
   if contents.has_summary {
     io.write_stdout(report.summary(@slice_count, @missing_count, ending, total))
   }
 
-  Outcome { missing_count: @missing_count }
+  Outcome { missing_count: @missing_count, has_stopped }
 }

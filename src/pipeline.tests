@@ -29,12 +29,12 @@ test "a slab that's labeled early waits for the one before it" {
   both = [Slab { start: 0, slices: [:missing] }, Slab { start: 1, slices: [:missing] }]
   for slab in both { submit(slab) }
   Belt.close(:end_of_core)
-  Belt.deliver(Frozen.of(both[1].label(1, 1)))
+  Belt.deliver(Prepared { labeled: Frozen.of(both[1].label(1, 1)) })
   expect Belt.next_to_join() is none
 
-  Belt.deliver(Frozen.of(both[0].label(1, 1)))
+  Belt.deliver(Prepared { labeled: Frozen.of(both[0].label(1, 1)) })
   for start in 0..2 {
-    expect Belt.next_to_join() is some(:work_on(slab)) and slab.start == start
+    expect Belt.next_to_join() is some(:work_on(slab)) and slab.labeled.start == start
     Belt.mark_joined(start + 1)
   }
 
@@ -45,7 +45,7 @@ test "a slab that's labeled early waits for the one before it" {
 shared type WatchedBelt { idle_count: Int = 0 }
 
 WatchedBelt is Belt {
-  forward submit, close, deliver, next_to_join, mark_joined, joined
+  forward submit, close, deliver, next_to_join, mark_joined, joined, stop, has_stopped
 
   fn next_to_label(edit self) -> Turn<Slab>? {
     turn = Belt.next_to_label()

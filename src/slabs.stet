@@ -69,6 +69,15 @@ fn Slab.missing(self) -> List<Int> {
   numbers
 }
 
+// Returns the slab without the slices from `end` on.
+pub fn Slab.up_to(take self, end: Size) -> Slab {
+  require @start < end <= @start + @slices.size
+
+  var slices = take @slices
+  slices.truncate(end - @start)
+  Slab { start: @start, slices }
+}
+
 pub fn Slab.label(self, width: Size, threshold: u8) -> Labeled {
   require width > 0
 
