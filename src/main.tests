@@ -1101,12 +1101,16 @@ test "a summary that can't be written is lost output" with scenarios {
   })
 }
 
+fn is_speck(object: Object, sieve: Sieve) -> Bool {
+  falls_short = object.volume < sieve.min_volume or object.peak < sieve.min_peak
+  falls_short and (not object.is_incomplete or object.volume < sieve.min_fragment)
+}
+
 // A slow model of the output with --densities and --summary, from the ticket's words.
 fn expected_report(core: Core, sieve: Sieve, is_cut_off: Bool) -> Text {
   var output = "", finds = List<Int>(), specks = List<Int>()
   for object in core.objects(is_cut_off) {
-    falls_short = object.volume < sieve.min_volume or object.peak < sieve.min_peak
-    if falls_short and (not object.is_incomplete or object.volume < sieve.min_fragment) {
+    if is_speck(object, sieve) {
       specks.push(object.volume)
       continue
     }
@@ -1242,5 +1246,121 @@ test "the stop cuts off what's open, and doesn't wait for a quiet scanner" with 
     _ = say(one_ended)
     expect worker.wait_for_exit(2s) == 0 and worker.stderr() == stopped_after(1)
     expect worker.stdout() == one_ended_report
+  })
+}
+
+test "nothing that the scanner does beyond the stop makes a difference" with scenarios {
+  later: Text = each("", "END 2\n", slice(2, "# #") + "END 3\n", damaged(2), "PAUSED 5\n", "OOPS\n")
+  with_worker("--stop-after 1 --summary --retries 0 --slab-size {each(1, 16)}", worker => {
+    _ = say(one_ended + later)
+    close("scanner")
+    expect worker.wait_for_exit(1s) == 0 and worker.stderr() == stopped_after(1)
+    expect worker.stdout() == one_ended_report
+  })
+}
+
+test "a find that a failure cuts off isn't a stop" with scenarios {
+  with_worker("--stop-after 2 --summary", worker => {
+    _ = say(one_ended)
+    close("scanner")
+    expect worker.wait_for_exit(1s) == 1 and worker.stdout() == one_ended_report
+    expect worker.stderr() == "fossils: the scanner closed the connection\n"
+  })
+}
+
+test "a slice that a failure costs before the stop is missing" with scenarios {
+  with_worker("--stop-after 1", worker => {
+    _ = say("CORE 3 1\n" + slice(0, "#  ") + damaged(1) + slice(2, "#  "))
+    close("scanner")
+    expect worker.wait_for_exit(1s) == 4
+    expect worker.stdout() == line(1, "0,0", "0,0", is_incomplete: true)
+    expect worker.stderr() == "fossils: slice 1 is missing\n" + stopped_after(1)
+  })
+}
+
+test "a drain stops at the same slice, and still ends by its signal" with scenarios {
+  (count, later, stderr) = each((1, slice(2, "# #"), stopped_after(1)), (2, "", ""))
+  with_worker("--stop-after {count} --summary --flush-after 1h", worker => {
+    _ = say(one_ended + later)
+    worker.signal(:term)
+    expect worker.wait_for_exit(1s) == 143 and worker.stderr() == stderr
+    expect worker.stdout() == one_ended_report
+  })
+}
+
+test "output that's lost at the stop is a failure" with scenarios {
+  with_worker("--stop-after 1", worker => {
+    worker.close_output()
+    _ = say(one_ended)
+    expect worker.wait_for_exit(2s) == 3
+  })
+}
+
+test "the stop waits for a slow reader, and asks no more of the scanner" with scenarios {
+  with_worker("--stop-after 1 --summary --slab-size 2", worker => {
+    simulate(replay: "slow(Stdout.write_unbuffered, 1, 1h)", () => {
+      expect say(one_ended) == "PAUSE-AT 12\n"
+      expect say(damaged(2)) == ""
+      expect worker.wait_for_exit(59m) is none
+      expect worker.wait_for_exit(2m) == 0 and worker.stdout() == one_ended_report
+    })
+  })
+}
+
+test "a full connection doesn't hold back the stop" with scenarios {
+  with_mute_scanner(one_ended + "PAUSED 6000\n", forever, () => {
+    options = "--threshold 35 --timeout 1h --slab-size 2000 --stop-after 1 --summary"
+    worker = start_command("--scanner 127.0.0.1:7000 {options}")
+    expect worker.wait_for_exit(1100ms) == 0 and worker.stdout() == one_ended_report
+  })
+}
+
+// A slow model of --stop-after. It takes a slice at a time, until enough finds have ended.
+fn expected_screening(core: Core, sieve: Sieve, count: Int) -> CommandResult {
+  for size in 1..=core.slices.size {
+    used = Core { ..core, slices: core.slices[..size] }
+    ended = used.objects(is_cut_off: true).filter(object => object.z.high < size - 1)
+    if ended.count(object => not is_speck(object, sieve)) >= count {
+      return expected_result(used, sieve, stop_line: stopped_after(count))
+    }
+  }
+
+  expected_result(core, sieve, stop_line: "")
+}
+
+fn expected_result(used: Core, sieve: Sieve, stop_line: Str) -> CommandResult {
+  CommandResult {
+    exit_code: if used.slices.any(cells => cells is none) { 4 } else { 0 },
+    stdout: expected_report(used, sieve, is_cut_off: stop_line != ""),
+    stderr: expected_log(used) + stop_line,
+  }
+}
+
+test "whatever the slabs, a screening is the model's, and starts with the whole core's finds" (
+  seed: u32,
+  min_volume: Few,
+  min_fragment: Few,
+  slab_size: Few,
+  workers: Few,
+  max_slabs: Few,
+) with scenarios {
+  core = model.random_core(seed, percent_missing: 10)
+  sieve = Sieve { min_volume, min_fragment }
+  count = each(1, 3, 10)
+  options = "--slab-size {slab_size} --workers {workers} --max-slabs {max_slabs}"
+  with_fake_scanner(core, Habits {}, () => {
+    outcome = run_command("{options_for(sieve)} {options} --stop-after {count}")
+    expect outcome == expected_screening(core, sieve, count)
+
+    whole = expected_report(core, sieve, is_cut_off: false)
+    expect outcome.stdout.lines().first_items(count) == whole.lines().first_items(count)
+  })
+}
+
+test "in any order of the tasks, the stop is the same" with scenarios {
+  core = model.drawn_core(branches)
+  options = "{options_for(Sieve {})} --stop-after 2 --slab-size {each(1, 3)}"
+  with_fake_scanner(core, Habits { ..endless, attempts: [[], [:corrupted]] }, () => {
+    expect simulate(only: [], () => run_command(options)) == expected_screening(core, Sieve {}, 2)
   })
 }

@@ -230,12 +230,30 @@ def draining_waits_for_the_reader_until_a_second_signal():
         worker.kill()
 
 
-def memory_does_not_grow_with_the_core():
+def an_endless_core_is_screened():
+    """Find 5,001 is in slice 200. The summary is last, even in a pipe that the log shares."""
+    rod = {"volume": 202, "x": [0, 0], "y": [0, 0], "z": [0, 201], "incomplete": True}
+    outputs = set()
+    for slab_size, workers in [(1, 1), (1, 8), (7, 3), (16, 4), (1000, 256)]:
+        options = ["--stop-after", 5001, "--slab-size", slab_size, "--workers", workers]
+        worker = rod_and_specks().start_worker(*options, "--summary", stderr=subprocess.STDOUT)
+        try:
+            outputs.add(finish(worker, 0))
+        finally:
+            worker.kill()
+
+    assert len(outputs) == 1
+    *specks, last, log, summary = outputs.pop().splitlines()
+    assert len(specks) == 5050 and json.loads(last) == rod
+    assert log == b"fossils: stopped after find 5001" and json.loads(summary)["slices"] == 202
+
+
+def memory_does_not_grow_with_the_core(*options):
     """That's 2 GB of slices, with a million objects."""
     specks = ((DENSE + ROCK * 31) * 16 + ROCK * 512 * 31) * 16
     rock = ROCK * len(specks)
     scanner = Scanner(512, 512, 8192, lambda z: rock if z % 2 else specks)
-    worker = scanner.start_worker(stdout=subprocess.DEVNULL)
+    worker = scanner.start_worker(*options, stdout=subprocess.DEVNULL)
     _, status, usage = os.wait4(worker.pid, 0)
     assert status == 0
     assert usage.ru_maxrss < 100 * 1024, f"{usage.ru_maxrss} KB"  # Six slabs are 24 MB.
@@ -254,6 +272,7 @@ def memory_does_not_grow_with_the_specks():
 
 # These go first, since a child's peak memory starts from this process's.
 memory_does_not_grow_with_the_core()
+memory_does_not_grow_with_the_core("--stop-after", 1_000_000)
 memory_does_not_grow_with_the_specks()
 settings_do_not_change_the_output()
 sifting_accounts_for_every_cell()
@@ -266,3 +285,4 @@ requests_pile_up_while_the_scanner_scans()
 slabs_are_labeled_at_the_same_time()
 a_slow_reader_pauses_the_scanner_and_a_signal_drains()
 draining_waits_for_the_reader_until_a_second_signal()
+an_endless_core_is_screened()
