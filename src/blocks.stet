@@ -89,6 +89,20 @@ pub spec fn Block.starts_empty(self) -> Bool { @first.owners.is_empty() }
 // Nothing reaches the block's last face.
 pub spec fn Block.ends_empty(self) -> Bool { @last.owners.is_empty() }
 
+// A block that starts before the core keeps no cell of an object that ends before its last slice.
+pub proof fn an_ended_object_is_not_open(block: Block, scan: Scan, whole: Region, cell: Cell) {
+  require block.is_right_for(scan) and block.start < 0
+  require scan.has_object(whole) and whole.object.z.high + 1 < block.end and whole.cells.has(cell)
+
+  claim block.count_of(cell) == 0
+
+  prove every piece in block.open { not piece.cells.has(cell) } by {
+    scans.a_piece_is_inside_its_object(block.stretch(scan), piece, whole, cell)
+    unfold piece.object.measures(piece.cells)
+    unfold whole.object.measures(whole.cells)
+  }
+}
+
 // Returns a slice with nothing dense in it, such as lies beyond each end of the core.
 pub fn Block.empty(z: Int) -> Block {
   claim every scan: Scan {

@@ -1,8 +1,8 @@
 // The spec's promises about a whole scan, proved from the claims on slabs.
-part proofs/fragments, proofs/one_answer
+part proofs/fragments, proofs/one_answer, proofs/so_far
 
 import ./objects { Object, Region, count_in }
-import ./scans { Scan, Stretch, are_in_report_order, may_precede }
+import ./scans { Scan, Stretch, are_in_report_order, ended_by, may_precede }
 import ./sifting { Sieve, Tally }
 import ./slabs { Ending, Front, Slab }
 import ./space { Cell, Cut, are_connected, touch }

@@ -2,9 +2,9 @@
 // of the code that it judges.
 import ./blocks { Slice }
 import ./objects { Object, Region, count_in }
-import ./space { Cell, are_connected, cell_at, touch }
+import ./space { Cell, Cut, are_connected, cell_at, touch }
 
-// All that was scanned. It's cut off if the worker drained before the core's end.
+// All that was scanned. It's cut off if the worker drained before the core's end, or stopped.
 pub spec data Scan { width: Int, threshold: u8, slices: List<Slice>, is_cut_off: Bool }
   where width > 0
 
@@ -114,6 +114,27 @@ pub proof fn a_dense_cell_has_a_position(scan: Scan, cell: Cell) {
 // it left out. It's incomplete just if it touches a slice that's missing or was cut off.
 pub spec fn Scan.has_object(self, region: Region) -> Bool {
   Stretch { scan: self, start: -1, end: @slices.size + 1 }.has_object(region)
+}
+
+pub proof fn a_piece_is_inside_its_object(
+  stretch: Stretch,
+  piece: Region,
+  whole: Region,
+  common: Cell,
+) {
+  require stretch.has_piece(piece) and stretch.scan.has_object(whole) and whole.cells.has(common)
+
+  claim if piece.cells.has(common) {
+    every cell in piece.cells { whole.cells.has(cell) }
+  }
+
+  prove are_connected(piece.cells)
+  prove not Cut { inside: whole.cells }.severs(piece.cells)
+}
+
+// The regions that the first `end` slices show to have ended.
+pub spec fn ended_by(regions: [Region], end: Int) -> [Region] {
+  regions.filter(region => region.object.z.high + 1 < end)
 }
 
 // The regions are the scan's objects, each of them once, in the order of the report.

@@ -59,6 +59,18 @@ pub spec fn Front.is_right_for(self, scan: Scan) -> Bool {
 // Where the next slab has to start.
 pub spec fn Front.end(self) -> Int { @block.end }
 
+// The front has reported just the objects that have ended.
+pub proof fn a_front_reports_what_has_ended(front: Front, scan: Scan, whole: Region, cell: Cell) {
+  require front.is_right_for(scan) and scan.has_object(whole) and whole.cells.has(cell)
+
+  claim if whole.object.z.high + 1 < front.end() { count_in(front.reported, cell) == 1 }
+
+  if whole.object.z.high + 1 < front.end() {
+    blocks.an_ended_object_is_not_open(front.block, scan, whole, cell)
+    unfold whole.object.measures(whole.cells)
+  }
+}
+
 // Returns the numbers of the slices that are missing.
 fn Slab.missing(self) -> List<Int> {
   var numbers = List<Int>()
