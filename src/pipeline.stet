@@ -165,6 +165,9 @@ fn join_slabs(width: Size, threshold: u8, contents: Contents) -> Outcome {
   // A slab's room is freed only once its finds have been printed.
   claim before Belt.mark_joined(_) { Belt.mark_joined.calls.size < io.write_stdout.calls.size }
 
+  // None is freed after the stop, since the scanner would be told to fill it.
+  claim before Belt.mark_joined(_) { Belt.stop never called }
+
   var so_far = Joined { front: Frozen.of(Front.new()) }
   while take slab_labeled.wait_for_item(() => Belt.next_to_join()) is :ok(turn) {
     prepared = match take turn {

@@ -6,6 +6,7 @@ import ./scans { Scan, Stretch, are_in_report_order, ended_by, may_precede }
 import ./sifting { Sieve, Tally }
 import ./slabs { Ending, Front, Slab }
 import ./space { Cell, Cut, are_connected, touch }
+import ./stopping { FindCount, stopping_point }
 
 // The slabs have all of the scan's slices, in order. They can be of any sizes.
 pub spec fn divide(all: [Slab], scan: Scan) -> Bool {
@@ -18,8 +19,8 @@ spec fn start_of(all: [Slab], index: Int) -> Int {
   if all.get(index - 1) is some(previous) { previous.start + previous.slices.size } else { 0 }
 }
 
-// `objects` has both the finds and the specks.
-pub data Outcome { objects: List<Region>, finds: List<Region>, tally: Tally }
+// `objects` has both the finds and the specks. `stopped_at` is how many slices a stop left.
+pub data Outcome { objects: List<Region>, finds: List<Region>, tally: Tally, stopped_at: Size? }
 
 // Makes the calls that the pipeline does, one after another. The program doesn't run this.
 pub fn find_objects(
@@ -27,45 +28,143 @@ pub fn find_objects(
   width: Size,
   threshold: u8,
   sieve: Sieve,
+  stop_after: FindCount?,
   ending: Ending,
 ) -> Outcome {
   require width > 0
 
   claim every scan: Scan {
     if is_read_as(scan, width, threshold, ending) and divide(all, scan) {
-      scan.has_answer(result.objects)
+      part_used(scan, result.stopped_at).has_answer(result.objects)
     }
   }
 
   claim result.finds == sieve.finds_in(result.objects)
   claim result.tally.is_right_for(sieve, result.objects)
 
-  // The summary accounts for as many cells as are dense.
-  claim result.tally.find_cells + result.tally.speck_cells == dense_count(all, threshold)
+  // The summary accounts for as many cells as are dense, in the slices that were used.
+  claim if result.stopped_at is none { result.tally.cells() == dense_count(all, threshold) }
+  claim if result.stopped_at is some(end) {
+    any index, slab in all {
+      slab.start < end <= slab.start + slab.slices.size
+        and result.tally.cells()
+          == dense_count(all[..index], threshold)
+            + slab.slices[..end - slab.start].sum(slice => slice.dense_count(threshold))
+    }
+  }
+
+  claim if stop_after is none { result.stopped_at is none }
+
+  // It stops just where the whole scan's finds say, and the first N are the same as those.
+  claim every scan: Scan {
+    every whole: List<Region> {
+      if is_read_as(scan, width, threshold, ending)
+          and divide(all, scan)
+          and scan.has_answer(whole)
+          and stop_after is some(count) {
+        result.is_screening_of(sieve.finds_in(whole), scan.slices.size, count)
+      }
+    }
+  }
 
   var front = Front.new(), found = List<Region>(), finds = List<Region>(), tally = Tally {}
   for index, slab in all {
     invariant found == front.reported
     invariant finds == sieve.finds_in(found) and tally.is_right_for(sieve, found)
-    invariant tally.find_cells + tally.speck_cells + front.volume()
-      == dense_count(all[..index], threshold)
+    invariant if stop_after is some(count) { finds.size < count }
+    invariant tally.cells() + front.volume() == dense_count(all[..index], threshold)
     invariant every scan: Scan {
       if is_read_as(scan, width, threshold, ending) and divide(all, scan) {
         front.is_right_for(scan) and front.end() == start_of(all, index)
       }
     }
 
+    invariant every scan: Scan {
+      every end: Int {
+        if is_read_as(scan, width, threshold, ending) and divide(all, scan) and end >= front.end() {
+          front.is_right_for(scan.cut_to(end))
+        }
+      }
+    }
+
     (next, ended) = front.join(slab.label(width, threshold))
     (kept, counted) = sieve.sift(ended, tally)
+    if stopping_point(stop_after, tally.finds, kept) is some(end) {
+      part = slab.up_to(end)
+      (cut, ended_first) = front.join(part.label(width, threshold))
+      (kept_first, counted_first) = sieve.sift(ended_first, tally)
+      prove sieve.finds_in(next.reported) == finds + kept
+      prove sieve.finds_in(cut.reported) == finds + kept_first
+
+      open = cut.finish(:cut_off)
+      (kept_open, total) = sieve.sift(open, counted_first)
+      outcome = Outcome {
+        objects: found + ended_first + open,
+        finds: finds + kept_first + kept_open,
+        tally: total,
+        stopped_at: end,
+      }
+
+      prove every scan: Scan {
+        if is_read_as(scan, width, threshold, ending) and divide(all, scan) {
+          end <= scan.slices.size and part.is_cut_from(scan) and part.is_cut_from(scan.cut_to(end))
+        }
+      }
+
+      prove every scan: Scan {
+        every whole: List<Region> {
+          if is_read_as(scan, width, threshold, ending)
+              and divide(all, scan)
+              and scan.has_answer(whole)
+              and stop_after is some(count) {
+            outcome.is_screening_of(sieve.finds_in(whole), scan.slices.size, count)
+          }
+        }
+      } by {
+        the_finds_so_far_come_first(sieve, next, scan, whole)
+        the_finds_so_far_come_first(sieve, cut, scan, whole)
+      }
+
+      return outcome
+    }
+
     front = next
     tally = counted
     found.extend(ended)
     finds.extend(kept)
   }
 
+  prove every scan: Scan {
+    every whole: List<Region> {
+      if is_read_as(scan, width, threshold, ending)
+          and divide(all, scan)
+          and scan.has_answer(whole) {
+        are_first_of(finds, sieve.finds_in(whole), scan.slices.size)
+      }
+    }
+  } by {
+    the_finds_so_far_come_first(sieve, front, scan, whole)
+  }
+
   last = front.finish(ending)
   (last_kept, total) = sieve.sift(last, tally)
-  Outcome { objects: found + last, finds: finds + last_kept, tally: total }
+  Outcome { objects: found + last, finds: finds + last_kept, tally: total, stopped_at: none }
+}
+
+spec fn part_used(scan: Scan, stopped_at: Size?) -> Scan {
+  if stopped_at is some(end) { scan.cut_to(end) } else { scan }
+}
+
+// The rule for `--stop-after count`, in a scan of `depth` slices whose finds are `all`.
+spec fn Outcome.is_screening_of(self, all: [Region], depth: Int, count: Int) -> Bool {
+  if all.get(count - 1) is some(last) and last.object.z.high < depth - 1 {
+    @stopped_at is some(end)
+      and end == last.object.z.high + 2
+      and @finds.size >= count
+      and every index in 0..count { @finds[index].object == all[index].object }
+  } else {
+    @stopped_at is none
+  }
 }
 
 spec fn dense_count(all: [Slab], threshold: u8) -> Int {
@@ -90,21 +189,69 @@ pub proof fn slab_sizes_make_no_difference(
     and divide(these, scan)
     and divide(those, scan)
 
-  claim if find_objects(these, width, scan.threshold, sieve, ending) returns one {
-    if find_objects(those, width, scan.threshold, sieve, ending) returns other {
-      objects_in(one.objects) == objects_in(other.objects)
-        and objects_in(one.finds) == objects_in(other.finds)
-        and one.tally == other.tally
+  claim if find_objects(these, width, scan.threshold, sieve, none, ending) returns one {
+    if find_objects(those, width, scan.threshold, sieve, none, ending) returns other {
+      one.is_same_as(other)
     }
   }
 
-  if find_objects(these, width, scan.threshold, sieve, ending) returns one {
-    if find_objects(those, width, scan.threshold, sieve, ending) returns other {
-      there_is_one_answer(scan, one.objects, other.objects)
-      the_same_objects_sift_alike(sieve, one.objects, other.objects)
-      there_is_one_tally(sieve, one, other)
+  if find_objects(these, width, scan.threshold, sieve, none, ending) returns one {
+    if find_objects(those, width, scan.threshold, sieve, none, ending) returns other {
+      there_is_one_outcome(scan, sieve, one, other)
     }
   }
+}
+
+// Compares two runs with `--stop-after count` and one without. Each has slabs of any sizes.
+pub proof fn stopping_keeps_the_first_finds(
+  scan: Scan,
+  all: [Slab],
+  these: [Slab],
+  those: [Slab],
+  width: Size,
+  sieve: Sieve,
+  count: FindCount,
+  ending: Ending,
+) {
+  require is_read_as(scan, width, scan.threshold, ending)
+  require divide(all, scan) and divide(these, scan) and divide(those, scan)
+
+  // It stops just after the find of that number, unless there's none or it reaches the last slice.
+  // Whether or not it stops, the first finds are the same as without the option.
+  claim if find_objects(all, width, scan.threshold, sieve, none, ending) returns whole {
+    if find_objects(these, width, scan.threshold, sieve, count, ending) returns one {
+      one.is_screening_of(whole.finds, scan.slices.size, count)
+        and objects_in(one.finds).first_items(count) == objects_in(whole.finds).first_items(count)
+        and (one.stopped_at is not none or one.is_same_as(whole))
+    }
+  }
+
+  // The slabs make no difference to the rest either.
+  claim if find_objects(all, width, scan.threshold, sieve, none, ending) returns _ {
+    if find_objects(these, width, scan.threshold, sieve, count, ending) returns one {
+      if find_objects(those, width, scan.threshold, sieve, count, ending) returns other {
+        one.is_same_as(other)
+      }
+    }
+  }
+
+  if find_objects(all, width, scan.threshold, sieve, none, ending) returns whole {
+    if find_objects(these, width, scan.threshold, sieve, count, ending) returns one {
+      prove one.is_screening_of(whole.finds, scan.slices.size, count)
+      if one.stopped_at is none { there_is_one_outcome(scan, sieve, one, whole) }
+      if find_objects(those, width, scan.threshold, sieve, count, ending) returns other {
+        prove other.is_screening_of(whole.finds, scan.slices.size, count)
+        there_is_one_outcome(part_used(scan, one.stopped_at), sieve, one, other)
+      }
+    }
+  }
+}
+
+spec fn Outcome.is_same_as(self, other: Outcome) -> Bool {
+  objects_in(@objects) == objects_in(other.objects)
+    and objects_in(@finds) == objects_in(other.finds)
+    and @tally == other.tally
+    and @stopped_at == other.stopped_at
 }
 
 spec fn objects_in(regions: [Region]) -> [Object] { regions.map(region => region.object) }
@@ -176,6 +323,13 @@ pub spec fn is_scan_of(scan: Scan, core: Scan) -> Bool {
     and scan.threshold == core.threshold
     and (scan.is_cut_off or scan.slices.size == core.slices.size)
     and every z, slice in scan.slices { slice is :missing or core.slices.get(z) == slice }
+}
+
+// This lets `no_find_is_hidden` cover a scan that was stopped.
+pub proof fn a_stop_leaves_a_scan_of_the_core(scan: Scan, core: Scan, end: Size) {
+  require is_scan_of(scan, core)
+
+  claim is_scan_of(scan.cut_to(end), core)
 }
 
 // With --min-fragment 1, if an object would have been a find in the whole core, each of its cells

@@ -8,6 +8,11 @@ import ./space { Cell, Cut, are_connected, cell_at, touch }
 pub spec data Scan { width: Int, threshold: u8, slices: List<Slice>, is_cut_off: Bool }
   where width > 0
 
+// What's used of the scan, if it's stopped after `end` slices.
+pub spec fn Scan.cut_to(self, end: Int) -> Scan {
+  Scan { ..self, slices: @slices.first_items(end), is_cut_off: true }
+}
+
 pub spec fn Scan.is_dense(self, cell: Cell) -> Bool {
   opaque
 

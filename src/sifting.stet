@@ -37,6 +37,8 @@ pub data Tally {
   largest_speck: Int = 0,
 }
 
+pub spec fn Tally.cells(self) -> Int { @find_cells + @speck_cells }
+
 // The tally is of just these objects.
 pub spec fn Tally.is_right_for(self, sieve: Sieve, all: [Region]) -> Bool {
   finds = sieve.finds_in(all)

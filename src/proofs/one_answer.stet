@@ -132,3 +132,17 @@ proof fn there_is_one_tally(sieve: Sieve, one: Outcome, other: Outcome) {
   the_same_objects_have_the_same_volumes(sieve.finds_in(these), sieve.finds_in(those))
   the_same_objects_have_the_same_volumes(sieve.specks_in(these), sieve.specks_in(those))
 }
+
+proof fn there_is_one_outcome(scan: Scan, sieve: Sieve, one: Outcome, other: Outcome) {
+  require scan.has_answer(one.objects) and scan.has_answer(other.objects)
+  require one.finds == sieve.finds_in(one.objects) and other.finds == sieve.finds_in(other.objects)
+  require one.tally.is_right_for(sieve, one.objects)
+  require other.tally.is_right_for(sieve, other.objects)
+  require one.stopped_at == other.stopped_at
+
+  claim one.is_same_as(other)
+
+  there_is_one_answer(scan, one.objects, other.objects)
+  the_same_objects_sift_alike(sieve, one.objects, other.objects)
+  there_is_one_tally(sieve, one, other)
+}
