@@ -98,8 +98,6 @@ pub proof fn an_ended_object_is_not_open(block: Block, scan: Scan, whole: Region
 
   prove every piece in block.open { not piece.cells.has(cell) } by {
     scans.a_piece_is_inside_its_object(block.stretch(scan), piece, whole, cell)
-    unfold piece.object.measures(piece.cells)
-    unfold whole.object.measures(whole.cells)
   }
 }
 

@@ -134,18 +134,6 @@ pub fn find_objects(
     finds.extend(kept)
   }
 
-  prove every scan: Scan {
-    every whole: List<Region> {
-      if is_read_as(scan, width, threshold, ending)
-          and divide(all, scan)
-          and scan.has_answer(whole) {
-        are_first_of(finds, sieve.finds_in(whole), scan.slices.size)
-      }
-    }
-  } by {
-    the_finds_so_far_come_first(sieve, front, scan, whole)
-  }
-
   last = front.finish(ending)
   (last_kept, total) = sieve.sift(last, tally)
   Outcome { objects: found + last, finds: finds + last_kept, tally: total, stopped_at: none }
@@ -239,6 +227,8 @@ pub proof fn stopping_keeps_the_first_finds(
     if find_objects(these, width, scan.threshold, sieve, count, ending) returns one {
       prove one.is_screening_of(whole.finds, scan.slices.size, count)
       if one.stopped_at is none { there_is_one_outcome(scan, sieve, one, whole) }
+
+      // Both stop at the same slice, and the scan up to there has only one answer.
       if find_objects(those, width, scan.threshold, sieve, count, ending) returns other {
         prove other.is_screening_of(whole.finds, scan.slices.size, count)
         there_is_one_outcome(part_used(scan, one.stopped_at), sieve, one, other)

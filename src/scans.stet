@@ -133,6 +133,7 @@ pub proof fn a_piece_is_inside_its_object(
     every cell in piece.cells { whole.cells.has(cell) }
   }
 
+  // The object leaves out no dense cell that touches it, so its outline can't part the piece.
   prove are_connected(piece.cells)
   prove not Cut { inside: whole.cells }.severs(piece.cells)
 }

@@ -67,7 +67,6 @@ pub proof fn a_front_reports_what_has_ended(front: Front, scan: Scan, whole: Reg
 
   if whole.object.z.high + 1 < front.end() {
     blocks.an_ended_object_is_not_open(front.block, scan, whole, cell)
-    unfold whole.object.measures(whole.cells)
   }
 }
 

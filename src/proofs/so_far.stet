@@ -25,7 +25,6 @@ pub proof fn the_finds_so_far_come_first(sieve: Sieve, front: Front, scan: Scan,
     answer[count..],
     front.end(),
   )
-  prove answer[..count] + answer[count..] == answer
 }
 
 proof fn sifting_keeps_the_ended_ones_first(
@@ -40,8 +39,6 @@ proof fn sifting_keeps_the_ended_ones_first(
   require every region in rest { region.object.z.high + 1 >= end }
 
   claim are_first_of(finds, sieve.finds_in(ended + rest), end)
-
-  prove sieve.finds_in(ended + rest) == sieve.finds_in(ended) + sieve.finds_in(rest)
 }
 
 proof fn the_ended_objects_come_first(regions: [Region], end: Int) {
@@ -86,20 +83,13 @@ proof fn a_cell_is_reported_just_if_its_object_has_ended(
   claim count_in(front.reported, cell) <= 1
 
   ended = ended_by(answer, front.end())
-  prove count_in(ended, cell) <= count_in(answer, cell)
-  a_counted_cell_has_a_region(ended, cell)
-  a_counted_cell_has_a_region(answer, cell)
-  a_counted_cell_has_a_region(front.reported, cell)
   if ended.first_where(each => each.cells.has(cell)) is some(region) {
     slabs.a_front_reports_what_has_ended(front, scan, region, cell)
     return
   }
 
   reported = front.reported.first_where(each => each.cells.has(cell)) else return
-  an_object_is_a_component(scan, reported)
   whole = answer.first_where(each => each.cells.has(cell)) else return
   one_object_holds_the_other(scan, whole, reported, cell)
-  unfold whole.object.measures(whole.cells)
-  unfold reported.object.measures(reported.cells)
   prove ended.has(whole)
 }
