@@ -207,8 +207,9 @@ fn Joined.join(self, slab: Frozen<Labeled>, contents: Contents) -> Step {
     missing_count = @missing_count + slab.missing.size
     Step {
       joined: Joined { front: Frozen.of(front), tally, slice_count: slab.end, missing_count },
-      lines: Frozen.of(contents.lines(finds)),
       stop_at: stopping_point(contents.stop_after, @tally.finds, finds),
+      // This comes last, so that the finds can be freed before their lines are frozen.
+      lines: Frozen.of(contents.lines(finds)),
     }
   }) else panic("the joiner is never canceled")
 }
