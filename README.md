@@ -1,6 +1,6 @@
 # Fossil slice pipeline
 
-A worker that finds dense objects in a scanner's stream of slices. It gathers the slices into slabs, labels several slabs at once on separate cores, joins them in order, and prints each object as a line of JSON when it ends. It can sift the finds from the noise, and account for what it left out.
+A worker that finds dense objects in a scanner's stream of slices. It gathers the slices into slabs, labels several slabs at once on separate cores, joins them in order, and prints each object as a line of JSON when it ends. It can sift the finds from the noise, account for what it left out, and stop once it has enough finds.
 
 ## Running it
 
@@ -17,7 +17,7 @@ It logs `fossils: slice 50 is missing`, and prints:
     {"volume":290,"x":[45,51],"y":[37,43],"z":[40,49],"incomplete":true}
     {"volume":290,"x":[45,51],"y":[37,43],"z":[51,60],"incomplete":true}
 
-The volume is a count of cells. The box gives the lowest and highest column (x), row (y) and slice (z), counted from 0. An object is incomplete if it touches a missing slice, or was cut off by draining.
+The volume is a count of cells. The box gives the lowest and highest column (x), row (y) and slice (z), counted from 0. An object is incomplete if it touches a missing slice, or was cut off by draining or by `--stop-after`.
 
 | Option | Default | Meaning |
 |-|-|-|
@@ -32,6 +32,7 @@ The volume is a count of cells. The box gives the lowest and highest column (x),
 | `--min-volume N` | 1 | The least volume of a find |
 | `--min-peak N` | 0 | The least peak density of a find, up to 255 |
 | `--min-fragment N` | 1 | The volume at which an incomplete object is always a find |
+| `--stop-after N` | off | Cut the scan short once N finds have ended |
 | `--densities` | off | End each object's line with its `peak` and `mean` |
 | `--summary` | off | End the output with a line that accounts for the finds and the specks |
 
@@ -52,7 +53,7 @@ Each read looks through all the slices that are waiting for a slab, so huge slab
 
 ## Sifting
 
-An object's *peak* is the highest density among its cells. It's a *find* if its volume is at least `--min-volume` and its peak is at least `--min-peak`. An incomplete object may be the tip of something larger, so it's also a find if its volume is at least `--min-fragment`, whatever its peak. Any other object is a *speck*, and isn't printed. The log and the exit code don't depend on sifting.
+An object's *peak* is the highest density among its cells. It's a *find* if its volume is at least `--min-volume` and its peak is at least `--min-peak`. An incomplete object may be the tip of something larger, so it's also a find if its volume is at least `--min-fragment`, whatever its peak. Any other object is a *speck*, and isn't printed. Without `--stop-after`, the log and the exit code don't depend on sifting.
 
 In noisy rock, the sample core gives 4,754 lines. Here it's sifted:
 
@@ -77,12 +78,33 @@ It prints:
 |-|-|
 | `slices` | How many slices were used or logged as missing |
 | `missing` | How many of those were missing |
-| `cut_off` | Whether the worker drained before the scanner had said where the core ends |
+| `cut_off` | Whether `--stop-after` stopped the scan, or the worker drained before the scanner had said where the core ends |
 | `finds`, `find_cells` | How many finds there were, and their total volume |
 | `specks`, `speck_cells` | The same for specks |
 | `largest_speck` | The greatest volume of a speck, or 0 if there's none |
 
 It's printed for an empty core too, and after draining, but not if the scanner never greeted. A summary that can't be written is lost output.
+
+## Screening
+
+With `--stop-after N`, the worker stops once the Nth find has ended. Every find counts, complete or not, and specks don't. Here the noisy core is screened for one bone, which takes 20 of its 64 slices:
+
+    python3 test/scanner.py 7000 noisy &
+    sleep 1
+    tmp/main --scanner 127.0.0.1:7000 \
+      --min-volume 100 --min-fragment 10 --stop-after 1 --summary
+
+It logs `fossils: stopped after find 1`, and prints:
+
+    {"volume":933,"x":[14,26],"y":[38,50],"z":[6,18],"incomplete":false}
+    {"volume":329,"x":[13,51],"y":[14,17],"z":[2,19],"incomplete":true}
+    {"slices":20,"missing":0,"cut_off":true,"finds":2,"find_cells":1262,"specks":1470,"speck_cells":1558,"largest_speck":5}
+
+The first N finds are the ones that you'd get without the option. The last slice that's used is the one after the Nth find's last, even if the scanner has got further. Objects that reach that slice are incomplete, and are sifted like any others. They, and any that end with the Nth, can make more than N finds.
+
+Stopping is no failure. The exit is 0, or 4 if slices before the stop are missing, or 3 if output was lost. If there are fewer than N finds, or the Nth reaches the scan's last slice, the run is just as it is without the option.
+
+With the option, a slab's slices are kept until it's joined. That added up to 80 MB to the noise in the table above.
 
 ## The scanner's protocol
 
@@ -120,7 +142,14 @@ Unless it's paused or has ended, a scanner that makes no *progress* for `--idle-
 - Slabs of any sizes give the same finds, with the same densities, and the same five numbers.
 - With `--min-fragment 1`, whichever slices are missing and wherever the scan is cut off, if an object would have been a find in the whole core, each of its cells in a slice that was used is in a find.
 
-Those proofs start from slabs, and end at a list of finds and those five numbers. Handing the slabs between tasks, carrying the numbers from slab to slab in the joiner, the summary's `slices`, `missing` and `cut_off`, and all printing are only tested.
+**Stopping changes none of the first N finds.** This is proved of the same steps, for any N.
+
+- The scan is cut just after the slice that follows the Nth find's last. If there's no such find or slice, it isn't cut, and the finds and the five numbers are the same as without the option.
+- The first N finds are the same as without the option.
+- After a stop, the objects are right for a scan that was cut off there. The promises about sifting hold for the slices that were used, and slabs of any sizes give the same results.
+- In the joiner itself, no room is freed for the scanner after the stop.
+
+Those proofs start from slabs, and end at a list of finds and those five numbers. Handing the slabs between tasks, carrying the numbers from slab to slab in the joiner, its acting on a stop, the summary's `slices`, `missing` and `cut_off`, and all printing are only tested.
 
 **The slabs have the slices that the scanner sent.** Each step here is proved by itself. That the worker takes them in the right order, and at the right times, is only tested.
 
@@ -143,7 +172,8 @@ Each join checks that its slab starts where the last one ended, and panics if it
 
 - That the whole command prints a plain flood fill's objects, for any number of workers. It's run with a faulty scanner, and with slow ones that answer at once or in turn.
 - That the sifted output and the summary are a plain model's, for any number of workers and after a signal, and that the log and the exit code don't change.
+- That the worker exits once it has enough finds, even if the scanner is endless, quiet or not reading, and that its output, log and exit code are then a plain model's, whatever came beyond the stop.
 - When each slice is requested and given up over a whole conversation, against a plain model, on random messages.
 - That the worker stops just when there's been no progress for `--idle-timeout`, on random messages that come in pieces, and that it waits for a scanner that's paused or has ended.
 - The tasks, the options, the timers, the messages to the scanner, the printing and draining, which includes whether a scan counts as cut off. These run in a simulation, which can reorder tasks, stop the worker for a while and break the network.
-- The built program's memory, also with 20 million specks, its sifting, pausing and signals, a log that's read late or shares the output's pipe, that slabs are labeled on two threads at once, a flood from a jammed scanner, and a backlog of 250,000 requests. test/live.py has these.
+- The built program's memory, also with 20 million specks, its sifting, stopping, pausing and signals, a log that's read late or shares the output's pipe, that slabs are labeled on two threads at once, a flood from a jammed scanner, and a backlog of 250,000 requests. test/live.py has these.
