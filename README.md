@@ -127,42 +127,53 @@ Unless it's paused or has ended, a scanner that makes no *progress* for `--idle-
 
 ## What's proved
 
-**The objects are right, however the slices are divided into slabs.** This is proved of labeling slabs, joining them in order and finishing, for any densities, width, threshold and missing slices. src/scans.stet says what "right" means, and src/promises.stet has the claims about a whole scan.
+The proofs are about the worker's steps, such as labeling a slab or deciding to request a slice. That the running worker takes those steps in the right order and at the right times, and doesn't panic or hang, is only tested. So are all printing, the log, the exit code, and the summary's `slices`, `missing` and `cut_off`.
 
-- Every dense cell is in just one reported object, and no other cell is in any. An object's volume is the number of its cells, and its box is the smallest that holds them. Its peak is the highest of their densities, and its mean is their average, rounded as above.
+The first three groups below go from slabs to finds. They're proved of a plain loop in src/promises.stet, which calls the worker's own steps one after another. The worker has its own loop, which is only tested.
+
+**The objects are right, however the slices are divided into slabs.** This holds for any densities, width, threshold and missing slices. src/scans.stet says what "right" means.
+
+- Every dense cell is in just one object, and no other cell is in any.
+- An object's volume is the number of its cells, and its box is the smallest that holds them. Its peak is the highest of their densities, and its mean is their average, rounded as above.
 - Cells that are connected, through any slices, are in one object. Things that never touch are not.
-- An object is incomplete just if it touches a missing slice, or reaches the last slice of a scan that was cut off.
+- An object is incomplete if it touches a missing slice, or reaches the last slice of a scan that was cut off, and only then.
 - Slabs of any sizes give the same objects, in the same order, which is the one in NOTES.md.
-- An object is reported by the join of the slab that has the slice after its last one, or at the finish if there's none. No later slice could have added to it.
+- An object is ready to print once the slab with the slice after its last one is joined, or else when the scan ends. No later slice could have added to it.
 
-**Sifting loses nothing.** This is proved of the same steps, for any `--min-volume`, `--min-peak` and `--min-fragment`.
+**Sifting accounts for every dense cell.** This holds for any `--min-volume`, `--min-peak` and `--min-fragment`.
 
-- The finds are just the objects that the rule above picks, in the same order.
-- The counts of finds and specks, their total volumes and the largest speck are right. The two volumes add up to the number of dense cells in the slabs.
-- Slabs of any sizes give the same finds, with the same densities, and the same five numbers.
-- With `--min-fragment 1`, whichever slices are missing and wherever the scan is cut off, if an object would have been a find in the whole core, each of its cells in a slice that was used is in a find.
+- The finds are just the objects that the rule under "Sifting" picks, in the same order.
+- The *totals* are right: the counts of finds and specks, their volumes and the largest speck. The two volumes add up to the number of dense cells in the slices that were used.
+- Slabs of any sizes give the same finds, densities and totals.
+- With `--min-fragment 1`, a missing slice or a scan that's cut off hides no find. If an object would have been a find in the whole core, each of its cells in a slice that was used is in a find.
 
-**Stopping changes none of the first N finds.** This is proved of the same steps, for any N.
+**Stopping changes none of the first N finds.** This holds for any `--stop-after N`.
 
-- The scan is cut just after the slice that follows the Nth find's last. If there's no such find or slice, it isn't cut, and the finds and the five numbers are the same as without the option.
+- The scan is cut just after the slice that follows the Nth find's last. If there's no such find or slice, it isn't cut, and the finds and the totals are the same as without the option.
 - The first N finds are the same as without the option.
-- After a stop, the objects are right for a scan that was cut off there. The promises about sifting hold for the slices that were used, and slabs of any sizes give the same results.
-- In the joiner itself, no room is freed for the scanner after the stop.
+- After a stop, the promises above hold for a scan that was cut off there, and slabs of any sizes give the same results.
 
-Those proofs start from slabs, and end at a list of finds and those five numbers. Handing the slabs between tasks, carrying the numbers from slab to slab in the joiner, its acting on a stop, the summary's `slices`, `missing` and `cut_off`, and all printing are only tested.
+**The slabs have the slices that the scanner sent.**
 
-**The slabs have the slices that the scanner sent.** Each step here is proved by itself. That the worker takes them in the right order, and at the right times, is only tested.
-
-- Given a slice's header, the decoder passes on the bytes that follow if their size and checksum are right, and otherwise calls the slice damaged. Reading the header's line, and skipping a slice of the wrong size, are only tested.
-- The intake keeps the first good copy of a slice at its own number, unless it has given that slice up, and keeps nothing else. Each slab starts where the last one ended and has just those slices, so none is left out or used twice.
-- A slice becomes missing only by being given up, or by draining while it's awaited.
+- A slice is good if its size and checksum are right, and otherwise it's damaged. A good slice's cells are the bytes that were sent. Reading its header line, and skipping a slice of the wrong size, are only tested. The checksum doesn't cover the slice's number, which is taken on trust.
+- The first good copy of a slice is kept, unless that slice has been given up. Nothing else is kept.
+- Each slab starts where the last one ended, and has each slice at its own number. So none is left out or used twice.
+- A slice becomes missing only if it's given up, or the worker drains while waiting for it.
 - Slices that are next in line are held back only while their slab could still fill, and its first slice hasn't waited for `--flush-after`.
-- The intake never counts more than `--max-slabs` slabs' worth of slices as held, and refuses a message just if it goes beyond that room or contradicts the core's end. Only `END` ends the core. The joiner writes its output before it frees a slab's room.
-- An awaited slice is requested when its last request has failed or timed out, no more than `--retries` times. After that it's given up just when its last request is marked as answered, or `--timeout` has passed since both the last request and the last delivery. The intake asks to be woken no later than any of those times.
-- The time of the last delivery moves for a new slice, an awaited one or one that's owed an answer, and not for any other copy, `PAUSED` or `END`. Counting the answers that are owed, and marking a request as answered, are only tested.
-- The time of the last progress moves for those same slices, whole or in part, and for a `PAUSED` that raises the number scanned, and for nothing else. A part that's all beyond the slice's right size doesn't move it. A repeated `PAUSED` never moves it, and a second copy of a good slice does only while that slice is owed. Telling the intake of a slice that has partly come, deciding whether that part is beyond the right size, and stopping when the time is up are only tested.
 
-These proofs are about calls that return. That the worker doesn't panic or hang is only tested.
+**Only a few slabs are held.**
+
+- By the worker's own count, it never holds more than `--max-slabs` slabs' worth of slices. The memory that it really uses is only tested.
+- Once a message has been read, it's refused if it goes beyond that room or contradicts the core's end, and only then. Only `END` ends the core.
+- A slab's room is freed only after its output is written, and never after a stop. The scanner may still scan as far as the room that was freed earlier.
+
+**Requests and timeouts follow the protocol above.** These rules rely on the worker's record of which requests are unanswered, and keeping that record is only tested.
+
+- A damaged or skipped slice is requested at once, and again when its last request is answered damaged or times out, up to `--retries` times.
+- After that it's given up when its requests have all been answered damaged, or `--timeout` has passed since both the last request and the last delivery, and only then.
+- The time that's worked out for the worker to wake is never too late for a request, for giving up or for `--flush-after`.
+- A new slice, one that the worker is waiting for and an answer to a request count as deliveries. Any other copy, `PAUSED` and `END` don't.
+- Those same slices count as progress, whole or in part, and so does a `PAUSED` that raises the number scanned. Nothing else does, and nor does a part that's all beyond the slice's right size, unless it ends the slice. Noticing that part of a slice has come, and whether it's beyond the right size, is only tested. So is stopping at `--idle-timeout`.
 
 ## What's checked at run time
 
