@@ -31,3 +31,35 @@ Two limits that the owner has already accepted are as README.md says: a raised `
 - README.md's three examples, the limits of `--stop-after` and of the times, and odd lines and huge numbers from the scanner.
 - A stop with a quiet scanner, a slow reader, a signal, Ctrl-Z, a full or closed output or log, and both in one pipe. A hangup under `nohup`.
 - A slice of 65,535 by 65,535 (13 s, 8.2 GB), an object of 5 billion cells, one that winds through slices of 4,096 by 4,096, and 400 noisy slices of 1,024 by 1,024 (6 s). In an endless noisy core, 1 to 256 workers stopped within 3 s, with the same output.
+
+## 2027-01-08, a second review, of db2e04d
+
+The code is the same as above, and this looks where that review didn't. One more minor bug. Slices are 3 by 1, each `200 0 0`, unless a case says otherwise.
+
+### Bugs
+
+1. **A late, damaged slice can split a bone, depending on the number of workers.** This is minor: it takes a scanner that sends slices out of order, and the loss is reported.
+   - Input: the default options, and a core of 50 slices at 20 ms a sending. The scanner sends slice 48 before 47 if its pause allows both. Slice 47 is damaged on its first two sendings, and good on the third. Every request is answered in turn.
+   - Right answer: `{"volume":50,"x":[0,0],"y":[0,0],"z":[0,49],"incomplete":false}` and exit 0. That's what `--workers 1` and `--slab-size 8` each give, and rule 8 in NOTES.md promises the same objects for any slabs and workers.
+   - What it did, in 20 runs of 20: logged `slice 47 is missing`, printed incomplete objects of volumes 47 and 2, and exited with 4. It didn't wait for the good answer to its second request. With `--retries 1`, one damaged sending is enough.
+   - NOTES.md also says that whatever comes for a requested slice counts as an answer. Here that line and rule 8 can't both hold. This is like case 5 above, but the scanner sends no copy that wasn't asked for.
+
+### For the owner to decide
+
+Each of these follows README.md and NOTES.md, but could hurt a user. All were seen on the built program.
+
+1. **An `END` that comes too soon gives a short bone that's called complete.** The scanner sends slices 0 and 1, `END 2`, slice 2 and `END 3`. If it's all in one write, the worker logs `the scanner scanned past the end that it gave` and exits with 1, but still prints volume 2 with `"incomplete":false`, and `"cut_off":false`. If slice 2 comes 50 ms later, the output is the same, with no log and exit 0. Should an `END` still count once the worker has seen it contradicted?
+2. **A scanner with no good slices is never stopped.** It greets with `CORE 4 1`, and its 400 slices have 3 cells each. Even with `--stop-after 1`, it's made to send 1,200 slices. The log says that each is missing, and never that the size was wrong. A scanner that sends no slices, and answers each `PAUSE-AT n` with `PAUSED n`, was still going after ten times `--idle-timeout`. Should a long run of missing slices be a failure?
+3. **One byte lost from a slice's cells, or added to them, ends the whole scan.** With slice 1 of 3 a byte shorter or longer than its header says, the worker logs `the scanner sent a line that isn't a message`, drains and exits with 1. Can a real scanner damage a slice that way? If so, it should be requested again.
+4. **A scanner that merges repeated requests loses a retry.** It has 40 slices at 20 ms each, answers in turn, and sends one answer when it finds two requests waiting for the same slice. Slice 3 is damaged on its first two sendings. With `--timeout 300ms` the bone is split and the exit is 4. Add `--slab-size 1`, and it's whole. Should README.md warn that each `RESEND` needs its own answer?
+5. **A signal can split a bone at a slice that was damaged long before.** The scanner takes 50 ms a slice and answers in turn. Slice 3 is damaged once, and SIGTERM comes after 3 s. The defaults give volumes 3 and 55, and exit 4. `--slab-size 1` gives one object of 58, and ends by the signal. Should draining wait a little for answers?
+6. **Many short hold-ups add up to a timeout.** There are three slices of 8,192 by 8,192, and slice 1 is damaged once and answered promptly. With `--timeout 1s`, and the worker stopped for 100 ms after each 1 ms of running, slice 1 was lost in 3 runs of 3. With 3 ms of running it was never lost, so this takes a badly starved worker.
+
+### What was tried
+
+- 3,000 random small cores, each compared with a run on a plain scanner. Messages came in pieces as small as a byte, with LF or CRLF, and requests were read in pieces and answered in any order. They had empty and overlong slices, cores that end just at the pause, `--max-slabs 1` and `--flush-after 1h`. All agreed.
+- Memory over runs of 1 to 10 million slices, with slabs of 1, 256 workers, `--stop-after`, or every slice damaged. It stayed under 5 MB. Skipped slices with `--retries 0` cost about 40 bytes each, which is near what README.md says.
+- A connection that's closed or reset with slices still unread, in 160 runs, none of which lost a slice. A scanner that greets again, starts its numbers again or resumes partway through a core. 200,000 missing slices, with a log line for each.
+- Output to a terminal, a socket and a non-blocking pipe, each read late, with and without the log. A limit on the output file's size, a reader that dies just before a signal, signals from `timeout`, and a drain or a second Ctrl-C with the log blocked.
+- Combs, staircases, slices of 1 by 65,535, and a noisy first slice with slabs of up to 2,000 (8 s, against 1 s with the defaults). Damaged slices amid heavy noise with short timeouts, on one processor and at 4,096 by 4,096, where none was lost.
+- Host names and IPv6 addresses, odd and repeated options, Ctrl-Z during the greeting, and `--stop-after` amid a flood of copies or with the largest slabs.
