@@ -427,8 +427,8 @@ test "a signal amid the scan, in any order of the tasks, cuts it off at some sli
 // Scans a bone of 1 by 1 by 120 cells, with a scanner that answers in turn and takes much longer to
 // reach its pause than the timeout.
 fn scan_bone(options: Str, attempts: List<List<Attempt>>, expected: CommandResult) {
-  bone = model.drawn_core(List.filled(120, "#"[..]))
-  with_fake_scanner(bone, Habits { attempts, pace: 20ms }, () => {
+  core = model.drawn_core(List.filled(120, "#"[..]))
+  with_fake_scanner(core, Habits { attempts, pace: 20ms }, () => {
     expect run_command("--scanner 127.0.0.1:7000 --timeout 300ms {options}") == expected
   })
 }
@@ -1363,4 +1363,47 @@ test "in any order of the tasks, the stop is the same" with scenarios {
   with_fake_scanner(core, Habits { ..endless, attempts: [[], [:corrupted]] }, () => {
     expect simulate(only: [], () => run_command(options)) == expected_screening(core, Sieve {}, 2)
   })
+}
+
+// The scanner greets, sends each piece in a write of its own, and hangs up.
+fn expect_from_writes(pieces: [Text], options: Str, expected: CommandResult) {
+  with_worker(options, worker => {
+    _ = say("CORE 3 1\n")
+    for piece in pieces {
+      if worker.exit_code() is none { _ = write("scanner", piece, 50ms) }
+    }
+
+    close("scanner")
+    expect worker.wait_for_exit(1s) == expected.exit_code
+    expect worker.stdout() == expected.stdout and worker.stderr() == expected.stderr
+  })
+}
+
+// A slice of a bone that runs down the side of a core of 3 by 1.
+fn bone(z: Int) -> Text { slice(z, "#  ") }
+
+const past_the_end = "fossils: the scanner scanned past the end that it gave\n"
+const hung_up = "fossils: the scanner closed the connection\n"
+
+test "an END that's contradicted doesn't count" with scenarios {
+  later: Text = each(bone(2) + "END 3\n", "PAUSED 3\n", "END 3\n", "END 1\n", "SLICE 2 3 0\n")
+  summary = `{"slices":2,"missing":0,"cut_off":true,"finds":1,"find_cells":2,` + no_specks
+  stdout = line(2, "0,0", "0,1", is_incomplete: true) + summary
+  expected = CommandResult { exit_code: 1, stdout, stderr: past_the_end }
+  expect_from_writes([bone(0) + bone(1) + "END 2\n" + later], "--min-volume 3 --summary", expected)
+}
+
+test "any other failure leaves an END standing" with scenarios {
+  sent = slice(0, "   ") + damaged(1) + slice(2, "   ") + bone(3) + "END 4\n"
+  summary = `{"slices":4,"missing":1,"cut_off":false,"finds":1,"find_cells":1,` + no_specks
+  expect_from_writes([sent], "--summary", CommandResult {
+    exit_code: 1,
+    stdout: line(1, "0,0", "3,3") + summary,
+    stderr: "fossils: slice 1 is missing\n" + hung_up,
+  })
+}
+
+test "the worker doesn't wait to see what follows an END" with scenarios {
+  pieces = [bone(0) + bone(1) + "END 2\n", bone(2) + "END 3\n"]
+  expect_from_writes(pieces, "", CommandResult { stdout: line(2, "0,0", "0,1") })
 }
