@@ -119,7 +119,8 @@ pub fn Intake.accept(edit self, take message: Message, now: MonotonicTime) {
   claim if fails { @slots.items() == old @slots.items() }
 
   // The core ends only when the scanner says so, and then there's a place for each of its slices.
-  claim @has_ended == (old @has_ended or (succeeds and old message is :end(_)))
+  // An END stands only until a message is refused for contradicting it.
+  claim @has_ended == (succeeds and (old @has_ended or old message is :end(_)))
   claim if succeeds and old message is :end(count) { @scanned() == count }
   claim if old @has_ended { @scanned() == old @scanned() }
 
