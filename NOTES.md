@@ -17,6 +17,7 @@
 11. With `--min-fragment 1`, a missing slice, a drain or a stop never hides a find. If an object would have been a find in the whole core, every cell of it in the slices that were used is in a printed object.
 12. With `--stop-after N`, the first N finds are the very ones that I'd get without the option.
 13. Once it has enough finds, the worker stops, however long the core is.
+14. When I'm told that the scanner scanned past its end, nothing in the last slice used is called complete.
 
 ## Other rules
 - Cells touch when they share a face, and not at an edge or a corner.
@@ -32,7 +33,8 @@
 - A damaged answer uses up a retry, and the next request goes at once. A slice that comes after it was given up is ignored, and so is a second copy.
 - Whatever comes for a slice while a request for it is unanswered counts as an answer, even if the slice is no longer needed. The protocol can't tell an answer from a copy.
 - Draining doesn't wait for requested slices, which count as missing. It does wait for the output to be read, and a second Ctrl-C ends it at once. It waits only about five seconds for a log that isn't being read, and then drops the log's lines.
-- If the scanner has already said where the core ends, draining cuts nothing off. An `END` that breaks the protocol doesn't count, so the summary then says `cut_off`.
+- If the scanner has already said where the core ends, draining cuts nothing off. An `END` that breaks the protocol or has been contradicted doesn't count, so the summary then says `cut_off`.
+- A slice beyond the end contradicts an `END` as soon as its header line has come. A `PAUSED` with a lower count contradicts nothing.
 - The scanner has `--timeout` to accept the connection, and `--idle-timeout` for its whole greeting.
 - A header may give any size. When a slice is too long, its bytes beyond the right size aren't progress, except for its last.
 - With `--retries 0`, a skipped slice that comes late isn't used, but it's a first sending, and so it's progress.

@@ -78,7 +78,7 @@ It prints:
 |-|-|
 | `slices` | How many slices were used or logged as missing |
 | `missing` | How many of those were missing |
-| `cut_off` | Whether `--stop-after` stopped the scan, or the worker drained before the scanner had said where the core ends |
+| `cut_off` | Whether `--stop-after` stopped the scan, or the worker drained with no `END` that counts |
 | `finds`, `find_cells` | How many finds there were, and their total volume |
 | `specks`, `speck_cells` | The same for specks |
 | `largest_speck` | The greatest volume of a speck, or 0 if there's none |
@@ -118,6 +118,8 @@ The worker connects by TCP, and closes the connection when it exits. Each messag
 | scanner | `PAUSED count` | It has scanned `count` slices and reached its pause |
 | worker | `RESEND z` | Slice z had the wrong size or checksum, or was skipped. The scanner answers with a `SLICE`, even when it's paused or has ended |
 | scanner | `END count` | The core has `count` slices. The scanner stays connected until the worker closes |
+
+An `END` doesn't count once the worker has seen it contradicted, by a slice beyond it, a higher `PAUSED` or a different `END`. The scanner has then failed, and the scan is cut off after the slices that were known before that. Any other failure leaves an `END` standing. **The worker doesn't wait to see what follows an `END`.** If it has all the slices and no contradiction has come yet, a false `END` gives a short bone that's called complete.
 
 A scanner may answer requests at once, or in turn, such as when it reaches its pause. Either way, **`--timeout` has to be longer than the scanner takes over one slice.** Any time that it spends on a slice that it skips, or on a copy that nobody asked for, counts toward the next slice. So a scanner that takes 100 ms a slice, damages one and skips the next ten loses that one with `--timeout 300ms --slab-size 16`, and not with `--slab-size 1 --max-slabs 2`.
 
@@ -164,7 +166,7 @@ The first three groups below go from slabs to finds. They're proved of a plain l
 **Only a few slabs are held.**
 
 - By the worker's own count, it never holds more than `--max-slabs` slabs' worth of slices. The memory that it really uses is only tested.
-- Once a message has been read, it's refused if it goes beyond that room or contradicts the core's end, and only then. Only `END` ends the core.
+- Once a message has been read, it's refused if it goes beyond that room or contradicts the core's end, and only then. Only `END` ends the core, and it stands just until it's contradicted.
 - A slab's room is freed only after its output is written, and never after a stop. The scanner may still scan as far as the room that was freed earlier.
 
 **Requests and timeouts follow the protocol above.** These rules rely on the worker's record of which requests are unanswered, and keeping that record is only tested.
@@ -184,6 +186,7 @@ Each join checks that its slab starts where the last one ended, and panics if it
 - That the whole command prints a plain flood fill's objects, for any number of workers. It's run with a faulty scanner, and with slow ones that answer at once or in turn.
 - That the sifted output and the summary are a plain model's, for any number of workers and after a signal, and that the log and the exit code don't change.
 - That the worker exits once it has enough finds, even if the scanner is endless, quiet or not reading, and that its output, log and exit code are then a plain model's, whatever came beyond the stop.
+- That the scan is cut off just if the worker has read something that contradicts its `END`.
 - When each slice is requested and given up over a whole conversation, against a plain model, on random messages.
 - That the worker stops just when there's been no progress for `--idle-timeout`, on random messages that come in pieces, and that it waits for a scanner that's paused or has ended.
 - The tasks, the options, the timers, the messages to the scanner, the printing and draining, which includes whether a scan counts as cut off. These run in a simulation, which can reorder tasks, stop the worker for a while and break the network.

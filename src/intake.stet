@@ -66,10 +66,12 @@ pub type Intake {
   claim every method except [release] { @joined == old @joined }
   claim every method { @policy == old @policy }
 
-  // Only the scanner can end the core, or deliver anything.
-  claim every method except [accept, note_sending] {
-    @has_ended == old @has_ended and @delivered_at == old @delivered_at
+  // Only the scanner can end the core, contradict that, or deliver anything.
+  claim every method except [accept, note_sending, note_scanned, note_partial, refuse_end] {
+    @has_ended == old @has_ended
   }
+
+  claim every method except [accept, note_sending] { @delivered_at == old @delivered_at }
 
   // Only what the scanner sends is progress.
   claim every method except [accept, note_sending, note_partial] {
@@ -171,7 +173,7 @@ pub fn Intake.accept(edit self, take message: Message, now: MonotonicTime) {
       @note_scanned(count)
     }
     :end(count) => {
-      if count < @scanned() { fail Violation.wrong_end }
+      if count < @scanned() { @refuse_end() }
       @note_scanned(count)
       @has_ended = true
     }
@@ -213,13 +215,18 @@ spec fn Intake.is_progress(self, message: Message) -> Bool {
 
 // More of a slice has come, though not all of it.
 pub fn Intake.note_partial(edit self, partial: PartialSlice, now: MonotonicTime) {
-  // That's progress just if the slice's last byte would be, and some of it is within the right
-  // size. It changes nothing else.
+  // A slice contradicts an END from its header on.
+  claim fails == (old @has_ended and partial is :right_size(z) and z >= old @scanned())
+  claim @has_ended == (succeeds and old @has_ended)
+
+  // Otherwise it's progress just if the slice's last byte would be, and some of it is within the
+  // right size. It changes nothing else.
   spec last_byte = if partial is :right_size(z) { Message.damaged(z) } else { :rest_of_slice }
   spec is_progress = (old self).is_progress(last_byte) and partial is not :overrunning
-  claim @progressed_at == if is_progress { now } else { old @progressed_at }
-  claim identical(self, Intake { ..old self, progressed_at: @progressed_at })
+  claim @progressed_at == if succeeds and is_progress { now } else { old @progressed_at }
+  claim identical(self, Intake { ..old self, progressed_at: @progressed_at, has_ended: @has_ended })
 
+  if @has_ended and partial is :right_size(z) and z >= @scanned() { @refuse_end() }
   is_wanted = match partial {
     :right_size(z) => @wants(z)
     :wrong_size => @is_last_sending_wanted
@@ -227,6 +234,12 @@ pub fn Intake.note_partial(edit self, partial: PartialSlice, now: MonotonicTime)
   }
 
   if is_wanted { @progressed_at = now }
+}
+
+// The scanner has contradicted its END, so the core may go on beyond the slices that are known.
+fn Intake.refuse_end(edit self) {
+  @has_ended = false
+  fail Violation.wrong_end
 }
 
 // Whether slice `z`, if it came now, would be anything but a copy that nobody asked for.
@@ -240,7 +253,7 @@ fn Intake.note_scanned(edit self, count: Int) {
   claim every z: Size { @ready(z) == (old self).ready(z) }
 
   if count <= @scanned() { return }
-  if @has_ended { fail Violation.wrong_end }
+  if @has_ended { @refuse_end() }
   if count > @pause_at() { fail Violation.ignored_pause }
   while @start + @slots.size < count {
     // With no request to answer, its first sending would be taken for a copy once it's given up.
