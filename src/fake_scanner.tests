@@ -11,6 +11,8 @@ pub type Attempt = good | corrupted | truncated | skipped | slow | repeated
 pub data Habits {
   // For each slice, how its sendings go in turn. Those that aren't listed are good.
   attempts: List<List<Attempt>> = [],
+  // It scans the first of these that's left and that its pause allows. With none, it goes in order.
+  order: List<Int> = [],
   pace: Duration = 0s,            // How long it takes over each sending.
   percent_early: Int = 0,         // How much of the sending goes at the start of that time.
   answers_at_once: Bool = false,  // If not, it reads requests only when it's paused or has ended.
@@ -55,12 +57,15 @@ pub fn serve(core: Core, habits: Habits) {
 
   depth = if habits.is_endless { Int.max_value() } else { core.slices.size }
   var requests = streams.LineReader.new(80), scanned = 0, pause = 0
+  var unsent = copy habits.order, sendings = Map<Int, Int>(), furthest = -1
   loop {
     is_scanning = scanned < min(pause, depth)
     if not is_scanning {
       if not worker.next_line(edit requests) { return }
     } else if not (habits.answers_at_once and has_line(worker, edit requests)) {
-      scan(worker, core, scanned, habits)
+      z = if unsent.find_where(it => it < pause) is some(at) { unsent.remove(at) } else { scanned }
+      furthest = max(furthest, z)
+      scan(worker, core, z, habits, edit sendings)
       scanned += 1
       say_if_stopped(worker, depth, scanned, pause)
       continue
@@ -69,9 +74,9 @@ pub fn serve(core: Core, habits: Habits) {
     (verb, some(digits)) = requests.line().cut(' ') else panic("a request has two words")
     number = digits.to_int() else panic("a request ends with a number")
     if verb == "RESEND" {
-      expect number < scanned
+      expect number <= furthest
       Resends.note(number)
-      scan(worker, core, number, habits)
+      scan(worker, core, number, habits, edit sendings)
       continue
     }
 
@@ -98,8 +103,9 @@ fn say_if_stopped(worker: net.Conn, depth: Int, scanned: Int, pause: Int) {
   if scanned == pause { worker.add("PAUSED {scanned}\n") }
 }
 
-fn scan(worker: net.Conn, core: Core, z: Int, habits: Habits) {
-  attempt = habits.attempts.get(z)?.get(Resends.count(z)) else :good
+fn scan(worker: net.Conn, core: Core, z: Int, habits: Habits, edit sendings: Map<Int, Int>) {
+  attempt = habits.attempts.get(z)?.get(sendings.get(z) else 0) else :good
+  sendings.increment(z)
   blank = List.filled(core.width * core.height, u8(0))
   if z >= core.slices.size { return send(worker, z, blank, attempt, habits) }
   if core.slices[z] is some(cells) { return send(worker, z, cells, attempt, habits) }

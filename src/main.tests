@@ -1465,3 +1465,39 @@ test "the scan is cut off just if the worker has read something that contradicts
     expect worker.stderr().ends_with(past_the_end) == is_contradicted
   })
 }
+
+// A slow scanner sends a bone in this order, and damages slice `z` on its first `count` sendings.
+fn expect_whole_bone(order: [Int], z: Int, count: Size, options: Str) {
+  depth = order.size
+  var attempts = List.filled(depth, List<Attempt>())
+  attempts[z] = List.filled(count, Attempt.corrupted)
+  core = model.drawn_core(List.filled(depth, "#.."[..]))
+  with_fake_scanner(core, Habits { attempts, order, pace: 20ms }, () => {
+    expect run_command("--scanner 127.0.0.1:7000 {options}")
+      == CommandResult { stdout: line(depth, "0,0", "0,{depth - 1}") }
+  })
+}
+
+test "a late slice has as many sendings as any other" with scenarios {
+  retries = each(2, 1)
+  options = each("", "--workers 1", "--slab-size 8")
+  order = List.filled_by(47, z => z) + [48, 47, 49]
+  expect_whole_bone(order, z: 47, count: retries, "--retries {retries} {options}")
+}
+
+test "a request waits its turn behind the answers for slices that came late" with scenarios {
+  order = List.filled_by(96, z => if z % 2 == 0 { z + 1 } else { z - 1 })
+  expect_whole_bone(order, z: 95, count: 1, "--timeout 300ms {each("", "--slab-size 1")}")
+}
+
+test "copies of a late slice don't hold up the scan" with scenarios {
+  with_worker("--timeout 300ms", worker => {
+    _ = say("CORE 3 1\n")
+    began = Clock.monotonic()
+    _ = write("scanner", bone(0) + bone(2) + "END 4\n", 0s)
+    say_slowly(worker, 20ms, List.filled(150, bone(1)))
+    expect worker.exit_code() == 4 and Clock.monotonic() - began < 2s
+    expect worker.stderr() == "fossils: slice 3 is missing\n"
+    expect worker.stdout() == line(3, "0,0", "0,2", is_incomplete: true)
+  })
+}
