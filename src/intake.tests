@@ -112,11 +112,14 @@ test "draining hands over everything, and what's awaited is missing" {
 
 // All that has passed between the scanner and the worker about one slice.
 data History {
-  is_sent: Bool = false,
+  deliveries: Int = 0,
   is_settled: Bool = false,
   request_times: List<MonotonicTime> = [],
-  answers: Int = 0,
+  answers: Int = 0,  // How many sendings came while a request was unanswered.
 }
+
+// A slice may come once, besides an answer to each request.
+fn History.may_come(self) -> Bool { @deliveries <= @request_times.size }
 
 // A plain model of the rules for waiting, which forgets nothing.
 data Referee {
@@ -131,11 +134,11 @@ fn Referee.hear(edit self, message: Message, now: MonotonicTime) {
     :slice(z, _) | :damaged(z) => {
       @slices.grow_to(z + 1, History {})
       edit slice = @slices[z]
-      is_answer = slice.answers < slice.request_times.size
-      @was_copy = slice.is_sent and not is_answer
-      if not @was_copy { @last_delivery = now }
-      if is_answer { slice.answers += 1 }
-      slice.is_sent = true
+      @was_copy = not slice.may_come()
+      if @was_copy { return }
+      @last_delivery = now
+      slice.deliveries += 1
+      if slice.answers < slice.request_times.size { slice.answers += 1 }
       if message is :slice(_, _) { slice.is_settled = true }
     }
     :rest_of_slice => if not @was_copy { @last_delivery = now }
@@ -150,12 +153,14 @@ fn Referee.decide(edit self, now: MonotonicTime) -> (List<Int>, List<Int>) {
     edit slice = @slices[z]
     is_unanswered = slice.answers < slice.request_times.size
     is_recent = slice.request_times.any(time => now - time < @policy.timeout)
-    if slice.is_settled or (is_unanswered and is_recent) { continue }
+    has_timed_out = not is_recent and now - @last_delivery >= @policy.timeout
+    if slice.is_settled { continue }
 
     if slice.request_times.size < @policy.retries {
+      if is_unanswered and is_recent { continue }
       slice.request_times.push(now)
       requested.push(z)
-    } else if not is_unanswered or now - @last_delivery >= @policy.timeout {
+    } else if not slice.may_come() or has_timed_out or @policy.retries == 0 {
       slice.is_settled = true
       given_up.push(z)
     }

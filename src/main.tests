@@ -346,7 +346,18 @@ test "a scanner that answers every request loses only the slices that it always 
 ) with scenarios {
   core = model.random_core(core_seed, percent_missing: 0)
   habits = random_habits(scanner_seed, core.slices.size)
-  retries = each(0..=3)
+  expect_fewest_losses(core, habits, retries: each(0..=3), slab_size, workers, max_slabs)
+}
+
+// A slice is lost just if its first sending and an answer to each retry all go wrong.
+fn expect_fewest_losses(
+  core: Core,
+  habits: Habits,
+  retries: Size,
+  slab_size: Few,
+  workers: Few,
+  max_slabs: Few,
+) {
   var received = copy core
   for z, attempts in habits.attempts {
     if not attempts[..retries + 1].any(it => it is :good | :repeated) { received.slices[z] = none }
@@ -358,6 +369,26 @@ test "a scanner that answers every request loses only the slices that it always 
     expect outcome.stdout == expected_output(received, is_cut_off: false)
     expect outcome.exit_code == if received == core { 0 } else { 4 }
   })
+}
+
+test "so does one that sends what its pause allows in any order" (
+  core_seed: u32,
+  scanner_seed: u32,
+  slab_size: Few,
+  workers: Few,
+  max_slabs: Few,
+) with scenarios {
+  core = model.random_core(core_seed, percent_missing: 0)
+  var habits = random_habits(scanner_seed, core.slices.size), rng = random.new(scanner_seed)
+  habits.order = List.filled_by(core.slices.size, z => z)
+  rng.shuffle(edit habits.order)
+
+  // A late slice has been requested, so a copy of it couldn't be told from the answer.
+  for edit attempts in habits.attempts {
+    if attempts[0] is :repeated { attempts[0] = :good }
+  }
+
+  expect_fewest_losses(core, habits, retries: each(1..=3), slab_size, workers, max_slabs)
 }
 
 const branches: [Str] = ["#.#.#", "#.#..", "###.#", "....#", "#..##", "#...."]
@@ -802,7 +833,7 @@ test "a skipped slice's first sending is progress, even once it's given up" with
 }
 
 // What has passed between a scanner and the worker, as the scanner sees it.
-data Ledger { scanned: Int = 0, sent: Set<Int> = Set(), requests: List<Int> = [] }
+data Ledger { scanned: Int = 0, deliveries: List<Int> = [], requests: List<Int> = [] }
 
 // Draws any message but END. Returns it, and the positions of the bytes in it that are progress.
 fn Ledger.draw(edit self, edit rng: random.Rng) -> (Text, List<Int>) {
@@ -814,9 +845,9 @@ fn Ledger.draw(edit self, edit rng: random.Rng) -> (Text, List<Int>) {
     return (message, if is_progress { [message.size - 1] } else { [] })
   }
 
-  is_progress = not @sent.has(z) or @requests.has(z)
-  if @requests.find(z) is some(at) { @requests.remove(at) }
-  @sent.add(z)
+  // Each slice may come once, besides an answer to each request.
+  is_progress = @deliveries.count(it => it == z) <= @requests.count(it => it == z)
+  if is_progress { @deliveries.push(z) }
   @scanned = max(@scanned, z + 1)
   too_long = slice(z, "#".repeat(4 + rng.below(4)))
   too_short = slice(z, "#".repeat(rng.below(3)))
