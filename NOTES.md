@@ -11,7 +11,7 @@
 5. A damaged slice is never used. It's requested again, and one that doesn't come can't hold up the scan for good, whatever else the scanner sends.
 6. The worker holds only a few slabs. The scanner is paused before it sends more than fits.
 7. I hear of an object soon after it ends, and never while it could still grow.
-8. A scanner that answers every request, at once or in turn, and never takes `--timeout` over a slice, gives me the same objects for any slab size, number of workers or number of slabs held. Its time on skipped slices and unasked copies counts toward the next slice.
+8. A scanner that answers every request, at once or in turn, and never takes `--timeout` over a slice, gives me the same objects for any slab size, number of workers or number of slabs held, in whatever order it sends what its pause allows. Its time on slices that it never sends, and on unasked copies, counts toward the next slice.
 9. A scanner that has stopped scanning, and that I haven't paused, can't keep the worker waiting for good by repeating itself.
 10. `--idle-timeout` never fails a scanner that has made progress within that time, however long its whole slice takes. Nor does it fail one that's paused or has ended.
 11. With `--min-fragment 1`, a missing slice, a drain or a stop never hides a find. If an object would have been a find in the whole core, every cell of it in the slices that were used is in a printed object.
@@ -31,7 +31,7 @@
 - A missing slice is logged when its slab is joined, just before that slab's objects are printed. So the log and the output can share a pipe.
 - A missing slice divides an object, and the parts on its two sides are reported separately.
 - A damaged answer uses up a retry, and the next request goes at once. A slice that comes after it was given up is ignored, and so is a second copy.
-- Whatever comes for a slice while a request for it is unanswered counts as an answer, even if the slice is no longer needed. The protocol can't tell an answer from a copy.
+- Whatever comes for a slice while a request for it is unanswered counts as an answer, even if the slice is no longer needed. The protocol can't tell an answer from a copy or a late slice. A skipped slice may come once more than it was requested.
 - Draining doesn't wait for requested slices, which count as missing. It does wait for the output to be read, and a second Ctrl-C ends it at once. It waits only about five seconds for a log that isn't being read, and then drops the log's lines.
 - If the scanner has already said where the core ends, draining cuts nothing off. An `END` that breaks the protocol or has been contradicted doesn't count, so the summary then says `cut_off`.
 - A slice beyond the end contradicts an `END` as soon as its header line has come. A `PAUSED` with a lower count contradicts nothing.

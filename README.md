@@ -40,7 +40,7 @@ SIGTERM, SIGHUP or Ctrl-C *drains* the worker: it stops reading, finishes the sl
 
 It exits with 1 if the scanner failed, 2 for a wrong option, 3 if output was lost, and 4 if slices are missing. Otherwise it exits with 0, or ends by the signal that drained it.
 
-Memory depends on the slabs held and on how many objects are in them, and not on the core's length, apart from about 35 bytes for each slice whose request is never answered, or that's skipped with `--retries 0`. With the defaults, four cores and slices of 1024 by 1024:
+Memory depends on the slabs held and on how many objects are in them, and not on the core's length, apart from a record of what the scanner may still send. That's about 40 bytes for each slice with a request that's never answered, and 30 for each that was skipped, until it has come once more than it was requested. A slice that's never sent at all costs both. With the defaults, four cores and slices of 1024 by 1024:
 
 | Core | Slices a second | Peak memory |
 |-|-|-|
@@ -121,9 +121,13 @@ The worker connects by TCP, and closes the connection when it exits. Each messag
 
 An `END` doesn't count once the worker has seen it contradicted, by a slice beyond it, a higher `PAUSED` or a different `END`. The scanner has then failed, and the scan is cut off after the slices that were known before that. Any other failure leaves an `END` standing. **The worker doesn't wait to see what follows an `END`.** If it has all the slices and no contradiction has come yet, a false `END` gives a short bone that's called complete.
 
-A scanner may answer requests at once, or in turn, such as when it reaches its pause. Either way, **`--timeout` has to be longer than the scanner takes over one slice.** Any time that it spends on a slice that it skips, or on a copy that nobody asked for, counts toward the next slice. So a scanner that takes 100 ms a slice, damages one and skips the next ten loses that one with `--timeout 300ms --slab-size 16`, and not with `--slab-size 1 --max-slabs 2`.
+A scanner may answer requests at once, or in turn, such as when it reaches its pause. Either way, **`--timeout` has to be longer than the scanner takes over one slice.** Any time that it spends on a slice without sending it, or on a copy that nobody asked for, counts toward the next slice. So a scanner that takes 100 ms a slice, damages one and skips the next ten loses that one with `--timeout 300ms --slab-size 16`, and not with `--slab-size 1 --max-slabs 2`.
 
-An unanswered request is repeated after `--timeout`, up to `--retries` requests in all. The slice is given up once `--timeout` has passed both since its last request and since the scanner's last *delivery*, which is a slice's first sending or an answer to any request, good or damaged, and counts from its last byte. It's given up at once if all of its requests have been answered damaged.
+An unanswered request is repeated after `--timeout`, up to `--retries` requests in all. The slice is given up once `--timeout` has passed both since its last request and since the scanner's last *delivery*, which is a slice's first sending or an answer to any request, good or damaged, and counts from its last byte. It's given up at once if all of its requests have been answered damaged, unless it was skipped and may still come.
+
+A scanner may send what its pause allows in any order. A slice is *skipped* when a later slice, a `PAUSED` or an `END` shows that it has been passed over. It may still come once, besides an answer to each request. All of those sendings are deliveries and progress, even if the slice is no longer needed, and any more are copies that nobody asked for. So it's given up at once only if all of them have come damaged.
+
+**A skipped slice costs a wait if no good copy comes and that sending is still to come,** even when every request has been answered. The wait lasts until the scanner has delivered nothing for `--timeout`, which usually means until it has reached its pause or ended, and then `--timeout` more. Nothing beyond the slice is printed in that time. A skipped slice also costs a little memory, as "Running it" says.
 
 Unless it's paused or has ended, a scanner that makes no *progress* for `--idle-timeout` has failed. The worker drains, logs `fossils: the scanner stopped scanning`, and exits with 1. Progress is a slice's first sending or an answer to a request, good or damaged: the end of its header line counts, and so does each later byte of it. But if the slice is too long, its bytes beyond the right size don't count, except for its last. A `PAUSED` that raises the number of slices scanned is progress too. A copy that nobody asked for, any other `PAUSED` and part of a line are not. The idle clock also starts again whenever the pause moves.
 

@@ -31,9 +31,11 @@ pub type Intake {
   start: Size = 0,
   slots: Deque<Slot> = Deque(),
   // How many answers the scanner owes for each slice. This outlives the slot, since a scanner that
-  // answers in turn works through the requests that we no longer need, too. With no retries, what
-  // it owes is a skipped slice's first sending.
+  // answers in turn works through the requests that we no longer need, too.
   unanswered: Map<Int, Size> = Map(),
+  // The slices that may still come once besides those answers. A late slice can't be told from an
+  // answer, so it's taken for one, and this is used up last.
+  skipped: Set<Int> = Set(),
   // When it last sent something that we asked for.
   delivered_at: MonotonicTime = MonotonicTime.distant_past(),
   // When it last sent any of such a thing, or said that it had scanned more.
@@ -139,10 +141,10 @@ pub fn Intake.accept(edit self, take message: Message, now: MonotonicTime) {
   // A scanner that gets any further has made progress, unless it has ended.
   claim if succeeds and @scanned() > old @scanned() { @has_ended or @progressed_at == now }
 
-  // One that says the same thing again hasn't, unless it still owes an answer for that slice.
+  // One that says the same thing again hasn't, unless it still owes that slice.
   claim if succeeds and old message is :paused(_) | :end(_) { not @is_progress(old message) }
   claim if succeeds and old message is :slice(z, _) {
-    @is_progress(old message) == @unanswered.has(z)
+    @is_progress(old message) == (@unanswered.has(z) or @skipped.has(z))
   }
 
   // The end of a slice counts just if its header did.
@@ -162,7 +164,9 @@ pub fn Intake.accept(edit self, take message: Message, now: MonotonicTime) {
 
       // A damaged answer to an earlier request doesn't cut short the wait for the latest one.
       if @unanswered.has(z) { return }
-      if edit @slots.get(z - @start) is some(:awaited(retry)) { retry.requested_at = none }
+      if edit @slots.get(z - @start) is some(:awaited(retry)) {
+        if retry.requests < @policy.retries or not @skipped.has(z) { retry.requested_at = none }
+      }
     }
     :rest_of_slice => if @is_last_sending_wanted {
       @delivered_at = now
@@ -202,7 +206,10 @@ spec fn are_newly_settled_at(now: MonotonicTime, slots: [Slot], were: [Slot]) ->
 spec fn Intake.has_asked_for(self, message: Message) -> Bool {
   match message {
     :slice(z, _) | :damaged(z) => {
-      z >= @start + @slots.size or @slots.get(z - @start) is some(:awaited(_)) or @unanswered.has(z)
+      z >= @start + @slots.size
+        or @slots.get(z - @start) is some(:awaited(_))
+        or @unanswered.has(z)
+        or @skipped.has(z)
     }
     :rest_of_slice => @is_last_sending_wanted
     :paused(_) | :end(_) => false
@@ -244,11 +251,13 @@ fn Intake.refuse_end(edit self) {
 
 // Whether slice `z`, if it came now, would be anything but a copy that nobody asked for.
 fn Intake.wants(self, z: Size) -> Bool {
-  z >= @scanned() or @unanswered.has(z) or @slots.get(z - @start) is some(:awaited(_))
+  z >= @scanned() or @is_owed(z) or @slots.get(z - @start) is some(:awaited(_))
 }
 
-// Makes a slot for each of the first `count` slices, including any that the scanner skipped.
-fn Intake.note_scanned(edit self, count: Int) {
+fn Intake.is_owed(self, z: Size) -> Bool { @unanswered.has(z) or @skipped.has(z) }
+
+// Makes a slot for each of the first `count` slices. The new ones were skipped, except for `sent`.
+fn Intake.note_scanned(edit self, count: Int, sent: Int? = none) {
   claim every index in old @slots.size..@slots.size { @slots[index] == :awaited(Retry {}) }
   claim every z: Size { @ready(z) == (old self).ready(z) }
 
@@ -256,8 +265,7 @@ fn Intake.note_scanned(edit self, count: Int) {
   if @has_ended { @refuse_end() }
   if count > @pause_at() { fail Violation.ignored_pause }
   while @start + @slots.size < count {
-    // With no request to answer, its first sending would be taken for a copy once it's given up.
-    if @policy.retries == 0 { @unanswered[@scanned()] = 1 }
+    if sent != @scanned() { @skipped.add(@scanned()) }
     @slots.push_back(:awaited(Retry {}))
   }
 }
@@ -268,15 +276,18 @@ fn Intake.note_sending(edit self, z: Size, now: MonotonicTime) {
   claim if succeeds { z < @start + @slots.size }
   claim every index in old @slots.size..@slots.size { @slots[index] == :awaited(Retry {}) }
 
-  @note_scanned(z + 1)
+  @note_scanned(z + 1, sent: z)
   @is_last_sending_wanted = @wants(z)
   if @is_last_sending_wanted {
     @delivered_at = now
     @progressed_at = now
   }
 
-  count = @unanswered.get(z) else return
-  if count > 1 { @unanswered[z] = count - 1 } else { @unanswered.swap_remove(z) }
+  match @unanswered.get(z) {
+    some(count) if count > 1 => @unanswered[z] = count - 1
+    some(_) => @unanswered.swap_remove(z)
+    none => @skipped.swap_remove(z)
+  }
 }
 
 // When the slice is to be requested again or given up. A request may be waiting its turn behind any
