@@ -1510,7 +1510,7 @@ fn expect_whole_bone(order: [Int], z: Int, count: Size, options: Str) {
 }
 
 test "a late slice has as many sendings as any other" with scenarios {
-  retries = each(2, 1)
+  retries = each(2, 1, 0)
   options = each("", "--workers 1", "--slab-size 8")
   order = List.filled_by(47, z => z) + [48, 47, 49]
   expect_whole_bone(order, z: 47, count: retries, "--retries {retries} {options}")
@@ -1531,4 +1531,48 @@ test "copies of a late slice don't hold up the scan" with scenarios {
     expect worker.stderr() == "fossils: slice 3 is missing\n"
     expect worker.stdout() == line(3, "0,0", "0,2", is_incomplete: true)
   })
+}
+
+// Slices 0 and 2 come, and then `later`, in the same write or 50 ms after it. Nothing is requested.
+fn expect_without_retries(later: Str, options: Str, expected: CommandResult) {
+  first = bone(0) + bone(2)
+  pieces: List<Text> = if each(false, true) { [first + later] } else { [first, later] }
+  with_worker("--retries 0 {options}", worker => {
+    _ = say("CORE 3 1\n")
+    for piece in pieces {
+      expect write("scanner", piece, 50ms).all(reply => not reply.body.contains("RESEND"))
+    }
+
+    expect worker.wait_for_exit(2s) == expected.exit_code
+    expect worker.stdout() == expected.stdout and worker.stderr() == expected.stderr
+  })
+}
+
+const without_slice_1 = CommandResult {
+  exit_code: 4,
+  stdout: line(1, "0,0", "0,0", is_incomplete: true) + line(1, "0,0", "2,2", is_incomplete: true),
+  stderr: "fossils: slice 1 is missing\n",
+}
+
+test "with no retries, a late slice is used" with scenarios {
+  expect_without_retries(bone(1) + "END 3\n", "", CommandResult { stdout: line(3, "0,0", "0,2") })
+}
+
+test "with no retries, a late slice that's damaged is given up at once" with scenarios {
+  expect_without_retries(damaged(1) + each(Text(""), bone(1)) + "END 3\n", "", without_slice_1)
+}
+
+test "with no retries, a skipped slice is given up after the timeout" with scenarios {
+  expect_without_retries("END 3\n", "--timeout 300ms", without_slice_1)
+}
+
+test "options for late slices and stops are checked before the scanner is tried" with scenarios {
+  (options, exit_code, complaint) = each(
+    ("--stop-after 1 --retries 0 --summary", 1, "reach"),
+    ("--stop-after 1 --min-volume 100 --min-fragment 10", 1, "reach"),
+    ("--retries 0 --timeout 0s", 2, "--timeout"),
+    ("--retries 1.5", 2, "--retries"),
+  )
+
+  expect_refusal(options, exit_code, complaint)
 }
