@@ -112,6 +112,7 @@ test "draining hands over everything, and what's awaited is missing" {
 
 // All that has passed between the scanner and the worker about one slice.
 data History {
+  known_at: MonotonicTime,  // When it first came, or was skipped.
   deliveries: Int = 0,
   is_settled: Bool = false,
   request_times: List<MonotonicTime> = [],
@@ -132,17 +133,17 @@ data Referee {
 fn Referee.hear(edit self, message: Message, now: MonotonicTime) {
   match message {
     :slice(z, _) | :damaged(z) => {
-      @slices.grow_to(z + 1, History {})
+      @slices.grow_to(z + 1, History { known_at: now })
       edit slice = @slices[z]
       @was_copy = not slice.may_come()
       if @was_copy { return }
       @last_delivery = now
       slice.deliveries += 1
       if slice.answers < slice.request_times.size { slice.answers += 1 }
-      if message is :slice(_, _) { slice.is_settled = true }
+      if message is :slice(_, _) or slice.deliveries > @policy.retries { slice.is_settled = true }
     }
     :rest_of_slice => if not @was_copy { @last_delivery = now }
-    :paused(count) | :end(count) => @slices.grow_to(count, History {})
+    :paused(count) | :end(count) => @slices.grow_to(count, History { known_at: now })
   }
 }
 
@@ -153,14 +154,14 @@ fn Referee.decide(edit self, now: MonotonicTime) -> (List<Int>, List<Int>) {
     edit slice = @slices[z]
     is_unanswered = slice.answers < slice.request_times.size
     is_recent = slice.request_times.any(time => now - time < @policy.timeout)
-    has_timed_out = not is_recent and now - @last_delivery >= @policy.timeout
+    has_timed_out = not is_recent and now - max(slice.known_at, @last_delivery) >= @policy.timeout
     if slice.is_settled { continue }
 
     if slice.request_times.size < @policy.retries {
       if is_unanswered and is_recent { continue }
       slice.request_times.push(now)
       requested.push(z)
-    } else if not slice.may_come() or has_timed_out or @policy.retries == 0 {
+    } else if has_timed_out {
       slice.is_settled = true
       given_up.push(z)
     }
@@ -194,6 +195,9 @@ test "whatever the scanner sends, a slice is given up just when the rules say" (
       message = random_message(edit rng, intake, message)
       referee.hear(message, now)
       intake.accept(message, now)
+
+      // The next message may be in the same read, so nothing can be left until after it.
+      expect intake.awaited() == referee.awaited()
       is_woken = true
     }
 
@@ -207,6 +211,10 @@ test "whatever the scanner sends, a slice is given up just when the rules say" (
     while intake.next_slab(now) is some(slab) { intake.release(slab.start + slab.slices.size) }
     expect (intake.next_deadline() else MonotonicTime.distant_future()) > now  // It doesn't spin.
   }
+}
+
+fn Referee.awaited(self) -> List<Int> {
+  List.filled_by(@slices.size, z => z).filter(z => not @slices[z].is_settled)
 }
 
 fn Intake.awaited(self) -> List<Int> {

@@ -388,7 +388,7 @@ test "so does one that sends what its pause allows in any order" (
     if attempts[0] is :repeated { attempts[0] = :good }
   }
 
-  expect_fewest_losses(core, habits, retries: each(1..=3), slab_size, workers, max_slabs)
+  expect_fewest_losses(core, habits, retries: each(0..=3), slab_size, workers, max_slabs)
 }
 
 const branches: [Str] = ["#.#.#", "#.#..", "###.#", "....#", "#..##", "#...."]
@@ -1564,6 +1564,25 @@ test "with no retries, a late slice that's damaged is given up at once" with sce
 
 test "with no retries, a skipped slice is given up after the timeout" with scenarios {
   expect_without_retries("END 3\n", "--timeout 300ms", without_slice_1)
+}
+
+test "with no retries, a slice's first sending decides, however the reads fall" (seed: u32)
+    with scenarios {
+  var rng = random.new(seed), pieces: List<Text> = [""], sent = Set<Int>()
+  var core = model.drawn_core(List.filled(4, "#.."[..]))
+  while sent.size < 4 {
+    z = rng.below(4)
+    is_good = rng.below(3) > 0
+    if sent.add(z) and not is_good { core.slices[z] = none }
+    if rng.below(3) == 0 { pieces.push("") }
+    pieces[pieces.size - 1].add(if is_good { bone(z) } else { damaged(z) })
+  }
+
+  expect_from_writes(pieces + ["END 4\n"], "--retries 0", CommandResult {
+    exit_code: if core.slices.any(cells => cells is none) { 4 } else { 0 },
+    stdout: expected_output(core, is_cut_off: false),
+    stderr: expected_log(core),
+  })
 }
 
 test "options for late slices and stops are checked before the scanner is tried" with scenarios {
