@@ -30,14 +30,13 @@
 - `--min-fragment` only adds finds. An incomplete object that has `--min-volume` and `--min-peak` is a find, whatever `--min-fragment` is.
 - A missing slice is logged when its slab is joined, just before that slab's objects are printed. So the log and the output can share a pipe.
 - A missing slice divides an object, and the parts on its two sides are reported separately.
-- A damaged answer uses up a retry, and the next request goes at once. A slice that comes after it was given up is ignored, and so is a second copy.
+- A damaged answer uses up a retry, and the next request goes at once. A slice that comes after it was given up is ignored, and so is a second copy. That's so even if it comes in the same read as the damaged sending that ended the wait.
 - Whatever comes for a slice while a request for it is unanswered counts as an answer, even if the slice is no longer needed. The protocol can't tell an answer from a copy or a late slice. A skipped slice may come once more than it was requested.
 - Draining doesn't wait for requested slices, which count as missing. It does wait for the output to be read, and a second Ctrl-C ends it at once. It waits only about five seconds for a log that isn't being read, and then drops the log's lines.
 - If the scanner has already said where the core ends, draining cuts nothing off. An `END` that breaks the protocol or has been contradicted doesn't count, so the summary then says `cut_off`.
 - A slice beyond the end contradicts an `END` as soon as its header line has come. A `PAUSED` with a lower count contradicts nothing.
 - The scanner has `--timeout` to accept the connection, and `--idle-timeout` for its whole greeting.
 - A header may give any size. When a slice is too long, its bytes beyond the right size aren't progress, except for its last.
-- With `--retries 0`, a skipped slice that comes late isn't used, but it's a first sending, and so it's progress.
 - Once the scanner has greeted, time when the worker is held up, as by Ctrl-Z or a log that isn't read, doesn't count against it. One hold-up uses at most a tenth of a timeout, or 10 ms if that's more.
 - No more slabs are labeled at once than there are processors, whatever `--workers` says.
 - A reader that's slow to take the output pauses the scanner.

@@ -125,7 +125,7 @@ A scanner may answer requests at once, or in turn, such as when it reaches its p
 
 An unanswered request is repeated after `--timeout`, up to `--retries` requests in all. The slice is given up once `--timeout` has passed both since its last request and since the scanner's last *delivery*, which is a slice's first sending or an answer to any request, good or damaged, and counts from its last byte. It's given up at once if all of its requests have been answered damaged, unless it was skipped and may still come.
 
-A scanner may send what its pause allows in any order. A slice is *skipped* when a later slice, a `PAUSED` or an `END` shows that it has been passed over. It may still come once, besides an answer to each request. All of those sendings are deliveries and progress, even if the slice is no longer needed, and any more are copies that nobody asked for. So it's given up at once only if all of them have come damaged.
+A scanner may send what its pause allows in any order. A slice is *skipped* when a later slice, a `PAUSED` or an `END` shows that it has been passed over. It may still come once, besides an answer to each request. All of those sendings are deliveries and progress, even if the slice is no longer needed, and any more are copies that nobody asked for. So it's given up at once only if all of them have come damaged. With `--retries 0` it's never requested, but it's awaited until it comes, good or damaged, or until `--timeout` has passed since both the skip and the last delivery.
 
 **A skipped slice costs a wait if no good copy comes and that sending is still to come,** even when every request has been answered. The wait lasts until the scanner has delivered nothing for `--timeout`, which usually means until it has reached its pause or ended, and then `--timeout` more. Nothing beyond the slice is printed in that time. A skipped slice also costs a little memory, as "Running it" says.
 
@@ -173,12 +173,12 @@ The first three groups below go from slabs to finds. They're proved of a plain l
 - Once a message has been read, it's refused if it goes beyond that room or contradicts the core's end, and only then. Only `END` ends the core, and it stands just until it's contradicted.
 - A slab's room is freed only after its output is written, and never after a stop. The scanner may still scan as far as the room that was freed earlier.
 
-**Requests and timeouts follow the protocol above.** These rules rely on the worker's record of which requests are unanswered, and keeping that record is only tested.
+**Requests and timeouts follow the protocol above.** These rules rely on the worker's record of which requests are unanswered and which slices were skipped, and keeping that record is only tested.
 
 - A damaged or skipped slice is requested at once, and again when its last request is answered damaged or times out, up to `--retries` times.
-- After that it's given up when its requests have all been answered damaged, or `--timeout` has passed since both the last request and the last delivery, and only then.
+- After that it's given up when it comes damaged and may not come again, or `--timeout` has passed since both the last request and the last delivery, and only then. With `--retries 0`, the skip stands in for the request.
 - The time that's worked out for the worker to wake is never too late for a request, for giving up or for `--flush-after`.
-- A new slice, one that the worker is waiting for and an answer to a request count as deliveries. Any other copy, `PAUSED` and `END` don't.
+- A new slice, one that the worker is waiting for, a skipped slice's late sending and an answer to a request count as deliveries. Any other copy, `PAUSED` and `END` don't.
 - Those same slices count as progress, whole or in part, and so does a `PAUSED` that raises the number scanned. Nothing else does, and nor does a part that's all beyond the slice's right size, unless it ends the slice. Noticing that part of a slice has come, and whether it's beyond the right size, is only tested. So is stopping at `--idle-timeout`.
 
 ## What's checked at run time
@@ -187,11 +187,11 @@ Each join checks that its slab starts where the last one ended, and panics if it
 
 ## What's only tested
 
-- That the whole command prints a plain flood fill's objects, for any number of workers. It's run with a faulty scanner, and with slow ones that answer at once or in turn.
+- That the whole command prints a plain flood fill's objects, for any number of workers. It's run with a faulty scanner, and with slow ones that answer at once or in turn, and send in any order.
 - That the sifted output and the summary are a plain model's, for any number of workers and after a signal, and that the log and the exit code don't change.
 - That the worker exits once it has enough finds, even if the scanner is endless, quiet or not reading, and that its output, log and exit code are then a plain model's, whatever came beyond the stop.
 - That the scan is cut off just if the worker has read something that contradicts its `END`.
-- When each slice is requested and given up over a whole conversation, against a plain model, on random messages.
+- When each slice is requested and given up over a whole conversation, against a plain model, on random messages. With `--retries 0`, that it doesn't matter how they fall into reads.
 - That the worker stops just when there's been no progress for `--idle-timeout`, on random messages that come in pieces, and that it waits for a scanner that's paused or has ended.
 - The tasks, the options, the timers, the messages to the scanner, the printing and draining, which includes whether a scan counts as cut off. These run in a simulation, which can reorder tasks, stop the worker for a while and break the network.
 - The built program's memory, also with 20 million specks, its sifting, stopping, pausing and signals, a log that's read late or shares the output's pipe, that slabs are labeled on two threads at once, a flood from a jammed scanner, and a backlog of 250,000 requests. test/live.py has these.

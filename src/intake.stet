@@ -19,8 +19,9 @@ type Slot = awaited(Retry) | settled(slice: Slice, since: MonotonicTime)
 
 // The requests for a slice that was damaged or skipped.
 data Retry {
+  since: MonotonicTime,  // The time of the last one. Before any, it's when the wait began.
   requests: Size = 0,
-  requested_at: MonotonicTime? = none,  // The time of the last one, unless all have been answered.
+  is_unanswered: Bool = false,
 }
 
 // The slices before `joined` are done with. Those from there to `start` are in slabs that are being
@@ -60,7 +61,7 @@ pub type Intake {
   claim every method except [next_slab, next_requests] {
     every index, slot in old @slots {
       if slot is :awaited(was) and @slots.get(index) is some(:awaited(retry)) {
-        retry == was or retry == Retry { ..was, requested_at: none }
+        retry == was or retry == Retry { ..was, is_unanswered: false }
       }
     }
   }
@@ -85,6 +86,11 @@ spec fn Intake.ready(self, z: Int) -> Slice? {
   if @slots.items().get(z - @start) is some(:settled(slice, _)) { slice } else { none }
 }
 
+spec fn Intake.has_no_retries(self, z: Int) -> Bool {
+  used = if @slots.items().get(z - @start) is some(:awaited(retry)) { retry.requests } else { 0 }
+  used >= @policy.retries
+}
+
 pub fn Intake.new(policy: Policy) -> Intake { Intake { policy } }
 
 // How many slices the scanner is known to have scanned.
@@ -103,20 +109,23 @@ pub fn Intake.accept(edit self, take message: Message, now: MonotonicTime) {
   claim succeeds == (old self).has_room_for(old message)
 
   // A good slice is kept at its own number, unless that's settled already. Nothing else is kept.
+  // A damaged one is given up just if it has no requests left, and may not come again.
   claim every z: Size {
     if succeeds and z >= @start and (old self).ready(z) is none {
       @ready(z)
         == if old message is :slice(sent, cells) and sent == z {
           some(Slice.scanned(cells))
+        } else if old message == :damaged(z) and (old self).has_no_retries(z) and not @is_owed(z) {
+          some(Slice.missing)
         } else {
           none
         }
     }
   }
 
-  // A slice that's newly awaited has all of its requests to come, and the first is due at once.
+  // A slice that's newly awaited has all of its requests to come, and its wait starts now.
   claim every index in old @slots.size..@slots.size {
-    if @slots[index] is :awaited(retry) { retry.requests == 0 and retry.requested_at is none }
+    if @slots[index] is :awaited(retry) { retry == Retry { since: now } }
   }
 
   claim are_newly_settled_at(now, @slots.items(), old @slots.items())
@@ -164,8 +173,14 @@ pub fn Intake.accept(edit self, take message: Message, now: MonotonicTime) {
 
       // A damaged answer to an earlier request doesn't cut short the wait for the latest one.
       if @unanswered.has(z) { return }
-      if edit @slots.get(z - @start) is some(:awaited(retry)) {
-        if retry.requests < @policy.retries or not @skipped.has(z) { retry.requested_at = none }
+      some(:awaited(retry)) = @slots.get(z - @start) else return
+
+      // It's given up here, so that it can't matter what else came in the same read.
+      is_hopeless = retry.requests >= @policy.retries and not @skipped.has(z)
+      @slots[z - @start] = if is_hopeless {
+        :settled(:missing, now)
+      } else {
+        :awaited(Retry { ..retry, is_unanswered: false })
       }
     }
     :rest_of_slice => if @is_last_sending_wanted {
@@ -174,11 +189,11 @@ pub fn Intake.accept(edit self, take message: Message, now: MonotonicTime) {
     }
     :paused(count) => {
       if count > @scanned() { @progressed_at = now }
-      @note_scanned(count)
+      @note_scanned(count, now)
     }
     :end(count) => {
       if count < @scanned() { @refuse_end() }
-      @note_scanned(count)
+      @note_scanned(count, now)
       @has_ended = true
     }
   }
@@ -257,8 +272,11 @@ fn Intake.wants(self, z: Size) -> Bool {
 fn Intake.is_owed(self, z: Size) -> Bool { @unanswered.has(z) or @skipped.has(z) }
 
 // Makes a slot for each of the first `count` slices. The new ones were skipped, except for `sent`.
-fn Intake.note_scanned(edit self, count: Int, sent: Int? = none) {
-  claim every index in old @slots.size..@slots.size { @slots[index] == :awaited(Retry {}) }
+fn Intake.note_scanned(edit self, count: Int, now: MonotonicTime, sent: Int? = none) {
+  claim every index in old @slots.size..@slots.size {
+    @slots[index] == :awaited(Retry { since: now })
+  }
+
   claim every z: Size { @ready(z) == (old self).ready(z) }
 
   if count <= @scanned() { return }
@@ -266,7 +284,7 @@ fn Intake.note_scanned(edit self, count: Int, sent: Int? = none) {
   if count > @pause_at() { fail Violation.ignored_pause }
   while @start + @slots.size < count {
     if sent != @scanned() { @skipped.add(@scanned()) }
-    @slots.push_back(:awaited(Retry {}))
+    @slots.push_back(:awaited(Retry { since: now }))
   }
 }
 
@@ -274,9 +292,11 @@ fn Intake.note_scanned(edit self, count: Int, sent: Int? = none) {
 fn Intake.note_sending(edit self, z: Size, now: MonotonicTime) {
   claim every other: Size { @ready(other) == (old self).ready(other) }
   claim if succeeds { z < @start + @slots.size }
-  claim every index in old @slots.size..@slots.size { @slots[index] == :awaited(Retry {}) }
+  claim every index in old @slots.size..@slots.size {
+    @slots[index] == :awaited(Retry { since: now })
+  }
 
-  @note_scanned(z + 1, sent: z)
+  @note_scanned(z + 1, now, sent: z)
   @is_last_sending_wanted = @wants(z)
   if @is_last_sending_wanted {
     @delivered_at = now
@@ -290,15 +310,14 @@ fn Intake.note_sending(edit self, z: Size, now: MonotonicTime) {
   }
 }
 
-// When the slice is to be requested again or given up. A request may be waiting its turn behind any
+// When the slice is to be requested again or given up. It may be waiting its turn behind any
 // number of other slices, so it isn't given up while the scanner is delivering those.
 fn Retry.due(self, policy: Policy, delivered_at: MonotonicTime) -> MonotonicTime {
-  requested_at = @requested_at else return MonotonicTime.distant_past()
-  is_last = @requests >= policy.retries
-  (if is_last { max(requested_at, delivered_at) } else { requested_at }) + policy.timeout
+  if @requests >= policy.retries { return max(@since, delivered_at) + policy.timeout }
+  if @is_unanswered { @since + policy.timeout } else { MonotonicTime.distant_past() }
 }
 
-// Returns the slices to request now, and gives up on those whose last request has failed.
+// Returns the slices to request now, and gives up on those whose last wait has timed out.
 pub fn Intake.next_requests(edit self, now: MonotonicTime) -> List<Int> {
   claim @slots.size == old @slots.size
   claim are_newly_settled_at(now, @slots.items(), old @slots.items())
@@ -321,7 +340,7 @@ pub fn Intake.next_requests(edit self, now: MonotonicTime) -> List<Int> {
     if slot is :awaited(was) and @slots[index] is :awaited(retry) {
       retry
         == if slot.is_due(@policy, now) {
-          Retry { requests: was.requests + 1, requested_at: now }
+          Retry { since: now, requests: was.requests + 1, is_unanswered: true }
         } else {
           was
         }
@@ -353,7 +372,12 @@ fn Slot.request_if_due(
 
   // Each request brings the slice closer to being given up.
   claim if old self is :awaited(was) and self is :awaited(retry) {
-    retry == if result { Retry { requests: was.requests + 1, requested_at: now } } else { was }
+    retry
+      == if result {
+        Retry { since: now, requests: was.requests + 1, is_unanswered: true }
+      } else {
+        was
+      }
   }
 
   claim if old self is :awaited(_) {
@@ -367,7 +391,7 @@ fn Slot.request_if_due(
     return false
   }
 
-  self = :awaited(Retry { requests: retry.requests + 1, requested_at: now })
+  self = :awaited(Retry { since: now, requests: retry.requests + 1, is_unanswered: true })
   true
 }
 
@@ -375,11 +399,11 @@ fn Slot.request_if_due(
 spec fn Slot.is_due(self, policy: Policy, now: MonotonicTime) -> Bool {
   self is :awaited(retry)
     and retry.requests < policy.retries
-    and has_lapsed(retry.requested_at, policy, now)
+    and (not retry.is_unanswered or now >= retry.since + policy.timeout)
 }
 
-// A slice is given up just when its requests are used up, and either all have been answered or the
-// timeout has passed since both the last request and the last delivery.
+// A slice that may still come is given up just when its requests are used up, and the timeout has
+// passed since both the last delivery and its last request, or the skip if there was no request.
 spec fn Slot.is_lost(
   self,
   policy: Policy,
@@ -388,13 +412,8 @@ spec fn Slot.is_lost(
 ) -> Bool {
   self is :awaited(retry)
     and retry.requests >= policy.retries
-    and has_lapsed(retry.requested_at, policy, now)
-    and (retry.requested_at is none or now >= delivered_at + policy.timeout)
-}
-
-// Whether there's no request that's still within its timeout.
-spec fn has_lapsed(requested_at: MonotonicTime?, policy: Policy, now: MonotonicTime) -> Bool {
-  if requested_at is some(time) { now >= time + policy.timeout } else { true }
+    and now >= retry.since + policy.timeout
+    and now >= delivered_at + policy.timeout
 }
 
 // Returns the next slab if it's full, or if its first slice has waited long enough. Short slabs

@@ -823,7 +823,7 @@ test "a slice that's too long is progress up to the right size, and at its last 
 }
 
 test "a skipped slice's first sending is progress, even once it's given up" with scenarios {
-  with_worker("--idle-timeout 1s --retries 0", worker => {
+  with_worker("--idle-timeout 1s --retries 0 --timeout 100ms", worker => {
     _ = say("CORE 1 1\nPAUSED 4\n")
     say_slowly(worker, 600ms, List.filled_by(4, z => slice(z, "#")))
     expect worker.exit_code() is none

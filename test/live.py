@@ -49,7 +49,8 @@ def sifting_accounts_for_every_cell():
 
     def scan(*options):
         scanner = Scanner(100, 80, 40, lambda z: slices[z], lost={20})
-        worker = scanner.start_worker("--threshold", 200, "--retries", 0, "--densities", *options)
+        always = ["--threshold", 200, "--retries", 0, "--timeout", "200ms", "--densities"]
+        worker = scanner.start_worker(*always, *options)
         return objects_in(finish(worker, 4))
 
     def is_find(each):
