@@ -1299,13 +1299,28 @@ test "a find that a failure cuts off isn't a stop" with scenarios {
   })
 }
 
-test "a slice that a failure costs before the stop is missing" with scenarios {
-  with_worker("--stop-after 1", worker => {
-    _ = say("CORE 3 1\n" + slice(0, "#  ") + damaged(1) + slice(2, "#  "))
+test "a failure that costs a slice before the stop is reported" with scenarios {
+  options = "--stop-after 1 --min-volume {each(1, 100)}"
+  expect_from_writes([bone(0) + damaged(1) + bone(2)], options, CommandResult {
+    exit_code: 1,
+    stdout: line(1, "0,0", "0,0", is_incomplete: true),
+    stderr: "fossils: slice 1 is missing\n" + stopped_after(1) + hung_up,
+  })
+}
+
+test "one that only costs a slice beyond the stop isn't" with scenarios {
+  expected = CommandResult { stdout: line(1, "0,0", "0,0"), stderr: stopped_after(1) }
+  expect_from_writes([bone(0) + slice(1, "   ") + damaged(2) + bone(3)], "--stop-after 1", expected)
+}
+
+test "lost output doesn't hide a failure that cost a slice" with scenarios {
+  with_worker(each("--stop-after 1", ""), worker => {
+    worker.close_output()
+    _ = say("CORE 3 1\n" + bone(0) + damaged(1) + bone(2))
     close("scanner")
-    expect worker.wait_for_exit(1s) == 4
-    expect worker.stdout() == line(1, "0,0", "0,0", is_incomplete: true)
-    expect worker.stderr() == "fossils: slice 1 is missing\n" + stopped_after(1)
+    expect worker.wait_for_exit(1s) == 3
+    expect worker.stderr().starts_with("fossils: slice 1 is missing\nfossils: output was lost")
+    expect worker.stderr().ends_with(hung_up)
   })
 }
 
