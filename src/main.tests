@@ -936,12 +936,16 @@ test "a hold-up costs the scanner a tenth of the shorter timeout, or 10 ms" with
   })
 }
 
+fn framed(z: Int, cells: [u8]) -> List<u8> {
+  concat(["SLICE {z} {cells.size} {crc.crc32(0, cells)}\n", cells])
+}
+
 // The scanner's greeting and slices. One with no cells is never sent.
 fn scan_of(width: Int, height: Int, slices: [List<u8>]) -> List<u8> {
   var stream = copy "CORE {width} {height}\n".bytes
   for z, cells in slices {
     if cells.is_empty() { continue }
-    stream.append(concat(["SLICE {z} {cells.size} {crc.crc32(0, cells)}\n", cells]))
+    stream.append(framed(z, cells))
   }
 
   stream
@@ -1362,16 +1366,19 @@ test "a full connection doesn't hold back the stop" with scenarios {
 }
 
 // A slow model of --stop-after. It takes a slice at a time, until enough finds have ended.
-fn expected_screening(core: Core, sieve: Sieve, count: Int) -> CommandResult {
+fn used_by_stop(core: Core, sieve: Sieve, count: Int) -> Core? {
   for size in 1..=core.slices.size {
     used = Core { ..core, slices: core.slices[..size] }
     ended = used.objects(is_cut_off: true).filter(object => object.z.high < size - 1)
-    if ended.count(object => not is_speck(object, sieve)) >= count {
-      return expected_result(used, sieve, stop_line: stopped_after(count))
-    }
+    if ended.count(object => not is_speck(object, sieve)) >= count { return used }
   }
 
-  expected_result(core, sieve, stop_line: "")
+  none
+}
+
+fn expected_screening(core: Core, sieve: Sieve, count: Int) -> CommandResult {
+  used = used_by_stop(core, sieve, count) else return expected_result(core, sieve, stop_line: "")
+  expected_result(used, sieve, stop_line: stopped_after(count))
 }
 
 fn expected_result(used: Core, sieve: Sieve, stop_line: Str) -> CommandResult {
@@ -1609,4 +1616,64 @@ test "options for late slices and stops are checked before the scanner is tried"
   )
 
   expect_refusal(options, exit_code, complaint)
+}
+
+// The ways that a scanner can fail. After its last words, it's silent for a while and hangs up.
+table Failure | last_words: Str | silence: Duration | complaint: Str {
+  hang_up     | ""              | 0s                | "closed the connection"
+  jam         | ""              | 2m                | "stopped scanning"
+  bad_line    | "OOPS\n"        | 0s                | "sent a line that isn't a message"
+  overrun     | "PAUSED 1000\n" | 0s                | "scanned past where it was told to pause"
+  low_end     | "END 0\n"       | 0s                | "scanned past the end that it gave"
+}
+
+test "a failure that costs a slice that's logged is reported last, however the run ends" (
+  seed: u32,
+  failure: Failure,
+  count: Few,
+  slab_size: Few,
+) with scenarios {
+  var core = model.random_core(seed, percent_missing: 30), rng = random.new(seed)
+  core.slices.push(none)  // So there's always a slice for `END 0` to contradict.
+
+  // With no retries, a damaged slice is given up at once, and a skipped one is still awaited.
+  awaited = List
+    .filled_by(core.slices.size, z => z)
+    .filter(z => { core.slices[z] is none and rng.below(2) == 0 })
+
+  var stream = scan_of(core.width, core.height, [])
+  for z, cells in core.slices {
+    if not awaited.has(z) { stream.append(framed(z, cells else [])) }
+  }
+
+  stream.extend("PAUSED {core.slices.size}\n{failure.last_words}")
+  waits = "--retries 0 --timeout 1h --idle-timeout 1m"
+  options = "{waits} --stop-after {count} --slab-size {slab_size} --max-slabs 20"
+  is_output_lost = each(false, true)
+  scenarios.run(main, autostart: false, () => {
+    listen_at("scanner", 7000)
+    worker = start_command("{options_for(Sieve {})} {options}")
+    if is_output_lost { worker.close_output() }
+    _ = write_bytes("scanner", stream, 200ms)
+    _ = worker.wait_for_exit(failure.silence)
+    close("scanner")
+
+    exit_code = worker.wait_for_exit(1s)
+    complaint = "fossils: the scanner {failure.complaint}\n"
+    has_cost = awaited.any(z => worker.stderr().contains("slice {z} is missing"))
+    if is_output_lost {
+      expect exit_code == 3 and worker.stderr().ends_with(complaint) == has_cost
+      return
+    }
+
+    used = used_by_stop(core, Sieve {}, count)
+    var expected = expected_screening(core, Sieve {}, count)
+    if has_cost or used is none {
+      expected.exit_code = 1
+      expected.stderr.add(complaint)
+    }
+
+    expect exit_code == expected.exit_code and worker.stderr() == expected.stderr
+    expect worker.stdout() == expected_report(used else core, Sieve {}, is_cut_off: true)
+  })
 }
