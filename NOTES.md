@@ -18,6 +18,7 @@
 12. With `--stop-after N`, the first N finds are the very ones that I'd get without the option.
 13. Once it has enough finds, the worker stops, however long the core is.
 14. When I'm told that the scanner scanned past its end, nothing in the last slice used is called complete.
+15. If the scanner's failure costs a slice that's logged as missing, I hear of that failure.
 
 ## Other rules
 - Cells touch when they share a face, and not at an edge or a corner.
@@ -45,5 +46,6 @@
 - Only a slice's cells can be damaged. A line that can't be read or is over 80 bytes, a slice beyond the pause or the end, or a connection that closes early is a failure of the scanner.
 - `--stop-after` cuts the scan just after the slice that follows the Nth find's last, even if that slice is missing. Later slices aren't used, counted or logged as missing, even if they've come.
 - The worker stops when it would have printed the Nth find, which may be after `--flush-after`. It still waits for the output to be read.
-- A drain stops at the same slice, if it gets that far. A run that has stopped reports no failure of the scanner, though a slice before the stop that the failure cost is missing. After a signal, it still ends by that signal in place of exit 0.
-- The stop is logged after the last find and before the summary.
+- A drain stops at the same slice, if it gets that far. After a signal, a run that has stopped still ends by that signal in place of exit 0.
+- The stop is logged after the last find and before the summary. A failure of the scanner is logged after the summary.
+- When output is lost, a failure of the scanner is logged too, after that, just if it cost a slice that was logged as missing. The exit is still 3.

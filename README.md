@@ -102,7 +102,7 @@ It logs `fossils: stopped after find 1`, and prints:
 
 The first N finds are the ones that you'd get without the option. The last slice that's used is the one after the Nth find's last, even if the scanner has got further. Objects that reach that slice are incomplete, and are sifted like any others. They, and any that end with the Nth, can make more than N finds.
 
-Stopping is no failure. The exit is 0, or 4 if slices before the stop are missing, or 3 if output was lost. If there are fewer than N finds, or the Nth reaches the scan's last slice, the run is just as it is without the option.
+Stopping is no failure. The exit is 0, or 4 if slices before the stop are missing, or 3 if output was lost. But if one of those slices was still awaited when the scanner failed, that failure may be what caused the stop. So it's logged too, last, and the exit is 1, unless output was lost. A run that has stopped reports no other failure of the scanner. If there are fewer than N finds, or the Nth reaches the scan's last slice, the run is just as it is without the option.
 
 With the option, a slab's slices are kept until it's joined. That added up to 80 MB to the noise in the table above.
 
@@ -190,6 +190,7 @@ Each join checks that its slab starts where the last one ended, and panics if it
 - That the whole command prints a plain flood fill's objects, for any number of workers. It's run with a faulty scanner, and with slow ones that answer at once or in turn, and send in any order.
 - That the sifted output and the summary are a plain model's, for any number of workers and after a signal, and that the log and the exit code don't change.
 - That the worker exits once it has enough finds, even if the scanner is endless, quiet or not reading, and that its output, log and exit code are then a plain model's, whatever came beyond the stop.
+- That a failure of the scanner is logged if it cost a slice that's logged as missing, even after a stop or with lost output.
 - That the scan is cut off just if the worker has read something that contradicts its `END`.
 - When each slice is requested and given up over a whole conversation, against a plain model, on random messages. With `--retries 0`, that it doesn't matter how they fall into reads.
 - That the worker stops just when there's been no progress for `--idle-timeout`, on random messages that come in pieces, and that it waits for a scanner that's paused or has ended.

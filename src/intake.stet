@@ -468,6 +468,20 @@ fn Intake.flush_time(self) -> MonotonicTime? {
   since + @policy.flush_after
 }
 
+// The first slice that would be missing if the worker drained now, and isn't yet.
+pub fn Intake.first_awaited(self) -> Int? {
+  claim if result is some(z) { @slots.get(z - @start) is some(:awaited(_)) }
+  claim every index, slot in @slots {
+    if slot is :awaited(_) { result is some(z) and z <= @start + index }
+  }
+
+  for index, slot in @slots {
+    if slot is :awaited(_) { return @start + index }
+  }
+
+  none
+}
+
 // Stops waiting for the scanner, so that `next_slab` hands over all that's held.
 pub fn Intake.drain(edit self, now: MonotonicTime) {
   claim @is_draining and @slots.size == old @slots.size

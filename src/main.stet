@@ -69,13 +69,19 @@ fn run(options: Options) -> u8 {
   width = source.shape.width
   Options { workers, threshold, .. } = options
   outcome = pipeline.run(workers, width, threshold, contents, () => source.feed()) catch e {
-    return io.report(output_lost, "fossils: output was lost: {e}")
+    Log.line("fossils: output was lost: {e.cause}")
+    if source.trouble_within(e.slice_count) is some(trouble) { Log.line("fossils: {trouble}") }
+    return output_lost
   }
 
-  // Whether the worker hears of trouble before it stops depends on how far ahead it has read.
-  if source.trouble is some(trouble) and not outcome.has_stopped {
-    return io.report(scanner_failed, "fossils: {trouble}")
+  // Whether the worker hears of trouble beyond a stop depends on how far ahead it has read.
+  reported = if outcome.has_stopped {
+    source.trouble_within(outcome.slice_count)
+  } else {
+    source.trouble
   }
+
+  if reported is some(trouble) { return io.report(scanner_failed, "fossils: {trouble}") }
 
   if outcome.missing_count > 0 { slices_missing } else { 0 }
 }

@@ -98,7 +98,10 @@ pub fn wait_for_join(count: Size) {
 }
 
 // What the exit code depends on. A scan has stopped if `stop_after` cut it short.
-pub data Outcome { missing_count: Int, has_stopped: Bool }
+pub data Outcome { slice_count: Size, missing_count: Int, has_stopped: Bool }
+
+// The missing slices among the first `slice_count` had been logged by then.
+pub data OutputLost { cause: io.Error, slice_count: Size }
 
 // Prints the finds in the slabs that `feed` submits, and cancels it once there are enough. It fails
 // if they can't be printed.
@@ -188,7 +191,7 @@ fn join_slabs(width: Size, threshold: u8, contents: Contents) -> Outcome {
 
     so_far = step.joined
     for z in slab.missing { Log.line("fossils: slice {z} is missing") }
-    io.write_stdout(step.lines.value)
+    so_far.print(step.lines.value)
     if stop_at is not none { return so_far.finish(:cut_off, contents, has_stopped: true) }
 
     // This comes last, so that a slow reader pauses the scanner.
@@ -217,14 +220,18 @@ fn Joined.join(self, slab: Frozen<Labeled>, contents: Contents) -> Step {
 // Prints the finds that were still open, and the summary.
 fn Joined.finish(self, ending: Ending, contents: Contents, has_stopped: Bool) -> Outcome {
   (finds, total) = contents.sieve.sift(@front.finish(ending), @tally)
-  io.write_stdout(contents.lines(finds))
+  @print(contents.lines(finds))
   if has_stopped and contents.stop_after is some(count) {
     Log.line("fossils: stopped after find {count}")
   }
 
   if contents.has_summary {
-    io.write_stdout(report.summary(@slice_count, @missing_count, ending, total))
+    @print(report.summary(@slice_count, @missing_count, ending, total))
   }
 
-  Outcome { missing_count: @missing_count, has_stopped }
+  Outcome { slice_count: @slice_count, missing_count: @missing_count, has_stopped }
+}
+
+fn Joined.print(self, text: Str) {
+  io.write_stdout(text) catch cause { fail OutputLost { cause, slice_count: @slice_count } }
 }

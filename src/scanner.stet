@@ -34,6 +34,7 @@ pub type Scanner {
   intake: Intake,
   announced_pause: Int = 0,
   pub readonly trouble: Trouble? = none,
+  first_lost: Int? = none,  // The first slice that was still awaited when the talk ended.
 }
 
 // Connects, and waits for the scanner to say how large its slices are.
@@ -82,9 +83,15 @@ pub fn Scanner.feed(edit self) -> Ending {
     if not tasks.is_canceled() { @trouble = trouble }
   }
 
+  @first_lost = @intake.first_awaited()
   @intake.drain(@clock.now)
   @submit_slabs(@clock.now)
   if @intake.has_ended { :end_of_core } else { :cut_off }
+}
+
+// The trouble, if it cost any of the first `count` slices.
+pub fn Scanner.trouble_within(self, count: Size) -> Trouble? {
+  if @first_lost is some(z) and z < count { @trouble } else { none }
 }
 
 fn Scanner.receive(edit self) {
