@@ -102,6 +102,8 @@ It logs `fossils: stopped after find 1`, and prints:
 
 The first N finds are the ones that you'd get without the option. The last slice that's used is the one after the Nth find's last, even if the scanner has got further. Objects that reach that slice are incomplete, and are sifted like any others. They, and any that end with the Nth, can make more than N finds.
 
+**Noise beside a missing slice can end a screening.** By default every incomplete object is a find, however small, and it counts toward the stop. If slice 1 of the noisy core is never sent, `--stop-after 1 --min-volume 100` stops after two slices, with 83 finds and no bone. Rock with no bone gives the same summary. So when you screen noisy rock, raise `--min-fragment` above the size of the noise, at the risk that's given under "Sifting". With `--min-fragment 10`, the bone is found.
+
 Stopping is no failure. The exit is 0, or 4 if slices before the stop are missing, or 3 if output was lost. But if one of those slices was still awaited when the scanner failed, that failure may be what caused the stop. So it's logged too, last, and the exit is 1, unless output was lost. A run that has stopped reports no other failure of the scanner. If there are fewer than N finds, or the Nth reaches the scan's last slice, the run is just as it is without the option.
 
 With the option, a slab's slices are kept until it's joined. That added up to 80 MB to the noise in the table above.

@@ -12,7 +12,7 @@ import statistics
 import subprocess
 import time
 
-from scanner import Scanner
+from scanner import Scanner, noisy_sample
 
 DENSE, ROCK = b"\xc8", b"\x14"
 
@@ -249,6 +249,19 @@ def an_endless_core_is_screened():
     assert log == b"fossils: stopped after find 5001" and json.loads(summary)["slices"] == 202
 
 
+def noise_beside_a_gap_ends_a_screening_unless_it_is_sifted():
+    """This is README.md's warning, and its remedy."""
+
+    def screen(*options):
+        always = ["--timeout", "200ms", "--stop-after", 1, "--min-volume", 100, "--summary"]
+        worker = Scanner(64, 64, 64, noisy_sample, lost={1}).start_worker(*always, *options)
+        *finds, summary = objects_in(finish(worker, 4))
+        return summary["slices"], len(finds), finds[0]["volume"] >= 100
+
+    assert screen() == (2, 83, False)
+    assert screen("--min-fragment", 10) == (20, 2, True)
+
+
 def memory_does_not_grow_with_the_core(*options):
     """That's 2 GB of slices, with a million objects."""
     specks = ((DENSE + ROCK * 31) * 16 + ROCK * 512 * 31) * 16
@@ -287,3 +300,4 @@ slabs_are_labeled_at_the_same_time()
 a_slow_reader_pauses_the_scanner_and_a_signal_drains()
 draining_waits_for_the_reader_until_a_second_signal()
 an_endless_core_is_screened()
+noise_beside_a_gap_ends_a_screening_unless_it_is_sifted()
