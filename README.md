@@ -129,7 +129,7 @@ An unanswered request is repeated after `--timeout`, up to `--retries` requests 
 
 A scanner may send what its pause allows in any order. A slice is *skipped* when a later slice, a `PAUSED` or an `END` shows that it has been passed over. It may still come once, besides an answer to each request. All of those sendings are deliveries and progress, even if the slice is no longer needed, and any more are copies that nobody asked for. So it's given up at once only if all of them have come damaged. With `--retries 0` it's never requested, but it's awaited until it comes, good or damaged, or until `--timeout` has passed since both the skip and the last delivery.
 
-**A skipped slice costs a wait if no good copy comes and that sending is still to come,** even when every request has been answered. The wait lasts until the scanner has delivered nothing for `--timeout`, which usually means until it has reached its pause or ended, and then `--timeout` more. Nothing beyond the slice is printed in that time. A skipped slice also costs a little memory, as "Running it" says.
+**A skipped slice can cost a wait.** Until it comes good, or all of those sendings have come damaged, the worker waits for it, even if every request has been answered. The wait lasts until the scanner has delivered nothing for `--timeout`, which usually means until it has reached its pause or ended, and then `--timeout` more. Nothing beyond the slice is printed in that time. A skipped slice also costs a little memory, as "Running it" says.
 
 Unless it's paused or has ended, a scanner that makes no *progress* for `--idle-timeout` has failed. The worker drains, logs `fossils: the scanner stopped scanning`, and exits with 1. Progress is a slice's first sending or an answer to a request, good or damaged: the end of its header line counts, and so does each later byte of it. But if the slice is too long, its bytes beyond the right size don't count, except for its last. A `PAUSED` that raises the number of slices scanned is progress too. A copy that nobody asked for, any other `PAUSED` and part of a line are not. The idle clock also starts again whenever the pause moves.
 
@@ -175,12 +175,13 @@ The first three groups below go from slabs to finds. They're proved of a plain l
 - Once a message has been read, it's refused if it goes beyond that room or contradicts the core's end, and only then. Only `END` ends the core, and it stands just until it's contradicted.
 - A slab's room is freed only after its output is written, and never after a stop. The scanner may still scan as far as the room that was freed earlier.
 
-**Requests and timeouts follow the protocol above.** These rules rely on the worker's record of which requests are unanswered and which slices were skipped, and keeping that record is only tested.
+**Requests and timeouts follow the protocol above.** Telling that a slice's last request has been answered, which brings the next one forward, is only tested.
 
+- Each slice may come once, besides once for each request, whether or not it was skipped or is still needed. The worker's count of those sendings is right.
 - A damaged or skipped slice is requested at once, and again when its last request is answered damaged or times out, up to `--retries` times.
-- After that it's given up when it comes damaged and may not come again, or `--timeout` has passed since both the last request and the last delivery, and only then. With `--retries 0`, the skip stands in for the request.
+- After that it's given up when the last of those sendings comes damaged, or `--timeout` has passed since both the last request and the last delivery, and only then. With `--retries 0`, the skip stands in for the request.
 - The time that's worked out for the worker to wake is never too late for a request, for giving up or for `--flush-after`.
-- A new slice, one that the worker is waiting for, a skipped slice's late sending and an answer to a request count as deliveries. Any other copy, `PAUSED` and `END` don't.
+- Those sendings count as deliveries, and so does any slice that the worker is waiting for. Any other copy, `PAUSED` and `END` don't.
 - Those same slices count as progress, whole or in part, and so does a `PAUSED` that raises the number scanned. Nothing else does, and nor does a part that's all beyond the slice's right size, unless it ends the slice. Noticing that part of a slice has come, and whether it's beyond the right size, is only tested. So is stopping at `--idle-timeout`.
 
 ## What's checked at run time

@@ -49,6 +49,14 @@ pub type Intake {
   claim @joined <= @start
     and @start + @slots.size - @joined <= @policy.slab_size * @policy.max_slabs
 
+  claim every z, count in @unanswered { count > 0 and z < @start + @slots.size }
+  claim every z in @skipped { z < @start + @slots.size }
+
+  // Only a message or a request changes what may come.
+  claim every method except [accept, note_sending, note_scanned, next_requests] {
+    every z: Int { @sendings_left(z) == (old self).sendings_left(z) }
+  }
+
   // A slice that has come, or been given up, stays as it is until it goes into a slab.
   claim every method except [next_slab] {
     @start == old @start
@@ -86,9 +94,15 @@ spec fn Intake.ready(self, z: Int) -> Slice? {
   if @slots.items().get(z - @start) is some(:settled(slice, _)) { slice } else { none }
 }
 
-spec fn Intake.has_no_retries(self, z: Int) -> Bool {
+// How many more times slice `z` may come, before any more are copies that nobody asked for.
+spec fn Intake.sendings_left(self, z: Int) -> Int {
+  (@unanswered.get(z) else 0) + if z >= @start + @slots.size or @skipped.has(z) { 1 } else { 0 }
+}
+
+// Slice `z` has no requests left, and may come at most once more.
+spec fn Intake.is_last_chance(self, z: Int) -> Bool {
   used = if @slots.items().get(z - @start) is some(:awaited(retry)) { retry.requests } else { 0 }
-  used >= @policy.retries
+  used >= @policy.retries and @sendings_left(z) <= 1
 }
 
 pub fn Intake.new(policy: Policy) -> Intake { Intake { policy } }
@@ -115,12 +129,22 @@ pub fn Intake.accept(edit self, take message: Message, now: MonotonicTime) {
       @ready(z)
         == if old message is :slice(sent, cells) and sent == z {
           some(Slice.scanned(cells))
-        } else if old message == :damaged(z) and (old self).has_no_retries(z) and not @is_owed(z) {
+        } else if old message == :damaged(z) and (old self).is_last_chance(z) {
           some(Slice.missing)
         } else {
           none
         }
     }
+  }
+
+  // A sending uses up one of its own slice's. Being skipped uses up none.
+  claim every z: Size {
+    (old self).sendings_left(z) - @sendings_left(z)
+      == if succeeds and is_sending_of(old message, z) {
+        min((old self).sendings_left(z), 1)
+      } else {
+        0
+      }
   }
 
   // A slice that's newly awaited has all of its requests to come, and its wait starts now.
@@ -153,7 +177,7 @@ pub fn Intake.accept(edit self, take message: Message, now: MonotonicTime) {
   // One that says the same thing again hasn't, unless it still owes that slice.
   claim if succeeds and old message is :paused(_) | :end(_) { not @is_progress(old message) }
   claim if succeeds and old message is :slice(z, _) {
-    @is_progress(old message) == (@unanswered.has(z) or @skipped.has(z))
+    @is_progress(old message) == (@sendings_left(z) > 0)
   }
 
   // The end of a slice counts just if its header did.
@@ -199,6 +223,10 @@ pub fn Intake.accept(edit self, take message: Message, now: MonotonicTime) {
   }
 }
 
+spec fn is_sending_of(message: Message, z: Int) -> Bool {
+  message is :slice(sent, _) | :damaged(sent) and sent == z
+}
+
 // The message goes beyond neither the slabs that may be held nor the core's end.
 spec fn Intake.has_room_for(self, message: Message) -> Bool {
   known = @start + @slots.size
@@ -221,10 +249,7 @@ spec fn are_newly_settled_at(now: MonotonicTime, slots: [Slot], were: [Slot]) ->
 spec fn Intake.has_asked_for(self, message: Message) -> Bool {
   match message {
     :slice(z, _) | :damaged(z) => {
-      z >= @start + @slots.size
-        or @slots.get(z - @start) is some(:awaited(_))
-        or @unanswered.has(z)
-        or @skipped.has(z)
+      @sendings_left(z) > 0 or @slots.get(z - @start) is some(:awaited(_))
     }
     :rest_of_slice => @is_last_sending_wanted
     :paused(_) | :end(_) => false
@@ -266,10 +291,9 @@ fn Intake.refuse_end(edit self) {
 
 // Whether slice `z`, if it came now, would be anything but a copy that nobody asked for.
 fn Intake.wants(self, z: Size) -> Bool {
-  z >= @scanned() or @is_owed(z) or @slots.get(z - @start) is some(:awaited(_))
+  is_owed = @unanswered.has(z) or @skipped.has(z)
+  z >= @scanned() or is_owed or @slots.get(z - @start) is some(:awaited(_))
 }
-
-fn Intake.is_owed(self, z: Size) -> Bool { @unanswered.has(z) or @skipped.has(z) }
 
 // Makes a slot for each of the first `count` slices. The new ones were skipped, except for `sent`.
 fn Intake.note_scanned(edit self, count: Int, now: MonotonicTime, sent: Int? = none) {
@@ -278,6 +302,10 @@ fn Intake.note_scanned(edit self, count: Int, now: MonotonicTime, sent: Int? = n
   }
 
   claim every z: Size { @ready(z) == (old self).ready(z) }
+  claim identical(@unanswered, old @unanswered)
+  claim every z: Int {
+    @skipped.has(z) == ((old @skipped).has(z) or (old @scanned() <= z < @scanned() and sent != z))
+  }
 
   if count <= @scanned() { return }
   if @has_ended { @refuse_end() }
@@ -322,6 +350,11 @@ pub fn Intake.next_requests(edit self, now: MonotonicTime) -> List<Int> {
   claim @slots.size == old @slots.size
   claim are_newly_settled_at(now, @slots.items(), old @slots.items())
 
+  // Each request lets its slice come once more.
+  claim every z: Int {
+    @sendings_left(z) == (old self).sendings_left(z) + if result.has(z) { 1 } else { 0 }
+  }
+
   // No slice is listed twice.
   claim every k in 1..result.size { result[k - 1] < result[k] }
 
@@ -351,6 +384,10 @@ pub fn Intake.next_requests(edit self, now: MonotonicTime) -> List<Int> {
   for index in 0..@slots.size {
     invariant every z in wanted { @start <= z < @start + index }
     invariant every k in index..@slots.size { @slots[k] == (old @slots)[k] }
+    invariant every z: Int {
+      (@unanswered.get(z) else 0)
+        == ((old @unanswered).get(z) else 0) + if wanted.has(z) { 1 } else { 0 }
+    }
 
     if not @slots[index].request_if_due(@policy, @delivered_at, now) { continue }
     wanted.push(@start + index)
