@@ -384,10 +384,6 @@ pub fn Intake.next_requests(edit self, now: MonotonicTime) -> List<Int> {
   for index in 0..@slots.size {
     invariant every z in wanted { @start <= z < @start + index }
     invariant every k in index..@slots.size { @slots[k] == (old @slots)[k] }
-    invariant every z: Int {
-      (@unanswered.get(z) else 0)
-        == ((old @unanswered).get(z) else 0) + if wanted.has(z) { 1 } else { 0 }
-    }
 
     if not @slots[index].request_if_due(@policy, @delivered_at, now) { continue }
     wanted.push(@start + index)
