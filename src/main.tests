@@ -383,6 +383,12 @@ test "so does one that sends what its pause allows in any order" (
   habits.order = List.filled_by(core.slices.size, z => z)
   rng.shuffle(edit habits.order)
 
+  // Looking for a request takes it 1 ms, even before a slice that it then doesn't send. That counts
+  // toward the next slice, which still has to arrive within the timeout.
+  if habits.answers_at_once {
+    habits.pace = min(habits.pace, 297ms - 1ms * core.slices.size)
+  }
+
   // A late slice has been requested, so a copy of it couldn't be told from the answer.
   for edit attempts in habits.attempts {
     if attempts[0] is :repeated { attempts[0] = :good }
