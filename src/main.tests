@@ -364,7 +364,11 @@ fn expect_fewest_losses(
   }
 
   options = "--slab-size {slab_size} --workers {workers} --max-slabs {max_slabs}"
-  with_fake_scanner(core, habits, () => {
+
+  // Each slice has to arrive within the timeout. The network takes up to 1 ms each way. Looking for
+  // a request takes 1 ms, even before a slice that isn't sent, which counts toward the next.
+  looking = if habits.answers_at_once { 1ms * core.slices.size } else { 0s }
+  with_fake_scanner(core, Habits { ..habits, pace: min(habits.pace, 297ms - looking) }, () => {
     outcome = run_command("--scanner 127.0.0.1:7000 {options} --timeout 300ms --retries {retries}")
     expect outcome.stdout == expected_output(received, is_cut_off: false)
     expect outcome.exit_code == if received == core { 0 } else { 4 }
@@ -382,12 +386,6 @@ test "so does one that sends what its pause allows in any order" (
   var habits = random_habits(scanner_seed, core.slices.size), rng = random.new(scanner_seed)
   habits.order = List.filled_by(core.slices.size, z => z)
   rng.shuffle(edit habits.order)
-
-  // Looking for a request takes it 1 ms, even before a slice that it then doesn't send. That counts
-  // toward the next slice, which still has to arrive within the timeout.
-  if habits.answers_at_once {
-    habits.pace = min(habits.pace, 297ms - 1ms * core.slices.size)
-  }
 
   // A late slice has been requested, so a copy of it couldn't be told from the answer.
   for edit attempts in habits.attempts {
