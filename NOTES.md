@@ -1,7 +1,7 @@
 # Notes
 
 ## Open questions
-- If the Nth find of `--stop-after` ends in the core's last slice but one, is what's in the last slice cut off? For now it is, and the summary says `cut_off`. The worker can't wait for `END`, and whether that has come already depends on the slab size, so heeding it would break rule 2.
+None.
 
 ## Rules that must always hold
 1. Every dense cell that's used is counted once, in one object, whose box is the smallest that holds it. That object is a printed find or one of the specks, and the summary says exactly that.
@@ -45,6 +45,7 @@
 - When the scanner hangs up, all that has arrived is still read, even if a write to it fails first.
 - Only a slice's cells can be damaged. A line that can't be read or is over 80 bytes, a slice beyond the pause or the end, or a connection that closes early is a failure of the scanner.
 - `--stop-after` cuts the scan just after the slice that follows the Nth find's last, even if that slice is missing. Later slices aren't used, counted or logged as missing, even if they've come.
+- If the Nth find ends in the core's last slice but one, what's in the last slice is cut off, and the summary says `cut_off`. Whether `END` has come by then depends on the slab size, so heeding it would break rule 2.
 - The worker stops when it would have printed the Nth find, which may be after `--flush-after`. It still waits for the output to be read.
 - A drain stops at the same slice, if it gets that far. After a signal, a run that has stopped still ends by that signal in place of exit 0.
 - The stop is logged after the last find and before the summary. A failure of the scanner is logged after the summary.
