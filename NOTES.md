@@ -4,21 +4,16 @@
 None.
 
 ## Rules that must always hold
-1. Every dense cell that's used is counted once, in one object, whose box is the smallest that holds it. That object is a printed find or one of the specks, and the summary says exactly that.
-2. I get the same objects, finds, densities, order and summary whatever the slab size and the number of workers, with or without `--stop-after`.
-3. Branches that meet in a later slice are one object, and things that never touch are not.
-4. An object is marked incomplete if it touches a missing slice or was cut off by draining or by `--stop-after`, and only then.
-5. A damaged slice is never used. It's requested again, and one that doesn't come can't hold up the scan for good, whatever else the scanner sends.
-6. The worker holds only a few slabs. The scanner is paused before it sends more than fits.
-7. I hear of an object soon after it ends, and never while it could still grow.
-8. A scanner that answers every request, at once or in turn, and never takes `--timeout` over a slice, gives me the same objects for any slab size, number of workers or number of slabs held, in whatever order it sends what its pause allows. Its time on slices that it never sends, and on unasked copies, counts toward the next slice.
-9. A scanner that has stopped scanning, and that I haven't paused, can't keep the worker waiting for good by repeating itself.
-10. `--idle-timeout` never fails a scanner that has made progress within that time, however long its whole slice takes. Nor does it fail one that's paused or has ended.
-11. With `--min-fragment 1`, a missing slice, a drain or a stop never hides a find. If an object would have been a find in the whole core, every cell of it in the slices that were used is in a printed object.
-12. With `--stop-after N`, the first N finds are the very ones that I'd get without the option.
-13. Once it has enough finds, the worker stops, however long the core is.
-14. When I'm told that the scanner scanned past its end, nothing in the last slice used is called complete.
-15. If the scanner's failure costs a slice that's logged as missing, I hear of that failure.
+1. Every dense cell that's used is counted once, in one object, whose box is the smallest that holds it. Branches that meet in a later slice are one object, and things that never touch are not. Each object is a printed find or one of the specks, and the summary says exactly that.
+2. I get the same objects, finds, densities, order and summary whatever the slab size, the number of workers and the number of slabs held, with or without `--stop-after`. That holds for any scanner that answers every request, at once or in turn, and never takes `--timeout` over a slice, in whatever order it sends what its pause allows. Its time on slices that it never sends, and on unasked copies, counts toward the next slice.
+3. An object is marked incomplete if it touches a missing slice or was cut off by draining or by `--stop-after`, and only then. When I'm told that the scanner scanned past its end, nothing in the last slice used is called complete.
+4. A damaged slice is never used. It's requested again, and one that doesn't come can't hold up the scan for good, whatever else the scanner sends.
+5. The worker holds only a few slabs. The scanner is paused before it sends more than fits.
+6. I hear of an object soon after it ends, and never while it could still grow.
+7. A scanner that has stopped scanning can't keep the worker waiting for good by repeating itself. But `--idle-timeout` never fails one that's paused, has ended, or has made progress within that time, however long its whole slice takes.
+8. With `--min-fragment 1`, a missing slice, a drain or a stop never hides a find. If an object would have been a find in the whole core, every cell of it in the slices that were used is in a printed object.
+9. With `--stop-after N`, the worker stops once it has N finds, however long the core is, and they're the very ones that I'd get first without the option.
+10. If the scanner's failure costs a slice that's logged as missing, I hear of that failure.
 
 ## Other rules
 - Cells touch when they share a face, and not at an edge or a corner.
