@@ -13,6 +13,13 @@ import ./fake_scanner { Attempt, Habits, ResendCounts, Resends }
 import ./model { Core }
 import ./objects { Object }
 
+// Runs the worker with no scanner there.
+pub fn run_alone(arguments: Str) -> CommandResult {
+  var outcome = CommandResult {}
+  scenarios.run(main, autostart: false, () => { outcome = run_command(arguments) })
+  outcome
+}
+
 // Starts the worker, which takes # for dense and a space for empty.
 fn with_worker(options: Str, scene: fn(HostProcess)) {
   scenarios.run(main, autostart: false, () => {
@@ -162,17 +169,6 @@ test "the worker stops if its output is lost" with scenarios {
     worker.close_output()
     _ = say("CORE 1 1\n" + slice(0, "#") + slice(1, " "))
     expect worker.wait_for_exit(1s) == 3
-  })
-}
-
-test "a wrong option, and a scanner that isn't there" with scenarios {
-  scenarios.run(main, autostart: false, () => {
-    expect run_command("--scanner 127.0.0.1:7000").exit_code == 1
-    for wrong in [
-      "--workers 0", "--slab-size 0", "--max-slabs 0", "--threshold 256", "--timeout 0s",
-    ] {
-      expect run_command("--scanner 127.0.0.1:7000 {wrong}").exit_code == 2
-    }
   })
 }
 
@@ -586,30 +582,6 @@ test "copies that nobody asked for don't hold up the scan" with scenarios {
     expect worker.exit_code() == 4 and worker.stderr() == "fossils: slice 2 is missing\n"
     expect worker.stdout()
       == line(2, "0,0", "0,1", is_incomplete: true) + line(1, "0,0", "3,3", is_incomplete: true)
-  })
-}
-
-test "the timeouts and the retries are checked before the scanner is tried" with scenarios {
-  (options, exit_code, complaint) = each(
-    ("--timeout 0s", 2, "--timeout"),
-    ("--timeout soon", 2, "--timeout"),
-    ("--retries -1", 2, "--retries"),
-    ("--timeout 300ms --retries 0", 1, "scanner"),
-    ("--idle-timeout 0s", 2, "--idle-timeout"),
-    ("--idle-timeout never", 2, "--idle-timeout"),
-    ("--idle-timeout -1s", 2, "--idle-timeout"),
-    ("--idle-timeout 1s --flush-after 0s", 1, "reach"),
-  )
-
-  expect_refusal(options, exit_code, complaint)
-}
-
-// Runs the worker with no scanner there.
-fn expect_refusal(options: Str, exit_code: Int, complaint: Str) {
-  scenarios.run(main, autostart: false, () => {
-    outcome = run_command("--scanner 127.0.0.1:1 {options}")
-    expect outcome.exit_code == exit_code and outcome.stdout == ""
-    expect outcome.stderr.contains(complaint)
   })
 }
 
@@ -1032,20 +1004,6 @@ test "a find is printed as soon as it ends, and a slab of specks frees its room"
   })
 }
 
-test "the sieve's options are checked before the scanner is tried" with scenarios {
-  (options, exit_code, complaint) = each(
-    ("--min-volume 0", 2, "--min-volume"),
-    ("--min-volume 1.5", 2, "--min-volume"),
-    ("--min-peak 256", 2, "--min-peak"),
-    ("--min-peak -1", 2, "--min-peak"),
-    ("--min-fragment 0", 2, "--min-fragment"),
-    ("--min-volume 1 --min-peak 0 --min-fragment 1", 1, "reach"),
-    ("--min-volume 5000000000 --min-peak 255 --min-fragment 10 --densities --summary", 1, "reach"),
-  )
-
-  expect_refusal(options, exit_code, complaint)
-}
-
 test "the summary accounts for what was left out" with scenarios {
   options = "--min-volume 2 --min-peak 200 --summary"
   expect_report(ended_scan_of(6, 1, three_objects), options, exit_code: 0, [
@@ -1212,19 +1170,6 @@ test "wherever a signal cuts off the scan, the summary says what was used" with 
     used = Core { ..core, slices: core.slices[..count] }
     expect worker.stdout() == expected_report(used, sieve, is_cut_off: true)
   })
-}
-
-test "--stop-after is checked before the scanner is tried" with scenarios {
-  (options, exit_code, complaint) = each(
-    ("--stop-after 0", 2, "--stop-after"),
-    ("--stop-after -1", 2, "--stop-after"),
-    ("--stop-after 1.5", 2, "--stop-after"),
-    ("--stop-after", 2, "--stop-after"),
-    ("--stop-after 1", 1, "reach"),
-    ("--stop-after 5000000000 --min-volume 100 --summary", 1, "reach"),
-  )
-
-  expect_refusal(options, exit_code, complaint)
 }
 
 fn stopped_after(count: Int) -> Text { "fossils: stopped after find {count}\n" }
@@ -1609,17 +1554,6 @@ test "with no retries, a slice's first sending decides, however the reads fall" 
     stdout: expected_output(core, is_cut_off: false),
     stderr: expected_log(core),
   })
-}
-
-test "options for late slices and stops are checked before the scanner is tried" with scenarios {
-  (options, exit_code, complaint) = each(
-    ("--stop-after 1 --retries 0 --summary", 1, "reach"),
-    ("--stop-after 1 --min-volume 100 --min-fragment 10", 1, "reach"),
-    ("--retries 0 --timeout 0s", 2, "--timeout"),
-    ("--retries 1.5", 2, "--retries"),
-  )
-
-  expect_refusal(options, exit_code, complaint)
 }
 
 // The ways that a scanner can fail. After its last words, it's silent for a while and hangs up.
