@@ -1,7 +1,5 @@
 // These tests run the real main on a simulated machine. Most play the scanner by hand.
-import crc
 import fake_net { Network }
-import json
 import random
 import server/scenarios {
   CommandResult, HostProcess, close, listen_at, main_host, run_command, start_command, wait, write,
@@ -9,9 +7,14 @@ import server/scenarios {
 }
 import sim
 import unix
-import ./fake_scanner { Attempt, Habits, ResendCounts, Resends }
+import ./scenes/fake_scanner { Attempt, Habits, ResendCounts, Resends }
 import ./model { Core }
-import ./objects { Object }
+import ./scenes/answers {
+  expected_output, expected_report, expected_result, expected_run, expected_screening, hung_up,
+  line, no_objects, no_specks, outputs_when_cut_off, past_the_end, stopped_after, stopped_scanning,
+  used_by_stop,
+}
+import ./scenes/messages { bone, damaged, drawn, ended_scan_of, frame, scan_of, slice }
 
 // Runs the worker with no scanner there.
 pub fn run_alone(arguments: Str) -> CommandResult {
@@ -24,20 +27,13 @@ pub fn run_alone(arguments: Str) -> CommandResult {
 fn with_worker(options: Str, scene: fn(HostProcess)) {
   scenarios.run(main, autostart: false, () => {
     listen_at("scanner", 7000)
-    scene(start_command("--scanner 127.0.0.1:7000 --threshold 35 {options}"))
+    scene(start_command("--scanner 127.0.0.1:7000 {drawn} {options}"))
   })
 }
 
 // Sends as the scanner, and returns what the worker has sent by a moment later.
 fn say(text: Str) -> Text {
   write("scanner", text, 200ms).map(reply => reply.body).join("")
-}
-
-fn slice(z: Int, row: Str) -> Text { "SLICE {z} {row.size} {crc.crc32(0, row)}\n{row}" }
-
-// The report of an object in a core that's one row high.
-fn line(volume: Int, x: Str, z: Str, is_incomplete: Bool = false) -> Text {
-  "\{\"volume\":{volume},\"x\":[{x}],\"y\":[0,0],\"z\":[{z}],\"incomplete\":{is_incomplete}}\n"
 }
 
 test "an object is reported while the scan goes on" with scenarios {
@@ -105,8 +101,6 @@ test "when the scanner fails, what's open is cut off" with scenarios {
   })
 }
 
-const stopped_scanning = "fossils: the scanner stopped scanning\n"
-
 test "a scanner that hangs is given up on" with scenarios {
   with_worker("--idle-timeout 1m", worker => {
     _ = say("CORE 1 1\n" + slice(0, "#"))
@@ -171,8 +165,6 @@ test "the worker stops if its output is lost" with scenarios {
     expect worker.wait_for_exit(1s) == 3
   })
 }
-
-fn damaged(z: Int) -> Text { "SLICE {z} 3 0\n###" }
 
 test "a damaged slice that's sent again leaves no trace" with scenarios {
   with_worker("", worker => {
@@ -275,29 +267,6 @@ fn with_fake_scanner(core: Core, habits: Habits, scene: fn()) {
   )
 }
 
-fn expected_output(core: Core, is_cut_off: Bool) -> Text {
-  core.objects(is_cut_off).map(object => as_json(object) + "\n").join("")
-}
-
-fn expected_log(core: Core) -> Text {
-  var log = ""
-  for z, cells in core.slices {
-    if cells is none { log.add("fossils: slice {z} is missing\n") }
-  }
-
-  log
-}
-
-fn as_json(object: Object) -> Text {
-  json.object()
-    .put("volume", object.volume)
-    .put("x", [object.x.low, object.x.high])
-    .put("y", [object.y.low, object.y.high])
-    .put("z", [object.z.low, object.z.high])
-    .put("incomplete", object.is_incomplete)
-    .finish()
-}
-
 test "whatever the settings and the mishaps, the output is the flood fill's" (
   seed: u32,
   attempts: List<Attempt>,
@@ -308,10 +277,7 @@ test "whatever the settings and the mishaps, the output is the flood fill's" (
   core = model.random_core(seed, percent_missing: 10)
   options = "--slab-size {slab_size} --workers {workers} --max-slabs {max_slabs} --timeout 30s"
   with_fake_scanner(core, Habits { attempts: attempts.map(first => [first]) }, () => {
-    outcome = run_command("--scanner 127.0.0.1:7000 {options}")
-    expect outcome.stdout == expected_output(core, is_cut_off: false)
-    expect outcome.stderr == expected_log(core)
-    expect outcome.exit_code == if core.slices.any(cells => cells is none) { 4 } else { 0 }
+    expect run_command("--scanner 127.0.0.1:7000 {options}") == expected_run(core)
   })
 }
 
@@ -366,8 +332,7 @@ fn expect_fewest_losses(
   looking = if habits.answers_at_once { 1ms * core.slices.size } else { 0s }
   with_fake_scanner(core, Habits { ..habits, pace: min(habits.pace, 297ms - looking) }, () => {
     outcome = run_command("--scanner 127.0.0.1:7000 {options} --timeout 300ms --retries {retries}")
-    expect outcome.stdout == expected_output(received, is_cut_off: false)
-    expect outcome.exit_code == if received == core { 0 } else { 4 }
+    expect outcome == expected_run(received)
   })
 }
 
@@ -419,12 +384,6 @@ test "whatever fails, the output is right for the slices that came" with scenari
     } else {
       expect outcome.exit_code == 0 and outcome.stdout == whole
     }
-  })
-}
-
-fn outputs_when_cut_off(core: Core) -> List<Text> {
-  List.filled_by(core.slices.size + 1, count => {
-    expected_output(Core { ..core, slices: core.slices[..count] }, is_cut_off: true)
   })
 }
 
@@ -537,7 +496,7 @@ test "a scanner that only reads has the timeout for each read" with scenarios {
 test "a full connection doesn't hold back an object that has ended" with scenarios {
   sent = "CORE 1 1\n" + slice(0, "#") + slice(1, " ") + "PAUSED 6000\n"
   with_mute_scanner(sent, forever, () => {
-    worker = start_command("--scanner 127.0.0.1:7000 --threshold 35 --timeout 1h --slab-size 2000")
+    worker = start_command("--scanner 127.0.0.1:7000 {drawn} --timeout 1h --slab-size 2000")
     wait(2s)
     expect worker.stdout() == line(1, "0,0", "0,0")
   })
@@ -548,7 +507,7 @@ test "objects are printed on time, however the requests back up" with scenarios 
   interval = each(10ms, 1500ms, forever)
   flush_after = each(500ms, 2s, 4s)
   with_mute_scanner(sent, interval, () => {
-    options = "--threshold 35 --timeout 1h --slab-size 4000 --flush-after {flush_after}"
+    options = "{drawn} --timeout 1h --slab-size 4000 --flush-after {flush_after}"
     worker = start_command("--scanner 127.0.0.1:7000 {options}")
     wait(flush_after - 100ms)
     expect worker.stdout() == ""
@@ -912,25 +871,6 @@ test "a hold-up costs the scanner a tenth of the shorter timeout, or 10 ms" with
   })
 }
 
-fn framed(z: Int, cells: [u8]) -> List<u8> {
-  concat(["SLICE {z} {cells.size} {crc.crc32(0, cells)}\n", cells])
-}
-
-// The scanner's greeting and slices. One with no cells is never sent.
-fn scan_of(width: Int, height: Int, slices: [List<u8>]) -> List<u8> {
-  var stream = copy "CORE {width} {height}\n".bytes
-  for z, cells in slices {
-    if cells.is_empty() { continue }
-    stream.append(framed(z, cells))
-  }
-
-  stream
-}
-
-fn ended_scan_of(width: Int, height: Int, slices: [List<u8>]) -> List<u8> {
-  concat([scan_of(width, height, slices), "END {slices.size}\n"])
-}
-
 // Runs the worker at its default threshold. The scanner sends `stream`, and hangs up a minute
 // later.
 fn expect_report(stream: [u8], options: Str, exit_code: Int, lines: [Str]) {
@@ -1032,8 +972,6 @@ test "beside a missing slice, a small fragment is a find only by its peak" with 
   ])
 }
 
-const no_objects = `"finds":0,"find_cells":0,"specks":0,"speck_cells":0,"largest_speck":0}`
-
 test "a scan with no slice to use has a summary too" with scenarios {
   (sent, exit_code, slices) = each(
     ("END 0\n", 0, `{"slices":0,"missing":0,"cut_off":false,`),
@@ -1098,38 +1036,6 @@ test "a summary that can't be written is lost output" with scenarios {
   })
 }
 
-fn is_speck(object: Object, sieve: Sieve) -> Bool {
-  falls_short = object.volume < sieve.min_volume or object.peak < sieve.min_peak
-  falls_short and (not object.is_incomplete or object.volume < sieve.min_fragment)
-}
-
-// A slow model of the output with --densities and --summary, from the ticket's words.
-fn expected_report(core: Core, sieve: Sieve, is_cut_off: Bool) -> Text {
-  var output = "", finds = List<Int>(), specks = List<Int>()
-  for object in core.objects(is_cut_off) {
-    if is_speck(object, sieve) {
-      specks.push(object.volume)
-      continue
-    }
-
-    finds.push(object.volume)
-    mean = (F64(object.mass) / F64(object.volume)).round()
-    output.add(as_json(object).trim_suffix("}") + ",\"peak\":{object.peak},\"mean\":{mean}}\n")
-  }
-
-  summary = json.object()
-    .put("slices", core.slices.size)
-    .put("missing", core.slices.count(cells => cells is none))
-    .put("cut_off", is_cut_off)
-    .put("finds", finds.size)
-    .put("find_cells", finds.sum())
-    .put("specks", specks.size)
-    .put("speck_cells", specks.sum())
-    .put("largest_speck", specks.max() else 0)
-    .finish()
-  "{output}{summary}\n"
-}
-
 fn options_for(sieve: Sieve) -> Text {
   "--scanner 127.0.0.1:7000 --densities --summary --min-volume {sieve.min_volume} "
     + "--min-peak {sieve.min_peak} --min-fragment {sieve.min_fragment}"
@@ -1146,9 +1052,7 @@ test "whatever the sieve, the report is the model's, and the log and the exit co
   sieve = Sieve { min_volume, min_peak: each(0, 130, 220), min_fragment }
   with_fake_scanner(core, Habits {}, () => {
     outcome = run_command("{options_for(sieve)} --slab-size {slab_size} --workers {workers}")
-    expect outcome.stdout == expected_report(core, sieve, is_cut_off: false)
-    expect outcome.stderr == expected_log(core)
-    expect outcome.exit_code == if core.slices.any(cells => cells is none) { 4 } else { 0 }
+    expect outcome == expected_result(core, sieve)
   })
 }
 
@@ -1172,8 +1076,6 @@ test "wherever a signal cuts off the scan, the summary says what was used" with 
   })
 }
 
-fn stopped_after(count: Int) -> Text { "fossils: stopped after find {count}\n" }
-
 // Runs the worker with several sizes of slab, and expects it to end within three seconds.
 fn expect_screening(core: Core, habits: Habits, options: Str, expected: CommandResult) {
   slab_options = each("", "--slab-size 1 --max-slabs 1", "--slab-size 3 --workers 1")
@@ -1187,7 +1089,6 @@ fn expect_screening(core: Core, habits: Habits, options: Str, expected: CommandR
 const endless = Habits { is_endless: true }
 const two_bones: [Str] = ["#..", "...", ".##", "..#"]
 const both_bones = line(1, "0,0", "0,0") + line(3, "1,2", "2,3")
-const no_specks = `"specks":0,"speck_cells":0,"largest_speck":0}` + "\n"
 
 test "the worker stops in an endless core, once it has enough finds" with scenarios {
   expected = CommandResult { stdout: both_bones, stderr: stopped_after(2) }
@@ -1308,34 +1209,10 @@ test "the stop waits for a slow reader, and asks no more of the scanner" with sc
 
 test "a full connection doesn't hold back the stop" with scenarios {
   with_mute_scanner(one_ended + "PAUSED 6000\n", forever, () => {
-    options = "--threshold 35 --timeout 1h --slab-size 2000 --stop-after 1 --summary"
+    options = "{drawn} --timeout 1h --slab-size 2000 --stop-after 1 --summary"
     worker = start_command("--scanner 127.0.0.1:7000 {options}")
     expect worker.wait_for_exit(1100ms) == 0 and worker.stdout() == one_ended_report
   })
-}
-
-// A slow model of --stop-after. It takes a slice at a time, until enough finds have ended.
-fn used_by_stop(core: Core, sieve: Sieve, count: Int) -> Core? {
-  for size in 1..=core.slices.size {
-    used = Core { ..core, slices: core.slices[..size] }
-    ended = used.objects(is_cut_off: true).filter(object => object.z.high < size - 1)
-    if ended.count(object => not is_speck(object, sieve)) >= count { return used }
-  }
-
-  none
-}
-
-fn expected_screening(core: Core, sieve: Sieve, count: Int) -> CommandResult {
-  used = used_by_stop(core, sieve, count) else return expected_result(core, sieve, stop_line: "")
-  expected_result(used, sieve, stop_line: stopped_after(count))
-}
-
-fn expected_result(used: Core, sieve: Sieve, stop_line: Str) -> CommandResult {
-  CommandResult {
-    exit_code: if used.slices.any(cells => cells is none) { 4 } else { 0 },
-    stdout: expected_report(used, sieve, is_cut_off: stop_line != ""),
-    stderr: expected_log(used) + stop_line,
-  }
 }
 
 test "whatever the slabs, a screening is the model's, and starts with the whole core's finds" (
@@ -1380,12 +1257,6 @@ fn expect_from_writes(pieces: [Text], options: Str, expected: CommandResult) {
     expect worker.stdout() == expected.stdout and worker.stderr() == expected.stderr
   })
 }
-
-// A slice of a bone that runs down the side of a core of 3 by 1.
-fn bone(z: Int) -> Text { slice(z, "#  ") }
-
-const past_the_end = "fossils: the scanner scanned past the end that it gave\n"
-const hung_up = "fossils: the scanner closed the connection\n"
 
 test "an END that's contradicted doesn't count" with scenarios {
   later: Text = each(bone(2) + "END 3\n", "PAUSED 3\n", "END 3\n", "END 1\n", "SLICE 2 3 0\n")
@@ -1549,11 +1420,7 @@ test "with no retries, a slice's first sending decides, however the reads fall" 
     pieces[pieces.size - 1].add(if is_good { bone(z) } else { damaged(z) })
   }
 
-  expect_from_writes(pieces + ["END 4\n"], "--retries 0", CommandResult {
-    exit_code: if core.slices.any(cells => cells is none) { 4 } else { 0 },
-    stdout: expected_output(core, is_cut_off: false),
-    stderr: expected_log(core),
-  })
+  expect_from_writes(pieces + ["END 4\n"], "--retries 0", expected_run(core))
 }
 
 // The ways that a scanner can fail. After its last words, it's silent for a while and hangs up.
@@ -1581,7 +1448,7 @@ test "a failure that costs a slice that's logged is reported last, however the r
 
   var stream = scan_of(core.width, core.height, [])
   for z, cells in core.slices {
-    if not awaited.has(z) { stream.append(framed(z, cells else [])) }
+    if not awaited.has(z) { stream.append(frame(z, cells else [])) }
   }
 
   stream.extend("PAUSED {core.slices.size}\n{failure.last_words}")

@@ -3,7 +3,8 @@ import crc
 import net
 import streams
 import tasks
-import ./model { Core }
+import ../model { Core }
+import ./messages { frame }
 
 // What happens when a slice is sent.
 pub type Attempt = good | corrupted | truncated | skipped | slow | repeated
@@ -27,15 +28,11 @@ pub data ResendCounts { by_slice: Map<Int, Int> = Map() }
 fn ResendCounts.note(edit self, z: Int) { @by_slice.increment(z) }
 fn ResendCounts.count(self, z: Int) -> Int { @by_slice.get(z) else 0 }
 
-fn frame(z: Int, cells: [u8], checksum: u32) -> List<u8> {
-  concat(["SLICE {z} {cells.size} {checksum}\n", cells])
-}
-
 fn send(worker: net.Conn, z: Int, cells: [u8], attempt: Attempt, habits: Habits) {
   checksum = crc.crc32(0, cells)
   if attempt is :slow { _ = tasks.sleep(1500ms) }
   bytes = match attempt {
-    :good | :slow | :repeated => frame(z, cells, checksum)
+    :good | :slow | :repeated => frame(z, cells)
     :corrupted => frame(z, cells.map(cell => ~cell), checksum)
     :truncated => frame(z, cells[1..], checksum)
     :skipped => return
