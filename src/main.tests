@@ -11,8 +11,8 @@ import ./scenes/fake_scanner { Attempt, Habits, ResendCounts, Resends }
 import ./model { Core }
 import ./scenes/answers {
   expected_output, expected_report, expected_result, expected_run, expected_screening, hung_up,
-  line, no_objects, no_specks, outputs_when_cut_off, past_the_end, stopped_after, stopped_scanning,
-  used_by_stop,
+  line, lines, missing, no_greeting, no_objects, no_specks, outputs_when_cut_off, past_the_end,
+  stopped_after, stopped_scanning, used_by_stop,
 }
 import ./scenes/messages { bone, damaged, drawn, ended_scan_of, frame, scan_of, slice }
 
@@ -23,11 +23,37 @@ pub fn run_alone(arguments: Str) -> CommandResult {
   outcome
 }
 
-// Starts the worker, which takes # for dense and a space for empty.
-fn with_worker(options: Str, scene: fn(HostProcess)) {
+fn start_worker(options: Str) -> HostProcess { start_command("--scanner 127.0.0.1:7000 {options}") }
+
+fn run_worker(options: Str) -> CommandResult { run_command("--scanner 127.0.0.1:7000 {options}") }
+
+// Starts the worker, with the test as its scanner.
+fn with_plain_worker(options: Str, scene: fn(HostProcess)) {
   scenarios.run(main, autostart: false, () => {
     listen_at("scanner", 7000)
-    scene(start_command("--scanner 127.0.0.1:7000 {drawn} {options}"))
+    scene(start_worker(options))
+  })
+}
+
+// The same, for slices that are drawn as text.
+fn with_worker(options: Str, scene: fn(HostProcess)) {
+  with_plain_worker("{drawn} {options}", scene)
+}
+
+fn expect_exit(worker: HostProcess, time_limit: Duration, expected: CommandResult) {
+  expect worker.wait_for_exit(time_limit) == expected.exit_code
+  expect worker.stdout() == expected.stdout and worker.stderr() == expected.stderr
+}
+
+// The scanner makes each of the writes, stays for a while, and hangs up.
+fn expect_run(writes: [[u8]], options: Str, expected: CommandResult, stays_for: Duration = 0s) {
+  with_plain_worker(options, worker => {
+    for bytes in writes {
+      if worker.exit_code() is none { _ = write_bytes("scanner", bytes, 50ms) }
+    }
+
+    if worker.wait_for_exit(stays_for) is none { close("scanner") }
+    expect_exit(worker, 1s, expected)
   })
 }
 
@@ -154,7 +180,7 @@ test "a scanner that was paused for long has the whole idle timeout to go on" wi
     // scanner.
     expect worker.wait_for_exit(5m + 59s) is none
     expect worker.wait_for_exit(2s) == 1
-    expect worker.stderr() == "fossils: slice 0 is missing\n" + stopped_scanning
+    expect worker.stderr() == missing(0) + stopped_scanning
   })
 }
 
@@ -182,7 +208,7 @@ test "a slice that never comes makes what touches it incomplete" with scenarios 
     wait(2s)
     expect worker.stdout() == line(1, "2,2", "0,0") and worker.exit_code() is none
 
-    expect worker.wait_for_exit(2s) == 4 and worker.stderr() == "fossils: slice 2 is missing\n"
+    expect worker.wait_for_exit(2s) == 4 and worker.stderr() == missing(2)
     expect worker.stdout()
       == line(1, "2,2", "0,0")
         + line(2, "0,0", "0,1", is_incomplete: true)
@@ -240,7 +266,7 @@ test "draining doesn't wait for a requested slice, and keeps those after it" wit
   with_worker("--timeout 1h", worker => {
     _ = say("CORE 3 1\n" + damaged(0) + slice(1, "#  ") + slice(2, "  #") + "END 3\n")
     worker.signal(:int)
-    expect worker.wait_for_exit(1s) == 4 and worker.stderr() == "fossils: slice 0 is missing\n"
+    expect worker.wait_for_exit(1s) == 4 and worker.stderr() == missing(0)
     expect worker.stdout() == line(1, "0,0", "1,1", is_incomplete: true) + line(1, "2,2", "2,2")
   })
 }
@@ -277,7 +303,7 @@ test "whatever the settings and the mishaps, the output is the flood fill's" (
   core = model.random_core(seed, percent_missing: 10)
   options = "--slab-size {slab_size} --workers {workers} --max-slabs {max_slabs} --timeout 30s"
   with_fake_scanner(core, Habits { attempts: attempts.map(first => [first]) }, () => {
-    expect run_command("--scanner 127.0.0.1:7000 {options}") == expected_run(core)
+    expect run_worker(options) == expected_run(core)
   })
 }
 
@@ -331,7 +357,7 @@ fn expect_fewest_losses(
   // a request takes 1 ms, even before a slice that isn't sent, which counts toward the next.
   looking = if habits.answers_at_once { 1ms * core.slices.size } else { 0s }
   with_fake_scanner(core, Habits { ..habits, pace: min(habits.pace, 297ms - looking) }, () => {
-    outcome = run_command("--scanner 127.0.0.1:7000 {options} --timeout 300ms --retries {retries}")
+    outcome = run_worker("{options} --timeout 300ms --retries {retries}")
     expect outcome == expected_run(received)
   })
 }
@@ -361,8 +387,7 @@ const branches: [Str] = ["#.#.#", "#.#..", "###.#", "....#", "#..##", "#...."]
 test "in any order of the tasks, the output is the same" with scenarios {
   core = model.drawn_core(branches)
   with_fake_scanner(core, Habits { attempts: [[], [:corrupted], [], [:skipped]] }, () => {
-    outcome =
-      simulate(only: [], () => run_command("--scanner 127.0.0.1:7000 --slab-size 1 --max-slabs 4"))
+    outcome = simulate(only: [], () => run_worker("--slab-size 1 --max-slabs 4"))
     expect outcome.stdout == expected_output(core, is_cut_off: false) and outcome.exit_code == 0
   })
 }
@@ -370,7 +395,7 @@ test "in any order of the tasks, the output is the same" with scenarios {
 test "whatever fails, the output is right for the slices that came" with scenarios {
   core = model.drawn_core(branches)
   with_fake_scanner(core, Habits {}, () => {
-    outcome = simulate(() => run_command("--scanner 127.0.0.1:7000 --slab-size 1 --max-slabs 2"))
+    outcome = simulate(() => run_worker("--slab-size 1 --max-slabs 2"))
 
     whole = expected_output(core, is_cut_off: false)
     if outcome.exit_code == 137 {  // The simulation killed it.
@@ -401,7 +426,7 @@ test "draining after any slice, with any slab size, reports all that came" with 
 test "a signal amid the scan, in any order of the tasks, cuts it off at some slice" with scenarios {
   core = model.drawn_core(branches)
   with_fake_scanner(core, Habits { pace: 100ms }, () => {
-    worker = start_command("--scanner 127.0.0.1:7000 --slab-size 1 --max-slabs 3")
+    worker = start_worker("--slab-size 1 --max-slabs 3")
     wait(50ms)
     simulate(only: [], () => {
       sim.set_max_delay(10ms)
@@ -414,16 +439,23 @@ test "a signal amid the scan, in any order of the tasks, cuts it off at some sli
   })
 }
 
-// Scans a bone of 1 by 1 by 120 cells, with a scanner that answers in turn and takes much longer to
-// reach its pause than the timeout.
-fn scan_bone(options: Str, attempts: List<List<Attempt>>, expected: CommandResult) {
-  core = model.drawn_core(List.filled(120, "#"[..]))
-  with_fake_scanner(core, Habits { attempts, pace: 20ms }, () => {
-    expect run_command("--scanner 127.0.0.1:7000 --timeout 300ms {options}") == expected
+// A core that has the same row in every slice.
+fn straight_bone(row: Str, depth: Size) -> Core { model.drawn_core(List.filled(depth, row)) }
+
+// The scanner takes 20 ms over each sending, and answers in turn.
+fn expect_slow_scan(core: Core, habits: Habits, options: Str, expected: CommandResult) {
+  with_fake_scanner(core, Habits { ..habits, pace: 20ms }, () => {
+    expect run_worker(options) == expected
   })
 }
 
-fn at_slice_3(attempts: List<Attempt>) -> List<List<Attempt>> { [[], [], [], attempts] }
+// The scanner takes much longer than 300 ms to reach its pause in this.
+const long_bone = straight_bone("#", 120)
+
+// The sendings of slice `z` go this way, and all others are good.
+fn at_slice(z: Size, attempts: List<Attempt>, order: List<Int> = []) -> Habits {
+  Habits { attempts: List.filled(z, List<Attempt>()) + [attempts], order }
+}
 
 const whole_bone = CommandResult { exit_code: 0, stdout: line(120, "0,0", "0,119") }
 
@@ -431,39 +463,42 @@ const split_bone = CommandResult {
   exit_code: 4,
   stdout: line(3, "0,0", "0,2", is_incomplete: true)
     + line(116, "0,0", "4,119", is_incomplete: true),
-  stderr: "fossils: slice 3 is missing\n",
+  stderr: missing(3),
 }
 
 test "a slow scanner's bone is whole, whatever the slabs and workers" with scenarios {
   options = each("", "--slab-size 1", "--slab-size 100", "--workers 1")
-  scan_bone(options, at_slice_3([:corrupted]), whole_bone)
+  expect_slow_scan(long_bone, at_slice(3, [:corrupted]), "--timeout 300ms {options}", whole_bone)
 }
 
 test "a slice that a slow scanner never sends is requested twice" with scenarios {
-  scan_bone("", at_slice_3([:skipped, :skipped, :skipped]), split_bone)
+  habits = at_slice(3, [:skipped, :skipped, :skipped])
+  expect_slow_scan(long_bone, habits, "--timeout 300ms", split_bone)
   expect Resends.count(3) == 2
 }
 
 test "a slow scanner's answer to the last request is used" with scenarios {
-  scan_bone("", at_slice_3([:corrupted, :corrupted]), whole_bone)
+  expect_slow_scan(long_bone, at_slice(3, [:corrupted, :corrupted]), "--timeout 300ms", whole_bone)
 }
 
 test "a slow scanner gets no more requests than --retries" with scenarios {
-  scan_bone("--retries 1", at_slice_3([:corrupted, :corrupted]), split_bone)
+  habits = at_slice(3, [:corrupted, :corrupted])
+  expect_slow_scan(long_bone, habits, "--timeout 300ms --retries 1", split_bone)
   expect Resends.count(3) == 1
 }
 
 test "a request waits its turn behind many others" with scenarios {
-  scan_bone("", List.filled_by(63, z => if z >= 3 { [:corrupted] } else { [] }), whole_bone)
+  habits = Habits { attempts: List.filled_by(63, z => if z >= 3 { [:corrupted] } else { [] }) }
+  expect_slow_scan(long_bone, habits, "--timeout 300ms", whole_bone)
 }
 
 // The simulated network holds 64 KB, which is about 5,500 requests.
 test "more requests than the connection holds wait for the scanner to read them" with scenarios {
-  core = model.drawn_core(List.filled(6003, "#"[..]))
+  core = straight_bone("#", 6003)
   attempts: List<List<Attempt>> =
     List.filled_by(6003, z => [if z < 6000 { :skipped } else { :slow }])
   with_fake_scanner(core, Habits { attempts }, () => {
-    expect run_command("--scanner 127.0.0.1:7000 --timeout 2s --slab-size 2000")
+    expect run_worker("--timeout 2s --slab-size 2000")
       == CommandResult { exit_code: 0, stdout: line(6003, "0,0", "0,6002") }
   })
 }
@@ -479,7 +514,7 @@ fn with_mute_scanner(sent: Str, read_interval: Duration, scene: fn()) {
 
 test "a scanner that neither reads nor sends can't be reached" with scenarios {
   with_mute_scanner("CORE 1 1\nPAUSED 6000\n", forever, () => {
-    outcome = run_command("--scanner 127.0.0.1:7000 --timeout 2s --slab-size 2000")
+    outcome = run_worker("--timeout 2s --slab-size 2000")
     expect outcome.exit_code == 1
     expect outcome.stderr.ends_with("fossils: can't reach the scanner: the peer timed out\n")
   })
@@ -488,7 +523,7 @@ test "a scanner that neither reads nor sends can't be reached" with scenarios {
 test "a scanner that only reads has the timeout for each read" with scenarios {
   (interval, exit_code) = each((1800ms, 4), (2200ms, 1))
   with_mute_scanner("CORE 1 1\nEND 12000\n", interval, () => {
-    outcome = run_command("--scanner 127.0.0.1:7000 --timeout 2s --slab-size 2000")
+    outcome = run_worker("--timeout 2s --slab-size 2000")
     expect outcome.exit_code == exit_code
   })
 }
@@ -496,7 +531,7 @@ test "a scanner that only reads has the timeout for each read" with scenarios {
 test "a full connection doesn't hold back an object that has ended" with scenarios {
   sent = "CORE 1 1\n" + slice(0, "#") + slice(1, " ") + "PAUSED 6000\n"
   with_mute_scanner(sent, forever, () => {
-    worker = start_command("--scanner 127.0.0.1:7000 {drawn} --timeout 1h --slab-size 2000")
+    worker = start_worker("{drawn} --timeout 1h --slab-size 2000")
     wait(2s)
     expect worker.stdout() == line(1, "0,0", "0,0")
   })
@@ -508,7 +543,7 @@ test "objects are printed on time, however the requests back up" with scenarios 
   flush_after = each(500ms, 2s, 4s)
   with_mute_scanner(sent, interval, () => {
     options = "{drawn} --timeout 1h --slab-size 4000 --flush-after {flush_after}"
-    worker = start_command("--scanner 127.0.0.1:7000 {options}")
+    worker = start_worker(options)
     wait(flush_after - 100ms)
     expect worker.stdout() == ""
     wait(200ms)
@@ -538,21 +573,18 @@ test "copies that nobody asked for don't hold up the scan" with scenarios {
       _ = write("scanner", slice(0, "#"), 0s)
     }
 
-    expect worker.exit_code() == 4 and worker.stderr() == "fossils: slice 2 is missing\n"
+    expect worker.exit_code() == 4 and worker.stderr() == missing(2)
     expect worker.stdout()
       == line(2, "0,0", "0,1", is_incomplete: true) + line(1, "0,0", "3,3", is_incomplete: true)
   })
 }
 
 // A core whose slices are more than the simulated network holds, so each takes several reads.
-fn wide_core(depth: Size) -> Core {
-  row = "#" + ".".repeat(65_534)
-  model.drawn_core(List.filled(depth, row[..]))
-}
+fn wide_core(depth: Size) -> Core { straight_bone("#" + ".".repeat(65_534), depth) }
 
 test "a worker that was stopped for a while still takes the answer that was sent" with scenarios {
   with_fake_scanner(wide_core(3), Habits { attempts: [[], [:corrupted]], pace: 200ms }, () => {
-    worker = start_command("--scanner 127.0.0.1:7000 --timeout 300ms --retries 1")
+    worker = start_worker("--timeout 300ms --retries 1")
     wait(700ms)
     main_host().pause(1s)
     expect worker.wait_for_exit(1m) == 0 and worker.stdout() == line(3, "0,0", "0,2")
@@ -569,8 +601,7 @@ test "wherever the worker is stopped, and for however long, it loses nothing" (
   attempts: List<List<Attempt>> = List.filled_by(4, _ => [first_sendings[rng.below(4)]])
   options = "--slab-size {slab_size} --max-slabs {max_slabs} --retries {1 + rng.below(2)}"
   with_fake_scanner(wide_core(4), Habits { ..random_habits(seed, 4), attempts }, () => {
-    worker =
-      start_command("--scanner 127.0.0.1:7000 --timeout 400ms --idle-timeout 400ms {options}")
+    worker = start_worker("--timeout 400ms --idle-timeout 400ms {options}")
     for _ in 0..2 {
       wait(Duration.from_ms(rng.below(800)))
       stop = Duration.from_ms(1 + rng.below(1500))
@@ -738,7 +769,7 @@ test "a scanner that gives a slice an absurd size, and babbles, is given up on" 
     _ = write("scanner", "SLICE 1 1000000000 0\n", 0s)
     say_slowly(worker, 100ms, List.filled(80, Text("PAUSED 2\n")))
     expect worker.exit_code() == 1 and 1s <= Clock.monotonic() - began < 2s
-    expect worker.stderr() == "fossils: slice 1 is missing\n" + stopped_scanning
+    expect worker.stderr() == missing(1) + stopped_scanning
     expect worker.stdout() == line(1, "0,0", "0,0", is_incomplete: true)
   })
 }
@@ -871,19 +902,6 @@ test "a hold-up costs the scanner a tenth of the shorter timeout, or 10 ms" with
   })
 }
 
-// Runs the worker at its default threshold. The scanner sends `stream`, and hangs up a minute
-// later.
-fn expect_report(stream: [u8], options: Str, exit_code: Int, lines: [Str]) {
-  scenarios.run(main, autostart: false, () => {
-    listen_at("scanner", 7000)
-    worker = start_command("--scanner 127.0.0.1:7000 {options}")
-    _ = write_bytes("scanner", stream, 200ms)
-    if worker.wait_for_exit(1m) is none { close("scanner") }
-    expect worker.wait_for_exit(1s) == exit_code
-    expect worker.stdout() == lines.map(text => "{text}\n").join("")
-  })
-}
-
 const three_objects: List<List<u8>> = [
   [200, 130, 0, 250, 0, 0],
   [0, 131, 0, 0, 0, 140],
@@ -891,11 +909,13 @@ const three_objects: List<List<u8>> = [
 ]
 
 test "--densities ends each line with the peak and the mean" with scenarios {
-  expect_report(ended_scan_of(6, 1, three_objects), "--densities", exit_code: 0, [
+  stdout = lines([
     `{"volume":1,"x":[3,3],"y":[0,0],"z":[0,0],"incomplete":false,"peak":250,"mean":250}`,
     `{"volume":3,"x":[0,1],"y":[0,0],"z":[0,1],"incomplete":false,"peak":200,"mean":154}`,
     `{"volume":2,"x":[5,5],"y":[0,0],"z":[1,2],"incomplete":false,"peak":141,"mean":141}`,
   ])
+
+  expect_run([ended_scan_of(6, 1, three_objects)], "--densities", CommandResult { stdout })
 }
 
 // Two objects with the same box and volume. One cell of the first is `corner`.
@@ -917,22 +937,21 @@ test "objects that tie go by their peak, and then by their mean" with scenarios 
 
   box = `{"volume":7,"x":[0,2],"y":[0,2],"z":[0,2],"incomplete":false,`
   options = "--densities --slab-size {each(1, 2, 16)}"
-  expect_report(stream, options, exit_code: 0, [box + earlier, box + later])
+  expect_run([stream], options, CommandResult { stdout: lines([box + earlier, box + later]) })
 }
 
 test "an object is judged whole, with all its branches" with scenarios {
   fork = ended_scan_of(3, 1, [[255, 0, 128], [128, 0, 128], [128, 128, 128]])
   found = `{"volume":7,"x":[0,2],"y":[0,0],"z":[0,2],"incomplete":false,"peak":255,"mean":146}`
   min_volume = each(7, 8)
-  lines: List<Str> = if min_volume == 7 { [found] } else { [] }
+  stdout = if min_volume == 7 { lines([found]) } else { "" }
   options = "--min-volume {min_volume} --min-peak 255 --densities --slab-size {each(1, 2, 16)}"
-  expect_report(fork, options, exit_code: 0, lines)
+  expect_run([fork], options, CommandResult { stdout })
 }
 
 test "by default, even one cell of no density is a find" with scenarios {
-  expect_report(ended_scan_of(1, 1, [[0]]), "--threshold 0 --densities", exit_code: 0, [
-    `{"volume":1,"x":[0,0],"y":[0,0],"z":[0,0],"incomplete":false,"peak":0,"mean":0}`,
-  ])
+  stdout = `{"volume":1,"x":[0,0],"y":[0,0],"z":[0,0],"incomplete":false,"peak":0,"mean":0}` + "\n"
+  expect_run([ended_scan_of(1, 1, [[0]])], "--threshold 0 --densities", CommandResult { stdout })
 }
 
 test "a find is printed as soon as it ends, and a slab of specks frees its room" with scenarios {
@@ -946,45 +965,57 @@ test "a find is printed as soon as it ends, and a slab of specks frees its room"
 
 test "the summary accounts for what was left out" with scenarios {
   options = "--min-volume 2 --min-peak 200 --summary"
-  expect_report(ended_scan_of(6, 1, three_objects), options, exit_code: 0, [
+  stdout = lines([
     `{"volume":3,"x":[0,1],"y":[0,0],"z":[0,1],"incomplete":false}`,
     `{"slices":3,"missing":0,"cut_off":false,"finds":1,"find_cells":3,`
       + `"specks":2,"speck_cells":3,"largest_speck":2}`,
   ])
+
+  expect_run([ended_scan_of(6, 1, three_objects)], options, CommandResult { stdout })
 }
 
 test "when the scanner fails, what's cut off is a find, and the summary follows" with scenarios {
-  stream = concat([scan_of(6, 1, three_objects), each("", "END 2\n", "SLICE 3 6 0\n#")])
-  expect_report(stream, "--min-volume 100 --summary", exit_code: 1, [
+  (last_words, stderr) = each(("", hung_up), ("END 2\n", past_the_end), ("SLICE 3 6 0\n#", hung_up))
+  stream = concat([scan_of(6, 1, three_objects), last_words])
+  stdout = lines([
     `{"volume":2,"x":[5,5],"y":[0,0],"z":[1,2],"incomplete":true}`,
     `{"slices":3,"missing":0,"cut_off":true,"finds":1,"find_cells":2,`
       + `"specks":2,"speck_cells":4,"largest_speck":3}`,
   ])
+
+  expected = CommandResult { exit_code: 1, stdout, stderr }
+  expect_run([stream], "--min-volume 100 --summary", expected, stays_for: 1m)
 }
 
 test "beside a missing slice, a small fragment is a find only by its peak" with scenarios {
   stream = ended_scan_of(4, 1, [[130, 130, 0, 130], [], [130, 0, 0, 250], [0, 130, 130, 0]])
-  expect_report(stream, "--min-peak 200 --min-fragment 2 --summary", exit_code: 4, [
+  stdout = lines([
     `{"volume":2,"x":[0,1],"y":[0,0],"z":[0,0],"incomplete":true}`,
     `{"volume":1,"x":[3,3],"y":[0,0],"z":[2,2],"incomplete":true}`,
     `{"slices":4,"missing":1,"cut_off":false,"finds":2,"find_cells":3,`
       + `"specks":3,"speck_cells":4,"largest_speck":2}`,
   ])
+
+  expected = CommandResult { exit_code: 4, stdout, stderr: missing(1) }
+  expect_run([stream], "--min-peak 200 --min-fragment 2 --summary", expected, stays_for: 1m)
 }
 
 test "a scan with no slice to use has a summary too" with scenarios {
-  (sent, exit_code, slices) = each(
-    ("END 0\n", 0, `{"slices":0,"missing":0,"cut_off":false,`),
-    ("", 1, `{"slices":0,"missing":0,"cut_off":true,`),
-    ("PAUSED 40\n", 1, `{"slices":40,"missing":40,"cut_off":true,`),
-    ("END 40\n", 1, `{"slices":40,"missing":40,"cut_off":false,`),
+  all_missing = List.filled_by(40, z => missing(z)).join("") + hung_up
+  (sent, exit_code, stderr, slices) = each(
+    ("END 0\n", 0, Text(""), `{"slices":0,"missing":0,"cut_off":false,`),
+    ("", 1, hung_up, `{"slices":0,"missing":0,"cut_off":true,`),
+    ("PAUSED 40\n", 1, all_missing, `{"slices":40,"missing":40,"cut_off":true,`),
+    ("END 40\n", 1, all_missing, `{"slices":40,"missing":40,"cut_off":false,`),
   )
 
-  expect_report("CORE 1 1\n{sent}", "--summary --timeout 1h", exit_code, [slices + no_objects])
+  expected = CommandResult { exit_code, stdout: lines([slices + no_objects]), stderr }
+  expect_run(["CORE 1 1\n{sent}"], "--summary --timeout 1h", expected, stays_for: 1m)
 }
 
 test "there's no summary if the scanner never greeted" with scenarios {
-  expect_report(each("CORE 1", "CORE 0 0\n"), "--summary", exit_code: 1, [])
+  (sent, stderr) = each(("CORE 1", hung_up), ("CORE 0 0\n", no_greeting))
+  expect_run([sent], "--summary", CommandResult { exit_code: 1, stderr }, stays_for: 1m)
 }
 
 test "a signal is followed by the summary, once the scanner has greeted" with scenarios {
@@ -1037,7 +1068,7 @@ test "a summary that can't be written is lost output" with scenarios {
 }
 
 fn options_for(sieve: Sieve) -> Text {
-  "--scanner 127.0.0.1:7000 --densities --summary --min-volume {sieve.min_volume} "
+  "--densities --summary --min-volume {sieve.min_volume} "
     + "--min-peak {sieve.min_peak} --min-fragment {sieve.min_fragment}"
 }
 
@@ -1051,7 +1082,7 @@ test "whatever the sieve, the report is the model's, and the log and the exit co
   core = model.random_core(seed, percent_missing: 10)
   sieve = Sieve { min_volume, min_peak: each(0, 130, 220), min_fragment }
   with_fake_scanner(core, Habits {}, () => {
-    outcome = run_command("{options_for(sieve)} --slab-size {slab_size} --workers {workers}")
+    outcome = run_worker("{options_for(sieve)} --slab-size {slab_size} --workers {workers}")
     expect outcome == expected_result(core, sieve)
   })
 }
@@ -1060,7 +1091,7 @@ test "wherever a signal cuts off the scan, the summary says what was used" with 
   core = model.drawn_core(branches)
   sieve = Sieve { min_volume: 5, min_fragment: 2 }
   with_fake_scanner(core, Habits { pace: 100ms }, () => {
-    worker = start_command("{options_for(sieve)} --slab-size {each(1, 3)}")
+    worker = start_worker("{options_for(sieve)} --slab-size {each(1, 3)}")
     wait(50ms)
     simulate(only: [], () => {
       sim.set_max_delay(10ms)
@@ -1080,9 +1111,8 @@ test "wherever a signal cuts off the scan, the summary says what was used" with 
 fn expect_screening(core: Core, habits: Habits, options: Str, expected: CommandResult) {
   slab_options = each("", "--slab-size 1 --max-slabs 1", "--slab-size 3 --workers 1")
   with_fake_scanner(core, habits, () => {
-    worker = start_command("--scanner 127.0.0.1:7000 {slab_options} {options}")
-    expect worker.wait_for_exit(3s) == expected.exit_code
-    expect worker.stdout() == expected.stdout and worker.stderr() == expected.stderr
+    worker = start_worker("{slab_options} {options}")
+    expect_exit(worker, 3s, expected)
   })
 }
 
@@ -1114,7 +1144,7 @@ test "an incomplete find counts toward the stop" with scenarios {
   expect_screening(core, endless, "--stop-after 1 --timeout 100ms", CommandResult {
     exit_code: 4,
     stdout: line(2, "0,1", "2,2", is_incomplete: true),
-    stderr: "fossils: slice 1 is missing\n" + stopped_after(1),
+    stderr: missing(1) + stopped_after(1),
   })
 }
 
@@ -1155,16 +1185,17 @@ test "a find that a failure cuts off isn't a stop" with scenarios {
 
 test "a failure that costs a slice before the stop is reported" with scenarios {
   options = "--stop-after 1 --min-volume {each(1, 100)}"
-  expect_from_writes([bone(0) + damaged(1) + bone(2)], options, CommandResult {
+  expect_run(["CORE 3 1\n", bone(0) + damaged(1) + bone(2)], "{drawn} {options}", CommandResult {
     exit_code: 1,
     stdout: line(1, "0,0", "0,0", is_incomplete: true),
-    stderr: "fossils: slice 1 is missing\n" + stopped_after(1) + hung_up,
+    stderr: missing(1) + stopped_after(1) + hung_up,
   })
 }
 
 test "one that only costs a slice beyond the stop isn't" with scenarios {
   expected = CommandResult { stdout: line(1, "0,0", "0,0"), stderr: stopped_after(1) }
-  expect_from_writes([bone(0) + slice(1, "   ") + damaged(2) + bone(3)], "--stop-after 1", expected)
+  sent = bone(0) + slice(1, "   ") + damaged(2) + bone(3)
+  expect_run(["CORE 3 1\n", sent], "{drawn} --stop-after 1", expected)
 }
 
 test "lost output doesn't hide a failure that cost a slice" with scenarios {
@@ -1210,7 +1241,7 @@ test "the stop waits for a slow reader, and asks no more of the scanner" with sc
 test "a full connection doesn't hold back the stop" with scenarios {
   with_mute_scanner(one_ended + "PAUSED 6000\n", forever, () => {
     options = "{drawn} --timeout 1h --slab-size 2000 --stop-after 1 --summary"
-    worker = start_command("--scanner 127.0.0.1:7000 {options}")
+    worker = start_worker(options)
     expect worker.wait_for_exit(1100ms) == 0 and worker.stdout() == one_ended_report
   })
 }
@@ -1228,7 +1259,7 @@ test "whatever the slabs, a screening is the model's, and starts with the whole 
   count = each(1, 3, 10)
   options = "--slab-size {slab_size} --workers {workers} --max-slabs {max_slabs}"
   with_fake_scanner(core, Habits {}, () => {
-    outcome = run_command("{options_for(sieve)} {options} --stop-after {count}")
+    outcome = run_worker("{options_for(sieve)} {options} --stop-after {count}")
     expect outcome == expected_screening(core, sieve, count)
 
     whole = expected_report(core, sieve, is_cut_off: false)
@@ -1240,21 +1271,7 @@ test "in any order of the tasks, the stop is the same" with scenarios {
   core = model.drawn_core(branches)
   options = "{options_for(Sieve {})} --stop-after 2 --slab-size {each(1, 3)}"
   with_fake_scanner(core, Habits { ..endless, attempts: [[], [:corrupted]] }, () => {
-    expect simulate(only: [], () => run_command(options)) == expected_screening(core, Sieve {}, 2)
-  })
-}
-
-// The scanner greets, sends each piece in a write of its own, and hangs up.
-fn expect_from_writes(pieces: [Text], options: Str, expected: CommandResult) {
-  with_worker(options, worker => {
-    _ = say("CORE 3 1\n")
-    for piece in pieces {
-      if worker.exit_code() is none { _ = write("scanner", piece, 50ms) }
-    }
-
-    close("scanner")
-    expect worker.wait_for_exit(1s) == expected.exit_code
-    expect worker.stdout() == expected.stdout and worker.stderr() == expected.stderr
+    expect simulate(only: [], () => run_worker(options)) == expected_screening(core, Sieve {}, 2)
   })
 }
 
@@ -1263,22 +1280,23 @@ test "an END that's contradicted doesn't count" with scenarios {
   summary = `{"slices":2,"missing":0,"cut_off":true,"finds":1,"find_cells":2,` + no_specks
   stdout = line(2, "0,0", "0,1", is_incomplete: true) + summary
   expected = CommandResult { exit_code: 1, stdout, stderr: past_the_end }
-  expect_from_writes([bone(0) + bone(1) + "END 2\n" + later], "--min-volume 3 --summary", expected)
+  sent = bone(0) + bone(1) + "END 2\n" + later
+  expect_run(["CORE 3 1\n", sent], "{drawn} --min-volume 3 --summary", expected)
 }
 
 test "any other failure leaves an END standing" with scenarios {
   sent = slice(0, "   ") + damaged(1) + slice(2, "   ") + bone(3) + "END 4\n"
   summary = `{"slices":4,"missing":1,"cut_off":false,"finds":1,"find_cells":1,` + no_specks
-  expect_from_writes([sent], "--summary", CommandResult {
+  expect_run(["CORE 3 1\n", sent], "{drawn} --summary", CommandResult {
     exit_code: 1,
     stdout: line(1, "0,0", "3,3") + summary,
-    stderr: "fossils: slice 1 is missing\n" + hung_up,
+    stderr: missing(1) + hung_up,
   })
 }
 
 test "the worker doesn't wait to see what follows an END" with scenarios {
-  pieces = [bone(0) + bone(1) + "END 2\n", bone(2) + "END 3\n"]
-  expect_from_writes(pieces, "", CommandResult { stdout: line(2, "0,0", "0,1") })
+  expected = CommandResult { stdout: line(2, "0,0", "0,1") }
+  expect_run(["CORE 3 1\n", bone(0) + bone(1) + "END 2\n", bone(2) + "END 3\n"], drawn, expected)
 }
 
 // What a scanner may say after its END.
@@ -1327,9 +1345,7 @@ test "the scan is cut off just if the worker has read something that contradicts
   fault = afterwords.first_items(3).first_where(word => word is not :same_end | :same_pause)
   is_contradicted = fault is some(word) and word is not :bad_line
 
-  scenarios.run(main, autostart: false, () => {
-    listen_at("scanner", 7000)
-    worker = start_command("{options_for(Sieve {})} --slab-size {slab_size} --max-slabs 20")
+  with_plain_worker("{options_for(Sieve {})} --slab-size {slab_size} --max-slabs 20", worker => {
     _ = write_bytes("scanner", if is_waiting { scan } else { concat([scan, later]) }, 2s)
     if is_waiting { _ = say(later) }
     close("scanner")
@@ -1339,28 +1355,20 @@ test "the scan is cut off just if the worker has read something that contradicts
   })
 }
 
-// A slow scanner sends a bone in this order, and damages slice `z` on its first `count` sendings.
-fn expect_whole_bone(order: [Int], z: Int, count: Size, options: Str) {
-  depth = order.size
-  var attempts = List.filled(depth, List<Attempt>())
-  attempts[z] = List.filled(count, Attempt.corrupted)
-  core = model.drawn_core(List.filled(depth, "#.."[..]))
-  with_fake_scanner(core, Habits { attempts, order, pace: 20ms }, () => {
-    expect run_command("--scanner 127.0.0.1:7000 {options}")
-      == CommandResult { stdout: line(depth, "0,0", "0,{depth - 1}") }
-  })
-}
-
 test "a late slice has as many sendings as any other" with scenarios {
   retries = each(2, 1, 0)
   options = each("", "--workers 1", "--slab-size 8")
   order = List.filled_by(47, z => z) + [48, 47, 49]
-  expect_whole_bone(order, z: 47, count: retries, "--retries {retries} {options}")
+  habits = at_slice(47, List.filled(retries, Attempt.corrupted), order)
+  whole = CommandResult { stdout: line(50, "0,0", "0,49") }
+  expect_slow_scan(straight_bone("#..", 50), habits, "--retries {retries} {options}", whole)
 }
 
 test "a request waits its turn behind the answers for slices that came late" with scenarios {
   order = List.filled_by(96, z => if z % 2 == 0 { z + 1 } else { z - 1 })
-  expect_whole_bone(order, z: 95, count: 1, "--timeout 300ms {each("", "--slab-size 1")}")
+  options = "--timeout 300ms {each("", "--slab-size 1")}"
+  whole = CommandResult { stdout: line(96, "0,0", "0,95") }
+  expect_slow_scan(straight_bone("#..", 96), at_slice(95, [:corrupted], order), options, whole)
 }
 
 test "copies of a late slice don't hold up the scan" with scenarios {
@@ -1370,48 +1378,46 @@ test "copies of a late slice don't hold up the scan" with scenarios {
     _ = write("scanner", bone(0) + bone(2) + "END 4\n", 0s)
     say_slowly(worker, 20ms, List.filled(150, bone(1)))
     expect worker.exit_code() == 4 and Clock.monotonic() - began < 2s
-    expect worker.stderr() == "fossils: slice 3 is missing\n"
+    expect worker.stderr() == missing(3)
     expect worker.stdout() == line(3, "0,0", "0,2", is_incomplete: true)
-  })
-}
-
-// Slices 0 and 2 come, and then `later`, in the same write or 50 ms after it. Nothing is requested.
-fn expect_without_retries(later: Str, options: Str, expected: CommandResult) {
-  first = bone(0) + bone(2)
-  pieces: List<Text> = if each(false, true) { [first + later] } else { [first, later] }
-  with_worker("--retries 0 {options}", worker => {
-    _ = say("CORE 3 1\n")
-    for piece in pieces {
-      expect write("scanner", piece, 50ms).all(reply => not reply.body.contains("RESEND"))
-    }
-
-    expect worker.wait_for_exit(2s) == expected.exit_code
-    expect worker.stdout() == expected.stdout and worker.stderr() == expected.stderr
   })
 }
 
 const without_slice_1 = CommandResult {
   exit_code: 4,
   stdout: line(1, "0,0", "0,0", is_incomplete: true) + line(1, "0,0", "2,2", is_incomplete: true),
-  stderr: "fossils: slice 1 is missing\n",
+  stderr: missing(1),
 }
 
-test "with no retries, a late slice is used" with scenarios {
-  expect_without_retries(bone(1) + "END 3\n", "", CommandResult { stdout: line(3, "0,0", "0,2") })
-}
+test "with no retries, a late slice is used if it's good and in time, and isn't requested"
+    with scenarios {
+  (later, options, expected) = each(
+    (bone(1), "", CommandResult { stdout: line(3, "0,0", "0,2") }),
+    (damaged(1), "", without_slice_1),
+    (damaged(1) + bone(1), "", without_slice_1),
+    (Text(""), "--timeout 300ms", without_slice_1),
+  )
 
-test "with no retries, a late slice that's damaged is given up at once" with scenarios {
-  expect_without_retries(damaged(1) + each(Text(""), bone(1)) + "END 3\n", "", without_slice_1)
-}
+  // Slice 1 comes in the same write as the others, or in the next.
+  first = bone(0) + bone(2)
+  last = later + "END 3\n"
+  writes: List<Text> = ["CORE 3 1\n"]
+    + if each(false, true) { [first + last] } else { [first, last] }
+  expect_run(
+    writes.map(text => text.bytes),
+    "{drawn} --retries 0 {options}",
+    expected,
+    stays_for: 2s,
+  )
 
-test "with no retries, a skipped slice is given up after the timeout" with scenarios {
-  expect_without_retries("END 3\n", "--timeout 300ms", without_slice_1)
+  written = Net.write_some.calls.flat_map(call => call.args.bytes)
+  expect written.starts_with("PAUSE-AT") and not written.contains("RESEND")
 }
 
 test "with no retries, a slice's first sending decides, however the reads fall" (seed: u32)
     with scenarios {
-  var rng = random.new(seed), pieces: List<Text> = [""], sent = Set<Int>()
-  var core = model.drawn_core(List.filled(4, "#.."[..]))
+  var rng = random.new(seed), pieces: List<Text> = ["CORE 3 1\n", ""], sent = Set<Int>()
+  var core = straight_bone("#..", 4)
   while sent.size < 4 {
     z = rng.below(4)
     is_good = rng.below(3) > 0
@@ -1420,7 +1426,8 @@ test "with no retries, a slice's first sending decides, however the reads fall" 
     pieces[pieces.size - 1].add(if is_good { bone(z) } else { damaged(z) })
   }
 
-  expect_from_writes(pieces + ["END 4\n"], "--retries 0", expected_run(core))
+  pieces.push("END 4\n")
+  expect_run(pieces.map(text => text.bytes), "{drawn} --retries 0", expected_run(core))
 }
 
 // The ways that a scanner can fail. After its last words, it's silent for a while and hangs up.
@@ -1455,9 +1462,7 @@ test "a failure that costs a slice that's logged is reported last, however the r
   waits = "--retries 0 --timeout 1h --idle-timeout 1m"
   options = "{waits} --stop-after {count} --slab-size {slab_size} --max-slabs 20"
   is_output_lost = each(false, true)
-  scenarios.run(main, autostart: false, () => {
-    listen_at("scanner", 7000)
-    worker = start_command("{options_for(Sieve {})} {options}")
+  with_plain_worker("{options_for(Sieve {})} {options}", worker => {
     if is_output_lost { worker.close_output() }
     _ = write_bytes("scanner", stream, 200ms)
     _ = worker.wait_for_exit(failure.silence)

@@ -10,12 +10,16 @@ pub fn line(volume: Int, x: Str, z: Str, is_incomplete: Bool = false) -> Text {
   "\{\"volume\":{volume},\"x\":[{x}],\"y\":[0,0],\"z\":[{z}],\"incomplete\":{is_incomplete}}\n"
 }
 
+pub fn lines(texts: [Str]) -> Text { texts.map(text => "{text}\n").join("") }
+
 // The ends of two summaries.
 pub const no_specks = `"specks":0,"speck_cells":0,"largest_speck":0}` + "\n"
 pub const no_objects = `"finds":0,"find_cells":0,"specks":0,"speck_cells":0,"largest_speck":0}`
 
+pub fn missing(z: Int) -> Text { "fossils: slice {z} is missing\n" }
 pub fn stopped_after(count: Int) -> Text { "fossils: stopped after find {count}\n" }
 
+pub const no_greeting = "fossils: the scanner didn't begin with CORE, a width and a height\n"
 pub const hung_up = "fossils: the scanner closed the connection\n"
 pub const stopped_scanning = "fossils: the scanner stopped scanning\n"
 pub const past_the_end = "fossils: the scanner scanned past the end that it gave\n"
@@ -43,7 +47,7 @@ pub fn outputs_when_cut_off(core: Core) -> List<Text> {
 fn expected_log(core: Core) -> Text {
   var log = ""
   for z, cells in core.slices {
-    if cells is none { log.add("fossils: slice {z} is missing\n") }
+    if cells is none { log.add(missing(z)) }
   }
 
   log
