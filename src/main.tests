@@ -1,20 +1,37 @@
 // These tests run the real main on a simulated machine. Most play the scanner by hand.
 import fake_net { Network }
 import random
+import sim
+import unix
 import server/scenarios {
   CommandResult, HostProcess, close, listen_at, main_host, run_command, start_command, wait, write,
   write_bytes,
 }
-import sim
-import unix
-import ./scenes/fake_scanner { Attempt, Habits, ResendCounts, Resends }
-import ./model { Core }
+import ./model { Core, branches, straight_bone }
 import ./scenes/answers {
-  expected_output, expected_report, expected_result, expected_run, expected_screening, hung_up,
-  line, lines, missing, no_greeting, no_objects, no_specks, outputs_when_cut_off, past_the_end,
-  stopped_after, stopped_scanning, used_by_stop,
+  expected_output, expected_report, expected_run, expected_screening, hung_up, line, missing,
+  no_objects, no_specks, outputs_when_cut_off, past_the_end, stopped_after, stopped_scanning,
+  used_by_stop,
 }
-import ./scenes/messages { bone, damaged, drawn, ended_scan_of, frame, scan_of, slice }
+import ./scenes/fake_scanner { Attempt, Habits, ResendCounts, Resends, random_habits }
+import ./scenes/messages { bone, damaged, drawn, ended_scan_of, frame, one_damaged, scan_of, slice }
+
+// A small setting, for a test to draw.
+pub type Few = Int where 1 <= it <= 5
+
+// The options that the models in scenes/answers.tests assume.
+pub fn options_for(sieve: Sieve) -> Text {
+  "--densities --summary --min-volume {sieve.min_volume} "
+    + "--min-peak {sieve.min_peak} --min-fragment {sieve.min_fragment}"
+}
+
+pub fn start_worker(options: Str) -> HostProcess {
+  start_command("--scanner 127.0.0.1:7000 {options}")
+}
+
+pub fn run_worker(options: Str) -> CommandResult {
+  run_command("--scanner 127.0.0.1:7000 {options}")
+}
 
 // Runs the worker with no scanner there.
 pub fn run_alone(arguments: Str) -> CommandResult {
@@ -23,12 +40,8 @@ pub fn run_alone(arguments: Str) -> CommandResult {
   outcome
 }
 
-fn start_worker(options: Str) -> HostProcess { start_command("--scanner 127.0.0.1:7000 {options}") }
-
-fn run_worker(options: Str) -> CommandResult { run_command("--scanner 127.0.0.1:7000 {options}") }
-
 // Starts the worker, with the test as its scanner.
-fn with_plain_worker(options: Str, scene: fn(HostProcess)) {
+pub fn with_plain_worker(options: Str, scene: fn(HostProcess)) {
   scenarios.run(main, autostart: false, () => {
     listen_at("scanner", 7000)
     scene(start_worker(options))
@@ -36,17 +49,51 @@ fn with_plain_worker(options: Str, scene: fn(HostProcess)) {
 }
 
 // The same, for slices that are drawn as text.
-fn with_worker(options: Str, scene: fn(HostProcess)) {
+pub fn with_worker(options: Str, scene: fn(HostProcess)) {
   with_plain_worker("{drawn} {options}", scene)
 }
 
-fn expect_exit(worker: HostProcess, time_limit: Duration, expected: CommandResult) {
+// A scanner with these habits serves the core.
+pub fn with_fake_scanner(core: Core, habits: Habits, scene: fn()) {
+  scenarios.run(
+    main,
+    autostart: false,
+    // A write fails once the worker has gone, and the tests judge the worker by its output.
+    beside: () => fake_scanner.serve(core, habits) catch _ {},
+    scene,
+  )
+}
+
+// The scanner sends `sent`, and then only reads, once in each interval.
+pub fn with_mute_scanner(sent: Str, read_interval: Duration, scene: fn()) {
+  scenarios.run(
+    main,
+    autostart: false,
+    beside: () => fake_scanner.say_and_listen(sent, read_interval) catch _ {},
+    scene,
+  )
+}
+
+// Sends as the scanner, and returns what the worker has sent by a moment later.
+pub fn say(text: Str) -> Text {
+  write("scanner", text, 200ms).map(reply => reply.body).join("")
+}
+
+// Sends the pieces as the scanner, each after a wait, for as long as the worker runs.
+pub fn say_slowly(worker: HostProcess, interval: Duration, pieces: [Text]) {
+  for piece in pieces {
+    if worker.wait_for_exit(interval) is not none { return }
+    _ = write("scanner", piece, 0s)
+  }
+}
+
+pub fn expect_exit(worker: HostProcess, time_limit: Duration, expected: CommandResult) {
   expect worker.wait_for_exit(time_limit) == expected.exit_code
   expect worker.stdout() == expected.stdout and worker.stderr() == expected.stderr
 }
 
 // The scanner makes each of the writes, stays for a while, and hangs up.
-fn expect_run(writes: [[u8]], options: Str, expected: CommandResult, stays_for: Duration = 0s) {
+pub fn expect_run(writes: [[u8]], options: Str, expected: CommandResult, stays_for: Duration = 0s) {
   with_plain_worker(options, worker => {
     for bytes in writes {
       if worker.exit_code() is none { _ = write_bytes("scanner", bytes, 50ms) }
@@ -55,11 +102,6 @@ fn expect_run(writes: [[u8]], options: Str, expected: CommandResult, stays_for: 
     if worker.wait_for_exit(stays_for) is none { close("scanner") }
     expect_exit(worker, 1s, expected)
   })
-}
-
-// Sends as the scanner, and returns what the worker has sent by a moment later.
-fn say(text: Str) -> Text {
-  write("scanner", text, 200ms).map(reply => reply.body).join("")
 }
 
 test "an object is reported while the scan goes on" with scenarios {
@@ -281,18 +323,6 @@ test "a signal before the scanner's greeting ends the worker quietly" with scena
 
 with Resends = ResendCounts {}
 
-type Few = Int where 1 <= it <= 5
-
-fn with_fake_scanner(core: Core, habits: Habits, scene: fn()) {
-  scenarios.run(
-    main,
-    autostart: false,
-    // A write fails once the worker has gone, and the tests judge the worker by its output.
-    beside: () => fake_scanner.serve(core, habits) catch _ {},
-    scene,
-  )
-}
-
 test "whatever the settings and the mishaps, the output is the flood fill's" (
   seed: u32,
   attempts: List<Attempt>,
@@ -305,24 +335,6 @@ test "whatever the settings and the mishaps, the output is the flood fill's" (
   with_fake_scanner(core, Habits { attempts: attempts.map(first => [first]) }, () => {
     expect run_worker(options) == expected_run(core)
   })
-}
-
-// A scanner that answers every request, and takes less than 300 ms over each sending. It doesn't
-// repeat an answer, since the copy couldn't be told from the answer to the next request.
-fn random_habits(seed: u32, depth: Int) -> Habits {
-  var rng = random.new(seed)
-  answers: List<Attempt> = [:good, :corrupted, :truncated]
-  first_sendings = answers + [:skipped, :repeated]
-  attempts = List.filled_by(depth, _ => {
-    [first_sendings[rng.below(5)]] + List.filled_by(3, _ => answers[rng.below(3)])
-  })
-
-  Habits {
-    attempts,
-    pace: Duration.from_ms(rng.below(299)),
-    percent_early: rng.below(101),
-    answers_at_once: rng.below(2) == 0,
-  }
 }
 
 test "a scanner that answers every request loses only the slices that it always damages" (
@@ -382,8 +394,6 @@ test "so does one that sends what its pause allows in any order" (
   expect_fewest_losses(core, habits, retries: each(0..=3), slab_size, workers, max_slabs)
 }
 
-const branches: [Str] = ["#.#.#", "#.#..", "###.#", "....#", "#..##", "#...."]
-
 test "in any order of the tasks, the output is the same" with scenarios {
   core = model.drawn_core(branches)
   with_fake_scanner(core, Habits { attempts: [[], [:corrupted], [], [:skipped]] }, () => {
@@ -438,9 +448,6 @@ test "a signal amid the scan, in any order of the tasks, cuts it off at some sli
     expect outputs_when_cut_off(core).has(worker.stdout())
   })
 }
-
-// A core that has the same row in every slice.
-fn straight_bone(row: Str, depth: Size) -> Core { model.drawn_core(List.filled(depth, row)) }
 
 // The scanner takes 20 ms over each sending, and answers in turn.
 fn expect_slow_scan(core: Core, habits: Habits, options: Str, expected: CommandResult) {
@@ -501,15 +508,6 @@ test "more requests than the connection holds wait for the scanner to read them"
     expect run_worker("--timeout 2s --slab-size 2000")
       == CommandResult { exit_code: 0, stdout: line(6003, "0,0", "0,6002") }
   })
-}
-
-fn with_mute_scanner(sent: Str, read_interval: Duration, scene: fn()) {
-  scenarios.run(
-    main,
-    autostart: false,
-    beside: () => fake_scanner.say_and_listen(sent, read_interval) catch _ {},
-    scene,
-  )
 }
 
 test "a scanner that neither reads nor sends can't be reached" with scenarios {
@@ -671,14 +669,6 @@ test "draining waits an hour for its output to be read" with scenarios {
 }
 
 const short_idle = "--idle-timeout 1s --flush-after 0s --timeout 10s"
-
-// Sends the pieces as the scanner, each after a wait, for as long as the worker runs.
-fn say_slowly(worker: HostProcess, interval: Duration, pieces: [Text]) {
-  for piece in pieces {
-    if worker.wait_for_exit(interval) is not none { return }
-    _ = write("scanner", piece, 0s)
-  }
-}
 
 // The scanner has just made its last progress, and goes on with a piece every 100 ms.
 fn expect_stopped(worker: HostProcess, pieces: [Text]) {
@@ -863,8 +853,6 @@ fn expect_stopped_at(worker: HostProcess, deadline: MonotonicTime) {
   expect worker.wait_for_exit(2s) == 1 and worker.stderr().ends_with(stopped_scanning)
 }
 
-const one_damaged = slice(0, "#") + "SLICE 1 1 0\n#" + slice(2, "#")
-
 test "the scanner has the whole timeout to read, from when a request finds no room" with scenarios {
   with_worker("--timeout 1s", worker => {
     _ = say("CORE 1 1\n")
@@ -900,122 +888,6 @@ test "a hold-up costs the scanner a tenth of the shorter timeout, or 10 ms" with
     _ = say(slice(1, "#") + "END 3\n")
     expect worker.wait_for_exit(1s) == 0 and worker.stdout() == line(3, "0,0", "0,2")
   })
-}
-
-const three_objects: List<List<u8>> = [
-  [200, 130, 0, 250, 0, 0],
-  [0, 131, 0, 0, 0, 140],
-  [0, 0, 0, 0, 0, 141],
-]
-
-test "--densities ends each line with the peak and the mean" with scenarios {
-  stdout = lines([
-    `{"volume":1,"x":[3,3],"y":[0,0],"z":[0,0],"incomplete":false,"peak":250,"mean":250}`,
-    `{"volume":3,"x":[0,1],"y":[0,0],"z":[0,1],"incomplete":false,"peak":200,"mean":154}`,
-    `{"volume":2,"x":[5,5],"y":[0,0],"z":[1,2],"incomplete":false,"peak":141,"mean":141}`,
-  ])
-
-  expect_run([ended_scan_of(6, 1, three_objects)], "--densities", CommandResult { stdout })
-}
-
-// Two objects with the same box and volume. One cell of the first is `corner`.
-fn twins(first: u8, corner: u8, second: u8) -> List<u8> {
-  ended_scan_of(3, 3, [
-    [corner, first, first, first, 0, 0, first, 0, second],
-    [first, 0, 0, 0, 0, 0, 0, 0, second],
-    [first, 0, second, 0, 0, second, second, second, second],
-  ])
-}
-
-test "objects that tie go by their peak, and then by their mean" with scenarios {
-  (stream, earlier, later) = each(
-    (twins(200, 200, 150), `"peak":150,"mean":150}`, `"peak":200,"mean":200}`),
-    (twins(150, 150, 200), `"peak":150,"mean":150}`, `"peak":200,"mean":200}`),
-    (twins(130, 200, 150), `"peak":150,"mean":150}`, `"peak":200,"mean":140}`),
-    (twins(130, 200, 200), `"peak":200,"mean":140}`, `"peak":200,"mean":200}`),
-  )
-
-  box = `{"volume":7,"x":[0,2],"y":[0,2],"z":[0,2],"incomplete":false,`
-  options = "--densities --slab-size {each(1, 2, 16)}"
-  expect_run([stream], options, CommandResult { stdout: lines([box + earlier, box + later]) })
-}
-
-test "an object is judged whole, with all its branches" with scenarios {
-  fork = ended_scan_of(3, 1, [[255, 0, 128], [128, 0, 128], [128, 128, 128]])
-  found = `{"volume":7,"x":[0,2],"y":[0,0],"z":[0,2],"incomplete":false,"peak":255,"mean":146}`
-  min_volume = each(7, 8)
-  stdout = if min_volume == 7 { lines([found]) } else { "" }
-  options = "--min-volume {min_volume} --min-peak 255 --densities --slab-size {each(1, 2, 16)}"
-  expect_run([fork], options, CommandResult { stdout })
-}
-
-test "by default, even one cell of no density is a find" with scenarios {
-  stdout = `{"volume":1,"x":[0,0],"y":[0,0],"z":[0,0],"incomplete":false,"peak":0,"mean":0}` + "\n"
-  expect_run([ended_scan_of(1, 1, [[0]])], "--threshold 0 --densities", CommandResult { stdout })
-}
-
-test "a find is printed as soon as it ends, and a slab of specks frees its room" with scenarios {
-  with_worker("--min-volume 2 --slab-size 2 --max-slabs 1", worker => {
-    _ = say("CORE 3 1\n")
-    expect say(slice(0, "# #") + slice(1, "   ")) == "PAUSE-AT 4\n" and worker.stdout() == ""
-    _ = say(slice(2, "## ") + slice(3, "  #"))
-    expect worker.stdout() == line(2, "0,1", "2,2")
-  })
-}
-
-test "the summary accounts for what was left out" with scenarios {
-  options = "--min-volume 2 --min-peak 200 --summary"
-  stdout = lines([
-    `{"volume":3,"x":[0,1],"y":[0,0],"z":[0,1],"incomplete":false}`,
-    `{"slices":3,"missing":0,"cut_off":false,"finds":1,"find_cells":3,`
-      + `"specks":2,"speck_cells":3,"largest_speck":2}`,
-  ])
-
-  expect_run([ended_scan_of(6, 1, three_objects)], options, CommandResult { stdout })
-}
-
-test "when the scanner fails, what's cut off is a find, and the summary follows" with scenarios {
-  (last_words, stderr) = each(("", hung_up), ("END 2\n", past_the_end), ("SLICE 3 6 0\n#", hung_up))
-  stream = concat([scan_of(6, 1, three_objects), last_words])
-  stdout = lines([
-    `{"volume":2,"x":[5,5],"y":[0,0],"z":[1,2],"incomplete":true}`,
-    `{"slices":3,"missing":0,"cut_off":true,"finds":1,"find_cells":2,`
-      + `"specks":2,"speck_cells":4,"largest_speck":3}`,
-  ])
-
-  expected = CommandResult { exit_code: 1, stdout, stderr }
-  expect_run([stream], "--min-volume 100 --summary", expected, stays_for: 1m)
-}
-
-test "beside a missing slice, a small fragment is a find only by its peak" with scenarios {
-  stream = ended_scan_of(4, 1, [[130, 130, 0, 130], [], [130, 0, 0, 250], [0, 130, 130, 0]])
-  stdout = lines([
-    `{"volume":2,"x":[0,1],"y":[0,0],"z":[0,0],"incomplete":true}`,
-    `{"volume":1,"x":[3,3],"y":[0,0],"z":[2,2],"incomplete":true}`,
-    `{"slices":4,"missing":1,"cut_off":false,"finds":2,"find_cells":3,`
-      + `"specks":3,"speck_cells":4,"largest_speck":2}`,
-  ])
-
-  expected = CommandResult { exit_code: 4, stdout, stderr: missing(1) }
-  expect_run([stream], "--min-peak 200 --min-fragment 2 --summary", expected, stays_for: 1m)
-}
-
-test "a scan with no slice to use has a summary too" with scenarios {
-  all_missing = List.filled_by(40, z => missing(z)).join("") + hung_up
-  (sent, exit_code, stderr, slices) = each(
-    ("END 0\n", 0, Text(""), `{"slices":0,"missing":0,"cut_off":false,`),
-    ("", 1, hung_up, `{"slices":0,"missing":0,"cut_off":true,`),
-    ("PAUSED 40\n", 1, all_missing, `{"slices":40,"missing":40,"cut_off":true,`),
-    ("END 40\n", 1, all_missing, `{"slices":40,"missing":40,"cut_off":false,`),
-  )
-
-  expected = CommandResult { exit_code, stdout: lines([slices + no_objects]), stderr }
-  expect_run(["CORE 1 1\n{sent}"], "--summary --timeout 1h", expected, stays_for: 1m)
-}
-
-test "there's no summary if the scanner never greeted" with scenarios {
-  (sent, stderr) = each(("CORE 1", hung_up), ("CORE 0 0\n", no_greeting))
-  expect_run([sent], "--summary", CommandResult { exit_code: 1, stderr }, stays_for: 1m)
 }
 
 test "a signal is followed by the summary, once the scanner has greeted" with scenarios {
@@ -1057,36 +929,6 @@ test "so it is if the greeting is read in the instant of the signal" with scenar
   })
 }
 
-test "a summary that can't be written is lost output" with scenarios {
-  with_worker("--summary --slab-size 1", worker => {
-    _ = say("CORE 1 1\n" + slice(0, "#") + slice(1, " "))
-    expect worker.stdout() == line(1, "0,0", "0,0")
-    worker.close_output()
-    _ = say("END 2\n")
-    expect worker.wait_for_exit(1s) == 3 and worker.stderr().contains("output was lost")
-  })
-}
-
-fn options_for(sieve: Sieve) -> Text {
-  "--densities --summary --min-volume {sieve.min_volume} "
-    + "--min-peak {sieve.min_peak} --min-fragment {sieve.min_fragment}"
-}
-
-test "whatever the sieve, the report is the model's, and the log and the exit code don't change" (
-  seed: u32,
-  min_volume: Few,
-  min_fragment: Few,
-  slab_size: Few,
-  workers: Few,
-) with scenarios {
-  core = model.random_core(seed, percent_missing: 10)
-  sieve = Sieve { min_volume, min_peak: each(0, 130, 220), min_fragment }
-  with_fake_scanner(core, Habits {}, () => {
-    outcome = run_worker("{options_for(sieve)} --slab-size {slab_size} --workers {workers}")
-    expect outcome == expected_result(core, sieve)
-  })
-}
-
 test "wherever a signal cuts off the scan, the summary says what was used" with scenarios {
   core = model.drawn_core(branches)
   sieve = Sieve { min_volume: 5, min_fragment: 2 }
@@ -1104,82 +946,6 @@ test "wherever a signal cuts off the scan, the summary says what was used" with 
     count = summary.cut(',').0.to_int() else panic("it starts with a number")
     used = Core { ..core, slices: core.slices[..count] }
     expect worker.stdout() == expected_report(used, sieve, is_cut_off: true)
-  })
-}
-
-// Runs the worker with several sizes of slab, and expects it to end within three seconds.
-fn expect_screening(core: Core, habits: Habits, options: Str, expected: CommandResult) {
-  slab_options = each("", "--slab-size 1 --max-slabs 1", "--slab-size 3 --workers 1")
-  with_fake_scanner(core, habits, () => {
-    worker = start_worker("{slab_options} {options}")
-    expect_exit(worker, 3s, expected)
-  })
-}
-
-const endless = Habits { is_endless: true }
-const two_bones: [Str] = ["#..", "...", ".##", "..#"]
-const both_bones = line(1, "0,0", "0,0") + line(3, "1,2", "2,3")
-
-test "the worker stops in an endless core, once it has enough finds" with scenarios {
-  expected = CommandResult { stdout: both_bones, stderr: stopped_after(2) }
-  expect_screening(model.drawn_core(two_bones), endless, "--stop-after 2", expected)
-}
-
-test "specks don't count toward the stop" with scenarios {
-  found = `{"volume":3,"x":[1,2],"y":[0,0],"z":[2,3],"incomplete":false,"peak":200,"mean":200}`
-  expected = CommandResult { stdout: found + "\n", stderr: stopped_after(1) }
-  options = "--stop-after 1 --min-volume 2 --densities"
-  expect_screening(model.drawn_core(two_bones), endless, options, expected)
-}
-
-test "there's no stop with too few finds, or if the last reaches the core's end" with scenarios {
-  summary = `{"slices":4,"missing":0,"cut_off":false,"finds":2,"find_cells":4,` + no_specks
-  expected = CommandResult { stdout: both_bones + summary }
-  options = "--summary --stop-after {each(2, 3, Int.max_value())}"
-  expect_screening(model.drawn_core(two_bones), Habits {}, options, expected)
-}
-
-test "an incomplete find counts toward the stop" with scenarios {
-  core = Core { width: 3, height: 1, slices: [some([0, 0, 0]), none, some([200, 200, 0])] }
-  expect_screening(core, endless, "--stop-after 1 --timeout 100ms", CommandResult {
-    exit_code: 4,
-    stdout: line(2, "0,1", "2,2", is_incomplete: true),
-    stderr: missing(1) + stopped_after(1),
-  })
-}
-
-// One object ends while another goes on, and this is what `--stop-after 1 --summary` makes of it.
-const one_ended = "CORE 3 1\n" + slice(0, "# #") + slice(1, "  #")
-
-const one_ended_report = line(1, "0,0", "0,0")
-  + line(2, "2,2", "0,1", is_incomplete: true)
-  + `{"slices":2,"missing":0,"cut_off":true,"finds":2,"find_cells":3,`
-  + no_specks
-
-test "the stop cuts off what's open, and doesn't wait for a quiet scanner" with scenarios {
-  with_worker("--stop-after 1 --summary", worker => {
-    _ = say(one_ended)
-    expect worker.wait_for_exit(2s) == 0 and worker.stderr() == stopped_after(1)
-    expect worker.stdout() == one_ended_report
-  })
-}
-
-test "nothing that the scanner does beyond the stop makes a difference" with scenarios {
-  later: Text = each("", "END 2\n", slice(2, "# #") + "END 3\n", damaged(2), "PAUSED 5\n", "OOPS\n")
-  with_worker("--stop-after 1 --summary --retries 0 --slab-size {each(1, 16)}", worker => {
-    _ = say(one_ended + later)
-    close("scanner")
-    expect worker.wait_for_exit(1s) == 0 and worker.stderr() == stopped_after(1)
-    expect worker.stdout() == one_ended_report
-  })
-}
-
-test "a find that a failure cuts off isn't a stop" with scenarios {
-  with_worker("--stop-after 2 --summary", worker => {
-    _ = say(one_ended)
-    close("scanner")
-    expect worker.wait_for_exit(1s) == 1 and worker.stdout() == one_ended_report
-    expect worker.stderr() == "fossils: the scanner closed the connection\n"
   })
 }
 
@@ -1206,72 +972,6 @@ test "lost output doesn't hide a failure that cost a slice" with scenarios {
     expect worker.wait_for_exit(1s) == 3
     expect worker.stderr().starts_with("fossils: slice 1 is missing\nfossils: output was lost")
     expect worker.stderr().ends_with(hung_up)
-  })
-}
-
-test "a drain stops at the same slice, and still ends by its signal" with scenarios {
-  (count, later, stderr) = each((1, slice(2, "# #"), stopped_after(1)), (2, "", ""))
-  with_worker("--stop-after {count} --summary --flush-after 1h", worker => {
-    _ = say(one_ended + later)
-    worker.signal(:term)
-    expect worker.wait_for_exit(1s) == 143 and worker.stderr() == stderr
-    expect worker.stdout() == one_ended_report
-  })
-}
-
-test "output that's lost at the stop is a failure" with scenarios {
-  with_worker("--stop-after 1", worker => {
-    worker.close_output()
-    _ = say(one_ended)
-    expect worker.wait_for_exit(2s) == 3
-  })
-}
-
-test "the stop waits for a slow reader, and asks no more of the scanner" with scenarios {
-  with_worker("--stop-after 1 --summary --slab-size 2", worker => {
-    simulate(replay: "slow(Stdout.write_unbuffered, 1, 1h)", () => {
-      expect say(one_ended) == "PAUSE-AT 12\n"
-      expect say(damaged(2)) == ""
-      expect worker.wait_for_exit(59m) is none
-      expect worker.wait_for_exit(2m) == 0 and worker.stdout() == one_ended_report
-    })
-  })
-}
-
-test "a full connection doesn't hold back the stop" with scenarios {
-  with_mute_scanner(one_ended + "PAUSED 6000\n", forever, () => {
-    options = "{drawn} --timeout 1h --slab-size 2000 --stop-after 1 --summary"
-    worker = start_worker(options)
-    expect worker.wait_for_exit(1100ms) == 0 and worker.stdout() == one_ended_report
-  })
-}
-
-test "whatever the slabs, a screening is the model's, and starts with the whole core's finds" (
-  seed: u32,
-  min_volume: Few,
-  min_fragment: Few,
-  slab_size: Few,
-  workers: Few,
-  max_slabs: Few,
-) with scenarios {
-  core = model.random_core(seed, percent_missing: 10)
-  sieve = Sieve { min_volume, min_fragment }
-  count = each(1, 3, 10)
-  options = "--slab-size {slab_size} --workers {workers} --max-slabs {max_slabs}"
-  with_fake_scanner(core, Habits {}, () => {
-    outcome = run_worker("{options_for(sieve)} {options} --stop-after {count}")
-    expect outcome == expected_screening(core, sieve, count)
-
-    whole = expected_report(core, sieve, is_cut_off: false)
-    expect outcome.stdout.lines().first_items(count) == whole.lines().first_items(count)
-  })
-}
-
-test "in any order of the tasks, the stop is the same" with scenarios {
-  core = model.drawn_core(branches)
-  options = "{options_for(Sieve {})} --stop-after 2 --slab-size {each(1, 3)}"
-  with_fake_scanner(core, Habits { ..endless, attempts: [[], [:corrupted]] }, () => {
-    expect simulate(only: [], () => run_worker(options)) == expected_screening(core, Sieve {}, 2)
   })
 }
 

@@ -38,6 +38,12 @@ pub fn drawn_core(rows: [Str]) -> Core {
   Core { width: rows[0].size, height: 1, slices }
 }
 
+// A drawing of a small core, with branches that meet.
+pub const branches: [Str] = ["#.#.#", "#.#..", "###.#", "....#", "#..##", "#...."]
+
+// A core that has the same row in every slice.
+pub fn straight_bone(row: Str, depth: Size) -> Core { drawn_core(List.filled(depth, row)) }
+
 fn Core.is_dense(self, cell: Cell) -> Bool {
   if not (0 <= cell.x < @width and 0 <= cell.y < @height and 0 <= cell.z < @slices.size) {
     return false

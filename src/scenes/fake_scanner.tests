@@ -1,6 +1,7 @@
 // A scanner that serves a core on the simulated network, and has mishaps.
 import crc
 import net
+import random
 import streams
 import tasks
 import ../model { Core }
@@ -20,12 +21,31 @@ pub data Habits {
   is_endless: Bool = false,       // Whether empty slices follow the core's, with no END.
 }
 
+// A scanner that answers every request, and takes less than 300 ms over each sending. It doesn't
+// repeat an answer, since the copy couldn't be told from the answer to the next request.
+pub fn random_habits(seed: u32, depth: Int) -> Habits {
+  var rng = random.new(seed)
+  answers: List<Attempt> = [:good, :corrupted, :truncated]
+  first_sendings = answers + [:skipped, :repeated]
+  attempts = List.filled_by(depth, _ => {
+    [first_sendings[rng.below(5)]] + List.filled_by(3, _ => answers[rng.below(3)])
+  })
+
+  Habits {
+    attempts,
+    pace: Duration.from_ms(rng.below(299)),
+    percent_early: rng.below(101),
+    answers_at_once: rng.below(2) == 0,
+  }
+}
+
 // What the scanner has been asked to send again.
 pub shared port Resends = ResendCounts { note, count }
 
 pub data ResendCounts { by_slice: Map<Int, Int> = Map() }
 
 fn ResendCounts.note(edit self, z: Int) { @by_slice.increment(z) }
+
 fn ResendCounts.count(self, z: Int) -> Int { @by_slice.get(z) else 0 }
 
 fn send(worker: net.Conn, z: Int, cells: [u8], attempt: Attempt, habits: Habits) {

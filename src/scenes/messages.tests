@@ -31,3 +31,6 @@ pub fn scan_of(width: Int, height: Int, slices: [List<u8>]) -> List<u8> {
 pub fn ended_scan_of(width: Int, height: Int, slices: [List<u8>]) -> List<u8> {
   concat([scan_of(width, height, slices), "END {slices.size}\n"])
 }
+
+// Three slices of a core of 1 by 1. The middle one has the wrong checksum.
+pub const one_damaged = slice(0, "#") + "SLICE 1 1 0\n#" + slice(2, "#")
