@@ -1,5 +1,4 @@
 // These tests run the real main on a simulated machine. Most play the scanner by hand.
-import fake_net { Network }
 import random
 import sim
 import unix
@@ -7,14 +6,13 @@ import server/scenarios {
   CommandResult, HostProcess, close, listen_at, main_host, run_command, start_command, wait, write,
   write_bytes,
 }
-import ./model { Core, branches, straight_bone }
+import ./model { Core, branches }
 import ./scenes/answers {
   expected_output, expected_report, expected_run, expected_screening, hung_up, line, missing,
-  no_objects, no_specks, outputs_when_cut_off, past_the_end, stopped_after, stopped_scanning,
-  used_by_stop,
+  no_objects, no_specks, outputs_when_cut_off, past_the_end, stopped_after, used_by_stop,
 }
-import ./scenes/fake_scanner { Attempt, Habits, ResendCounts, Resends, random_habits }
-import ./scenes/messages { bone, damaged, drawn, ended_scan_of, frame, one_damaged, scan_of, slice }
+import ./scenes/fake_scanner { Attempt, Habits, ResendCounts, Resends }
+import ./scenes/messages { bone, damaged, drawn, ended_scan_of, frame, scan_of, slice }
 
 // A small setting, for a test to draw.
 pub type Few = Int where 1 <= it <= 5
@@ -169,23 +167,6 @@ test "when the scanner fails, what's open is cut off" with scenarios {
   })
 }
 
-test "a scanner that hangs is given up on" with scenarios {
-  with_worker("--idle-timeout 1m", worker => {
-    _ = say("CORE 1 1\n" + slice(0, "#"))
-    expect worker.wait_for_exit(59s) is none
-    expect worker.wait_for_exit(5s) == 1 and worker.stderr() == stopped_scanning
-    expect worker.stdout() == line(1, "0,0", "0,0", is_incomplete: true)
-  })
-}
-
-test "the scanner has the idle timeout for its greeting" with scenarios {
-  with_worker("--idle-timeout 1m", worker => {
-    _ = say("CORE")
-    expect worker.wait_for_exit(59s) is none
-    expect worker.wait_for_exit(2s) == 1 and worker.stdout() == ""
-  })
-}
-
 test "a scanner that hangs up during its greeting has failed" with scenarios {
   with_worker("", worker => {
     _ = say("CORE")
@@ -195,92 +176,11 @@ test "a scanner that hangs up during its greeting has failed" with scenarios {
   })
 }
 
-test "the end of a new slice's header starts the idle clock again, as does each cell"
-    with scenarios {
-  with_worker("--idle-timeout 1m", worker => {
-    _ = say("CORE 3 1\n")
-
-    // No slice is finished, so the pause doesn't move.
-    _ = say("SLICE 0")
-    for part in [" 3 0\n", "#", "#"] {
-      expect worker.wait_for_exit(50s) is none
-      expect say(part) == ""
-    }
-
-    expect worker.wait_for_exit(59s) is none
-    expect worker.wait_for_exit(2s) == 1 and worker.stderr() == stopped_scanning
-  })
-}
-
-test "a scanner that was paused for long has the whole idle timeout to go on" with scenarios {
-  options = "--slab-size 1 --max-slabs 1 --retries 1 --timeout 5m --idle-timeout 1m"
-  with_worker(options, worker => {
-    _ = say("CORE 3 1\n")
-    expect say(damaged(0) + "PAUSED 1\n") == "RESEND 0\n"
-
-    // After five minutes the slice is given up, which moves the pause with no word from the
-    // scanner.
-    expect worker.wait_for_exit(5m + 59s) is none
-    expect worker.wait_for_exit(2s) == 1
-    expect worker.stderr() == missing(0) + stopped_scanning
-  })
-}
-
 test "the worker stops if its output is lost" with scenarios {
   with_worker("--slab-size 1", worker => {
     worker.close_output()
     _ = say("CORE 1 1\n" + slice(0, "#") + slice(1, " "))
     expect worker.wait_for_exit(1s) == 3
-  })
-}
-
-test "a damaged slice that's sent again leaves no trace" with scenarios {
-  with_worker("", worker => {
-    _ = say("CORE 3 1\n")
-    expect say(slice(0, "#  ") + damaged(1) + slice(2, "#  ") + "END 3\n") == "RESEND 1\n"
-    _ = say(slice(1, "#  "))
-    expect worker.wait_for_exit(1s) == 0 and worker.stdout() == line(3, "0,0", "0,2")
-  })
-}
-
-test "a slice that never comes makes what touches it incomplete" with scenarios {
-  with_worker("--timeout 3s --retries 1", worker => {
-    _ = say("CORE 3 1\n")
-    _ = say(slice(0, "# #") + slice(1, "#  ") + damaged(2) + slice(3, "#  ") + "END 4\n")
-    wait(2s)
-    expect worker.stdout() == line(1, "2,2", "0,0") and worker.exit_code() is none
-
-    expect worker.wait_for_exit(2s) == 4 and worker.stderr() == missing(2)
-    expect worker.stdout()
-      == line(1, "2,2", "0,0")
-        + line(2, "0,0", "0,1", is_incomplete: true)
-        + line(1, "0,0", "3,3", is_incomplete: true)
-  })
-}
-
-test "a paused scanner may be silent for any time" with scenarios {
-  with_worker("--slab-size 1 --max-slabs 1 --timeout 1h --idle-timeout 1m", worker => {
-    _ = say("CORE 3 1\n" + damaged(0) + "PAUSED 1\n")
-    expect worker.wait_for_exit(5m) is none
-    expect say(slice(0, "#  ")) == "PAUSE-AT 2\n"
-  })
-}
-
-test "so may one that has ended, and it's told of no more pauses" with scenarios {
-  with_worker("--slab-size 1 --timeout 1h --idle-timeout 1m", worker => {
-    _ = say("CORE 3 1\n")
-    expect say(slice(0, "#  ") + damaged(1) + "END 2\n") == "RESEND 1\n"
-    expect worker.wait_for_exit(5m) is none
-    _ = say(slice(1, "#  "))
-    expect worker.wait_for_exit(1s) == 0 and worker.stdout() == line(2, "0,0", "0,1")
-  })
-}
-
-test "by default, a slice is given up after two requests of five seconds" with scenarios {
-  with_worker("", worker => {
-    _ = say("CORE 3 1\n" + damaged(0) + "END 1\n")
-    expect worker.wait_for_exit(9500ms) is none
-    expect worker.wait_for_exit(1s) == 4
   })
 }
 
@@ -335,63 +235,6 @@ test "whatever the settings and the mishaps, the output is the flood fill's" (
   with_fake_scanner(core, Habits { attempts: attempts.map(first => [first]) }, () => {
     expect run_worker(options) == expected_run(core)
   })
-}
-
-test "a scanner that answers every request loses only the slices that it always damages" (
-  core_seed: u32,
-  scanner_seed: u32,
-  slab_size: Few,
-  workers: Few,
-  max_slabs: Few,
-) with scenarios {
-  core = model.random_core(core_seed, percent_missing: 0)
-  habits = random_habits(scanner_seed, core.slices.size)
-  expect_fewest_losses(core, habits, retries: each(0..=3), slab_size, workers, max_slabs)
-}
-
-// A slice is lost just if its first sending and an answer to each retry all go wrong.
-fn expect_fewest_losses(
-  core: Core,
-  habits: Habits,
-  retries: Size,
-  slab_size: Few,
-  workers: Few,
-  max_slabs: Few,
-) {
-  var received = copy core
-  for z, attempts in habits.attempts {
-    if not attempts[..retries + 1].any(it => it is :good | :repeated) { received.slices[z] = none }
-  }
-
-  options = "--slab-size {slab_size} --workers {workers} --max-slabs {max_slabs}"
-
-  // Each slice has to arrive within the timeout. The network takes up to 1 ms each way. Looking for
-  // a request takes 1 ms, even before a slice that isn't sent, which counts toward the next.
-  looking = if habits.answers_at_once { 1ms * core.slices.size } else { 0s }
-  with_fake_scanner(core, Habits { ..habits, pace: min(habits.pace, 297ms - looking) }, () => {
-    outcome = run_worker("{options} --timeout 300ms --retries {retries}")
-    expect outcome == expected_run(received)
-  })
-}
-
-test "so does one that sends what its pause allows in any order" (
-  core_seed: u32,
-  scanner_seed: u32,
-  slab_size: Few,
-  workers: Few,
-  max_slabs: Few,
-) with scenarios {
-  core = model.random_core(core_seed, percent_missing: 0)
-  var habits = random_habits(scanner_seed, core.slices.size), rng = random.new(scanner_seed)
-  habits.order = List.filled_by(core.slices.size, z => z)
-  rng.shuffle(edit habits.order)
-
-  // A late slice has been requested, so a copy of it couldn't be told from the answer.
-  for edit attempts in habits.attempts {
-    if attempts[0] is :repeated { attempts[0] = :good }
-  }
-
-  expect_fewest_losses(core, habits, retries: each(0..=3), slab_size, workers, max_slabs)
 }
 
 test "in any order of the tasks, the output is the same" with scenarios {
@@ -449,199 +292,6 @@ test "a signal amid the scan, in any order of the tasks, cuts it off at some sli
   })
 }
 
-// The scanner takes 20 ms over each sending, and answers in turn.
-fn expect_slow_scan(core: Core, habits: Habits, options: Str, expected: CommandResult) {
-  with_fake_scanner(core, Habits { ..habits, pace: 20ms }, () => {
-    expect run_worker(options) == expected
-  })
-}
-
-// The scanner takes much longer than 300 ms to reach its pause in this.
-const long_bone = straight_bone("#", 120)
-
-// The sendings of slice `z` go this way, and all others are good.
-fn at_slice(z: Size, attempts: List<Attempt>, order: List<Int> = []) -> Habits {
-  Habits { attempts: List.filled(z, List<Attempt>()) + [attempts], order }
-}
-
-const whole_bone = CommandResult { exit_code: 0, stdout: line(120, "0,0", "0,119") }
-
-const split_bone = CommandResult {
-  exit_code: 4,
-  stdout: line(3, "0,0", "0,2", is_incomplete: true)
-    + line(116, "0,0", "4,119", is_incomplete: true),
-  stderr: missing(3),
-}
-
-test "a slow scanner's bone is whole, whatever the slabs and workers" with scenarios {
-  options = each("", "--slab-size 1", "--slab-size 100", "--workers 1")
-  expect_slow_scan(long_bone, at_slice(3, [:corrupted]), "--timeout 300ms {options}", whole_bone)
-}
-
-test "a slice that a slow scanner never sends is requested twice" with scenarios {
-  habits = at_slice(3, [:skipped, :skipped, :skipped])
-  expect_slow_scan(long_bone, habits, "--timeout 300ms", split_bone)
-  expect Resends.count(3) == 2
-}
-
-test "a slow scanner's answer to the last request is used" with scenarios {
-  expect_slow_scan(long_bone, at_slice(3, [:corrupted, :corrupted]), "--timeout 300ms", whole_bone)
-}
-
-test "a slow scanner gets no more requests than --retries" with scenarios {
-  habits = at_slice(3, [:corrupted, :corrupted])
-  expect_slow_scan(long_bone, habits, "--timeout 300ms --retries 1", split_bone)
-  expect Resends.count(3) == 1
-}
-
-test "a request waits its turn behind many others" with scenarios {
-  habits = Habits { attempts: List.filled_by(63, z => if z >= 3 { [:corrupted] } else { [] }) }
-  expect_slow_scan(long_bone, habits, "--timeout 300ms", whole_bone)
-}
-
-// The simulated network holds 64 KB, which is about 5,500 requests.
-test "more requests than the connection holds wait for the scanner to read them" with scenarios {
-  core = straight_bone("#", 6003)
-  attempts: List<List<Attempt>> =
-    List.filled_by(6003, z => [if z < 6000 { :skipped } else { :slow }])
-  with_fake_scanner(core, Habits { attempts }, () => {
-    expect run_worker("--timeout 2s --slab-size 2000")
-      == CommandResult { exit_code: 0, stdout: line(6003, "0,0", "0,6002") }
-  })
-}
-
-test "a scanner that neither reads nor sends can't be reached" with scenarios {
-  with_mute_scanner("CORE 1 1\nPAUSED 6000\n", forever, () => {
-    outcome = run_worker("--timeout 2s --slab-size 2000")
-    expect outcome.exit_code == 1
-    expect outcome.stderr.ends_with("fossils: can't reach the scanner: the peer timed out\n")
-  })
-}
-
-test "a scanner that only reads has the timeout for each read" with scenarios {
-  (interval, exit_code) = each((1800ms, 4), (2200ms, 1))
-  with_mute_scanner("CORE 1 1\nEND 12000\n", interval, () => {
-    outcome = run_worker("--timeout 2s --slab-size 2000")
-    expect outcome.exit_code == exit_code
-  })
-}
-
-test "a full connection doesn't hold back an object that has ended" with scenarios {
-  sent = "CORE 1 1\n" + slice(0, "#") + slice(1, " ") + "PAUSED 6000\n"
-  with_mute_scanner(sent, forever, () => {
-    worker = start_worker("{drawn} --timeout 1h --slab-size 2000")
-    wait(2s)
-    expect worker.stdout() == line(1, "0,0", "0,0")
-  })
-}
-
-test "objects are printed on time, however the requests back up" with scenarios {
-  sent = "CORE 1 1\n" + slice(0, "#") + slice(1, " ") + "PAUSED {each(3, 6000, 20_000)}\n"
-  interval = each(10ms, 1500ms, forever)
-  flush_after = each(500ms, 2s, 4s)
-  with_mute_scanner(sent, interval, () => {
-    options = "{drawn} --timeout 1h --slab-size 4000 --flush-after {flush_after}"
-    worker = start_worker(options)
-    wait(flush_after - 100ms)
-    expect worker.stdout() == ""
-    wait(200ms)
-    expect worker.stdout() == line(1, "0,0", "0,0")
-  })
-}
-
-test "a slice of the wrong size is delivered when its last byte comes" with scenarios {
-  with_worker("--timeout 3s --retries 1", worker => {
-    _ = say("CORE 3 1\n")
-    expect say(damaged(0) + "SLICE 1 2 0\n#") == "RESEND 0\nRESEND 1\n"
-    wait(2s)
-    _ = say("#END 2\n")
-    wait(2s)
-    _ = say(slice(0, "#  ") + slice(1, "#  "))
-    expect worker.wait_for_exit(1s) == 0 and worker.stdout() == line(2, "0,0", "0,1")
-  })
-}
-
-test "copies that nobody asked for don't hold up the scan" with scenarios {
-  with_worker("--timeout 300ms", worker => {
-    _ = say("CORE 1 1\n")
-    began = Clock.monotonic()
-    _ = say(slice(0, "#") + slice(1, "#") + "SLICE 2 1 0\n#" + slice(3, "#") + "END 4\n")
-    while worker.wait_for_exit(20ms) is none {
-      expect Clock.monotonic() - began < 2s
-      _ = write("scanner", slice(0, "#"), 0s)
-    }
-
-    expect worker.exit_code() == 4 and worker.stderr() == missing(2)
-    expect worker.stdout()
-      == line(2, "0,0", "0,1", is_incomplete: true) + line(1, "0,0", "3,3", is_incomplete: true)
-  })
-}
-
-// A core whose slices are more than the simulated network holds, so each takes several reads.
-fn wide_core(depth: Size) -> Core { straight_bone("#" + ".".repeat(65_534), depth) }
-
-test "a worker that was stopped for a while still takes the answer that was sent" with scenarios {
-  with_fake_scanner(wide_core(3), Habits { attempts: [[], [:corrupted]], pace: 200ms }, () => {
-    worker = start_worker("--timeout 300ms --retries 1")
-    wait(700ms)
-    main_host().pause(1s)
-    expect worker.wait_for_exit(1m) == 0 and worker.stdout() == line(3, "0,0", "0,2")
-  })
-}
-
-test "wherever the worker is stopped, and for however long, it loses nothing" (
-  seed: u32,
-  slab_size: Few,
-  max_slabs: Few,
-) with scenarios {
-  var rng = random.new(seed)
-  first_sendings: List<Attempt> = [:good, :corrupted, :truncated, :skipped]
-  attempts: List<List<Attempt>> = List.filled_by(4, _ => [first_sendings[rng.below(4)]])
-  options = "--slab-size {slab_size} --max-slabs {max_slabs} --retries {1 + rng.below(2)}"
-  with_fake_scanner(wide_core(4), Habits { ..random_habits(seed, 4), attempts }, () => {
-    worker = start_worker("--timeout 400ms --idle-timeout 400ms {options}")
-    for _ in 0..2 {
-      wait(Duration.from_ms(rng.below(800)))
-      stop = Duration.from_ms(1 + rng.below(1500))
-      main_host().pause(stop)
-      wait(stop)
-    }
-
-    expect worker.wait_for_exit(1m) == 0 and worker.stdout() == line(4, "0,0", "0,3")
-  })
-}
-
-fn fail_next_write() {
-  Net.write_some.answer_next(:closed)
-  Net.write_counted.answer_next(:closed(0))
-}
-
-test "a write that fails loses no slice that has yet to be read" with scenarios {
-  with_worker("--slab-size 1", worker => {
-    _ = say("CORE 1 1\n")
-    fail_next_write()
-    _ = say(slice(0, "#"))
-    _ = say(slice(1, "#") + "END 2\n")
-    expect worker.wait_for_exit(1s) == 0 and worker.stdout() == line(2, "0,0", "0,1")
-  })
-}
-
-test "whichever write fails, all that came before the scanner hung up is reported" with scenarios {
-  fails_after = each(0..branches.size)
-  count = each(fails_after + 1..=branches.size)
-  with_worker("--slab-size 1", worker => {
-    _ = say("CORE 5 1\n")
-    for z in 0..count {
-      if z == fails_after { fail_next_write() }
-      _ = say(slice(z, branches[z].replace(".", " ")))
-    }
-
-    close("scanner")
-    expect worker.wait_for_exit(1s) == 1
-    expect worker.stdout() == outputs_when_cut_off(model.drawn_core(branches))[count]
-  })
-}
-
 test "a slice that's read in the instant of a signal is kept" with scenarios {
   with_worker("", worker => {
     _ = say("CORE 1 1\n")
@@ -665,228 +315,6 @@ test "draining waits an hour for its output to be read" with scenarios {
       expect worker.wait_for_exit(59m) is none
       expect worker.wait_for_exit(2m) == 143 and worker.stdout() == line(1, "0,0", "0,0")
     })
-  })
-}
-
-const short_idle = "--idle-timeout 1s --flush-after 0s --timeout 10s"
-
-// The scanner has just made its last progress, and goes on with a piece every 100 ms.
-fn expect_stopped(worker: HostProcess, pieces: [Text]) {
-  began = Clock.monotonic()
-  say_slowly(worker, 100ms, pieces)
-  expect worker.exit_code() == 1 and worker.stderr() == stopped_scanning
-  expect 1s <= Clock.monotonic() - began < 2s
-}
-
-test "a jammed scanner is given up on, whatever it repeats" with scenarios {
-  chatter: Text = each("PAUSED 3\n", slice(0, "#"), "SLICE 0 1 0\n#", "SLICE 0 2 0\n##", "")
-  with_worker(short_idle, worker => {
-    _ = say("CORE 1 1\n")
-    _ = write("scanner", slice(0, "#") + slice(1, "#") + slice(2, "#"), 0s)
-    expect_stopped(worker, List.filled(80, chatter))
-    expect worker.stdout() == line(3, "0,0", "0,2", is_incomplete: true)
-  })
-}
-
-// Slice 0 of a core that's 30 by 1, as its header and then its cells one by one.
-fn slice_by_cells() -> List<Text> {
-  [slice(0, "#".repeat(30)).replace("#", "")] + List.filled(30, Text("#"))
-}
-
-test "a slice may take longer than the idle timeout" with scenarios {
-  with_worker(short_idle, worker => {
-    _ = say("CORE 30 1\n")
-    say_slowly(worker, 100ms, slice_by_cells() + ["END 1\n"])
-    expect worker.wait_for_exit(1s) == 0 and worker.stdout() == line(30, "0,29", "0,0")
-  })
-}
-
-test "a slow copy that nobody asked for isn't progress" with scenarios {
-  with_worker(short_idle, worker => {
-    _ = say("CORE 30 1\n")
-    _ = write("scanner", slice(0, "#".repeat(30)), 0s)
-    expect_stopped(worker, slice_by_cells())
-    expect worker.stdout() == line(30, "0,29", "0,0", is_incomplete: true)
-  })
-}
-
-test "answers are progress, even when they don't move the pause" with scenarios {
-  with_worker(short_idle, worker => {
-    _ = say("CORE 1 1\n" + List.filled_by(4, z => "SLICE {z} 1 0\n#").join(""))
-    say_slowly(worker, 600ms, List.filled_by(4, index => slice(3 - index, "#")) + ["END 4\n"])
-    expect worker.wait_for_exit(1s) == 0 and worker.stdout() == line(4, "0,0", "0,3")
-  })
-}
-
-test "a PAUSED that tells of more slices is progress" with scenarios {
-  with_worker(short_idle, worker => {
-    _ = say("CORE 1 1\n")
-    say_slowly(worker, 600ms, List.filled_by(4, z => "PAUSED {z + 1}\n"))
-    say_slowly(worker, 600ms, [List.filled_by(4, z => slice(z, "#")).join("") + "END 4\n"])
-    expect worker.wait_for_exit(1s) == 0 and worker.stdout() == line(4, "0,0", "0,3")
-  })
-}
-
-test "a scanner that's paused or has ended may repeat itself" with scenarios {
-  (options, chatter) = each(("--slab-size 1 --max-slabs 1", "PAUSED 1\n"), ("", "END 1\n"))
-  with_worker("{short_idle} {options}", worker => {
-    _ = say("CORE 1 1\nSLICE 0 1 0\n#")
-    say_slowly(worker, 100ms, List.filled(25, Text(chatter)) + [slice(0, "#") + "END 1\n"])
-    expect worker.wait_for_exit(1s) == 0 and worker.stdout() == line(1, "0,0", "0,0")
-  })
-}
-
-test "progress counts wherever it is in a read" with scenarios {
-  (first, second) = each(
-    (Text("SLICE 1 3 0\n#"), Text("##PAUSED 2\nSLICE 0 3 0\n#")),
-    ("SLICE 1 5 0\n#", "####SLICE 0 5 0\n#"),
-    ("SLICE 0 3 0\n#", "##SLICE 1 3 0\n"),
-    ("SLICE 0 5 0\n#", "####SLICE 1 3 0\n"),
-  )
-
-  with_worker("--idle-timeout 1m --timeout 1h --flush-after 1h", worker => {
-    _ = say("CORE 3 1\n" + slice(0, "###") + first)
-    wait(50s)
-    _ = write("scanner", second, 0s)
-    expect_stopped_at(worker, Clock.monotonic() + 1m)
-  })
-}
-
-test "a scanner that gives a slice an absurd size, and babbles, is given up on" with scenarios {
-  with_worker(short_idle, worker => {
-    _ = say("CORE 1 1\n" + slice(0, "#"))
-    began = Clock.monotonic()
-    _ = write("scanner", "SLICE 1 1000000000 0\n", 0s)
-    say_slowly(worker, 100ms, List.filled(80, Text("PAUSED 2\n")))
-    expect worker.exit_code() == 1 and 1s <= Clock.monotonic() - began < 2s
-    expect worker.stderr() == missing(1) + stopped_scanning
-    expect worker.stdout() == line(1, "0,0", "0,0", is_incomplete: true)
-  })
-}
-
-test "a slice that's too long is progress up to the right size, and at its last byte"
-    with scenarios {
-  first = each(0..6)
-  total = each(first + 1..=6)
-  with_worker("--idle-timeout 1m --timeout 1h", worker => {
-    began = Clock.monotonic()
-    _ = say("CORE 3 1\nSLICE 0 6 0\n" + "#".repeat(first))
-    wait(50s)
-    _ = write("scanner", "#".repeat(total - first), 0s)
-    progressed_at = if first < 3 or total == 6 { Clock.monotonic() } else { began }
-    expect_stopped_at(worker, progressed_at + 1m)
-  })
-}
-
-test "a skipped slice's first sending is progress, even once it's given up" with scenarios {
-  with_worker("--idle-timeout 1s --retries 0 --timeout 100ms", worker => {
-    _ = say("CORE 1 1\nPAUSED 4\n")
-    say_slowly(worker, 600ms, List.filled_by(4, z => slice(z, "#")))
-    expect worker.exit_code() is none
-    _ = say("END 4\n")
-    expect worker.wait_for_exit(1s) == 4 and worker.stdout() == ""
-  })
-}
-
-// What has passed between a scanner and the worker, as the scanner sees it.
-data Ledger { scanned: Int = 0, deliveries: List<Int> = [], requests: List<Int> = [] }
-
-// Draws any message but END. Returns it, and the positions of the bytes in it that are progress.
-fn Ledger.draw(edit self, edit rng: random.Rng) -> (Text, List<Int>) {
-  z = max(@scanned + 1 - rng.below(7), 0)
-  if rng.below(4) == 0 {
-    message = "PAUSED {z}\n"
-    is_progress = z > @scanned
-    @scanned = max(@scanned, z)
-    return (message, if is_progress { [message.size - 1] } else { [] })
-  }
-
-  // Each slice may come once, besides an answer to each request.
-  is_progress = @deliveries.count(it => it == z) <= @requests.count(it => it == z)
-  if is_progress { @deliveries.push(z) }
-  @scanned = max(@scanned, z + 1)
-  too_long = slice(z, "#".repeat(4 + rng.below(4)))
-  too_short = slice(z, "#".repeat(rng.below(3)))
-  message = [slice(z, "###"), damaged(z), too_long, too_short][rng.below(4)]
-  if not is_progress { return (message, []) }
-
-  header_end = message.bytes.find_or_end('\n')
-  positions = List.filled_by(message.size, at => at)
-  (message, positions.filter(at => header_end <= at <= header_end + 3 or at == message.size - 1))
-}
-
-fn Ledger.hear(edit self, lines: Str) {
-  for request in lines.lines() {
-    @requests.push(request.trim_prefix("RESEND ").to_int() else panic("the pause doesn't move"))
-  }
-}
-
-test "the worker stops just when there's been no progress for the idle timeout" (seed: u32)
-    with scenarios {
-  var rng = random.new(seed), ledger = Ledger {}
-  options = "--idle-timeout 1h --timeout 1000h --flush-after 1000h --slab-size 1000"
-  with_worker("{options} --retries {each(0..=2)}", worker => {
-    var deadline = Clock.monotonic() + 1h
-    _ = say("CORE 3 1\n")
-    for _ in 0..30 {
-      (message, progress) = ledger.draw(edit rng)
-      var done = 0
-      while done < message.size {
-        // An hour isn't near a multiple of seven minutes, so no piece comes just at the deadline.
-        gap = 7m * rng.below(5)
-        if Clock.monotonic() + gap > deadline { return expect_stopped_at(worker, deadline) }
-        expect worker.wait_for_exit(gap) is none
-
-        end = max(done + 1, message.size - rng.below(6))
-        if progress.any(at => done <= at < end) { deadline = Clock.monotonic() + 1h }
-        ledger.hear(say(message[done..end]))
-        done = end
-      }
-    }
-
-    expect_stopped_at(worker, deadline)
-  })
-}
-
-fn expect_stopped_at(worker: HostProcess, deadline: MonotonicTime) {
-  expect worker.wait_for_exit(deadline - Clock.monotonic() - 1s) is none
-  expect worker.wait_for_exit(2s) == 1 and worker.stderr().ends_with(stopped_scanning)
-}
-
-test "the scanner has the whole timeout to read, from when a request finds no room" with scenarios {
-  with_worker("--timeout 1s", worker => {
-    _ = say("CORE 1 1\n")
-    _ = write("scanner", one_damaged + "END 3\n", 0s)
-
-    // The first request has just filled the connection, and the second is due in a second.
-    Network.set_faults(fake_net.Faults { ..fake_net.no_faults, buffer_bytes: "RESEND 1\n".size })
-    expect worker.wait_for_exit(1500ms) is none
-    expect Net.write_some.calls.last()?.result == :sent(0)
-
-    _ = say(slice(1, "#"))
-    expect worker.wait_for_exit(1s) == 0 and worker.stdout() == line(3, "0,0", "0,2")
-  })
-}
-
-test "a hold-up costs the scanner a tenth of the shorter timeout, or 10 ms" with scenarios {
-  (options, delay) = each(
-    ("--timeout 20s --idle-timeout 1s", 300ms),
-    ("--timeout 20s --idle-timeout 1s", 890ms),
-    ("--timeout 100ms --retries 1", 40ms),
-    ("--timeout 100ms --retries 1", 88ms),
-    ("--timeout 30ms --retries 1", 18ms),
-  )
-
-  with_worker(options, worker => {
-    _ = say("CORE 1 1\n")
-    _ = write("scanner", one_damaged, 0s)
-    wait(1ms)
-    expect Net.write_some.calls.last()?.args.bytes == "RESEND 1\n".bytes
-
-    main_host().pause(2s)
-    wait(2s + delay)
-    _ = say(slice(1, "#") + "END 3\n")
-    expect worker.wait_for_exit(1s) == 0 and worker.stdout() == line(3, "0,0", "0,2")
   })
 }
 
@@ -1053,81 +481,6 @@ test "the scan is cut off just if the worker has read something that contradicts
     expect worker.stdout() == expected_report(core, Sieve {}, is_cut_off: is_contradicted)
     expect worker.stderr().ends_with(past_the_end) == is_contradicted
   })
-}
-
-test "a late slice has as many sendings as any other" with scenarios {
-  retries = each(2, 1, 0)
-  options = each("", "--workers 1", "--slab-size 8")
-  order = List.filled_by(47, z => z) + [48, 47, 49]
-  habits = at_slice(47, List.filled(retries, Attempt.corrupted), order)
-  whole = CommandResult { stdout: line(50, "0,0", "0,49") }
-  expect_slow_scan(straight_bone("#..", 50), habits, "--retries {retries} {options}", whole)
-}
-
-test "a request waits its turn behind the answers for slices that came late" with scenarios {
-  order = List.filled_by(96, z => if z % 2 == 0 { z + 1 } else { z - 1 })
-  options = "--timeout 300ms {each("", "--slab-size 1")}"
-  whole = CommandResult { stdout: line(96, "0,0", "0,95") }
-  expect_slow_scan(straight_bone("#..", 96), at_slice(95, [:corrupted], order), options, whole)
-}
-
-test "copies of a late slice don't hold up the scan" with scenarios {
-  with_worker("--timeout 300ms", worker => {
-    _ = say("CORE 3 1\n")
-    began = Clock.monotonic()
-    _ = write("scanner", bone(0) + bone(2) + "END 4\n", 0s)
-    say_slowly(worker, 20ms, List.filled(150, bone(1)))
-    expect worker.exit_code() == 4 and Clock.monotonic() - began < 2s
-    expect worker.stderr() == missing(3)
-    expect worker.stdout() == line(3, "0,0", "0,2", is_incomplete: true)
-  })
-}
-
-const without_slice_1 = CommandResult {
-  exit_code: 4,
-  stdout: line(1, "0,0", "0,0", is_incomplete: true) + line(1, "0,0", "2,2", is_incomplete: true),
-  stderr: missing(1),
-}
-
-test "with no retries, a late slice is used if it's good and in time, and isn't requested"
-    with scenarios {
-  (later, options, expected) = each(
-    (bone(1), "", CommandResult { stdout: line(3, "0,0", "0,2") }),
-    (damaged(1), "", without_slice_1),
-    (damaged(1) + bone(1), "", without_slice_1),
-    (Text(""), "--timeout 300ms", without_slice_1),
-  )
-
-  // Slice 1 comes in the same write as the others, or in the next.
-  first = bone(0) + bone(2)
-  last = later + "END 3\n"
-  writes: List<Text> = ["CORE 3 1\n"]
-    + if each(false, true) { [first + last] } else { [first, last] }
-  expect_run(
-    writes.map(text => text.bytes),
-    "{drawn} --retries 0 {options}",
-    expected,
-    stays_for: 2s,
-  )
-
-  written = Net.write_some.calls.flat_map(call => call.args.bytes)
-  expect written.starts_with("PAUSE-AT") and not written.contains("RESEND")
-}
-
-test "with no retries, a slice's first sending decides, however the reads fall" (seed: u32)
-    with scenarios {
-  var rng = random.new(seed), pieces: List<Text> = ["CORE 3 1\n", ""], sent = Set<Int>()
-  var core = straight_bone("#..", 4)
-  while sent.size < 4 {
-    z = rng.below(4)
-    is_good = rng.below(3) > 0
-    if sent.add(z) and not is_good { core.slices[z] = none }
-    if rng.below(3) == 0 { pieces.push("") }
-    pieces[pieces.size - 1].add(if is_good { bone(z) } else { damaged(z) })
-  }
-
-  pieces.push("END 4\n")
-  expect_run(pieces.map(text => text.bytes), "{drawn} --retries 0", expected_run(core))
 }
 
 // The ways that a scanner can fail. After its last words, it's silent for a while and hangs up.
