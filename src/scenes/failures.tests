@@ -1,8 +1,9 @@
 // What comes of a scanner that fails, and when its failure is logged.
 import random
-import server/scenarios { CommandResult, close, write_bytes }
+import server/scenarios { CommandResult, close, wait, write_bytes }
 import ../main {
-  Few, expect_run, options_for, run_worker, say, with_fake_scanner, with_plain_worker, with_worker,
+  Few, expect_run, options_for, run_worker, say, start_worker, with_fake_scanner, with_plain_worker,
+  with_worker,
 }
 import ../model { branches }
 import ../sifting { Sieve }
@@ -127,21 +128,43 @@ test "a failure that costs a slice that's logged is reported last, however the r
 }
 
 test "whatever fails, the output is right for the slices that came" with scenarios {
-  core = model.drawn_core(branches)
-  with_fake_scanner(core, Habits {}, () => {
+  with_fake_scanner(model.drawn_core(branches), Habits {}, () => {
     outcome = simulate(() => run_worker("--slab-size 1 --max-slabs 2"))
-
-    whole = expected_output(core, is_cut_off: false)
-    if outcome.exit_code == 137 {  // The simulation killed it.
-      expect whole.starts_with(outcome.stdout)
-    } else if outcome.exit_code == 143 {  // The simulation sent SIGTERM, perhaps after the END.
-      expect outputs_when_cut_off(core).has(outcome.stdout) or outcome.stdout == whole
-    } else if outcome.stderr.contains("output was lost") {
-      expect outcome.exit_code == 3 and whole.starts_with(outcome.stdout)
-    } else if outcome.stderr.contains("the scanner") {
-      expect outcome.exit_code == 1 and outputs_when_cut_off(core).has(outcome.stdout)
-    } else {
-      expect outcome.exit_code == 0 and outcome.stdout == whole
-    }
+    expect_right_for_what_came(outcome)
   })
+}
+
+test "so it is if a signal comes too" with scenarios {
+  with_fake_scanner(model.drawn_core(branches), Habits { pace: 100ms }, () => {
+    worker = start_worker("--slab-size 1 --max-slabs 2")
+    wait(each(150ms, 450ms))
+    simulate(() => {
+      wait(100ms)
+      worker.signal(:term)
+      _ = worker.wait_for_exit(1h)
+    })
+
+    exit_code = worker.exit_code() else panic("a drain ends")
+    expect_right_for_what_came(CommandResult {
+      exit_code,
+      stdout: worker.stdout(),
+      stderr: worker.stderr(),
+    })
+  })
+}
+
+fn expect_right_for_what_came(outcome: CommandResult) {
+  core = model.drawn_core(branches)
+  whole = expected_output(core, is_cut_off: false)
+  if outcome.exit_code == 137 {  // The simulation killed it.
+    expect whole.starts_with(outcome.stdout)
+  } else if outcome.exit_code == 143 {  // SIGTERM drained it, perhaps after the END.
+    expect outputs_when_cut_off(core).has(outcome.stdout) or outcome.stdout == whole
+  } else if outcome.stderr.contains("output was lost") {
+    expect outcome.exit_code == 3 and whole.starts_with(outcome.stdout)
+  } else if outcome.stderr.contains("the scanner") {
+    expect outcome.exit_code == 1 and outputs_when_cut_off(core).has(outcome.stdout)
+  } else {
+    expect outcome.exit_code == 0 and outcome.stdout == whole
+  }
 }
