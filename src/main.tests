@@ -44,25 +44,20 @@ pub fn with_worker(options: Str, scene: fn(HostProcess)) {
   with_plain_worker("{drawn} {options}", scene)
 }
 
+// Runs `scanner` in the background. The scene starts the worker.
+pub fn with_scanner<E>(scanner: concurrent fn() fails E, scene: fn()) {
+  // A write fails once the worker has gone, and the tests judge the worker by its output.
+  scenarios.run(main, autostart: false, beside: () => scanner() catch _ {}, scene)
+}
+
 // A scanner with these habits serves the core.
 pub fn with_fake_scanner(core: Core, habits: Habits, scene: fn()) {
-  scenarios.run(
-    main,
-    autostart: false,
-    // A write fails once the worker has gone, and the tests judge the worker by its output.
-    beside: () => fake_scanner.serve(core, habits) catch _ {},
-    scene,
-  )
+  with_scanner(() => fake_scanner.serve(core, habits), scene)
 }
 
 // The scanner sends `sent`, and then only reads, once in each interval.
 pub fn with_mute_scanner(sent: Str, read_interval: Duration, scene: fn()) {
-  scenarios.run(
-    main,
-    autostart: false,
-    beside: () => fake_scanner.say_and_listen(sent, read_interval) catch _ {},
-    scene,
-  )
+  with_scanner(() => fake_scanner.say_and_listen(sent, read_interval), scene)
 }
 
 // Sends as the scanner, and returns what the worker has sent by a moment later.

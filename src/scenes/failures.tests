@@ -8,7 +8,7 @@ import ../main {
 import ../model { branches }
 import ../sifting { Sieve }
 import ./answers {
-  expected_output, expected_report, expected_screening, hung_up, line, missing,
+  expected_output, expected_report, expected_screening, hung_up, line, missing, no_greeting,
   outputs_when_cut_off, stopped_after, used_by_stop,
 }
 import ./fake_scanner { Habits, ResendCounts, Resends }
@@ -23,6 +23,10 @@ test "a scanner that hangs up during its greeting has failed" with scenarios {
     expect worker.wait_for_exit(1s) == 1
     expect worker.stderr() == "fossils: the scanner closed the connection\n"
   })
+}
+
+test "so has one whose slices have no cells" with scenarios {
+  expect_run(["CORE 3 0\n"], "--summary", CommandResult { exit_code: 1, stderr: no_greeting })
 }
 
 test "when the scanner fails, what's open is cut off" with scenarios {
@@ -40,6 +44,15 @@ test "when the scanner fails, what's open is cut off" with scenarios {
     expect worker.wait_for_exit(1s) == 1
     expect worker.stderr() == "fossils: the scanner {complaint}\n"
     expect worker.stdout() == line(1, "0,0", "0,0") + line(2, "2,2", "0,1", is_incomplete: true)
+  })
+}
+
+test "a byte that's lost from a slice after its header was written ends the scan" with scenarios {
+  sent = bone(0) + bone(1).trim_suffix(" ") + bone(2) + "END 3\n"
+  expect_run(["CORE 3 1\n", sent], drawn, CommandResult {
+    exit_code: 1,
+    stdout: line(1, "0,0", "0,0", is_incomplete: true),
+    stderr: missing(1) + "fossils: the scanner sent a line that isn't a message\n",
   })
 }
 

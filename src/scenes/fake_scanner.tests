@@ -111,6 +111,18 @@ pub fn say_and_listen(text: Str, interval: Duration) {
   while tasks.sleep(interval) is :woke and worker.next() is not none {}
 }
 
+// Sends one worker at port 7000 each text after its wait, and never reads.
+pub fn say_without_listening(script: [(Duration, Text)]) {
+  listener = net.listen("127.0.0.1", 7000)
+  :ok(worker) = Net.accept(listener) else return
+  for (delay, text) in script {
+    _ = tasks.sleep(delay)
+    worker.add(text)
+  }
+
+  _ = tasks.sleep(forever)
+}
+
 fn has_line(worker: net.Conn, edit requests: streams.LineReader) -> Bool {
   tasks.limit_waits(1ms, () => worker.next_line(edit requests)) catch _ { false }
 }

@@ -1,11 +1,11 @@
 // Time when the worker is held up, as by Ctrl-Z, mustn't count against the scanner.
 import random
-import server/scenarios { main_host, wait, write }
-import ../main { Few, say, start_worker, with_fake_scanner, with_worker }
+import server/scenarios { CommandResult, main_host, wait, write }
+import ../main { Few, expect_exit, say, start_worker, with_fake_scanner, with_scanner, with_worker }
 import ../model { Core, straight_bone }
 import ./answers { line }
 import ./fake_scanner { Attempt, Habits, ResendCounts, Resends, random_habits }
-import ./messages { one_damaged, slice }
+import ./messages { bone, drawn, one_damaged, slice }
 
 with Resends = ResendCounts {}
 
@@ -63,4 +63,24 @@ test "a hold-up costs the scanner a tenth of the shorter timeout, or 10 ms" with
     _ = say(slice(1, "#") + "END 3\n")
     expect worker.wait_for_exit(1s) == 0 and worker.stdout() == line(3, "0,0", "0,2")
   })
+}
+
+// The simulated network holds about 5,500 requests. No slice is awaited during the hold-up, so the
+// only timeout that's running is the one for the scanner to read the rest.
+test "a hold-up costs no more while requests are unsent" with scenarios {
+  slices = List.filled_by(6000, z => bone(z)).join("")
+  script: List<(Duration, Text)> = [
+    (0s, "CORE 3 1\nPAUSED 6000\n"),
+    (1s, slices),
+    (8s, "END 6000\n"),
+  ]
+  with_scanner(
+    () => fake_scanner.say_without_listening(script),
+    () => {
+      worker = start_worker("{drawn} --timeout 3s --flush-after 0s --slab-size 6000")
+      wait(2500ms)
+      main_host().pause(6s)
+      expect_exit(worker, 7s, CommandResult { stdout: line(6000, "0,0", "0,5999") })
+    },
+  )
 }

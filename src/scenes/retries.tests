@@ -1,7 +1,9 @@
 // Slices that are damaged, skipped or late, and how --retries and --timeout decide their fate.
 import random
 import server/scenarios { CommandResult, wait, write }
-import ../main { Few, expect_run, run_worker, say, say_slowly, with_fake_scanner, with_worker }
+import ../main {
+  Few, expect_exit, expect_run, run_worker, say, say_slowly, with_fake_scanner, with_worker,
+}
 import ../model { Core, straight_bone }
 import ./answers { expected_run, line, missing }
 import ./fake_scanner { Attempt, Habits, ResendCounts, Resends, random_habits }
@@ -50,6 +52,21 @@ test "a slice of the wrong size is delivered when its last byte comes" with scen
     wait(2s)
     _ = say(slice(0, "#  ") + slice(1, "#  "))
     expect worker.wait_for_exit(1s) == 0 and worker.stdout() == line(2, "0,0", "0,1")
+  })
+}
+
+const without_slice_1 = CommandResult {
+  exit_code: 4,
+  stdout: line(1, "0,0", "0,0", is_incomplete: true) + line(1, "0,0", "2,2", is_incomplete: true),
+  stderr: missing(1),
+}
+
+test "a damaged copy can use up a retry, and a good answer is then too late" with scenarios {
+  with_worker("--retries 1", worker => {
+    _ = say("CORE 3 1\n")
+    expect say(bone(0) + damaged(1)) == "RESEND 1\n"
+    _ = say(damaged(1) + bone(1) + bone(2) + "END 3\n")
+    expect_exit(worker, 1s, without_slice_1)
   })
 }
 
@@ -144,12 +161,6 @@ test "a late slice has as many sendings as any other" with scenarios {
   habits = at_slice(47, List.filled(retries, Attempt.corrupted), order)
   whole = CommandResult { stdout: line(50, "0,0", "0,49") }
   expect_slow_scan(straight_bone("#..", 50), habits, "--retries {retries} {options}", whole)
-}
-
-const without_slice_1 = CommandResult {
-  exit_code: 4,
-  stdout: line(1, "0,0", "0,0", is_incomplete: true) + line(1, "0,0", "2,2", is_incomplete: true),
-  stderr: missing(1),
 }
 
 test "with no retries, a late slice is used if it's good and in time, and isn't requested"
