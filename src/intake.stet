@@ -1,7 +1,7 @@
 // Gathers slices into slabs, and decides which to request again and where the scanner has to pause.
 // It's told the time, and does no input or output.
 import ./blocks { Slice }
-import ./protocol { Message, PartialSlice, Violation }
+import ./protocol { Arrival, Message, Violation }
 import ./slabs { Slab }
 
 // The upper limit only keeps the product of two counts in range.
@@ -41,7 +41,7 @@ pub type Intake {
   delivered_at: MonotonicTime = MonotonicTime.distant_past(),
   // When it last sent any of such a thing, or said that it had scanned more.
   pub readonly progressed_at: MonotonicTime = MonotonicTime.distant_past(),
-  is_last_sending_wanted: Bool = false,
+  is_arrival_wanted: Bool = false,  // Whether we asked for the slice whose header came last.
   pub readonly has_ended: Bool = false,
   is_draining: Bool = false,
 }
@@ -78,14 +78,18 @@ pub type Intake {
   claim every method { @policy == old @policy }
 
   // Only the scanner can end the core, contradict that, or deliver anything.
-  claim every method except [accept, note_sending, note_scanned, note_partial, refuse_end] {
+  claim every method except [accept, note_sending, note_scanned, note_arrival, refuse_end] {
     @has_ended == old @has_ended
   }
 
-  claim every method except [accept, note_sending] { @delivered_at == old @delivered_at }
+  claim every method except [accept, note_sending, note_arrival] {
+    @delivered_at == old @delivered_at
+  }
+
+  claim every method except [note_arrival] { @is_arrival_wanted == old @is_arrival_wanted }
 
   // Only what the scanner sends is progress.
-  claim every method except [accept, note_sending, note_partial] {
+  claim every method except [accept, note_sending, note_arrival] {
     @progressed_at == old @progressed_at
   }
 
@@ -180,11 +184,6 @@ pub fn Intake.accept(edit self, take message: Message, now: MonotonicTime) {
     @is_progress(old message) == (@sendings_left(z) > 0)
   }
 
-  // The end of a slice counts just if its header did.
-  claim if succeeds and old message is :damaged(_) {
-    @is_last_sending_wanted == (old self).has_asked_for(old message)
-  }
-
   match take message {
     :slice(z, cells) => {
       @note_sending(z, now)
@@ -206,10 +205,6 @@ pub fn Intake.accept(edit self, take message: Message, now: MonotonicTime) {
       } else {
         :awaited(Retry { ..retry, is_unanswered: false })
       }
-    }
-    :rest_of_slice => if @is_last_sending_wanted {
-      @delivered_at = now
-      @progressed_at = now
     }
     :paused(count) => {
       if count > @scanned() { @progressed_at = now }
@@ -233,7 +228,6 @@ spec fn Intake.has_room_for(self, message: Message) -> Bool {
   limit = if @has_ended { known } else { @joined + @policy.slab_size * @policy.max_slabs }
   match message {
     :slice(z, _) | :damaged(z) => z < limit
-    :rest_of_slice => true
     :paused(count) => count <= limit
     :end(count) => known <= count <= limit
   }
@@ -251,7 +245,6 @@ spec fn Intake.has_asked_for(self, message: Message) -> Bool {
     :slice(z, _) | :damaged(z) => {
       @sendings_left(z) > 0 or @slots.get(z - @start) is some(:awaited(_))
     }
-    :rest_of_slice => @is_last_sending_wanted
     :paused(_) | :end(_) => false
   }
 }
@@ -260,27 +253,36 @@ spec fn Intake.is_progress(self, message: Message) -> Bool {
   @has_asked_for(message) or (message is :paused(count) and count > @start + @slots.size)
 }
 
-// More of a slice has come, though not all of it.
-pub fn Intake.note_partial(edit self, partial: PartialSlice, now: MonotonicTime) {
+// More of a slice has come.
+pub fn Intake.note_arrival(edit self, arrival: Arrival, now: MonotonicTime) {
   // A slice contradicts an END from its header on.
-  claim fails == (old @has_ended and partial is :right_size(z) and z >= old @scanned())
+  claim fails == (old @has_ended and arrival is :header(z) and z >= old @scanned())
   claim @has_ended == (succeeds and old @has_ended)
 
-  // Otherwise it's progress just if the slice's last byte would be, and some of it is within the
-  // right size. It changes nothing else.
-  spec last_byte = if partial is :right_size(z) { Message.damaged(z) } else { :rest_of_slice }
-  spec is_progress = (old self).is_progress(last_byte) and partial is not :overrunning
-  claim @progressed_at == if succeeds and is_progress { now } else { old @progressed_at }
-  claim identical(self, Intake { ..old self, progressed_at: @progressed_at, has_ended: @has_ended })
-
-  if @has_ended and partial is :right_size(z) and z >= @scanned() { @refuse_end() }
-  is_wanted = match partial {
-    :right_size(z) => @wants(z)
-    :wrong_size => @is_last_sending_wanted
-    :overrunning => false
+  // Each part of a slice is progress just if the slice was asked for when its header came. The
+  // last is a delivery too.
+  claim if succeeds {
+    @is_arrival_wanted
+      == if arrival is :header(z) {
+        (old self).has_asked_for(:damaged(z))
+      } else {
+        old @is_arrival_wanted
+      }
   }
 
-  if is_wanted { @progressed_at = now }
+  claim @progressed_at == if succeeds and @is_arrival_wanted { now } else { old @progressed_at }
+  claim @delivered_at
+    == if @is_arrival_wanted and arrival is :last_byte { now } else { old @delivered_at }
+  claim @slots.items() == old @slots.items()
+
+  if arrival is :header(z) {
+    if @has_ended and z >= @scanned() { @refuse_end() }
+    @is_arrival_wanted = @wants(z)
+  }
+
+  if not @is_arrival_wanted { return }
+  @progressed_at = now
+  if arrival is :last_byte { @delivered_at = now }
 }
 
 // The scanner has contradicted its END, so the core may go on beyond the slices that are known.
@@ -325,8 +327,7 @@ fn Intake.note_sending(edit self, z: Size, now: MonotonicTime) {
   }
 
   @note_scanned(z + 1, now, sent: z)
-  @is_last_sending_wanted = @wants(z)
-  if @is_last_sending_wanted {
+  if @wants(z) {
     @delivered_at = now
     @progressed_at = now
   }

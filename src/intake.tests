@@ -142,9 +142,12 @@ fn Referee.hear(edit self, message: Message, now: MonotonicTime) {
       if slice.answers < slice.request_times.size { slice.answers += 1 }
       if message is :slice(_, _) or slice.deliveries > @policy.retries { slice.is_settled = true }
     }
-    :rest_of_slice => if not @was_copy { @last_delivery = now }
     :paused(count) | :end(count) => @slices.grow_to(count, History { known_at: now })
   }
+}
+
+fn Referee.hear_last_byte(edit self, now: MonotonicTime) {
+  if not @was_copy { @last_delivery = now }
 }
 
 // Returns the slices to request at this time, and those to give up.
@@ -171,8 +174,7 @@ fn Referee.decide(edit self, now: MonotonicTime) -> (List<Int>, List<Int>) {
 }
 
 // Anything that keeps to the protocol: first sendings, answers, copies, and lines said again.
-fn random_message(edit rng: random.Rng, intake: Intake, previous: Message) -> Message {
-  if previous is :damaged(_) and rng.below(2) == 0 { return :rest_of_slice }
+fn random_message(edit rng: random.Rng, intake: Intake) -> Message {
   scanned = intake.scanned()
   limit = if intake.has_ended { scanned } else { min(scanned + 2, intake.pause_at()) }
   z = max(limit - 1 - rng.below(8), 0)
@@ -187,14 +189,22 @@ fn random_message(edit rng: random.Rng, intake: Intake, previous: Message) -> Me
 test "whatever the scanner sends, a slice is given up just when the rules say" (seed: u32) {
   policy = Policy { ..small, flush_after: 0s, retries: each(0..=3) }
   var rng = random.new(seed), intake = Intake.new(policy), referee = Referee { policy }
-  var message = Message.paused(0)
+  var is_unfinished = false  // Whether a slice of the wrong size has yet to end.
   for second in 0..200 {
     now = at(1s * second)
     var is_woken = intake.next_deadline() is some(deadline) and deadline <= now
     if rng.below(2) == 0 {
-      message = random_message(edit rng, intake, message)
-      referee.hear(message, now)
-      intake.accept(message, now)
+      if is_unfinished {
+        referee.hear_last_byte(now)
+        intake.note_arrival(:last_byte, now)
+        is_unfinished = false
+      } else {
+        message = random_message(edit rng, intake)
+        referee.hear(message, now)
+        if message is :slice(z, _) | :damaged(z) { intake.note_arrival(:header(z), now) }
+        intake.accept(message, now)
+        is_unfinished = message is :damaged(_) and rng.below(2) == 0
+      }
 
       // The next message may be in the same read, so nothing can be left until after it.
       expect intake.awaited() == referee.awaited()

@@ -6,20 +6,24 @@ import streams
 const max_line_bytes = 80
 
 pub type Side = Int where 1 <= it <= 65_535
+
 pub data Shape { width: Side, height: Side }
 
 pub type Message =
   | slice(z: Size, cells: List<u8>)
-  | damaged(z: Size)
-  | rest_of_slice  // A slice of the wrong size is :damaged at its header, and this is its end.
+  | damaged(z: Size)     // A sending of this slice has the wrong size or checksum.
   | paused(count: Size)  // It has scanned this many slices, and may scan no more for now.
-  | end(count: Size)  // The core has this many slices.
+  | end(count: Size)     // The core has this many slices.
 
-// A slice whose header has come, and whose last byte hasn't.
-pub type PartialSlice =
-  | right_size(z: Size)  // There's been no message about it yet.
-  | wrong_size           // It's the one that was just :damaged.
-  | overrunning          // So is this, but its latest bytes are all beyond the right size.
+// How far a slice has come, whether it's good or damaged.
+pub type Arrival =
+  | header(z: Size)
+  | cells  // More bytes have come, though not the last, and some are within the right size.
+  | last_byte
+
+// Every slice gives a :header, any number of :cells and a :last_byte. Among those is its one
+// message, which comes as soon as the slice can be judged.
+pub type Event = message(Message) | arrival(Arrival)
 
 // Lets the scanner scan up to slice `z`, but not that one.
 pub fn pause_at(z: Int) -> Text { "PAUSE-AT {z}\n" }
@@ -36,14 +40,16 @@ pub table Violation | message: LogLine {
   stopped_scanning  | "stopped scanning"
 }
 
-// Turns the scanner's bytes into messages, however they're divided as they arrive.
-pub type Decoder {
-  input: streams.Buffer,
-  bytes_to_skip: Size = 0,  // The rest of a slice of the wrong size, which isn't worth holding.
-  excess_bytes: Size = 0,  // How many bytes too long that slice is.
-  is_overrunning: Bool = false,  // Whether only those were left when `next` was last called.
-  arriving: Size? = none,  // The slice of the right size whose cells `next` is waiting for.
-}
+// Turns the scanner's bytes into events. Its messages are the same however the bytes are divided.
+pub type Decoder { input: streams.Buffer, state: State = :at_line }
+
+// `received` is how many of the slice's cells have been seen.
+type State =
+  | at_line
+  | unjudged(header: Header, received: Size)  // Those cells are still in the input.
+  | judged(header: Header, received: Size)    // They've gone, and any more are thrown away.
+
+data Header { z: Size, size: Size, checksum: Size }
 
 pub fn Decoder.new() -> Decoder { Decoder { input: streams.Buffer.new() } }
 
@@ -62,89 +68,116 @@ pub fn Decoder.greeting(edit self) -> Shape? {
   shape
 }
 
-// Reads the next message, or returns none if that hasn't all arrived.
-pub fn Decoder.next(edit self, shape: Shape) -> Message? {
-  skipped = min(@bytes_to_skip, @input.size())
-  @is_overrunning = @bytes_to_skip <= @excess_bytes
-  @input.skip(skipped)
-  @bytes_to_skip -= skipped
-  if skipped > 0 and @bytes_to_skip == 0 { return :rest_of_slice }
+// Returns the next event, or none if the bytes so far give no more.
+pub fn Decoder.next(edit self, shape: Shape) -> Event? {
+  match @state {
+    :at_line => @read_line()
+    :unjudged(header, received) => @judge_slice(header, received, shape)
+    :judged(header, received) => @finish_slice(header, received, shape)
+  }
+}
 
+fn Decoder.read_line(edit self) -> Event? {
   line = try first_line(@input.buffered())
   line_bytes = line.size + 1
-  message: Message = match line.words().list() {
+  event: Event = match line.words().list() {
     ["SLICE", z, size, checksum] => {
       header = Header { z: number(z), size: number(size), checksum: number(checksum) }
-      return @read_slice(header, line_bytes, shape)
+      @state = :unjudged(header, 0)
+      :arrival(:header(header.z))
     }
-    ["PAUSED", count] => :paused(number(count))
-    ["END", count] => :end(number(count))
+    ["PAUSED", count] => :message(:paused(number(count)))
+    ["END", count] => :message(:end(number(count)))
     else => fail Violation.bad_line
   }
 
   @input.skip(line_bytes)
-  message
+  event
 }
 
-// The slice that the bytes so far end in, once `next` has returned none.
-pub fn Decoder.partial_slice(self) -> PartialSlice? {
-  if @bytes_to_skip == 0 { return :right_size(try @arriving) }
-  if @is_overrunning { :overrunning } else { :wrong_size }
-}
-
-data Header { z: Size, size: Size, checksum: Size }
-
-// The header's line stays in the input until the cells have all come.
-fn Decoder.read_slice(edit self, header: Header, line_bytes: Size, shape: Shape) -> Message? {
-  claim if result is some(:slice(z, cells)) {
+fn Decoder.judge_slice(edit self, header: Header, received: Size, shape: Shape) -> Event? {
+  claim if result is some(:message(:slice(z, cells))) {
     z == header.z
       and cells.size == shape.width * shape.height
       and crc.crc32(0, cells) == header.checksum
   }
 
   spec input = old @input.buffered()
-  spec end = line_bytes + header.size
   spec is_right_size = header.size == shape.width * shape.height
 
-  // A slice of the wrong size is damaged at once, and just its cells will be skipped.
+  // A slice of the wrong size is damaged at once, so its cells are never held.
   claim if not is_right_size {
-    result == :damaged(header.z)
-      and @input.buffered() == input[line_bytes..]
-      and @bytes_to_skip == header.size
-      and @bytes_to_skip - @excess_bytes == min(header.size, shape.width * shape.height)
+    result == :message(:damaged(header.z))
+      and @input.buffered() == input
+      and @state == :judged(header, 0)
   }
 
-  // Any other waits for its last byte. Then it's damaged only if its checksum is wrong, and
-  // otherwise its cells are the bytes that were sent.
-  claim if is_right_size and input.size < end { result is none and @input.buffered() == input }
-  claim if is_right_size and input.size >= end {
-    @input.buffered() == input[end..]
-      and if crc.crc32(0, input[line_bytes..end]) == header.checksum {
-        result is some(:slice(_, cells)) and cells == input[line_bytes..end]
+  // Any other waits for its last byte.
+  claim if is_right_size and input.size < header.size {
+    @input.buffered() == input
+      and @state == :unjudged(header, input.size)
+      and if input.size > received { result == :arrival(:cells) } else { result is none }
+  }
+
+  // Then it's damaged only if its checksum is wrong, and otherwise its cells are the bytes that
+  // were sent.
+  claim if is_right_size and input.size >= header.size {
+    @input.buffered() == input[header.size..]
+      and @state == :judged(header, header.size)
+      and if crc.crc32(0, input[..header.size]) == header.checksum {
+        result is some(:message(:slice(_, cells))) and cells == input[..header.size]
       } else {
-        result == :damaged(header.z)
+        result == :message(:damaged(header.z))
       }
   }
 
-  claim if is_right_size { @bytes_to_skip == old @bytes_to_skip }
-  claim @arriving == if result is none { some(header.z) } else { none }
-
-  @arriving = none
   if header.size != shape.width * shape.height {
-    @input.skip(line_bytes)
-    @bytes_to_skip = header.size
-    @excess_bytes = max(header.size - shape.width * shape.height, 0)
-    return :damaged(header.z)
+    @state = :judged(header, 0)
+    return :message(:damaged(header.z))
   }
 
-  if @input.size() < line_bytes + header.size {
-    @arriving = header.z
-    return none
+  if @input.size() < header.size {
+    @state = :unjudged(header, @input.size())
+    return if @input.size() > received { :arrival(:cells) } else { none }
   }
 
-  @input.skip(line_bytes)
+  @state = :judged(header, header.size)
   cells = @input.read(header.size)
-  if crc.crc32(0, cells) == header.checksum { :slice(header.z, cells) } else { :damaged(header.z) }
+  is_good = crc.crc32(0, cells) == header.checksum
+  :message(if is_good { :slice(header.z, cells) } else { :damaged(header.z) })
+}
+
+// Throws away whatever is left of a slice that has been judged.
+fn Decoder.finish_slice(edit self, header: Header, received: Size, shape: Shape) -> Event? {
+  require received <= header.size
+
+  spec input = old @input.buffered()
+  claim if received + input.size >= header.size {
+    result == :arrival(:last_byte)
+      and @input.buffered() == input[header.size - received..]
+      and @state == :at_line
+  }
+
+  // Bytes beyond the right size aren't told of, or an absurd size would make any babble progress.
+  claim if received + input.size < header.size {
+    @input.is_empty()
+      and (@state is :judged(same, total) and same == header and total == received + input.size)
+      and if input.size > 0 and received < shape.width * shape.height {
+        result == :arrival(:cells)
+      } else {
+        result is none
+      }
+  }
+
+  count = min(header.size - received, @input.size())
+  @input.skip(count)
+  if received + count == header.size {
+    @state = :at_line
+    return :arrival(:last_byte)
+  }
+
+  @state = :judged(header, received + count)
+  if count > 0 and received < shape.width * shape.height { :arrival(:cells) } else { none }
 }
 
 fn first_line(bytes: [u8]) -> Str? {

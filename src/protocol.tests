@@ -1,9 +1,18 @@
-// Decodes a stream that arrives in pieces of the given size.
+// Returns the events that these bytes add.
+fn Decoder.events_after(edit self, bytes: [u8]) -> List<Event> {
+  var events = List<Event>()
+  @push(bytes)
+  while @next(Shape { width: 3, height: 3 }) is some(event) { events.push(event) }
+  events
+}
+
+// Returns the messages in a stream that arrives in pieces of the given size.
 fn decode(stream: [u8], piece_size: Size = 1000) -> List<Message> {
   var decoder = Decoder.new(), messages = List<Message>()
   for piece in stream.chunks(piece_size) {
-    decoder.push(piece)
-    while decoder.next(Shape { width: 3, height: 3 }) is some(message) { messages.push(message) }
+    for event in decoder.events_after(piece) {
+      if event is :message(message) { messages.push(message) }
+    }
   }
 
   messages
@@ -28,40 +37,47 @@ test "the greeting gives the size of the slices" {
 test "the messages are the same however the bytes are divided" {
   stream = "SLICE 0 9 {check}\n123456789SLICE 1 2 0\n\n\nPAUSED 2\nEND 2\r\n"
   expect decode(stream, each(1..=60))
-    == [:slice(0, "123456789".bytes), :damaged(1), :rest_of_slice, :paused(2), :end(2)]
+    == [:slice(0, "123456789".bytes), :damaged(1), :paused(2), :end(2)]
 }
 
-test "a slice is partial from the end of its header until its last byte" {
-  (header, cells, partial) = each(
-    ("SLICE 4 9 0\n", "123456789", PartialSlice.right_size(4)),
-    ("SLICE 4 2 0\n", "12", :wrong_size),
-  )
+test "a slice arrives from the end of its header until its last byte" {
+  (header, cells, is_judged_early) =
+    each(("SLICE 4 9 0\n", "123456789", false), ("SLICE 4 2 0\n", "12", true))
 
   var decoder = Decoder.new()
-  for index, byte in "{header}{cells}END 5\n".bytes {
-    decoder.push([byte])
-    while decoder.next(Shape { width: 3, height: 3 }) is not none {}
-    is_partial = header.size <= index + 1 < header.size + cells.size
-    expect decoder.partial_slice() == if is_partial { some(partial) } else { none }
+  for byte in header.trim_end().bytes { expect decoder.events_after([byte]) == [] }
+
+  verdict: List<Event> = [:message(:damaged(4))]
+  expect decoder.events_after("\n")
+    == [Event.arrival(:header(4))] + if is_judged_early { verdict } else { [] }
+  for byte in cells.bytes[..cells.size - 1] {
+    expect decoder.events_after([byte]) == [:arrival(:cells)]
+    expect decoder.events_after([]) == []
   }
+
+  expect decoder.events_after(cells.last_bytes(1))
+    == (if is_judged_early { [] } else { verdict }) + [Event.arrival(:last_byte)]
+  for byte in "END 5".bytes { expect decoder.events_after([byte]) == [] }
+  expect decoder.events_after("\n") == [:message(:end(5))]
 }
 
-test "a slice is overrunning once a piece of it has no byte within the right size" {
+test "a piece of a slice isn't told of if it has no byte within the right size, nor the last" {
   piece_size = each(1..=12)
   var decoder = Decoder.new()
   for size in [30, 8, 10, 11] {
-    decoder.push("SLICE 4 {size} 0\n")
-    while decoder.next(Shape { width: 3, height: 3 }) is not none {}
-    expect decoder.partial_slice() == :wrong_size
+    expect decoder.events_after("SLICE 4 {size} 0\n")
+      == [:arrival(:header(4)), :message(:damaged(4))]
 
     for start in 0..size by piece_size {
-      decoder.push("#".repeat(min(piece_size, size - start)))
-      if start + piece_size >= size {
-        expect decoder.next(Shape { width: 3, height: 3 }) == :rest_of_slice
+      expected: List<Event> = if start + piece_size >= size {
+        [:arrival(:last_byte)]
+      } else if start < 9 {
+        [:arrival(:cells)]
       } else {
-        expect decoder.next(Shape { width: 3, height: 3 }) is none
-        expect decoder.partial_slice() == if start < 9 { :wrong_size } else { :overrunning }
+        []
       }
+
+      expect decoder.events_after("#".repeat(min(piece_size, size - start))) == expected
     }
   }
 }
@@ -76,8 +92,9 @@ test "a slice with any byte changed is damaged" (change: u8) {
 test "a slice of the wrong size is damaged, whatever its checksum" {
   cells = each("", "12345678", "1234567890")
   stream = "SLICE 0 {cells.size} {crc.crc32(0, cells)}\n{cells}END 1\n"
-  rest: List<Message> = if cells == "" { [] } else { [:rest_of_slice] }
-  expect decode(stream) == [Message.damaged(0)] + rest + [Message.end(1)]
+  var decoder = Decoder.new()
+  expect decoder.events_after(stream)
+    == [:arrival(:header(0)), :message(:damaged(0)), :arrival(:last_byte), :message(:end(1))]
 }
 
 test "a line that isn't a message breaks the protocol" {

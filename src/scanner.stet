@@ -98,10 +98,9 @@ fn Scanner.receive(edit self) {
   // The scanner may not read for a long time. So the connection is only used where we listen too.
   claim never uses network except [Scanner.wait_for_event]
 
-  var has_new_bytes = true  // Some may have come with the greeting.
   loop {
     now = @clock.now
-    if has_new_bytes { @decode(now) }
+    @decode(now)
     if tasks.is_canceled() { return }
 
     for z in @intake.next_requests(now) { @unsent.push(protocol.resend(z)) }
@@ -114,14 +113,18 @@ fn Scanner.receive(edit self) {
 
     // This comes after decoding, since the last read may have brought progress.
     if now >= @idle_deadline() { fail Violation.stopped_scanning }
-    has_new_bytes = @wait_for_event(joined)
+    @wait_for_event(joined)
   }
 }
 
-// Tells the intake of the bytes that have just come.
+// Tells the intake of any bytes that have just come.
 fn Scanner.decode(edit self, now: MonotonicTime) {
-  while take @decoder.next(@shape) is some(message) { @intake.accept(message, now) }
-  if @decoder.partial_slice() is some(partial) { @intake.note_partial(partial, now) }
+  while take @decoder.next(@shape) is some(event) {
+    match take event {
+      :message(message) => @intake.accept(message, now)
+      :arrival(arrival) => @intake.note_arrival(arrival, now)
+    }
+  }
 }
 
 fn Scanner.submit_slabs(edit self, now: MonotonicTime) {
@@ -157,8 +160,7 @@ fn Scanner.write_deadline(self) -> MonotonicTime {
 
 // Sends what's unsent, and waits for bytes from the scanner, for more room, or for the next
 // deadline. If the connection is full, it waits for room there instead of in the pipeline.
-// Returns whether any bytes came.
-fn Scanner.wait_for_event(edit self, joined: Size) -> Bool {
+fn Scanner.wait_for_event(edit self, joined: Size) {
   if not @unsent.is_empty() and Net.write_some(@connection, @unsent.buffered()) is :sent(count) {
     @note_written(count)
   }
@@ -187,8 +189,6 @@ fn Scanner.wait_for_event(edit self, joined: Size) -> Bool {
     }
     :closed | :malformed => fail Violation.hung_up
   }
-
-  outcome is :ok(_)
 }
 
 // Returns how many of the bytes are done with. A scanner that has hung up may have sent slices
