@@ -17,11 +17,18 @@ pub data Policy {
 
 type Slot = awaited(Retry) | settled(slice: Slice, since: MonotonicTime)
 
-// The requests for a slice that was damaged or skipped.
-data Retry {
-  since: MonotonicTime,  // The time of the last one. Before any, it's when the wait began.
-  requests: Size = 0,
-  is_unanswered: Bool = false,
+// The requests for a slice that was damaged or skipped. Until `waits_until`, it's neither requested
+// nor given up.
+data Retry { requests: Size = 0, waits_until: MonotonicTime }
+
+const at_once = MonotonicTime.distant_past()
+
+// What the scanner may still send of a slice that it has passed: an answer to each request, and the
+// first sending if it skipped that.
+data Debt { answers: Size = 0, is_skipped: Bool = false }
+
+spec fn Debt.sendings(self) -> Int {
+  @answers + if @is_skipped { 1 } else { 0 }
 }
 
 // The slices before `joined` are done with. Those from there to `start` are in slabs that are being
@@ -31,12 +38,9 @@ pub type Intake {
   joined: Size = 0,
   start: Size = 0,
   slots: Deque<Slot> = Deque(),
-  // How many answers the scanner owes for each slice. This outlives the slot, since a scanner that
-  // answers in turn works through the requests that we no longer need, too.
-  unanswered: Map<Int, Size> = Map(),
-  // The slices that may still come once besides those answers. A late slice can't be told from an
-  // answer, so it's taken for one, and this is used up last.
-  skipped: Set<Int> = Set(),
+  // A debt outlives its slot, since a scanner that answers in turn works through the requests that
+  // we no longer need, too.
+  debts: Map<Int, Debt> = Map(),
   // When it last sent something that we asked for.
   delivered_at: MonotonicTime = MonotonicTime.distant_past(),
   // When it last sent any of such a thing, or said that it had scanned more.
@@ -49,11 +53,10 @@ pub type Intake {
   claim @joined <= @start
     and @start + @slots.size - @joined <= @policy.slab_size * @policy.max_slabs
 
-  claim every z, count in @unanswered { count > 0 and z < @start + @slots.size }
-  claim every z in @skipped { z < @start + @slots.size }
+  claim every z, debt in @debts { debt.sendings() > 0 and z < @start + @slots.size }
 
   // Only a message or a request changes what may come.
-  claim every method except [accept, note_sending, note_scanned, next_requests] {
+  claim every method except [accept, note_sending, note_scanned, request_or_give_up] {
     every z: Int { @sendings_left(z) == (old self).sendings_left(z) }
   }
 
@@ -64,12 +67,13 @@ pub type Intake {
       and every index, slot in old @slots { slot is :awaited(_) or @slots[index] == slot }
   }
 
-  // Only `next_requests` counts a request, so nothing can give a slice its retries back, or put
-  // off the next one.
-  claim every method except [next_slab, next_requests] {
+  // Only `request_or_give_up` counts a request, so nothing can give a slice its retries back, or
+  // put off the next one.
+  claim every method except [next_slab, request_or_give_up] {
     every index, slot in old @slots {
       if slot is :awaited(was) and @slots.get(index) is some(:awaited(retry)) {
-        retry == was or retry == Retry { ..was, is_unanswered: false }
+        retry == was
+          or (was.requests < @policy.retries and retry == Retry { ..was, waits_until: at_once })
       }
     }
   }
@@ -100,7 +104,7 @@ spec fn Intake.ready(self, z: Int) -> Slice? {
 
 // How many more times slice `z` may come, before any more are copies that nobody asked for.
 spec fn Intake.sendings_left(self, z: Int) -> Int {
-  (@unanswered.get(z) else 0) + if z >= @start + @slots.size or @skipped.has(z) { 1 } else { 0 }
+  if z >= @start + @slots.size { 1 } else { (@debts.get(z) else Debt {}).sendings() }
 }
 
 // Slice `z` has no requests left, and may come at most once more.
@@ -151,9 +155,13 @@ pub fn Intake.accept(edit self, take message: Message, now: MonotonicTime) {
       }
   }
 
-  // A slice that's newly awaited has all of its requests to come, and its wait starts now.
+  // A slice that's newly awaited has all of its requests to come, the first at once. If there are
+  // none, it has the timeout from now.
   claim every index in old @slots.size..@slots.size {
-    if @slots[index] is :awaited(retry) { retry == Retry { since: now } }
+    if @slots[index] is :awaited(retry) {
+      retry.requests == 0
+        and retry.waits_until == if @policy.retries > 0 { at_once } else { now + @policy.timeout }
+    }
   }
 
   claim are_newly_settled_at(now, @slots.items(), old @slots.items())
@@ -195,15 +203,15 @@ pub fn Intake.accept(edit self, take message: Message, now: MonotonicTime) {
       @note_sending(z, now)
 
       // A damaged answer to an earlier request doesn't cut short the wait for the latest one.
-      if @unanswered.has(z) { return }
+      debt = @debts.get(z) else Debt {}
+      if debt.answers > 0 { return }
       some(:awaited(retry)) = @slots.get(z - @start) else return
 
-      // It's given up here, so that it can't matter what else came in the same read.
-      is_hopeless = retry.requests >= @policy.retries and not @skipped.has(z)
-      @slots[z - @start] = if is_hopeless {
-        :settled(:missing, now)
-      } else {
-        :awaited(Retry { ..retry, is_unanswered: false })
+      if retry.requests < @policy.retries {
+        @slots[z - @start] = :awaited(Retry { ..retry, waits_until: at_once })
+      } else if not debt.is_skipped {
+        // It's given up here, so that it can't matter what else came in the same read.
+        @slots[z - @start] = :settled(:missing, now)
       }
     }
     :paused(count) => {
@@ -293,28 +301,31 @@ fn Intake.refuse_end(edit self) {
 
 // Whether slice `z`, if it came now, would be anything but a copy that nobody asked for.
 fn Intake.wants(self, z: Size) -> Bool {
-  is_owed = @unanswered.has(z) or @skipped.has(z)
-  z >= @scanned() or is_owed or @slots.get(z - @start) is some(:awaited(_))
+  z >= @scanned() or @debts.has(z) or @slots.get(z - @start) is some(:awaited(_))
 }
 
 // Makes a slot for each of the first `count` slices. The new ones were skipped, except for `sent`.
 fn Intake.note_scanned(edit self, count: Int, now: MonotonicTime, sent: Int? = none) {
   claim every index in old @slots.size..@slots.size {
-    @slots[index] == :awaited(Retry { since: now })
+    @slots[index] == :awaited(Retry(@policy, now))
   }
 
   claim every z: Size { @ready(z) == (old self).ready(z) }
-  claim identical(@unanswered, old @unanswered)
   claim every z: Int {
-    @skipped.has(z) == ((old @skipped).has(z) or (old @scanned() <= z < @scanned() and sent != z))
+    @debts.get(z)
+      == if old @scanned() <= z < @scanned() and sent != z {
+        some(Debt { is_skipped: true })
+      } else {
+        (old @debts).get(z)
+      }
   }
 
   if count <= @scanned() { return }
   if @has_ended { @refuse_end() }
   if count > @pause_at() { fail Violation.ignored_pause }
   while @start + @slots.size < count {
-    if sent != @scanned() { @skipped.add(@scanned()) }
-    @slots.push_back(:awaited(Retry { since: now }))
+    if sent != @scanned() { @debts[@scanned()] = Debt { is_skipped: true } }
+    @slots.push_back(:awaited(Retry(@policy, now)))
   }
 }
 
@@ -323,7 +334,7 @@ fn Intake.note_sending(edit self, z: Size, now: MonotonicTime) {
   claim every other: Size { @ready(other) == (old self).ready(other) }
   claim if succeeds { z < @start + @slots.size }
   claim every index in old @slots.size..@slots.size {
-    @slots[index] == :awaited(Retry { since: now })
+    @slots[index] == :awaited(Retry(@policy, now))
   }
 
   @note_scanned(z + 1, now, sent: z)
@@ -332,22 +343,26 @@ fn Intake.note_sending(edit self, z: Size, now: MonotonicTime) {
     @progressed_at = now
   }
 
-  match @unanswered.get(z) {
-    some(count) if count > 1 => @unanswered[z] = count - 1
-    some(_) => @unanswered.swap_remove(z)
-    none => @skipped.swap_remove(z)
-  }
+  // A late slice can't be told from an answer, so it's taken for one, and the skip is used up last.
+  edit debt = @debts.get(z) else return
+  if debt.answers > 0 { debt.answers -= 1 } else { debt.is_skipped = false }
+  if debt == Debt {} { _ = @debts.swap_remove(z) }
+}
+
+// With no retries, there's nothing to do for a skipped slice but wait for it.
+fn Retry.new(policy: Policy, now: MonotonicTime) -> Retry {
+  Retry { waits_until: if policy.retries == 0 { now + policy.timeout } else { at_once } }
 }
 
 // When the slice is to be requested again or given up. It may be waiting its turn behind any
 // number of other slices, so it isn't given up while the scanner is delivering those.
 fn Retry.due(self, policy: Policy, delivered_at: MonotonicTime) -> MonotonicTime {
-  if @requests >= policy.retries { return max(@since, delivered_at) + policy.timeout }
-  if @is_unanswered { @since + policy.timeout } else { MonotonicTime.distant_past() }
+  if @requests < policy.retries { return @waits_until }
+  max(@waits_until, delivered_at + policy.timeout)
 }
 
 // Returns the slices to request now, and gives up on those whose last wait has timed out.
-pub fn Intake.next_requests(edit self, now: MonotonicTime) -> List<Int> {
+pub fn Intake.request_or_give_up(edit self, now: MonotonicTime) -> List<Int> {
   claim @slots.size == old @slots.size
   claim are_newly_settled_at(now, @slots.items(), old @slots.items())
 
@@ -374,7 +389,7 @@ pub fn Intake.next_requests(edit self, now: MonotonicTime) -> List<Int> {
     if slot is :awaited(was) and @slots[index] is :awaited(retry) {
       retry
         == if slot.is_due(@policy, now) {
-          Retry { since: now, requests: was.requests + 1, is_unanswered: true }
+          Retry { requests: was.requests + 1, waits_until: now + @policy.timeout }
         } else {
           was
         }
@@ -386,54 +401,25 @@ pub fn Intake.next_requests(edit self, now: MonotonicTime) -> List<Int> {
     invariant every z in wanted { @start <= z < @start + index }
     invariant every k in index..@slots.size { @slots[k] == (old @slots)[k] }
 
-    if not @slots[index].request_if_due(@policy, @delivered_at, now) { continue }
+    :awaited(retry) = @slots[index] else continue
+    if now < retry.due(@policy, @delivered_at) { continue }
+    if retry.requests >= @policy.retries {
+      @slots[index] = :settled(:missing, now)
+      continue
+    }
+
+    @slots[index] =
+      :awaited(Retry { requests: retry.requests + 1, waits_until: now + @policy.timeout })
+    @debts.get_or_insert(@start + index, Debt {}).answers += 1
     wanted.push(@start + index)
-    @unanswered.get_or_insert(@start + index, 0) += 1
   }
 
   wanted
 }
 
-fn Slot.request_if_due(
-  edit self,
-  policy: Policy,
-  delivered_at: MonotonicTime,
-  now: MonotonicTime,
-) -> Bool {
-  claim result == (old self).is_due(policy, now)
-  claim if old self is :settled(_, _) { self == old self }
-  claim if old self is :awaited(_) and self is :settled(_, _) { self == :settled(:missing, now) }
-
-  // Each request brings the slice closer to being given up.
-  claim if old self is :awaited(was) and self is :awaited(retry) {
-    retry
-      == if result {
-        Retry { since: now, requests: was.requests + 1, is_unanswered: true }
-      } else {
-        was
-      }
-  }
-
-  claim if old self is :awaited(_) {
-    (self is :settled(_, _)) == (old self).is_lost(policy, delivered_at, now)
-  }
-
-  :awaited(retry) = self else return false
-  if now < retry.due(policy, delivered_at) { return false }
-  if retry.requests >= policy.retries {
-    self = :settled(:missing, now)
-    return false
-  }
-
-  self = :awaited(Retry { since: now, requests: retry.requests + 1, is_unanswered: true })
-  true
-}
-
 // Whether it's time to request the slice.
 spec fn Slot.is_due(self, policy: Policy, now: MonotonicTime) -> Bool {
-  self is :awaited(retry)
-    and retry.requests < policy.retries
-    and (not retry.is_unanswered or now >= retry.since + policy.timeout)
+  self is :awaited(retry) and retry.requests < policy.retries and now >= retry.waits_until
 }
 
 // A slice that may still come is given up just when its requests are used up, and the timeout has
@@ -446,7 +432,7 @@ spec fn Slot.is_lost(
 ) -> Bool {
   self is :awaited(retry)
     and retry.requests >= policy.retries
-    and now >= retry.since + policy.timeout
+    and now >= retry.waits_until
     and now >= delivered_at + policy.timeout
 }
 

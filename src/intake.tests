@@ -55,26 +55,26 @@ test "the end can't contradict the slices" {
 
 test "a damaged slice is requested again, and its answer takes its place" {
   var intake = after([:damaged(0), good(1)])
-  expect intake.next_requests(at(0s)) == [0]
+  expect intake.request_or_give_up(at(0s)) == [0]
   expect intake.next_slab(at(2s)) is none
 
   intake.accept(good(0), at(3s))
-  expect intake.next_requests(at(1h)) == []
+  expect intake.request_or_give_up(at(1h)) == []
   expect intake.next_slab(at(3s)) == Slab { start: 0, slices: [cells(0), cells(1)] }
 }
 
 test "so is a slice that the scanner skipped" {
   var intake = after([good(0), each(good(3), Message.paused(3), Message.end(3))])
-  expect intake.next_requests(at(0s)) == [1, 2]
+  expect intake.request_or_give_up(at(0s)) == [1, 2]
 }
 
 test "a slice is missing once its last request has timed out" {
   var intake = after([:damaged(0), good(1)])
-  expect intake.next_requests(at(0s)) == [0] and intake.next_deadline() == at(5s)
-  expect intake.next_requests(at(4999ms)) == []
-  expect intake.next_requests(at(5s)) == [0]
-  expect intake.next_requests(at(9999ms)) == [] and intake.next_slab(at(9999ms)) is none
-  expect intake.next_requests(at(10s)) == []
+  expect intake.request_or_give_up(at(0s)) == [0] and intake.next_deadline() == at(5s)
+  expect intake.request_or_give_up(at(4999ms)) == []
+  expect intake.request_or_give_up(at(5s)) == [0]
+  expect intake.request_or_give_up(at(9999ms)) == [] and intake.next_slab(at(9999ms)) is none
+  expect intake.request_or_give_up(at(10s)) == []
 
   intake.accept(good(0), at(10s))  // This is too late.
   expect intake.next_slab(at(10s)) == Slab { start: 0, slices: [:missing, cells(1)] }
@@ -82,16 +82,16 @@ test "a slice is missing once its last request has timed out" {
 
 test "a damaged answer is followed by the next request at once" {
   var intake = after([:damaged(0)])
-  expect intake.next_requests(at(0s)) == [0]
+  expect intake.request_or_give_up(at(0s)) == [0]
   intake.accept(:damaged(0), at(1s))
-  expect intake.next_requests(at(1s)) == [0]
+  expect intake.request_or_give_up(at(1s)) == [0]
 }
 
 test "a late, damaged answer leaves the last request its time" {
   var intake = after([:damaged(0), good(1)])
-  expect intake.next_requests(at(0s)) == [0] and intake.next_requests(at(5s)) == [0]
+  expect intake.request_or_give_up(at(0s)) == [0] and intake.request_or_give_up(at(5s)) == [0]
   intake.accept(:damaged(0), at(6s))
-  expect intake.next_requests(at(6s)) == []
+  expect intake.request_or_give_up(at(6s)) == []
 
   intake.accept(good(0), at(7s))
   expect intake.next_slab(at(7s)) == Slab { start: 0, slices: [cells(0), cells(1)] }
@@ -99,7 +99,7 @@ test "a late, damaged answer leaves the last request its time" {
 
 test "the slices before an awaited one don't wait for it" {
   var intake = after([good(0), :damaged(1)])
-  expect intake.next_requests(at(0s)) == [1] and intake.next_deadline() == at(1s)
+  expect intake.request_or_give_up(at(0s)) == [1] and intake.next_deadline() == at(1s)
   expect intake.next_slab(at(1s)) == Slab { start: 0, slices: [cells(0)] }
 }
 
@@ -215,7 +215,7 @@ test "whatever the scanner sends, a slice is given up just when the rules say" (
     expect is_woken or (requested + given_up).is_empty()
 
     awaited = intake.awaited()
-    expect intake.next_requests(now) == requested
+    expect intake.request_or_give_up(now) == requested
     expect awaited.filter(z => not intake.awaited().has(z)) == given_up
 
     while intake.next_slab(now) is some(slab) { intake.release(slab.start + slab.slices.size) }

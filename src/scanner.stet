@@ -103,7 +103,7 @@ fn Scanner.receive(edit self) {
     @decode(now)
     if tasks.is_canceled() { return }
 
-    for z in @intake.next_requests(now) { @unsent.push(protocol.resend(z)) }
+    for z in @intake.request_or_give_up(now) { @unsent.push(protocol.resend(z)) }
     @submit_slabs(now)
     if @intake.is_finished() { return }
 
