@@ -1,6 +1,8 @@
 import random
+import ./blocks { Slice }
 
-const small = Policy { slab_size: 2, max_slabs: 2, flush_after: 1s, timeout: 5s, retries: 2 }
+const small = Policy { slab_size: 2, max_slabs: 2, flush_after: 1s }
+const two_retries = Patience { timeout: 5s, retries: 2 }
 
 fn at(elapsed: Duration) -> MonotonicTime { MonotonicTime.distant_past() + elapsed }
 
@@ -9,7 +11,7 @@ fn good(z: u8) -> Message { :slice(z, [z]) }
 fn cells(z: u8) -> Slice { :scanned([z]) }
 
 fn after(messages: [Message]) -> Intake {
-  var intake = Intake.new(small)
+  var intake = Intake.new(small, two_retries)
   for message in messages { intake.accept(message, at(0s)) }
   intake
 }
@@ -124,7 +126,7 @@ fn History.may_come(self) -> Bool { @deliveries <= @request_times.size }
 
 // A plain model of the rules for waiting, which forgets nothing.
 data Referee {
-  policy: Policy,
+  patience: Patience,
   slices: List<History> = [],
   last_delivery: MonotonicTime = at(0s),
   was_copy: Bool = false,  // Whether nobody asked for the latest sending.
@@ -140,7 +142,7 @@ fn Referee.hear(edit self, message: Message, now: MonotonicTime) {
       @last_delivery = now
       slice.deliveries += 1
       if slice.answers < slice.request_times.size { slice.answers += 1 }
-      if message is :slice(_, _) or slice.deliveries > @policy.retries { slice.is_settled = true }
+      if message is :slice(_, _) or slice.deliveries > @patience.retries { slice.is_settled = true }
     }
     :paused(count) | :end(count) => @slices.grow_to(count, History { known_at: now })
   }
@@ -156,11 +158,11 @@ fn Referee.decide(edit self, now: MonotonicTime) -> (List<Int>, List<Int>) {
   for z in 0..@slices.size {
     edit slice = @slices[z]
     is_unanswered = slice.answers < slice.request_times.size
-    is_recent = slice.request_times.any(time => now - time < @policy.timeout)
-    has_timed_out = not is_recent and now - max(slice.known_at, @last_delivery) >= @policy.timeout
+    is_recent = slice.request_times.any(time => now - time < @patience.timeout)
+    has_timed_out = not is_recent and now - max(slice.known_at, @last_delivery) >= @patience.timeout
     if slice.is_settled { continue }
 
-    if slice.request_times.size < @policy.retries {
+    if slice.request_times.size < @patience.retries {
       if is_unanswered and is_recent { continue }
       slice.request_times.push(now)
       requested.push(z)
@@ -175,7 +177,7 @@ fn Referee.decide(edit self, now: MonotonicTime) -> (List<Int>, List<Int>) {
 
 // Anything that keeps to the protocol: first sendings, answers, copies, and lines said again.
 fn random_message(edit rng: random.Rng, intake: Intake) -> Message {
-  scanned = intake.scanned()
+  scanned = intake.chaser.scanned()
   limit = if intake.has_ended { scanned } else { min(scanned + 2, intake.pause_at()) }
   z = max(limit - 1 - rng.below(8), 0)
   match rng.below(40) {
@@ -187,8 +189,9 @@ fn random_message(edit rng: random.Rng, intake: Intake) -> Message {
 }
 
 test "whatever the scanner sends, a slice is given up just when the rules say" (seed: u32) {
-  policy = Policy { ..small, flush_after: 0s, retries: each(0..=3) }
-  var rng = random.new(seed), intake = Intake.new(policy), referee = Referee { policy }
+  policy = Policy { ..small, flush_after: 0s }
+  patience = Patience { ..two_retries, retries: each(0..=3) }
+  var rng = random.new(seed), intake = Intake.new(policy, patience), referee = Referee { patience }
   var is_unfinished = false  // Whether a slice of the wrong size has yet to end.
   for second in 0..200 {
     now = at(1s * second)
@@ -207,16 +210,16 @@ test "whatever the scanner sends, a slice is given up just when the rules say" (
       }
 
       // The next message may be in the same read, so nothing can be left until after it.
-      expect intake.awaited() == referee.awaited()
+      expect chasing.awaited_in(intake.chaser) == referee.awaited()
       is_woken = true
     }
 
     (requested, given_up) = referee.decide(now)
     expect is_woken or (requested + given_up).is_empty()
 
-    awaited = intake.awaited()
+    awaited = chasing.awaited_in(intake.chaser)
     expect intake.request_or_give_up(now) == requested
-    expect awaited.filter(z => not intake.awaited().has(z)) == given_up
+    expect awaited.filter(z => not chasing.awaited_in(intake.chaser).has(z)) == given_up
 
     while intake.next_slab(now) is some(slab) { intake.release(slab.start + slab.slices.size) }
     expect (intake.next_deadline() else MonotonicTime.distant_future()) > now  // It doesn't spin.
@@ -225,9 +228,4 @@ test "whatever the scanner sends, a slice is given up just when the rules say" (
 
 fn Referee.awaited(self) -> List<Int> {
   List.filled_by(@slices.size, z => z).filter(z => not @slices[z].is_settled)
-}
-
-fn Intake.awaited(self) -> List<Int> {
-  held = List.filled_by(@slots.size, index => @start + index)
-  held.filter(z => @slots[z - @start] is :awaited(_))
 }

@@ -4,6 +4,7 @@ import io
 import settings
 import sockets
 import tasks
+import ./chasing { Patience }
 import ./intake { Count, Policy }
 import ./pipeline { WorkerCount }
 import ./report { Contents }
@@ -44,8 +45,6 @@ fn Options.policy(self) -> Policy {
     // That's one for each worker, one that's being gathered and one that's being joined.
     max_slabs: @max_slabs else (@workers + 2),
     flush_after: @flush_after,
-    timeout: @timeout,
-    retries: @retries,
   }
 }
 
@@ -60,7 +59,10 @@ fn Options.contents(self) -> Contents {
 
 fn run(options: Options) -> u8 {
   policy = options.policy()
-  var source = scanner.connect(options.scanner, policy, options.idle_timeout) catch trouble {
+  patience = Patience { timeout: options.timeout, retries: options.retries }
+  var source = scanner.connect(
+    options.scanner, policy, patience, options.idle_timeout,
+  ) catch trouble {
     if tasks.is_canceled() { return 0 }
     return io.report(scanner_failed, "fossils: {trouble}")
   }

@@ -5,6 +5,7 @@ import settings
 import streams
 import tasks
 import ./awake { AwakeClock }
+import ./chasing { Patience }
 import ./intake { Intake, Policy }
 import ./pipeline
 import ./protocol { Decoder, Shape, Violation }
@@ -38,8 +39,13 @@ pub type Scanner {
 }
 
 // Connects, and waits for the scanner to say how large its slices are.
-pub fn connect(address: settings.Peer, policy: Policy, idle_timeout: Duration) -> Scanner {
-  timeout = policy.timeout
+pub fn connect(
+  address: settings.Peer,
+  policy: Policy,
+  patience: Patience,
+  idle_timeout: Duration,
+) -> Scanner {
+  timeout = patience.timeout
   as_trouble(() => {
     connection = net.connect_within(address.host, address.port, timeout)
     var decoder = Decoder.new()
@@ -55,7 +61,7 @@ pub fn connect(address: settings.Peer, policy: Policy, idle_timeout: Duration) -
       pause_moved_at: clock.now,
       stuck_since: clock.now,
       shape,
-      intake: Intake(policy),
+      intake: Intake(policy, patience),
     }
   })
 }
@@ -83,7 +89,7 @@ pub fn Scanner.feed(edit self) -> Ending {
     if not tasks.is_canceled() { @trouble = trouble }
   }
 
-  @first_lost = @intake.first_awaited()
+  @first_lost = @intake.chaser.first_awaited()
   @intake.drain(@clock.now)
   @submit_slabs(@clock.now)
   if @intake.has_ended { :end_of_core } else { :cut_off }
@@ -140,7 +146,7 @@ fn Scanner.move_pause(edit self) {
 
 // When to give up on a scanner that makes no progress, unless it's paused or has ended.
 fn Scanner.idle_deadline(self) -> MonotonicTime {
-  may_scan = not @intake.has_ended and @intake.scanned() < @announced_pause
+  may_scan = not @intake.has_ended and @intake.chaser.scanned() < @announced_pause
   idle_since = max(@intake.progressed_at, @pause_moved_at)
   if may_scan { idle_since + @idle_timeout } else { MonotonicTime.distant_future() }
 }
