@@ -1,6 +1,7 @@
 // Makes slabs of the slices that are ready, and keeps the scanner within the room for them and the
 // core's end. It's told the time, and does no input or output.
 import ./chasing { Chaser, Patience }
+import ./progress { Progress }
 import ./protocol { Arrival, Message, Violation }
 import ./slabs { Slab }
 
@@ -15,11 +16,7 @@ pub type Intake {
   policy: Policy,
   joined: Size = 0,
   pub readonly chaser: Chaser,
-  // When it last sent something that we asked for.
-  delivered_at: MonotonicTime = MonotonicTime.distant_past(),
-  // When it last sent any of such a thing, or said that it had scanned more.
-  pub readonly progressed_at: MonotonicTime = MonotonicTime.distant_past(),
-  is_arrival_wanted: Bool = false,  // Whether we asked for the slice whose header came last.
+  pub readonly progress: Progress,
   pub readonly has_ended: Bool = false,
   is_draining: Bool = false,
 }
@@ -35,17 +32,13 @@ pub type Intake {
     identical(@chaser, old @chaser)
   }
 
-  // Only the scanner can end the core, contradict that, deliver anything or make progress.
+  // Only the scanner can end the core, contradict that or make progress.
   claim every pub method except [accept, note_arrival] {
-    @has_ended == old @has_ended
-      and @delivered_at == old @delivered_at
-      and @progressed_at == old @progressed_at
+    @has_ended == old @has_ended and @progress == old @progress
   }
 
-  claim every method except [note_arrival] { @is_arrival_wanted == old @is_arrival_wanted }
-
 pub fn Intake.new(policy: Policy, patience: Patience) -> Intake {
-  Intake { policy, chaser: Chaser(patience) }
+  Intake { policy, chaser: Chaser(patience), progress: Progress() }
 }
 
 // The first slice that there's no room for. The scanner is told this ahead of time, since a request
@@ -67,41 +60,14 @@ pub fn Intake.accept(edit self, take message: Message, now: MonotonicTime) {
   claim if old @has_ended { @chaser.scanned() == old @chaser.scanned() }
 
   claim if fails { identical(@chaser, old @chaser) }
-  claim if succeeds { @chaser.has_accepted(old @chaser, old message, now) }
-
-  // A new slice, an awaited one or an answer starts the wait again, and nothing else does.
   claim if succeeds {
-    @delivered_at == if (old self).is_delivery(old message) { now } else { old @delivered_at }
-  }
-
-  // Those are progress, and so is a PAUSED that tells of more slices. Nothing else is.
-  claim if succeeds {
-    @progressed_at == if (old self).is_progress(old message) { now } else { old @progressed_at }
-  }
-
-  // A scanner that gets any further has made progress, unless it has ended.
-  claim if succeeds and @chaser.scanned() > old @chaser.scanned() {
-    @has_ended or @progressed_at == now
-  }
-
-  // One that says the same thing again hasn't, unless it still owes that slice.
-  claim if succeeds and old message is :paused(_) | :end(_) { not @is_progress(old message) }
-  claim if succeeds and old message is :slice(z, _) {
-    @is_progress(old message) == (@chaser.sendings_left(z) > 0)
+    @chaser.has_accepted(old @chaser, old message, now)
+      and @progress == (old @progress).after_message(old message, old @chaser, now)
   }
 
   match message {
-    :slice(z, _) | :damaged(z) => {
-      @check_room(z + 1)
-      if @chaser.wants(z) {
-        @delivered_at = now
-        @progressed_at = now
-      }
-    }
-    :paused(count) => {
-      @check_room(count)
-      if count > @chaser.scanned() { @progressed_at = now }
-    }
+    :slice(z, _) | :damaged(z) => @check_room(z + 1)
+    :paused(count) => @check_room(count)
     :end(count) => {
       if count < @chaser.scanned() { @refuse_end() }
       @check_room(count)
@@ -109,6 +75,7 @@ pub fn Intake.accept(edit self, take message: Message, now: MonotonicTime) {
     }
   }
 
+  @progress = @progress.after_message(message, @chaser, now)
   @chaser.accept(message, now)
 }
 
@@ -136,47 +103,23 @@ spec fn Intake.has_room_for(self, message: Message) -> Bool {
   }
 }
 
-spec fn Intake.is_delivery(self, message: Message) -> Bool {
-  message is :slice(z, _) | :damaged(z) and @chaser.has_asked_for(z)
-}
-
-spec fn Intake.is_progress(self, message: Message) -> Bool {
-  @is_delivery(message) or (message is :paused(count) and count > @chaser.scanned())
-}
-
-// More of a slice has come.
 pub fn Intake.note_arrival(edit self, arrival: Arrival, now: MonotonicTime) {
   // A slice contradicts an END from its header on.
   claim fails == (old @has_ended and arrival is :header(z) and z >= old @chaser.scanned())
   claim @has_ended == (succeeds and old @has_ended)
+  claim @progress
+    == if succeeds { (old @progress).after_arrival(arrival, @chaser, now) } else { old @progress }
 
-  // Each part of a slice is progress just if the slice was asked for when its header came. The
-  // last is a delivery too.
-  claim if succeeds {
-    @is_arrival_wanted
-      == if arrival is :header(z) { @chaser.has_asked_for(z) } else { old @is_arrival_wanted }
-  }
-
-  claim @progressed_at == if succeeds and @is_arrival_wanted { now } else { old @progressed_at }
-  claim @delivered_at
-    == if @is_arrival_wanted and arrival is :last_byte { now } else { old @delivered_at }
-
-  if arrival is :header(z) {
-    if @has_ended and z >= @chaser.scanned() { @refuse_end() }
-    @is_arrival_wanted = @chaser.wants(z)
-  }
-
-  if not @is_arrival_wanted { return }
-  @progressed_at = now
-  if arrival is :last_byte { @delivered_at = now }
+  if @has_ended and arrival is :header(z) and z >= @chaser.scanned() { @refuse_end() }
+  @progress = @progress.after_arrival(arrival, @chaser, now)
 }
 
 // Returns the slices to request now, and gives up on those whose last wait has timed out.
 pub fn Intake.request_or_give_up(edit self, now: MonotonicTime) -> List<Int> {
   claim @chaser.has_requested(old @chaser, result, now)
-  claim @chaser.has_given_up(old @chaser, @delivered_at, now)
+  claim @chaser.has_given_up(old @chaser, @progress.delivered_at, now)
 
-  @chaser.request_or_give_up(@delivered_at, now)
+  @chaser.request_or_give_up(@progress.delivered_at, now)
 }
 
 // Returns the next slab if it's full, or if its first slice has waited long enough. Short slabs
@@ -233,13 +176,13 @@ pub fn Intake.release(edit self, end: Size) {
 pub fn Intake.next_deadline(self) -> MonotonicTime? {
   // The worker never sleeps past the time to request a slice, to give one up or to flush a slab.
   claim every now: MonotonicTime {
-    if @chaser.has_work(@delivered_at, now) { result is some(time) and time <= now }
+    if @chaser.has_work(@progress.delivered_at, now) { result is some(time) and time <= now }
   }
 
   claim if @chaser.ready_since() is some(since) {
     result is some(time) and time <= since + @policy.flush_after
   }
 
-  due = @chaser.next_deadline(@delivered_at) else return @flush_time()
+  due = @chaser.next_deadline(@progress.delivered_at) else return @flush_time()
   min(due, @flush_time() else due)
 }

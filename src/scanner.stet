@@ -147,7 +147,7 @@ fn Scanner.move_pause(edit self) {
 // When to give up on a scanner that makes no progress, unless it's paused or has ended.
 fn Scanner.idle_deadline(self) -> MonotonicTime {
   may_scan = not @intake.has_ended and @intake.chaser.scanned() < @announced_pause
-  idle_since = max(@intake.progressed_at, @pause_moved_at)
+  idle_since = max(@intake.progress.progressed_at, @pause_moved_at)
   if may_scan { idle_since + @idle_timeout } else { MonotonicTime.distant_future() }
 }
 
