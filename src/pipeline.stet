@@ -3,6 +3,7 @@
 import cores
 import io
 import tasks
+import ./belt { Belt, Prepared }
 import ./report { Contents }
 import ./sifting { Tally }
 import ./slabs { Ending, Front, Labeled, Slab }
@@ -10,101 +11,14 @@ import ./stopping { stopping_point }
 
 pub type WorkerCount = Int where 1 <= it <= 256  // The runtime uses at most 256 cores.
 
-const slab_submitted = tasks.Notify.new()
-const slab_labeled = tasks.Notify.new()
-const slab_joined = tasks.Notify.new()
-const scan_stopped = tasks.Notify.new()
-
-// The slabs that are between stages. Nothing waits to add one, so the feeder is always free to talk
-// to the scanner. It's the feeder that limits how many there are.
-shared port Belt = Slabs {
-  submit,
-  close,
-  next_to_label,
-  deliver,
-  next_to_join,
-  mark_joined,
-  joined,
-  stop,
-  has_stopped,
-}
-
-// A slab that's ready to join. Its slices are kept only if the scan might stop partway through it.
-type Prepared { labeled: Frozen<Labeled>, original: Slab? = none }
-
-type Slabs {
-  unlabeled: Deque<Slab> = Deque(),
-  labeled: Map<Size, Prepared> = Map(),  // By their first slice.
-  submitted_count: Int = 0,
-  joined_count: Size = 0,
-  ending: Ending? = none,
-  is_stopped: Bool = false,
-}
-
-// What a stage should do next.
-type Turn<T> = work_on(T) | finish(Ending)
-
-fn Slabs.submit(edit self, take slab: Slab) {
-  @submitted_count += slab.slices.size
-  @unlabeled.push_back(slab)
-  slab_submitted.wake_all()
-}
-
-fn Slabs.close(edit self, ending: Ending) {
-  @ending = ending
-  slab_submitted.wake_all()
-  slab_labeled.wake_all()
-}
-
-fn Slabs.next_to_label(edit self) -> Turn<Slab>? {
-  if take @unlabeled.pop_front() is some(slab) { :work_on(slab) } else { :finish(try @ending) }
-}
-
-fn Slabs.deliver(edit self, take slab: Prepared) {
-  @labeled.put(slab.labeled.start, slab)
-  slab_labeled.wake_all()
-}
-
-fn Slabs.next_to_join(edit self) -> Turn<Prepared>? {
-  if @joined_count == @submitted_count { return :finish(try @ending) }
-  :work_on(try @labeled.swap_remove(@joined_count))
-}
-
-fn Slabs.mark_joined(edit self, count: Size) {
-  @joined_count = count
-  slab_joined.wake_all()
-}
-
-fn Slabs.joined(self) -> Size { @joined_count }
-
-fn Slabs.stop(edit self) {
-  @is_stopped = true
-  scan_stopped.wake_all()
-}
-
-fn Slabs.has_stopped(self) -> Bool { @is_stopped }
-
-default Belt = Slabs {}
-
-// Hands over the next slab. Call it from the `feed` of `run`.
-pub fn submit(take slab: Slab) { Belt.submit(slab) }
-
-// How many slices have been joined, and had their finds printed.
-pub fn joined() -> Size { Belt.joined() }
-
-// Waits until more than `count` slices have been joined, or the task is canceled or out of time.
-pub fn wait_for_join(count: Size) {
-  _ = slab_joined.wait_until(forever, () => Belt.joined() > count)
-}
-
 // What the exit code depends on. A scan has stopped if `stop_after` cut it short.
 pub data Outcome { slice_count: Size, missing_count: Int, has_stopped: Bool }
 
 // The missing slices among the first `slice_count` had been logged by then.
 pub data OutputLost { cause: io.Error, slice_count: Size }
 
-// Prints the finds in the slabs that `feed` submits, and cancels it once there are enough. It fails
-// if they can't be printed.
+// Prints the finds in the slabs that `feed` submits to the Belt, and cancels it once there are
+// enough. It fails if they can't be printed.
 pub fn run(
   workers: WorkerCount,
   width: Size,
@@ -119,7 +33,7 @@ pub fn run(
   claim never uses Log except [join_slabs]
 
   (_, _, outcome) = tasks.all(
-    () => Belt.close(tasks.cancel_when(feed, wait_for_stop)),
+    () => Belt.close(tasks.cancel_when(feed, belt.wait_for_stop)),
     // A cancel only stops the feeder. The other stages finish what it has submitted.
     () => tasks.uncanceled(forever, () => run_workers(workers, width, threshold, contents)),
     () => tasks.uncanceled(forever, () => join_slabs(width, threshold, contents)),
@@ -128,20 +42,16 @@ pub fn run(
   outcome
 }
 
-fn wait_for_stop() {
-  _ = scan_stopped.wait_until(forever, () => Belt.has_stopped())
-}
-
 fn run_workers(workers: WorkerCount, width: Size, threshold: u8, contents: Contents) {
   may_stop = contents.stop_after is not none
   tasks.cancel_when(
     () => tasks.each_index(workers, _ => label_slabs(width, threshold, may_stop)),
-    wait_for_stop,
+    belt.wait_for_stop,
   )
 }
 
 fn label_slabs(width: Size, threshold: u8, may_stop: Bool) {
-  while take slab_submitted.wait_for_item(() => Belt.next_to_label()) is :ok(:work_on(slab)) {
+  while take belt.wait_to_label() is some(slab) {
     labeled = label(slab, width, threshold) else return
     Belt.deliver(Prepared { labeled, original: if may_stop { slab } else { none } })
   }
@@ -172,7 +82,7 @@ fn join_slabs(width: Size, threshold: u8, contents: Contents) -> Outcome {
   claim before Belt.mark_joined(_) { Belt.stop never called }
 
   var so_far = Joined { front: Frozen.of(Front.new()) }
-  while take slab_labeled.wait_for_item(() => Belt.next_to_join()) is :ok(turn) {
+  while take belt.wait_to_join() is some(turn) {
     prepared = match take turn {
       :work_on(next) => next
       :finish(ending) => return so_far.finish(ending, contents, has_stopped: false)

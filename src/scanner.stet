@@ -5,9 +5,9 @@ import settings
 import streams
 import tasks
 import ./awake { AwakeClock }
+import ./belt { Belt }
 import ./chasing { Patience }
 import ./intake { Intake, Policy }
-import ./pipeline
 import ./protocol { Decoder, Shape, Violation }
 import ./slabs { Ending }
 
@@ -113,7 +113,7 @@ fn Scanner.receive(edit self) {
     @submit_slabs(now)
     if @intake.is_finished() { return }
 
-    joined = pipeline.joined()
+    joined = Belt.joined()
     @intake.release(joined)
     @move_pause()
 
@@ -134,7 +134,7 @@ fn Scanner.decode(edit self, now: MonotonicTime) {
 }
 
 fn Scanner.submit_slabs(edit self, now: MonotonicTime) {
-  while take @intake.next_slab(now) is some(slab) { pipeline.submit(slab) }
+  while take @intake.next_slab(now) is some(slab) { Belt.submit(slab) }
 }
 
 fn Scanner.move_pause(edit self) {
@@ -180,7 +180,7 @@ fn Scanner.wait_for_event(edit self, joined: Size) {
       () => @decoder.push_with((edit bytes) => Net.read(@connection, edit bytes, 1 << 20)),
       () => {
         if not @unsent.is_empty() { return write_or_drop(@connection, @unsent.buffered()) }
-        pipeline.wait_for_join(joined)
+        belt.wait_for_join(joined)
         0
       },
     )
