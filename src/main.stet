@@ -6,7 +6,9 @@ import sockets
 import tasks
 import ./chasing { Patience }
 import ./intake { Count, Policy }
+import ./job { Job }
 import ./pipeline { WorkerCount }
+import ./protocol { Side }
 import ./report { Contents }
 import ./scanner
 import ./sifting { Sieve, Volume }
@@ -48,13 +50,14 @@ fn Options.policy(self) -> Policy {
   }
 }
 
-fn Options.contents(self) -> Contents {
-  Contents {
+fn Options.job(self, width: Side) -> Job {
+  contents = Contents {
     sieve: Sieve { min_volume: @min_volume, min_peak: @min_peak, min_fragment: @min_fragment },
-    stop_after: @stop_after,
     has_densities: @densities,
     has_summary: @summary,
   }
+
+  Job { width, threshold: @threshold, stop_after: @stop_after, contents }
 }
 
 fn run(options: Options) -> u8 {
@@ -67,10 +70,8 @@ fn run(options: Options) -> u8 {
     return io.report(scanner_failed, "fossils: {trouble}")
   }
 
-  contents = options.contents()
-  width = source.shape.width
-  Options { workers, threshold, .. } = options
-  outcome = pipeline.run(workers, width, threshold, contents, () => source.feed()) catch e {
+  job = options.job(source.shape.width)
+  outcome = pipeline.run(job, options.workers, () => source.feed()) catch e {
     Log.line("fossils: output was lost: {e.cause}")
     if source.trouble_within(e.slice_count) is some(trouble) { Log.line("fossils: {trouble}") }
     return output_lost

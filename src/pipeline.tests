@@ -1,9 +1,10 @@
 import server/scenarios { CommandResult, run_command }
 import ./belt { Turn }
+import ./slabs { Slab }
 
 // Submits a fork and a speck, a slice to a slab, all before any worker has started.
 fn three_workers() -> u8 {
-  _ = run(3, width: 3, threshold: '1', Contents {}, () => {
+  _ = run(Job { width: 3, threshold: '1' }, workers: 3, () => {
     for start, row in ["101", "101", "111", "000", "010"] {
       Belt.submit(Slab { start, slices: [:scanned(row.bytes)] })
     }
@@ -43,7 +44,7 @@ WatchedBelt is Belt {
 fn idle_workers(workers: WorkerCount) -> u8 {
   var belt = WatchedBelt {}
   with Belt = edit belt {
-    _ = run(workers, width: 1, threshold: 1, Contents {}, () => {
+    _ = run(Job { width: 1, threshold: 1 }, workers, () => {
       _ = tasks.sleep(1s)
       :end_of_core
     }) catch _ {

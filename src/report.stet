@@ -2,12 +2,10 @@
 import ./objects { Object, Region }
 import ./sifting { Sieve, Tally }
 import ./slabs { Ending }
-import ./stopping { FindCount }
 
 // What the user has asked to see.
 pub data Contents {
   sieve: Sieve = Sieve {},
-  stop_after: FindCount? = none,
   has_densities: Bool = false,
   has_summary: Bool = false,
 }
