@@ -20,7 +20,7 @@ spec fn start_of(all: [Slab], index: Int) -> Int {
 }
 
 // `objects` has both the finds and the specks. `stopped_at` is how many slices a stop left.
-pub data Outcome { objects: List<Region>, finds: List<Region>, tally: Tally, stopped_at: Size? }
+pub data Findings { objects: List<Region>, finds: List<Region>, tally: Tally, stopped_at: Size? }
 
 // Makes the calls that the pipeline does, one after another. The program doesn't run this.
 pub fn find_objects(
@@ -30,7 +30,7 @@ pub fn find_objects(
   sieve: Sieve,
   stop_after: FindCount?,
   ending: Ending,
-) -> Outcome {
+) -> Findings {
   require width > 0
 
   claim every scan: Scan {
@@ -98,7 +98,7 @@ pub fn find_objects(
 
       open = cut.finish(:cut_off)
       (kept_open, total) = sieve.sift(open, counted_first)
-      outcome = Outcome {
+      findings = Findings {
         objects: found + ended_first + open,
         finds: finds + kept_first + kept_open,
         tally: total,
@@ -117,7 +117,7 @@ pub fn find_objects(
               and divide(all, scan)
               and scan.has_answer(whole)
               and stop_after is some(count) {
-            outcome.is_screening_of(sieve.finds_in(whole), scan.slices.size, count)
+            findings.is_screening_of(sieve.finds_in(whole), scan.slices.size, count)
           }
         }
       } by {
@@ -125,7 +125,7 @@ pub fn find_objects(
         the_finds_so_far_come_first(sieve, cut, scan, whole)
       }
 
-      return outcome
+      return findings
     }
 
     front = next
@@ -136,7 +136,7 @@ pub fn find_objects(
 
   last = front.finish(ending)
   (last_kept, total) = sieve.sift(last, tally)
-  Outcome { objects: found + last, finds: finds + last_kept, tally: total, stopped_at: none }
+  Findings { objects: found + last, finds: finds + last_kept, tally: total, stopped_at: none }
 }
 
 spec fn part_used(scan: Scan, stopped_at: Size?) -> Scan {
@@ -144,7 +144,7 @@ spec fn part_used(scan: Scan, stopped_at: Size?) -> Scan {
 }
 
 // The rule for `--stop-after count`, in a scan of `depth` slices whose finds are `all`.
-spec fn Outcome.is_screening_of(self, all: [Region], depth: Int, count: Int) -> Bool {
+spec fn Findings.is_screening_of(self, all: [Region], depth: Int, count: Int) -> Bool {
   if all.get(count - 1) is some(last) and last.object.z.high < depth - 1 {
     @stopped_at is some(end)
       and end == last.object.z.high + 2
@@ -185,7 +185,7 @@ pub proof fn slab_sizes_make_no_difference(
 
   if find_objects(these, width, scan.threshold, sieve, none, ending) returns one {
     if find_objects(those, width, scan.threshold, sieve, none, ending) returns other {
-      there_is_one_outcome(scan, sieve, one, other)
+      the_findings_are_the_same(scan, sieve, one, other)
     }
   }
 }
@@ -226,18 +226,18 @@ pub proof fn stopping_keeps_the_first_finds(
   if find_objects(all, width, scan.threshold, sieve, none, ending) returns whole {
     if find_objects(these, width, scan.threshold, sieve, count, ending) returns one {
       prove one.is_screening_of(whole.finds, scan.slices.size, count)
-      if one.stopped_at is none { there_is_one_outcome(scan, sieve, one, whole) }
+      if one.stopped_at is none { the_findings_are_the_same(scan, sieve, one, whole) }
 
       // Both stop at the same slice, and the scan up to there has only one answer.
       if find_objects(those, width, scan.threshold, sieve, count, ending) returns other {
         prove other.is_screening_of(whole.finds, scan.slices.size, count)
-        there_is_one_outcome(part_used(scan, one.stopped_at), sieve, one, other)
+        the_findings_are_the_same(part_used(scan, one.stopped_at), sieve, one, other)
       }
     }
   }
 }
 
-spec fn Outcome.is_same_as(self, other: Outcome) -> Bool {
+spec fn Findings.is_same_as(self, other: Findings) -> Bool {
   objects_in(@objects) == objects_in(other.objects)
     and objects_in(@finds) == objects_in(other.finds)
     and @tally == other.tally

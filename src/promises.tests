@@ -22,18 +22,18 @@ test "the calls that the promises are about find what a flood fill does" (
   core = model.random_core(seed, percent_missing: 10)
   all = slabs_of(core, each(1, 4))
   expected = core.objects(is_cut_off: ending is :cut_off)
-  outcome = find_objects(all, core.width, model.threshold, Sieve { min_volume: 2 }, none, ending)
-  expect outcome.objects.map(region => region.object) == expected
-  expect outcome.finds.map(region => region.object)
+  findings = find_objects(all, core.width, model.threshold, Sieve { min_volume: 2 }, none, ending)
+  expect findings.objects.map(region => region.object) == expected
+  expect findings.finds.map(region => region.object)
     == expected.filter(object => object.volume > 1 or object.is_incomplete)
 }
 
 test "so they do when they stop" (seed: u32) {
   core = model.random_core(seed, percent_missing: 10)
   all = slabs_of(core, each(1, 4))
-  outcome = find_objects(all, core.width, model.threshold, Sieve {}, 3, :cut_off)
+  findings = find_objects(all, core.width, model.threshold, Sieve {}, 3, :cut_off)
   third = core.objects(is_cut_off: true).get(2)
   end = third.map(object => object.z.high + 2) else core.slices.size
   used = model.Core { ..core, slices: core.slices.first_items(end) }
-  expect outcome.finds.map(region => region.object) == used.objects(is_cut_off: true)
+  expect findings.finds.map(region => region.object) == used.objects(is_cut_off: true)
 }

@@ -120,7 +120,7 @@ proof fn the_same_objects_have_the_same_volumes(these: [Region], those: [Region]
   claim every index, region in these { region.object.volume == those[index].object.volume }
 }
 
-proof fn there_is_one_tally(sieve: Sieve, one: Outcome, other: Outcome) {
+proof fn there_is_one_tally(sieve: Sieve, one: Findings, other: Findings) {
   require objects_in(one.objects) == objects_in(other.objects)
   require one.tally.is_right_for(sieve, one.objects)
   require other.tally.is_right_for(sieve, other.objects)
@@ -133,7 +133,7 @@ proof fn there_is_one_tally(sieve: Sieve, one: Outcome, other: Outcome) {
   the_same_objects_have_the_same_volumes(sieve.specks_in(these), sieve.specks_in(those))
 }
 
-proof fn there_is_one_outcome(scan: Scan, sieve: Sieve, one: Outcome, other: Outcome) {
+proof fn the_findings_are_the_same(scan: Scan, sieve: Sieve, one: Findings, other: Findings) {
   require scan.has_answer(one.objects) and scan.has_answer(other.objects)
   require one.finds == sieve.finds_in(one.objects) and other.finds == sieve.finds_in(other.objects)
   require one.tally.is_right_for(sieve, one.objects)
