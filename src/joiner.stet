@@ -8,11 +8,10 @@ import ./sifting { Tally }
 import ./slabs { Ending, Front, Labeled }
 import ./stopping { stopping_point }
 
-// What the exit code depends on. A scan has stopped if `stop_after` cut it short.
-pub data Outcome { slice_count: Size, missing_count: Int, has_stopped: Bool }
+// The first `slice_count` slices were joined, and the missing ones among them were logged.
+pub data Outcome { end: End, slice_count: Size, missing_count: Int }
 
-// The missing slices among the first `slice_count` had been logged by then.
-pub data OutputLost { cause: io.Error, slice_count: Size }
+pub type End = all_joined | stopped | output_lost(io.Error)
 
 // What has come of the slabs that have been joined.
 type Joiner {
@@ -27,8 +26,8 @@ type Joiner {
 // enough, `stop_at` is how many slices the scan is cut to.
 type Step { front: Frozen<Front>, tally: Tally, lines: Frozen<Text>, stop_at: Size? }
 
-// Joins the Belt's slabs until they run out or there are enough finds. It fails if those can't be
-// printed. Call it in a task that can't be canceled.
+// Joins the Belt's slabs until they run out, there are enough finds or those can't be printed. Call
+// it in a task that can't be canceled.
 pub fn run(job: Job) -> Outcome {
   // A slab's room is freed only once its finds have been printed.
   claim before Belt.mark_joined(_) { Belt.mark_joined.calls.size < io.write_stdout.calls.size }
@@ -37,18 +36,27 @@ pub fn run(job: Job) -> Outcome {
   claim before Belt.mark_joined(_) { Belt.stop never called }
 
   var joiner = Joiner { job, front: Frozen.of(Front.new()) }
+  end = joiner.join_slabs() catch cause {
+    Belt.stop()
+    End.output_lost(cause)
+  }
+
+  Outcome { end, slice_count: joiner.slice_count, missing_count: joiner.missing_count }
+}
+
+fn Joiner.join_slabs(edit self) -> End {
   loop {
     slab = match take not_canceled(belt.wait_to_join()) {
       :work_on(next) => next
-      :finish(ending) => return joiner.finish(ending)
+      :finish(ending) => return @finish(ending)
     }
 
-    step = joiner.step_over(slab.labeled)
-    if step.stop_at is some(end) { return joiner.stop_within(slab, end) }
-    joiner.advance(slab.labeled, step)
+    step = @step_over(slab.labeled)
+    if step.stop_at is some(end) { return @stop_within(slab, end) }
+    @advance(slab.labeled, step)
 
     // This comes last, so that a slow reader pauses the scanner.
-    Belt.mark_joined(joiner.slice_count)
+    Belt.mark_joined(@slice_count)
   }
 }
 
@@ -77,18 +85,18 @@ fn Joiner.advance(edit self, slab: Frozen<Labeled>, take step: Step) {
   @slice_count = slab.end
   @missing_count += slab.missing.size
   for z in slab.missing { Log.line("fossils: slice {z} is missing") }
-  @print(step.lines.value)
+  io.write_stdout(step.lines.value)
 }
 
 // Ends a scan whose slabs have all been joined.
-fn Joiner.finish(edit self, ending: Ending) -> Outcome {
+fn Joiner.finish(edit self, ending: Ending) -> End {
   @print_open_finds(ending)
   @print_summary(ending)
-  Outcome { slice_count: @slice_count, missing_count: @missing_count, has_stopped: false }
+  :all_joined
 }
 
 // Ends the scan just before slice `end`, using only that much of the slab.
-fn Joiner.stop_within(edit self, take slab: Prepared, end: Size) -> Outcome {
+fn Joiner.stop_within(edit self, take slab: Prepared, end: Size) -> End {
   count = @job.stop_after else panic("only `stop_after` stops a scan")
   original = take slab.original else panic("a scan that may stop keeps its slices")
   Belt.stop()
@@ -99,20 +107,16 @@ fn Joiner.stop_within(edit self, take slab: Prepared, end: Size) -> Outcome {
   @print_open_finds(:cut_off)
   Log.line("fossils: stopped after find {count}")
   @print_summary(:cut_off)
-  Outcome { slice_count: @slice_count, missing_count: @missing_count, has_stopped: true }
+  :stopped
 }
 
 fn Joiner.print_open_finds(edit self, ending: Ending) {
   (finds, tally) = @job.contents.sieve.sift(@front.finish(ending), @tally)
   @tally = tally
-  @print(@job.contents.lines(finds))
+  io.write_stdout(@job.contents.lines(finds))
 }
 
 fn Joiner.print_summary(self, ending: Ending) {
   if not @job.contents.has_summary { return }
-  @print(report.summary(@slice_count, @missing_count, ending, @tally))
-}
-
-fn Joiner.print(self, text: Str) {
-  io.write_stdout(text) catch cause { fail OutputLost { cause, slice_count: @slice_count } }
+  io.write_stdout(report.summary(@slice_count, @missing_count, ending, @tally))
 }

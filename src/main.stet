@@ -5,8 +5,10 @@ import settings
 import sockets
 import tasks
 import ./chasing { Patience }
+import ./failures { Failure }
 import ./intake { Count, Policy }
 import ./job { Job }
+import ./joiner { Outcome }
 import ./pipeline { WorkerCount }
 import ./protocol { Side }
 import ./report { Contents }
@@ -71,21 +73,19 @@ fn run(options: Options) -> u8 {
   }
 
   job = options.job(source.shape.width)
-  outcome = pipeline.run(job, options.workers, () => source.feed()) catch e {
-    Log.line("fossils: output was lost: {e.cause}")
-    if source.trouble_within(e.slice_count) is some(trouble) { Log.line("fossils: {trouble}") }
-    return output_lost
-  }
+  outcome = pipeline.run(job, options.workers, () => source.feed())
+  log_ending(outcome, source.failure)
+}
 
-  // Whether the worker hears of trouble beyond a stop depends on how far ahead it has read.
-  reported = if outcome.has_stopped {
-    source.trouble_within(outcome.slice_count)
-  } else {
-    source.trouble
-  }
+// Logs what went wrong, if anything did, and returns the exit code for the worst of it.
+fn log_ending(outcome: Outcome, failure: Failure?) -> u8 {
+  if outcome.end is :output_lost(cause) { Log.line("fossils: output was lost: {cause}") }
 
-  if reported is some(trouble) { return io.report(scanner_failed, "fossils: {trouble}") }
+  logged = if failure is some(it) and it.is_logged(outcome) { some(it.trouble) } else { none }
+  if logged is some(trouble) { Log.line("fossils: {trouble}") }
 
+  if outcome.end is :output_lost(_) { return output_lost }
+  if logged is not none { return scanner_failed }
   if outcome.missing_count > 0 { slices_missing } else { 0 }
 }
 

@@ -9,7 +9,7 @@ import ./slabs { Ending }
 pub type WorkerCount = Int where 1 <= it <= 256  // The runtime uses at most 256 cores.
 
 // Prints the finds in the slabs that `feed` submits to the Belt, and cancels it once there are
-// enough. It fails if they can't be printed.
+// enough, or they can't be printed.
 pub fn run(job: Job, workers: WorkerCount, feed: fn() -> Ending) -> Outcome {
   // The output and the log may share a pipe, where two tasks' lines would break into each other.
   claim never uses Stdout except [joiner.run]

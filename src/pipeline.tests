@@ -4,17 +4,15 @@ import ./slabs { Slab }
 
 // Submits a fork and a speck, a slice to a slab, all before any worker has started.
 fn three_workers() -> u8 {
-  _ = run(Job { width: 3, threshold: '1' }, workers: 3, () => {
+  outcome = run(Job { width: 3, threshold: '1' }, workers: 3, () => {
     for start, row in ["101", "101", "111", "000", "010"] {
       Belt.submit(Slab { start, slices: [:scanned(row.bytes)] })
     }
 
     :cut_off
-  }) catch _ {
-    return 1
-  }
+  })
 
-  0
+  if outcome.end is :all_joined { 0 } else { 1 }
 }
 
 test "slabs are joined in order, whichever worker finishes first" with scenarios {
@@ -47,9 +45,7 @@ fn idle_workers(workers: WorkerCount) -> u8 {
     _ = run(Job { width: 1, threshold: 1 }, workers, () => {
       _ = tasks.sleep(1s)
       :end_of_core
-    }) catch _ {
-      return 0
-    }
+    })
   }
 
   u8(belt.idle_count)

@@ -36,8 +36,6 @@ pub table Violation | message: LogLine {
   bad_line          | "sent a line that isn't a message"
   ignored_pause     | "scanned past where it was told to pause"
   wrong_end         | "scanned past the end that it gave"
-  hung_up           | "closed the connection"
-  stopped_scanning  | "stopped scanning"
 }
 
 // Turns the scanner's bytes into events. Its messages are the same however the bytes are divided.

@@ -7,20 +7,10 @@ import tasks
 import ./awake { AwakeClock }
 import ./belt { Belt }
 import ./chasing { Patience }
+import ./failures { Failure, Trouble, as_trouble }
 import ./intake { Intake, Policy }
-import ./protocol { Decoder, Shape, Violation }
+import ./protocol { Decoder, Shape }
 import ./slabs { Ending }
-
-pub type Trouble = broke_protocol(Violation) | unreachable(error.Error)
-
-pub Trouble is Shown {
-  fn text(self) -> LogLine {
-    match self {
-      :broke_protocol(violation) => "the scanner {violation.message}"
-      :unreachable(cause) => "can't reach the scanner: {cause}"
-    }
-  }
-}
 
 pub type Scanner {
   connection: net.Conn,
@@ -34,8 +24,7 @@ pub type Scanner {
   pub readonly shape: Shape,
   intake: Intake,
   announced_pause: Int = 0,
-  pub readonly trouble: Trouble? = none,
-  first_lost: Int? = none,  // The first slice that was still awaited when the talk ended.
+  pub readonly failure: Failure? = none,
 }
 
 // Connects, and waits for the scanner to say how large its slices are.
@@ -68,17 +57,8 @@ pub fn connect(
 
 fn read_greeting(connection: net.Conn, edit decoder: Decoder) -> Shape {
   loop {
-    decoder.push(connection.next() else fail Violation.hung_up)
+    decoder.push(connection.next() else fail Trouble.hung_up)
     if decoder.greeting() is some(shape) { return shape }
-  }
-}
-
-fn as_trouble<T: Owned>(talk: fn() -> T fails Violation | error.Error) -> T {
-  talk() catch e {
-    fail match e {
-      Violation(violation) => Trouble.broke_protocol(violation)
-      error.Error(cause) => Trouble.unreachable(cause)
-    }
   }
 }
 
@@ -86,18 +66,14 @@ fn as_trouble<T: Owned>(talk: fn() -> T fails Violation | error.Error) -> T {
 // Whichever it is, every slice that has arrived is submitted.
 pub fn Scanner.feed(edit self) -> Ending {
   as_trouble(() => @receive()) catch trouble {
-    if not tasks.is_canceled() { @trouble = trouble }
+    if not tasks.is_canceled() {
+      @failure = Failure { trouble, first_lost: @intake.chaser.first_awaited() }
+    }
   }
 
-  @first_lost = @intake.chaser.first_awaited()
   @intake.drain(@clock.now)
   @submit_slabs(@clock.now)
   if @intake.has_ended { :end_of_core } else { :cut_off }
-}
-
-// The trouble, if it cost any of the first `count` slices.
-pub fn Scanner.trouble_within(self, count: Size) -> Trouble? {
-  if @first_lost is some(z) and z < count { @trouble } else { none }
 }
 
 fn Scanner.receive(edit self) {
@@ -118,7 +94,7 @@ fn Scanner.receive(edit self) {
     @move_pause()
 
     // This comes after decoding, since the last read may have brought progress.
-    if now >= @idle_deadline() { fail Violation.stopped_scanning }
+    if now >= @idle_deadline() { fail Trouble.stopped_scanning }
     @wait_for_event(joined)
   }
 }
@@ -193,7 +169,7 @@ fn Scanner.wait_for_event(edit self, joined: Size) {
     :timed_out | :canceled => if @clock.now >= @write_deadline() {
       fail error.failed("the peer timed out", :timed_out, :peer)
     }
-    :closed | :malformed => fail Violation.hung_up
+    :closed | :malformed => fail Trouble.hung_up
   }
 }
 
