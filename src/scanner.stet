@@ -17,7 +17,6 @@ pub type Scanner {
   decoder: Decoder,
   unsent: streams.Buffer,  // The lines that the connection hasn't had room for yet.
   clock: AwakeClock,       // Every time here and in the intake is by this clock.
-  timeout: Duration,
   idle_timeout: Duration,
   pause_moved_at: MonotonicTime,
   stuck_since: MonotonicTime,  // When it last sent or read anything, or had nothing to read.
@@ -34,9 +33,8 @@ pub fn connect(
   patience: Patience,
   idle_timeout: Duration,
 ) -> Scanner {
-  timeout = patience.timeout
   as_trouble(() => {
-    connection = net.connect_within(address.host, address.port, timeout)
+    connection = net.connect_within(address.host, address.port, patience.timeout)
     var decoder = Decoder.new()
     shape = tasks.limit_waits(idle_timeout, () => read_greeting(connection, edit decoder))
     clock = AwakeClock(Clock.monotonic())
@@ -45,7 +43,6 @@ pub fn connect(
       decoder,
       unsent: streams.Buffer.new(),
       clock,
-      timeout,
       idle_timeout,
       pause_moved_at: clock.now,
       stuck_since: clock.now,
@@ -127,50 +124,62 @@ fn Scanner.idle_deadline(self) -> MonotonicTime {
   if may_scan { idle_since + @idle_timeout } else { MonotonicTime.distant_future() }
 }
 
-// The most that one hold-up of the worker costs the scanner: a tenth of the shortest timeout that
-// may be running.
-fn Scanner.max_step(self, is_intake_waiting: Bool) -> Duration {
-  is_timeout_running = is_intake_waiting or not @unsent.is_empty()
-  shortest = if is_timeout_running { min(@timeout, @idle_timeout) } else { @idle_timeout }
-  max(shortest / 10, 10ms)
-}
-
 // When to give up on a scanner that neither reads what's waiting for it nor sends.
 fn Scanner.write_deadline(self) -> MonotonicTime {
-  if @unsent.is_empty() { MonotonicTime.distant_future() } else { @stuck_since + @timeout }
+  if @unsent.is_empty() { return MonotonicTime.distant_future() }
+  @stuck_since + @intake.chaser.patience.timeout
 }
 
-// Sends what's unsent, and waits for bytes from the scanner, for more room, or for the next
-// deadline. If the connection is full, it waits for room there instead of in the pipeline.
+// Sends what's unsent, and waits until there may be something to do.
 fn Scanner.wait_for_event(edit self, joined: Size) {
-  if not @unsent.is_empty() and Net.write_some(@connection, @unsent.buffered()) is :sent(count) {
-    @note_written(count)
-  }
+  @send_what_fits()  // This comes first, since the wait depends on whether anything is left.
+  wait = @plan_wait()
+  (outcome, written) = tasks.limit_waits(wait.limit, () => @listen(joined))
+  @clock.tick(Clock.monotonic(), wait.max_step)
+  @note_written(written)
+  @note_read(outcome)
+}
 
+fn Scanner.send_what_fits(edit self) {
+  if @unsent.is_empty() { return }
+  if Net.write_some(@connection, @unsent.buffered()) is :sent(count) { @note_written(count) }
+}
+
+// How long a wait may last, and the most that it may count against the scanner if the worker is
+// held up.
+data Wait { limit: Duration, max_step: Duration }
+
+fn Scanner.plan_wait(self) -> Wait {
   due = @intake.next_deadline()
   gives_up_at = min(@idle_deadline(), @write_deadline())
   deadline = min(due else gives_up_at, gives_up_at)
   max_step = @max_step(is_intake_waiting: due is not none)
-  (outcome, count) = tasks.limit_waits(min(deadline - @clock.now, max_step / 2), () => {
-    tasks.race(
-      () => @decoder.push_with((edit bytes) => Net.read(@connection, edit bytes, 1 << 20)),
-      () => {
-        if not @unsent.is_empty() { return write_or_drop(@connection, @unsent.buffered()) }
-        belt.wait_for_join(joined)
-        0
-      },
-    )
-  })
 
-  @clock.tick(Clock.monotonic(), max_step)
-  @note_written(count)
-  match outcome {
-    :ok(_) => @stuck_since = @clock.now
-    :timed_out | :canceled => if @clock.now >= @write_deadline() {
-      fail error.failed("the peer timed out", :timed_out, :peer)
-    }
-    :closed | :malformed => fail Trouble.hung_up
-  }
+  // The clock takes any time beyond `max_step` for a hold-up. Every wait ends a little late, so one
+  // of that length would make the clock run slow, and one of half of it leaves a margin.
+  Wait { limit: min(deadline - @clock.now, max_step / 2), max_step }
+}
+
+// A tenth of the shortest timeout that may be running. The timeout runs while a slice is awaited,
+// and also while the scanner has yet to read what's unsent.
+fn Scanner.max_step(self, is_intake_waiting: Bool) -> Duration {
+  timeout = @intake.chaser.patience.timeout
+  is_timeout_running = is_intake_waiting or not @unsent.is_empty()
+  shortest = if is_timeout_running { min(timeout, @idle_timeout) } else { @idle_timeout }
+  max(shortest / 10, 10ms)
+}
+
+// Waits for bytes from the scanner, or for room. If the connection is full, it waits for room there
+// instead of in the pipeline. Returns how the read ended, and how much of what's unsent has gone.
+fn Scanner.listen(edit self, joined: Size) -> (Net.read, Int) {
+  tasks.race(
+    () => @decoder.push_with((edit bytes) => Net.read(@connection, edit bytes, 1 << 20)),
+    () => {
+      if not @unsent.is_empty() { return write_or_drop(@connection, @unsent.buffered()) }
+      belt.wait_for_join(joined)
+      0
+    },
+  )
 }
 
 // Returns how many of the bytes are done with. A scanner that has hung up may have sent slices
@@ -183,4 +192,15 @@ fn write_or_drop(connection: net.Conn, bytes: [u8]) -> Int {
 fn Scanner.note_written(edit self, count: Int) {
   @unsent.skip(count)
   if count > 0 or @unsent.is_empty() { @stuck_since = @clock.now }
+}
+
+// Fails if the scanner has hung up, or has neither sent nor read for too long.
+fn Scanner.note_read(edit self, outcome: Net.read) {
+  match outcome {
+    :ok(_) => @stuck_since = @clock.now
+    :timed_out | :canceled => if @clock.now >= @write_deadline() {
+      fail error.failed("the peer timed out", :timed_out, :peer)
+    }
+    :closed | :malformed => fail Trouble.hung_up
+  }
 }
