@@ -102,11 +102,7 @@ pub fn Chaser.accept(edit self, take message: Message, now: MonotonicTime) {
 // Makes a slot for each slice before `end` that has none.
 fn Chaser.skip_to(edit self, end: Size, now: MonotonicTime) {
   claim @scanned() == max(old @scanned(), end)
-  claim every index in old @slots.size..@slots.size {
-    @slots[index] == :awaited(Retry(@patience, now))
-  }
-
-  claim every index, slot in old @slots { @slots[index] == slot }
+  claim @has_added_slots(old self, now)
   claim every z: Int {
     @debts.get(z)
       == if old @scanned() <= z < end {
@@ -123,6 +119,13 @@ fn Chaser.skip_to(edit self, end: Size, now: MonotonicTime) {
   }
 }
 
+// The slots are as they were, and any new ones are awaited from now.
+spec fn Chaser.has_added_slots(self, was: Chaser, now: MonotonicTime) -> Bool {
+  every index, slot in @slots {
+    slot == (was.slots.get(index) else :awaited(Retry(@patience, now)))
+  }
+}
+
 // With no retries, there's nothing to do for a skipped slice but wait for it.
 fn Retry.new(patience: Patience, now: MonotonicTime) -> Retry {
   Retry { waits_until: if patience.retries == 0 { now + patience.timeout } else { at_once } }
@@ -130,6 +133,9 @@ fn Retry.new(patience: Patience, now: MonotonicTime) -> Retry {
 
 // Slice `z` has come, good or damaged.
 fn Chaser.note_sending(edit self, z: Size, now: MonotonicTime) {
+  claim @scanned() == max(old @scanned(), z + 1)
+  claim @has_added_slots(old self, now) and @counts_what_came(old self, :damaged(z))
+
   if z >= @scanned() {
     @skip_to(z, now)
     @slots.push_back(:awaited(Retry(@patience, now)))

@@ -76,6 +76,11 @@ pub fn Decoder.next(edit self, shape: Shape) -> Event? {
 }
 
 fn Decoder.read_line(edit self) -> Event? {
+  // The slice that's said to be arriving is the one that will be judged.
+  claim if succeeds and result is some(:arrival(:header(z))) {
+    @state is :unjudged(header, 0) and header.z == z
+  }
+
   line = try first_line(@input.buffered())
   line_bytes = line.size + 1
   event: Event = match line.words().list() {
