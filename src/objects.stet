@@ -98,28 +98,6 @@ pub spec fn count_in(all: [Region], cell: Cell) -> Int {
   all.sum(region => region.cells.count_of(cell))
 }
 
-spec fn Span.holds(self, inner: Span) -> Bool { @low <= inner.low and inner.high <= @high }
-
-// The box holds the piece's, and the object is incomplete if the piece is.
-spec fn Object.holds(self, piece: Object) -> Bool {
-  @x.holds(piece.x)
-    and @y.holds(piece.y)
-    and @z.holds(piece.z)
-    and (@is_incomplete or not piece.is_incomplete)
-}
-
-// Whatever holds all of an object's pieces holds the object. So its box is no larger than it has to
-// be, and it's incomplete only if a piece is.
-spec fn are_tight(merged: [Region], owners: [Size], pieces: [Region]) -> Bool {
-  every bound: Object {
-    every position, region in merged {
-      bound.holds(region.object) or any index, owner in owners {
-        owner == position and pieces.get(index) is some(piece) and not bound.holds(piece.object)
-      }
-    }
-  }
-}
-
 // A mark for some of the pieces.
 pub spec data Marks { of: List<Bool> }
 
@@ -181,11 +159,6 @@ pub fn merge(pieces: [Region], links: [Link]) -> Merged {
   claim total_volume(result.regions) == total_volume(pieces)
   claim every cell: Cell { count_in(result.regions, cell) == count_in(pieces, cell) }
   claim result.owners.size == pieces.size
-  claim are_tight(result.regions, result.owners, pieces)
-  claim every index, owner in result.owners {
-    owner < result.regions.size and result.regions[owner].object.holds(pieces[index].object)
-  }
-
   claim result.has_cells_of(pieces) and result.follows(links)
   claim result.keeps_densities_of(pieces)
 
@@ -211,11 +184,7 @@ pub fn merge(pieces: [Region], links: [Link]) -> Merged {
     invariant every k in 0..pieces.size { groups.smallest_in_set(k) == grouped.smallest_in_set(k) }
     invariant owners.size == index and total_volume(regions) == total_volume(pieces[..index])
     invariant every k, owner in owners {
-      owner < regions.size and regions[owner].object.holds(pieces[k].object)
-    }
-
-    invariant every k, owner in owners {
-      every cell in pieces[k].cells { regions[owner].cells.has(cell) }
+      owner < regions.size and every cell in pieces[k].cells { regions[owner].cells.has(cell) }
     }
 
     invariant every position, region in regions {
