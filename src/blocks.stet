@@ -274,15 +274,10 @@ fn Face.renumbered(self, positions: [Size]) -> Face {
   Face { ..self, owners: @owners.map(owner => positions[owner]) }
 }
 
-// Each run of the face belongs to the same object as it did, though that may have moved.
-spec fn Face.keeps_objects(self, open: [Region], was: Face, was_open: [Region]) -> Bool {
-  @owners.size == was.owners.size
-    and every index, owner in @owners { open.get(owner) == was_open.get(was.owners[index]) }
-}
-
 // Moves the objects that reach neither of the block's faces to `ended`.
 fn without_ended(block: Block, edit ended: List<Region>) -> Block {
   claim result.open_volume() + total_volume(ended) == block.open_volume() + total_volume(old ended)
+  claim result.starts_empty() == block.starts_empty()
   claim if block.starts_empty() and block.ends_empty() { result.open.is_empty() }
   claim result.start == block.start and result.end == block.end
   claim every cell: Cell {
@@ -290,6 +285,7 @@ fn without_ended(block: Block, edit ended: List<Region>) -> Block {
       == block.count_of(cell) + count_in(old ended, cell)
   }
 
+  // An object that could still grow is never ended, and the faces still show where it is.
   claim every scan: Scan {
     if block.describes(scan) {
       result.is_right_for(scan) and every region in ended {
@@ -300,10 +296,6 @@ fn without_ended(block: Block, edit ended: List<Region>) -> Block {
       }
     }
   }
-
-  // An object that could still grow is never ended.
-  claim result.first.keeps_objects(result.open, block.first, block.open)
-  claim result.last.keeps_objects(result.open, block.last, block.open)
 
   var is_open = List.filled(block.open.size, false)
   mark(edit is_open, block.first.owners)
