@@ -187,6 +187,7 @@ pub fn merge(pieces: [Region], links: [Link]) -> Merged {
       owner < regions.size and every cell in pieces[k].cells { regions[owner].cells.has(cell) }
     }
 
+    // A region has no cells but its pieces'.
     invariant every position, region in regions {
       every cell in region.cells {
         any k, owner in owners { owner == position and pieces[k].cells.has(cell) }

@@ -133,8 +133,10 @@ pub proof fn a_piece_is_inside_its_object(
     every cell in piece.cells { whole.cells.has(cell) }
   }
 
-  // The object leaves out no dense cell that touches it, so its outline can't part the piece.
+  // The piece is connected, so any outline that has only some of it would part it.
   prove are_connected(piece.cells)
+
+  // The object leaves out no dense cell that touches it, so its outline can't part the piece.
   prove not Cut { inside: whole.cells }.severs(piece.cells)
 }
 
