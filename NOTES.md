@@ -16,32 +16,25 @@ None.
 10. If the scanner's failure costs a slice that's logged as missing, I hear of that failure.
 
 ## Other rules
-- Cells touch when they share a face, and not at an edge or a corner.
 - An object at either end of the core, or at its side, is complete.
-- Memory is full when `--max-slabs` slabs are held, and not at a number of bytes.
 - One run reads one core over one connection. The worker doesn't reconnect.
-- Finds are printed in the order of their last slice, then their first slice, then the rest of their box, their volume, their peak and their mean. So the output is the same byte for byte, whatever the slabs and workers.
-- A find is printed once the slab with the slice after its last one has been joined.
-- An object is judged whole, once it has ended. By default every object is a find, even a single dense cell.
-- `--min-fragment` only adds finds. An incomplete object that has `--min-volume` and `--min-peak` is a find, whatever `--min-fragment` is.
-- A missing slice is logged when its slab is joined, just before that slab's objects are printed. So the log and the output can share a pipe.
-- A missing slice divides an object, and the parts on its two sides are reported separately.
-- A damaged answer uses up a retry, and the next request goes at once. A slice that comes after it was given up is ignored, and so is a second copy. That's so even if it comes in the same read as the damaged sending that ended the wait.
-- Whatever comes for a slice while a request for it is unanswered counts as an answer, even if the slice is no longer needed. The protocol can't tell an answer from a copy or a late slice. A skipped slice may come once more than it was requested.
-- Draining doesn't wait for requested slices, which count as missing. It does wait for the output to be read, and a second Ctrl-C ends it at once. It waits only about five seconds for a log that isn't being read, and then drops the log's lines.
-- If the scanner has already said where the core ends, draining cuts nothing off. An `END` that breaks the protocol or has been contradicted doesn't count, so the summary then says `cut_off`.
-- A slice beyond the end contradicts an `END` as soon as its header line has come. A `PAUSED` with a lower count contradicts nothing.
-- The scanner has `--timeout` to accept the connection, and `--idle-timeout` for its whole greeting.
-- A header may give any size. When a slice is too long, its bytes beyond the right size aren't progress, except for its last.
-- Once the scanner has greeted, time when the worker is held up, as by Ctrl-Z or a log that isn't read, doesn't count against it. One hold-up uses at most a tenth of a timeout, or 10 ms if that's more.
 - No more slabs are labeled at once than there are processors, whatever `--workers` says.
 - A reader that's slow to take the output pauses the scanner.
-- Requests that the connection has no room for wait in the worker. If the scanner then neither reads nor sends for `--timeout`, it has failed.
+- A missing slice is logged when its slab is joined, just before that slab's objects are printed. So the log and the output can share a pipe.
+- An object is sifted whole, once it has ended. Without `--stop-after`, the log and the exit code don't depend on sifting.
+- The summary is printed for an empty core too, and after draining, but not if the scanner never greeted. With no specks, `largest_speck` is 0. A summary that can't be written is lost output.
+- The scanner has `--timeout` to accept the connection, and `--idle-timeout` for its whole greeting.
+- A header may give any size. A slice of the wrong size counts as damaged, and as a delivery, as soon as its header has come.
+- A slice that comes after it was given up is ignored, even in the same read as the damaged sending that ended the wait.
+- Whatever comes for a slice while a request for it is unanswered counts as an answer, since the protocol can't tell an answer from a copy or a late slice.
+- A `PAUSED` with a lower count than before contradicts nothing. After a contradicted `END`, the scan is cut off after the slices that were known before the contradiction.
 - When the scanner hangs up, all that has arrived is still read, even if a write to it fails first.
-- Only a slice's cells can be damaged. A line that can't be read or is over 80 bytes, a slice beyond the pause or the end, or a connection that closes early is a failure of the scanner.
-- `--stop-after` cuts the scan just after the slice that follows the Nth find's last, even if that slice is missing. Later slices aren't used, counted or logged as missing, even if they've come.
+- Once the scanner has greeted, time when the worker is held up, as by Ctrl-Z or a log that isn't read, doesn't count against it. One hold-up uses at most a tenth of a timeout, or 10 ms if that's more.
+- When the worker drains, the slices that it's waiting for count as missing. If an `END` stands, draining cuts nothing off.
+- Draining waits for the output to be read, and a second Ctrl-C ends it at once. It waits only about five seconds for a log that isn't being read, and then drops the log's lines.
+- `--stop-after` cuts the scan just after the slice that follows the Nth find's last, even if that slice is missing. Later slices aren't used, counted or logged as missing, even if they've come. With fewer than N finds, or if the Nth reaches the scan's last slice, there's no stop.
 - If the Nth find ends in the core's last slice but one, what's in the last slice is cut off, and the summary says `cut_off`. Whether `END` has come by then depends on the slab size, so heeding it would break rule 2.
 - The worker stops when it would have printed the Nth find, which may be after `--flush-after`. It still waits for the output to be read.
 - A drain stops at the same slice, if it gets that far. After a signal, a run that has stopped still ends by that signal in place of exit 0.
-- The stop is logged after the last find and before the summary. A failure of the scanner is logged after the summary.
-- When output is lost, a failure of the scanner is logged too, after that, just if it cost a slice that was logged as missing. The exit is still 3.
+- The stop is logged after the last find and before the summary. A failure of the scanner is logged last of all.
+- After a stop or lost output, a failure of the scanner is logged just if it cost a slice that was logged as missing.
