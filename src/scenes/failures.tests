@@ -158,11 +158,11 @@ test "so it is if a signal comes too" with scenarios {
     })
 
     exit_code = worker.exit_code() else panic("a drain ends")
-    expect_right_for_what_came(CommandResult {
-      exit_code,
-      stdout: worker.stdout(),
-      stderr: worker.stderr(),
-    })
+    outcome = CommandResult { exit_code, stdout: worker.stdout(), stderr: worker.stderr() }
+
+    // The simulation may kill it once it has printed what the drain cut off.
+    is_drained = outputs_when_cut_off(model.drawn_core(branches)).has(outcome.stdout)
+    if not (exit_code == 137 and is_drained) { expect_right_for_what_came(outcome) }
   })
 }
 
