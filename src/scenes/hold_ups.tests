@@ -32,6 +32,10 @@ test "wherever the worker is stopped, and for however long, it loses nothing" (
   options = "--slab-size {slab_size} --max-slabs {max_slabs} --retries {1 + rng.below(2)}"
   with_fake_scanner(wide_core(4), Habits { ..random_habits(seed, 4), attempts }, () => {
     worker = start_worker("--timeout 400ms --idle-timeout 400ms {options}")
+
+    // Hold-ups are excused only once the scanner has greeted, and the worker's first write shows
+    // that.
+    while Net.write_some.calls.is_empty() { expect worker.wait_for_exit(1ms) is none }
     for _ in 0..2 {
       wait(Duration.from_ms(rng.below(800)))
       stop = Duration.from_ms(1 + rng.below(1500))
